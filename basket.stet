@@ -1,0 +1,1 @@
+// Finds the cheapest basket of used books, shipping included.
