@@ -1,0 +1,45 @@
+// A storefront for tests.
+
+import ./books { Condition, Edition, Kurus, Offer }
+import ./storefront { Storefront }
+
+// How a seller charges for a parcel.
+pub data Tariff { fee: Kurus = 0, per_book: Kurus = 0, free_from: Kurus? = none }
+
+pub data Shop {
+  // Each title's offers, in the order that they're given out.
+  shelves: Map<Text, List<Offer>> = Map(),
+  tariffs: Map<Int, Tariff> = Map(),
+  page_size: Size = 2,
+  listing_count: Size = 0,
+}
+
+// Puts a copy on sale. Listings are numbered from 1.
+pub fn Shop.list(
+  edit self,
+  title: Str,
+  seller: Int,
+  price: Kurus,
+  condition: Condition = :good,
+  edition: Edition? = none,
+) {
+  @listing_count += 1
+  edit shelf = @shelves.get_or_insert(title, [])
+  shelf.push(Offer { listing: @listing_count, seller, price, condition, edition })
+  shelf.sort_by(offer => offer.price)
+}
+
+pub fn Shop.shipping(self, seller: Int, copies: [Offer]) -> Kurus {
+  tariff = @tariffs.get(seller) else return 0
+  if tariff.free_from is some(least) and copies.sum(offer => offer.price) >= least { return 0 }
+  tariff.fee + tariff.per_book * copies.size
+}
+
+pub Shop is Storefront {
+  fn offers(self, title: Str, skip: Size) -> List<Offer> {
+    shelf = @shelves.get(title) else return []
+    copy shelf[skip..].first_items(@page_size)
+  }
+
+  fn quote(self, seller: Int, copies: [Offer]) -> Kurus { @shipping(seller, copies) }
+}

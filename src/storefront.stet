@@ -1,0 +1,36 @@
+// What the library asks of the program that calls it.
+
+import ./books { Kurus, Offer }
+
+// Why the storefront gave no answer.
+pub type Trouble = out_of_time | broken
+
+// Its answers have to agree with each other for the length of one search.
+pub port Storefront {
+  // Returns the next page of a title's offers, cheapest first, leaving out the first `skip` of
+  // them. A page may be any size, and an empty one means that there are no more.
+  offers(title: Str, skip: Size) -> List<Offer> fails Trouble
+
+  // Returns what a seller charges to ship exactly these copies together.
+  quote(seller: Int, copies: [Offer]) -> Kurus fails Trouble
+}
+
+// Why a request can't be answered, when the storefront has answered all that it was asked.
+pub type Problem =
+  | repeated_title(Text)
+  | backward_editions(Text)
+  | out_of_order(Int)
+  | repeated_listing(Int)
+  | total_too_large
+
+Problem is Shown {
+  fn text(self) -> Text {
+    match self {
+      :repeated_title(title) => "\"{title}\" is wanted more than once"
+      :backward_editions(title) => "the oldest edition allowed for \"{title}\" is after the newest"
+      :out_of_order(listing) => "listing {listing} came after a dearer offer"
+      :repeated_listing(listing) => "listing {listing} was offered more than once"
+      :total_too_large => "the basket's total doesn't fit in 64 bits"
+    }
+  }
+}

@@ -1,0 +1,55 @@
+// Reads a title's offers from the storefront, no further than they're needed.
+
+import ./books { Kurus, Offer, Want }
+import ./storefront { Problem, Storefront }
+
+// The acceptable copies of one title that have been read so far, cheapest first.
+pub type Supply {
+  pub readonly want: Want,
+  pub readonly copies: List<Offer> = [],
+  // These two also cover the offers that weren't acceptable.
+  offers_read: Size = 0,
+  pub readonly last_price: Kurus = 0,
+  pub readonly is_complete: Bool = false,
+}
+  claim every offer in @copies { offer.is_within_limits(@want) }
+
+// Reads until it has the cheapest acceptable copy, and returns none if there isn't one.
+// `listings` has the id of every offer that has been read, for any title.
+pub fn Supply.find(want: Want, edit listings: Set<Int>) -> Supply? {
+  claim if succeeds and result is some(supply) { supply.want == want and supply.copies.size > 0 }
+
+  var supply = Supply { want }
+  while supply.copies.is_empty() {
+    if supply.is_complete { return none }
+    supply.read_page(edit listings)
+  }
+
+  supply
+}
+
+// Reads until it has every acceptable copy that costs less than `price`.
+pub fn Supply.read_below(edit self, price: Int, edit listings: Set<Int>) {
+  claim @want == old @want and (old @copies).is_prefix_of(@copies)
+
+  while not @is_complete and @last_price < price { @read_page(edit listings) }
+}
+
+fn Supply.read_page(edit self, edit listings: Set<Int>) {
+  claim @want == old @want and (old @copies).is_prefix_of(@copies)
+
+  page = Storefront.offers(@want.title, @offers_read)
+  @is_complete = page.is_empty()
+  for offer in page {
+    // Out of order, a cheap copy could be among those that are never read.
+    if offer.price < @last_price { fail Problem.out_of_order(offer.listing) }
+
+    // Under two titles, one copy could be bought twice. Under one, the pages have shifted.
+    if listings.has(offer.listing) { fail Problem.repeated_listing(offer.listing) }
+
+    listings.add(offer.listing)
+    @offers_read += 1
+    @last_price = offer.price
+    if @want.accepts(offer) { @copies.push(offer) }
+  }
+}
