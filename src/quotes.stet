@@ -1,0 +1,35 @@
+// Remembers shipping quotes, so that the storefront is asked about each parcel only once.
+
+import ./books { Kurus, Offer }
+import ./storefront { Storefront }
+
+// A parcel's copies name its seller, so they're enough for a key.
+pub type Quotes { pub readonly known: Map<List<Offer>, Kurus> }
+
+pub fn Quotes.new() -> Quotes { Quotes { known: Map() } }
+
+// Returns the shipping for one seller's parcel. List its copies in the order of the buyer's titles.
+pub fn Quotes.shipping(edit self, copies: [Offer]) -> Kurus {
+  require not copies.is_empty()
+
+  claim if succeeds { @known.get(copies) == result }
+  claim @keeps(old self)
+
+  // A quote is either remembered, or is the storefront's answer for just these copies.
+  claim if succeeds and not (old @known).has(copies) {
+    any Storefront.quote(seller, asked) returned fee {
+      seller == copies[0].seller and asked == copies and fee == result
+    }
+  }
+
+  claim every other, _ in @known { other == copies or (old @known).has(other) }
+
+  if @known.get(copies) is some(fee) { return fee }
+  fee = Storefront.quote(copies[0].seller, copies)
+  @known[copies] = fee
+  fee
+}
+
+pub spec fn Quotes.keeps(self, earlier: Quotes) -> Bool {
+  every copies, fee in earlier.known { @known.get(copies) == fee }
+}
