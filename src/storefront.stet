@@ -19,18 +19,7 @@ pub port Storefront {
 pub type Problem =
   | repeated_title(Text)
   | backward_editions(Text)
+  // These two hold a listing's id.
   | out_of_order(Int)
   | repeated_listing(Int)
   | total_too_large
-
-Problem is Shown {
-  fn text(self) -> Text {
-    match self {
-      :repeated_title(title) => "\"{title}\" is wanted more than once"
-      :backward_editions(title) => "the oldest edition allowed for \"{title}\" is after the newest"
-      :out_of_order(listing) => "listing {listing} came after a dearer offer"
-      :repeated_listing(listing) => "listing {listing} was offered more than once"
-      :total_too_large => "the basket's total doesn't fit in 64 bits"
-    }
-  }
-}

@@ -1,0 +1,91 @@
+// Package basket finds the cheapest basket of used books, shipping included.
+//
+// The choosing is done by a library written in Stet, which has to be built into lib/ first.
+package basket
+
+import (
+	"context"
+	"errors"
+	"fmt"
+)
+
+// Kurus is an amount of money. There are 100 kuruş in a lira.
+type Kurus int64
+
+// String writes an amount that isn't negative as lira, such as "12,50 TL".
+func (k Kurus) String() string { return fmt.Sprintf("%d,%02d TL", k/100, k%100) }
+
+// Condition is the state of a copy.
+type Condition uint8
+
+// The conditions run from worst to best.
+const (
+	Poor Condition = iota
+	Fair
+	Good
+	VeryGood
+	LikeNew
+)
+
+// Offer is one copy that's for sale.
+type Offer struct {
+	Listing   int64 // The storefront's id for this copy, which no other copy has.
+	Seller    int64
+	Price     Kurus
+	Condition Condition
+	Edition   int // The first is 1, and 0 means that the seller didn't say.
+}
+
+// Want is a title that the buyer wants. Each limit is inclusive, and its zero value allows anything.
+type Want struct {
+	Title          string // Whatever the storefront knows the title by, in UTF-8.
+	WorstCondition Condition
+	OldestEdition  int
+	NewestEdition  int
+}
+
+// Storefront is what Find asks of its caller. Find calls it on the caller's goroutine, and its
+// answers have to agree with each other until Find returns.
+type Storefront interface {
+	// Offers returns the next page of a title's offers, cheapest first, leaving out the first
+	// skip of them. A page may be any size, and an empty one means that there are no more.
+	Offers(ctx context.Context, title string, skip int) ([]Offer, error)
+
+	// Quote returns what a seller charges to ship exactly these copies together.
+	Quote(ctx context.Context, seller int64, copies []Offer) (Kurus, error)
+}
+
+// Purchase is the copy that was chosen for a title.
+type Purchase struct {
+	Title string
+	Offer Offer
+}
+
+// Parcel is all that's bought from one seller, and the storefront's quote for shipping it.
+type Parcel struct {
+	Seller   int64
+	Copies   []Offer
+	Shipping Kurus
+}
+
+// Basket has one copy of each title that can be had.
+type Basket struct {
+	Purchases   []Purchase // In the order that the titles were asked for.
+	Unavailable []string   // The titles that have no copy within the buyer's limits.
+	Parcels     []Parcel
+	Total       Kurus // The purchases' prices, plus the parcels' shipping.
+	LowerBound  Kurus // No basket of the same titles, within the buyer's limits, costs less.
+}
+
+// Find's errors wrap one of these, the storefront's own error, or the context's.
+var (
+	ErrRepeatedTitle    = errors.New("basket: a title is wanted more than once")
+	ErrBackwardEditions = errors.New("basket: the oldest edition allowed is after the newest")
+	ErrOutOfOrder       = errors.New("basket: an offer came after a dearer one")
+	ErrRepeatedListing  = errors.New("basket: a listing was offered more than once")
+	ErrTotalTooLarge    = errors.New("basket: the total doesn't fit in 64 bits")
+
+	// ErrAborted means that the library met a value that its types rule out, such as a negative
+	// price, or that it ran out of memory or stack. The error's text says which.
+	ErrAborted = errors.New("basket: the library stopped")
+)

@@ -1,0 +1,144 @@
+package basket_test
+
+import (
+	"context"
+	"errors"
+	"math"
+	"reflect"
+	"strings"
+	"testing"
+
+	"basket"
+	"basket/shop"
+)
+
+var twoTitles = []basket.Want{{Title: "İnce Memed"}, {Title: "Huzur"}}
+
+func smallShop() *shop.Shop {
+	s := shop.New()
+	s.List("İnce Memed", basket.Offer{Seller: 7, Price: 80_50, Condition: basket.Fair, Edition: 3})
+	s.List("İnce Memed", basket.Offer{Seller: 7, Price: 95_00, Condition: basket.LikeNew, Edition: 4})
+	s.List("Huzur", basket.Offer{Seller: 7, Price: 60_25, Condition: basket.VeryGood})
+	s.Tariffs[7] = shop.Tariff{Fee: 39_90, PerBook: 5_01}
+	return s
+}
+
+// hooked is a storefront that runs a hook before each quote, and fails if the hook does.
+type hooked struct {
+	basket.Storefront
+	hook func() error
+}
+
+func (h hooked) Quote(ctx context.Context, seller int64, copies []basket.Offer) (basket.Kurus, error) {
+	if err := h.hook(); err != nil {
+		return 0, err
+	}
+	return h.Storefront.Quote(ctx, seller, copies)
+}
+
+func TestEveryFieldCrossesOver(t *testing.T) {
+	got, err := basket.Find(t.Context(), smallShop(), []basket.Want{
+		{Title: "İnce Memed", WorstCondition: basket.LikeNew, OldestEdition: 2, NewestEdition: 4},
+		{Title: "Çalıkuşu"},
+		{Title: ""},
+		{Title: "Huzur", WorstCondition: basket.VeryGood},
+	})
+
+	memed := basket.Offer{Listing: 2, Seller: 7, Price: 95_00, Condition: basket.LikeNew, Edition: 4}
+	huzur := basket.Offer{Listing: 3, Seller: 7, Price: 60_25, Condition: basket.VeryGood}
+	want := basket.Basket{
+		Purchases:   []basket.Purchase{{Title: "İnce Memed", Offer: memed}, {Title: "Huzur", Offer: huzur}},
+		Unavailable: []string{"Çalıkuşu", ""},
+		Parcels:     []basket.Parcel{{Seller: 7, Copies: []basket.Offer{memed, huzur}, Shipping: 49_92}},
+		Total:       205_17,
+		LowerBound:  155_25,
+	}
+	if err != nil || !reflect.DeepEqual(got, want) {
+		t.Fatalf("got %+v, %v\nwant %+v", got, err, want)
+	}
+}
+
+func TestAnEmptyListCostsNothing(t *testing.T) {
+	got, err := basket.Find(t.Context(), smallShop(), nil)
+	if err != nil || got.Total != 0 || len(got.Purchases) != 0 {
+		t.Fatalf("got %+v, %v", got, err)
+	}
+}
+
+func TestBadListsAreRefused(t *testing.T) {
+	for _, c := range []struct {
+		wants []basket.Want
+		err   error
+		text  string
+	}{
+		{[]basket.Want{{Title: "Kar"}, {Title: "Kar"}}, basket.ErrRepeatedTitle, `"Kar"`},
+		{[]basket.Want{{Title: "Kar", OldestEdition: 3, NewestEdition: 2}}, basket.ErrBackwardEditions, `"Kar"`},
+		{[]basket.Want{{Title: "Kar", OldestEdition: -1}}, basket.ErrAborted, "valid Edition"},
+		{[]basket.Want{{Title: "Kar", WorstCondition: 5}}, basket.ErrAborted, "at the boundary"},
+		{[]basket.Want{{Title: "\xff"}}, basket.ErrAborted, "at the boundary"},
+	} {
+		_, err := basket.Find(t.Context(), smallShop(), c.wants)
+		if !errors.Is(err, c.err) || !strings.Contains(err.Error(), c.text) {
+			t.Errorf("%+v: got %v, want %v with %s", c.wants, err, c.err, c.text)
+		}
+	}
+}
+
+func TestBadAnswersAreRefused(t *testing.T) {
+	for _, c := range []struct {
+		spoil func(s *shop.Shop)
+		err   error
+		text  string
+	}{
+		{func(s *shop.Shop) { s.Shelves["İnce Memed"][1].Price = 1 }, basket.ErrOutOfOrder, "listing 2"},
+		{func(s *shop.Shop) { s.Shelves["Huzur"][0].Listing = 1 }, basket.ErrRepeatedListing, "listing 1"},
+		{func(s *shop.Shop) { s.Shelves["Huzur"][0].Price = math.MaxInt64 }, basket.ErrTotalTooLarge, ""},
+		{func(s *shop.Shop) { s.Shelves["Huzur"][0].Price = -1 }, basket.ErrAborted, "valid Kurus"},
+		{func(s *shop.Shop) { s.Shelves["Huzur"][0].Condition = 5 }, basket.ErrAborted, "at the boundary"},
+		{func(s *shop.Shop) { s.Tariffs[7] = shop.Tariff{Fee: -1} }, basket.ErrAborted, "valid Kurus"},
+	} {
+		s := smallShop()
+		c.spoil(s)
+		_, err := basket.Find(t.Context(), s, twoTitles)
+		if !errors.Is(err, c.err) || !strings.Contains(err.Error(), c.text) {
+			t.Errorf("got %v, want %v with %q", err, c.err, c.text)
+		}
+	}
+}
+
+func TestTheStorefrontsErrorComesBack(t *testing.T) {
+	down := errors.New("the carrier is down")
+	_, err := basket.Find(t.Context(), hooked{smallShop(), func() error { return down }}, twoTitles)
+	if !errors.Is(err, down) {
+		t.Fatalf("got %v", err)
+	}
+}
+
+func TestTheStorefrontsPanicComesBack(t *testing.T) {
+	defer func() {
+		if got := recover(); got != "no tariff" {
+			t.Fatalf("got %v", got)
+		}
+	}()
+	basket.Find(t.Context(), hooked{smallShop(), func() error { panic("no tariff") }}, twoTitles)
+}
+
+func TestAContextThatHasEndedGivesNoBasket(t *testing.T) {
+	ctx, cancel := context.WithCancel(t.Context())
+	cancel()
+	if _, err := basket.Find(ctx, smallShop(), twoTitles); !errors.Is(err, context.Canceled) {
+		t.Fatalf("got %v", err)
+	}
+}
+
+func TestAStorefrontMaySearchWhileItAnswers(t *testing.T) {
+	outer := smallShop()
+	outer.Shelves["Huzur"][0].Seller = 8 // Its free parcel is quoted after the inner search.
+	got, err := basket.Find(t.Context(), hooked{outer, func() error {
+		_, err := basket.Find(t.Context(), smallShop(), twoTitles)
+		return err
+	}}, twoTitles)
+	if err != nil || got.Total != 185_66 {
+		t.Fatalf("got %+v, %v", got, err)
+	}
+}

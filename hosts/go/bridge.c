@@ -1,0 +1,43 @@
+// Passes the library's questions on to Go.
+
+#include "lib/basket_rt.c"
+#include "lib/basket_try.c"
+
+#include "_cgo_export.h"
+
+// The library's operations take no context, but they run on the thread that called it.
+static __thread uintptr_t current_call;
+
+basket_TryStatus find_with(uintptr_t call, basket_Heap *heap, basket_WantSlice wants,
+                           basket_BasketOrProblemOrTrouble *result) {
+  // A storefront may start a search of its own while it answers.
+  uintptr_t outer_call = current_call;
+  current_call = call;
+  basket_TryStatus status = basket_try_find(heap, wants, result);
+  current_call = outer_call;
+  return status;
+}
+
+static basket_Trouble trouble_of(Reply reply) {
+  return reply == OUT_OF_TIME ? basket_Trouble_out_of_time : basket_Trouble_broken;
+}
+
+basket_OfferListOrTrouble basket_Storefront_offers(basket_Str title, int64_t skip) {
+  basket_OfferList page = {0};
+  Reply reply = goOffers(current_call, title, skip, &page);
+  if (reply == ANSWERED) {
+    return (basket_OfferListOrTrouble){.kind = basket_OfferListOrTrouble_ok, .ok = page};
+  }
+
+  return (basket_OfferListOrTrouble){.kind = basket_OfferListOrTrouble_failed, .failed = trouble_of(reply)};
+}
+
+basket_IntOrTrouble basket_Storefront_quote(int64_t seller, basket_OfferSlice copies) {
+  int64_t fee = 0;
+  Reply reply = goQuote(current_call, seller, copies, &fee);
+  if (reply == ANSWERED) {
+    return (basket_IntOrTrouble){.kind = basket_IntOrTrouble_ok, .ok = fee};
+  }
+
+  return (basket_IntOrTrouble){.kind = basket_IntOrTrouble_failed, .failed = trouble_of(reply)};
+}

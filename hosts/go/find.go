@@ -1,0 +1,116 @@
+package basket
+
+// #cgo LDFLAGS: ${SRCDIR}/lib/libbasket.a
+// #include "bridge.h"
+import "C"
+
+import (
+	"context"
+	_ "embed"
+	"fmt"
+	"runtime"
+	"runtime/cgo"
+	"unsafe"
+)
+
+// Go's build cache ignores the archive in LDFLAGS. Embedding it makes a new build count as a change.
+//
+//go:embed lib/libbasket.a
+var _ string
+
+// Find chooses one copy of each title that can be had. Any number of goroutines may call it at once.
+func Find(ctx context.Context, store Storefront, wants []Want) (Basket, error) {
+	c := &call{ctx: ctx, store: store}
+	defer c.pinner.Unpin()
+	handle := cgo.NewHandle(c)
+	defer handle.Delete()
+
+	// All that the library allocates is in this heap, including its result.
+	heap := (*C.basket_Heap)(C.calloc(1, C.sizeof_basket_Heap))
+	defer C.free(unsafe.Pointer(heap))
+	defer C.basket_free_heap(heap)
+
+	// The reason for an abort is kept by the thread. The unlock isn't deferred, so that a
+	// storefront that calls runtime.Goexit ends the thread along with its unfinished call.
+	runtime.LockOSThread()
+	var result C.basket_BasketOrProblemOrTrouble
+	var aborted error
+	if C.find_with(C.uintptr_t(handle), heap, wantsToC(wants, &c.pinner), &result) != C.basket_RETURNED {
+		aborted = fmt.Errorf("%w: %s", ErrAborted, C.GoString(C.basket_stopped()))
+	}
+	runtime.UnlockOSThread()
+
+	if c.panicked != nil {
+		panic(c.panicked)
+	}
+	if aborted != nil {
+		return Basket{}, aborted
+	}
+	if result.kind == C.basket_BasketOrProblemOrTrouble_ok {
+		return basketFromC(payload[C.basket_Basket](result.anon0[:])), nil
+	}
+
+	failure := payload[C.basket_ProblemOrTrouble](result.anon0[:])
+	if failure.kind == C.basket_ProblemOrTrouble_Problem {
+		return Basket{}, problemFromC(payload[C.basket_Problem](failure.anon0[:]))
+	}
+	return Basket{}, c.err
+}
+
+// A call is the state of one Find.
+type call struct {
+	ctx      context.Context
+	store    Storefront
+	pinner   runtime.Pinner // Holds the Go memory that the library has been lent.
+	err      error          // Why the storefront gave no answer.
+	panicked any            // A panic mustn't unwind through the library, so it waits here.
+}
+
+// ask puts one question to the storefront, unless time is up.
+func (c *call) ask(question func() error) (reply C.Reply) {
+	defer func() {
+		if c.panicked = recover(); c.panicked != nil {
+			reply = C.BROKEN
+		}
+	}()
+
+	if c.ctx.Err() == nil {
+		if c.err = question(); c.err == nil {
+			return C.ANSWERED
+		}
+	}
+
+	// A storefront that's cut off may report that by any error, so the context decides.
+	if err := c.ctx.Err(); err != nil {
+		c.err = fmt.Errorf("basket: %w", err)
+		return C.OUT_OF_TIME
+	}
+	return C.BROKEN
+}
+
+//export goOffers
+func goOffers(handle C.uintptr_t, title C.basket_Str, skip C.int64_t, page *C.basket_OfferList) C.Reply {
+	c := cgo.Handle(handle).Value().(*call)
+	return c.ask(func() error {
+		name := stringFromC(title.data, title.size)
+		offers, err := c.store.Offers(c.ctx, name, int(skip))
+		if err != nil {
+			return fmt.Errorf("basket: reading the offers for %q: %w", name, err)
+		}
+		*page = offersToC(offers, &c.pinner)
+		return nil
+	})
+}
+
+//export goQuote
+func goQuote(handle C.uintptr_t, seller C.int64_t, copies C.basket_OfferSlice, fee *C.int64_t) C.Reply {
+	c := cgo.Handle(handle).Value().(*call)
+	return c.ask(func() error {
+		quote, err := c.store.Quote(c.ctx, int64(seller), listFromC(copies.data, copies.size, offerFromC))
+		if err != nil {
+			return fmt.Errorf("basket: asking seller %d for a quote: %w", seller, err)
+		}
+		*fee = C.int64_t(quote)
+		return nil
+	})
+}
