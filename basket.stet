@@ -2,7 +2,9 @@
 
 import ./src/bill { Bill, Parcel }
 import ./src/books { Kurus, Offer, Want }
+import ./src/market { Market }
 import ./src/quotes { Quotes }
+import ./src/search { Best, search }
 import ./src/storefront { Problem, Trouble }
 import ./src/supply { Supply }
 
@@ -31,12 +33,36 @@ export fn find(wants: [Want]) -> Basket fails Problem | Trouble {
     }
   }
 
+  // The first basket has the cheapest copy of each title.
   var quotes = Quotes.new()
-  chosen = supplies.map(supply => supply.copies[0])
-  bill = Bill.below(Int.max_value(), chosen, edit quotes) else fail Problem.total_too_large
-  purchases = supplies.map(supply => Purchase { title: supply.want.title, offer: supply.copies[0] })
-  lower_bound = chosen.sum(offer => offer.price)
-  Basket { purchases, unavailable, parcels: bill.parcels, total: bill.total, lower_bound }
+  cheapest = supplies.map(supply => supply.copies[0])
+  first = Bill.below(Int.max_value(), cheapest, edit quotes) else fail Problem.total_too_large
+  var best = Best { picks: List.filled(supplies.size, 0), total: first.total }
+
+  // A copy is no use if its extra price is as much as all of that basket's shipping.
+  shipping = first.parcels.sum(parcel => parcel.shipping)
+  for edit supply in supplies {
+    supply.read_below(supply.copies[0].price + shipping, edit listings)
+  }
+
+  market = Market.new(supplies.map(supply => supply.copies))
+  search(market, edit best, edit quotes)
+
+  chosen = market.offers(best.picks)
+  bill =
+    Bill.below(Int.max_value(), chosen, edit quotes) else panic("it's no dearer than the first")
+  purchases = List.filled_by(chosen.size, at => Purchase {
+    title: supplies[at].want.title,
+    offer: chosen[at],
+  })
+
+  Basket {
+    purchases,
+    unavailable,
+    parcels: bill.parcels,
+    total: bill.total,
+    lower_bound: best.total,
+  }
 }
 
 fn check_wants(wants: [Want]) {

@@ -58,3 +58,73 @@ test "a total that doesn't fit is refused, whether it's from prices or from ship
   Storefront.tariffs[1] = Tariff { fee: 11 }
   expect find(any_copy_of(["Huzur"])) fails Problem.total_too_large
 }
+
+test "dearer books from one seller beat a delivery fee for each" {
+  for seller, title in ["Huzur", "Yaban", "Kar"] {
+    Storefront.list(title, seller, 50_00)
+    Storefront.list(title, 9, 70_00)
+  }
+
+  for seller in [0, 1, 2, 9] { Storefront.tariffs[seller] = Tariff { fee: 45_00 } }
+
+  basket = find(any_copy_of(["Huzur", "Yaban", "Kar"]))
+  expect listings(basket) == [2, 4, 6]
+  expect basket.total == 255_00 and basket.lower_bound == 255_00
+}
+
+test "a seller's dearer copy is chosen if it just earns free shipping" {
+  Storefront.list("Huzur", 1, 100_00)
+  Storefront.list("Yaban", 1, 90_00)
+  Storefront.list("Yaban", 1, 99_99)
+  Storefront.list("Yaban", 1, 100_00)
+  Storefront.list("Yaban", 1, 100_01)
+  Storefront.tariffs[1] = Tariff { fee: 45_00, free_from: 200_00 }
+
+  basket = find(any_copy_of(["Huzur", "Yaban"]))
+  expect listings(basket) == [1, 4] and basket.total == 200_00
+}
+
+test "a copy that saves one kuruş is found on a later page" {
+  for seller in 1..=6 {
+    Storefront.list("Huzur", seller, 100_00)
+    Storefront.tariffs[seller] = Tariff { fee: 45_00 }
+  }
+
+  Storefront.list("Huzur", 7, 144_99)
+  expect find(any_copy_of(["Huzur"])).total == 144_99
+}
+
+test "offers that are too dear to matter aren't read or quoted" {
+  Storefront.tariffs[1] = Tariff { fee: 45_00 }
+  for seller in 1..=100 { Storefront.list("Huzur", seller, 45_00 * seller) }
+
+  expect find(any_copy_of(["Huzur"])).total == 90_00
+  expect Storefront.offers.calls.size == 1 and Storefront.quote.calls.size == 1
+}
+
+test "copies and quotes near the largest Int are passed over" {
+  Storefront.page_size = 10
+  for title in ["Huzur", "Yaban"] {
+    Storefront.list(title, 1, 10)
+    Storefront.list(title, 2, 11)
+    Storefront.list(title, 3, Int.max_value())
+  }
+
+  Storefront.tariffs[1] = Tariff { fee: 50 }
+  Storefront.tariffs[2] = Tariff { fee: Int.max_value() }
+  expect find(any_copy_of(["Huzur", "Yaban"])).total == 70
+}
+
+test "no parcel is quoted twice" {
+  for title in ["Huzur", "Yaban", "Kar"] {
+    for seller in 1..=3 { Storefront.list(title, seller, 50_00 + seller) }
+  }
+
+  for seller in 1..=3 {
+    Storefront.tariffs[seller] = Tariff { per_book: 50_00 - 1_00 * seller }
+  }
+
+  _ = find(any_copy_of(["Huzur", "Yaban", "Kar"]))
+  asked = Storefront.quote.calls.map(call => call.args.copies.map(offer => offer.listing))
+  expect asked.size > 3 and Set.of(asked).size == asked.size
+}

@@ -4,7 +4,13 @@ import ./books { Condition, Edition, Kurus, Offer }
 import ./storefront { Storefront }
 
 // How a seller charges for a parcel.
-pub data Tariff { fee: Kurus = 0, per_book: Kurus = 0, free_from: Kurus? = none }
+pub data Tariff {
+  fee: Kurus = 0,
+  per_book: Kurus = 0,
+  free_from: Kurus? = none,
+  // Up to this much is added, by a hash of the copies. So a larger parcel may cost less.
+  whim: Kurus = 0,
+}
 
 pub data Shop {
   // Each title's offers, in the order that they're given out.
@@ -32,7 +38,8 @@ pub fn Shop.list(
 pub fn Shop.shipping(self, seller: Int, copies: [Offer]) -> Kurus {
   tariff = @tariffs.get(seller) else return 0
   if tariff.free_from is some(least) and copies.sum(offer => offer.price) >= least { return 0 }
-  tariff.fee + tariff.per_book * copies.size
+  hash = copies.sum(offer => (offer.listing * 7919).pow(2) % 10_007)
+  tariff.fee + tariff.per_book * copies.size + hash % (tariff.whim + 1)
 }
 
 pub Shop is Storefront {

@@ -51,7 +51,7 @@ func TestEveryFieldCrossesOver(t *testing.T) {
 		Unavailable: []string{"Çalıkuşu", ""},
 		Parcels:     []basket.Parcel{{Seller: 7, Copies: []basket.Offer{memed, huzur}, Shipping: 49_92}},
 		Total:       205_17,
-		LowerBound:  155_25,
+		LowerBound:  205_17,
 	}
 	if err != nil || !reflect.DeepEqual(got, want) {
 		t.Fatalf("got %+v, %v\nwant %+v", got, err, want)

@@ -1,0 +1,61 @@
+// The copies that a search chooses among, arranged so that it can visit one seller at a time.
+
+import ./books { Kurus, Offer }
+
+// A seller's turn is its place in the order that sellers are visited.
+pub data Candidate { offer: Offer, turn: Size }
+
+// For each title, the position of one of its candidates.
+pub type Picks = List<Size>
+
+pub type Market {
+  // Each title's candidates, cheapest first.
+  pub readonly titles: List<List<Candidate>>,
+  pub readonly seller_count: Size,
+}
+
+// Takes each title's copies, cheapest first.
+pub fn Market.new(copies: [List<Offer>]) -> Market {
+  var stock = Map<Int, Int>()
+  for offers in copies {
+    for offer in offers { stock.increment(offer.seller) }
+  }
+
+  // The large sellers have by far the most parcels. By leaving them until last, when there's little
+  // doubt about the rest of the basket, the search rules out most of those without a quote.
+  sellers = stock.keys().sorted_by(seller => stock[seller])
+  var turns = Map<Int, Size>()
+  for turn, seller in sellers { turns[seller] = turn }
+
+  titles = copies.map(offers => offers.map(offer => Candidate { offer, turn: turns[offer.seller] }))
+  Market { titles, seller_count: sellers.size }
+}
+
+pub fn Market.offers(self, picks: [Size]) -> List<Offer> {
+  List.filled_by(@titles.size, title => @titles[title][picks[title]].offer)
+}
+
+// What's left of one title when a seller's turn comes.
+pub data Stock {
+  // The positions of this seller's own copies, cheapest first.
+  own: List<Size>,
+  // The lowest price from this seller or a later one.
+  floor: Kurus?,
+  // The lowest price from a later one.
+  later_floor: Kurus?,
+}
+
+pub fn Market.stock(self, title: Size, turn: Size) -> Stock {
+  var stock = Stock { own: [], floor: none, later_floor: none }
+  for position, candidate in @titles[title] {
+    if candidate.turn < turn { continue }
+    if stock.floor is none { stock.floor = candidate.offer.price }
+    if candidate.turn == turn {
+      stock.own.push(position)
+    } else if stock.later_floor is none {
+      stock.later_floor = candidate.offer.price
+    }
+  }
+
+  stock
+}
