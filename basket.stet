@@ -2,13 +2,17 @@
 
 import ./src/bill { Bill, Parcel }
 import ./src/books { Kurus, Offer, Want }
+import ./src/budget { Budget, LimitReached, Limits }
 import ./src/market { Market }
 import ./src/quotes { Quotes }
-import ./src/search { Best, search }
+import ./src/search { Best, Search }
 import ./src/storefront { Problem, Trouble }
 import ./src/supply { Supply }
 
 pub data Purchase { title: Text, offer: Offer }
+
+// Either the basket is the cheapest, or this is what stopped the search before it could tell.
+pub type Outcome = cheapest | quote_limit | step_limit | memory_limit | out_of_time
 
 pub data Basket {
   // Both lists are in the order that the titles were asked for.
@@ -19,10 +23,12 @@ pub data Basket {
   total: Kurus,
   // No basket of the same titles, within the buyer's limits, costs less than this.
   lower_bound: Kurus,
+  outcome: Outcome,
 }
 
-// Chooses one copy of each title that can be had.
-export fn find(wants: [Want]) -> Basket fails Problem | Trouble {
+// Chooses one copy of each title that can be had. Running out of time is a failure only if there's
+// no basket yet.
+export fn find(wants: [Want], limits: Limits = Limits {}) -> Basket fails Problem | Trouble {
   check_wants(wants)
 
   var listings = Set<Int>(), supplies = List<Supply>(), unavailable = List<Text>()
@@ -33,35 +39,28 @@ export fn find(wants: [Want]) -> Basket fails Problem | Trouble {
     }
   }
 
-  // The first basket has the cheapest copy of each title.
-  var quotes = Quotes.new()
-  cheapest = supplies.map(supply => supply.copies[0])
-  first = Bill.below(Int.max_value(), cheapest, edit quotes) else fail Problem.total_too_large
-  var best = Best { picks: List.filled(supplies.size, 0), total: first.total }
-
-  // A copy is no use if its extra price is as much as all of that basket's shipping.
-  shipping = first.parcels.sum(parcel => parcel.shipping)
-  for edit supply in supplies {
-    supply.read_below(supply.copies[0].price + shipping, edit listings)
-  }
-
-  market = Market.new(supplies.map(supply => supply.copies))
-  search(market, edit best, edit quotes)
-
-  chosen = market.offers(best.picks)
-  bill =
-    Bill.below(Int.max_value(), chosen, edit quotes) else panic("it's no dearer than the first")
-  purchases = List.filled_by(chosen.size, at => Purchase {
-    title: supplies[at].want.title,
-    offer: chosen[at],
+  var search = start_search(supplies, limits)
+  stop = stop_of(() => {
+    read_useful_offers(edit supplies, search.best.total - search.lower_bound, edit listings)
+    search.run(Market.new(supplies.map(supply => supply.copies)))
   })
 
+  chosen = List.filled_by(supplies.size, at => supplies[at].copies[search.best.picks[at]])
+  bill = bill_of(chosen, edit search.quotes)
   Basket {
-    purchases,
+    purchases: List.filled_by(chosen.size, at => Purchase {
+      title: supplies[at].want.title,
+      offer: chosen[at],
+    }),
     unavailable,
     parcels: bill.parcels,
     total: bill.total,
-    lower_bound: best.total,
+    lower_bound: search.lower_bound,
+    outcome: if search.lower_bound == bill.total {
+      :cheapest
+    } else {
+      stop else panic("a search that ends closes the gap")
+    },
   }
 }
 
@@ -78,4 +77,49 @@ fn check_wants(wants: [Want]) {
       fail Problem.backward_editions(want.title)
     }
   }
+}
+
+// Starts from the cheapest copy of each title. Their prices alone are the first lower bound.
+fn start_search(supplies: [Supply], limits: Limits) -> Search {
+  var quotes = Quotes.new(max(limits.max_quotes, supplies.size))
+  cheapest = supplies.map(supply => supply.copies[0])
+  best = Best { picks: List.filled(supplies.size, 0), total: bill_of(cheapest, edit quotes).total }
+  Search {
+    quotes,
+    budget: Budget.new(limits),
+    best,
+    lower_bound: cheapest.sum(offer => offer.price),
+  }
+}
+
+// This is for the first basket, and for one whose quotes are all known.
+fn bill_of(chosen: [Offer], edit quotes: Quotes) -> Bill {
+  bill = Bill.below(Int.max_value(), chosen, edit quotes) catch LimitReached(_) {
+    panic("the limit allows a quote for each title")
+  }
+
+  bill else fail Problem.total_too_large
+}
+
+// A copy is no use if its extra price is as much as all the shipping of the first basket.
+fn read_useful_offers(edit supplies: [Supply], shipping: Kurus, edit listings: Set<Int>) {
+  for edit supply in supplies {
+    supply.read_below(supply.copies[0].price + shipping, edit listings)
+  }
+}
+
+// Runs some work, and returns what cut it short, if anything did.
+fn stop_of(work: fn() fails LimitReached | Trouble | Problem) -> Outcome? {
+  work() catch e {
+    match e {
+      LimitReached(:quotes) => return :quote_limit
+      LimitReached(:steps) => return :step_limit
+      LimitReached(:memory) => return :memory_limit
+      Trouble(:out_of_time) => return :out_of_time
+      Trouble(:broken) => fail Trouble.broken
+      Problem(problem) => fail problem
+    }
+  }
+
+  none
 }

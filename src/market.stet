@@ -12,6 +12,7 @@ pub type Market {
   // Each title's candidates, cheapest first.
   pub readonly titles: List<List<Candidate>>,
   pub readonly seller_count: Size,
+  pub readonly copy_count: Size,
 }
 
 // Takes each title's copies, cheapest first.
@@ -28,7 +29,7 @@ pub fn Market.new(copies: [List<Offer>]) -> Market {
   for turn, seller in sellers { turns[seller] = turn }
 
   titles = copies.map(offers => offers.map(offer => Candidate { offer, turn: turns[offer.seller] }))
-  Market { titles, seller_count: sellers.size }
+  Market { titles, seller_count: sellers.size, copy_count: copies.sum(offers => offers.size) }
 }
 
 pub fn Market.offers(self, picks: [Size]) -> List<Offer> {

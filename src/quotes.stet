@@ -1,12 +1,13 @@
 // Remembers shipping quotes, so that the storefront is asked about each parcel only once.
 
 import ./books { Kurus, Offer }
+import ./budget { LimitReached }
 import ./storefront { Storefront }
 
 // A parcel's copies name its seller, so they're enough for a key.
-pub type Quotes { pub readonly known: Map<List<Offer>, Kurus> }
+pub type Quotes { pub readonly known: Map<List<Offer>, Kurus>, max_count: Size }
 
-pub fn Quotes.new() -> Quotes { Quotes { known: Map() } }
+pub fn Quotes.new(max_count: Size) -> Quotes { Quotes { known: Map(), max_count } }
 
 // Returns the shipping for one seller's parcel. List its copies in the order of the buyer's titles.
 pub fn Quotes.shipping(edit self, copies: [Offer]) -> Kurus {
@@ -25,6 +26,7 @@ pub fn Quotes.shipping(edit self, copies: [Offer]) -> Kurus {
   claim every other, _ in @known { other == copies or (old @known).has(other) }
 
   if @known.get(copies) is some(fee) { return fee }
+  if @known.size >= @max_count { fail LimitReached.quotes }
   fee = Storefront.quote(copies[0].seller, copies)
   @known[copies] = fee
   fee

@@ -1,7 +1,7 @@
 // A storefront for tests.
 
 import ./books { Condition, Edition, Kurus, Offer }
-import ./storefront { Storefront }
+import ./storefront { Storefront, Trouble }
 
 // How a seller charges for a parcel.
 pub data Tariff {
@@ -16,6 +16,8 @@ pub data Shop {
   // Each title's offers, in the order that they're given out.
   shelves: Map<Text, List<Offer>> = Map(),
   tariffs: Map<Int, Tariff> = Map(),
+  // What goes wrong when a seller is asked for a quote.
+  troubles: Map<Int, Trouble> = Map(),
   page_size: Size = 2,
   listing_count: Size = 0,
 }
@@ -48,5 +50,10 @@ pub Shop is Storefront {
     copy shelf[skip..].first_items(@page_size)
   }
 
-  fn quote(self, seller: Int, copies: [Offer]) -> Kurus { @shipping(seller, copies) }
+  fn quote(self, seller: Int, copies: [Offer]) -> Kurus {
+    if @troubles.get(seller) is some(trouble) { fail trouble }
+    @shipping(seller, copies)
+  }
+
+  fn is_out_of_time(self) -> Bool { false }
 }

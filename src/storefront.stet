@@ -13,6 +13,9 @@ pub port Storefront {
 
   // Returns what a seller charges to ship exactly these copies together.
   quote(seller: Int, copies: [Offer]) -> Kurus fails Trouble
+
+  // Says whether the caller wants an answer now.
+  is_out_of_time() -> Bool
 }
 
 // Why a request can't be answered, when the storefront has answered all that it was asked.

@@ -1,8 +1,9 @@
 // Compares the library with a model that bills every possible basket, in small made-up shops.
 
 import random
-import /basket { Basket, find }
+import /basket { Basket, Outcome, find }
 import /src/books { Condition, Edition, Offer, Want }
+import /src/budget { Limits }
 import /src/shop { Shop, Tariff }
 import /src/storefront { Storefront }
 
@@ -101,4 +102,20 @@ test "the basket is the cheapest of all" {
   basket = with Storefront = made_up.shop { find(made_up.wants) }
   expect_sound(made_up, basket)
   expect basket.total == least_cost(made_up) and basket.lower_bound == basket.total
+  expect basket.outcome == :cheapest
+}
+
+test "a search that's cut short claims no more than is true" {
+  seed = each(0..3000)
+  made_up = world(seed)
+  (limits, stop) = match seed % 3 {
+    0 => (Limits { max_quotes: seed % 20 }, Outcome.quote_limit)
+    1 => (Limits { max_steps: seed }, Outcome.step_limit)
+    else => (Limits { max_bytes: seed }, Outcome.memory_limit)
+  }
+
+  basket = with Storefront = made_up.shop { find(made_up.wants, limits) }
+  expect_sound(made_up, basket)
+  expect basket.lower_bound <= least_cost(made_up)
+  expect basket.outcome == if basket.lower_bound == basket.total { :cheapest } else { stop }
 }

@@ -55,6 +55,24 @@ type Storefront interface {
 	Quote(ctx context.Context, seller int64, copies []Offer) (Kurus, error)
 }
 
+// Limits bounds the work of one search. A field that's zero has its default.
+type Limits struct {
+	MaxQuotes int64 // Default 50,000. A limit below the number of titles counts as that number.
+	MaxSteps  int64 // Default 1,000,000,000. A step takes a few nanoseconds.
+	MaxBytes  int64 // Default 64 MiB. Roughly how much memory the partial baskets may take.
+}
+
+// Outcome says that a basket is the cheapest, or what stopped the search before it could tell.
+type Outcome string
+
+const (
+	Cheapest    Outcome = "cheapest"
+	QuoteLimit  Outcome = "quote limit"
+	StepLimit   Outcome = "step limit"
+	MemoryLimit Outcome = "memory limit"
+	OutOfTime   Outcome = "out of time"
+)
+
 // Purchase is the copy that was chosen for a title.
 type Purchase struct {
 	Title string
@@ -75,6 +93,7 @@ type Basket struct {
 	Parcels     []Parcel
 	Total       Kurus // The purchases' prices, plus the parcels' shipping.
 	LowerBound  Kurus // No basket of the same titles, within the buyer's limits, costs less.
+	Outcome     Outcome
 }
 
 // Find's errors wrap one of these, the storefront's own error, or the context's.

@@ -42,7 +42,7 @@ func TestEveryFieldCrossesOver(t *testing.T) {
 		{Title: "Çalıkuşu"},
 		{Title: ""},
 		{Title: "Huzur", WorstCondition: basket.VeryGood},
-	})
+	}, basket.Limits{})
 
 	memed := basket.Offer{Listing: 2, Seller: 7, Price: 95_00, Condition: basket.LikeNew, Edition: 4}
 	huzur := basket.Offer{Listing: 3, Seller: 7, Price: 60_25, Condition: basket.VeryGood}
@@ -52,6 +52,7 @@ func TestEveryFieldCrossesOver(t *testing.T) {
 		Parcels:     []basket.Parcel{{Seller: 7, Copies: []basket.Offer{memed, huzur}, Shipping: 49_92}},
 		Total:       205_17,
 		LowerBound:  205_17,
+		Outcome:     basket.Cheapest,
 	}
 	if err != nil || !reflect.DeepEqual(got, want) {
 		t.Fatalf("got %+v, %v\nwant %+v", got, err, want)
@@ -59,7 +60,7 @@ func TestEveryFieldCrossesOver(t *testing.T) {
 }
 
 func TestAnEmptyListCostsNothing(t *testing.T) {
-	got, err := basket.Find(t.Context(), smallShop(), nil)
+	got, err := basket.Find(t.Context(), smallShop(), nil, basket.Limits{})
 	if err != nil || got.Total != 0 || len(got.Purchases) != 0 {
 		t.Fatalf("got %+v, %v", got, err)
 	}
@@ -77,7 +78,7 @@ func TestBadListsAreRefused(t *testing.T) {
 		{[]basket.Want{{Title: "Kar", WorstCondition: 5}}, basket.ErrAborted, "at the boundary"},
 		{[]basket.Want{{Title: "\xff"}}, basket.ErrAborted, "at the boundary"},
 	} {
-		_, err := basket.Find(t.Context(), smallShop(), c.wants)
+		_, err := basket.Find(t.Context(), smallShop(), c.wants, basket.Limits{})
 		if !errors.Is(err, c.err) || !strings.Contains(err.Error(), c.text) {
 			t.Errorf("%+v: got %v, want %v with %s", c.wants, err, c.err, c.text)
 		}
@@ -99,7 +100,7 @@ func TestBadAnswersAreRefused(t *testing.T) {
 	} {
 		s := smallShop()
 		c.spoil(s)
-		_, err := basket.Find(t.Context(), s, twoTitles)
+		_, err := basket.Find(t.Context(), s, twoTitles, basket.Limits{})
 		if !errors.Is(err, c.err) || !strings.Contains(err.Error(), c.text) {
 			t.Errorf("got %v, want %v with %q", err, c.err, c.text)
 		}
@@ -108,7 +109,7 @@ func TestBadAnswersAreRefused(t *testing.T) {
 
 func TestTheStorefrontsErrorComesBack(t *testing.T) {
 	down := errors.New("the carrier is down")
-	_, err := basket.Find(t.Context(), hooked{smallShop(), func() error { return down }}, twoTitles)
+	_, err := basket.Find(t.Context(), hooked{smallShop(), func() error { return down }}, twoTitles, basket.Limits{})
 	if !errors.Is(err, down) {
 		t.Fatalf("got %v", err)
 	}
@@ -120,13 +121,13 @@ func TestTheStorefrontsPanicComesBack(t *testing.T) {
 			t.Fatalf("got %v", got)
 		}
 	}()
-	basket.Find(t.Context(), hooked{smallShop(), func() error { panic("no tariff") }}, twoTitles)
+	basket.Find(t.Context(), hooked{smallShop(), func() error { panic("no tariff") }}, twoTitles, basket.Limits{})
 }
 
 func TestAContextThatHasEndedGivesNoBasket(t *testing.T) {
 	ctx, cancel := context.WithCancel(t.Context())
 	cancel()
-	if _, err := basket.Find(ctx, smallShop(), twoTitles); !errors.Is(err, context.Canceled) {
+	if _, err := basket.Find(ctx, smallShop(), twoTitles, basket.Limits{}); !errors.Is(err, context.Canceled) {
 		t.Fatalf("got %v", err)
 	}
 }
@@ -135,9 +136,9 @@ func TestAStorefrontMaySearchWhileItAnswers(t *testing.T) {
 	outer := smallShop()
 	outer.Shelves["Huzur"][0].Seller = 8 // Its free parcel is quoted after the inner search.
 	got, err := basket.Find(t.Context(), hooked{outer, func() error {
-		_, err := basket.Find(t.Context(), smallShop(), twoTitles)
+		_, err := basket.Find(t.Context(), smallShop(), twoTitles, basket.Limits{})
 		return err
-	}}, twoTitles)
+	}}, twoTitles, basket.Limits{})
 	if err != nil || got.Total != 185_66 {
 		t.Fatalf("got %+v, %v", got, err)
 	}

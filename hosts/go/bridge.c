@@ -9,11 +9,11 @@
 static __thread uintptr_t current_call;
 
 basket_TryStatus find_with(uintptr_t call, basket_Heap *heap, basket_WantSlice wants,
-                           basket_BasketOrProblemOrTrouble *result) {
+                           basket_Limits limits, basket_BasketOrProblemOrTrouble *result) {
   // A storefront may start a search of its own while it answers.
   uintptr_t outer_call = current_call;
   current_call = call;
-  basket_TryStatus status = basket_try_find(heap, wants, result);
+  basket_TryStatus status = basket_try_find(heap, wants, &limits, result);
   current_call = outer_call;
   return status;
 }
@@ -41,3 +41,5 @@ basket_IntOrTrouble basket_Storefront_quote(int64_t seller, basket_OfferSlice co
 
   return (basket_IntOrTrouble){.kind = basket_IntOrTrouble_failed, .failed = trouble_of(reply)};
 }
+
+bool basket_Storefront_is_out_of_time(void) { return goIsOutOfTime(current_call); }

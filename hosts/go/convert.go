@@ -4,6 +4,7 @@ package basket
 import "C"
 
 import (
+	"cmp"
 	"fmt"
 	"runtime"
 	"strings"
@@ -40,6 +41,16 @@ func offersToC(offers []Offer, pinner *runtime.Pinner) C.basket_OfferList {
 	}
 	pinner.Pin(unsafe.SliceData(list))
 	return C.basket_OfferList{data: unsafe.SliceData(list), size: C.size_t(len(list))}
+}
+
+func limitsToC(limits Limits) C.basket_Limits {
+	// The library takes up to 2^56, which is as good as no limit, so math.MaxInt64 may mean that too.
+	size := func(limit, byDefault int64) C.int64_t { return C.int64_t(min(cmp.Or(limit, byDefault), 1<<56)) }
+	return C.basket_Limits{
+		max_quotes: size(limits.MaxQuotes, C.basket_default_max_quotes),
+		max_steps:  size(limits.MaxSteps, C.basket_default_max_steps),
+		max_bytes:  size(limits.MaxBytes, C.basket_default_max_bytes),
+	}
 }
 
 func editionToC(edition int) C.basket_IntOrNone {
@@ -90,6 +101,14 @@ func parcelFromC(from C.basket_Parcel) Parcel {
 	}
 }
 
+var outcomes = map[C.basket_Outcome]Outcome{
+	C.basket_Outcome_cheapest:     Cheapest,
+	C.basket_Outcome_quote_limit:  QuoteLimit,
+	C.basket_Outcome_step_limit:   StepLimit,
+	C.basket_Outcome_memory_limit: MemoryLimit,
+	C.basket_Outcome_out_of_time:  OutOfTime,
+}
+
 func basketFromC(from C.basket_Basket) Basket {
 	return Basket{
 		Purchases:   listFromC(from.purchases.data, from.purchases.size, purchaseFromC),
@@ -97,6 +116,7 @@ func basketFromC(from C.basket_Basket) Basket {
 		Parcels:     listFromC(from.parcels.data, from.parcels.size, parcelFromC),
 		Total:       Kurus(from.total),
 		LowerBound:  Kurus(from.lower_bound),
+		Outcome:     outcomes[from.outcome],
 	}
 }
 

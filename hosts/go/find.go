@@ -19,7 +19,10 @@ import (
 var _ string
 
 // Find chooses one copy of each title that can be had. Any number of goroutines may call it at once.
-func Find(ctx context.Context, store Storefront, wants []Want) (Basket, error) {
+//
+// If it reaches a limit or ctx ends, it returns the best basket so far, whose Outcome says why it
+// stopped. The end of ctx is an error only if there's no basket yet.
+func Find(ctx context.Context, store Storefront, wants []Want, limits Limits) (Basket, error) {
 	c := &call{ctx: ctx, store: store}
 	defer c.pinner.Unpin()
 	handle := cgo.NewHandle(c)
@@ -35,7 +38,8 @@ func Find(ctx context.Context, store Storefront, wants []Want) (Basket, error) {
 	runtime.LockOSThread()
 	var result C.basket_BasketOrProblemOrTrouble
 	var aborted error
-	if C.find_with(C.uintptr_t(handle), heap, wantsToC(wants, &c.pinner), &result) != C.basket_RETURNED {
+	status := C.find_with(C.uintptr_t(handle), heap, wantsToC(wants, &c.pinner), limitsToC(limits), &result)
+	if status != C.basket_RETURNED {
 		aborted = fmt.Errorf("%w: %s", ErrAborted, C.GoString(C.basket_stopped()))
 	}
 	runtime.UnlockOSThread()
@@ -113,4 +117,9 @@ func goQuote(handle C.uintptr_t, seller C.int64_t, copies C.basket_OfferSlice, f
 		*fee = C.int64_t(quote)
 		return nil
 	})
+}
+
+//export goIsOutOfTime
+func goIsOutOfTime(handle C.uintptr_t) C.bool {
+	return cgo.Handle(handle).Value().(*call).ctx.Err() != nil
 }

@@ -1,0 +1,136 @@
+package basket_test
+
+import (
+	"context"
+	"errors"
+	"fmt"
+	"math"
+	"math/rand/v2"
+	"reflect"
+	"sync"
+	"testing"
+	"time"
+
+	"basket"
+	"basket/shop"
+)
+
+// marketplace makes up a shop like a real one: a few large sellers have most titles, many small
+// ones have one or two, and about half of them ship free above some amount.
+func marketplace(seed uint64, titles, offersEach, sellers int) (*shop.Shop, []basket.Want) {
+	rng := rand.New(rand.NewPCG(seed, 1))
+	s := shop.New()
+	for seller := range int64(sellers) {
+		tariff := shop.Tariff{Fee: basket.Kurus(40_00 + rng.IntN(40_00)), PerBook: basket.Kurus(rng.IntN(5_00))}
+		if rng.IntN(2) == 0 {
+			tariff.FreeFrom = basket.Kurus(300_00 + 50_00*rng.IntN(10))
+		}
+		s.Tariffs[seller] = tariff
+	}
+
+	wants := make([]basket.Want, titles)
+	for i := range wants {
+		wants[i] = basket.Want{Title: fmt.Sprint("title ", i), WorstCondition: basket.Fair}
+		lowest := 40_00 + rng.IntN(120_00)
+		for range offersEach {
+			skew := rng.Float64()
+			s.List(wants[i].Title, basket.Offer{
+				Seller:    int64(skew * skew * float64(sellers)),
+				Price:     basket.Kurus(lowest + rng.IntN(2*lowest)),
+				Condition: basket.Condition(rng.IntN(5)),
+			})
+		}
+	}
+	return s, wants
+}
+
+// find runs a search, and checks its basket against the shop.
+func find(ctx context.Context, t *testing.T, s *shop.Shop, wants []basket.Want, limits basket.Limits) basket.Basket {
+	t.Helper()
+	got, err := basket.Find(ctx, s, wants, limits)
+	if err != nil {
+		t.Error(err)
+	}
+
+	var total basket.Kurus
+	parcels := map[int64][]basket.Offer{}
+	for _, bought := range got.Purchases {
+		total += bought.Offer.Price
+		parcels[bought.Offer.Seller] = append(parcels[bought.Offer.Seller], bought.Offer)
+	}
+	for seller, copies := range parcels {
+		shipping, _ := s.Quote(ctx, seller, copies)
+		total += shipping
+	}
+
+	if len(got.Purchases)+len(got.Unavailable) != len(wants) || got.Total != total ||
+		got.LowerBound > total || (got.Outcome == basket.Cheapest) != (got.LowerBound == total) {
+		t.Errorf("the books and parcels cost %v, but got %+v", total, got)
+	}
+	return got
+}
+
+func TestEachLimitStopsTheSearch(t *testing.T) {
+	s, wants := marketplace(1, 12, 30, 200)
+	least := find(t.Context(), t, s, wants, basket.Limits{}).Total
+	for outcome, limits := range map[basket.Outcome]basket.Limits{
+		basket.Cheapest:    {MaxQuotes: math.MaxInt64, MaxSteps: math.MaxInt64, MaxBytes: math.MaxInt64},
+		basket.QuoteLimit:  {MaxQuotes: 50},
+		basket.StepLimit:   {MaxSteps: 100_000},
+		basket.MemoryLimit: {MaxBytes: 10_000},
+	} {
+		got := find(t.Context(), t, s, wants, limits)
+		if got.Outcome != outcome || got.LowerBound > least || got.Total < least {
+			t.Errorf("%+v: got %s, from %v to %v, and the least is %v", limits, got.Outcome, got.LowerBound, got.Total, least)
+		}
+	}
+
+	if _, err := basket.Find(t.Context(), s, wants, basket.Limits{MaxSteps: -1}); !errors.Is(err, basket.ErrAborted) {
+		t.Errorf("a negative limit gave %v", err)
+	}
+}
+
+func TestADeadlineGivesTheBestSoFar(t *testing.T) {
+	s, wants := marketplace(1, 60, 30, 500)
+	ctx, cancel := context.WithTimeout(t.Context(), time.Second)
+	defer cancel()
+	endless := basket.Limits{MaxQuotes: math.MaxInt64, MaxSteps: math.MaxInt64, MaxBytes: math.MaxInt64}
+	if got := find(ctx, t, s, wants, endless); got.Outcome != basket.OutOfTime {
+		t.Errorf("got %s", got.Outcome)
+	}
+}
+
+func TestAQuoteThatIsCutOffGivesTheBestSoFar(t *testing.T) {
+	s, wants := marketplace(1, 12, 30, 200)
+	ctx, cancel := context.WithCancel(t.Context())
+	defer cancel()
+	quotes := 0
+	got, err := basket.Find(ctx, hooked{s, func() error {
+		if quotes++; quotes < 40 {
+			return nil
+		}
+		cancel()
+		return errors.New("connection closed")
+	}}, wants, basket.Limits{})
+	if err != nil || got.Outcome != basket.OutOfTime || len(got.Purchases) != 12 || quotes != 40 {
+		t.Errorf("got %+v, %v, after %d quotes", got, err, quotes)
+	}
+}
+
+func TestSearchesAtTheSameTimeKeepToTheirOwnShops(t *testing.T) {
+	var group sync.WaitGroup
+	for seed := range uint64(16) {
+		s, wants := marketplace(seed, 7, 20, 30)
+		alone := find(t.Context(), t, s, wants, basket.Limits{})
+		group.Add(1)
+		go func() {
+			defer group.Done()
+			for range 20 {
+				if got := find(t.Context(), t, s, wants, basket.Limits{}); !reflect.DeepEqual(got, alone) {
+					t.Errorf("got %+v, and alone it was %+v", got, alone)
+				}
+			}
+		}()
+	}
+	group.Wait()
+}

@@ -1,0 +1,40 @@
+// Limits how much a search may do. The problem is NP-hard, so a long list can outlast any limit.
+
+import ./storefront { Storefront, Trouble }
+
+export const default_max_quotes = 50_000
+export const default_max_steps = 1_000_000_000
+export const default_max_bytes = 64 * 1024 * 1024
+
+pub data Limits {
+  // A limit below the number of titles counts as that number, so there's always one basket.
+  max_quotes: Size = default_max_quotes,
+  // A step is one look at a title or a copy, and takes a few nanoseconds.
+  max_steps: Size = default_max_steps,
+  // Roughly how much memory the partial baskets may take.
+  max_bytes: Size = default_max_bytes,
+}
+
+pub type LimitReached = quotes | steps | memory
+
+// This is about a millisecond of work.
+const steps_between_time_checks = 200_000
+
+pub type Budget { limits: Limits, steps: Size = 0, next_time_check: Int = 0 }
+
+pub fn Budget.new(limits: Limits) -> Budget { Budget { limits } }
+
+pub fn Budget.spend(edit self, steps: Size) fails LimitReached | Trouble {
+  if steps > @limits.max_steps - @steps { fail LimitReached.steps }
+  @steps += steps
+  if @steps >= @next_time_check {
+    @next_time_check = @steps + steps_between_time_checks
+    if Storefront.is_out_of_time() { fail Trouble.out_of_time }
+  }
+}
+
+pub fn Budget.check_room(self, count: Int, bytes_each: Int) fails LimitReached {
+  require bytes_each > 0
+
+  if count > @limits.max_bytes / bytes_each { fail :memory }
+}

@@ -1,0 +1,67 @@
+// What a search returns when it's stopped.
+
+import /basket { find }
+import /src/books { Want }
+import /src/budget { Limits }
+import /src/shop { Shop, Tariff }
+import /src/storefront { Storefront, Trouble }
+
+const titles: List<Text> = ["Huzur", "Yaban", "Kar", "Aylak Adam"]
+
+// Six sellers each have all four titles, and each title is cheapest at a different one. Those
+// copies cost 200 lira, and shipping them costs 180.
+fn shop() -> Shop {
+  var shop = Shop {}
+  for seller in 0..6 {
+    shop.tariffs[seller] = Tariff { fee: 45_00 }
+    for at, title in titles {
+      shop.list(title, seller, 50_00 + 10_00 * ((seller + 6 - at) % 6))
+    }
+  }
+
+  shop
+}
+
+with Storefront = shop()
+
+fn wants() -> List<Want> { titles.map(title => Want { title }) }
+
+test "with no limit in the way, the basket is the cheapest" {
+  basket = find(wants())
+  expect (basket.outcome, basket.total, basket.lower_bound) == (:cheapest, 305_00, 305_00)
+}
+
+test "with nothing to spend, the basket has the cheapest copies" {
+  basket = find(wants(), Limits { max_quotes: 0, max_steps: 0, max_bytes: 0 })
+  expect (basket.outcome, basket.total, basket.lower_bound) == (:step_limit, 380_00, 200_00)
+}
+
+test "no more quotes are asked for than the limit" {
+  max_quotes = each(4..15)
+  expect find(wants(), Limits { max_quotes }).outcome == :quote_limit
+  expect Storefront.quote.calls.size == max_quotes
+}
+
+test "the lower bound rises as a search is allowed more steps" {
+  bounds = List.filled_by(100, n => find(wants(), Limits { max_steps: 50 * n }).lower_bound)
+  expect bounds.is_sorted() and Set.of(bounds).size >= 5
+}
+
+test "running out of time before the first basket is a failure" {
+  Storefront.troubles[0] = :out_of_time
+  expect find(wants()) fails Trouble.out_of_time
+}
+
+test "running out of time afterward gives the best basket so far" {
+  Storefront.is_out_of_time.answer_next(true)
+  basket = find(wants())
+  expect (basket.outcome, basket.total, basket.lower_bound) == (:out_of_time, 380_00, 200_00)
+}
+
+test "a quote that runs out of time stops the search, and one that breaks fails it" {
+  Storefront.troubles[5] = :out_of_time
+  expect find(wants()).outcome == :out_of_time
+
+  Storefront.troubles[5] = :broken
+  expect find(wants()) fails Trouble.broken
+}
