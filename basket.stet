@@ -4,6 +4,7 @@ import ./src/bill { Bill, Parcel }
 import ./src/books { Kurus, Offer, Want }
 import ./src/budget { Budget, LimitReached, Limits }
 import ./src/market { Market }
+import ./src/merge { merge_parcels }
 import ./src/quotes { Quotes }
 import ./src/search { Best, Search }
 import ./src/storefront { Problem, Trouble }
@@ -42,7 +43,9 @@ export fn find(wants: [Want], limits: Limits = Limits {}) -> Basket fails Proble
   var search = start_search(supplies, limits)
   stop = stop_of(() => {
     read_useful_offers(edit supplies, search.best.total - search.lower_bound, edit listings)
-    search.run(Market.new(supplies.map(supply => supply.copies)))
+    market = Market.new(supplies.map(supply => supply.copies))
+    merge_parcels(edit search, market)
+    search.run(market)
   })
 
   chosen = List.filled_by(supplies.size, at => supplies[at].copies[search.best.picks[at]])

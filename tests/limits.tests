@@ -65,3 +65,8 @@ test "a quote that runs out of time stops the search, and one that breaks fails 
   Storefront.troubles[5] = :broken
   expect find(wants()) fails Trouble.broken
 }
+
+test "parcels are merged even if there's no room to branch" {
+  basket = find(wants(), Limits { max_bytes: 0 })
+  expect (basket.outcome, basket.total, basket.parcels.size) == (:memory_limit, 305_00, 1)
+}

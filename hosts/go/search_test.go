@@ -70,6 +70,28 @@ func find(ctx context.Context, t *testing.T, s *shop.Shop, wants []basket.Want, 
 	return got
 }
 
+func TestADozenPopularBooksAreSettledWithinTheDefaultLimits(t *testing.T) {
+	for _, size := range []struct{ offersEach, sellers int }{{30, 200}, {50, 50}, {500, 2000}} {
+		for seed := range uint64(3) {
+			s, wants := marketplace(seed, 12, size.offersEach, size.sellers)
+			if got := find(t.Context(), t, s, wants, basket.Limits{}); got.Outcome != basket.Cheapest {
+				t.Errorf("%+v, seed %d: got %s", size, seed, got.Outcome)
+			}
+		}
+	}
+}
+
+func TestLongListsEndWithMergedParcels(t *testing.T) {
+	for _, titles := range []int{50, 1000} {
+		s, wants := marketplace(1, titles, 30, 500)
+		first := find(t.Context(), t, s, wants, basket.Limits{MaxSteps: 1})
+		got := find(t.Context(), t, s, wants, basket.Limits{})
+		if got.Total >= first.Total || len(got.Parcels) >= len(first.Parcels) {
+			t.Errorf("%d titles: got %v, and the cheapest copies come to %v", titles, got.Total, first.Total)
+		}
+	}
+}
+
 func TestEachLimitStopsTheSearch(t *testing.T) {
 	s, wants := marketplace(1, 12, 30, 200)
 	least := find(t.Context(), t, s, wants, basket.Limits{}).Total
