@@ -1,6 +1,6 @@
 // Finds the cheapest basket of used books, shipping included.
 
-import ./src/bill { Bill, Parcel }
+import ./src/bill { Bill, Parcel, adds_up, are_quoted }
 import ./src/books { Kurus, Offer, Want }
 import ./src/budget { Budget, LimitReached, Limits }
 import ./src/market { Market }
@@ -30,16 +30,32 @@ pub data Basket {
 // Chooses one copy of each title that can be had. Running out of time is a failure only if there's
 // no basket yet.
 export fn find(wants: [Want], limits: Limits = Limits {}) -> Basket fails Problem | Trouble {
-  check_wants(wants)
-
-  var listings = Set<Int>(), supplies = List<Supply>(), unavailable = List<Text>()
-  for want in wants {
-    match Supply.find(want, edit listings) {
-      some(supply) => supplies.push(supply)
-      none => unavailable.push(want.title)
+  // Each title is either bought or reported, just once, and nothing else is.
+  claim if succeeds {
+    every title: Text {
+      result.purchases.count(bought => bought.title == title) + result.unavailable.count_of(title)
+        == if wants.any(want => want.title == title) { 1 } else { 0 }
     }
   }
 
+  claim if succeeds {
+    every bought in result.purchases {
+      wants.any(want => want.title == bought.title and bought.offer.is_within_limits(want))
+    }
+  }
+
+  claim if succeeds {
+    adds_up(result.purchases.map(bought => bought.offer), result.parcels, result.total)
+  }
+
+  claim if succeeds {
+    (result.outcome == :cheapest) == (result.lower_bound == result.total)
+  }
+
+  check_wants(wants)
+  var listings = Set<Int>()
+  (found, unavailable) = find_supplies(wants, edit listings)
+  var supplies = found
   var search = start_search(supplies, limits)
   stop = stop_of(() => {
     read_useful_offers(edit supplies, search.best.total - search.lower_bound, edit listings)
@@ -48,28 +64,29 @@ export fn find(wants: [Want], limits: Limits = Limits {}) -> Basket fails Proble
     search.run(market)
   })
 
-  chosen = List.filled_by(supplies.size, at => supplies[at].copies[search.best.picks[at]])
-  bill = bill_of(chosen, edit search.quotes)
-  Basket {
-    purchases: List.filled_by(chosen.size, at => Purchase {
-      title: supplies[at].want.title,
-      offer: chosen[at],
-    }),
-    unavailable,
-    parcels: bill.parcels,
-    total: bill.total,
-    lower_bound: search.lower_bound,
-    outcome: if search.lower_bound == bill.total {
-      :cheapest
-    } else {
-      stop else panic("a search that ends closes the gap")
-    },
+  purchases = purchases_of(supplies, search.best.picks)
+  bill = bill_of(purchases.map(bought => bought.offer), edit search.quotes)
+  lower_bound = search.lower_bound
+  outcome = if lower_bound == bill.total {
+    Outcome.cheapest
+  } else {
+    stop else panic("a search that ends closes the gap")
   }
+
+  Basket { purchases, unavailable, parcels: bill.parcels, total: bill.total, lower_bound, outcome }
 }
 
 fn check_wants(wants: [Want]) {
+  claim if succeeds {
+    every title: Text { wants.count(want => want.title == title) <= 1 }
+  }
+
   var titles = Set<Text>()
-  for want in wants {
+  for at, want in wants {
+    invariant every title: Text {
+      wants[..at].count(each => each.title == title) == Int(titles.has(title))
+    }
+
     if titles.has(want.title) { fail Problem.repeated_title(want.title) }
     titles.add(want.title)
 
@@ -80,6 +97,47 @@ fn check_wants(wants: [Want]) {
       fail Problem.backward_editions(want.title)
     }
   }
+}
+
+// Returns the supplies of the titles that can be had, and the other titles.
+fn find_supplies(wants: [Want], edit listings: Set<Int>) -> (List<Supply>, List<Text>) {
+  claim if succeeds {
+    every supply in result.0 { wants.has(supply.want) }
+  }
+
+  claim if succeeds {
+    every title: Text {
+      result.0.count(supply => supply.want.title == title) + result.1.count_of(title)
+        == wants.count(want => want.title == title)
+    }
+  }
+
+  var supplies = List<Supply>(), unavailable = List<Text>()
+  for at, want in wants {
+    invariant every supply in supplies { wants.has(supply.want) }
+    invariant every title: Text {
+      supplies.count(supply => supply.want.title == title) + unavailable.count_of(title)
+        == wants[..at].count(each => each.title == title)
+    }
+
+    match Supply.find(want, edit listings) {
+      some(supply) => supplies.push(supply)
+      none => unavailable.push(want.title)
+    }
+  }
+
+  (supplies, unavailable)
+}
+
+fn purchases_of(supplies: [Supply], picks: [Size]) -> List<Purchase> {
+  claim result.size == supplies.size
+  claim every at, bought in result {
+    bought.title == supplies[at].want.title and bought.offer.is_within_limits(supplies[at].want)
+  }
+
+  List.filled_by(supplies.size, at => {
+    Purchase { title: supplies[at].want.title, offer: supplies[at].copies[picks[at]] }
+  })
 }
 
 // Starts from the cheapest copy of each title. Their prices alone are the first lower bound.
@@ -97,6 +155,10 @@ fn start_search(supplies: [Supply], limits: Limits) -> Search {
 
 // This is for the first basket, and for one whose quotes are all known.
 fn bill_of(chosen: [Offer], edit quotes: Quotes) -> Bill {
+  claim if succeeds {
+    adds_up(chosen, result.parcels, result.total) and are_quoted(result.parcels, quotes)
+  }
+
   bill = Bill.below(Int.max_value(), chosen, edit quotes) catch LimitReached(_) {
     panic("the limit allows a quote for each title")
   }
@@ -106,6 +168,9 @@ fn bill_of(chosen: [Offer], edit quotes: Quotes) -> Bill {
 
 // A copy is no use if its extra price is as much as all the shipping of the first basket.
 fn read_useful_offers(edit supplies: [Supply], shipping: Kurus, edit listings: Set<Int>) {
+  claim supplies.size == old supplies.size
+  claim every at, supply in supplies { supply.want == (old supplies)[at].want }
+
   for edit supply in supplies {
     supply.read_below(supply.copies[0].price + shipping, edit listings)
   }
@@ -113,6 +178,8 @@ fn read_useful_offers(edit supplies: [Supply], shipping: Kurus, edit listings: S
 
 // Runs some work, and returns what cut it short, if anything did.
 fn stop_of(work: fn() fails LimitReached | Trouble | Problem) -> Outcome? {
+  claim if succeeds { result != :cheapest }
+
   work() catch e {
     match e {
       LimitReached(:quotes) => return :quote_limit

@@ -8,16 +8,46 @@ pub data Parcel { seller: Int, copies: List<Offer>, shipping: Kurus }
 
 pub data Bill { parcels: List<Parcel>, total: Kurus }
 
+// Each seller sends all its copies in one parcel, and the total has nothing but prices and
+// shipping.
+pub spec fn adds_up(chosen: [Offer], parcels: [Parcel], total: Int) -> Bool {
+  total == chosen.sum(offer => offer.price) + parcels.sum(parcel => parcel.shipping)
+    and are_packed(chosen, parcels)
+    and every offer in chosen { parcels.any(parcel => parcel.seller == offer.seller) }
+}
+
+spec fn are_packed(chosen: [Offer], parcels: [Parcel]) -> Bool {
+  every at, parcel in parcels {
+    parcel.copies == chosen.filter(offer => offer.seller == parcel.seller)
+      and not parcel.copies.is_empty()
+      and every earlier in 0..at { parcels[earlier].seller != parcel.seller }
+  }
+}
+
+pub spec fn are_quoted(parcels: [Parcel], quotes: Quotes) -> Bool {
+  every parcel in parcels { quotes.known.get(parcel.copies) == parcel.shipping }
+}
+
 // Returns none, and asks for no more quotes, as soon as the total reaches `ceiling`.
 pub fn Bill.below(ceiling: Kurus, chosen: [Offer], edit quotes: Quotes) -> Bill? {
+  claim if succeeds and result is some(bill) {
+    adds_up(chosen, bill.parcels, bill.total) and are_quoted(bill.parcels, quotes)
+  }
+
   var total = 0
-  for offer in chosen {
+  for at, offer in chosen {
+    invariant total == chosen[..at].sum(each => each.price)
+
     if offer.price >= ceiling - total { return none }
     total += offer.price
   }
 
   var parcels = List<Parcel>()
-  for offer in chosen {
+  for at, offer in chosen {
+    invariant total == chosen.sum(each => each.price) + parcels.sum(parcel => parcel.shipping)
+    invariant are_packed(chosen, parcels) and are_quoted(parcels, quotes)
+    invariant every done in chosen[..at] { parcels.any(parcel => parcel.seller == done.seller) }
+
     seller = offer.seller
     if parcels.any(parcel => parcel.seller == seller) { continue }
     copies = chosen.filter(other => other.seller == seller)

@@ -13,6 +13,7 @@ pub type Supply {
   pub readonly is_complete: Bool = false,
 }
   claim every offer in @copies { offer.is_within_limits(@want) }
+  claim every offer in @copies { @copies[0].price <= offer.price <= @last_price }
 
 // Reads until it has the cheapest acceptable copy, and returns none if there isn't one.
 // `listings` has the id of every offer that has been read, for any title.
@@ -31,6 +32,7 @@ pub fn Supply.find(want: Want, edit listings: Set<Int>) -> Supply? {
 // Reads until it has every acceptable copy that costs less than `price`.
 pub fn Supply.read_below(edit self, price: Int, edit listings: Set<Int>) {
   claim @want == old @want and (old @copies).is_prefix_of(@copies)
+  claim if succeeds { @is_complete or @last_price >= price }
 
   while not @is_complete and @last_price < price { @read_page(edit listings) }
 }
