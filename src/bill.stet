@@ -30,6 +30,7 @@ pub spec fn are_quoted(parcels: [Parcel], quotes: Quotes) -> Bool {
 
 // Returns none, and asks for no more quotes, as soon as the total reaches `ceiling`.
 pub fn Bill.below(ceiling: Kurus, chosen: [Offer], edit quotes: Quotes) -> Bill? {
+  claim quotes.keeps(old quotes)
   claim if succeeds and result is some(bill) {
     adds_up(chosen, bill.parcels, bill.total) and are_quoted(bill.parcels, quotes)
   }
@@ -45,6 +46,7 @@ pub fn Bill.below(ceiling: Kurus, chosen: [Offer], edit quotes: Quotes) -> Bill?
   var parcels = List<Parcel>()
   for at, offer in chosen {
     invariant total == chosen.sum(each => each.price) + parcels.sum(parcel => parcel.shipping)
+    invariant quotes.keeps(old quotes)
     invariant are_packed(chosen, parcels) and are_quoted(parcels, quotes)
     invariant every done in chosen[..at] { parcels.any(parcel => parcel.seller == done.seller) }
 

@@ -36,27 +36,57 @@ pub fn Market.offers(self, picks: [Size]) -> List<Offer> {
   List.filled_by(@titles.size, title => @titles[title][picks[title]].offer)
 }
 
+// One of a title's candidates, and its position among them.
+pub data Choice { position: Size, offer: Offer }
+
 // What's left of one title when a seller's turn comes.
 pub data Stock {
-  // The positions of this seller's own copies, cheapest first.
-  own: List<Size>,
+  // This seller's own copies.
+  own: List<Choice>,
   // The lowest price from this seller or a later one.
   floor: Kurus?,
   // The lowest price from a later one.
   later_floor: Kurus?,
 }
 
-pub fn Market.stock(self, title: Size, turn: Size) -> Stock {
+// Returns each title's stock.
+pub fn Market.all_stock(self, turn: Size) -> List<Stock> {
+  claim result.size == @titles.size
+  claim every title, candidates in @titles {
+    every candidate in candidates { result[title].allows_for(candidate, turn) }
+  }
+
+  List.filled_by(@titles.size, title => @stock(title, turn))
+}
+
+fn Market.stock(self, title: Size, turn: Size) -> Stock {
+  claim every candidate in @titles[title] { result.allows_for(candidate, turn) }
+
   var stock = Stock { own: [], floor: none, later_floor: none }
   for position, candidate in @titles[title] {
+    invariant every done in @titles[title][..position] { stock.allows_for(done, turn) }
+
     if candidate.turn < turn { continue }
-    if stock.floor is none { stock.floor = candidate.offer.price }
+    price = candidate.offer.price
+    stock.floor = min(price, stock.floor else price)
     if candidate.turn == turn {
-      stock.own.push(position)
-    } else if stock.later_floor is none {
-      stock.later_floor = candidate.offer.price
+      stock.own.push(Choice { position, offer: candidate.offer })
+    } else {
+      stock.later_floor = min(price, stock.later_floor else price)
     }
   }
 
   stock
+}
+
+pub spec fn Stock.allows_for(self, candidate: Candidate, turn: Int) -> Bool {
+  if candidate.turn < turn { return true }
+  price = candidate.offer.price
+  @floor is some(floor)
+    and floor <= price
+    and if candidate.turn == turn {
+      @own.any(choice => choice.offer == candidate.offer)
+    } else {
+      @later_floor is some(later) and later <= price
+    }
 }

@@ -7,10 +7,15 @@
 //   reached the cutoff.
 // - Another has the same titles for no more money. Any way to finish one also finishes the other.
 
+part search_proof
+
 import ./books { Kurus, Offer }
 import ./budget { Budget }
 import ./market { Market, Picks, Stock }
 import ./quotes { Quotes }
+import ./rival {
+  Rival, bound_is_low, floors_missing, is_stocked, passing_by, spent_in_turn, starts_empty,
+}
 
 // The cheapest whole basket so far.
 pub data Best { picks: Picks, total: Kurus }
@@ -35,7 +40,7 @@ type Frontier = Map<Bought, Partial>
 
 // What stays fixed during one seller's turn.
 data Turn {
-  market: read Market,
+  number: Size,
   ceiling: Kurus,
   stock: List<Stock>,
   // The partial baskets from the sellers before this one.
@@ -52,8 +57,13 @@ const round_heights: List<Int> = [2, 4, 8, 16, 32, 48]
 
 // Raises the lower bound and improves the best basket, until the two meet.
 pub fn Search.run(edit self, market: Market) {
+  claim if (old self).has_true_bound(market) { @has_true_bound(market) }
+  claim if succeeds { @lower_bound >= @best.total }
+
   floor = @lower_bound
   for height in round_heights {
+    invariant if (old self).has_true_bound(market) { @has_true_bound(market) }
+
     ceiling = floor + (@best.total - floor) / 64 * height
     if ceiling > @lower_bound { @rule_out_below(ceiling, market) }
   }
@@ -61,35 +71,103 @@ pub fn Search.run(edit self, market: Market) {
   if @best.total > @lower_bound { @rule_out_below(@best.total, market) }
 }
 
+// No basket costs less than the lower bound, whatever the parcels that haven't been quoted cost.
+pub spec fn Search.has_true_bound(self, market: Market) -> Bool {
+  every rival: Rival {
+    if rival.is_from(market) { rival.is_out(@quotes, @lower_bound) }
+  }
+}
+
 // Finds the cheapest basket if it costs less than `ceiling`.
 fn Search.rule_out_below(edit self, ceiling: Kurus, market: Market) {
+  claim if succeeds {
+    @has_true_bound(market) and @lower_bound == min(ceiling, @best.total)
+  }
+
+  claim if fails { @follows(old self) }
+  claim @best.total <= old @best.total
+
   title_count = market.titles.size
-  empty = Partial { picks: List.filled(title_count, 0), spent: 0 }
-  var frontier: Frontier = Map.of_pairs([(List.filled(title_count, false), empty)])
+  var frontier: Frontier = Map()
+  nothing = List.filled(title_count, false)
+  frontier[nothing] = Partial { picks: List.filled(title_count, 0), spent: 0 }
+  prove every rival: Rival {
+    if rival.is_from(market) { leads_to(frontier, rival, 0) }
+  } by {
+    starts_empty(rival, nothing)
+  }
+
   for number in 0..market.seller_count {
+    invariant @follows(old self)
+    invariant title_count == 0 or are_unfinished(frontier)
+    invariant every rival: Rival {
+      if rival.is_from(market) {
+        rival.is_out(@quotes, @cutoff(ceiling)) or leads_to(frontier, rival, number)
+      }
+    }
+
     if frontier.is_empty() { break }
     @budget.spend(market.copy_count)
-    stock = List.filled_by(title_count, title => market.stock(title, number))
+    stock = market.all_stock(number)
     cutoff = @cutoff(ceiling)
-    frontier.retain(
-      (bought, partial) => bound_below(cutoff, bought, partial.spent, stock) is not none
-    )
-    additions = @take_turn(Turn { market, ceiling, stock, frontier })
-    for (bought, partial) in additions.into_list() { frontier.put(bought, partial) }
+    prove every rival: Rival {
+      if rival.is_from(market) { is_stocked(rival, stock, number) }
+    }
+
+    spec unpruned = frontier
+    prune(edit frontier, cutoff, stock)
+    prove every rival: Rival {
+      if rival.is_from(market) {
+        rival.is_out(@quotes, cutoff) or leads_to(frontier, rival, number)
+      }
+    } by {
+      bound_is_low(rival, stock, number)
+    }
+
+    additions = @take_turn(Turn { number, ceiling, stock, frontier })
+    absorb(edit frontier, additions)
   }
 
   @lower_bound = @cutoff(ceiling)
+  prove every rival: Rival {
+    if rival.is_from(market) { not leads_to(frontier, rival, market.seller_count) }
+  }
 }
 
 // Only baskets that cost less than this are of interest.
 fn Search.cutoff(self, ceiling: Kurus) -> Kurus { min(ceiling, @best.total) }
 
+fn prune(edit frontier: Frontier, cutoff: Kurus, stock: [Stock]) {
+  claim every bought, _ in frontier { (old frontier).has(bought) }
+  claim every bought, partial in old frontier {
+    if can_finish_below(cutoff, bought, partial.spent, stock) { frontier.get(bought) == partial }
+  }
+
+  frontier.retain(
+    (bought, partial) => bound_below(cutoff, bought, partial.spent, stock) is not none
+  )
+}
+
+fn absorb(edit frontier: Frontier, additions: Frontier) {
+  claim every bought: Bought {
+    frontier.get(bought) == (additions.get(bought) else (old frontier).get(bought))
+  }
+
+  for bought, partial in additions { frontier[bought] = partial }
+}
+
 // Returns the least that a partial basket could cost once it's finished, or none if it can't be
 // finished for less than `cutoff`.
 fn bound_below(cutoff: Kurus, bought: [Bool], spent: Kurus, stock: [Stock]) -> Kurus? {
+  claim if can_finish_below(cutoff, bought, spent, stock) { result is not none }
+  claim if result is some(least) { least == spent + floors_missing(bought, stock, 0) }
+
   if spent >= cutoff { return none }
   var bound = spent
   for title, is_bought in bought {
+    invariant bound + floors_missing(bought, stock, title)
+      == spent + floors_missing(bought, stock, 0)
+
     if is_bought { continue }
     floor = try stock[title].floor
     if floor >= cutoff - bound { return none }
@@ -101,14 +179,58 @@ fn bound_below(cutoff: Kurus, bought: [Bool], spent: Kurus, stock: [Stock]) -> K
 
 // Returns the partial baskets that have a parcel from this seller, and that beat the frontier's.
 fn Search.take_turn(edit self, turn: Turn) -> Frontier {
+  claim @follows(old self)
+  claim if succeeds { are_unfinished(result) }
+  claim if succeeds {
+    every rival: Rival {
+      if turn.is_open_to(rival) { is_settled(rival, turn, result, @quotes, @best.total) }
+    }
+  }
+
   var additions: Frontier = Map(), draft = Draft { bought: [], picks: [], parcel: [] }
+  prove every rival: Rival {
+    if turn.is_open_to(rival) and not rival.buys_in(turn.number) {
+      is_settled(rival, turn, additions, @quotes, @best.total)
+    }
+  } by {
+    passing_by(rival, turn.number)
+  }
+
   for bought, partial in turn.frontier {
+    invariant @follows(old self) and are_unfinished(additions) and draft.parcel.is_empty()
+    invariant every rival: Rival {
+      if turn.is_open_to(rival)
+          and not (rival.buys_in(turn.number) and _rest.has(rival.bought(turn.number))) {
+        is_settled(rival, turn, additions, @quotes, @best.total)
+      }
+    }
+
     @budget.spend(bought.size)
+    prove every rival: Rival {
+      if turn.is_open_to(rival) and rival.bought(turn.number) == bought {
+        can_finish_below(@cutoff(turn.ceiling), bought, partial.spent, turn.stock)
+          or is_settled(rival, turn, additions, @quotes, @best.total)
+      }
+    } by {
+      bound_is_low(rival, turn.stock, turn.number)
+    }
+
     bound = bound_below(@cutoff(turn.ceiling), bought, partial.spent, turn.stock) else continue
     draft.bought.clear()
     draft.bought.extend(bought)
     draft.picks.clear()
     draft.picks.extend(partial.picks)
+    prove every rival: Rival {
+      if turn.is_open_to(rival)
+          and rival.bought(turn.number) == bought
+          and rival.buys_in(turn.number) {
+        is_packing(rival, turn, draft.bought, draft.parcel, 0, partial.spent, bound)
+      }
+    } by {
+      bound_is_low(rival, turn.stock, turn.number)
+      spent_in_turn(rival, turn.number)
+    }
+
     @pack(turn, edit draft, 0, partial.spent, bound, edit additions)
   }
 
@@ -117,6 +239,7 @@ fn Search.take_turn(edit self, turn: Turn) -> Frontier {
 
 // Tries each way to add the titles from `first` on to the draft's parcel. `spent` and `bound`
 // include the prices of what's already in it.
+// allow(deep-input): It goes one level deeper for each wanted title that this seller has.
 fn Search.pack(
   edit self,
   turn: Turn,
@@ -126,8 +249,37 @@ fn Search.pack(
   bound: Kurus,
   edit additions: Frontier,
 ) {
+  require spent <= bound
+  claim @follows(old self)
+  claim terminates
+  claim if succeeds {
+    draft.bought == old draft.bought and draft.parcel == old draft.parcel
+  }
+
+  claim if are_unfinished(old additions) { are_unfinished(additions) }
+  claim if succeeds {
+    every rival: Rival {
+      if is_settled(rival, turn, old additions, old @quotes, old @best.total)
+          or is_packing(rival, turn, old draft.bought, old draft.parcel, first, spent, bound) {
+        is_settled(rival, turn, additions, @quotes, @best.total)
+      }
+    }
+  }
+
   var title = first
   while title < turn.stock.size and (draft.bought[title] or turn.stock[title].own.is_empty()) {
+    invariant every rival: Rival {
+      if is_packing(rival, turn, draft.bought, draft.parcel, first, spent, bound) {
+        is_packing(rival, turn, draft.bought, draft.parcel, title, spent, bound)
+      }
+    }
+
+    prove every rival: Rival {
+      if is_packing(rival, turn, draft.bought, draft.parcel, title, spent, bound) {
+        is_packing(rival, turn, draft.bought, draft.parcel, title + 1, spent, bound)
+      }
+    }
+
     title += 1
   }
 
@@ -136,19 +288,66 @@ fn Search.pack(
 
   stock = turn.stock[title]
   floor = stock.floor else panic("a title that's in stock has a price")
+  @budget.spend(stock.own.size)
+  prove every rival: Rival {
+    if is_packing(rival, turn, draft.bought, draft.parcel, title, spent, bound)
+        and rival.copies[title].turn != turn.number {
+      stock.later_floor is some(price)
+        and bound + price - floor <= rival.cost()
+        and is_packing(
+          rival,
+          turn,
+          draft.bought,
+          draft.parcel,
+          title + 1,
+          spent,
+          bound + (price - floor),
+        )
+    }
+  }
+
   if stock.later_floor is some(price) and price - floor < @cutoff(turn.ceiling) - bound {
     @pack(turn, edit draft, title + 1, spent, bound + (price - floor), edit additions)
   }
 
   // A dearer copy is worth a try too, since it may earn free shipping or weigh less.
-  for position in stock.own {
-    offer = turn.market.titles[title][position].offer
-    extra = offer.price - floor
-    if extra >= @cutoff(turn.ceiling) - bound { break }
+  for at, choice in stock.own {
+    invariant @follows(old self)
+      and draft.bought == old draft.bought
+      and draft.parcel == old draft.parcel
+    invariant if are_unfinished(old additions) { are_unfinished(additions) }
+    invariant every rival: Rival {
+      if is_settled(rival, turn, old additions, old @quotes, old @best.total)
+          or (is_packing(rival, turn, old draft.bought, old draft.parcel, title, spent, bound)
+            and (rival.copies[title].turn != turn.number
+              or stock.own[..at].any(tried => tried.offer == rival.copies[title].offer))) {
+        is_settled(rival, turn, additions, @quotes, @best.total)
+      }
+    }
+
+    extra = choice.offer.price - floor
+    prove every rival: Rival {
+      if is_packing(rival, turn, draft.bought, draft.parcel, title, spent, bound)
+          and rival.copies[title].turn == turn.number
+          and rival.copies[title].offer == choice.offer {
+        bound + extra <= rival.cost()
+          and is_packing(
+            rival,
+            turn,
+            draft.bought.with_item_at(title, true),
+            draft.parcel + [choice.offer],
+            title + 1,
+            spent + choice.offer.price,
+            bound + extra,
+          )
+      }
+    }
+
+    if extra >= @cutoff(turn.ceiling) - bound { continue }
     draft.bought[title] = true
-    draft.picks[title] = position
-    draft.parcel.push(offer)
-    @pack(turn, edit draft, title + 1, spent + offer.price, bound + extra, edit additions)
+    draft.picks[title] = choice.position
+    draft.parcel.push(choice.offer)
+    @pack(turn, edit draft, title + 1, spent + choice.offer.price, bound + extra, edit additions)
     _ = draft.parcel.pop()
     draft.bought[title] = false
   }
@@ -163,6 +362,24 @@ fn Search.ship(
   bound: Kurus,
   edit additions: Frontier,
 ) {
+  require spent <= bound
+  claim @follows(old self)
+  claim if are_unfinished(old additions) { are_unfinished(additions) }
+  claim if succeeds {
+    every rival: Rival {
+      if is_settled(rival, turn, old additions, old @quotes, old @best.total)
+          or is_packing(rival, turn, draft.bought, draft.parcel, turn.stock.size, spent, bound) {
+        is_settled(rival, turn, additions, @quotes, @best.total)
+      }
+    }
+  }
+
+  prove every rival: Rival {
+    if is_packing(rival, turn, draft.bought, draft.parcel, turn.stock.size, spent, bound) {
+      draft.bought == rival.bought(turn.number + 1)
+    }
+  }
+
   // With no parcel, the draft is already in the frontier.
   if draft.parcel.is_empty() { return }
   @budget.spend(draft.bought.size)
