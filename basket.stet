@@ -6,6 +6,7 @@ import ./src/budget { Budget, LimitReached, Limits }
 import ./src/market { Market }
 import ./src/merge { merge_parcels }
 import ./src/quotes { Quotes }
+import ./src/rival { Rival }
 import ./src/search { Best, Search }
 import ./src/storefront { Problem, Trouble }
 import ./src/supply { Supply }
@@ -57,12 +58,7 @@ export fn find(wants: [Want], limits: Limits = Limits {}) -> Basket fails Proble
   (found, unavailable) = find_supplies(wants, edit listings)
   var supplies = found
   var search = start_search(supplies, limits)
-  stop = stop_of(() => {
-    read_useful_offers(edit supplies, search.best.total - search.lower_bound, edit listings)
-    market = Market.new(supplies.map(supply => supply.copies))
-    merge_parcels(edit search, market)
-    search.run(market)
-  })
+  stop = improve(edit search, edit supplies, edit listings)
 
   purchases = purchases_of(supplies, search.best.picks)
   bill = bill_of(purchases.map(bought => bought.offer), edit search.quotes)
@@ -142,6 +138,10 @@ fn purchases_of(supplies: [Supply], picks: [Size]) -> List<Purchase> {
 
 // Starts from the cheapest copy of each title. Their prices alone are the first lower bound.
 fn start_search(supplies: [Supply], limits: Limits) -> Search {
+  claim if succeeds {
+    result.lower_bound == supplies.sum(supply => supply.lowest_price())
+  }
+
   var quotes = Quotes.new(max(limits.max_quotes, supplies.size))
   cheapest = supplies.map(supply => supply.copies[0])
   best = Best { picks: List.filled(supplies.size, 0), total: bill_of(cheapest, edit quotes).total }
@@ -166,21 +166,14 @@ fn bill_of(chosen: [Offer], edit quotes: Quotes) -> Bill {
   bill else fail Problem.total_too_large
 }
 
-// A copy is no use if its extra price is as much as all the shipping of the first basket.
-fn read_useful_offers(edit supplies: [Supply], shipping: Kurus, edit listings: Set<Int>) {
-  claim supplies.size == old supplies.size
-  claim every at, supply in supplies { supply.want == (old supplies)[at].want }
+// Looks for cheaper baskets, and returns what cut that short, if anything did.
+fn improve(edit search: Search, edit supplies: [Supply], edit listings: Set<Int>) -> Outcome? {
+  proved require search.lower_bound == supplies.sum(supply => supply.lowest_price())
 
-  for edit supply in supplies {
-    supply.read_below(supply.copies[0].price + shipping, edit listings)
-  }
-}
-
-// Runs some work, and returns what cut it short, if anything did.
-fn stop_of(work: fn() fails LimitReached | Trouble | Problem) -> Outcome? {
-  claim if succeeds { result != :cheapest }
-
-  work() catch e {
+  {
+    read_useful_offers(edit supplies, search.best.total - search.lower_bound, edit listings)
+    search_among(supplies, edit search)
+  } catch e {
     match e {
       LimitReached(:quotes) => return :quote_limit
       LimitReached(:steps) => return :step_limit
@@ -192,4 +185,48 @@ fn stop_of(work: fn() fails LimitReached | Trouble | Problem) -> Outcome? {
   }
 
   none
+}
+
+// A copy is no use if its extra price is as much as all the shipping of the first basket.
+fn read_useful_offers(edit supplies: [Supply], shipping: Kurus, edit listings: Set<Int>) {
+  claim supplies.size == old supplies.size
+  claim supplies.sum(supply => supply.lowest_price())
+    == (old supplies).sum(supply => supply.lowest_price())
+  claim if succeeds {
+    every supply in supplies {
+      supply.is_complete or supply.last_price >= supply.lowest_price() + shipping
+    }
+  }
+
+  claim every at, supply in supplies { supply.want == (old supplies)[at].want }
+
+  for edit supply in supplies {
+    supply.read_below(supply.copies[0].price + shipping, edit listings)
+  }
+}
+
+fn search_among(supplies: [Supply], edit search: Search) {
+  proved require search.lower_bound == supplies.sum(supply => supply.lowest_price())
+  claim if market_of(supplies) returns market { search.has_true_bound(market) }
+
+  market = market_of(supplies)
+  prove every rival: Rival {
+    if rival.is_from(market) { rival.cost() >= search.lower_bound }
+  } by {
+    pays_lowest_prices(rival, supplies, supplies.size)
+  }
+
+  merge_parcels(edit search, market)
+  search.run(market)
+}
+
+fn market_of(supplies: [Supply]) -> Market { Market.new(supplies.map(supply => supply.copies)) }
+
+proof fn pays_lowest_prices(rival: Rival, supplies: [Supply], end: Int) {
+  require 0 <= end <= supplies.size and rival.copies.size == supplies.size
+  require every title, each in rival.copies { supplies[title].copies.has(each.offer) }
+  claim rival.copies[..end].sum(each => each.offer.price)
+    >= supplies[..end].sum(supply => supply.lowest_price())
+
+  if end > 0 { pays_lowest_prices(rival, supplies, end - 1) }
 }

@@ -17,6 +17,23 @@ pub type Market {
 
 // Takes each title's copies, cheapest first.
 pub fn Market.new(copies: [List<Offer>]) -> Market {
+  claim result.titles.size == copies.size
+  claim every title, offers in copies { result.titles[title].map(each => each.offer) == offers }
+  claim every candidates in result.titles {
+    every each in candidates { each.turn < result.seller_count }
+  }
+
+  // So a turn's parcel is a seller's parcel.
+  claim every these in result.titles {
+    every those in result.titles {
+      every one in these {
+        every other in those {
+          (one.turn == other.turn) == (one.offer.seller == other.offer.seller)
+        }
+      }
+    }
+  }
+
   var stock = Map<Int, Int>()
   for offers in copies {
     for offer in offers { stock.increment(offer.seller) }
@@ -26,7 +43,13 @@ pub fn Market.new(copies: [List<Offer>]) -> Market {
   // doubt about the rest of the basket, the search rules out most of those without a quote.
   sellers = stock.keys().sorted_by(seller => stock[seller])
   var turns = Map<Int, Size>()
-  for turn, seller in sellers { turns[seller] = turn }
+  for turn, seller in sellers {
+    invariant every known, its_turn in turns {
+      its_turn < sellers.size and sellers[its_turn] == known
+    }
+
+    turns[seller] = turn
+  }
 
   titles = copies.map(offers => offers.map(offer => Candidate { offer, turn: turns[offer.seller] }))
   Market { titles, seller_count: sellers.size, copy_count: copies.sum(offers => offers.size) }

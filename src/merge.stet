@@ -9,6 +9,8 @@ import ./search { Best, Search }
 
 // Makes the merge that saves the most, until none saves anything.
 pub fn merge_parcels(edit search: Search, market: Market) {
+  claim search.quotes.keeps(old search.quotes) and search.lower_bound == old search.lower_bound
+
   loop {
     start = copy search.best
     bill = Bill.below(Int.max_value(), market.offers(start.picks), edit search.quotes)

@@ -15,6 +15,8 @@ pub type Supply {
   claim every offer in @copies { offer.is_within_limits(@want) }
   claim every offer in @copies { @copies[0].price <= offer.price <= @last_price }
 
+pub spec fn Supply.lowest_price(self) -> Int { @copies.first()?.price else 0 }
+
 // Reads until it has the cheapest acceptable copy, and returns none if there isn't one.
 // `listings` has the id of every offer that has been read, for any title.
 pub fn Supply.find(want: Want, edit listings: Set<Int>) -> Supply? {
