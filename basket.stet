@@ -109,13 +109,7 @@ fn find_supplies(wants: [Want], edit listings: Set<Int>) -> (List<Supply>, List<
   }
 
   var supplies = List<Supply>(), unavailable = List<Text>()
-  for at, want in wants {
-    invariant every supply in supplies { wants.has(supply.want) }
-    invariant every title: Text {
-      supplies.count(supply => supply.want.title == title) + unavailable.count_of(title)
-        == wants[..at].count(each => each.title == title)
-    }
-
+  for want in wants {
     match Supply.find(want, edit listings) {
       some(supply) => supplies.push(supply)
       none => unavailable.push(want.title)

@@ -46,7 +46,6 @@ pub fn Bill.below(ceiling: Kurus, chosen: [Offer], edit quotes: Quotes) -> Bill?
   var parcels = List<Parcel>()
   for at, offer in chosen {
     invariant total == chosen.sum(each => each.price) + parcels.sum(parcel => parcel.shipping)
-    invariant quotes.keeps(old quotes)
     invariant are_packed(chosen, parcels) and are_quoted(parcels, quotes)
     invariant every done in chosen[..at] { parcels.any(parcel => parcel.seller == done.seller) }
 

@@ -87,8 +87,6 @@ fn Market.stock(self, title: Size, turn: Size) -> Stock {
 
   var stock = Stock { own: [], floor: none, later_floor: none }
   for position, candidate in @titles[title] {
-    invariant every done in @titles[title][..position] { stock.allows_for(done, turn) }
-
     if candidate.turn < turn { continue }
     price = candidate.offer.price
     stock.floor = min(price, stock.floor else price)

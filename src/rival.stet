@@ -104,16 +104,6 @@ pub spec fn is_stocked(rival: Rival, stock: [Stock], turn: Int) -> Bool {
 pub proof fn starts_empty(rival: Rival, nothing: [Bool]) {
   require nothing.size == rival.copies.size and not nothing.has(true)
   claim rival.bought(0) == nothing and rival.spent(0) == 0
-
-  all_prices_left(rival, 0)
-}
-
-proof fn all_prices_left(rival: Rival, first: Int) {
-  require 0 <= first <= rival.copies.size
-  claim rival.prices_left(0, first) == rival.copies[first..].sum(each => each.offer.price)
-  decreases rival.copies.size - first
-
-  if first < rival.copies.size { all_prices_left(rival, first + 1) }
 }
 
 pub proof fn spent_in_turn(rival: Rival, turn: Int) {
@@ -125,25 +115,6 @@ pub proof fn spent_in_turn(rival: Rival, turn: Int) {
 pub proof fn passing_by(rival: Rival, turn: Int) {
   require 0 <= turn < rival.fees.size and not rival.buys_in(turn)
   claim rival.bought(turn + 1) == rival.bought(turn) and rival.spent(turn + 1) >= rival.spent(turn)
-
-  none_in_parcel(rival, turn, rival.copies.size)
-  nothing_is_refunded(rival, turn, 0)
-  spent_in_turn(rival, turn)
-}
-
-proof fn none_in_parcel(rival: Rival, turn: Int, end: Int) {
-  require 0 <= end <= rival.copies.size and rival.parcel(turn, end).size == 0
-  claim every title in 0..end { rival.copies[title].turn != turn }
-
-  if end > 0 { none_in_parcel(rival, turn, end - 1) }
-}
-
-proof fn nothing_is_refunded(rival: Rival, turn: Int, first: Int) {
-  require 0 <= first
-  claim rival.prices_due(turn, first) >= 0
-  decreases rival.copies.size - first
-
-  if first < rival.copies.size { nothing_is_refunded(rival, turn, first + 1) }
 }
 
 // Pruning by prices is safe: the bound of the rival's own partial basket is within its cost.

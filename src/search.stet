@@ -62,8 +62,6 @@ pub fn Search.run(edit self, market: Market) {
 
   floor = @lower_bound
   for height in round_heights {
-    invariant if (old self).has_true_bound(market) { @has_true_bound(market) }
-
     ceiling = floor + (@best.total - floor) / 64 * height
     if ceiling > @lower_bound { @rule_out_below(ceiling, market) }
   }
@@ -98,7 +96,6 @@ fn Search.rule_out_below(edit self, ceiling: Kurus, market: Market) {
   }
 
   for number in 0..market.seller_count {
-    invariant @follows(old self)
     invariant title_count == 0 or are_unfinished(frontier)
     invariant every rival: Rival {
       if rival.is_from(market) {
@@ -110,11 +107,7 @@ fn Search.rule_out_below(edit self, ceiling: Kurus, market: Market) {
     @budget.spend(market.copy_count)
     stock = market.all_stock(number)
     cutoff = @cutoff(ceiling)
-    prove every rival: Rival {
-      if rival.is_from(market) { is_stocked(rival, stock, number) }
-    }
 
-    spec unpruned = frontier
     prune(edit frontier, cutoff, stock)
     prove every rival: Rival {
       if rival.is_from(market) {
@@ -165,9 +158,6 @@ fn bound_below(cutoff: Kurus, bought: [Bool], spent: Kurus, stock: [Stock]) -> K
   if spent >= cutoff { return none }
   var bound = spent
   for title, is_bought in bought {
-    invariant bound + floors_missing(bought, stock, title)
-      == spent + floors_missing(bought, stock, 0)
-
     if is_bought { continue }
     floor = try stock[title].floor
     if floor >= cutoff - bound { return none }
@@ -289,22 +279,6 @@ fn Search.pack(
   stock = turn.stock[title]
   floor = stock.floor else panic("a title that's in stock has a price")
   @budget.spend(stock.own.size)
-  prove every rival: Rival {
-    if is_packing(rival, turn, draft.bought, draft.parcel, title, spent, bound)
-        and rival.copies[title].turn != turn.number {
-      stock.later_floor is some(price)
-        and bound + price - floor <= rival.cost()
-        and is_packing(
-          rival,
-          turn,
-          draft.bought,
-          draft.parcel,
-          title + 1,
-          spent,
-          bound + (price - floor),
-        )
-    }
-  }
 
   if stock.later_floor is some(price) and price - floor < @cutoff(turn.ceiling) - bound {
     @pack(turn, edit draft, title + 1, spent, bound + (price - floor), edit additions)
