@@ -39,6 +39,7 @@ export fn find(wants: [Want], limits: Limits = Limits {}) -> Basket fails Proble
     }
   }
 
+  // Nobody gets a copy that they ruled out.
   claim if succeeds {
     every bought in result.purchases {
       wants.any(want => want.title == bought.title and bought.offer.is_within_limits(want))
@@ -49,6 +50,7 @@ export fn find(wants: [Want], limits: Limits = Limits {}) -> Basket fails Proble
     adds_up(result.purchases.map(bought => bought.offer), result.parcels, result.total)
   }
 
+  // `search_among` claims that the lower bound is true.
   claim if succeeds {
     (result.outcome == :cheapest) == (result.lower_bound == result.total)
   }

@@ -91,7 +91,7 @@ pub spec fn floors_missing(bought: [Bool], stock: [Stock], first: Int) -> Int {
   floors_missing(bought, stock, first + 1) + if is_bought { 0 } else { floor_of(stock, first) }
 }
 
-spec fn floor_of(stock: [Stock], title: Int) -> Int {
+pub spec fn floor_of(stock: [Stock], title: Int) -> Int {
   if stock.get(title) is some(left) and left.floor is some(floor) { floor } else { 0 }
 }
 

@@ -14,7 +14,8 @@ import ./budget { Budget }
 import ./market { Market, Picks, Stock }
 import ./quotes { Quotes }
 import ./rival {
-  Rival, bound_is_low, floors_missing, is_stocked, passing_by, spent_in_turn, starts_empty,
+  Rival, bound_is_low, floor_of, floors_missing, is_stocked, passing_by, spent_in_turn,
+  starts_empty,
 }
 
 // The cheapest whole basket so far.
@@ -109,13 +110,7 @@ fn Search.rule_out_below(edit self, ceiling: Kurus, market: Market) {
     cutoff = @cutoff(ceiling)
 
     prune(edit frontier, cutoff, stock)
-    prove every rival: Rival {
-      if rival.is_from(market) {
-        rival.is_out(@quotes, cutoff) or leads_to(frontier, rival, number)
-      }
-    } by {
-      bound_is_low(rival, stock, number)
-    }
+    proof pruning_is_safe(stock, number)
 
     additions = @take_turn(Turn { number, ceiling, stock, frontier })
     absorb(edit frontier, additions)
@@ -130,6 +125,7 @@ fn Search.rule_out_below(edit self, ceiling: Kurus, market: Market) {
 // Only baskets that cost less than this are of interest.
 fn Search.cutoff(self, ceiling: Kurus) -> Kurus { min(ceiling, @best.total) }
 
+// Drops the partial baskets whose bounds have reached the cutoff.
 fn prune(edit frontier: Frontier, cutoff: Kurus, stock: [Stock]) {
   claim every bought, _ in frontier { (old frontier).has(bought) }
   claim every bought, partial in old frontier {
@@ -178,13 +174,7 @@ fn Search.take_turn(edit self, turn: Turn) -> Frontier {
   }
 
   var additions: Frontier = Map(), draft = Draft { bought: [], picks: [], parcel: [] }
-  prove every rival: Rival {
-    if turn.is_open_to(rival) and not rival.buys_in(turn.number) {
-      is_settled(rival, turn, additions, @quotes, @best.total)
-    }
-  } by {
-    passing_by(rival, turn.number)
-  }
+  proof passing_a_seller(turn)
 
   for bought, partial in turn.frontier {
     invariant @follows(old self) and are_unfinished(additions) and draft.parcel.is_empty()
@@ -196,30 +186,14 @@ fn Search.take_turn(edit self, turn: Turn) -> Frontier {
     }
 
     @budget.spend(bought.size)
-    prove every rival: Rival {
-      if turn.is_open_to(rival) and rival.bought(turn.number) == bought {
-        can_finish_below(@cutoff(turn.ceiling), bought, partial.spent, turn.stock)
-          or is_settled(rival, turn, additions, @quotes, @best.total)
-      }
-    } by {
-      bound_is_low(rival, turn.stock, turn.number)
-    }
+    proof pruning_is_safe(turn.stock, turn.number)
 
     bound = bound_below(@cutoff(turn.ceiling), bought, partial.spent, turn.stock) else continue
     draft.bought.clear()
     draft.bought.extend(bought)
     draft.picks.clear()
     draft.picks.extend(partial.picks)
-    prove every rival: Rival {
-      if turn.is_open_to(rival)
-          and rival.bought(turn.number) == bought
-          and rival.buys_in(turn.number) {
-        is_packing(rival, turn, draft.bought, draft.parcel, 0, partial.spent, bound)
-      }
-    } by {
-      bound_is_low(rival, turn.stock, turn.number)
-      spent_in_turn(rival, turn.number)
-    }
+    proof opening_a_parcel(turn, draft, partial.spent, bound)
 
     @pack(turn, edit draft, 0, partial.spent, bound, edit additions)
   }
@@ -264,11 +238,7 @@ fn Search.pack(
       }
     }
 
-    prove every rival: Rival {
-      if is_packing(rival, turn, draft.bought, draft.parcel, title, spent, bound) {
-        is_packing(rival, turn, draft.bought, draft.parcel, title + 1, spent, bound)
-      }
-    }
+    proof passing_a_title(turn, draft, title, spent, bound)
 
     title += 1
   }
@@ -300,22 +270,7 @@ fn Search.pack(
     }
 
     extra = choice.offer.price - floor
-    prove every rival: Rival {
-      if is_packing(rival, turn, draft.bought, draft.parcel, title, spent, bound)
-          and rival.copies[title].turn == turn.number
-          and rival.copies[title].offer == choice.offer {
-        bound + extra <= rival.cost()
-          and is_packing(
-            rival,
-            turn,
-            draft.bought.with_item_at(title, true),
-            draft.parcel + [choice.offer],
-            title + 1,
-            spent + choice.offer.price,
-            bound + extra,
-          )
-      }
-    }
+    proof taking_a_copy(turn, draft, title, spent, bound, choice.offer)
 
     if extra >= @cutoff(turn.ceiling) - bound { continue }
     draft.bought[title] = true
