@@ -11,7 +11,7 @@ pub data Limits {
   max_quotes: Size = default_max_quotes,
   // A step is one look at a title or a copy, and takes a few nanoseconds.
   max_steps: Size = default_max_steps,
-  // Roughly how much memory the partial baskets may take.
+  // Roughly how much memory the partial baskets and remembered quotes may take.
   max_bytes: Size = default_max_bytes,
 }
 
@@ -33,8 +33,6 @@ pub fn Budget.spend(edit self, steps: Size) fails LimitReached | Trouble {
   }
 }
 
-pub fn Budget.check_room(self, count: Int, bytes_each: Int) fails LimitReached {
-  require bytes_each > 0
-
-  if count > @limits.max_bytes / bytes_each { fail :memory }
+pub fn Budget.check_memory(self, bytes: Int) fails LimitReached {
+  if bytes > @limits.max_bytes { fail :memory }
 }

@@ -5,7 +5,15 @@ import ./budget { LimitReached }
 import ./storefront { Storefront }
 
 // A parcel's copies name its seller, so they're enough for a key.
-pub type Quotes { pub readonly known: Map<List<Offer>, Kurus>, max_count: Size }
+pub type Quotes {
+  pub readonly known: Map<List<Offer>, Kurus>,
+  max_count: Size,
+  // An estimate of the memory that the known quotes take.
+  pub readonly bytes: Size = 0,
+}
+
+const bytes_per_quote = 64
+const bytes_per_copy = 48
 
 pub fn Quotes.new(max_count: Size) -> Quotes { Quotes { known: Map(), max_count } }
 
@@ -29,6 +37,7 @@ pub fn Quotes.shipping(edit self, copies: [Offer]) -> Kurus {
   if @known.size >= @max_count { fail LimitReached.quotes }
   fee = Storefront.quote(copies[0].seller, copies)
   @known[copies] = fee
+  @bytes += bytes_per_quote + bytes_per_copy * copies.size
   fee
 }
 

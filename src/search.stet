@@ -320,11 +320,12 @@ fn Search.ship(
   }
 
   if allowance <= 0 { return }
+  partial_count = turn.frontier.size + additions.size
+  @budget.check_memory(@quotes.bytes + partial_count * partial_bytes(draft.bought.size))
   shipping = @quotes.shipping(draft.parcel)
   if shipping >= allowance { return }
 
   if draft.bought.has(false) {
-    @budget.check_room(turn.frontier.size + additions.size + 1, partial_bytes(draft.bought.size))
     additions[draft.bought] = Partial { picks: draft.picks, spent: spent + shipping }
   } else {
     @best = Best { picks: draft.picks, total: spent + shipping }

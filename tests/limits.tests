@@ -67,6 +67,18 @@ test "a quote that runs out of time stops the search, and one that breaks fails 
 }
 
 test "parcels are merged even if there's no room to branch" {
-  basket = find(wants(), Limits { max_bytes: 0 })
+  basket = find(wants(), Limits { max_bytes: 2000 })
   expect (basket.outcome, basket.total, basket.parcels.size) == (:memory_limit, 305_00, 1)
+}
+
+test "remembered quotes count against the memory limit" {
+  // One seller has two copies of each title, so there are many parcels and no partial baskets.
+  long_list = List.filled_by(100, number => Want { title: "title {number}" })
+  for want in long_list {
+    Storefront.list(want.title, 0, 50_00)
+    Storefront.list(want.title, 0, 50_01)
+  }
+
+  expect find(long_list, Limits { max_bytes: 100_000 }).outcome == :memory_limit
+  expect Storefront.quote.calls.size < 25
 }

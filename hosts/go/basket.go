@@ -59,7 +59,7 @@ type Storefront interface {
 type Limits struct {
 	MaxQuotes int64 // Default 50,000. A limit below the number of titles counts as that number.
 	MaxSteps  int64 // Default 1,000,000,000. A step takes a few nanoseconds.
-	MaxBytes  int64 // Default 64 MiB. Roughly how much memory the partial baskets may take.
+	MaxBytes  int64 // Default 64 MiB. Roughly the memory for partial baskets and quotes.
 }
 
 // Outcome says that a basket is the cheapest, or what stopped the search before it could tell.
