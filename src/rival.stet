@@ -91,7 +91,7 @@ pub spec fn floors_missing(bought: [Bool], stock: [Stock], first: Int) -> Int {
   floors_missing(bought, stock, first + 1) + if is_bought { 0 } else { floor_of(stock, first) }
 }
 
-pub spec fn floor_of(stock: [Stock], title: Int) -> Int {
+spec fn floor_of(stock: [Stock], title: Int) -> Int {
   if stock.get(title) is some(left) and left.floor is some(floor) { floor } else { 0 }
 }
 
@@ -104,11 +104,6 @@ pub spec fn is_stocked(rival: Rival, stock: [Stock], turn: Int) -> Bool {
 pub proof fn starts_empty(rival: Rival, nothing: [Bool]) {
   require nothing.size == rival.copies.size and not nothing.has(true)
   claim rival.bought(0) == nothing and rival.spent(0) == 0
-}
-
-pub proof fn spent_in_turn(rival: Rival, turn: Int) {
-  require 0 <= turn < rival.fees.size
-  claim rival.spent(turn + 1) == rival.spent(turn) + rival.prices_due(turn, 0) + rival.fees[turn]
 }
 
 // A turn in which the rival buys nothing doesn't help it.

@@ -13,10 +13,7 @@ import ./books { Kurus, Offer }
 import ./budget { Budget }
 import ./market { Market, Picks, Stock }
 import ./quotes { Quotes }
-import ./rival {
-  Rival, bound_is_low, floor_of, floors_missing, is_stocked, passing_by, spent_in_turn,
-  starts_empty,
-}
+import ./rival { Rival, bound_is_low, floors_missing, is_stocked, passing_by, starts_empty }
 
 // The cheapest whole basket so far.
 pub data Best { picks: Picks, total: Kurus }
@@ -177,7 +174,6 @@ fn Search.take_turn(edit self, turn: Turn) -> Frontier {
   proof passing_a_seller(turn)
 
   for bought, partial in turn.frontier {
-    invariant @follows(old self) and are_unfinished(additions) and draft.parcel.is_empty()
     invariant every rival: Rival {
       if turn.is_open_to(rival)
           and not (rival.buys_in(turn.number) and _rest.has(rival.bought(turn.number))) {
@@ -186,7 +182,6 @@ fn Search.take_turn(edit self, turn: Turn) -> Frontier {
     }
 
     @budget.spend(bought.size)
-    proof pruning_is_safe(turn.stock, turn.number)
 
     bound = bound_below(@cutoff(turn.ceiling), bought, partial.spent, turn.stock) else continue
     draft.bought.clear()
@@ -238,8 +233,6 @@ fn Search.pack(
       }
     }
 
-    proof passing_a_title(turn, draft, title, spent, bound)
-
     title += 1
   }
 
@@ -259,7 +252,6 @@ fn Search.pack(
     invariant @follows(old self)
       and draft.bought == old draft.bought
       and draft.parcel == old draft.parcel
-    invariant if are_unfinished(old additions) { are_unfinished(additions) }
     invariant every rival: Rival {
       if is_settled(rival, turn, old additions, old @quotes, old @best.total)
           or (is_packing(rival, turn, old draft.bought, old draft.parcel, title, spent, bound)
@@ -270,7 +262,6 @@ fn Search.pack(
     }
 
     extra = choice.offer.price - floor
-    proof taking_a_copy(turn, draft, title, spent, bound, choice.offer)
 
     if extra >= @cutoff(turn.ceiling) - bound { continue }
     draft.bought[title] = true

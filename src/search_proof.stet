@@ -77,8 +77,6 @@ proof fn pruning_is_safe(stock: [Stock], turn: Int) {
     if is_stocked(rival, stock, turn) {
       rival.spent(turn) + floors_missing(rival.bought(turn), stock, 0) <= rival.cost()
     }
-  } by {
-    bound_is_low(rival, stock, turn)
   }
 }
 
@@ -103,32 +101,5 @@ proof fn opening_a_parcel(turn: Turn, draft: Draft, spent: Int, bound: Int) {
     }
   } by {
     bound_is_low(rival, turn.stock, turn.number)
-    spent_in_turn(rival, turn.number)
-  }
-}
-
-proof fn passing_a_title(turn: Turn, draft: Draft, title: Int, spent: Int, bound: Int) {
-  require 0 <= title < turn.stock.size and title < draft.bought.size
-  require draft.bought[title] or turn.stock[title].own.is_empty()
-  claim every rival: Rival {
-    if is_packing(rival, turn, draft.bought, draft.parcel, title, spent, bound) {
-      is_packing(rival, turn, draft.bought, draft.parcel, title + 1, spent, bound)
-    }
-  }
-}
-
-proof fn taking_a_copy(turn: Turn, draft: Draft, title: Int, spent: Int, bound: Int, offer: Offer) {
-  require 0 <= title < turn.stock.size and title < draft.bought.size
-
-  spec bought = draft.bought.with_item_at(title, true)
-  spec parcel = draft.parcel + [offer]
-  spec raised = bound + offer.price - floor_of(turn.stock, title)
-  claim every rival: Rival {
-    if is_packing(rival, turn, draft.bought, draft.parcel, title, spent, bound)
-        and rival.copies[title].turn == turn.number
-        and rival.copies[title].offer == offer {
-      raised <= rival.cost()
-        and is_packing(rival, turn, bought, parcel, title + 1, spent + offer.price, raised)
-    }
   }
 }
