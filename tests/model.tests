@@ -1,52 +1,11 @@
-// Compares the library with a model that bills every possible basket, in small made-up shops.
+// Compares the library with models that rule nothing out, in made-up shops.
 
-import random
 import /basket { Basket, Outcome, find }
-import /src/books { Condition, Edition, Offer, Want }
+import /src/books { Condition, Offer, Want }
 import /src/budget { Limits }
-import /src/shop { Shop, Tariff }
+import /src/shop { Shop }
 import /src/storefront { Storefront }
-
-data World { shop: Shop, wants: List<Want> }
-
-fn some_edition(edit rng: random.Rng, odds: Int) -> Edition? {
-  if rng.below(odds) == 0 { 1 + rng.below(3) } else { none }
-}
-
-// Amounts are often tiny, so that ties and misses by one kuruş are common.
-fn world(seed: Int) -> World {
-  var rng = random.new(seed)
-  scale = [3, 10, 100, 100_00][rng.below(4)]
-  seller_count = 1 + rng.below(6)
-
-  var shop = Shop { page_size: 1 + rng.below(3) }
-  for seller in 0..seller_count {
-    shop.tariffs[seller] = Tariff {
-      fee: rng.below(scale),
-      per_book: rng.below(2) * rng.below(scale) / 3,
-      free_from: if rng.below(2) == 0 { rng.below(3 * scale) } else { none },
-      whim: rng.below(2) * scale,
-    }
-  }
-
-  var wants = List<Want>()
-  for number in 0..1 + rng.below(6) {
-    title = "title {number}"
-    for _ in 0..rng.below(7) {
-      seller = rng.below(seller_count)
-      price = rng.below(scale)
-      condition = Condition.all[rng.below(5)]
-      shop.list(title, seller, price, condition, some_edition(edit rng, 1 + number % 2))
-    }
-
-    worst_condition = Condition.all[rng.below(3) / 2 * rng.below(5)]
-    oldest_edition = some_edition(edit rng, 8)
-    newest_edition = some_edition(edit rng, 8).map(edition => max(edition, oldest_edition else 1))
-    wants.push(Want { title, worst_condition, oldest_edition, newest_edition })
-  }
-
-  World { shop, wants }
-}
+import ./worlds { World, deep_world, dozen_world, small_world }
 
 fn acceptable_copies(shop: Shop, want: Want) -> List<Offer> {
   shelf = shop.shelves.get(want.title) else return []
@@ -77,6 +36,42 @@ fn least_cost(world: World) -> Int {
   baskets.map(chosen => cost(world.shop, chosen)).min() else panic("there's always one basket")
 }
 
+// Returns the same as `least_cost`, where there are too many baskets to list. It bills every parcel
+// that each seller could send, and keeps the least cost of each set of titles, one bit to a title.
+fn least_cost_by_parcels(world: World) -> Int {
+  shelves = world.wants
+    .map(want => acceptable_copies(world.shop, want))
+    .filter(copies => not copies.is_empty())
+
+  var least: List<Int?> = List.filled(1 << shelves.size, none)
+  least[0] = 0
+  for seller, _ in world.shop.tariffs {
+    earlier = copy least
+    for (titles, copies) in parcels_from(seller, shelves) {
+      price = cost(world.shop, copies)
+      for others, spent in earlier {
+        if spent is some(amount) and (others & titles) == 0 {
+          least[others | titles] = min(amount + price, least[others | titles] else amount + price)
+        }
+      }
+    }
+  }
+
+  least[least.size - 1] else panic("there's always one basket")
+}
+
+fn parcels_from(seller: Int, shelves: [List<Offer>]) -> List<(Int, List<Offer>)> {
+  var parcels: List<(Int, List<Offer>)> = [(0, [])]
+  for title, shelf in shelves {
+    own = shelf.filter(offer => offer.seller == seller)
+    parcels += parcels.flat_map(
+      ((titles, copies)) => own.map(offer => (titles | (1 << title), copies + [offer]))
+    )
+  }
+
+  parcels
+}
+
 // Checks the rules that hold of any basket, whether or not it's the cheapest.
 fn expect_sound(world: World, basket: Basket) {
   obtainable = world.wants.filter(want => not acceptable_copies(world.shop, want).is_empty())
@@ -97,25 +92,63 @@ fn expect_sound(world: World, basket: Basket) {
   }
 }
 
+fn expect_cheapest(world: World, least: Int) {
+  basket = with Storefront = world.shop { find(world.wants) }
+  expect_sound(world, basket)
+  expect (basket.outcome, basket.total, basket.lower_bound) == (:cheapest, least, least)
+}
+
+// `stop` is the one thing that may have cut the search short.
+fn expect_honest(world: World, least: Int, basket: Basket, stop: Outcome) {
+  expect_sound(world, basket)
+  expect basket.lower_bound <= least
+  expect basket.outcome == if basket.lower_bound == basket.total { :cheapest } else { stop }
+}
+
+test "the two models agree" {
+  world = small_world(each(0..500))
+  expect least_cost_by_parcels(world) == least_cost(world)
+}
+
 test "the basket is the cheapest of all" {
-  made_up = world(each(0..2000))
-  basket = with Storefront = made_up.shop { find(made_up.wants) }
-  expect_sound(made_up, basket)
-  expect basket.total == least_cost(made_up) and basket.lower_bound == basket.total
-  expect basket.outcome == :cheapest
+  world = small_world(each(0..2000))
+  expect_cheapest(world, least_cost(world))
+}
+
+test "the basket is the cheapest for a dozen titles" {
+  world = dozen_world(each(0..60))
+  expect_cheapest(world, least_cost_by_parcels(world))
+}
+
+test "the basket is the cheapest among hundreds of offers" {
+  world = deep_world(each(0..60))
+  expect_cheapest(world, least_cost_by_parcels(world))
 }
 
 test "a search that's cut short claims no more than is true" {
   seed = each(0..3000)
-  made_up = world(seed)
+  world = small_world(seed)
   (limits, stop) = match seed % 3 {
     0 => (Limits { max_quotes: seed % 20 }, Outcome.quote_limit)
     1 => (Limits { max_steps: seed }, Outcome.step_limit)
     else => (Limits { max_bytes: seed }, Outcome.memory_limit)
   }
 
-  basket = with Storefront = made_up.shop { find(made_up.wants, limits) }
-  expect_sound(made_up, basket)
-  expect basket.lower_bound <= least_cost(made_up)
-  expect basket.outcome == if basket.lower_bound == basket.total { :cheapest } else { stop }
+  basket = with Storefront = world.shop { find(world.wants, limits) }
+  expect_honest(world, least_cost(world), basket, stop)
+}
+
+test "a search for a dozen titles that's cut short claims no more than is true" {
+  world = dozen_world(each(0..20))
+  least = least_cost_by_parcels(world)
+  for doublings in 0..10 {
+    for (limits, stop) in [
+      (Limits { max_quotes: 12 << doublings }, Outcome.quote_limit),
+      (Limits { max_steps: 1000 << doublings }, Outcome.step_limit),
+      (Limits { max_bytes: 1000 << doublings }, Outcome.memory_limit),
+    ] {
+      basket = with Storefront = world.shop { find(world.wants, limits) }
+      expect_honest(world, least, basket, stop)
+    }
+  }
 }
