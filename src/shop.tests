@@ -33,8 +33,8 @@ pub fn Shop.list(
 ) {
   @listing_count += 1
   edit shelf = @shelves.get_or_insert(title, [])
-  shelf.push(Offer { listing: @listing_count, seller, price, condition, edition })
-  shelf.sort_by(offer => offer.price)
+  at = shelf.partition_point(offer => offer.price <= price)
+  shelf.insert(at, Offer { listing: @listing_count, seller, price, condition, edition })
 }
 
 pub fn Shop.shipping(self, seller: Int, copies: [Offer]) -> Kurus {
@@ -56,4 +56,30 @@ pub Shop is Storefront {
   }
 
   fn is_out_of_time(self) -> Bool { false }
+}
+
+// A shop that answers only so many questions, of any kind, and then is in trouble for good.
+pub data FailingShop { shop: Shop, answers_left: Size, trouble: Trouble }
+
+fn FailingShop.answer(edit self) {
+  if @answers_left == 0 { fail @trouble }
+  @answers_left -= 1
+}
+
+pub FailingShop is Storefront {
+  fn offers(edit self, title: Str, skip: Size) -> List<Offer> {
+    @answer()
+    with Storefront = @shop { Storefront.offers(title, skip) }
+  }
+
+  fn quote(edit self, seller: Int, copies: [Offer]) -> Kurus {
+    @answer()
+    @shop.shipping(seller, copies)
+  }
+
+  fn is_out_of_time(edit self) -> Bool {
+    if @trouble != :out_of_time { return false }
+    @answer() catch _ { return true }
+    false
+  }
 }

@@ -3,8 +3,8 @@
 import /basket { Basket, Outcome, find }
 import /src/books { Condition, Offer, Want }
 import /src/budget { Limits }
-import /src/shop { Shop }
-import /src/storefront { Storefront }
+import /src/shop { FailingShop, Shop }
+import /src/storefront { Storefront, Trouble }
 import ./worlds { World, deep_world, dozen_world, small_world }
 
 fn acceptable_copies(shop: Shop, want: Want) -> List<Offer> {
@@ -151,4 +151,50 @@ test "a search for a dozen titles that's cut short claims no more than is true" 
       expect_honest(world, least, basket, stop)
     }
   }
+}
+
+// Counts the questions that there's no basket without: each title's pages as far as an acceptable
+// copy or an empty page, and a quote from each seller of those copies.
+fn first_questions(world: World) -> Size {
+  var pages = 0, sellers = Set<Int>()
+  for want in world.wants {
+    shelf = world.shop.shelves.get(want.title) else []
+    if acceptable_copies(world.shop, want).first() is some(first) {
+      pages += (shelf.find(first) else panic("it's from this shelf")) / world.shop.page_size + 1
+      sellers.add(first.seller)
+    } else {
+      pages += shelf.size.ceil_div(world.shop.page_size) + 1
+    }
+  }
+
+  pages + sellers.size
+}
+
+// Lets the search have one more answer each time, until it has all that it asks for.
+fn expect_honest_in_trouble(world: World, trouble: Trouble) {
+  least = least_cost_by_parcels(world)
+  needed = first_questions(world)
+  var answers = 0
+  loop {
+    var shop = FailingShop { shop: world.shop, answers_left: answers, trouble }
+    answers += 1
+    basket = with Storefront = edit shop { find(world.wants) } catch Trouble(reported) {
+      expect reported == trouble and shop.answers_left == 0
+      expect trouble == :broken or answers <= needed
+      continue
+    }
+
+    expect answers > needed
+    expect_honest(world, least, basket, :out_of_time)
+    expect trouble == :out_of_time or basket.outcome == :cheapest
+    if shop.answers_left > 0 { return }
+  }
+}
+
+test "a search claims no more than is true, whenever time runs out or the storefront breaks" {
+  expect_honest_in_trouble(small_world(each(0..300)), each(Trouble.all))
+}
+
+test "a search for a dozen titles claims no more than is true, whenever trouble comes" {
+  expect_honest_in_trouble(dozen_world(each(0..8)), each(Trouble.all))
 }
