@@ -59,6 +59,15 @@ test "a total that doesn't fit is refused, whether it's from prices or from ship
   expect find(any_copy_of(["Huzur"])) fails Problem.total_too_large
 }
 
+test "the largest total is one less than the largest Int" {
+  Storefront.list("Huzur", 1, Int.max_value() - 10)
+  Storefront.tariffs[1] = Tariff { fee: 9 }
+  expect find(any_copy_of(["Huzur"])).total == Int.max_value() - 1
+
+  Storefront.tariffs[1] = Tariff { fee: 10 }
+  expect find(any_copy_of(["Huzur"])) fails Problem.total_too_large
+}
+
 test "dearer books from one seller beat a delivery fee for each" {
   for seller, title in ["Huzur", "Yaban", "Kar"] {
     Storefront.list(title, seller, 50_00)
@@ -92,6 +101,64 @@ test "a copy that saves one kuruş is found on a later page" {
 
   Storefront.list("Huzur", 7, 144_99)
   expect find(any_copy_of(["Huzur"])).total == 144_99
+}
+
+test "a title can be had, however many unacceptable offers come first" {
+  depth = each(1, 250, 1200, 12_000)
+  Storefront.page_size = each(1, 20, 20_000)
+  for n in 0..depth { Storefront.list("Huzur", 1, 10_00 + n, :poor) }
+  Storefront.list("Huzur", 2, 900_00, :fair)
+
+  basket = find([Want { title: "Huzur", worst_condition: :fair }])
+  expect listings(basket) == [depth + 1] and basket.unavailable.is_empty()
+}
+
+test "a copy that ships free is found, however many cheaper copies come first" {
+  depth = each(1, 50, 1200, 12_000)
+  Storefront.page_size = each(1, 20, 20_000)
+  Storefront.tariffs[1] = Tariff { fee: 200_00 }
+  for n in 0..depth { Storefront.list("Huzur", 1, 10_00 + n) }
+  Storefront.list("Huzur", 2, 209_99)
+
+  basket = find(any_copy_of(["Huzur"]))
+  expect listings(basket) == [depth + 1]
+  expect (basket.outcome, basket.total, basket.lower_bound) == (:cheapest, 209_99, 209_99)
+}
+
+test "a bad offer is refused, even if there's a basket by the time that it's read" {
+  Storefront.page_size = 1
+  Storefront.tariffs[1] = Tariff { fee: 45_00 }
+  for title in ["Huzur", "Yaban"] {
+    for price in [50_00, 51_00] { Storefront.list(title, 1, price) }
+  }
+
+  // This is one copy under two titles, which could otherwise be bought for both.
+  for listing in [1, 2] {
+    Storefront.shelves["Yaban"][1].listing = listing
+    expect find(any_copy_of(["Huzur", "Yaban"])) fails Problem.repeated_listing(listing)
+  }
+
+  Storefront.shelves["Huzur"][1].price = 49_99
+  expect find(any_copy_of(["Huzur", "Yaban"])) fails Problem.out_of_order(2)
+}
+
+test "one copy isn't bought for two titles" {
+  Storefront.list("Huzur", 1, 50_00)
+  Storefront.shelves["Huzur (ciltli)"] = Storefront.shelves["Huzur"]
+  expect find(any_copy_of(["Huzur", "Huzur (ciltli)"])) fails Problem.repeated_listing(1)
+}
+
+test "a tie goes to the basket that was found first, whatever its condition" {
+  Storefront.list("Huzur", 1, 50_00, :poor)
+  Storefront.list("Huzur", 2, 60_00, :like_new)
+  Storefront.tariffs[1] = Tariff { fee: 10_00 }
+  expect listings(find(any_copy_of(["Huzur"]))) == [1]
+
+  // This one is found by the search, and isn't the first basket.
+  Storefront.tariffs[1] = Tariff { fee: 20_00 }
+  Storefront.list("Huzur", 2, 60_00, :poor)
+  Storefront.shelves["Huzur"].swap(1, 2)
+  expect listings(find(any_copy_of(["Huzur"]))) == [3]
 }
 
 test "offers that are too dear to matter aren't read or quoted" {
