@@ -3,6 +3,7 @@
 import ./src/bill { Bill, Parcel, adds_up, are_quoted }
 import ./src/books { Kurus, Offer, Want }
 import ./src/budget { Budget, LimitReached, Limits }
+import ./src/catalog { Catalog }
 import ./src/market { Market }
 import ./src/merge { merge_parcels }
 import ./src/quotes { Quotes }
@@ -28,6 +29,16 @@ pub data Basket {
   outcome: Outcome,
 }
 
+// It buys a suitable copy of each title that has one in the catalog, and reports just the others.
+spec fn Basket.fills(self, wants: [Want], catalog: Catalog) -> Bool {
+  obtainable = wants.filter(want => catalog.can_supply(want))
+  @unavailable == wants.filter(want => not catalog.can_supply(want)).map(want => want.title)
+    and @purchases.size == obtainable.size
+    and every at, bought in @purchases {
+      bought.title == obtainable[at].title and catalog.suits(obtainable[at], bought.offer)
+    }
+}
+
 // Chooses one copy of each title that can be had. Running out of time is a failure only if there's
 // no basket yet.
 export fn find(wants: [Want], limits: Limits = Limits {}) -> Basket fails Problem | Trouble {
@@ -48,6 +59,11 @@ export fn find(wants: [Want], limits: Limits = Limits {}) -> Basket fails Proble
 
   claim if succeeds {
     adds_up(result.purchases.map(bought => bought.offer), result.parcels, result.total)
+  }
+
+  // No title that can be had is called unavailable, and each copy is really on sale.
+  claim every catalog: Catalog {
+    if succeeds and catalog.gave_the_offers() { result.fills(wants, catalog) }
   }
 
   // `search_among` claims that the lower bound is true.
@@ -110,8 +126,16 @@ fn find_supplies(wants: [Want], edit listings: Set<Int>) -> (List<Supply>, List<
     }
   }
 
+  claim every catalog: Catalog {
+    if succeeds and catalog.gave_the_offers() { are_sorted_out(wants, result.0, result.1, catalog) }
+  }
+
   var supplies = List<Supply>(), unavailable = List<Text>()
-  for want in wants {
+  for at, want in wants {
+    invariant every catalog: Catalog {
+      if catalog.gave_the_offers() { are_sorted_out(wants[..at], supplies, unavailable, catalog) }
+    }
+
     match Supply.find(want, edit listings) {
       some(supply) => supplies.push(supply)
       none => unavailable.push(want.title)
@@ -121,10 +145,25 @@ fn find_supplies(wants: [Want], edit listings: Set<Int>) -> (List<Supply>, List<
   (supplies, unavailable)
 }
 
+spec fn are_sorted_out(
+  wants: [Want],
+  supplies: [Supply],
+  unavailable: [Text],
+  catalog: Catalog,
+) -> Bool {
+  supplies.map(supply => supply.want) == wants.filter(want => catalog.can_supply(want))
+    and unavailable == wants.filter(want => not catalog.can_supply(want)).map(want => want.title)
+    and are_from(supplies, catalog)
+}
+
+spec fn are_from(supplies: [Supply], catalog: Catalog) -> Bool {
+  every supply in supplies { supply.is_from(catalog) }
+}
+
 fn purchases_of(supplies: [Supply], picks: [Size]) -> List<Purchase> {
   claim result.size == supplies.size
   claim every at, bought in result {
-    bought.title == supplies[at].want.title and bought.offer.is_within_limits(supplies[at].want)
+    bought.title == supplies[at].want.title and supplies[at].copies.has(bought.offer)
   }
 
   List.filled_by(supplies.size, at => {
@@ -165,6 +204,13 @@ fn bill_of(chosen: [Offer], edit quotes: Quotes) -> Bill {
 // Looks for cheaper baskets, and returns what cut that short, if anything did.
 fn improve(edit search: Search, edit supplies: [Supply], edit listings: Set<Int>) -> Outcome? {
   proved require search.lower_bound == supplies.sum(supply => supply.lowest_price())
+  claim supplies.size == old supplies.size
+  claim every at, supply in supplies { supply.want == (old supplies)[at].want }
+  claim every catalog: Catalog {
+    if succeeds and catalog.gave_the_offers() and are_from(old supplies, catalog) {
+      are_from(supplies, catalog)
+    }
+  }
 
   {
     read_useful_offers(edit supplies, search.best.total - search.lower_bound, edit listings)
@@ -195,6 +241,11 @@ fn read_useful_offers(edit supplies: [Supply], shipping: Kurus, edit listings: S
   }
 
   claim every at, supply in supplies { supply.want == (old supplies)[at].want }
+  claim every catalog: Catalog {
+    if catalog.gave_the_offers() and are_from(old supplies, catalog) {
+      fails Problem or are_from(supplies, catalog)
+    }
+  }
 
   for edit supply in supplies {
     supply.read_below(supply.copies[0].price + shipping, edit listings)

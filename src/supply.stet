@@ -1,6 +1,7 @@
 // Reads a title's offers from the storefront, no further than they're needed.
 
 import ./books { Kurus, Offer, Want }
+import ./catalog { Catalog }
 import ./storefront { Problem, Storefront }
 
 // The acceptable copies of one title that have been read so far, cheapest first.
@@ -17,13 +18,38 @@ pub type Supply {
 
 pub spec fn Supply.lowest_price(self) -> Int { @copies.first()?.price else 0 }
 
+// It has just the acceptable copies among the offers that it has read, and knows where it stopped.
+pub spec fn Supply.is_from(self, catalog: Catalog) -> Bool {
+  shelf = catalog.shelf(@want.title)
+  @offers_read <= shelf.size
+    and (not @is_complete or @offers_read == shelf.size)
+    and @last_price == (shelf.get(@offers_read - 1)?.price else 0)
+    and every offer in @copies { shelf.has(offer) }
+    and every at in 0..@offers_read {
+      not shelf[at].is_within_limits(@want) or @copies.has(shelf[at])
+    }
+}
+
 // Reads until it has the cheapest acceptable copy, and returns none if there isn't one.
 // `listings` has the id of every offer that has been read, for any title.
 pub fn Supply.find(want: Want, edit listings: Set<Int>) -> Supply? {
   claim if succeeds and result is some(supply) { supply.want == want and supply.copies.size > 0 }
+  claim every catalog: Catalog {
+    if succeeds and catalog.gave_the_offers() {
+      match result {
+        some(supply) => supply.is_from(catalog) and catalog.can_supply(want)
+        none => not catalog.can_supply(want)
+      }
+    }
+  }
 
   var supply = Supply { want }
   while supply.copies.is_empty() {
+    invariant supply.want == want
+    invariant every catalog: Catalog {
+      if catalog.gave_the_offers() { supply.is_from(catalog) }
+    }
+
     if supply.is_complete { return none }
     supply.read_page(edit listings)
   }
@@ -35,16 +61,37 @@ pub fn Supply.find(want: Want, edit listings: Set<Int>) -> Supply? {
 pub fn Supply.read_below(edit self, price: Int, edit listings: Set<Int>) {
   claim @want == old @want and (old @copies).is_prefix_of(@copies)
   claim if succeeds { @is_complete or @last_price >= price }
+  claim every catalog: Catalog {
+    if catalog.gave_the_offers() and (old self).is_from(catalog) {
+      fails Problem or @is_from(catalog)
+    }
+  }
 
-  while not @is_complete and @last_price < price { @read_page(edit listings) }
+  while not @is_complete and @last_price < price {
+    invariant every catalog: Catalog {
+      if catalog.gave_the_offers() and (old self).is_from(catalog) { @is_from(catalog) }
+    }
+
+    @read_page(edit listings)
+  }
 }
 
 fn Supply.read_page(edit self, edit listings: Set<Int>) {
   claim @want == old @want and (old @copies).is_prefix_of(@copies)
+  claim every catalog: Catalog {
+    if catalog.gave_the_offers() and (old self).is_from(catalog) {
+      fails Problem or @is_from(catalog)
+    }
+  }
 
   page = Storefront.offers(@want.title, @offers_read)
   @is_complete = page.is_empty()
-  for offer in page {
+  for at, offer in page {
+    invariant @offers_read == old @offers_read + at
+    invariant every catalog: Catalog {
+      if catalog.gave_the_offers() and (old self).is_from(catalog) { @is_from(catalog) }
+    }
+
     // Out of order, a cheap copy could be among those that are never read.
     if offer.price < @last_price { fail Problem.out_of_order(offer.listing) }
 

@@ -1,0 +1,31 @@
+// What the proofs assume of a storefront: that its answers in one search all come from one catalog.
+// The library never sees the whole of that, so a claim is made of every catalog that fits the
+// answers. None of this is built.
+
+import ./books { Offer, Want }
+import ./storefront { Storefront }
+
+pub data Catalog { shelves: Map<Text, List<Offer>> }
+
+// All of a title's offers, whether or not they're read.
+pub spec fn Catalog.shelf(self, title: Text) -> [Offer] { @shelves.get(title) else [] }
+
+// Each page so far was from this catalog.
+pub spec fn Catalog.gave_the_offers(self) -> Bool {
+  every Storefront.offers(title, skip) returned page { is_page_of(@shelf(title), skip, page) }
+}
+
+// Every `skip` has an answer, so a wrong question can't make the claims hold by default.
+pub spec fn is_page_of(shelf: [Offer], skip: Int, page: [Offer]) -> Bool {
+  page.is_empty() == (skip >= shelf.size)
+    and every at, offer in page { shelf.get(skip + at) == offer }
+}
+
+// The copy is on sale, and the buyer would take it.
+pub spec fn Catalog.suits(self, want: Want, offer: Offer) -> Bool {
+  @shelf(want.title).has(offer) and offer.is_within_limits(want)
+}
+
+pub spec fn Catalog.can_supply(self, want: Want) -> Bool {
+  any offer in @shelf(want.title) { offer.is_within_limits(want) }
+}
