@@ -39,6 +39,13 @@ spec fn Basket.fills(self, wants: [Want], catalog: Catalog) -> Bool {
     }
 }
 
+// Each parcel's shipping is what the catalog has for just those copies, and the total adds up.
+spec fn Basket.is_priced_by(self, catalog: Catalog) -> Bool {
+  adds_up(@purchases.map(bought => bought.offer), @parcels, @total) and every parcel in @parcels {
+    parcel.shipping == catalog.shipping(parcel.seller, parcel.copies)
+  }
+}
+
 // Chooses one copy of each title that can be had. Running out of time is a failure only if there's
 // no basket yet.
 export fn find(wants: [Want], limits: Limits = Limits {}) -> Basket fails Problem | Trouble {
@@ -64,6 +71,11 @@ export fn find(wants: [Want], limits: Limits = Limits {}) -> Basket fails Proble
   // No title that can be had is called unavailable, and each copy is really on sale.
   claim every catalog: Catalog {
     if succeeds and catalog.gave_the_offers() { result.fills(wants, catalog) }
+  }
+
+  // No shipping is made up, or is the quote for some other parcel.
+  claim every catalog: Catalog {
+    if succeeds and catalog.gave_the_quotes() { result.is_priced_by(catalog) }
   }
 
   // `search_among` claims that the lower bound is true.
@@ -177,6 +189,10 @@ fn start_search(supplies: [Supply], limits: Limits) -> Search {
     result.lower_bound == supplies.sum(supply => supply.lowest_price())
   }
 
+  claim every catalog: Catalog {
+    if succeeds and catalog.gave_the_quotes() { result.quotes.is_from(catalog) }
+  }
+
   var quotes = Quotes.new(max(limits.max_quotes, supplies.size))
   cheapest = supplies.map(supply => supply.copies[0])
   best = Best { picks: List.filled(supplies.size, 0), total: bill_of(cheapest, edit quotes).total }
@@ -194,6 +210,8 @@ fn bill_of(chosen: [Offer], edit quotes: Quotes) -> Bill {
     adds_up(chosen, result.parcels, result.total) and are_quoted(result.parcels, quotes)
   }
 
+  claim quotes.adds_only_answers(old quotes)
+
   bill = Bill.below(Int.max_value(), chosen, edit quotes) catch LimitReached(_) {
     panic("the limit allows a quote for each title")
   }
@@ -204,6 +222,7 @@ fn bill_of(chosen: [Offer], edit quotes: Quotes) -> Bill {
 // Looks for cheaper baskets, and returns what cut that short, if anything did.
 fn improve(edit search: Search, edit supplies: [Supply], edit listings: Set<Int>) -> Outcome? {
   proved require search.lower_bound == supplies.sum(supply => supply.lowest_price())
+  claim search.quotes.adds_only_answers(old search.quotes)
   claim supplies.size == old supplies.size
   claim every at, supply in supplies { supply.want == (old supplies)[at].want }
   claim every catalog: Catalog {
@@ -255,6 +274,7 @@ fn read_useful_offers(edit supplies: [Supply], shipping: Kurus, edit listings: S
 fn search_among(supplies: [Supply], edit search: Search) {
   proved require search.lower_bound == supplies.sum(supply => supply.lowest_price())
   claim if market_of(supplies) returns market { search.has_true_bound(market) }
+  claim search.quotes.adds_only_answers(old search.quotes)
 
   market = market_of(supplies)
   prove every rival: Rival {

@@ -31,6 +31,7 @@ pub spec fn are_quoted(parcels: [Parcel], quotes: Quotes) -> Bool {
 // Returns none, and asks for no more quotes, as soon as the total reaches `ceiling`.
 pub fn Bill.below(ceiling: Kurus, chosen: [Offer], edit quotes: Quotes) -> Bill? {
   claim quotes.keeps(old quotes)
+  claim quotes.adds_only_answers(old quotes)
   claim if succeeds and result is some(bill) {
     adds_up(chosen, bill.parcels, bill.total) and are_quoted(bill.parcels, quotes)
   }

@@ -2,13 +2,27 @@
 // The library never sees the whole of that, so a claim is made of every catalog that fits the
 // answers. None of this is built.
 
-import ./books { Offer, Want }
+import ./books { Kurus, Offer, Want }
 import ./storefront { Storefront }
 
-pub data Catalog { shelves: Map<Text, List<Offer>> }
+pub data Catalog {
+  shelves: Map<Text, List<Offer>>,
+  // By seller and parcel. One parcel's fee says nothing about another's.
+  fees: Map<(Int, List<Offer>), Kurus>,
+}
 
 // All of a title's offers, whether or not they're read.
 pub spec fn Catalog.shelf(self, title: Text) -> [Offer] { @shelves.get(title) else [] }
+
+// What a seller charges for a parcel, whether or not it's quoted.
+pub spec fn Catalog.shipping(self, seller: Int, copies: [Offer]) -> Int {
+  @fees.get((seller, copies)) else 0
+}
+
+// Each quote so far was from this catalog.
+pub spec fn Catalog.gave_the_quotes(self) -> Bool {
+  every Storefront.quote(seller, copies) returned fee { fee == @shipping(seller, copies) }
+}
 
 // Each page so far was from this catalog.
 pub spec fn Catalog.gave_the_offers(self) -> Bool {

@@ -2,6 +2,7 @@
 
 import ./books { Kurus, Offer }
 import ./budget { LimitReached }
+import ./catalog { Catalog }
 import ./storefront { Storefront }
 
 // A parcel's copies name its seller, so they're enough for a key.
@@ -23,6 +24,7 @@ pub fn Quotes.shipping(edit self, copies: [Offer]) -> Kurus {
 
   claim if succeeds { @known.get(copies) == result }
   claim @keeps(old self)
+  claim @adds_only_answers(old self)
 
   // A quote is either remembered, or is the storefront's answer for just these copies.
   claim if succeeds and not (old @known).has(copies) {
@@ -43,4 +45,17 @@ pub fn Quotes.shipping(edit self, copies: [Offer]) -> Kurus {
 
 pub spec fn Quotes.keeps(self, earlier: Quotes) -> Bool {
   every copies, fee in earlier.known { @known.get(copies) == fee }
+}
+
+pub spec fn Quotes.is_from(self, catalog: Catalog) -> Bool {
+  every copies, fee in @known {
+    copies.size > 0 and fee == catalog.shipping(copies[0].seller, copies)
+  }
+}
+
+// Nothing has been remembered since `earlier` but what the storefront said.
+pub spec fn Quotes.adds_only_answers(self, earlier: Quotes) -> Bool {
+  every catalog: Catalog {
+    if catalog.gave_the_quotes() and earlier.is_from(catalog) { @is_from(catalog) }
+  }
 }

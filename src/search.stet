@@ -57,6 +57,7 @@ const round_heights: List<Int> = [2, 4, 8, 16, 32, 48]
 pub fn Search.run(edit self, market: Market) {
   claim if (old self).has_true_bound(market) { @has_true_bound(market) }
   claim if succeeds { @lower_bound >= @best.total }
+  claim @quotes.adds_only_answers(old @quotes)
 
   floor = @lower_bound
   for height in round_heights {
@@ -82,6 +83,7 @@ fn Search.rule_out_below(edit self, ceiling: Kurus, market: Market) {
 
   claim if fails { @follows(old self) }
   claim @best.total <= old @best.total
+  claim @quotes.adds_only_answers(old @quotes)
 
   title_count = market.titles.size
   var frontier: Frontier = Map()
@@ -163,6 +165,7 @@ fn bound_below(cutoff: Kurus, bought: [Bool], spent: Kurus, stock: [Stock]) -> K
 // Returns the partial baskets that have a parcel from this seller, and that beat the frontier's.
 fn Search.take_turn(edit self, turn: Turn) -> Frontier {
   claim @follows(old self)
+  claim @quotes.adds_only_answers(old @quotes)
   claim if succeeds { are_unfinished(result) }
   claim if succeeds {
     every rival: Rival {
@@ -210,6 +213,7 @@ fn Search.pack(
 ) {
   require spent <= bound
   claim @follows(old self)
+  claim @quotes.adds_only_answers(old @quotes)
   claim terminates
   claim if succeeds {
     draft.bought == old draft.bought and draft.parcel == old draft.parcel
@@ -284,6 +288,7 @@ fn Search.ship(
 ) {
   require spent <= bound
   claim @follows(old self)
+  claim @quotes.adds_only_answers(old @quotes)
   claim if are_unfinished(old additions) { are_unfinished(additions) }
   claim if succeeds {
     every rival: Rival {
