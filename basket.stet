@@ -1,6 +1,8 @@
 // Finds the cheapest basket of used books, shipping included.
 
-import ./src/bill { Bill, Parcel, adds_up, are_quoted }
+part src/basket_proof
+
+import ./src/bill { Bill, Parcel, adds_up, are_charged_by, are_quoted }
 import ./src/books { Kurus, Offer, Want }
 import ./src/budget { Budget, LimitReached, Limits }
 import ./src/catalog { Catalog }
@@ -8,6 +10,7 @@ import ./src/market { Market }
 import ./src/merge { merge_parcels }
 import ./src/quotes { Quotes }
 import ./src/rival { Rival }
+import ./src/rival_proof { has_a_rival }
 import ./src/search { Best, Search }
 import ./src/storefront { Problem, Trouble }
 import ./src/supply { Supply }
@@ -41,8 +44,15 @@ spec fn Basket.fills(self, wants: [Want], catalog: Catalog) -> Bool {
 
 // Each parcel's shipping is what the catalog has for just those copies, and the total adds up.
 spec fn Basket.is_priced_by(self, catalog: Catalog) -> Bool {
-  adds_up(@purchases.map(bought => bought.offer), @parcels, @total) and every parcel in @parcels {
-    parcel.shipping == catalog.shipping(parcel.seller, parcel.copies)
+  adds_up(@purchases.map(bought => bought.offer), @parcels, @total)
+    and are_charged_by(@parcels, catalog)
+}
+
+// No way to fill the list from the catalog costs less than `amount`, whether or not its offers were
+// read or its parcels were quoted.
+spec fn nothing_beats(amount: Int, wants: [Want], catalog: Catalog) -> Bool {
+  every other: Basket {
+    if other.fills(wants, catalog) and other.is_priced_by(catalog) { other.total >= amount }
   }
 }
 
@@ -78,7 +88,18 @@ export fn find(wants: [Want], limits: Limits = Limits {}) -> Basket fails Proble
     if succeeds and catalog.gave_the_quotes() { result.is_priced_by(catalog) }
   }
 
-  // `search_among` claims that the lower bound is true.
+  // The lower bound is true, however early the search stops.
+  claim every catalog: Catalog {
+    if succeeds and catalog.gave_the_answers() { nothing_beats(result.lower_bound, wants, catalog) }
+  }
+
+  // A buyer who is told that the basket is the cheapest couldn't have paid less.
+  claim every catalog: Catalog {
+    if succeeds and catalog.gave_the_answers() and result.outcome == :cheapest {
+      nothing_beats(result.total, wants, catalog)
+    }
+  }
+
   claim if succeeds {
     (result.outcome == :cheapest) == (result.lower_bound == result.total)
   }
@@ -157,21 +178,6 @@ fn find_supplies(wants: [Want], edit listings: Set<Int>) -> (List<Supply>, List<
   (supplies, unavailable)
 }
 
-spec fn are_sorted_out(
-  wants: [Want],
-  supplies: [Supply],
-  unavailable: [Text],
-  catalog: Catalog,
-) -> Bool {
-  supplies.map(supply => supply.want) == wants.filter(want => catalog.can_supply(want))
-    and unavailable == wants.filter(want => not catalog.can_supply(want)).map(want => want.title)
-    and are_from(supplies, catalog)
-}
-
-spec fn are_from(supplies: [Supply], catalog: Catalog) -> Bool {
-  every supply in supplies { supply.is_from(catalog) }
-}
-
 fn purchases_of(supplies: [Supply], picks: [Size]) -> List<Purchase> {
   claim result.size == supplies.size
   claim every at, bought in result {
@@ -185,9 +191,7 @@ fn purchases_of(supplies: [Supply], picks: [Size]) -> List<Purchase> {
 
 // Starts from the cheapest copy of each title. Their prices alone are the first lower bound.
 fn start_search(supplies: [Supply], limits: Limits) -> Search {
-  claim if succeeds {
-    result.lower_bound == supplies.sum(supply => supply.lowest_price())
-  }
+  claim if succeeds { is_unstarted(result, supplies) }
 
   claim every catalog: Catalog {
     if succeeds and catalog.gave_the_quotes() { result.quotes.is_from(catalog) }
@@ -221,8 +225,22 @@ fn bill_of(chosen: [Offer], edit quotes: Quotes) -> Bill {
 
 // Looks for cheaper baskets, and returns what cut that short, if anything did.
 fn improve(edit search: Search, edit supplies: [Supply], edit listings: Set<Int>) -> Outcome? {
-  proved require search.lower_bound == supplies.sum(supply => supply.lowest_price())
+  proved require is_unstarted(search, supplies)
+  claim if succeeds { result != :cheapest }
   claim search.quotes.adds_only_answers(old search.quotes)
+  claim every catalog: Catalog {
+    if succeeds
+        and catalog.gave_the_answers()
+        and are_from(old supplies, catalog)
+        and (old search.quotes).is_from(catalog) {
+      every other: Basket {
+        if other.competes(supplies, catalog) { other.total >= search.lower_bound }
+      }
+    }
+  } by {
+    prices_bound_baskets(supplies)
+  }
+
   claim supplies.size == old supplies.size
   claim every at, supply in supplies { supply.want == (old supplies)[at].want }
   claim every catalog: Catalog {
@@ -251,8 +269,7 @@ fn improve(edit search: Search, edit supplies: [Supply], edit listings: Set<Int>
 // A copy is no use if its extra price is as much as all the shipping of the first basket.
 fn read_useful_offers(edit supplies: [Supply], shipping: Kurus, edit listings: Set<Int>) {
   claim supplies.size == old supplies.size
-  claim supplies.sum(supply => supply.lowest_price())
-    == (old supplies).sum(supply => supply.lowest_price())
+  claim lowest_prices(supplies) == lowest_prices(old supplies)
   claim if succeeds {
     every supply in supplies {
       supply.is_complete or supply.last_price >= supply.lowest_price() + shipping
@@ -272,15 +289,20 @@ fn read_useful_offers(edit supplies: [Supply], shipping: Kurus, edit listings: S
 }
 
 fn search_among(supplies: [Supply], edit search: Search) {
-  proved require search.lower_bound == supplies.sum(supply => supply.lowest_price())
+  proved require search.lower_bound == lowest_prices(supplies)
   claim if market_of(supplies) returns market { search.has_true_bound(market) }
+  claim supplies.is_empty() or is_bound_among(supplies, search) by {
+    rivals_cover_baskets(supplies, market_of(supplies), search)
+  }
+
+  claim search.lower_bound <= max(old search.lower_bound, old search.best.total)
   claim search.quotes.adds_only_answers(old search.quotes)
 
   market = market_of(supplies)
   prove every rival: Rival {
     if rival.is_from(market) { rival.cost() >= search.lower_bound }
   } by {
-    pays_lowest_prices(rival, supplies, supplies.size)
+    pays_lowest_prices(rival.copies.map(each => each.offer), supplies, supplies.size)
   }
 
   merge_parcels(edit search, market)
@@ -288,12 +310,3 @@ fn search_among(supplies: [Supply], edit search: Search) {
 }
 
 fn market_of(supplies: [Supply]) -> Market { Market.new(supplies.map(supply => supply.copies)) }
-
-proof fn pays_lowest_prices(rival: Rival, supplies: [Supply], end: Int) {
-  require 0 <= end <= supplies.size and rival.copies.size == supplies.size
-  require every title, each in rival.copies { supplies[title].copies.has(each.offer) }
-  claim rival.copies[..end].sum(each => each.offer.price)
-    >= supplies[..end].sum(supply => supply.lowest_price())
-
-  if end > 0 { pays_lowest_prices(rival, supplies, end - 1) }
-}

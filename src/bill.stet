@@ -1,6 +1,7 @@
 // Packs chosen copies into parcels, and adds up what they cost.
 
 import ./books { Kurus, Offer }
+import ./catalog { Catalog }
 import ./quotes { Quotes }
 
 // All that's bought from one seller, and the storefront's quote for shipping it.
@@ -28,6 +29,12 @@ pub spec fn are_quoted(parcels: [Parcel], quotes: Quotes) -> Bool {
   every parcel in parcels { quotes.known.get(parcel.copies) == parcel.shipping }
 }
 
+pub spec fn are_charged_by(parcels: [Parcel], catalog: Catalog) -> Bool {
+  every parcel in parcels {
+    parcel.shipping == catalog.shipping(parcel.seller, parcel.copies)
+  }
+}
+
 // Returns none, and asks for no more quotes, as soon as the total reaches `ceiling`.
 pub fn Bill.below(ceiling: Kurus, chosen: [Offer], edit quotes: Quotes) -> Bill? {
   claim quotes.keeps(old quotes)
@@ -35,6 +42,8 @@ pub fn Bill.below(ceiling: Kurus, chosen: [Offer], edit quotes: Quotes) -> Bill?
   claim if succeeds and result is some(bill) {
     adds_up(chosen, bill.parcels, bill.total) and are_quoted(bill.parcels, quotes)
   }
+
+  claim if succeeds and result is some(bill) { bill.total < ceiling }
 
   var total = 0
   for at, offer in chosen {

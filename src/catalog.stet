@@ -19,6 +19,19 @@ pub spec fn Catalog.shipping(self, seller: Int, copies: [Offer]) -> Int {
   @fees.get((seller, copies)) else 0
 }
 
+// The storefront has kept to this catalog so far.
+pub spec fn Catalog.gave_the_answers(self) -> Bool {
+  @is_in_price_order() and @gave_the_offers() and @gave_the_quotes()
+}
+
+pub spec fn Catalog.is_in_price_order(self) -> Bool {
+  every _, shelf in @shelves {
+    every at, offer in shelf {
+      every earlier in 0..at { shelf[earlier].price <= offer.price }
+    }
+  }
+}
+
 // Each quote so far was from this catalog.
 pub spec fn Catalog.gave_the_quotes(self) -> Bool {
   every Storefront.quote(seller, copies) returned fee { fee == @shipping(seller, copies) }

@@ -14,18 +14,13 @@ pub type Market {
   pub readonly seller_count: Size,
   pub readonly copy_count: Size,
 }
-
-// Takes each title's copies, cheapest first.
-pub fn Market.new(copies: [List<Offer>]) -> Market {
-  claim result.titles.size == copies.size
-  claim every title, offers in copies { result.titles[title].map(each => each.offer) == offers }
-  claim every candidates in result.titles {
-    every each in candidates { each.turn < result.seller_count }
+  claim every candidates in @titles {
+    every each in candidates { each.turn < @seller_count }
   }
 
   // So a turn's parcel is a seller's parcel.
-  claim every these in result.titles {
-    every those in result.titles {
+  claim every these in @titles {
+    every those in @titles {
       every one in these {
         every other in those {
           (one.turn == other.turn) == (one.offer.seller == other.offer.seller)
@@ -33,6 +28,11 @@ pub fn Market.new(copies: [List<Offer>]) -> Market {
       }
     }
   }
+
+// Takes each title's copies, cheapest first.
+pub fn Market.new(copies: [List<Offer>]) -> Market {
+  claim result.titles.size == copies.size
+  claim every title, offers in copies { result.titles[title].map(each => each.offer) == offers }
 
   var stock = Map<Int, Int>()
   for offers in copies {

@@ -5,7 +5,7 @@ import ./market { Candidate, Market, Stock }
 import ./quotes { Quotes }
 
 // Any basket at all, with whatever its sellers might charge to ship it.
-pub data Rival {
+pub spec data Rival {
   // One for each title.
   copies: List<Candidate>,
   // One for each seller's turn.

@@ -57,6 +57,7 @@ const round_heights: List<Int> = [2, 4, 8, 16, 32, 48]
 pub fn Search.run(edit self, market: Market) {
   claim if (old self).has_true_bound(market) { @has_true_bound(market) }
   claim if succeeds { @lower_bound >= @best.total }
+  claim @lower_bound <= max(old @lower_bound, old @best.total)
   claim @quotes.adds_only_answers(old @quotes)
 
   floor = @lower_bound

@@ -1,0 +1,117 @@
+// Why the lower bound holds for the whole catalog.
+//
+// A basket of copies that were read is bound by the search. Any other has a copy so dear that its
+// prices alone come to as much as the first basket's total, which the bound never passes.
+
+part of basket
+
+spec fn are_sorted_out(
+  wants: [Want],
+  supplies: [Supply],
+  unavailable: [Text],
+  catalog: Catalog,
+) -> Bool {
+  supplies.map(supply => supply.want) == wants.filter(want => catalog.can_supply(want))
+    and unavailable == wants.filter(want => not catalog.can_supply(want)).map(want => want.title)
+    and are_from(supplies, catalog)
+}
+
+spec fn are_from(supplies: [Supply], catalog: Catalog) -> Bool {
+  every supply in supplies { supply.is_from(catalog) }
+}
+
+// Only prices have ruled anything out, and an empty list costs nothing.
+spec fn is_unstarted(search: Search, supplies: [Supply]) -> Bool {
+  search.lower_bound == lowest_prices(supplies)
+    and search.lower_bound <= search.best.total
+    and (supplies.size > 0 or search.best.total == 0)
+}
+
+// It's priced by the catalog, and has one of the catalog's copies for each supply's title.
+spec fn Basket.competes(self, supplies: [Supply], catalog: Catalog) -> Bool {
+  @is_priced_by(catalog)
+    and @purchases.size == supplies.size
+    and every at, bought in @purchases { catalog.suits(supplies[at].want, bought.offer) }
+}
+
+spec fn Basket.is_among(self, supplies: [Supply]) -> Bool {
+  @purchases.size == supplies.size
+    and every at, bought in @purchases { supplies[at].copies.has(bought.offer) }
+}
+
+spec fn is_bound_among(supplies: [Supply], search: Search) -> Bool {
+  every catalog: Catalog {
+    every other: Basket {
+      if search.quotes.is_from(catalog)
+          and other.is_priced_by(catalog)
+          and other.is_among(supplies) {
+        other.total >= search.lower_bound
+      }
+    }
+  }
+}
+
+proof fn rivals_cover_baskets(supplies: [Supply], market: Market, search: Search) {
+  require market.titles.size == supplies.size
+  require every title, supply in supplies {
+    market.titles[title].map(each => each.offer) == supply.copies
+  }
+
+  claim if supplies.size > 0 and search.has_true_bound(market) { is_bound_among(supplies, search) }
+
+  if supplies.size > 0 and search.has_true_bound(market) {
+    prove every catalog: Catalog {
+      every other: Basket {
+        if search.quotes.is_from(catalog)
+            and other.is_priced_by(catalog)
+            and other.is_among(supplies) {
+          other.total >= search.lower_bound
+        }
+      }
+    } by {
+      chosen = other.purchases.map(bought => bought.offer)
+      has_a_rival(chosen, other.parcels, other.total, market, search.quotes, catalog)
+    }
+  }
+}
+
+// What any basket pays for its books alone, and for a copy that wasn't read.
+proof fn prices_bound_baskets(supplies: [Supply]) {
+  claim every catalog: Catalog {
+    every other: Basket {
+      if catalog.is_in_price_order()
+          and are_from(supplies, catalog)
+          and other.competes(supplies, catalog) {
+        other.total >= lowest_prices(supplies) and every at, supply in supplies {
+          supply.copies.has(other.purchases[at].offer)
+            or (not supply.is_complete
+              and other.total
+                >= lowest_prices(supplies) + supply.last_price - supply.lowest_price())
+        }
+      }
+    }
+  } by {
+    chosen = other.purchases.map(bought => bought.offer)
+    prove every at, supply in supplies { chosen[at].price >= supply.lowest_price() }
+    prove every at, supply in supplies {
+      supply.copies.has(chosen[at])
+        or (not supply.is_complete and chosen[at].price >= supply.last_price)
+    }
+
+    pays_lowest_prices(chosen, supplies, supplies.size)
+    prove other.total >= chosen.sum(offer => offer.price)
+  }
+}
+
+spec fn lowest_prices(supplies: [Supply]) -> Int { supplies.sum(supply => supply.lowest_price()) }
+
+proof fn pays_lowest_prices(chosen: [Offer], supplies: [Supply], end: Int) {
+  require 0 <= end <= supplies.size and chosen.size == supplies.size
+  require every at, offer in chosen { offer.price >= supplies[at].lowest_price() }
+
+  spec extra = chosen[..end].sum(offer => offer.price) - lowest_prices(supplies[..end])
+  claim extra >= 0
+  claim every at in 0..end { extra >= chosen[at].price - supplies[at].lowest_price() }
+
+  if end > 0 { pays_lowest_prices(chosen, supplies, end - 1) }
+}
