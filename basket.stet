@@ -56,6 +56,18 @@ spec fn nothing_beats(amount: Int, wants: [Want], catalog: Catalog) -> Bool {
   }
 }
 
+// It names no title twice, and has no range of editions that runs backward.
+spec fn can_be_meant(wants: [Want]) -> Bool {
+  every at, want in wants {
+    not wants[..at].any(earlier => earlier.title == want.title)
+      and if want.oldest_edition is some(oldest) and want.newest_edition is some(newest) {
+        oldest <= newest
+      } else {
+        true
+      }
+  }
+}
+
 // Chooses one copy of each title that can be had. Running out of time is a failure only if there's
 // no basket yet.
 export fn find(wants: [Want], limits: Limits = Limits {}) -> Basket fails Problem | Trouble {
@@ -104,6 +116,8 @@ export fn find(wants: [Want], limits: Limits = Limits {}) -> Basket fails Proble
     (result.outcome == :cheapest) == (result.lower_bound == result.total)
   }
 
+  claim if succeeds { can_be_meant(wants) }
+
   check_wants(wants)
   var listings = Set<Int>()
   (found, unavailable) = find_supplies(wants, edit listings)
@@ -127,6 +141,8 @@ fn check_wants(wants: [Want]) {
   claim if succeeds {
     every title: Text { wants.count(want => want.title == title) <= 1 }
   }
+
+  claim succeeds == can_be_meant(wants)
 
   var titles = Set<Text>()
   for at, want in wants {
