@@ -59,10 +59,14 @@ pub Shop is Storefront {
 }
 
 // A shop that answers only so many questions, of any kind, and then is in trouble for good.
-pub data FailingShop { shop: Shop, answers_left: Size, trouble: Trouble }
+pub data FailingShop { shop: Shop, answers_left: Size, trouble: Trouble, has_failed: Bool = false }
 
 fn FailingShop.answer(edit self) {
-  if @answers_left == 0 { fail @trouble }
+  if @answers_left == 0 {
+    @has_failed = true
+    fail @trouble
+  }
+
   @answers_left -= 1
 }
 

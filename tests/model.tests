@@ -1,7 +1,7 @@
 // Compares the library with models that rule nothing out, in made-up shops.
 
 import /basket { Basket, Outcome, find }
-import /src/books { Condition, Offer, Want }
+import /src/books { Condition, Kurus, Offer, Want }
 import /src/budget { Limits }
 import /src/shop { FailingShop, Shop }
 import /src/storefront { Storefront, Trouble }
@@ -179,15 +179,19 @@ fn expect_honest_in_trouble(world: World, trouble: Trouble) {
     var shop = FailingShop { shop: world.shop, answers_left: answers, trouble }
     answers += 1
     basket = with Storefront = edit shop { find(world.wants) } catch Trouble(reported) {
-      expect reported == trouble and shop.answers_left == 0
+      expect reported == trouble and shop.has_failed
       expect trouble == :broken or answers <= needed
       continue
     }
 
     expect answers > needed
     expect_honest(world, least, basket, :out_of_time)
-    expect trouble == :out_of_time or basket.outcome == :cheapest
-    if shop.answers_left > 0 { return }
+    if not shop.has_failed {
+      expect basket.outcome == :cheapest
+      return
+    }
+
+    expect trouble == :out_of_time
   }
 }
 
@@ -197,4 +201,48 @@ test "a search claims no more than is true, whenever time runs out or the storef
 
 test "a search for a dozen titles claims no more than is true, whenever trouble comes" {
   expect_honest_in_trouble(dozen_world(each(0..8)), each(Trouble.all))
+}
+
+// Keeps the parcels that it has quoted, and runs out of time after `max_quotes` of them.
+data Recorder { shop: Shop, max_quotes: Size, parcels: List<List<Offer>> = [] }
+
+Recorder is Storefront {
+  fn offers(self, title: Str, skip: Size) -> List<Offer> {
+    with Storefront = @shop { Storefront.offers(title, skip) }
+  }
+
+  fn quote(edit self, seller: Int, copies: [Offer]) -> Kurus {
+    if @parcels.size == @max_quotes { fail Trouble.out_of_time }
+    @parcels.push(copies)
+    @shop.shipping(seller, copies)
+  }
+
+  fn is_out_of_time(self) -> Bool { false }
+}
+
+test "each quote is for a new parcel, of one seller's copies in the order of the list" {
+  world = dozen_world(each(0..40))
+  var recorder = Recorder { shop: world.shop, max_quotes: 1_000_000 }
+  _ = with Storefront = edit recorder { find(world.wants) }
+
+  expect Set.of(recorder.parcels).size == recorder.parcels.size
+  shelves = world.wants.map(want => acceptable_copies(world.shop, want))
+  for copies in recorder.parcels {
+    expect Set.of(copies.map(offer => offer.seller)).size == 1
+    expect copies == shelves.filter_map(shelf => shelf.first_where(offer => copies.has(offer)))
+  }
+}
+
+test "a search that's stopped keeps what it has found, whether by time or by a limit" {
+  world = dozen_world(each(0..20))
+  var earlier = with Storefront = world.shop { find(world.wants, Limits { max_steps: 0 }) }
+  for max_quotes in 13..100 by 5 {
+    var recorder = Recorder { shop: world.shop, max_quotes }
+    late = with Storefront = edit recorder { find(world.wants) }
+    limited = with Storefront = world.shop { find(world.wants, Limits { max_quotes }) }
+
+    expect Basket { ..late, outcome: limited.outcome } == limited
+    expect limited.total <= earlier.total and limited.lower_bound >= earlier.lower_bound
+    earlier = limited
+  }
 }
