@@ -36,6 +36,19 @@ func (h hooked) Quote(ctx context.Context, seller int64, copies []basket.Offer) 
 	return h.Storefront.Quote(ctx, seller, copies)
 }
 
+// pageHooked is a storefront that runs a hook before each page, and fails if the hook does.
+type pageHooked struct {
+	basket.Storefront
+	hook func() error
+}
+
+func (h pageHooked) Offers(ctx context.Context, title string, skip int) ([]basket.Offer, error) {
+	if err := h.hook(); err != nil {
+		return nil, err
+	}
+	return h.Storefront.Offers(ctx, title, skip)
+}
+
 func TestEveryFieldCrossesOver(t *testing.T) {
 	got, err := basket.Find(t.Context(), smallShop(), []basket.Want{
 		{Title: "İnce Memed", WorstCondition: basket.LikeNew, OldestEdition: 2, NewestEdition: 4},
@@ -52,6 +65,28 @@ func TestEveryFieldCrossesOver(t *testing.T) {
 		Parcels:     []basket.Parcel{{Seller: 7, Copies: []basket.Offer{memed, huzur}, Shipping: 49_92}},
 		Total:       205_17,
 		LowerBound:  205_17,
+		Outcome:     basket.Cheapest,
+	}
+	if err != nil || !reflect.DeepEqual(got, want) {
+		t.Fatalf("got %+v, %v\nwant %+v", got, err, want)
+	}
+}
+
+func TestLargeNumbersCrossOver(t *testing.T) {
+	offer := basket.Offer{Listing: math.MaxInt64, Seller: math.MinInt64, Price: 1<<61 + 1, Edition: math.MaxInt - 1}
+	s := shop.New()
+	s.Shelves["Kar"] = []basket.Offer{offer}
+	s.Tariffs[offer.Seller] = shop.Tariff{Fee: 1<<60 + 1}
+	got, err := basket.Find(t.Context(), s, []basket.Want{
+		{Title: "Kar", OldestEdition: offer.Edition, NewestEdition: offer.Edition},
+	}, basket.Limits{})
+
+	want := basket.Basket{
+		Purchases:   []basket.Purchase{{Title: "Kar", Offer: offer}},
+		Unavailable: []string{},
+		Parcels:     []basket.Parcel{{Seller: offer.Seller, Copies: []basket.Offer{offer}, Shipping: 1<<60 + 1}},
+		Total:       3<<60 + 2,
+		LowerBound:  3<<60 + 2,
 		Outcome:     basket.Cheapest,
 	}
 	if err != nil || !reflect.DeepEqual(got, want) {
@@ -112,6 +147,37 @@ func TestTheStorefrontsErrorComesBack(t *testing.T) {
 	_, err := basket.Find(t.Context(), hooked{smallShop(), func() error { return down }}, twoTitles, basket.Limits{})
 	if !errors.Is(err, down) {
 		t.Fatalf("got %v", err)
+	}
+}
+
+// If it passed for the end of the offers, a title could be called unavailable, or a dear basket the
+// cheapest. The first two pages are read before there's a basket, and the other two afterward.
+func TestAPageThatFailsIsNotTheLastPage(t *testing.T) {
+	for failing := 1; failing <= 4; failing++ {
+		for _, timeIsUp := range []bool{false, true} {
+			ctx, cancel := context.WithCancel(t.Context())
+			defer cancel()
+			down, pages := errors.New("the database is down"), 0
+			got, err := basket.Find(ctx, pageHooked{smallShop(), func() error {
+				if pages++; pages < failing {
+					return nil
+				}
+				if timeIsUp {
+					cancel()
+				}
+				return down
+			}}, twoTitles, basket.Limits{})
+
+			isRight := errors.Is(err, down)
+			if timeIsUp && failing <= 2 {
+				isRight = errors.Is(err, context.Canceled)
+			} else if timeIsUp {
+				isRight = err == nil && got.Outcome == basket.OutOfTime && got.Total == 190_67 && got.LowerBound == 140_75
+			}
+			if !isRight {
+				t.Errorf("page %d, with time up %v: got %+v, %v", failing, timeIsUp, got, err)
+			}
+		}
 	}
 }
 

@@ -7,6 +7,7 @@ import (
 	"math"
 	"math/rand/v2"
 	"reflect"
+	"slices"
 	"sync"
 	"testing"
 	"time"
@@ -52,6 +53,20 @@ func find(ctx context.Context, t *testing.T, s *shop.Shop, wants []basket.Want, 
 		t.Error(err)
 	}
 
+	purchases, unavailable := got.Purchases, []string{}
+	for _, want := range wants {
+		if copies := acceptable(s, want); len(copies) == 0 {
+			unavailable = append(unavailable, want.Title)
+		} else if len(purchases) > 0 && purchases[0].Title == want.Title && slices.Contains(copies, purchases[0].Offer) {
+			purchases = purchases[1:]
+		} else {
+			t.Errorf("no acceptable copy was bought for %+v", want)
+		}
+	}
+	if !slices.Equal(got.Unavailable, unavailable) {
+		t.Errorf("%q can't be had, but got %q", unavailable, got.Unavailable)
+	}
+
 	var total basket.Kurus
 	parcels := map[int64][]basket.Offer{}
 	for _, bought := range got.Purchases {
@@ -89,6 +104,46 @@ func TestLongListsEndWithMergedParcels(t *testing.T) {
 		if got.Total >= first.Total || len(got.Parcels) >= len(first.Parcels) {
 			t.Errorf("%d titles: got %v, and the cheapest copies come to %v", titles, got.Total, first.Total)
 		}
+	}
+}
+
+func TestTheLastOfAHundredThousandOffersIsFound(t *testing.T) {
+	s := shop.New()
+	s.Tariffs[1] = shop.Tariff{Fee: 2000_00}
+	for n := range basket.Kurus(100_000) {
+		s.List("Huzur", basket.Offer{Seller: 1, Price: n})
+	}
+	s.List("Huzur", basket.Offer{Seller: 2, Price: 1999_99, Condition: basket.Good})
+
+	// Each copy needs a quote to rule it out, which is more than the default limit allows.
+	limits := basket.Limits{MaxQuotes: 100_001}
+
+	// It's the only acceptable copy, and then it's the cheapest of them all by one kuruş.
+	for _, worst := range []basket.Condition{basket.Good, basket.Poor} {
+		got := find(t.Context(), t, s, []basket.Want{{Title: "Huzur", WorstCondition: worst}}, limits)
+		if got.Outcome != basket.Cheapest || got.Total != 1999_99 {
+			t.Errorf("from condition %d: got %+v", worst, got)
+		}
+	}
+}
+
+// The search goes a level deeper for each title that one seller has. How deep it can go depends on
+// the thread's stack, but running out mustn't end the process or spoil the next call.
+func TestRunningOutOfStackOnlyEndsTheCall(t *testing.T) {
+	s := shop.New()
+	s.Tariffs[1] = shop.Tariff{Fee: 45_00}
+	wants := make([]basket.Want, 200_000)
+	for i := range wants {
+		wants[i].Title = fmt.Sprint("title ", i)
+		s.List(wants[i].Title, basket.Offer{Seller: 1, Price: 50_00})
+	}
+
+	got, err := basket.Find(t.Context(), s, wants, basket.Limits{})
+	if !errors.Is(err, basket.ErrAborted) && got.Total != 200_000*50_00+45_00 {
+		t.Errorf("got %v, %v", got.Total, err)
+	}
+	if got := find(t.Context(), t, s, wants[:1000], basket.Limits{}); got.Outcome != basket.Cheapest {
+		t.Errorf("the next call got %s", got.Outcome)
 	}
 }
 
@@ -136,6 +191,20 @@ func TestAQuoteThatIsCutOffGivesTheBestSoFar(t *testing.T) {
 	}}, wants, basket.Limits{})
 	if err != nil || got.Outcome != basket.OutOfTime || len(got.Purchases) != 12 || quotes != 40 {
 		t.Errorf("got %+v, %v, after %d quotes", got, err, quotes)
+	}
+}
+
+func TestAnErrorFailsTheCallThoughThereIsABasket(t *testing.T) {
+	s, wants := marketplace(1, 12, 30, 200)
+	down, quotes := errors.New("the carrier is down"), 0
+	_, err := basket.Find(t.Context(), hooked{s, func() error {
+		if quotes++; quotes < 40 {
+			return nil
+		}
+		return down
+	}}, wants, basket.Limits{})
+	if !errors.Is(err, down) || quotes != 40 {
+		t.Errorf("got %v, after %d quotes", err, quotes)
 	}
 }
 
