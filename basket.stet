@@ -208,7 +208,6 @@ fn purchases_of(supplies: [Supply], picks: [Size]) -> List<Purchase> {
 // Starts from the cheapest copy of each title. Their prices alone are the first lower bound.
 fn start_search(supplies: [Supply], limits: Limits) -> Search {
   claim if succeeds { is_unstarted(result, supplies) }
-
   claim every catalog: Catalog {
     if succeeds and catalog.gave_the_quotes() { result.quotes.is_from(catalog) }
   }

@@ -5,6 +5,7 @@
 
 part of basket
 
+// The titles that can be had each have a supply, in order, and the rest are unavailable.
 spec fn are_sorted_out(
   wants: [Want],
   supplies: [Supply],
@@ -39,6 +40,7 @@ spec fn Basket.is_among(self, supplies: [Supply]) -> Bool {
     and every at, bought in @purchases { supplies[at].copies.has(bought.offer) }
 }
 
+// The search's lower bound is true of the baskets whose copies have all been read.
 spec fn is_bound_among(supplies: [Supply], search: Search) -> Bool {
   every catalog: Catalog {
     every other: Basket {
@@ -75,7 +77,7 @@ proof fn rivals_cover_baskets(supplies: [Supply], market: Market, search: Search
   }
 }
 
-// What any basket pays for its books alone, and for a copy that wasn't read.
+// Any basket pays the lowest prices, and one with a copy that wasn't read pays its extra price too.
 proof fn prices_bound_baskets(supplies: [Supply]) {
   claim every catalog: Catalog {
     every other: Basket {
@@ -92,14 +94,13 @@ proof fn prices_bound_baskets(supplies: [Supply]) {
     }
   } by {
     chosen = other.purchases.map(bought => bought.offer)
-    prove every at, supply in supplies { chosen[at].price >= supply.lowest_price() }
+
+    // The shelf is in price order, so a copy that wasn't read is no cheaper than the last that was.
     prove every at, supply in supplies {
-      supply.copies.has(chosen[at])
-        or (not supply.is_complete and chosen[at].price >= supply.last_price)
+      supply.copies.has(chosen[at]) or chosen[at].price >= supply.last_price
     }
 
     pays_lowest_prices(chosen, supplies, supplies.size)
-    prove other.total >= chosen.sum(offer => offer.price)
   }
 }
 

@@ -25,27 +25,22 @@ pub proof fn has_a_rival(
   }
 
   copies = candidates_for(chosen, market)
-  prove have_own_turns(copies, market.seller_count)
   rival = Rival { copies, fees: fees_for(parcels, copies, market.seller_count) }
   prove rival.is_from(market)
-  prove copies.map(each => each.offer) == chosen
-  prove copies.sum(each => each.offer.price) == chosen.sum(offer => offer.price)
+
+  // It has the same prices, and no parcel's shipping is counted twice.
   prove rival.cost() <= total
+
+  // A turn's parcel is either one of the basket's, or is empty and so was never quoted.
   prove every turn, fee in rival.fees {
     if quotes.known.get(rival.parcel(turn, copies.size)) is some(quoted) { quoted == fee }
   } by {
     if copies.first_where(each => each.turn == turn) is some(own) {
       packs_by_seller(rival, chosen, own, copies.size)
-      if parcels.first_where(parcel => parcel.seller == own.offer.seller) is some(parcel) {
-        prove rival.parcel(turn, copies.size) == parcel.copies
-        prove fee == parcel.shipping
-      }
     } else {
       packs_nothing(rival, turn, copies.size)
     }
   }
-
-  prove rival.agrees_with(quotes)
 }
 
 spec fn candidates_for(chosen: [Offer], market: Market) -> [Candidate] {

@@ -45,7 +45,6 @@ pub fn Supply.find(want: Want, edit listings: Set<Int>) -> Supply? {
 
   var supply = Supply { want }
   while supply.copies.is_empty() {
-    invariant supply.want == want
     invariant every catalog: Catalog {
       if catalog.gave_the_offers() { supply.is_from(catalog) }
     }
@@ -67,13 +66,7 @@ pub fn Supply.read_below(edit self, price: Int, edit listings: Set<Int>) {
     }
   }
 
-  while not @is_complete and @last_price < price {
-    invariant every catalog: Catalog {
-      if catalog.gave_the_offers() and (old self).is_from(catalog) { @is_from(catalog) }
-    }
-
-    @read_page(edit listings)
-  }
+  while not @is_complete and @last_price < price { @read_page(edit listings) }
 }
 
 fn Supply.read_page(edit self, edit listings: Set<Int>) {
@@ -86,12 +79,7 @@ fn Supply.read_page(edit self, edit listings: Set<Int>) {
 
   page = Storefront.offers(@want.title, @offers_read)
   @is_complete = page.is_empty()
-  for at, offer in page {
-    invariant @offers_read == old @offers_read + at
-    invariant every catalog: Catalog {
-      if catalog.gave_the_offers() and (old self).is_from(catalog) { @is_from(catalog) }
-    }
-
+  for offer in page {
     // Out of order, a cheap copy could be among those that are never read.
     if offer.price < @last_price { fail Problem.out_of_order(offer.listing) }
 
