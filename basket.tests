@@ -149,14 +149,16 @@ test "one copy isn't bought for two titles" {
 }
 
 test "a tie goes to the basket that was found first, whatever its condition" {
+  fee = each(0, 5_00)
   Storefront.list("Huzur", 1, 50_00, :poor)
-  Storefront.list("Huzur", 2, 60_00, :like_new)
+  Storefront.list("Huzur", 2, 60_00 - fee, :like_new)
   Storefront.tariffs[1] = Tariff { fee: 10_00 }
+  Storefront.tariffs[2] = Tariff { fee }
   expect listings(find(any_copy_of(["Huzur"]))) == [1]
 
   // This one is found by the search, and isn't the first basket.
   Storefront.tariffs[1] = Tariff { fee: 20_00 }
-  Storefront.list("Huzur", 2, 60_00, :poor)
+  Storefront.list("Huzur", 2, 60_00 - fee, :poor)
   Storefront.shelves["Huzur"].swap(1, 2)
   expect listings(find(any_copy_of(["Huzur"]))) == [3]
 }
