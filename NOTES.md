@@ -18,6 +18,7 @@
 - A list is refused if it names a title twice, or if a title's oldest edition is after its newest.
 - A search fails if the offers that it reads are out of price order, or have a listing twice, even under two titles. Offers that are too dear to matter may never be read, and so aren't checked.
 - A negative price, quote, edition or limit, an unknown condition, or a title that isn't UTF-8 ends the call with `ErrAborted`. So does running out of stack, which takes tens of thousands of titles from one seller.
+- A parcel's copies are quoted and returned in the order of the buyer's list.
 - The first basket has the cheapest acceptable copy of each title. It's always quoted, whatever the limits. The call fails if the context ends before that, or if that basket's total is 2^63 - 1 kuruş or more.
 - A storefront's error fails the call even if there's a basket already, unless the context has ended too. A storefront's panic is raised again by `Find`.
 - Among baskets that cost the same, the first that's found is kept. A better condition doesn't break a tie.

@@ -63,18 +63,32 @@ These are from made-up marketplaces, with the default limits and a storefront in
 | 20 | 30 | 200 | 400 | 3 to 4 s | memory limit, 5% above the bound |
 
 ## What's proved
-- Each title is either bought or called unavailable, exactly once, and nothing else is bought.
-- Each copy that's bought meets the buyer's limits on condition and edition.
-- Each seller's copies are in one parcel, and the total is exactly their prices plus the parcels' shipping. A parcel's shipping is the remembered quote for just those copies, and a quote is only remembered as the storefront gave it.
-- No basket of the acceptable offers that the search was given costs less than its lower bound, however early it stops. That holds whatever the parcels that weren't quoted would cost.
-- A basket is called cheapest exactly when its total equals the lower bound that's returned.
+These are claims on `find` in basket.stet, about the basket that it returns, however early the search stopped.
+- Each title is either bought or called unavailable, exactly once, and nothing else is bought. It's called unavailable exactly when the storefront has no acceptable copy of it.
+- Each copy that's bought is one of the storefront's offers for that title, and meets the buyer's limits on condition and edition.
+- Each seller's copies are in one parcel, whose shipping is the storefront's quote for just those copies. The total is exactly the prices plus that shipping.
+- No basket that meets the buyer's limits costs less than the lower bound. That covers the offers that were never read, and whatever the parcels that were never quoted would cost.
+- A basket is called cheapest exactly when its total equals the lower bound, and then no basket is cheaper.
+- A list that names a title twice, or whose oldest edition is after its newest, gets no basket.
+
+### Where the proofs stop
+- **They take the storefront at its word,** as src/catalog.stet spells out. Its pages have to come from one list for each title, in price order, with an empty page only at the end. Each parcel has to have one fee, which isn't negative. If a cheap offer hides behind dear ones that aren't read, nothing notices.
+- **A basket has one parcel from each seller,** with its copies in the order of the buyer's list. Other ways to pack it aren't compared.
+- **They're about calls that return a basket.** They don't say that a call will, or how near the bound and the total will be.
+- **They end at the Stet function.** The Go and C code is only tested.
+
+## What's checked on every call
+- The offers that are read are in price order and repeat no listing, so one copy can't be bought for two titles.
+- Each number from the caller is in its range, and the total fits in 64 bits.
+- A search that isn't stopped ends with a basket whose total equals the bound. If it didn't, the call would panic, which Go reports as `ErrAborted`.
 
 ## What's only tested
-- That the search is given every offer that could matter, and that a title is called unavailable only if it has no acceptable copy. It's proved that reading goes on until a copy's extra price would cancel the first basket's shipping, but not that every acceptable copy is kept.
-- That `Find` returns the search's own bound, and that a search that isn't stopped ends with the cheapest basket in hand. If it didn't, the call would panic rather than say so.
-- The limits, the refusals of bad input, and all the Go and C code.
+- That a fair request gets a basket, and that a dozen titles are settled within the default limits.
+- That a stopped search returns the best basket that it found, with the right reason, and keeps to its limits.
+- That a storefront's error fails the call, that no parcel is quoted twice, and how ties fall.
+- All the Go and C code, including searches at the same time.
 
-The tests compare thousands of small shops with a model that bills every possible basket, under tariffs in which a larger parcel may cost less. The order of prices, repeated listings and the range of each number are checked on every call.
+The tests compare the library with two models that rule nothing out, under tariffs in which a larger parcel may cost less. One bills every basket of thousands of small shops. The other bills every parcel, in shops with a dozen titles or with hundreds of offers for each. Searches are also cut short by each limit, and by a storefront that runs out of time or breaks at each question in turn. The Go tests have a model of their own, and a title with 100,000 offers.
 
 ## Where things are
 | File | What it has |
@@ -84,5 +98,8 @@ The tests compare thousands of small shops with a model that bills every possibl
 | src/supply.stet, src/quotes.stet, src/bill.stet | Reading offers, remembering quotes, and adding up a basket |
 | src/market.stet, src/merge.stet, src/search.stet | The order of sellers, a quick first improvement, and the branch and bound |
 | src/budget.stet | The limits |
+| src/catalog.stet | What the proofs assume of the storefront |
 | src/rival.stet, src/search_proof.stet | The proof that the search misses nothing |
+| src/rival_proof.stet, src/basket_proof.stet | The proof that its bound holds for all that's on sale |
+| tests/ | Made-up shops, the models, and the tests of the limits |
 | hosts/go/ | The Go package, its tests, a sample storefront and the demo |
