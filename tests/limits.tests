@@ -82,3 +82,14 @@ test "remembered quotes count against the memory limit" {
   expect find(long_list, Limits { max_bytes: 100_000 }).outcome == :memory_limit
   expect Storefront.quote.calls.size < 25
 }
+
+test "a stopped search returns a cheaper basket that it has had quoted" {
+  for seller, fee in [64_00, 10_00, 70_00] {
+    Storefront.list("Sinekli Bakkal", seller, 100_00 + seller)
+    Storefront.tariffs[seller] = Tariff { fee }
+  }
+
+  basket = find([Want { title: "Sinekli Bakkal" }], Limits { max_quotes: 2 })
+  expect Storefront.quote.calls.map(call => call.args.seller) == [0, 1]
+  expect (basket.outcome, basket.total) == (:quote_limit, 110_01)
+}
