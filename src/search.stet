@@ -300,6 +300,13 @@ fn Search.ship(
     }
   }
 
+  // A quote that finishes a basket is never wasted: the best is then at least as cheap.
+  claim if not draft.bought.has(false)
+      and not (old @quotes).known.has(draft.parcel)
+      and @quotes.known.get(draft.parcel) is some(fee) {
+    @best.total <= spent + fee
+  }
+
   prove every rival: Rival {
     if is_packing(rival, turn, draft.bought, draft.parcel, turn.stock.size, spent, bound) {
       draft.bought == rival.bought(turn.number + 1)

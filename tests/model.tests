@@ -246,3 +246,27 @@ test "a search that's stopped keeps what it has found, whether by time or by a l
     earlier = limited
   }
 }
+
+// A quote for a parcel that has every title is the price of a whole basket.
+fn expect_no_better_quote(basket: Basket, recorder: Recorder) {
+  for copies in recorder.parcels {
+    if copies.size == basket.purchases.size { expect basket.total <= cost(recorder.shop, copies) }
+  }
+}
+
+test "no whole basket that was quoted is cheaper than the one returned, wherever a search stops" {
+  seed = each(0..400)
+  world = if seed % 20 == 0 { deep_world(seed) } else { small_world(seed) }
+  for n in 0..20 {
+    for (max_quotes, limits) in [
+      (world.wants.size + n, Limits {}),
+      (1_000_000, Limits { max_quotes: n }),
+      (1_000_000, Limits { max_steps: 20 * n * n }),
+      (1_000_000, Limits { max_bytes: 200 * n }),
+    ] {
+      var recorder = Recorder { shop: world.shop, max_quotes }
+      basket = with Storefront = edit recorder { find(world.wants, limits) }
+      expect_no_better_quote(basket, recorder)
+    }
+  }
+}
