@@ -317,7 +317,7 @@ fn Search.ship(
   if draft.parcel.is_empty() { return }
   @budget.spend(draft.bought.size)
 
-  // The draft is of use only if its shipping is less than this.
+  // This round needs the draft only if its shipping is less than this.
   var allowance = @cutoff(turn.ceiling) - bound
   if (additions.get(draft.bought) else turn.frontier.get(draft.bought)) is some(other) {
     allowance = min(allowance, other.spent - spent)
@@ -327,11 +327,12 @@ fn Search.ship(
   partial_count = turn.frontier.size + additions.size
   @budget.check_memory(@quotes.bytes + partial_count * partial_bytes(draft.bought.size))
   shipping = @quotes.shipping(draft.parcel)
-  if shipping >= allowance { return }
 
   if draft.bought.has(false) {
+    if shipping >= allowance { return }
     additions[draft.bought] = Partial { picks: draft.picks, spent: spent + shipping }
-  } else {
+  } else if shipping < @best.total - spent {
+    // It's kept even above the ceiling, since the search may be stopped before a later round.
     @best = Best { picks: draft.picks, total: spent + shipping }
   }
 }
