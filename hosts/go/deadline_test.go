@@ -2,7 +2,9 @@ package basket_test
 
 import (
 	"context"
+	"errors"
 	"net"
+	"reflect"
 	"testing"
 	"time"
 
@@ -35,5 +37,52 @@ func TestAConnectionThatTimesOutAtTheDeadlineGivesTheBestSoFar(t *testing.T) {
 	}}, wants, basket.Limits{})
 	if err != nil || got.Outcome != basket.OutOfTime || len(got.Purchases) != 12 {
 		t.Errorf("got %+v, %v", got, err)
+	}
+}
+
+// beforeEach returns a storefront that runs a hook before each page and each quote.
+func beforeEach(store basket.Storefront, hook func() error) basket.Storefront {
+	return hooked{pageHooked{store, hook}, hook}
+}
+
+// At each question in turn, time runs out by a cancel and by the deadline, and the storefront either
+// still answers or fails. Before the deadline, the same failure is the storefront's own.
+func TestADeadlineStopsASearchJustAsACancelDoes(t *testing.T) {
+	s, wants := marketplace(1, 5, 30, 20)
+	cutOff := errors.New("connection closed")
+	for last := 1; ; last++ {
+		var questions int
+		search := func(ctx context.Context, end func(), reply error) (basket.Basket, error) {
+			questions = 0
+			return basket.Find(ctx, beforeEach(s, func() error {
+				if questions++; questions < last {
+					return nil
+				}
+				end()
+				return reply
+			}), wants, basket.Limits{})
+		}
+
+		for _, reply := range []error{nil, cutOff} {
+			ctx, cancel := context.WithCancel(t.Context())
+			want, wantErr := search(ctx, cancel, reply)
+			cancel()
+
+			late := &lateContext{t.Context(), time.Now().Add(time.Hour)}
+			got, err := search(late, func() { late.deadline = time.Now() }, reply)
+			if !reflect.DeepEqual(got, want) || questions > last ||
+				(err == nil) != (wantErr == nil) || (err != nil && !errors.Is(err, context.DeadlineExceeded)) {
+				t.Fatalf("question %d, reply %v: got %q, %v, and a cancel gives %q, %v",
+					last, reply, got.Outcome, err, want.Outcome, wantErr)
+			}
+		}
+
+		_, err := search(&lateContext{t.Context(), time.Now().Add(time.Hour)}, func() {}, cutOff)
+		if questions < last {
+			return
+		}
+		if !errors.Is(err, cutOff) {
+			t.Fatalf("question %d failed with time to spare, and gave %v", last, err)
+		}
 	}
 }
