@@ -10,6 +10,7 @@ import (
 	"fmt"
 	"runtime"
 	"runtime/cgo"
+	"time"
 	"unsafe"
 )
 
@@ -78,18 +79,30 @@ func (c *call) ask(question func() error) (reply C.Reply) {
 		}
 	}()
 
-	if c.ctx.Err() == nil {
+	if whyEnded(c.ctx) == nil {
 		if c.err = question(); c.err == nil {
 			return C.ANSWERED
 		}
 	}
 
 	// A storefront that's cut off may report that by any error, so the context decides.
-	if err := c.ctx.Err(); err != nil {
+	if err := whyEnded(c.ctx); err != nil {
 		c.err = fmt.Errorf("basket: %w", err)
 		return C.OUT_OF_TIME
 	}
 	return C.BROKEN
+}
+
+// whyEnded is like ctx.Err, but doesn't wait for the context's timer. A connection that was given
+// the same deadline can time out a moment before that has run.
+func whyEnded(ctx context.Context) error {
+	if err := ctx.Err(); err != nil {
+		return err
+	}
+	if deadline, ok := ctx.Deadline(); ok && !time.Now().Before(deadline) {
+		return context.DeadlineExceeded
+	}
+	return nil
 }
 
 //export goOffers
@@ -121,5 +134,5 @@ func goQuote(handle C.uintptr_t, seller C.int64_t, copies C.basket_OfferSlice, f
 
 //export goIsOutOfTime
 func goIsOutOfTime(handle C.uintptr_t) C.bool {
-	return cgo.Handle(handle).Value().(*call).ctx.Err() != nil
+	return whyEnded(cgo.Handle(handle).Value().(*call).ctx) != nil
 }
