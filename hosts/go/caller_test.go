@@ -3,8 +3,12 @@ package basket_test
 import (
 	"context"
 	"iter"
+	"runtime"
+	"runtime/debug"
 	"slices"
+	"strings"
 	"testing"
+	"time"
 
 	"basket"
 	"basket/shop"
@@ -35,5 +39,69 @@ func TestAStorefrontMayPageWithIteratorsAndStopThemAfterward(t *testing.T) {
 	}
 	if err != nil || got.Total != leastCost(t, s, wants) {
 		t.Errorf("got %+v, %v", got, err)
+	}
+}
+
+// hookedContext runs a hook whenever it's asked if it has ended.
+type hookedContext struct {
+	context.Context
+	hook func()
+}
+
+func (c hookedContext) Err() error {
+	c.hook()
+	return c.Context.Err()
+}
+
+// findWithHook runs a hook in each call that Find makes to the caller's code.
+func findWithHook(t *testing.T, hook func()) {
+	store := beforeEach(smallShop(), func() error { hook(); return nil })
+	got, err := basket.Find(hookedContext{t.Context(), hook}, store, twoTitles, basket.Limits{})
+	if err != nil || got.Total != 190_67 {
+		t.Errorf("got %+v, %v", got, err)
+	}
+}
+
+// Go has rules of its own for code that C calls, and the caller's code mustn't come under them.
+func TestTheCallersCodeRunsOnItsGoroutineWithNoCInBetween(t *testing.T) {
+	findWithHook(t, func() {
+		if stack := string(debug.Stack()); !strings.Contains(stack, t.Name()+"(") || strings.Contains(stack, "_Cfunc_") {
+			t.Fatalf("it was called from %s", stack)
+		}
+	})
+
+	// This is fatal if Find has locked the goroutine to its thread.
+	next, stop := iter.Pull(slices.Values(make([]int, 1000)))
+	defer stop()
+	findWithHook(t, func() { next() })
+}
+
+func TestAPanicOrAGoexitAtAnyPointLeavesNothingRunning(t *testing.T) {
+	calls := 0
+	findWithHook(t, func() { calls++ })
+	goroutines := runtime.NumGoroutine()
+
+	for last := range calls {
+		for raised, leave := range map[any]func(){"no tariff": func() { panic("no tariff") }, nil: runtime.Goexit} {
+			recovered, left := make(chan any), last
+			go func() {
+				defer func() { recovered <- recover() }()
+				findWithHook(t, func() {
+					if left--; left < 0 {
+						leave()
+					}
+				})
+				t.Errorf("call %d: Find returned", last)
+			}()
+			if got := <-recovered; got != raised || left != -1 {
+				t.Errorf("call %d: got %v, and %d more calls", last, got, -1-left)
+			}
+		}
+	}
+
+	for start := time.Now(); runtime.NumGoroutine() > goroutines; time.Sleep(time.Millisecond) {
+		if time.Since(start) > 10*time.Second {
+			t.Fatalf("%d goroutines are left", runtime.NumGoroutine()-goroutines)
+		}
 	}
 }
