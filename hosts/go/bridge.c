@@ -5,17 +5,14 @@
 
 #include "_cgo_export.h"
 
-// The library's operations take no context, but they run on the thread that called it.
+// The library's operations take no context, but they run on the thread that called it, which
+// does nothing else until the search ends.
 static __thread uintptr_t current_call;
 
 basket_TryStatus find_with(uintptr_t call, basket_Heap *heap, basket_WantSlice wants,
                            basket_Limits limits, basket_BasketOrProblemOrTrouble *result) {
-  // A storefront may start a search of its own while it answers.
-  uintptr_t outer_call = current_call;
   current_call = call;
-  basket_TryStatus status = basket_try_find(heap, wants, &limits, result);
-  current_call = outer_call;
-  return status;
+  return basket_try_find(heap, wants, &limits, result);
 }
 
 static basket_Trouble trouble_of(Reply reply) {

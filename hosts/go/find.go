@@ -24,32 +24,59 @@ var _ string
 // If it reaches a limit or ctx ends, it returns the best basket so far, whose Outcome says why it
 // stopped. The end of ctx is an error only if there's no basket yet.
 func Find(ctx context.Context, store Storefront, wants []Want, limits Limits) (Basket, error) {
-	c := &call{ctx: ctx, store: store}
+	c := &call{ctx: ctx, store: store, questions: make(chan func() C.Reply), replies: make(chan C.Reply)}
+
+	// The library gets a goroutine of its own, so that the caller's code isn't called from C. There
+	// it would be locked to a thread, where using an iterator from iter.Pull can end the process.
+	var found Basket
+	var err error
+	go func() {
+		defer close(c.questions)
+		found, err = c.search(wants, limits)
+	}()
+
+	// If the storefront panics, this tells the library that it's broken, and waits for it to stop.
+	defer func() {
+		close(c.replies)
+		for range c.questions {
+		}
+	}()
+
+	for question := range c.questions {
+		c.replies <- question()
+	}
+	return found, err
+}
+
+// A call is the state of one Find. Its two goroutines take turns, so it needs no lock.
+type call struct {
+	ctx       context.Context
+	store     Storefront
+	questions chan func() C.Reply // What the library needs run on the caller's goroutine.
+	replies   chan C.Reply
+	pinner    runtime.Pinner // Holds the Go memory that the library has been lent.
+	err       error          // Why the storefront gave no answer.
+}
+
+// search runs the library.
+func (c *call) search(wants []Want, limits Limits) (Basket, error) {
 	defer c.pinner.Unpin()
 	handle := cgo.NewHandle(c)
 	defer handle.Delete()
+
+	// The reason for an abort is kept by the thread.
+	runtime.LockOSThread()
+	defer runtime.UnlockOSThread()
 
 	// All that the library allocates is in this heap, including its result.
 	heap := (*C.basket_Heap)(C.calloc(1, C.sizeof_basket_Heap))
 	defer C.free(unsafe.Pointer(heap))
 	defer C.basket_free_heap(heap)
 
-	// The reason for an abort is kept by the thread. The unlock isn't deferred, so that a
-	// storefront that calls runtime.Goexit ends the thread along with its unfinished call.
-	runtime.LockOSThread()
 	var result C.basket_BasketOrProblemOrTrouble
-	var aborted error
 	status := C.find_with(C.uintptr_t(handle), heap, wantsToC(wants, &c.pinner), limitsToC(limits), &result)
 	if status != C.basket_RETURNED {
-		aborted = fmt.Errorf("%w: %s", ErrAborted, C.GoString(C.basket_stopped()))
-	}
-	runtime.UnlockOSThread()
-
-	if c.panicked != nil {
-		panic(c.panicked)
-	}
-	if aborted != nil {
-		return Basket{}, aborted
+		return Basket{}, fmt.Errorf("%w: %s", ErrAborted, C.GoString(C.basket_stopped()))
 	}
 	if result.kind == C.basket_BasketOrProblemOrTrouble_ok {
 		return basketFromC(payload[C.basket_Basket](result.anon0[:])), nil
@@ -62,23 +89,17 @@ func Find(ctx context.Context, store Storefront, wants []Want, limits Limits) (B
 	return Basket{}, c.err
 }
 
-// A call is the state of one Find.
-type call struct {
-	ctx      context.Context
-	store    Storefront
-	pinner   runtime.Pinner // Holds the Go memory that the library has been lent.
-	err      error          // Why the storefront gave no answer.
-	panicked any            // A panic mustn't unwind through the library, so it waits here.
+// ask has the caller's goroutine put one question to the storefront, and waits for the reply.
+func (c *call) ask(question func() error) C.Reply {
+	c.questions <- func() C.Reply { return c.answer(question) }
+	if reply, ok := <-c.replies; ok {
+		return reply
+	}
+	return C.BROKEN
 }
 
-// ask puts one question to the storefront, unless time is up.
-func (c *call) ask(question func() error) (reply C.Reply) {
-	defer func() {
-		if c.panicked = recover(); c.panicked != nil {
-			reply = C.BROKEN
-		}
-	}()
-
+// answer puts one question to the storefront, unless time is up.
+func (c *call) answer(question func() error) C.Reply {
 	if whyEnded(c.ctx) == nil {
 		if c.err = question(); c.err == nil {
 			return C.ANSWERED
@@ -134,5 +155,6 @@ func goQuote(handle C.uintptr_t, seller C.int64_t, copies C.basket_OfferSlice, f
 
 //export goIsOutOfTime
 func goIsOutOfTime(handle C.uintptr_t) C.bool {
-	return whyEnded(cgo.Handle(handle).Value().(*call).ctx) != nil
+	c := cgo.Handle(handle).Value().(*call)
+	return c.ask(func() error { return nil }) != C.ANSWERED
 }
