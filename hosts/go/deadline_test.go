@@ -3,12 +3,14 @@ package basket_test
 import (
 	"context"
 	"errors"
+	"fmt"
 	"net"
 	"reflect"
 	"testing"
 	"time"
 
 	"basket"
+	"basket/shop"
 )
 
 // lateContext has a deadline, but never hears that it has passed. A real context is in that state
@@ -84,5 +86,40 @@ func TestADeadlineStopsASearchJustAsACancelDoes(t *testing.T) {
 		if !errors.Is(err, cutOff) {
 			t.Fatalf("question %d failed with time to spare, and gave %v", last, err)
 		}
+	}
+}
+
+// spreadOut makes a shop whose sellers take turns to list one copy of each title in turn.
+func spreadOut(copies, titles, sellers int) (*shop.Shop, []basket.Want) {
+	s, wants := shop.New(), make([]basket.Want, titles)
+	for n := range copies {
+		title, seller := fmt.Sprint("title ", n%titles), int64(n%sellers)
+		wants[n%titles].Title = title
+		s.List(title, basket.Offer{Seller: seller, Price: 50_00})
+		s.Tariffs[seller] = shop.Tariff{Fee: 45_00}
+	}
+	return s, wants
+}
+
+// Stopping takes a few hundredths of a second, so this leaves room for a slow machine.
+const longestStop = 3 * time.Second
+
+func TestAVeryLongListStopsSoonAfterItIsCanceled(t *testing.T) {
+	const size = 60_000
+	s, wants := spreadOut(size, size, size)
+	ctx, cancel := context.WithCancel(t.Context())
+	defer cancel()
+
+	var canceled time.Time
+	quotes := 0
+	got, err := basket.Find(ctx, hooked{s, func() error {
+		if quotes++; quotes == size {
+			cancel()
+			canceled = time.Now()
+		}
+		return nil
+	}}, wants, basket.Limits{})
+	if took := time.Since(canceled); err != nil || got.Total != size*95_00 || took > longestStop {
+		t.Errorf("got %v, %v, %v after the cancel", got.Total, err, took)
 	}
 }
