@@ -123,3 +123,20 @@ func TestAVeryLongListStopsSoonAfterItIsCanceled(t *testing.T) {
 		t.Errorf("got %v, %v, %v after the cancel", got.Total, err, took)
 	}
 }
+
+// A search can't be stopped while it isn't looking at its context, so that mustn't last long.
+func TestASearchCanAlwaysBeStoppedSoonWhateverTheShapeOfTheShop(t *testing.T) {
+	const size = 60_000
+	for _, titles := range []int{1, 12, 250, size} {
+		for _, sellers := range []int{7, 251, size} {
+			s, wants := spreadOut(size, titles, sellers)
+			lastLook, longest := time.Now(), time.Duration(0)
+			look := func() { lastLook, longest = time.Now(), max(longest, time.Since(lastLook)) }
+
+			_, err := basket.Find(hookedContext{t.Context(), look}, s, wants, basket.Limits{MaxQuotes: 5000, MaxSteps: 10_000_000})
+			if look(); err != nil || longest > longestStop {
+				t.Errorf("%d titles, %d sellers: got %v, and it went %v without a look", titles, sellers, err, longest)
+			}
+		}
+	}
+}
