@@ -54,14 +54,14 @@ pub fn Bill.below(ceiling: Kurus, chosen: [Offer], edit quotes: Quotes) -> Bill?
   }
 
   var parcels = List<Parcel>()
-  for at, offer in chosen {
+  by_seller = chosen.group_by(offer => offer.seller)
+  for seller, copies in by_seller {
     invariant total == chosen.sum(each => each.price) + parcels.sum(parcel => parcel.shipping)
     invariant are_packed(chosen, parcels) and are_quoted(parcels, quotes)
-    invariant every done in chosen[..at] { parcels.any(parcel => parcel.seller == done.seller) }
+    invariant every offer in chosen {
+      _rest.has(offer.seller) != parcels.any(parcel => parcel.seller == offer.seller)
+    }
 
-    seller = offer.seller
-    if parcels.any(parcel => parcel.seller == seller) { continue }
-    copies = chosen.filter(other => other.seller == seller)
     shipping = quotes.shipping(copies)
     if shipping >= ceiling - total { return none }
     total += shipping

@@ -21,7 +21,7 @@ pub fn merge_parcels(edit search: Search, market: Market) {
     for turn in reverse 0..market.seller_count {
       search.budget.spend(market.copy_count)
       picks = merged_at(turn, start.picks, bill, market) else continue
-      search.budget.spend(picks.size * bill.parcels.size)
+      search.budget.spend(picks.size)
       search.budget.check_memory(search.quotes.bytes)
       if Bill.below(search.best.total, market.offers(picks), edit search.quotes) is some(cheaper) {
         search.best = Best { picks, total: cheaper.total }
