@@ -73,7 +73,7 @@ test "parcels are merged even if there's no room to branch" {
 
 test "remembered quotes count against the memory limit" {
   // One seller has two copies of each title, so there are many parcels and no partial baskets.
-  long_list = List.filled_by(100, number => Want { title: "title {number}" })
+  long_list = numbered_titles(100)
   for want in long_list {
     Storefront.list(want.title, 0, 50_00)
     Storefront.list(want.title, 0, 50_01)
@@ -92,4 +92,38 @@ test "a stopped search returns a cheaper basket that it has had quoted" {
   basket = find([Want { title: "Sinekli Bakkal" }], Limits { max_quotes: 2 })
   expect Storefront.quote.calls.map(call => call.args.seller) == [0, 1]
   expect (basket.outcome, basket.total) == (:quote_limit, 110_01)
+}
+
+test "merging asks for no quote once the memory is used up" {
+  expect find(wants(), Limits { max_bytes: 0 }).outcome == :memory_limit
+  expect Storefront.quote.calls.size == titles.size
+}
+
+fn numbered_titles(count: Size) -> List<Want> {
+  List.filled_by(count, number => Want { title: "title {number}" })
+}
+
+// Each title gets a seller with one copy and a seller with two, whose turn comes after all the
+// small ones. So there are few parcels, and a partial basket for each set of titles.
+fn Shop.list_from_small_sellers(edit self, wanted: [Want]) {
+  for at, want in wanted {
+    for seller in [2 * at, 2 * at + 1, 2 * at + 1] {
+      @list(want.title, seller, 50_00)
+      @tariffs[seller] = Tariff { fee: 45_00 }
+    }
+  }
+}
+
+test "partial baskets count against the memory limit" {
+  long_list = numbered_titles(14)
+  Storefront.list_from_small_sellers(long_list)
+  expect find(long_list, Limits { max_bytes: 1_000_000 }).outcome == :memory_limit
+  expect find(long_list, Limits { max_bytes: 10_000_000 }).outcome == :cheapest
+}
+
+test "a long search keeps asking if time is up" {
+  long_list = numbered_titles(14)
+  Storefront.list_from_small_sellers(long_list)
+  expect find(long_list, Limits { max_steps: 1_000_000 }).outcome == :step_limit
+  expect Storefront.is_out_of_time.calls.size == 5
 }

@@ -83,8 +83,8 @@ func TestADeadlineStopsASearchJustAsACancelDoes(t *testing.T) {
 		if questions < last {
 			return
 		}
-		if !errors.Is(err, cutOff) {
-			t.Fatalf("question %d failed with time to spare, and gave %v", last, err)
+		if !errors.Is(err, cutOff) || questions > last {
+			t.Fatalf("question %d failed with time to spare, and gave %v after %d questions", last, err, questions)
 		}
 	}
 }
