@@ -2,9 +2,12 @@
 
 ## Open questions about the spec
 - May a seller's books be split into two parcels when that's cheaper? We assume not: each seller sends one parcel.
-- Can a seller refuse a parcel, as with a minimum order? The spec says that the storefront quotes "any" parcel, so there's no way to refuse one.
+- Can a seller refuse a parcel, as with a minimum order? The spec says that the storefront quotes "any" parcel, so there's no way to refuse one. The largest int64 won't do as a refusal: in the first basket it fails the call, even if another basket is fine.
 - Can a quote be negative, as a coupon would be? We refuse one, since book prices could then rule nothing out.
 - What is an edition limit? We take editions to be numbered from 1, and let the buyer give an oldest, a newest or both.
+- How slow is a page of offers? We take pages to be quick, and read every offer that could matter before improving on the first basket. A deadline that comes during that reading leaves the buyer with up to a parcel for each title. The alternative is to merge parcels from the first pages, and then read on.
+- How large a shop must be settled as cheapest? We assume a dozen titles with hundreds of offers each. Thousands of offers each can reach the step limit, which an index by seller would put off. One seller with three similar copies of each title reaches the quote limit, and only a promise about tariffs, such as a least fee, could avoid that.
+- Can two wanted titles share a listing, as an omnibus would? We assume not, and fail the call. The alternative is to let that copy fill one of them, or both.
 
 ## Rules that must always hold
 1. I get each title that can be had exactly once, and I'm told of each that can't.
@@ -20,5 +23,8 @@
 - A negative price, quote, edition or limit, an unknown condition, or a title that isn't UTF-8 ends the call with `ErrAborted`. So does running out of stack, which takes tens of thousands of titles from one seller.
 - A parcel's copies are quoted and returned in the order of the buyer's list.
 - The first basket has the cheapest acceptable copy of each title. It's always quoted, whatever the limits. The call fails if the context ends before that, or if that basket's total is 2^63 - 1 kuruş or more.
-- A storefront's error fails the call even if there's a basket already, unless the context has ended too. A storefront's panic is raised again by `Find`.
+- The limits don't cover reading offers. Only the context stops that.
+- A stopped search returns the cheapest basket that it has priced as a whole. Parcels that it quoted for different baskets might make a cheaper one.
+- A storefront's error fails the call even if there's a basket already, unless the context has ended too. A context has ended once its deadline has passed, even if its `Err` is still nil.
+- A storefront's panic passes up through `Find`.
 - Among baskets that cost the same, the first that's found is kept. A better condition doesn't break a tie.

@@ -48,16 +48,18 @@ if err != nil {
 fmt.Println(found.Total, found.LowerBound, found.Outcome == basket.Cheapest)
 ```
 
-Your answers have to agree with each other until `Find` returns, so read from one snapshot. No parcel is quoted twice in a call, and any number of goroutines may call at once.
+Your answers have to agree with each other until `Find` returns, so read from one snapshot. Your methods run on the goroutine that called `Find`, as plain Go calls, and each costs about 20 µs on top of its own work. No parcel is quoted twice in a call, and any number of goroutines may call at once.
 
-A search that reaches a limit, or whose context ends, still returns its best basket. `Outcome` then says what stopped it, and `Total - LowerBound` is the most that the buyer could be overpaying. The default limits are 50,000 quotes, a billion steps (a few seconds) and about 64 MiB, apart from the offers themselves.
+A search that reaches a limit, or whose context ends, still returns its best basket. `Outcome` then says what stopped it, and `Total - LowerBound` is the most that the buyer could be overpaying. The default limits are 50,000 quotes, a billion steps and about 64 MiB, apart from the offers themselves. Those steps take a few seconds, or most of a minute for a list of 50,000 titles.
 
 These are from made-up marketplaces, with the default limits and a storefront in memory:
 
 | Titles | Offers of each | Sellers | Quotes | Time | Outcome |
 |-:|-:|-:|-:|-:|-|
 | 12 | 30 | 200 | 250 | under 0.1 s | cheapest |
-| 12 | 500 | 2,000 | 3,000 | 0.2 s | cheapest |
+| 12 | 3 | 1 | 50,000 | 1 s | quote limit, 7% above the bound |
+| 12 | 500 | 2,000 | 3,000 | 0.2 to 0.3 s | cheapest |
+| 12 | 2,000 | 8,000 | 10,000 | 3 s | cheapest, or step limit and 2% above the bound |
 | 12 | 5,000 | 20,000 | under 1,000 | 1.3 s | step limit, 4 to 10% above the bound |
 | 16 | 30 | 200 | 400 | 0.3 to 2 s | cheapest |
 | 20 | 30 | 200 | 400 | 3 to 4 s | memory limit, 5% above the bound |
@@ -83,12 +85,12 @@ These are claims on `find` in basket.stet, about the basket that it returns, how
 - A search that isn't stopped ends with a basket whose total equals the bound. If it didn't, the call would panic, which Go reports as `ErrAborted`.
 
 ## What's only tested
-- That a fair request gets a basket, and that a dozen titles are settled within the default limits.
-- That a stopped search returns the best basket that it found, with the right reason, and keeps to its limits.
+- That a fair request gets a basket, and that a dozen titles are settled within the default limits, in made-up marketplaces with up to 500 offers of each.
+- That a stopped search returns the best basket that it found, with the right reason, and keeps to its limits. One part of this is proved: when a new quote finishes a basket in the branch and bound, the best total is then no higher than that basket's.
 - That a storefront's error fails the call, that no parcel is quoted twice, and how ties fall.
 - All the Go and C code, including searches at the same time.
 
-The tests compare the library with two models that rule nothing out, under tariffs in which a larger parcel may cost less. One bills every basket of thousands of small shops. The other bills every parcel, in shops with a dozen titles or with hundreds of offers for each. Searches are also cut short by each limit, and by a storefront that runs out of time or breaks at each question in turn. The Go tests have a model of their own, and a title with 100,000 offers.
+The tests compare the library with two models that rule nothing out, under tariffs in which a larger parcel may cost less. One bills every basket of thousands of small shops. The other bills every parcel, in shops with a dozen titles or with hundreds of offers for each. Searches are also cut short by each limit, and by a storefront that runs out of time or breaks at each question in turn. The Go tests have a model of their own, a title with 100,000 offers, and a list of 60,000 titles that has to stop promptly.
 
 ## Where things are
 | File | What it has |

@@ -57,7 +57,7 @@ type Storefront interface {
 
 // Limits bounds the work of one search. A field that's zero has its default.
 type Limits struct {
-	MaxQuotes int64 // Default 50,000. A limit below the number of titles counts as that number.
+	MaxQuotes int64 // Default 50,000. It's raised to the number of titles that can be had, if it's lower.
 	MaxSteps  int64 // Default 1,000,000,000. A step takes a few nanoseconds.
 	MaxBytes  int64 // Default 64 MiB. Roughly the memory for partial baskets and quotes.
 }
