@@ -87,3 +87,32 @@ pub FailingShop is Storefront {
     false
   }
 }
+
+// A shop that gives only so many pages, and is in trouble when it's asked for one more.
+pub data SlowShop {
+  shop: Shop,
+  max_pages: Size,
+  trouble: Trouble = :out_of_time,
+  // The title and the `skip` of each page that it gave.
+  pages: List<(Text, Size)> = [],
+  has_failed: Bool = false,
+}
+
+pub SlowShop is Storefront {
+  fn offers(edit self, title: Str, skip: Size) -> List<Offer> {
+    if @pages.size == @max_pages {
+      @has_failed = true
+      fail @trouble
+    }
+
+    @pages.push((title, skip))
+    with Storefront = @shop { Storefront.offers(title, skip) }
+  }
+
+  fn quote(self, seller: Int, copies: [Offer]) -> Kurus {
+    if @has_failed { fail @trouble }
+    @shop.shipping(seller, copies)
+  }
+
+  fn is_out_of_time(self) -> Bool { @has_failed and @trouble == :out_of_time }
+}

@@ -1,0 +1,73 @@
+// What a search returns when its pages of offers are slow.
+
+import /basket { Basket, find }
+import /src/books { Kurus, Want }
+import /src/budget { Limits }
+import /src/shop { Shop, SlowShop, Tariff }
+import /src/storefront { Storefront, Trouble }
+
+with Storefront = SlowShop { shop: Shop {}, max_pages: 1000 }
+
+// Puts a copy on sale, from a seller who charges 50 lira for any parcel.
+fn SlowShop.list(edit self, title: Str, seller: Int, price: Kurus) {
+  @shop.list(title, seller, price)
+  @shop.tariffs[seller] = Tariff { fee: 50_00 }
+}
+
+// Seller 3 has both titles on their first pages.
+fn SlowShop.list_two_titles(edit self) {
+  for (seller, price) in [(1, 10_00), (3, 12_00), (4, 14_00)] { @list("A", seller, price) }
+  for (seller, price) in [(2, 10_00), (3, 12_00), (5, 14_00)] { @list("B", seller, price) }
+}
+
+fn any_copy_of(titles: [Str]) -> List<Want> { titles.map(title => Want { title }) }
+
+fn sellers(basket: Basket) -> List<Int> { basket.purchases.map(bought => bought.offer.seller) }
+
+test "parcels are merged before a further page is asked for" {
+  Storefront.list_two_titles()
+  Storefront.max_pages = 2
+
+  basket = find(any_copy_of(["A", "B"]))
+  expect sellers(basket) == [3, 3]
+  expect (basket.outcome, basket.total, basket.lower_bound) == (:out_of_time, 74_00, 20_00)
+}
+
+test "reading goes on after a merge, and finds a seller who ships free" {
+  Storefront.list_two_titles()
+  for title in ["A", "B"] { Storefront.shop.list(title, 6, 20_00) }
+
+  basket = find(any_copy_of(["A", "B"]))
+  expect sellers(basket) == [6, 6]
+  expect (basket.outcome, basket.total) == (:cheapest, 40_00)
+}
+
+test "a further page that breaks fails the call" {
+  Storefront.list_two_titles()
+  Storefront.max_pages = 2
+  Storefront.trouble = :broken
+  expect find(any_copy_of(["A", "B"])) fails Trouble.broken
+}
+
+test "merging counts against the limit on quotes" {
+  Storefront.list_two_titles()
+
+  basket = find(any_copy_of(["A", "B"]), Limits { max_quotes: 2 })
+  expect Storefront.quote.calls.size == 2
+  expect sellers(basket) == [1, 2]
+  expect (basket.outcome, basket.total) == (:quote_limit, 120_00)
+}
+
+test "further pages are read in turns, and parcels are merged again on the way" {
+  for n in 0..100 {
+    Storefront.list("A", if n == 2 { 3 } else { 100 + n }, 10_00 + n)
+    Storefront.list("B", if n == 2 { 3 } else { 200 + n }, 10_00 + n)
+  }
+
+  Storefront.max_pages = 10
+
+  basket = find(any_copy_of(["A", "B"]))
+  expect Storefront.pages.map(page => page.0).join("") == "ABABABABAB"
+  expect sellers(basket) == [3, 3]
+  expect (basket.outcome, basket.total) == (:out_of_time, 70_04)
+}
