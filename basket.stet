@@ -12,7 +12,7 @@ import ./src/quotes { Quotes }
 import ./src/rival { Rival }
 import ./src/rival_proof { has_a_rival }
 import ./src/search { Best, Search }
-import ./src/storefront { Problem, Trouble }
+import ./src/storefront { Problem, Storefront, Trouble }
 import ./src/supply { Supply }
 
 pub data Purchase { title: Text, offer: Offer }
@@ -241,6 +241,10 @@ fn bill_of(chosen: [Offer], edit quotes: Quotes) -> Bill {
 // Looks for cheaper baskets, and returns what cut that short, if anything did.
 fn improve(edit search: Search, edit supplies: [Supply], edit listings: Set<Int>) -> Outcome? {
   proved require is_unstarted(search, supplies)
+
+  // Time may run out at any further page, so none is asked for until a merge has run to its end.
+  claim before Storefront.offers(_, _) { merge_parcels returned _ }
+
   claim if succeeds { result != :cheapest }
   claim search.quotes.adds_only_answers(old search.quotes)
   claim every catalog: Catalog {

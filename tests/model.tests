@@ -1,11 +1,12 @@
 // Compares the library with models that rule nothing out, in made-up shops.
 
 import /basket { Basket, Outcome, find }
+import /src/bill { Parcel }
 import /src/books { Condition, Kurus, Offer, Want }
 import /src/budget { Limits }
-import /src/shop { FailingShop, Shop }
+import /src/shop { FailingShop, Shop, SlowShop }
 import /src/storefront { Storefront, Trouble }
-import ./worlds { World, deep_world, dozen_world, small_world }
+import ./worlds { World, deep_world, dozen_world, paged_world, small_world }
 
 fn acceptable_copies(shop: Shop, want: Want) -> List<Offer> {
   shelf = shop.shelves.get(want.title) else return []
@@ -153,21 +154,36 @@ test "a search for a dozen titles that's cut short claims no more than is true" 
   }
 }
 
-// Counts the questions that there's no basket without: each title's pages as far as an acceptable
-// copy or an empty page, and a quote from each seller of those copies.
-fn first_questions(world: World) -> Size {
-  var pages = 0, sellers = Set<Int>()
+// A page's title, and how many offers come before it.
+type Page = (Text, Size)
+
+// Each title's pages, as far as an acceptable copy or an empty page.
+fn first_pages(world: World) -> List<Page> {
+  var pages = List<Page>()
   for want in world.wants {
     shelf = world.shop.shelves.get(want.title) else []
-    if acceptable_copies(world.shop, want).first() is some(first) {
-      pages += (shelf.find(first) else panic("it's from this shelf")) / world.shop.page_size + 1
-      sellers.add(first.seller)
+    count = if acceptable_copies(world.shop, want).first() is some(first) {
+      (shelf.find(first) else panic("it's from this shelf")) / world.shop.page_size + 1
     } else {
-      pages += shelf.size.ceil_div(world.shop.page_size) + 1
+      shelf.size.ceil_div(world.shop.page_size) + 1
+    }
+
+    for number in 0..count {
+      pages.push((want.title, min(number * world.shop.page_size, shelf.size)))
     }
   }
 
-  pages + sellers.size
+  pages
+}
+
+fn first_basket(world: World) -> List<Offer> {
+  world.wants.filter_map(want => acceptable_copies(world.shop, want).first())
+}
+
+// Counts the questions that there's no basket without: the first pages, and a quote from each
+// seller of the first basket.
+fn first_questions(world: World) -> Size {
+  first_pages(world).size + Set.of(first_basket(world).map(offer => offer.seller)).size
 }
 
 // Lets the search have one more answer each time, until it has all that it asks for.
@@ -269,4 +285,118 @@ test "no whole basket that was quoted is cheaper than the one returned, wherever
       expect_no_better_quote(basket, recorder)
     }
   }
+}
+
+// All the pages that a search needs, in order. After the first pages, the titles take turns. Each
+// drops out at an empty page, or at an offer whose extra price is all the first basket's shipping.
+fn pages_in_turns(world: World) -> List<Page> {
+  chosen = first_basket(world)
+  shipping = cost(world.shop, chosen) - chosen.sum(offer => offer.price)
+  var pages = first_pages(world)
+  loop {
+    count = pages.size
+    for want in world.wants {
+      cheapest = acceptable_copies(world.shop, want).first() else continue
+      shelf = world.shop.shelves[want.title]
+      (_, skip) = pages.last_where(page => page.0 == want.title) else panic("it has a first page")
+      end = min(skip + world.shop.page_size, shelf.size)
+      if end > skip and shelf[end - 1].price - cheapest.price < shipping {
+        pages.push((want.title, end))
+      }
+    }
+
+    if pages.size == count { return pages }
+  }
+}
+
+fn expect_pages_in_turns(world: World) {
+  var shop = SlowShop { shop: world.shop, max_pages: 1_000_000 }
+  _ = with Storefront = edit shop { find(world.wants) }
+  expect shop.pages == pages_in_turns(world)
+}
+
+test "further pages are read in turns, and no further than they could matter" {
+  seed = each(0..600)
+  expect_pages_in_turns(if seed % 10 == 0 { paged_world(seed) } else { small_world(seed) })
+}
+
+// Returns the acceptable copies on these pages, for each title that can be had.
+fn copies_on(pages: [Page], world: World) -> List<List<Offer>> {
+  var seen = Shop {}
+  for (title, skip) in pages {
+    shelf = world.shop.shelves.get(title) else continue
+    seen.shelves.get_or_insert(title, []).extend(shelf[skip..].first_items(world.shop.page_size))
+  }
+
+  world.wants.map(want => acceptable_copies(seen, want)).filter(copies => not copies.is_empty())
+}
+
+// A seller takes over each parcel whose titles it has, at its cheapest copies, if their extra price
+// is less than that parcel's shipping. It's a merge if two parcels or more become one.
+fn merged_by(seller: Int, basket: Basket, shelves: [List<Offer>]) -> List<Offer>? {
+  var chosen = basket.purchases.map(bought => bought.offer), merged = 0
+  for parcel in basket.parcels {
+    if parcel.seller != seller {
+      chosen = taken_over(parcel, seller, chosen, shelves) else continue
+    }
+
+    merged += 1
+  }
+
+  if merged >= 2 { chosen } else { none }
+}
+
+fn taken_over(
+  parcel: Parcel,
+  seller: Int,
+  chosen: [Offer],
+  shelves: [List<Offer>],
+) -> List<Offer>? {
+  var moved = copy chosen, extra = 0
+  for title, offer in chosen {
+    if offer.seller != parcel.seller { continue }
+    moved[title] = try shelves[title].first_where(other => other.seller == seller)
+    extra += max(moved[title].price - offer.price, 0)
+  }
+
+  if extra < parcel.shipping { moved } else { none }
+}
+
+// The basket's copies are on these pages, and no merge among those pages' copies saves anything.
+fn is_merged_among(pages: [Page], world: World, basket: Basket) -> Bool {
+  shelves = copies_on(pages, world)
+  for title, bought in basket.purchases {
+    if not shelves[title].has(bought.offer) { return false }
+  }
+
+  for seller, _ in world.shop.tariffs {
+    merged = merged_by(seller, basket, shelves) else continue
+    if cost(world.shop, merged) < basket.total { return false }
+  }
+
+  true
+}
+
+// Lets time run out at each further page in turn.
+fn expect_merged_at_each_page(world: World) {
+  least = least_cost_by_parcels(world)
+  first = first_pages(world).size
+  var earlier_total = cost(world.shop, first_basket(world))
+  for max_pages in first..pages_in_turns(world).size {
+    var shop = SlowShop { shop: world.shop, max_pages }
+    basket = with Storefront = edit shop { find(world.wants) }
+    expect_honest(world, least, basket, :out_of_time)
+    expect basket.total <= earlier_total
+    earlier_total = basket.total
+
+    // The last merge had all the first pages, and more than half of those that have been read.
+    fewest = max(first, max_pages / 2 + 1)
+    counts = List.filled_by(max_pages + 1 - fewest, more => fewest + more)
+    expect counts.any(count => is_merged_among(shop.pages[..count], world, basket))
+  }
+}
+
+test "whichever further page time runs out at, parcels are merged among most of those read" {
+  seed = each(0..600)
+  expect_merged_at_each_page(if seed % 10 == 0 { paged_world(seed) } else { small_world(seed) })
 }

@@ -39,6 +39,11 @@ pub fn deep_world(seed: Int) -> World {
   world(seed, shape)
 }
 
+// Has several titles that each run to many short pages, and sellers who could merge their parcels.
+pub fn paged_world(seed: Int) -> World {
+  world(seed, Shape { titles: (4, 8), sellers: (15, 40), offers_each: (2, 24), page_size: (1, 3) })
+}
+
 // Amounts are often tiny, so that ties and misses by one kuruş are common.
 fn world(seed: Int, shape: Shape) -> World {
   var rng = random.new(seed)
