@@ -15,6 +15,9 @@ import ./src/search { Best, Search }
 import ./src/storefront { Problem, Storefront, Trouble }
 import ./src/supply { Supply }
 
+// So every page is either one that the first basket needs, or comes under the claims of `improve`.
+claim never uses Storefront.offers except [find_supplies, improve]
+
 pub data Purchase { title: Text, offer: Offer }
 
 // Either the basket is the cheapest, or this is what stopped the search before it could tell.
@@ -269,7 +272,7 @@ fn improve(edit search: Search, edit supplies: [Supply], edit listings: Set<Int>
   }
 
   {
-    read_useful_offers(edit supplies, search.best.total - search.lower_bound, edit listings)
+    read_and_merge(edit search, edit supplies, edit listings)
     search_among(supplies, edit search)
   } catch e {
     match e {
@@ -285,13 +288,14 @@ fn improve(edit search: Search, edit supplies: [Supply], edit listings: Set<Int>
   none
 }
 
-// A copy is no use if its extra price is as much as all the shipping of the first basket.
-fn read_useful_offers(edit supplies: [Supply], shipping: Kurus, edit listings: Set<Int>) {
+// Reads every offer that could matter, a page of each title in turn. Pages may be slow, so it
+// merges parcels before the first of them, and again whenever their number has doubled.
+fn read_and_merge(edit search: Search, edit supplies: [Supply], edit listings: Set<Int>) {
   claim supplies.size == old supplies.size
   claim lowest_prices(supplies) == lowest_prices(old supplies)
   claim if succeeds {
     every supply in supplies {
-      supply.is_complete or supply.last_price >= supply.lowest_price() + shipping
+      supply.is_read_to(old search.best.total - search.lower_bound)
     }
   }
 
@@ -302,8 +306,27 @@ fn read_useful_offers(edit supplies: [Supply], shipping: Kurus, edit listings: S
     }
   }
 
-  for edit supply in supplies {
-    supply.read_below(supply.copies[0].price + shipping, edit listings)
+  claim search.lower_bound == old search.lower_bound and search.best.total <= old search.best.total
+  claim search.quotes.adds_only_answers(old search.quotes)
+
+  // A copy is no use if its extra price is as much as all the shipping of the first basket.
+  shipping = search.best.total - search.lower_bound
+
+  // Each title has had at least one page. Counting just one can only bring a merge forward.
+  var pages = supplies.size, next_merge = supplies.size
+  var waiting = Deque.of(List.filled_by(supplies.size, title => title))
+  while waiting.pop_front() is some(title) {
+    invariant every at, supply in supplies { waiting.has(at) or supply.is_read_to(shipping) }
+
+    if not supplies[title].needs_page(shipping) { continue }
+    if pages >= next_merge {
+      merge_parcels(edit search, market_of(supplies))
+      next_merge = 2 * pages
+    }
+
+    supplies[title].read_page(edit listings)
+    pages += 1
+    waiting.push_back(title)
   }
 }
 

@@ -18,6 +18,11 @@ pub type Supply {
 
 pub spec fn Supply.lowest_price(self) -> Int { @copies.first()?.price else 0 }
 
+// Any unread copy costs at least `extra` more than the cheapest.
+pub spec fn Supply.is_read_to(self, extra: Int) -> Bool {
+  @is_complete or @last_price >= @lowest_price() + extra
+}
+
 // It has just the acceptable copies among the offers that it has read, and knows where it stopped.
 pub spec fn Supply.is_from(self, catalog: Catalog) -> Bool {
   shelf = catalog.shelf(@want.title)
@@ -56,20 +61,15 @@ pub fn Supply.find(want: Want, edit listings: Set<Int>) -> Supply? {
   supply
 }
 
-// Reads until it has every acceptable copy that costs less than `price`.
-pub fn Supply.read_below(edit self, price: Int, edit listings: Set<Int>) {
-  claim @want == old @want and (old @copies).is_prefix_of(@copies)
-  claim if succeeds { @is_complete or @last_price >= price }
-  claim every catalog: Catalog {
-    if catalog.gave_the_offers() and (old self).is_from(catalog) {
-      fails Problem or @is_from(catalog)
-    }
-  }
+// Says whether an unread copy could cost less than `extra` more than the cheapest.
+pub fn Supply.needs_page(self, extra: Int) -> Bool {
+  claim result == not @is_read_to(extra)
 
-  while not @is_complete and @last_price < price { @read_page(edit listings) }
+  not @is_complete and @last_price - @copies[0].price < extra
 }
 
-fn Supply.read_page(edit self, edit listings: Set<Int>) {
+// It only adds copies at the end, so a basket's picks still mean the same afterward.
+pub fn Supply.read_page(edit self, edit listings: Set<Int>) {
   claim @want == old @want and (old @copies).is_prefix_of(@copies)
   claim every catalog: Catalog {
     if catalog.gave_the_offers() and (old self).is_from(catalog) {

@@ -19,10 +19,10 @@ test "pages are read as far as the first acceptable copy, and then as far as a p
   expect supply.copies.map(offer => offer.price) == [40]
   expect Storefront.offers.calls.size == 2
 
-  supply.read_below(61, edit listings)
+  while supply.needs_page(21) { supply.read_page(edit listings) }
   expect supply.copies.map(offer => offer.price) == [40, 50, 60, 70, 80]
 
-  supply.read_below(1000, edit listings)
+  while supply.needs_page(1000) { supply.read_page(edit listings) }
   expect supply.copies.size == 7 and supply.is_complete
 }
 
