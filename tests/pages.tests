@@ -71,3 +71,16 @@ test "further pages are read in turns, and parcels are merged again on the way" 
   expect sellers(basket) == [3, 3]
   expect (basket.outcome, basket.total) == (:out_of_time, 70_04)
 }
+
+test "two parcels are enough for a merge, and merging goes on until none saves anything" {
+  for at, title in ["A", "B", "C", "D"] {
+    Storefront.list(title, 1 + at, 10_00)
+    Storefront.list(title, 5 + at / 2, 12_00)
+  }
+
+  Storefront.max_pages = 4
+
+  basket = find(any_copy_of(["A", "B", "C", "D"]))
+  expect sellers(basket) == [5, 5, 6, 6] and basket.parcels.size == 2
+  expect (basket.outcome, basket.total) == (:out_of_time, 148_00)
+}
