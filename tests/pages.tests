@@ -1,6 +1,6 @@
 // What a search returns when its pages of offers are slow.
 
-import /basket { Basket, find }
+import /basket { Basket, Outcome, find }
 import /src/books { Kurus, Want }
 import /src/budget { Limits }
 import /src/shop { Shop, SlowShop, Tariff }
@@ -83,4 +83,35 @@ test "two parcels are enough for a merge, and merging goes on until none saves a
   basket = find(any_copy_of(["A", "B", "C", "D"]))
   expect sellers(basket) == [5, 5, 6, 6] and basket.parcels.size == 2
   expect (basket.outcome, basket.total) == (:out_of_time, 148_00)
+}
+
+test "parcels are merged once more when reading ends" {
+  for (seller, price) in [(1, 10_00), (4, 11_00), (3, 12_00), (6, 500_00)] {
+    Storefront.list("A", seller, price)
+  }
+
+  for (seller, price) in [(2, 10_00), (5, 11_00), (3, 12_00), (7, 500_00)] {
+    Storefront.list("B", seller, price)
+  }
+
+  // The branch and bound would spend the third quote on a small seller.
+  basket = find(any_copy_of(["A", "B"]), Limits { max_quotes: 3 })
+  expect Storefront.pages.size == 4
+  expect (basket.outcome, basket.total) == (:quote_limit, 74_00)
+}
+
+test "a search that's stopped while it merges asks for no further page" {
+  Storefront.list_two_titles()
+  (limits, stop) = each(
+    (Limits { max_quotes: 2 }, Outcome.quote_limit),
+    (Limits { max_steps: 1 }, Outcome.step_limit),
+    (Limits { max_bytes: 1 }, Outcome.memory_limit),
+    (Limits {}, Outcome.out_of_time),
+  )
+
+  if stop == :out_of_time { Storefront.is_out_of_time.answer_next(true) }
+
+  basket = find(any_copy_of(["A", "B"]), limits)
+  expect (basket.outcome, basket.total, basket.lower_bound) == (stop, 120_00, 20_00)
+  expect Storefront.pages.size == 2 and Storefront.quote.calls.size == 2
 }

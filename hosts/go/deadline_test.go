@@ -42,6 +42,26 @@ func TestAConnectionThatTimesOutAtTheDeadlineGivesTheBestSoFar(t *testing.T) {
 	}
 }
 
+// The first page of each title has an acceptable copy, so the thirteenth is the first further page.
+func TestADeadlineAtAFurtherPageLeavesMergedParcels(t *testing.T) {
+	s, wants := marketplace(1, 12, 200, 800)
+	earlier := find(t.Context(), t, s, wants, basket.Limits{MaxSteps: 1})
+	for _, given := range []int{12, 100} {
+		ctx, pages := &lateContext{t.Context(), time.Now().Add(time.Hour)}, 0
+		got, err := basket.Find(ctx, pageHooked{s, func() error {
+			if pages++; pages <= given {
+				return nil
+			}
+			ctx.deadline = time.Now()
+			return context.DeadlineExceeded
+		}}, wants, basket.Limits{})
+		if err != nil || got.Outcome != basket.OutOfTime || got.Total >= earlier.Total || len(got.Parcels) >= len(earlier.Parcels) {
+			t.Errorf("after %d pages: got %+v, %v, and with fewer it was %v", given, got, err, earlier.Total)
+		}
+		earlier = got
+	}
+}
+
 // beforeEach returns a storefront that runs a hook before each page and each quote.
 func beforeEach(store basket.Storefront, hook func() error) basket.Storefront {
 	return hooked{pageHooked{store, hook}, hook}
