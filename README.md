@@ -52,17 +52,19 @@ Your answers have to agree with each other until `Find` returns, so read from on
 
 A search that reaches a limit, or whose context ends, still returns its best basket. `Outcome` then says what stopped it, and `Total - LowerBound` is the most that the buyer could be overpaying. The default limits are 50,000 quotes, a billion steps and about 64 MiB, apart from the offers themselves. Those steps take a few seconds, or most of a minute for a list of 50,000 titles.
 
-These are from made-up marketplaces, with the default limits and a storefront in memory:
+Your pages may be slow. Once it has a first basket, the search merges parcels among the copies that it has read, before it asks for another page. It then reads a page of each title in turn, and merges again by the time that the number of pages has doubled. With 12 titles of 200 offers, pages of 20 that take 20 ms and a 2 s deadline, eight made-up lists ended with two to four parcels, 1 to 7% above the cheapest basket.
+
+These are from made-up marketplaces, with the default limits and a storefront in memory. Each has a few large sellers, with up to ten or so copies of each title at 500 offers:
 
 | Titles | Offers of each | Sellers | Quotes | Time | Outcome |
 |-:|-:|-:|-:|-:|-|
-| 12 | 30 | 200 | 250 | under 0.1 s | cheapest |
+| 12 | 30 | 200 | 250 | 0.1 s | cheapest |
 | 12 | 3 | 1 | 50,000 | 1 s | quote limit, 7% above the bound |
-| 12 | 500 | 2,000 | 3,000 | 0.2 to 0.3 s | cheapest |
-| 12 | 2,000 | 8,000 | 10,000 | 3 s | cheapest, or step limit and 2% above the bound |
-| 12 | 5,000 | 20,000 | under 1,000 | 1.3 s | step limit, 4 to 10% above the bound |
-| 16 | 30 | 200 | 400 | 0.3 to 2 s | cheapest |
-| 20 | 30 | 200 | 400 | 3 to 4 s | memory limit, 5% above the bound |
+| 12 | 500 | 2,000 | 2,000 to 50,000 | 0.2 to 6 s | cheapest, or for 1 list in 12, quote limit and up to 6% above the bound |
+| 12 | 2,000 | 8,000 | 10,000 | 4 s | step limit, up to 6% above the bound |
+| 12 | 5,000 | 20,000 | 30 | 0.3 s | step limit, about 10% above the bound |
+| 16 | 30 | 200 | 400 | 3 s | cheapest |
+| 20 | 30 | 200 | 400 | 5 s | memory limit, 5% above the bound |
 
 ## What's proved
 These are claims on `find` in basket.stet, about the basket that it returns, however early the search stopped.
@@ -72,6 +74,8 @@ These are claims on `find` in basket.stet, about the basket that it returns, how
 - No basket that meets the buyer's limits costs less than the lower bound. That covers the offers that were never read, and whatever the parcels that were never quoted would cost.
 - A basket is called cheapest exactly when its total equals the lower bound, and then no basket is cheaper.
 - A list that names a title twice, or whose oldest edition is after its newest, gets no basket.
+
+One more is a claim on `improve`, which does all the work after the first basket: it asks for no page until the merging has run once without being stopped. What the merging achieves is only tested.
 
 ### Where the proofs stop
 - **They take the storefront at its word,** as src/catalog.stet spells out. Its pages have to come from one list for each title, in price order, with an empty page only at the end. Each parcel has to have one fee, which isn't negative. If a cheap offer hides behind dear ones that aren't read, nothing notices.
@@ -85,23 +89,24 @@ These are claims on `find` in basket.stet, about the basket that it returns, how
 - A search that isn't stopped ends with a basket whose total equals the bound. If it didn't, the call would panic, which Go reports as `ErrAborted`.
 
 ## What's only tested
-- That a fair request gets a basket, and that a dozen titles are settled within the default limits, in made-up marketplaces with up to 500 offers of each.
+- That a fair request gets a basket, and that a dozen titles are settled within the default limits, in a few made-up marketplaces with up to 500 offers of each.
+- That merging goes on until no merge saves anything, that it's done again as pages are read, and that titles take turns and are read no further than they could matter.
 - That a stopped search returns the best basket that it found, with the right reason, and keeps to its limits. One part of this is proved: when a new quote finishes a basket in the branch and bound, the best total is then no higher than that basket's.
 - That a storefront's error fails the call, that no parcel is quoted twice, and how ties fall.
 - All the Go and C code, including searches at the same time.
 
-The tests compare the library with two models that rule nothing out, under tariffs in which a larger parcel may cost less. One bills every basket of thousands of small shops. The other bills every parcel, in shops with a dozen titles or with hundreds of offers for each. Searches are also cut short by each limit, and by a storefront that runs out of time or breaks at each question in turn. The Go tests have a model of their own, a title with 100,000 offers, and a list of 60,000 titles that has to stop promptly.
+The tests compare the library with two models that rule nothing out, under tariffs in which a larger parcel may cost less. One bills every basket of thousands of small shops. The other bills every parcel, in shops with a dozen titles or with hundreds of offers for each. Searches are also cut short by each limit, and by a storefront that runs out of time or breaks at each question in turn. Two more models say which pages are read, and whether a merge would still save anything when time runs out at each of them. The Go tests have a model of their own, a title with 100,000 offers, and a list of 60,000 titles that has to stop promptly.
 
 ## Where things are
 | File | What it has |
 |-|-|
-| basket.stet | `find`, which ties the rest together |
+| basket.stet | `find`, which ties the rest together, and decides when to read and when to merge |
 | src/books.stet, src/storefront.stet | The data, and what's asked of the storefront |
 | src/supply.stet, src/quotes.stet, src/bill.stet | Reading offers, remembering quotes, and adding up a basket |
-| src/market.stet, src/merge.stet, src/search.stet | The order of sellers, a quick first improvement, and the branch and bound |
+| src/market.stet, src/merge.stet, src/search.stet | The order of sellers, merging parcels, and the branch and bound |
 | src/budget.stet | The limits |
 | src/catalog.stet | What the proofs assume of the storefront |
 | src/rival.stet, src/search_proof.stet | The proof that the search misses nothing |
 | src/rival_proof.stet, src/basket_proof.stet | The proof that its bound holds for all that's on sale |
-| tests/ | Made-up shops, the models, and the tests of the limits |
+| tests/ | Made-up shops, the models, and the tests of the limits and of slow pages |
 | hosts/go/ | The Go package, its tests, a sample storefront and the demo |
