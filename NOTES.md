@@ -4,15 +4,18 @@
 None.
 
 ## Rules that must always hold
-1. I get each title that can be had exactly once, and I'm told of each that can't.
+1. Each title is bought, unavailable or unshippable, exactly once. It's unavailable only if it has no acceptable copy. It's unshippable only if no basket that ships, from offers read or unread, has it along with the earlier titles that I got.
 2. I never get a copy in a worse condition than I asked for, or in an edition that I ruled out.
-3. The total is the prices of my books plus the storefront's quote for each parcel as it's packed, to the kuruş.
-4. No basket that meets my limits costs less than the lower bound. This and rule 3 hold however early a search stops.
-5. I'm told that my basket is the cheapest only when no offer, read or unread, makes a cheaper one.
-6. If time runs out while I wait for a further page, my parcels have already been merged among the offers on the first pages.
+3. The storefront has accepted and priced each parcel that I'm given. The total is the prices of my books plus its quote for each parcel as it's packed, to the kuruş.
+4. No basket of my titles that meets my limits and ships costs less than the lower bound. This and rules 1 and 3 hold however early a search stops.
+5. I'm told that my basket is the cheapest only when no offer, read or unread, makes a cheaper one of the same titles that ships.
+6. If time runs out while I wait for a further page, and I get a basket, its parcels have already been merged among the offers on the first pages.
 
 ## Other rules
-- Each seller sends one parcel, and for now can't refuse one. The largest int64 won't do as a refusal: in the first basket it fails the call, even if another basket is fine.
+- Each seller sends one parcel, and may refuse it. A refusal says nothing about any other parcel, larger or smaller. It counts as a quote, and isn't asked for again. A basket ships if none of its parcels is refused.
+- Going down the list, a title is kept if some basket that ships has it along with every title kept before it. That basket may have later titles too. So earlier titles win, whatever they cost.
+- Just the kept titles are bought. The others that have an acceptable copy are unshippable, in list order. If none is kept, the empty basket is the cheapest.
+- If a limit or the context stops a search before it knows the kept titles and has a basket of them that ships, the call fails. The error says what stopped it, and gives in list order the titles with an acceptable copy that were in no accepted parcel.
 - A negative quote is refused, so a coupon can't be one. Book prices could otherwise rule nothing out.
 - Editions are numbered from 1. An edition limit is an oldest, a newest or both.
 - A copy whose edition isn't given only suits a buyer who has no edition limit.
@@ -20,12 +23,14 @@ None.
 - A search fails if the offers that it reads are out of price order, or have a listing twice. That includes a listing under two wanted titles, as an omnibus would be. Offers that are too dear to matter may never be read, and so aren't checked.
 - A negative price, quote, edition or limit, an unknown condition, or a title that isn't UTF-8 ends the call with `ErrAborted`. So does running out of stack, which takes tens of thousands of titles from one seller.
 - A parcel's copies are quoted and returned in the order of the buyer's list.
-- The first basket has the cheapest acceptable copy of each title. It's always quoted, whatever the limits. The call fails if the context ends before that, or if that basket's total is 2^63 - 1 kuruş or more.
-- The first pages are those that the first basket needed, and any other is a further page. Further pages are read in turns, one for each title that still needs one, in the order of the list. A title needs none once its offers end, or cost more than its cheapest acceptable copy by all the first basket's shipping.
-- In a merge, one seller takes over each parcel whose titles it has, at its cheapest copies, if their extra price is less than that parcel's shipping. Two parcels are enough, and one may be its own. The merge that saves the most is made, until none saves anything.
-- Parcels are merged among the copies that have been read: before the first further page, again at the latest when the number of pages read has doubled, and when reading ends. Each time starts from the best basket so far.
+- The first basket has the cheapest acceptable copy of each title. All its parcels are quoted, whatever the limits.
+- If the first basket doesn't ship, other copies that have been read are tried before a further page is asked for. That try needn't cover every basket, and counts against the limits.
+- A total of 2^63 - 1 kuruş or more may fail the call, if it's the first basket's or that of the first found that ships, even if another basket is fine. It never makes a title unshippable.
+- The first pages are those that the first basket needed, and any other is a further page. Further pages are read in turns, one for each title that still needs one, in the order of the list. A title needs none once its offers end. Nor does it once there's a basket that ships, and its offers are so dear that, with the cheapest copies of the other titles, they'd cost as much as the first such basket.
+- In a merge, one seller takes over each parcel whose titles it has, at its cheapest copies, if their extra price is less than that parcel's shipping. Two parcels are enough, and one may be its own. The merge that saves the most is made, until none saves anything. One whose parcel is refused isn't made.
+- Parcels are merged among the copies that have been read: before the next page once a basket ships, again at the latest when the number of pages read has doubled, and when reading ends. Each time starts from the best basket so far.
 - Merging counts against the limits, and stops when the context ends. Reading offers doesn't count, but a search that reaches a limit asks for no more pages.
-- A dozen titles with hundreds of offers each should be settled within the default limits. A larger shop, or a seller with many similar copies, may reach a limit and say so.
+- A dozen titles with hundreds of offers each should be settled within the default limits. So should a dozen with 200 offers each where a third of the sellers have a 150 TL minimum and a third ship three books at most, even if one title's only copy is refused by a seller with no other wanted title. Without that title they get a basket within 2 s, with pages of 20 that take 20 ms and quotes that take 2 ms. A larger shop, or a seller with many similar copies, may reach a limit and say so.
 - A stopped search returns the cheapest basket that it has priced as a whole. Parcels that it quoted for different baskets might make a cheaper one.
 - A storefront's error fails the call even if there's a basket already, unless the context has ended too. A context has ended once its deadline has passed, even if its `Err` is still nil.
 - A storefront's panic passes up through `Find`.
