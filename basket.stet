@@ -30,7 +30,7 @@ pub data Basket {
   parcels: List<Parcel>,
   // The purchases' prices, plus the parcels' shipping.
   total: Kurus,
-  // No basket of the same titles, within the buyer's limits, costs less than this.
+  // No basket of the same titles that ships, within the buyer's limits, costs less than this.
   lower_bound: Kurus,
   outcome: Outcome,
 }
@@ -45,7 +45,7 @@ spec fn Basket.fills(self, wants: [Want], catalog: Catalog) -> Bool {
     }
 }
 
-// Each parcel's shipping is what the catalog has for just those copies, and the total adds up.
+// The catalog accepts each parcel, at that shipping for just those copies, and the total adds up.
 spec fn Basket.is_priced_by(self, catalog: Catalog) -> Bool {
   adds_up(@purchases.map(bought => bought.offer), @parcels, @total)
     and are_charged_by(@parcels, catalog)
@@ -98,7 +98,7 @@ export fn find(wants: [Want], limits: Limits = Limits {}) -> Basket fails Proble
     if succeeds and catalog.gave_the_offers() { result.fills(wants, catalog) }
   }
 
-  // No shipping is made up, or is the quote for some other parcel.
+  // No parcel is one that its seller refuses. No shipping is made up, or is some other parcel's.
   claim every catalog: Catalog {
     if succeeds and catalog.gave_the_quotes() { result.is_priced_by(catalog) }
   }
@@ -236,6 +236,10 @@ fn bill_of(chosen: [Offer], edit quotes: Quotes) -> Bill {
 
   bill = Bill.below(Int.max_value(), chosen, edit quotes) catch LimitReached(_) {
     panic("the limit allows a quote for each title")
+  }
+
+  if quotes.known.any((_, quote) => quote == :refused) and bill is none {
+    fail Problem.first_basket_refused
   }
 
   bill else fail Problem.total_too_large

@@ -3,6 +3,7 @@
 import ./books { Kurus, Offer }
 import ./catalog { Catalog }
 import ./quotes { Quotes }
+import ./storefront { Quote }
 
 // All that's bought from one seller, and the storefront's quote for shipping it.
 pub data Parcel { seller: Int, copies: List<Offer>, shipping: Kurus }
@@ -26,16 +27,19 @@ spec fn are_packed(chosen: [Offer], parcels: [Parcel]) -> Bool {
 }
 
 pub spec fn are_quoted(parcels: [Parcel], quotes: Quotes) -> Bool {
-  every parcel in parcels { quotes.known.get(parcel.copies) == parcel.shipping }
+  every parcel in parcels {
+    quotes.known.get(parcel.copies) == Quote.fee(parcel.shipping)
+  }
 }
 
 pub spec fn are_charged_by(parcels: [Parcel], catalog: Catalog) -> Bool {
   every parcel in parcels {
-    parcel.shipping == catalog.shipping(parcel.seller, parcel.copies)
+    catalog.quote(parcel.seller, parcel.copies) == :fee(parcel.shipping)
   }
 }
 
-// Returns none, and asks for no more quotes, as soon as the total reaches `ceiling`.
+// Returns none, and asks for no more quotes, as soon as a parcel is refused or the total reaches
+// `ceiling`.
 pub fn Bill.below(ceiling: Kurus, chosen: [Offer], edit quotes: Quotes) -> Bill? {
   claim quotes.keeps(old quotes)
   claim quotes.adds_only_answers(old quotes)
@@ -62,7 +66,7 @@ pub fn Bill.below(ceiling: Kurus, chosen: [Offer], edit quotes: Quotes) -> Bill?
       _rest.has(offer.seller) != parcels.any(parcel => parcel.seller == offer.seller)
     }
 
-    shipping = quotes.shipping(copies)
+    :fee(shipping) = quotes.ask(copies) else return none
     if shipping >= ceiling - total { return none }
     total += shipping
     parcels.push(Parcel { seller, copies, shipping })

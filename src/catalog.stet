@@ -2,21 +2,21 @@
 // The library never sees the whole of that, so a claim is made of every catalog that fits the
 // answers. None of this is built.
 
-import ./books { Kurus, Offer, Want }
-import ./storefront { Storefront }
+import ./books { Offer, Want }
+import ./storefront { Quote, Storefront }
 
 pub data Catalog {
   shelves: Map<Text, List<Offer>>,
-  // By seller and parcel. One parcel's fee says nothing about another's.
-  fees: Map<(Int, List<Offer>), Kurus>,
+  // By seller and parcel. One parcel's quote says nothing about another's.
+  quotes: Map<(Int, List<Offer>), Quote>,
 }
 
 // All of a title's offers, whether or not they're read.
 pub spec fn Catalog.shelf(self, title: Text) -> [Offer] { @shelves.get(title) else [] }
 
-// What a seller charges for a parcel, whether or not it's quoted.
-pub spec fn Catalog.shipping(self, seller: Int, copies: [Offer]) -> Int {
-  @fees.get((seller, copies)) else 0
+// What a seller would say to a parcel, whether or not it's asked.
+pub spec fn Catalog.quote(self, seller: Int, copies: [Offer]) -> Quote {
+  @quotes.get((seller, copies)) else :refused
 }
 
 // The storefront has kept to this catalog so far.
@@ -34,7 +34,7 @@ pub spec fn Catalog.is_in_price_order(self) -> Bool {
 
 // Each quote so far was from this catalog.
 pub spec fn Catalog.gave_the_quotes(self) -> Bool {
-  every Storefront.quote(seller, copies) returned fee { fee == @shipping(seller, copies) }
+  every Storefront.quote(seller, copies) returned quote { quote == @quote(seller, copies) }
 }
 
 // Each page so far was from this catalog.

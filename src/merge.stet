@@ -7,7 +7,7 @@ import ./bill { Bill }
 import ./market { Market, Picks }
 import ./search { Best, Search }
 
-// Makes the merge that saves the most, until none saves anything.
+// Makes the merge that saves the most, until none that ships saves anything.
 pub fn merge_parcels(edit search: Search, market: Market) {
   claim search.quotes.keeps(old search.quotes) and search.lower_bound == old search.lower_bound
   claim search.best.total <= old search.best.total

@@ -1,13 +1,13 @@
 // Remembers shipping quotes, so that the storefront is asked about each parcel only once.
 
-import ./books { Kurus, Offer }
+import ./books { Offer }
 import ./budget { LimitReached }
 import ./catalog { Catalog }
-import ./storefront { Storefront }
+import ./storefront { Quote, Storefront }
 
 // A parcel's copies name its seller, so they're enough for a key.
 pub type Quotes {
-  pub readonly known: Map<List<Offer>, Kurus>,
+  pub readonly known: Map<List<Offer>, Quote>,
   max_count: Size,
   // An estimate of the memory that the known quotes take.
   pub readonly bytes: Size = 0,
@@ -18,8 +18,8 @@ const bytes_per_copy = 48
 
 pub fn Quotes.new(max_count: Size) -> Quotes { Quotes { known: Map(), max_count } }
 
-// Returns the shipping for one seller's parcel. List its copies in the order of the buyer's titles.
-pub fn Quotes.shipping(edit self, copies: [Offer]) -> Kurus {
+// Returns the quote for one seller's parcel. List its copies in the order of the buyer's titles.
+pub fn Quotes.ask(edit self, copies: [Offer]) -> Quote {
   require not copies.is_empty()
 
   claim if succeeds { @known.get(copies) == result }
@@ -28,28 +28,28 @@ pub fn Quotes.shipping(edit self, copies: [Offer]) -> Kurus {
 
   // A quote is either remembered, or is the storefront's answer for just these copies.
   claim if succeeds and not (old @known).has(copies) {
-    any Storefront.quote(seller, asked) returned fee {
-      seller == copies[0].seller and asked == copies and fee == result
+    any Storefront.quote(seller, asked) returned quote {
+      seller == copies[0].seller and asked == copies and quote == result
     }
   }
 
   claim every other, _ in @known { other == copies or (old @known).has(other) }
 
-  if @known.get(copies) is some(fee) { return fee }
+  if @known.get(copies) is some(quote) { return quote }
   if @known.size >= @max_count { fail LimitReached.quotes }
-  fee = Storefront.quote(copies[0].seller, copies)
-  @known[copies] = fee
+  quote = Storefront.quote(copies[0].seller, copies)
+  @known[copies] = quote
   @bytes += bytes_per_quote + bytes_per_copy * copies.size
-  fee
+  quote
 }
 
 pub spec fn Quotes.keeps(self, earlier: Quotes) -> Bool {
-  every copies, fee in earlier.known { @known.get(copies) == fee }
+  every copies, quote in earlier.known { @known.get(copies) == quote }
 }
 
 pub spec fn Quotes.is_from(self, catalog: Catalog) -> Bool {
-  every copies, fee in @known {
-    copies.size > 0 and fee == catalog.shipping(copies[0].seller, copies)
+  every copies, quote in @known {
+    copies.size > 0 and quote == catalog.quote(copies[0].seller, copies)
   }
 }
 

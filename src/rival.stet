@@ -14,7 +14,8 @@ pub spec data Rival {
 
 pub spec fn Rival.cost(self) -> Int { @copies.sum(each => each.offer.price) + @fees.sum() }
 
-// It doesn't cost less than the cutoff, unless the quotes show that its fees are wrong.
+// It doesn't cost less than the cutoff, unless the quotes show that its fees are wrong, or that it
+// doesn't ship.
 pub spec fn Rival.is_out(self, quotes: Quotes, cutoff: Int) -> Bool {
   @cost() >= cutoff or not @agrees_with(quotes)
 }
@@ -28,7 +29,7 @@ pub spec fn Rival.is_from(self, market: Market) -> Bool {
 
 pub spec fn Rival.agrees_with(self, quotes: Quotes) -> Bool {
   every turn, fee in @fees {
-    if quotes.known.get(@parcel(turn, @copies.size)) is some(quoted) { quoted == fee }
+    if quotes.known.get(@parcel(turn, @copies.size)) is some(quoted) { quoted == :fee(fee) }
   }
 }
 

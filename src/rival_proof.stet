@@ -33,7 +33,7 @@ pub proof fn has_a_rival(
 
   // A turn's parcel is either one of the basket's, or is empty and so was never quoted.
   prove every turn, fee in rival.fees {
-    if quotes.known.get(rival.parcel(turn, copies.size)) is some(quoted) { quoted == fee }
+    if quotes.known.get(rival.parcel(turn, copies.size)) is some(quoted) { quoted == :fee(fee) }
   } by {
     if copies.first_where(each => each.turn == turn) is some(own) {
       packs_by_seller(rival, chosen, own, copies.size)

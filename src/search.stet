@@ -278,7 +278,7 @@ fn Search.pack(
   }
 }
 
-// Gets a quote for the draft's parcel, and keeps the result unless it's ruled out.
+// Gets a quote for the draft's parcel, and keeps the result unless it's refused or ruled out.
 fn Search.ship(
   edit self,
   turn: Turn,
@@ -303,7 +303,7 @@ fn Search.ship(
   // A quote that finishes a basket is never wasted: the best is then at least as cheap.
   claim if not draft.bought.has(false)
       and not (old @quotes).known.has(draft.parcel)
-      and @quotes.known.get(draft.parcel) is some(fee) {
+      and @quotes.known.get(draft.parcel) is some(:fee(fee)) {
     @best.total <= spent + fee
   }
 
@@ -326,7 +326,7 @@ fn Search.ship(
   if allowance <= 0 { return }
   partial_count = turn.frontier.size + additions.size
   @budget.check_memory(@quotes.bytes + partial_count * partial_bytes(draft.bought.size))
-  shipping = @quotes.shipping(draft.parcel)
+  :fee(shipping) = @quotes.ask(draft.parcel) else return
 
   if draft.bought.has(false) {
     if shipping >= allowance { return }

@@ -1,15 +1,19 @@
 // A storefront for tests.
 
 import ./books { Condition, Edition, Kurus, Offer }
-import ./storefront { Storefront, Trouble }
+import ./storefront { Quote, Storefront, Trouble }
 
-// How a seller charges for a parcel.
+// How a seller charges for a parcel, and which it refuses.
 pub data Tariff {
   fee: Kurus = 0,
   per_book: Kurus = 0,
   free_from: Kurus? = none,
   // Up to this much is added, by a hash of the copies. So a larger parcel may cost less.
   whim: Kurus = 0,
+  minimum: Kurus = 0,
+  max_books: Size? = none,
+  // This many parcels in a hundred are refused, by the same hash.
+  percent_refused: Size = 0,
 }
 
 pub data Shop {
@@ -37,11 +41,16 @@ pub fn Shop.list(
   shelf.insert(at, Offer { listing: @listing_count, seller, price, condition, edition })
 }
 
-pub fn Shop.shipping(self, seller: Int, copies: [Offer]) -> Kurus {
-  tariff = @tariffs.get(seller) else return 0
-  if tariff.free_from is some(least) and copies.sum(offer => offer.price) >= least { return 0 }
+pub fn Shop.shipping(self, seller: Int, copies: [Offer]) -> Quote {
+  tariff = @tariffs.get(seller) else return :fee(0)
   hash = copies.sum(offer => (offer.listing * 7919).pow(2) % 10_007)
-  tariff.fee + tariff.per_book * copies.size + hash % (tariff.whim + 1)
+  if hash % 100 < tariff.percent_refused { return :refused }
+  if tariff.max_books is some(most) and copies.size > most { return :refused }
+
+  worth = copies.sum(offer => i128(offer.price))
+  if worth < tariff.minimum { return :refused }
+  if tariff.free_from is some(least) and worth >= least { return :fee(0) }
+  :fee(tariff.fee + tariff.per_book * copies.size + hash % (tariff.whim + 1))
 }
 
 pub Shop is Storefront {
@@ -50,7 +59,7 @@ pub Shop is Storefront {
     copy shelf[skip..].first_items(@page_size)
   }
 
-  fn quote(self, seller: Int, copies: [Offer]) -> Kurus {
+  fn quote(self, seller: Int, copies: [Offer]) -> Quote {
     if @troubles.get(seller) is some(trouble) { fail trouble }
     @shipping(seller, copies)
   }
@@ -76,7 +85,7 @@ pub FailingShop is Storefront {
     with Storefront = @shop { Storefront.offers(title, skip) }
   }
 
-  fn quote(edit self, seller: Int, copies: [Offer]) -> Kurus {
+  fn quote(edit self, seller: Int, copies: [Offer]) -> Quote {
     @answer()
     @shop.shipping(seller, copies)
   }
@@ -109,7 +118,7 @@ pub SlowShop is Storefront {
     with Storefront = @shop { Storefront.offers(title, skip) }
   }
 
-  fn quote(self, seller: Int, copies: [Offer]) -> Kurus {
+  fn quote(self, seller: Int, copies: [Offer]) -> Quote {
     if @has_failed { fail @trouble }
     @shop.shipping(seller, copies)
   }

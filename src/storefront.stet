@@ -5,14 +5,17 @@ import ./books { Kurus, Offer }
 // Why the storefront gave no answer.
 pub type Trouble = out_of_time | broken
 
+// What a seller says to a parcel. A refusal says nothing about any other parcel, larger or smaller.
+pub type Quote = fee(Kurus) | refused
+
 // Its answers have to agree with each other for the length of one search.
 pub port Storefront {
   // Returns the next page of a title's offers, cheapest first, leaving out the first `skip` of
   // them. A page may be any size, and an empty one means that there are no more.
   offers(title: Str, skip: Size) -> List<Offer> fails Trouble
 
-  // Returns what a seller charges to ship exactly these copies together.
-  quote(seller: Int, copies: [Offer]) -> Kurus fails Trouble
+  // Returns what a seller charges to ship exactly these copies together, or that it won't.
+  quote(seller: Int, copies: [Offer]) -> Quote fails Trouble
 
   // Says whether the caller wants an answer now.
   is_out_of_time() -> Bool
@@ -26,3 +29,4 @@ pub type Problem =
   | out_of_order(Int)
   | repeated_listing(Int)
   | total_too_large
+  | first_basket_refused

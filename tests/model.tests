@@ -2,10 +2,10 @@
 
 import /basket { Basket, Outcome, find }
 import /src/bill { Parcel }
-import /src/books { Condition, Kurus, Offer, Want }
+import /src/books { Condition, Offer, Want }
 import /src/budget { Limits }
 import /src/shop { FailingShop, Shop, SlowShop }
-import /src/storefront { Storefront, Trouble }
+import /src/storefront { Quote, Storefront, Trouble }
 import ./worlds { World, deep_world, dozen_world, paged_world, small_world }
 
 fn acceptable_copies(shop: Shop, want: Want) -> List<Offer> {
@@ -17,10 +17,12 @@ fn acceptable_copies(shop: Shop, want: Want) -> List<Offer> {
   })
 }
 
-fn cost(shop: Shop, chosen: [Offer]) -> Int {
+// Returns none if the basket doesn't ship.
+fn cost(shop: Shop, chosen: [Offer]) -> Int? {
   var total = chosen.sum(offer => offer.price)
   for seller, copies in chosen.group_by(offer => offer.seller) {
-    total += shop.shipping(seller, copies)
+    :fee(fee) = shop.shipping(seller, copies) else return none
+    total += fee
   }
 
   total
@@ -34,7 +36,8 @@ fn least_cost(world: World) -> Int {
     baskets = baskets.flat_map(chosen => copies.map(offer => chosen + [offer]))
   }
 
-  baskets.map(chosen => cost(world.shop, chosen)).min() else panic("there's always one basket")
+  baskets.filter_map(chosen => cost(world.shop, chosen)).min()
+    else panic("there's always one basket")
 }
 
 // Returns the same as `least_cost`, where there are too many baskets to list. It bills every parcel
@@ -49,7 +52,7 @@ fn least_cost_by_parcels(world: World) -> Int {
   for seller, _ in world.shop.tariffs {
     earlier = copy least
     for (titles, copies) in parcels_from(seller, shelves) {
-      price = cost(world.shop, copies)
+      price = cost(world.shop, copies) else continue
       for others, spent in earlier {
         if spent is some(amount) and (others & titles) == 0 {
           least[others | titles] = min(amount + price, least[others | titles] else amount + price)
@@ -89,7 +92,7 @@ fn expect_sound(world: World, basket: Basket) {
   expect Map.of(basket.parcels, parcel => (parcel.seller, parcel.copies))
     == chosen.group_by(offer => offer.seller)
   for parcel in basket.parcels {
-    expect parcel.shipping == world.shop.shipping(parcel.seller, parcel.copies)
+    expect world.shop.shipping(parcel.seller, parcel.copies) == :fee(parcel.shipping)
   }
 }
 
@@ -180,6 +183,10 @@ fn first_basket(world: World) -> List<Offer> {
   world.wants.filter_map(want => acceptable_copies(world.shop, want).first())
 }
 
+fn first_total(world: World) -> Int {
+  cost(world.shop, first_basket(world)) else panic("nobody refuses a parcel in this world")
+}
+
 // Counts the questions that there's no basket without: the first pages, and a quote from each
 // seller of the first basket.
 fn first_questions(world: World) -> Size {
@@ -227,7 +234,7 @@ Recorder is Storefront {
     with Storefront = @shop { Storefront.offers(title, skip) }
   }
 
-  fn quote(edit self, seller: Int, copies: [Offer]) -> Kurus {
+  fn quote(edit self, seller: Int, copies: [Offer]) -> Quote {
     if @parcels.size == @max_quotes { fail Trouble.out_of_time }
     @parcels.push(copies)
     @shop.shipping(seller, copies)
@@ -266,7 +273,9 @@ test "a search that's stopped keeps what it has found, whether by time or by a l
 // A quote for a parcel that has every title is the price of a whole basket.
 fn expect_no_better_quote(basket: Basket, recorder: Recorder) {
   for copies in recorder.parcels {
-    if copies.size == basket.purchases.size { expect basket.total <= cost(recorder.shop, copies) }
+    if copies.size == basket.purchases.size and cost(recorder.shop, copies) is some(total) {
+      expect basket.total <= total
+    }
   }
 }
 
@@ -290,8 +299,7 @@ test "no whole basket that was quoted is cheaper than the one returned, wherever
 // All the pages that a search needs, in order. After the first pages, the titles take turns. Each
 // drops out at an empty page, or at an offer whose extra price is all the first basket's shipping.
 fn pages_in_turns(world: World) -> List<Page> {
-  chosen = first_basket(world)
-  shipping = cost(world.shop, chosen) - chosen.sum(offer => offer.price)
+  shipping = first_total(world) - first_basket(world).sum(offer => offer.price)
   var pages = first_pages(world)
   loop {
     count = pages.size
@@ -371,7 +379,7 @@ fn is_merged_among(pages: [Page], world: World, basket: Basket) -> Bool {
 
   for seller, _ in world.shop.tariffs {
     merged = merged_by(seller, basket, shelves) else continue
-    if cost(world.shop, merged) < basket.total { return false }
+    if cost(world.shop, merged) is some(total) and total < basket.total { return false }
   }
 
   true
@@ -381,7 +389,7 @@ fn is_merged_among(pages: [Page], world: World, basket: Basket) -> Bool {
 fn expect_merged_at_each_page(world: World) {
   least = least_cost_by_parcels(world)
   first = first_pages(world).size
-  var earlier_total = cost(world.shop, first_basket(world))
+  var earlier_total = first_total(world)
   for max_pages in first..pages_in_turns(world).size {
     var shop = SlowShop { shop: world.shop, max_pages }
     basket = with Storefront = edit shop { find(world.wants) }

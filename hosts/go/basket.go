@@ -51,9 +51,14 @@ type Storefront interface {
 	// skip of them. A page may be any size, and an empty one means that there are no more.
 	Offers(ctx context.Context, title string, skip int) ([]Offer, error)
 
-	// Quote returns what a seller charges to ship exactly these copies together.
+	// Quote returns what a seller charges to ship exactly these copies together, or ErrRefused if
+	// the seller won't.
 	Quote(ctx context.Context, seller int64, copies []Offer) (Kurus, error)
 }
+
+// ErrRefused, or an error that wraps it, is how Quote says that a seller won't ship exactly those
+// copies together. It says nothing about any other parcel, larger or smaller, and the search goes on.
+var ErrRefused = errors.New("basket: the seller refuses this parcel")
 
 // Limits bounds the work of one search. A field that's zero has its default.
 type Limits struct {
@@ -92,7 +97,7 @@ type Basket struct {
 	Unavailable []string   // The titles that have no copy within the buyer's limits.
 	Parcels     []Parcel
 	Total       Kurus // The purchases' prices, plus the parcels' shipping.
-	LowerBound  Kurus // No basket of the same titles, within the buyer's limits, costs less.
+	LowerBound  Kurus // No basket of the same titles that ships, within the buyer's limits, costs less.
 	Outcome     Outcome
 }
 

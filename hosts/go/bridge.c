@@ -29,14 +29,14 @@ basket_OfferListOrTrouble basket_Storefront_offers(basket_Str title, int64_t ski
   return (basket_OfferListOrTrouble){.kind = basket_OfferListOrTrouble_failed, .failed = trouble_of(reply)};
 }
 
-basket_IntOrTrouble basket_Storefront_quote(int64_t seller, basket_OfferSlice copies) {
-  int64_t fee = 0;
-  Reply reply = goQuote(current_call, seller, copies, &fee);
+basket_QuoteOrTrouble basket_Storefront_quote(int64_t seller, basket_OfferSlice copies) {
+  basket_Quote quote = {0};
+  Reply reply = goQuote(current_call, seller, copies, &quote.fee, &quote.kind);
   if (reply == ANSWERED) {
-    return (basket_IntOrTrouble){.kind = basket_IntOrTrouble_ok, .ok = fee};
+    return (basket_QuoteOrTrouble){.kind = basket_QuoteOrTrouble_ok, .ok = quote};
   }
 
-  return (basket_IntOrTrouble){.kind = basket_IntOrTrouble_failed, .failed = trouble_of(reply)};
+  return (basket_QuoteOrTrouble){.kind = basket_QuoteOrTrouble_failed, .failed = trouble_of(reply)};
 }
 
 bool basket_Storefront_is_out_of_time(void) { return goIsOutOfTime(current_call); }

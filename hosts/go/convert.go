@@ -133,6 +133,8 @@ func problemFromC(problem C.basket_Problem) error {
 		return fmt.Errorf("%w: listing %d", ErrRepeatedListing, payload[int64](held))
 	case C.basket_Problem_total_too_large:
 		return ErrTotalTooLarge
+	case C.basket_Problem_first_basket_refused:
+		return ErrRefused
 	}
 	panic(fmt.Sprintf("basket: the library has a problem that Go doesn't know: %d", problem.kind))
 }

@@ -7,6 +7,7 @@ import "C"
 import (
 	"context"
 	_ "embed"
+	"errors"
 	"fmt"
 	"runtime"
 	"runtime/cgo"
@@ -141,14 +142,18 @@ func goOffers(handle C.uintptr_t, title C.basket_Str, skip C.int64_t, page *C.ba
 }
 
 //export goQuote
-func goQuote(handle C.uintptr_t, seller C.int64_t, copies C.basket_OfferSlice, fee *C.int64_t) C.Reply {
+func goQuote(handle C.uintptr_t, seller C.int64_t, copies C.basket_OfferSlice, fee *C.int64_t, kind *C.uint8_t) C.Reply {
 	c := cgo.Handle(handle).Value().(*call)
 	return c.ask(func() error {
 		quote, err := c.store.Quote(c.ctx, int64(seller), listFromC(copies.data, copies.size, offerFromC))
+		if errors.Is(err, ErrRefused) {
+			*kind = C.basket_Quote_refused
+			return nil
+		}
 		if err != nil {
 			return fmt.Errorf("basket: asking seller %d for a quote: %w", seller, err)
 		}
-		*fee = C.int64_t(quote)
+		*kind, *fee = C.basket_Quote_fee, C.int64_t(quote)
 		return nil
 	})
 }

@@ -11,11 +11,13 @@ import (
 
 const pageSize = 20
 
-// Tariff is how a seller charges for a parcel.
+// Tariff is how a seller charges for a parcel, and which it refuses.
 type Tariff struct {
 	Fee      basket.Kurus
 	PerBook  basket.Kurus
 	FreeFrom basket.Kurus // Shipping is free if the books cost this much. Zero means never.
+	Minimum  basket.Kurus // A parcel is refused if its books cost less than this.
+	MaxBooks int          // A parcel is refused if it has more books than this. Zero means no cap.
 }
 
 // Shop implements basket.Storefront. Searches may share one, as long as nothing changes it.
@@ -55,6 +57,9 @@ func (s *Shop) Quote(_ context.Context, seller int64, copies []basket.Offer) (ba
 	}
 
 	tariff := s.Tariffs[seller]
+	if worth < tariff.Minimum || (tariff.MaxBooks > 0 && len(copies) > tariff.MaxBooks) {
+		return 0, basket.ErrRefused
+	}
 	if tariff.FreeFrom > 0 && worth >= tariff.FreeFrom {
 		return 0, nil
 	}
