@@ -35,6 +35,14 @@ pub data Basket {
   outcome: Outcome,
 }
 
+// A limit or the time ran out before there was a basket to return.
+pub data Stopped {
+  reason: Outcome,
+  // The titles that were seen to have an acceptable copy, but were in no parcel that a seller
+  // accepted. They're in the order that they were asked for.
+  titles: List<Text>,
+}
+
 // It buys a suitable copy of each title that has one in the catalog, and reports just the others.
 spec fn Basket.fills(self, wants: [Want], catalog: Catalog) -> Bool {
   obtainable = wants.filter(want => catalog.can_supply(want))
@@ -71,9 +79,10 @@ spec fn can_be_meant(wants: [Want]) -> Bool {
   }
 }
 
-// Chooses one copy of each title that can be had. Running out of time is a failure only if there's
-// no basket yet.
-export fn find(wants: [Want], limits: Limits = Limits {}) -> Basket fails Problem | Trouble {
+// Chooses one copy of each title that can be had. Being stopped is a failure only if there's no
+// basket yet.
+export fn find(wants: [Want], limits: Limits = Limits {}) -> Basket
+    fails Problem | Trouble | Stopped {
   // Each title is either bought or reported, just once, and nothing else is.
   claim if succeeds {
     every title: Text {
@@ -188,7 +197,11 @@ fn find_supplies(wants: [Want], edit listings: Set<Int>) -> (List<Supply>, List<
       if catalog.gave_the_offers() { are_sorted_out(wants[..at], supplies, unavailable, catalog) }
     }
 
-    match Supply.find(want, edit listings) {
+    found = Supply.find(want, edit listings) catch Trouble(:out_of_time) {
+      fail Stopped { reason: :out_of_time, titles: supplies.map(supply => supply.want.title) }
+    }
+
+    match found {
       some(supply) => supplies.push(supply)
       none => unavailable.push(want.title)
     }
@@ -217,13 +230,29 @@ fn start_search(supplies: [Supply], limits: Limits) -> Search {
 
   var quotes = Quotes.new(max(limits.max_quotes, supplies.size))
   cheapest = supplies.map(supply => supply.copies[0])
-  best = Best { picks: List.filled(supplies.size, 0), total: bill_of(cheapest, edit quotes).total }
+  bill = bill_of(cheapest, edit quotes) catch Trouble(:out_of_time) {
+    fail Stopped { reason: :out_of_time, titles: never_accepted(supplies, quotes) }
+  }
+
+  best = Best { picks: List.filled(supplies.size, 0), total: bill.total }
   Search {
     quotes,
     budget: Budget.new(limits),
     best,
     lower_bound: cheapest.sum(offer => offer.price),
   }
+}
+
+// Returns the titles that were in no parcel that a seller accepted.
+fn never_accepted(supplies: [Supply], quotes: Quotes) -> List<Text> {
+  var accepted = Set<Offer>()
+  for copies, quote in quotes.known {
+    if quote != :refused { accepted.extend(copies) }
+  }
+
+  supplies
+    .filter(supply => not supply.copies.any(offer => accepted.has(offer)))
+    .map(supply => supply.want.title)
 }
 
 // This is for the first basket, and for one whose quotes are all known.

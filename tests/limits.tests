@@ -1,6 +1,6 @@
 // What a search returns when it's stopped.
 
-import /basket { find }
+import /basket { Stopped, find }
 import /src/books { Want }
 import /src/budget { Limits }
 import /src/shop { Shop, Tariff }
@@ -48,8 +48,10 @@ test "the lower bound rises as a search is allowed more steps" {
 }
 
 test "running out of time before the first basket is a failure" {
-  Storefront.troubles[0] = :out_of_time
-  expect find(wants()) fails Trouble.out_of_time
+  seller = each(0..4)
+  Storefront.troubles[seller] = :out_of_time
+  unquoted = copy titles[seller..]
+  expect find(wants()) fails Stopped { reason: :out_of_time, titles: unquoted }
 }
 
 test "running out of time afterward gives the best basket so far" {

@@ -1,6 +1,6 @@
 // Compares the library with models that rule nothing out, in made-up shops.
 
-import /basket { Basket, Outcome, find }
+import /basket { Basket, Outcome, Stopped, find }
 import /src/bill { Parcel }
 import /src/books { Condition, Offer, Want }
 import /src/budget { Limits }
@@ -201,7 +201,13 @@ fn expect_honest_in_trouble(world: World, trouble: Trouble) {
   loop {
     var shop = FailingShop { shop: world.shop, answers_left: answers, trouble }
     answers += 1
-    basket = with Storefront = edit shop { find(world.wants) } catch Trouble(reported) {
+    basket = with Storefront = edit shop { find(world.wants) } catch e {
+      reported = match e {
+        Stopped { reason: :out_of_time, .. } => Trouble.out_of_time
+        Trouble(:broken) => Trouble.broken
+        else => panic("it failed for another reason")
+      }
+
       expect reported == trouble and shop.has_failed
       expect trouble == :broken or answers <= needed
       continue

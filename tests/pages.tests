@@ -1,6 +1,6 @@
 // What a search returns when its pages of offers are slow.
 
-import /basket { Basket, Outcome, find }
+import /basket { Basket, Outcome, Stopped, find }
 import /src/books { Kurus, Want }
 import /src/budget { Limits }
 import /src/shop { Shop, SlowShop, Tariff }
@@ -40,6 +40,12 @@ test "reading goes on after a merge, and finds a seller who ships free" {
   basket = find(any_copy_of(["A", "B"]))
   expect sellers(basket) == [6, 6]
   expect (basket.outcome, basket.total) == (:cheapest, 40_00)
+}
+
+test "time that runs out at a first page gives the titles that were seen to have a copy" {
+  Storefront.list_two_titles()
+  Storefront.max_pages = 2
+  expect find(any_copy_of(["C", "A", "B"])) fails Stopped { reason: :out_of_time, titles: ["A"] }
 }
 
 test "a further page that breaks fails the call" {

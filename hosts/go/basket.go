@@ -101,7 +101,30 @@ type Basket struct {
 	Outcome     Outcome
 }
 
-// Find's errors wrap one of these, the storefront's own error, or the context's.
+// StoppedError means that a limit or the context stopped a search before it had a basket to return.
+type StoppedError struct {
+	Reason Outcome // Which limit it was, or OutOfTime.
+	Err    error   // The context's error if the reason is OutOfTime, and otherwise nil.
+
+	// The titles that were seen to have an acceptable copy, but were in no parcel that a seller
+	// accepted, in the order that they were asked for. A search without them may get further.
+	Titles []string
+}
+
+func (e *StoppedError) Error() string {
+	text := "basket: " + string(e.Reason)
+	if e.Err != nil {
+		text = "basket: " + e.Err.Error()
+	}
+	if len(e.Titles) > 0 {
+		text += fmt.Sprintf(", with no parcel accepted for %q", e.Titles)
+	}
+	return text
+}
+
+func (e *StoppedError) Unwrap() error { return e.Err }
+
+// Find's other errors wrap one of these, or the storefront's own error.
 var (
 	ErrRepeatedTitle    = errors.New("basket: a title is wanted more than once")
 	ErrBackwardEditions = errors.New("basket: the oldest edition allowed is after the newest")

@@ -198,6 +198,18 @@ func TestAContextThatHasEndedGivesNoBasket(t *testing.T) {
 	}
 }
 
+func TestAContextThatEndsBeforeAQuoteGivesTheTitles(t *testing.T) {
+	ctx, cancel := context.WithCancel(t.Context())
+	defer cancel()
+	store := hooked{smallShop(), func() error { cancel(); return errors.New("connection closed") }}
+	_, err := basket.Find(ctx, store, twoTitles, basket.Limits{})
+
+	want := &basket.StoppedError{Reason: basket.OutOfTime, Err: context.Canceled, Titles: []string{"İnce Memed", "Huzur"}}
+	if !reflect.DeepEqual(err, want) || err.Error() != `basket: context canceled, with no parcel accepted for ["İnce Memed" "Huzur"]` {
+		t.Fatalf("got %v", err)
+	}
+}
+
 func TestAStorefrontMaySearchWhileItAnswers(t *testing.T) {
 	outer := smallShop()
 	outer.Shelves["Huzur"][0].Seller = 8 // Its free parcel is quoted after the inner search.

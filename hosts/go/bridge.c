@@ -10,7 +10,7 @@
 static __thread uintptr_t current_call;
 
 basket_TryStatus find_with(uintptr_t call, basket_Heap *heap, basket_WantSlice wants,
-                           basket_Limits limits, basket_BasketOrProblemOrTrouble *result) {
+                           basket_Limits limits, basket_BasketOrProblemOrStoppedOrTrouble *result) {
   current_call = call;
   return basket_try_find(heap, wants, &limits, result);
 }

@@ -11,4 +11,4 @@ typedef enum { ANSWERED, OUT_OF_TIME, BROKEN } Reply;
 
 // Runs a search whose questions go to the Go value that `call` is a handle to.
 basket_TryStatus find_with(uintptr_t call, basket_Heap *heap, basket_WantSlice wants,
-                           basket_Limits limits, basket_BasketOrProblemOrTrouble *result);
+                           basket_Limits limits, basket_BasketOrProblemOrStoppedOrTrouble *result);

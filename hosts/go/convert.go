@@ -120,6 +120,15 @@ func basketFromC(from C.basket_Basket) Basket {
 	}
 }
 
+// contextErr is why the context ended, if it did.
+func stoppedFromC(from C.basket_Stopped, contextErr error) error {
+	return &StoppedError{
+		Reason: outcomes[from.reason],
+		Titles: listFromC(from.titles.data, from.titles.size, textFromC),
+		Err:    contextErr,
+	}
+}
+
 func problemFromC(problem C.basket_Problem) error {
 	held := problem.anon0[:]
 	switch problem.kind {

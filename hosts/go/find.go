@@ -23,7 +23,7 @@ var _ string
 // Find chooses one copy of each title that can be had. Any number of goroutines may call it at once.
 //
 // If it reaches a limit or ctx ends, it returns the best basket so far, whose Outcome says why it
-// stopped. The end of ctx is an error only if there's no basket yet.
+// stopped. If there's no basket yet, the error is a *StoppedError.
 func Find(ctx context.Context, store Storefront, wants []Want, limits Limits) (Basket, error) {
 	c := &call{ctx: ctx, store: store, questions: make(chan func() C.Reply), replies: make(chan C.Reply)}
 
@@ -74,18 +74,21 @@ func (c *call) search(wants []Want, limits Limits) (Basket, error) {
 	defer C.free(unsafe.Pointer(heap))
 	defer C.basket_free_heap(heap)
 
-	var result C.basket_BasketOrProblemOrTrouble
+	var result C.basket_BasketOrProblemOrStoppedOrTrouble
 	status := C.find_with(C.uintptr_t(handle), heap, wantsToC(wants, &c.pinner), limitsToC(limits), &result)
 	if status != C.basket_RETURNED {
 		return Basket{}, fmt.Errorf("%w: %s", ErrAborted, C.GoString(C.basket_stopped()))
 	}
-	if result.kind == C.basket_BasketOrProblemOrTrouble_ok {
+	if result.kind == C.basket_BasketOrProblemOrStoppedOrTrouble_ok {
 		return basketFromC(payload[C.basket_Basket](result.anon0[:])), nil
 	}
 
-	failure := payload[C.basket_ProblemOrTrouble](result.anon0[:])
-	if failure.kind == C.basket_ProblemOrTrouble_Problem {
+	failure := payload[C.basket_ProblemOrStoppedOrTrouble](result.anon0[:])
+	switch failure.kind {
+	case C.basket_ProblemOrStoppedOrTrouble_Problem:
 		return Basket{}, problemFromC(payload[C.basket_Problem](failure.anon0[:]))
+	case C.basket_ProblemOrStoppedOrTrouble_Stopped:
+		return Basket{}, stoppedFromC(payload[C.basket_Stopped](failure.anon0[:]), c.err)
 	}
 	return Basket{}, c.err
 }
@@ -109,7 +112,7 @@ func (c *call) answer(question func() error) C.Reply {
 
 	// A storefront that's cut off may report that by any error, so the context decides.
 	if err := whyEnded(c.ctx); err != nil {
-		c.err = fmt.Errorf("basket: %w", err)
+		c.err = err
 		return C.OUT_OF_TIME
 	}
 	return C.BROKEN
