@@ -9,14 +9,16 @@ import ./src/catalog { Catalog }
 import ./src/market { Market }
 import ./src/merge { merge_parcels }
 import ./src/quotes { Quotes }
+import ./src/repair { Asker, Plan, try_copies }
 import ./src/rival { Rival }
 import ./src/rival_proof { has_a_rival }
 import ./src/search { Best, Search }
 import ./src/storefront { Problem, Storefront, Trouble }
 import ./src/supply { Supply }
 
-// So every page is either one that the first basket needs, or comes under the claims of `improve`.
-claim never uses Storefront.offers except [find_supplies, improve]
+// So every page is either one that the first basket needs, or comes under the claims of `find_plan`
+// or `improve`.
+claim never uses Storefront.offers except [find_supplies, find_plan, improve]
 
 pub data Purchase { title: Text, offer: Offer }
 
@@ -134,7 +136,7 @@ export fn find(wants: [Want], limits: Limits = Limits {}) -> Basket
   var listings = Set<Int>()
   (found, unavailable) = find_supplies(wants, edit listings)
   var supplies = found
-  var search = start_search(supplies, limits)
+  var search = start_search(edit supplies, edit listings, limits)
   stop = improve(edit search, edit supplies, edit listings)
 
   purchases = purchases_of(supplies, search.best.picks)
@@ -221,26 +223,86 @@ fn purchases_of(supplies: [Supply], picks: [Size]) -> List<Purchase> {
   })
 }
 
-// Starts from the cheapest copy of each title. Their prices alone are the first lower bound.
-fn start_search(supplies: [Supply], limits: Limits) -> Search {
+// Starts from the first basket that's found to ship. The prices of the cheapest copies are the
+// first lower bound.
+fn start_search(edit supplies: List<Supply>, edit listings: Set<Int>, limits: Limits) -> Search {
   claim if succeeds { is_unstarted(result, supplies) }
   claim every catalog: Catalog {
     if succeeds and catalog.gave_the_quotes() { result.quotes.is_from(catalog) }
   }
 
-  var quotes = Quotes.new(max(limits.max_quotes, supplies.size))
-  cheapest = supplies.map(supply => supply.copies[0])
-  bill = bill_of(cheapest, edit quotes) catch Trouble(:out_of_time) {
-    fail Stopped { reason: :out_of_time, titles: never_accepted(supplies, quotes) }
+  quotes = Quotes.new(max(limits.max_quotes, supplies.size))
+  var asker = Asker { quotes, budget: Budget.new(limits) }
+  plan = find_plan(edit supplies, edit listings, edit asker) catch e {
+    reason = match e {
+      LimitReached(limit) => outcome_at(limit)
+      Trouble(:out_of_time) => Outcome.out_of_time
+      Trouble(:broken) => fail Trouble.broken
+      Problem(problem) => fail problem
+    }
+
+    fail Stopped { reason, titles: never_accepted(supplies, asker.quotes) }
   }
 
-  best = Best { picks: List.filled(supplies.size, 0), total: bill.total }
+  chosen = plan.filter_map(pick => pick)
+  total = bill_of(chosen, edit asker.quotes).total
+  picks: List<Size> = List.filled_by(supplies.size, at => {
+    supplies[at].copies.find(chosen[at]) else panic("a plan has only copies that were read")
+  })
+
   Search {
-    quotes,
-    budget: Budget.new(limits),
-    best,
-    lower_bound: cheapest.sum(offer => offer.price),
+    quotes: take asker.quotes,
+    budget: asker.budget,
+    best: Best { picks, total },
+    lower_bound: supplies.sum(supply => supply.copies[0].price),
   }
+}
+
+table outcome_at(limit: LimitReached) -> Outcome {
+  :quotes => :quote_limit
+  :steps  => :step_limit
+  :memory => :memory_limit
+}
+
+// Returns a basket that ships. Until it has one, any offer could matter, so it reads a page of each
+// title in turn. It tries the copies that it has whenever the number of pages has doubled.
+fn find_plan(edit supplies: [Supply], edit listings: Set<Int>, edit asker: Asker) -> Plan {
+  // Time may run out at any further page, so the copies that have been read are tried first.
+  claim before Storefront.offers(_, _) { try_copies returned _ }
+
+  var plan = first_plan(supplies, edit asker.quotes)
+  var pages = supplies.size
+  var waiting = List.filled_by(supplies.size, title => title)
+  while plan.has(none) {
+    try_copies(edit plan, copies_of(supplies), edit asker)
+    if not plan.has(none) { break }
+    if waiting.is_empty() { fail Problem.first_basket_refused }
+
+    next_try = 2 * pages
+    while pages < next_try and not waiting.is_empty() {
+      for title in waiting { supplies[title].read_page(edit listings) }
+      pages += waiting.size
+      waiting.retain(title => not supplies[title].is_complete)
+    }
+  }
+
+  plan
+}
+
+// Quotes each parcel of the basket that has the cheapest copies, and keeps those that are accepted.
+fn first_plan(supplies: [Supply], edit quotes: Quotes) -> Plan {
+  cheapest = supplies.map(supply => supply.copies[0])
+  bill = Bill.below(Int.max_value(), cheapest, edit quotes)
+  if bill is none and quotes.known.all((_, quote) => quote != :refused) {
+    fail Problem.total_too_large
+  }
+
+  var refusers = Set<Int>()
+  for seller, parcel in cheapest.group_by(offer => offer.seller) {
+    if quotes.ask(parcel) == :refused { refusers.add(seller) }
+  }
+
+  cheapest.map(offer => if refusers.has(offer.seller) { none } else { some(offer) })
 }
 
 // Returns the titles that were in no parcel that a seller accepted.
@@ -255,7 +317,7 @@ fn never_accepted(supplies: [Supply], quotes: Quotes) -> List<Text> {
     .map(supply => supply.want.title)
 }
 
-// This is for the first basket, and for one whose quotes are all known.
+// This is for a basket whose parcels have all been accepted.
 fn bill_of(chosen: [Offer], edit quotes: Quotes) -> Bill {
   claim if succeeds {
     adds_up(chosen, result.parcels, result.total) and are_quoted(result.parcels, quotes)
@@ -263,12 +325,8 @@ fn bill_of(chosen: [Offer], edit quotes: Quotes) -> Bill {
 
   claim quotes.adds_only_answers(old quotes)
 
-  bill = Bill.below(Int.max_value(), chosen, edit quotes) catch LimitReached(_) {
-    panic("the limit allows a quote for each title")
-  }
-
-  if quotes.known.any((_, quote) => quote == :refused) and bill is none {
-    fail Problem.first_basket_refused
+  bill = Bill.below(Int.max_value(), chosen, edit quotes) catch _ {
+    panic("its quotes are all known")
   }
 
   bill else fail Problem.total_too_large
@@ -309,9 +367,7 @@ fn improve(edit search: Search, edit supplies: [Supply], edit listings: Set<Int>
     search_among(supplies, edit search)
   } catch e {
     match e {
-      LimitReached(:quotes) => return :quote_limit
-      LimitReached(:steps) => return :step_limit
-      LimitReached(:memory) => return :memory_limit
+      LimitReached(limit) => return outcome_at(limit)
       Trouble(:out_of_time) => return :out_of_time
       Trouble(:broken) => fail Trouble.broken
       Problem(problem) => fail problem
@@ -342,16 +398,17 @@ fn read_and_merge(edit search: Search, edit supplies: [Supply], edit listings: S
   claim search.lower_bound == old search.lower_bound and search.best.total <= old search.best.total
   claim search.quotes.adds_only_answers(old search.quotes)
 
-  // A copy is no use if its extra price is as much as all the shipping of the first basket.
-  shipping = search.best.total - search.lower_bound
+  // A copy is no use if its extra price is all that the first basket that ships has above the
+  // lowest prices.
+  gap = search.best.total - search.lower_bound
 
   // Each title has had at least one page. Counting just one can only bring a merge forward.
   var pages = supplies.size, next_merge = supplies.size
   var waiting = Deque.of(List.filled_by(supplies.size, title => title))
   while waiting.pop_front() is some(title) {
-    invariant every at, supply in supplies { waiting.has(at) or supply.is_read_to(shipping) }
+    invariant every at, supply in supplies { waiting.has(at) or supply.is_read_to(gap) }
 
-    if not supplies[title].needs_page(shipping) { continue }
+    if not supplies[title].needs_page(gap) { continue }
     if pages >= next_merge {
       merge_parcels(edit search, market_of(supplies))
       next_merge = 2 * pages
@@ -384,4 +441,6 @@ fn search_among(supplies: [Supply], edit search: Search) {
   search.run(market)
 }
 
-fn market_of(supplies: [Supply]) -> Market { Market.new(supplies.map(supply => supply.copies)) }
+fn market_of(supplies: [Supply]) -> Market { Market.new(copies_of(supplies)) }
+
+fn copies_of(supplies: [Supply]) -> List<List<Offer>> { supplies.map(supply => supply.copies) }

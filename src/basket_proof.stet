@@ -1,7 +1,7 @@
 // Why the lower bound holds for the whole catalog.
 //
 // A basket of copies that were read is bound by the search. Any other has a copy so dear that its
-// prices alone come to as much as the first basket's total, which the bound never passes.
+// prices alone come to as much as the first basket that shipped, which the bound never passes.
 
 part of basket
 

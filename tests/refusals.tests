@@ -1,6 +1,6 @@
 // What a search returns when sellers refuse parcels.
 
-import /basket { Basket, find }
+import /basket { Basket, Outcome, Stopped, find }
 import /src/books { Kurus, Want }
 import /src/budget { Limits }
 import /src/shop { Shop, SlowShop, Tariff }
@@ -49,4 +49,94 @@ test "a refusal counts as a quote, and isn't asked for again" {
   basket = find(any_copy_of(["A", "B"]), Limits { max_quotes: 3 })
   expect (basket.outcome, basket.total) == (:quote_limit, 120_00)
   expect Storefront.quote.calls.map(call => call.args.seller) == [1, 2, 3]
+}
+
+// The cheapest copy of A is refused, and seller 2 has both titles on their first pages.
+fn SlowShop.list_a_refused_copy(edit self) {
+  @list("A", [(1, 10_00), (2, 30_00), (3, 31_00)])
+  @list("B", [(4, 10_00), (2, 30_00), (5, 31_00)])
+  @shop.tariffs[1].minimum = 100_00
+}
+
+test "another copy is bought when the first basket doesn't ship" {
+  Storefront.list_a_refused_copy()
+
+  basket = find(any_copy_of(["A", "B"]))
+  expect sellers(basket) == [2, 2]
+  expect (basket.outcome, basket.total) == (:cheapest, 110_00)
+}
+
+test "other copies are tried, and the basket is merged, before a further page is asked for" {
+  Storefront.list_a_refused_copy()
+  Storefront.max_pages = 2
+
+  basket = find(any_copy_of(["A", "B"]))
+  expect sellers(basket) == [2, 2]
+  expect (basket.outcome, basket.total) == (:out_of_time, 110_00)
+}
+
+test "the first basket is quoted whatever the limits, and trying other copies counts against them" {
+  Storefront.list_a_refused_copy()
+  (limits, stop) = each(
+    (Limits { max_quotes: 2 }, Outcome.quote_limit),
+    (Limits { max_quotes: 0 }, Outcome.quote_limit),
+    (Limits { max_steps: 0 }, Outcome.step_limit),
+    (Limits { max_bytes: 0 }, Outcome.memory_limit),
+    (Limits {}, Outcome.out_of_time),
+  )
+
+  if stop == :out_of_time { Storefront.is_out_of_time.answer_next(true) }
+
+  expect find(any_copy_of(["A", "B"]), limits) fails Stopped { reason: stop, titles: ["A"] }
+  expect Storefront.quote.calls.size == 2 and Storefront.pages.size == 2
+}
+
+// Seller 1 has the only copy of A, and only the dearest copy of B brings that up to its minimum.
+fn SlowShop.list_a_dear_companion(edit self) {
+  @list("A", [(1, 40_00)])
+  @list("B", [(2, 10_00), (3, 11_00), (4, 12_00), (5, 13_00), (1, 300_00)])
+  @shop.tariffs[1].minimum = 100_00
+}
+
+test "no title is left out on a guess, when time runs out at a page" {
+  Storefront.list_a_dear_companion()
+  Storefront.max_pages = 3
+  expect find(any_copy_of(["A", "B"])) fails Stopped { reason: :out_of_time, titles: ["A"] }
+}
+
+test "a seller with a cap ships the books that save the most" {
+  Storefront.list("A", [(1, 10_00), (2, 15_00)])
+  Storefront.list("B", [(1, 10_00), (2, 20_00)])
+  Storefront.list("C", [(1, 10_00), (2, 25_00)])
+  for seller in [1, 2] { Storefront.shop.tariffs[seller].max_books = 2 }
+
+  basket = find(any_copy_of(["A", "B", "C"]))
+  expect sellers(basket) == [2, 1, 1]
+  expect (basket.outcome, basket.total) == (:cheapest, 135_00)
+}
+
+test "until a basket ships, pages are read in turns and their copies are tried on the way" {
+  for n in 0..100 {
+    Storefront.list("A", [(if n == 6 { 2 } else { 1 }, 10_00 + n)])
+    Storefront.list("B", [(3, 10_00 + n)])
+  }
+
+  Storefront.shop.tariffs[1].minimum = 100_00
+  Storefront.max_pages = 8
+
+  basket = find(any_copy_of(["A", "B"]))
+  expect Storefront.pages.map(page => page.0).join("") == "ABABABAB"
+  expect (basket.outcome, basket.total) == (:out_of_time, 120_06)
+}
+
+test "a copy that ships is found, however many refused copies come first" {
+  depth = each(1, 50, 1200, 12_000)
+  Storefront.shop.page_size = each(1, 20, 20_000)
+  Storefront.max_pages = 20_000
+  for n in 0..depth { Storefront.list("A", [(1, 10_00 + n)]) }
+  Storefront.list("A", [(2, 900_00)])
+  Storefront.shop.tariffs[1].minimum = 500_00
+
+  basket = find(any_copy_of(["A"]))
+  expect (basket.outcome, basket.total) == (:cheapest, 950_00)
 }

@@ -4,6 +4,7 @@ import (
 	"context"
 	"errors"
 	"fmt"
+	"reflect"
 	"testing"
 
 	"basket"
@@ -62,5 +63,25 @@ func TestAPageCannotBeRefused(t *testing.T) {
 	store := pageHooked{smallShop(), func() error { return basket.ErrRefused }}
 	if got, err := basket.Find(t.Context(), store, twoTitles, basket.Limits{}); !errors.Is(err, basket.ErrRefused) {
 		t.Errorf("got %+v, %v", got, err)
+	}
+}
+
+func TestALimitBeforeABasketShipsFailsTheCall(t *testing.T) {
+	s := shop.New()
+	s.Tariffs[1] = shop.Tariff{Minimum: 100_00}
+	listAt(s, "A", 1, 10_00)
+	listAt(s, "A", 2, 30_00)
+	listAt(s, "B", 4, 10_00)
+
+	for reason, limits := range map[basket.Outcome]basket.Limits{
+		basket.QuoteLimit:  {MaxQuotes: 2},
+		basket.StepLimit:   {MaxSteps: 1},
+		basket.MemoryLimit: {MaxBytes: 1},
+	} {
+		_, err := basket.Find(t.Context(), s, anyCopyOf("A", "B", "C"), limits)
+		if !reflect.DeepEqual(err, &basket.StoppedError{Reason: reason, Titles: []string{"A"}}) ||
+			err.Error() != "basket: "+string(reason)+`, with no parcel accepted for ["A"]` {
+			t.Errorf("%+v: got %v", limits, err)
+		}
 	}
 }
