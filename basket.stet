@@ -8,8 +8,9 @@ import ./src/budget { Budget, LimitReached, Limits }
 import ./src/catalog { Catalog }
 import ./src/market { Market }
 import ./src/merge { merge_parcels }
+import ./src/plan { Plan, ships }
 import ./src/quotes { Quotes }
-import ./src/repair { Asker, Plan, try_copies }
+import ./src/repair { Asker, settle_titles, try_copies }
 import ./src/rival { Rival }
 import ./src/rival_proof { has_a_rival }
 import ./src/search { Best, Search }
@@ -26,9 +27,12 @@ pub data Purchase { title: Text, offer: Offer }
 pub type Outcome = cheapest | quote_limit | step_limit | memory_limit | out_of_time
 
 pub data Basket {
-  // Both lists are in the order that the titles were asked for.
+  // These three lists are in the order that the titles were asked for.
   purchases: List<Purchase>,
+  // These have no acceptable copy.
   unavailable: List<Text>,
+  // No basket that ships has one of these along with the earlier titles that are bought.
+  unshippable: List<Text>,
   parcels: List<Parcel>,
   // The purchases' prices, plus the parcels' shipping.
   total: Kurus,
@@ -45,14 +49,46 @@ pub data Stopped {
   titles: List<Text>,
 }
 
-// It buys a suitable copy of each title that has one in the catalog, and reports just the others.
+// The titles that have a suitable copy in the catalog.
+spec fn obtainable(wants: [Want], catalog: Catalog) -> [Want] {
+  wants.filter(want => catalog.can_supply(want))
+}
+
+// The titles that it should buy, given those that it calls unshippable.
+spec fn Basket.kept(self, wants: [Want], catalog: Catalog) -> [Want] {
+  obtainable(wants, catalog).filter(want => not @unshippable.has(want.title))
+}
+
+// It buys a suitable copy of each of these titles, and nothing else.
+spec fn Basket.buys(self, wants: [Want], catalog: Catalog) -> Bool {
+  @purchases.size == wants.size and every at, bought in @purchases {
+    bought.title == wants[at].title and catalog.suits(wants[at], bought.offer)
+  }
+}
+
+// It calls unavailable just the titles that have no suitable copy in the catalog. Each of the
+// others is unshippable, or has a suitable copy bought.
 spec fn Basket.fills(self, wants: [Want], catalog: Catalog) -> Bool {
-  obtainable = wants.filter(want => catalog.can_supply(want))
+  left_out = obtainable(wants, catalog).filter(want => @unshippable.has(want.title))
   @unavailable == wants.filter(want => not catalog.can_supply(want)).map(want => want.title)
-    and @purchases.size == obtainable.size
-    and every at, bought in @purchases {
-      bought.title == obtainable[at].title and catalog.suits(obtainable[at], bought.offer)
+    and @unshippable == left_out.map(want => want.title)
+    and @buys(@kept(wants, catalog), catalog)
+}
+
+// Any basket that ships, and has an unshippable title, lacks an earlier title that's kept. That's
+// so whatever it costs, and whether or not its offers were read or its parcels were quoted.
+spec fn are_unshippable(titles: [Text], wants: [Want], catalog: Catalog) -> Bool {
+  every other: Plan {
+    if catalog.suits_all(wants, other) and ships(other, catalog) {
+      every at, want in wants {
+        if titles.has(want.title) and other[at] is not none {
+          any earlier in 0..at {
+            other[earlier] is none and not titles.has(wants[earlier].title)
+          }
+        }
+      }
     }
+  }
 }
 
 // The catalog accepts each parcel, at that shipping for just those copies, and the total adds up.
@@ -61,11 +97,11 @@ spec fn Basket.is_priced_by(self, catalog: Catalog) -> Bool {
     and are_charged_by(@parcels, catalog)
 }
 
-// No way to fill the list from the catalog costs less than `amount`, whether or not its offers were
+// No basket of these titles that ships costs less than `amount`, whether or not its offers were
 // read or its parcels were quoted.
 spec fn nothing_beats(amount: Int, wants: [Want], catalog: Catalog) -> Bool {
   every other: Basket {
-    if other.fills(wants, catalog) and other.is_priced_by(catalog) { other.total >= amount }
+    if other.buys(wants, catalog) and other.is_priced_by(catalog) { other.total >= amount }
   }
 }
 
@@ -81,14 +117,16 @@ spec fn can_be_meant(wants: [Want]) -> Bool {
   }
 }
 
-// Chooses one copy of each title that can be had. Being stopped is a failure only if there's no
-// basket yet.
+// Chooses one copy of each title that can be had and shipped. Being stopped is a failure only if
+// there's no basket yet.
 export fn find(wants: [Want], limits: Limits = Limits {}) -> Basket
     fails Problem | Trouble | Stopped {
   // Each title is either bought or reported, just once, and nothing else is.
   claim if succeeds {
     every title: Text {
-      result.purchases.count(bought => bought.title == title) + result.unavailable.count_of(title)
+      result.purchases.count(bought => bought.title == title)
+          + result.unavailable.count_of(title)
+          + result.unshippable.count_of(title)
         == if wants.any(want => want.title == title) { 1 } else { 0 }
     }
   }
@@ -109,6 +147,13 @@ export fn find(wants: [Want], limits: Limits = Limits {}) -> Basket
     if succeeds and catalog.gave_the_offers() { result.fills(wants, catalog) }
   }
 
+  // No title is left out on a guess, or to make room for a later one.
+  claim every catalog: Catalog {
+    if succeeds and catalog.gave_the_offers() and catalog.gave_the_quotes() {
+      are_unshippable(result.unshippable, obtainable(wants, catalog), catalog)
+    }
+  }
+
   // No parcel is one that its seller refuses. No shipping is made up, or is some other parcel's.
   claim every catalog: Catalog {
     if succeeds and catalog.gave_the_quotes() { result.is_priced_by(catalog) }
@@ -116,13 +161,15 @@ export fn find(wants: [Want], limits: Limits = Limits {}) -> Basket
 
   // The lower bound is true, however early the search stops.
   claim every catalog: Catalog {
-    if succeeds and catalog.gave_the_answers() { nothing_beats(result.lower_bound, wants, catalog) }
+    if succeeds and catalog.gave_the_answers() {
+      nothing_beats(result.lower_bound, result.kept(wants, catalog), catalog)
+    }
   }
 
   // A buyer who is told that the basket is the cheapest couldn't have paid less.
   claim every catalog: Catalog {
     if succeeds and catalog.gave_the_answers() and result.outcome == :cheapest {
-      nothing_beats(result.total, wants, catalog)
+      nothing_beats(result.total, result.kept(wants, catalog), catalog)
     }
   }
 
@@ -136,7 +183,9 @@ export fn find(wants: [Want], limits: Limits = Limits {}) -> Basket
   var listings = Set<Int>()
   (found, unavailable) = find_supplies(wants, edit listings)
   var supplies = found
-  var search = start_search(edit supplies, edit listings, limits)
+  (plan, asker) = choose_titles(edit supplies, edit listings, limits)
+  (chosen, unshippable) = keep_titles(edit supplies, plan)
+  var search = start_search(supplies, chosen, asker)
   stop = improve(edit search, edit supplies, edit listings)
 
   purchases = purchases_of(supplies, search.best.picks)
@@ -148,7 +197,15 @@ export fn find(wants: [Want], limits: Limits = Limits {}) -> Basket
     stop else panic("a search that ends closes the gap")
   }
 
-  Basket { purchases, unavailable, parcels: bill.parcels, total: bill.total, lower_bound, outcome }
+  Basket {
+    purchases,
+    unavailable,
+    unshippable,
+    parcels: bill.parcels,
+    total: bill.total,
+    lower_bound,
+    outcome,
+  }
 }
 
 fn check_wants(wants: [Want]) {
@@ -223,14 +280,12 @@ fn purchases_of(supplies: [Supply], picks: [Size]) -> List<Purchase> {
   })
 }
 
-// Starts from the first basket that's found to ship. The prices of the cheapest copies are the
-// first lower bound.
-fn start_search(edit supplies: List<Supply>, edit listings: Set<Int>, limits: Limits) -> Search {
-  claim if succeeds { is_unstarted(result, supplies) }
-  claim every catalog: Catalog {
-    if succeeds and catalog.gave_the_quotes() { result.quotes.is_from(catalog) }
-  }
-
+// Returns a basket that ships, with just the titles that are kept.
+fn choose_titles(
+  edit supplies: [Supply],
+  edit listings: Set<Int>,
+  limits: Limits,
+) -> (Plan, Asker) {
   quotes = Quotes.new(max(limits.max_quotes, supplies.size))
   var asker = Asker { quotes, budget: Budget.new(limits) }
   plan = find_plan(edit supplies, edit listings, edit asker) catch e {
@@ -244,18 +299,7 @@ fn start_search(edit supplies: List<Supply>, edit listings: Set<Int>, limits: Li
     fail Stopped { reason, titles: never_accepted(supplies, asker.quotes) }
   }
 
-  chosen = plan.filter_map(pick => pick)
-  total = bill_of(chosen, edit asker.quotes).total
-  picks: List<Size> = List.filled_by(supplies.size, at => {
-    supplies[at].copies.find(chosen[at]) else panic("a plan has only copies that were read")
-  })
-
-  Search {
-    quotes: take asker.quotes,
-    budget: asker.budget,
-    best: Best { picks, total },
-    lower_bound: supplies.sum(supply => supply.copies[0].price),
-  }
+  (plan, asker)
 }
 
 table outcome_at(limit: LimitReached) -> Outcome {
@@ -264,8 +308,9 @@ table outcome_at(limit: LimitReached) -> Outcome {
   :memory => :memory_limit
 }
 
-// Returns a basket that ships. Until it has one, any offer could matter, so it reads a page of each
-// title in turn. It tries the copies that it has whenever the number of pages has doubled.
+// Until a basket of all the titles ships, any offer could matter, so this reads a page of each
+// title in turn. It tries the copies that it has whenever the number of pages has doubled. A title
+// is only left out once there's nothing more to read.
 fn find_plan(edit supplies: [Supply], edit listings: Set<Int>, edit asker: Asker) -> Plan {
   // Time may run out at any further page, so the copies that have been read are tried first.
   claim before Storefront.offers(_, _) { try_copies returned _ }
@@ -276,7 +321,10 @@ fn find_plan(edit supplies: [Supply], edit listings: Set<Int>, edit asker: Asker
   while plan.has(none) {
     try_copies(edit plan, copies_of(supplies), edit asker)
     if not plan.has(none) { break }
-    if waiting.is_empty() { fail Problem.first_basket_refused }
+    if waiting.is_empty() {
+      settle_titles(edit plan, copies_of(supplies), edit asker)
+      break
+    }
 
     next_try = 2 * pages
     while pages < next_try and not waiting.is_empty() {
@@ -315,6 +363,40 @@ fn never_accepted(supplies: [Supply], quotes: Quotes) -> List<Text> {
   supplies
     .filter(supply => not supply.copies.any(offer => accepted.has(offer)))
     .map(supply => supply.want.title)
+}
+
+// Drops the supplies of the titles that the plan lacks. Returns its copies, and those titles.
+fn keep_titles(edit supplies: List<Supply>, plan: Plan) -> (List<Offer>, List<Text>) {
+  var chosen = List<Offer>(), unshippable = List<Text>()
+  all = replace(edit supplies, [])
+  for at, supply in take all {
+    if plan[at] is some(offer) {
+      chosen.push(offer)
+      supplies.push(supply)
+    } else {
+      unshippable.push(supply.want.title)
+    }
+  }
+
+  (chosen, unshippable)
+}
+
+// Starts from a basket that ships. The prices of the cheapest copies are the first lower bound.
+fn start_search(supplies: [Supply], chosen: [Offer], take asker: Asker) -> Search {
+  claim if succeeds { is_unstarted(result, supplies) }
+  claim if succeeds { result.quotes.adds_only_answers(old asker.quotes) }
+
+  total = bill_of(chosen, edit asker.quotes).total
+  picks: List<Size> = List.filled_by(supplies.size, at => {
+    supplies[at].copies.find(chosen[at]) else panic("a plan has only copies that were read")
+  })
+
+  Search {
+    quotes: asker.quotes,
+    budget: asker.budget,
+    best: Best { picks, total },
+    lower_bound: supplies.sum(supply => supply.copies[0].price),
+  }
 }
 
 // This is for a basket whose parcels have all been accepted.

@@ -56,3 +56,10 @@ pub spec fn Catalog.suits(self, want: Want, offer: Offer) -> Bool {
 pub spec fn Catalog.can_supply(self, want: Want) -> Bool {
   any offer in @shelf(want.title) { offer.is_within_limits(want) }
 }
+
+// It has a place for each title, which is either empty or has a copy that suits it.
+pub spec fn Catalog.suits_all(self, wants: [Want], picks: [Offer?]) -> Bool {
+  picks.size == wants.size and every at, pick in picks {
+    if pick is some(offer) { @suits(wants[at], offer) }
+  }
+}

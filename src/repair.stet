@@ -1,14 +1,35 @@
 // Looks for a basket that ships, when the first one doesn't. Any will do, whatever it costs.
+//
+// It keeps a plan that ships, and makes room in it for one missing title at a time. It tries each
+// parcel that could hold that title. That may break up the plan's other parcels, so it does the
+// same for the titles that they had. A guess usually places those at once, but only the parcels
+// that are tried one by one rule anything out.
 
 import ./books { Offer }
 import ./budget { Budget }
+import ./plan { Plan, is_among, is_refused, outranks_at, parcel_from }
 import ./quotes { Quotes }
-
-// A basket that may lack some titles. It has a place for each.
-pub type Plan = List<Offer?>
 
 // Asks sellers about parcels, within the limits that the rest of the search has to keep to as well.
 pub data Asker { quotes: Quotes, budget: Budget }
+
+// A copy, and its title's position in the list.
+data Held { title: Size, offer: Offer }
+
+// What stays fixed while room is made for one title.
+data Task {
+  copies: [List<Offer>],
+  // The same copies, by seller.
+  stock: read Map<Int, List<Held>>,
+  // The plan so far, whose parcels are kept where they can be.
+  base: [Offer?],
+  required: [Bool],
+  // The most books to try in a parcel.
+  max_books: Size?,
+}
+
+// The parcels that have been chosen, of which the last may still be being packed.
+data Draft { picks: Plan, sellers: List<Int> = [] }
 
 // Looking up a parcel takes about as long as this many steps, whatever its size.
 const steps_per_parcel = 20
@@ -26,10 +47,134 @@ pub fn try_copies(edit plan: Plan, copies: [List<Offer>], edit asker: Asker) {
   asker.fill(edit plan, List.filled(plan.size, true), copies)
 }
 
+// Goes down the list, and gives the plan each title that can ship along with its earlier titles.
+// `copies` has to have every acceptable copy, since any might get a parcel accepted.
+pub fn settle_titles(edit plan: Plan, copies: [List<Offer>], edit asker: Asker) {
+  claim asker.quotes.adds_only_answers(old asker.quotes)
+  claim if succeeds {
+    every rival: Plan {
+      every title in 0..plan.size {
+        if is_among(rival, copies) and outranks_at(title, rival, plan) {
+          is_refused(rival, asker.quotes)
+        }
+      }
+    }
+  }
+
+  stock = stock_of(copies)
+  for title in 0..plan.size {
+    if plan[title] is not none { continue }
+    required = List.filled_by(plan.size, at => at == title or (at < title and plan[at] is not none))
+    task = Task { copies, stock, base: plan, required, max_books: none }
+
+    // One large seller can have too many parcels to try, so every seller's small ones come first.
+    plan = asker.solve(Task { ..task, max_books: 3 }) else asker.solve(task) else continue
+  }
+}
+
+fn stock_of(copies: [List<Offer>]) -> Map<Int, List<Held>> {
+  var stock = Map<Int, List<Held>>()
+  for title, offers in copies {
+    for offer in offers {
+      stock.get_or_insert(offer.seller, []).push(Held { title, offer })
+    }
+  }
+
+  stock
+}
+
+// Returns a plan that ships and has the required titles, or none if it finds none.
+fn Asker.solve(edit self, task: Task) -> Plan? {
+  var draft = Draft { picks: List.filled(task.copies.size, none) }
+  @finish(task, edit draft)
+}
+
+// Tries each way to add parcels from other sellers to the draft.
+// allow(may-not-terminate): Each level gives the draft a title that it lacked.
+fn Asker.finish(edit self, task: Task, edit draft: Draft) -> Plan? {
+  title = match @guess(task, draft) {
+    :found(plan) => return plan
+    :missing(hardest) => hardest
+  }
+
+  for offer in task.copies[title] {
+    @budget.spend(draft.sellers.size + 1)
+    if draft.sellers.has(offer.seller) { continue }
+    draft.sellers.push(offer.seller)
+    draft.picks[title] = offer
+    if @pack(task, edit draft, offer.seller, 0) is some(plan) { return plan }
+    draft.picks[title] = none
+    _ = draft.sellers.pop()
+  }
+
+  none
+}
+
+// Tries a seller's parcel as it is, and with each choice of its copies from `first` on.
+fn Asker.pack(edit self, task: Task, edit draft: Draft, seller: Int, first: Size) -> Plan? {
+  parcel = parcel_from(seller, draft.picks)
+  if not @strands_a_title(task, draft) and @is_accepted(parcel) {
+    if @finish(task, edit draft) is some(plan) { return plan }
+  }
+
+  if parcel.size == task.max_books { return none }
+  own = task.stock[seller]
+  @budget.spend(own.size - first)
+  for at in first..own.size {
+    held = own[at]
+    if draft.picks[held.title] is not none { continue }
+    draft.picks[held.title] = held.offer
+    if @pack(task, edit draft, seller, at + 1) is some(plan) { return plan }
+    draft.picks[held.title] = none
+  }
+
+  none
+}
+
+// Says whether the draft lacks a required title that only its own sellers have.
+fn Asker.strands_a_title(edit self, task: Task, draft: Draft) -> Bool {
+  @budget.spend(steps_per_parcel + task.required.size)
+  for title, is_required in task.required {
+    if not is_required or draft.picks[title] is not none { continue }
+    offers = task.copies[title]
+    other = offers.find_where(offer => not draft.sellers.has(offer.seller))
+    @budget.spend(((other else offers.size) + 1) * draft.sellers.size)
+    if other is none { return true }
+  }
+
+  false
+}
+
+type Guess = found(Plan) | missing(Size)
+
+// Adds to the draft the base's parcels that it leaves whole, and fills in the rest. If required
+// titles are still missing, it names the one with the fewest copies.
+fn Asker.guess(edit self, task: Task, draft: Draft) -> Guess {
+  var broken = Set.of(draft.sellers)
+  for title, pick in task.base {
+    if pick is some(offer) and draft.picks[title] is not none { broken.add(offer.seller) }
+  }
+
+  var plan = copy draft.picks
+  for title, pick in task.base {
+    if pick is some(offer) and not broken.has(offer.seller) { plan[title] = offer }
+  }
+
+  @fill(edit plan, task.required, task.copies)
+  var hardest: Size? = none
+  for title, is_required in task.required {
+    if not is_required or plan[title] is not none { continue }
+    if hardest is some(other) and task.copies[other].size <= task.copies[title].size { continue }
+    hardest = title
+  }
+
+  if hardest is some(title) { :missing(title) } else { :found(plan) }
+}
+
 // Gives each required title that's missing the cheapest copy that its seller will ship, along with
 // what it already has in the plan.
 fn Asker.fill(edit self, edit plan: Plan, required: [Bool], copies: [List<Offer>]) {
-  @budget.spend(plan.size)
+  @budget.spend(steps_per_parcel * plan.size)
   var parcels = Map<Int, List<Held>>()
   for title, pick in plan {
     if pick is some(offer) {
@@ -52,6 +197,3 @@ fn Asker.fill(edit self, edit plan: Plan, required: [Bool], copies: [List<Offer>
     }
   }
 }
-
-// A copy, and its title's position in the list.
-data Held { title: Size, offer: Offer }

@@ -29,4 +29,3 @@ pub type Problem =
   | out_of_order(Int)
   | repeated_listing(Int)
   | total_too_large
-  | first_basket_refused

@@ -4,7 +4,7 @@ import /basket { Basket, Outcome, Stopped, find }
 import /src/books { Kurus, Want }
 import /src/budget { Limits }
 import /src/shop { Shop, SlowShop, Tariff }
-import /src/storefront { Storefront }
+import /src/storefront { Problem, Storefront }
 
 with Storefront = SlowShop { shop: Shop {}, max_pages: 1000 }
 
@@ -98,6 +98,14 @@ fn SlowShop.list_a_dear_companion(edit self) {
   @shop.tariffs[1].minimum = 100_00
 }
 
+test "a dear copy is read and bought if it brings a parcel up to its minimum" {
+  Storefront.list_a_dear_companion()
+
+  basket = find(any_copy_of(["A", "B"]))
+  expect sellers(basket) == [1, 1]
+  expect (basket.outcome, basket.total) == (:cheapest, 390_00)
+}
+
 test "no title is left out on a guess, when time runs out at a page" {
   Storefront.list_a_dear_companion()
   Storefront.max_pages = 3
@@ -139,4 +147,51 @@ test "a copy that ships is found, however many refused copies come first" {
 
   basket = find(any_copy_of(["A"]))
   expect (basket.outcome, basket.total) == (:cheapest, 950_00)
+}
+
+fn titles(basket: Basket) -> List<Text> { basket.purchases.map(bought => bought.title) }
+
+test "a title that can't be shipped doesn't cost the buyer the others" {
+  Storefront.list("A", [(1, 40_00)])
+  Storefront.list("B", [(2, 10_00)])
+  Storefront.shop.tariffs[1].minimum = 100_00
+
+  basket = find(any_copy_of(["A", "B", "C"]))
+  expect titles(basket) == ["B"] and basket.unshippable == ["A"] and basket.unavailable == ["C"]
+  expect (basket.outcome, basket.total) == (:cheapest, 60_00)
+
+  empty = find(any_copy_of(["A"]))
+  expect empty.purchases.is_empty() and empty.parcels.is_empty() and empty.unshippable == ["A"]
+  expect (empty.outcome, empty.total) == (:cheapest, 0)
+}
+
+test "earlier titles win, whatever they cost" {
+  Storefront.list("A", [(1, 80_00)])
+  Storefront.list("B", [(1, 20_00)])
+  Storefront.list("C", [(2, 10_00)])
+  Storefront.shop.tariffs[1].max_books = 1
+  (first, second, total) = each(("A", "B", 190_00), ("B", "A", 130_00))
+
+  basket = find(any_copy_of([first, second, "C"]))
+  expect titles(basket) == [first, "C"] and basket.unshippable == [second]
+  expect (basket.outcome, basket.total) == (:cheapest, total)
+}
+
+test "a title is kept if it only ships with a later one" {
+  for (title, price) in [("A", 60_00), ("B", 60_00), ("C", 10_00)] {
+    Storefront.list(title, [(1, price)])
+  }
+
+  Storefront.shop.tariffs[1] = Tariff { fee: 50_00, minimum: 100_00, max_books: 2 }
+
+  basket = find(any_copy_of(["C", "A", "B"]))
+  expect titles(basket) == ["A", "B"] and basket.unshippable == ["C"]
+  expect (basket.outcome, basket.total) == (:cheapest, 170_00)
+}
+
+test "a total that's too large fails the call, and doesn't make a title unshippable" {
+  Storefront.list("A", [(1, 10_00), (2, 20_00)])
+  Storefront.shop.tariffs[1].minimum = 100_00
+  Storefront.shop.tariffs[2].fee = Int.max_value()
+  expect find(any_copy_of(["A"])) fails Problem.total_too_large
 }

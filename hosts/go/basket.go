@@ -91,10 +91,11 @@ type Parcel struct {
 	Shipping Kurus
 }
 
-// Basket has one copy of each title that can be had.
+// Basket has one copy of each title that can be had and shipped.
 type Basket struct {
 	Purchases   []Purchase // In the order that the titles were asked for.
 	Unavailable []string   // The titles that have no copy within the buyer's limits.
+	Unshippable []string   // Those that no basket can ship along with the earlier purchases, or nil.
 	Parcels     []Parcel
 	Total       Kurus // The purchases' prices, plus the parcels' shipping.
 	LowerBound  Kurus // No basket of the same titles that ships, within the buyer's limits, costs less.

@@ -110,7 +110,7 @@ var outcomes = map[C.basket_Outcome]Outcome{
 }
 
 func basketFromC(from C.basket_Basket) Basket {
-	return Basket{
+	found := Basket{
 		Purchases:   listFromC(from.purchases.data, from.purchases.size, purchaseFromC),
 		Unavailable: listFromC(from.unavailable.data, from.unavailable.size, textFromC),
 		Parcels:     listFromC(from.parcels.data, from.parcels.size, parcelFromC),
@@ -118,6 +118,10 @@ func basketFromC(from C.basket_Basket) Basket {
 		LowerBound:  Kurus(from.lower_bound),
 		Outcome:     outcomes[from.outcome],
 	}
+	if from.unshippable.size > 0 {
+		found.Unshippable = listFromC(from.unshippable.data, from.unshippable.size, textFromC)
+	}
+	return found
 }
 
 // contextErr is why the context ended, if it did.
@@ -142,8 +146,6 @@ func problemFromC(problem C.basket_Problem) error {
 		return fmt.Errorf("%w: listing %d", ErrRepeatedListing, payload[int64](held))
 	case C.basket_Problem_total_too_large:
 		return ErrTotalTooLarge
-	case C.basket_Problem_first_basket_refused:
-		return ErrRefused
 	}
 	panic(fmt.Sprintf("basket: the library has a problem that Go doesn't know: %d", problem.kind))
 }

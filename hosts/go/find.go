@@ -20,7 +20,8 @@ import (
 //go:embed lib/libbasket.a
 var _ string
 
-// Find chooses one copy of each title that can be had. Any number of goroutines may call it at once.
+// Find chooses one copy of each title that can be had. If sellers won't ship them all, earlier
+// titles win. Any number of goroutines may call it at once.
 //
 // If it reaches a limit or ctx ends, it returns the best basket so far, whose Outcome says why it
 // stopped. If there's no basket yet, the error is a *StoppedError.

@@ -85,3 +85,26 @@ func TestALimitBeforeABasketShipsFailsTheCall(t *testing.T) {
 		}
 	}
 }
+
+func TestUnshippableTitlesCrossOver(t *testing.T) {
+	s := shop.New()
+	s.Tariffs[1] = shop.Tariff{Minimum: 100_00}
+	listAt(s, "Çalıkuşu", 1, 40_00)
+	listAt(s, "Huzur", 2, 10_00)
+	listAt(s, "Aylak Adam", 1, 40_00)
+
+	got, err := basket.Find(t.Context(), s, anyCopyOf("Çalıkuşu", "Huzur", "Kar", "Aylak Adam"), basket.Limits{})
+	huzur := basket.Offer{Listing: 2, Seller: 2, Price: 10_00}
+	want := basket.Basket{
+		Purchases:   []basket.Purchase{{Title: "Huzur", Offer: huzur}},
+		Unavailable: []string{"Kar"},
+		Unshippable: []string{"Çalıkuşu", "Aylak Adam"},
+		Parcels:     []basket.Parcel{{Seller: 2, Copies: []basket.Offer{huzur}, Shipping: 50_00}},
+		Total:       60_00,
+		LowerBound:  60_00,
+		Outcome:     basket.Cheapest,
+	}
+	if err != nil || !reflect.DeepEqual(got, want) {
+		t.Fatalf("got %+v, %v\nwant %+v", got, err, want)
+	}
+}
