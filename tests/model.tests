@@ -6,7 +6,7 @@ import /src/books { Condition, Offer, Want }
 import /src/budget { Limits }
 import /src/shop { FailingShop, Shop, SlowShop }
 import /src/storefront { Quote, Storefront, Trouble }
-import ./worlds { World, deep_world, dozen_world, paged_world, small_world }
+import ./worlds { World, deep_world, dozen_world, paged_world, small_world, with_refusals }
 
 fn acceptable_copies(shop: Shop, want: Want) -> List<Offer> {
   shelf = shop.shelves.get(want.title) else return []
@@ -28,26 +28,39 @@ fn cost(shop: Shop, chosen: [Offer]) -> Int? {
   total
 }
 
-fn least_cost(world: World) -> Int {
-  var baskets: List<List<Offer>> = [[]]
-  for want in world.wants {
-    copies = acceptable_copies(world.shop, want)
-    if copies.is_empty() { continue }
-    baskets = baskets.flat_map(chosen => copies.map(offer => chosen + [offer]))
-  }
-
-  baskets.filter_map(chosen => cost(world.shop, chosen)).min()
-    else panic("there's always one basket")
+fn obtainable(world: World) -> List<Want> {
+  world.wants.filter(want => not acceptable_copies(world.shop, want).is_empty())
 }
 
-// Returns the same as `least_cost`, where there are too many baskets to list. It bills every parcel
-// that each seller could send, and keeps the least cost of each set of titles, one bit to a title.
-fn least_cost_by_parcels(world: World) -> Int {
-  shelves = world.wants
-    .map(want => acceptable_copies(world.shop, want))
-    .filter(copies => not copies.is_empty())
+// For each set of the obtainable titles, one bit to a title, the least that a basket of just those
+// costs. It's none if no such basket ships.
+type Costs = List<Int?>
 
-  var least: List<Int?> = List.filled(1 << shelves.size, none)
+fn costs_by_baskets(world: World) -> Costs {
+  wants = obtainable(world)
+  var baskets: List<(Int, List<Offer>)> = [(0, [])]
+  for title, want in wants {
+    copies = acceptable_copies(world.shop, want)
+    baskets += baskets.flat_map(
+      ((titles, chosen)) => copies.map(offer => (titles | (1 << title), chosen + [offer]))
+    )
+  }
+
+  var least: Costs = List.filled(1 << wants.size, none)
+  for (titles, chosen) in baskets {
+    if cost(world.shop, chosen) is some(total) {
+      least[titles] = min(total, least[titles] else total)
+    }
+  }
+
+  least
+}
+
+// Returns the same as `costs_by_baskets`, where there are too many baskets to list. It bills every
+// parcel that each seller could send.
+fn costs_by_parcels(world: World) -> Costs {
+  shelves = obtainable(world).map(want => acceptable_copies(world.shop, want))
+  var least: Costs = List.filled(1 << shelves.size, none)
   least[0] = 0
   for seller, _ in world.shop.tariffs {
     earlier = copy least
@@ -61,8 +74,30 @@ fn least_cost_by_parcels(world: World) -> Int {
     }
   }
 
-  least[least.size - 1] else panic("there's always one basket")
+  least
 }
+
+// What a search should come to.
+data Answer { kept: List<Want>, unshippable: List<Text>, least: Int }
+
+// A title is kept if some basket that ships has it, along with every title kept before it.
+fn answer_from(costs: Costs, world: World) -> Answer {
+  shipped = List.filled_by(costs.size, titles => titles).filter(titles => costs[titles] is not none)
+  var kept = List<Want>(), unshippable = List<Text>(), kept_titles = 0
+  for title, want in obtainable(world) {
+    needed = kept_titles | (1 << title)
+    if shipped.any(titles => (titles & needed) == needed) {
+      kept.push(want)
+      kept_titles = needed
+    } else {
+      unshippable.push(want.title)
+    }
+  }
+
+  Answer { kept, unshippable, least: costs[kept_titles] else panic("the kept titles ship") }
+}
+
+fn answer_for(world: World) -> Answer { answer_from(costs_by_parcels(world), world) }
 
 fn parcels_from(seller: Int, shelves: [List<Offer>]) -> List<(Int, List<Offer>)> {
   var parcels: List<(Int, List<Offer>)> = [(0, [])]
@@ -77,13 +112,15 @@ fn parcels_from(seller: Int, shelves: [List<Offer>]) -> List<(Int, List<Offer>)>
 }
 
 // Checks the rules that hold of any basket, whether or not it's the cheapest.
-fn expect_sound(world: World, basket: Basket) {
-  obtainable = world.wants.filter(want => not acceptable_copies(world.shop, want).is_empty())
-  expect basket.purchases.map(bought => bought.title) == obtainable.map(want => want.title)
+fn expect_sound(world: World, answer: Answer, basket: Basket) {
+  expect basket.purchases.map(bought => bought.title) == answer.kept.map(want => want.title)
+  expect basket.unshippable == answer.unshippable
   expect basket.unavailable
-    == world.wants.filter(want => not obtainable.has(want)).map(want => want.title)
+    == world.wants
+      .filter(want => acceptable_copies(world.shop, want).is_empty())
+      .map(want => want.title)
   for at, bought in basket.purchases {
-    expect acceptable_copies(world.shop, obtainable[at]).has(bought.offer)
+    expect acceptable_copies(world.shop, answer.kept[at]).has(bought.offer)
   }
 
   chosen = basket.purchases.map(bought => bought.offer)
@@ -96,37 +133,40 @@ fn expect_sound(world: World, basket: Basket) {
   }
 }
 
-fn expect_cheapest(world: World, least: Int) {
+fn expect_cheapest(world: World, answer: Answer) {
   basket = with Storefront = world.shop { find(world.wants) }
-  expect_sound(world, basket)
-  expect (basket.outcome, basket.total, basket.lower_bound) == (:cheapest, least, least)
+  expect_sound(world, answer, basket)
+  expect (basket.outcome, basket.total, basket.lower_bound)
+    == (:cheapest, answer.least, answer.least)
 }
 
 // `stop` is the one thing that may have cut the search short.
-fn expect_honest(world: World, least: Int, basket: Basket, stop: Outcome) {
-  expect_sound(world, basket)
-  expect basket.lower_bound <= least
+fn expect_honest(world: World, answer: Answer, basket: Basket, stop: Outcome) {
+  expect_sound(world, answer, basket)
+  expect basket.lower_bound <= answer.least
   expect basket.outcome == if basket.lower_bound == basket.total { :cheapest } else { stop }
 }
 
 test "the two models agree" {
-  world = small_world(each(0..500))
-  expect least_cost_by_parcels(world) == least_cost(world)
+  seed = each(0..500)
+  for world in [small_world(seed), with_refusals(small_world(seed), seed)] {
+    expect costs_by_parcels(world) == costs_by_baskets(world)
+  }
 }
 
 test "the basket is the cheapest of all" {
   world = small_world(each(0..2000))
-  expect_cheapest(world, least_cost(world))
+  expect_cheapest(world, answer_from(costs_by_baskets(world), world))
 }
 
 test "the basket is the cheapest for a dozen titles" {
   world = dozen_world(each(0..60))
-  expect_cheapest(world, least_cost_by_parcels(world))
+  expect_cheapest(world, answer_for(world))
 }
 
 test "the basket is the cheapest among hundreds of offers" {
   world = deep_world(each(0..60))
-  expect_cheapest(world, least_cost_by_parcels(world))
+  expect_cheapest(world, answer_for(world))
 }
 
 test "a search that's cut short claims no more than is true" {
@@ -139,12 +179,12 @@ test "a search that's cut short claims no more than is true" {
   }
 
   basket = with Storefront = world.shop { find(world.wants, limits) }
-  expect_honest(world, least_cost(world), basket, stop)
+  expect_honest(world, answer_from(costs_by_baskets(world), world), basket, stop)
 }
 
 test "a search for a dozen titles that's cut short claims no more than is true" {
   world = dozen_world(each(0..20))
-  least = least_cost_by_parcels(world)
+  answer = answer_for(world)
   for doublings in 0..10 {
     for (limits, stop) in [
       (Limits { max_quotes: 12 << doublings }, Outcome.quote_limit),
@@ -152,7 +192,7 @@ test "a search for a dozen titles that's cut short claims no more than is true" 
       (Limits { max_bytes: 1000 << doublings }, Outcome.memory_limit),
     ] {
       basket = with Storefront = world.shop { find(world.wants, limits) }
-      expect_honest(world, least, basket, stop)
+      expect_honest(world, answer, basket, stop)
     }
   }
 }
@@ -195,7 +235,7 @@ fn first_questions(world: World) -> Size {
 
 // Lets the search have one more answer each time, until it has all that it asks for.
 fn expect_honest_in_trouble(world: World, trouble: Trouble) {
-  least = least_cost_by_parcels(world)
+  answer = answer_for(world)
   needed = first_questions(world)
   var answers = 0
   loop {
@@ -214,7 +254,7 @@ fn expect_honest_in_trouble(world: World, trouble: Trouble) {
     }
 
     expect answers > needed
-    expect_honest(world, least, basket, :out_of_time)
+    expect_honest(world, answer, basket, :out_of_time)
     if not shop.has_failed {
       expect basket.outcome == :cheapest
       return
@@ -250,7 +290,8 @@ Recorder is Storefront {
 }
 
 test "each quote is for a new parcel, of one seller's copies in the order of the list" {
-  world = dozen_world(each(0..40))
+  seed = each(0..40)
+  world = if each(false, true) { with_refusals(dozen_world(seed), seed) } else { dozen_world(seed) }
   var recorder = Recorder { shop: world.shop, max_quotes: 1_000_000 }
   _ = with Storefront = edit recorder { find(world.wants) }
 
@@ -276,12 +317,14 @@ test "a search that's stopped keeps what it has found, whether by time or by a l
   }
 }
 
-// A quote for a parcel that has every title is the price of a whole basket.
+// A quote for a parcel of just the titles that are bought is the price of a whole basket.
 fn expect_no_better_quote(basket: Basket, recorder: Recorder) {
   for copies in recorder.parcels {
-    if copies.size == basket.purchases.size and cost(recorder.shop, copies) is some(total) {
-      expect basket.total <= total
-    }
+    is_whole = copies.size == basket.purchases.size
+      and basket.purchases.all(
+        bought => recorder.shop.shelves[bought.title].any(offer => copies.has(offer))
+      )
+    if is_whole and cost(recorder.shop, copies) is some(total) { expect basket.total <= total }
   }
 }
 
@@ -393,13 +436,13 @@ fn is_merged_among(pages: [Page], world: World, basket: Basket) -> Bool {
 
 // Lets time run out at each further page in turn.
 fn expect_merged_at_each_page(world: World) {
-  least = least_cost_by_parcels(world)
+  answer = answer_for(world)
   first = first_pages(world).size
   var earlier_total = first_total(world)
   for max_pages in first..pages_in_turns(world).size {
     var shop = SlowShop { shop: world.shop, max_pages }
     basket = with Storefront = edit shop { find(world.wants) }
-    expect_honest(world, least, basket, :out_of_time)
+    expect_honest(world, answer, basket, :out_of_time)
     expect basket.total <= earlier_total
     earlier_total = basket.total
 
@@ -413,4 +456,79 @@ fn expect_merged_at_each_page(world: World) {
 test "whichever further page time runs out at, parcels are merged among most of those read" {
   seed = each(0..600)
   expect_merged_at_each_page(if seed % 10 == 0 { paged_world(seed) } else { small_world(seed) })
+}
+
+test "where parcels are refused, the right titles are bought as cheaply as they can be" {
+  seed = each(0..4000)
+  world = with_refusals(small_world(seed), seed)
+  expect_cheapest(world, answer_for(world))
+}
+
+test "the same goes for a dozen titles, for hundreds of offers and for many pages" {
+  seed = each(0..60)
+  for plain in [dozen_world(seed), deep_world(seed), paged_world(seed)] {
+    world = with_refusals(plain, seed)
+    expect_cheapest(world, answer_for(world))
+  }
+}
+
+// The titles with an acceptable copy that are in none of these parcels that's accepted.
+fn unplaced_titles(world: World, parcels: [List<Offer>]) -> List<Text> {
+  placed = parcels.filter(copies => cost(world.shop, copies) is not none).flat_map(copies => copies)
+  obtainable(world)
+    .filter(want => not acceptable_copies(world.shop, want).any(offer => placed.has(offer)))
+    .map(want => want.title)
+}
+
+test "where parcels are refused, a stopped search has the right titles, or fails and says why" {
+  seed = each(0..400)
+  world = with_refusals(if seed % 20 == 0 { dozen_world(seed) } else { small_world(seed) }, seed)
+  answer = answer_for(world)
+  first = first_basket(world)
+  for n in 0..20 {
+    for (max_quotes, limits, stop) in [
+      (first.size + n, Limits {}, Outcome.out_of_time),
+      (1_000_000, Limits { max_quotes: n * n / 4 }, Outcome.quote_limit),
+      (1_000_000, Limits { max_steps: 3 * n * n * n }, Outcome.step_limit),
+      (1_000_000, Limits { max_bytes: 20 * n * n }, Outcome.memory_limit),
+    ] {
+      var recorder = Recorder { shop: world.shop, max_quotes }
+      basket = with Storefront = edit recorder {
+        find(world.wants, limits)
+      } catch Stopped(stopped) {
+        expect cost(world.shop, first) is none
+        expect stopped == Stopped { reason: stop, titles: unplaced_titles(world, recorder.parcels) }
+        expect first
+          .group_by(offer => offer.seller)
+          .all((_, copies) => recorder.parcels.has(copies))
+        continue
+      }
+
+      expect_honest(world, answer, basket, stop)
+      expect_no_better_quote(basket, recorder)
+    }
+  }
+}
+
+test "where parcels are refused, a basket is merged by the time that any later page is asked for" {
+  seed = each(0..400)
+  world = with_refusals(if seed % 10 == 0 { paged_world(seed) } else { small_world(seed) }, seed)
+  answer = answer_for(world)
+  var max_pages = first_pages(world).size, had_basket = false
+  loop {
+    var shop = SlowShop { shop: world.shop, max_pages }
+    max_pages += 1
+    basket = with Storefront = edit shop { find(world.wants) } catch Stopped(stopped) {
+      expect stopped.reason == :out_of_time and shop.has_failed and not had_basket
+      continue
+    }
+
+    expect_honest(world, answer, basket, :out_of_time)
+    if not had_basket {
+      expect is_merged_among(shop.pages, world, basket) or not shop.has_failed
+    }
+
+    had_basket = true
+    if not shop.has_failed { return }
+  }
 }

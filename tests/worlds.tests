@@ -44,6 +44,20 @@ pub fn paged_world(seed: Int) -> World {
   world(seed, Shape { titles: (4, 8), sellers: (15, 40), offers_each: (2, 24), page_size: (1, 3) })
 }
 
+// Has most of a world's sellers refuse some parcels: for a minimum, for a cap, or on a whim.
+pub fn with_refusals(take world: World, seed: Int) -> World {
+  var rng = random.new(seed)
+  dearest = world.shop.shelves.values().flat_map(shelf => shelf.map(offer => offer.price)).max()
+  odds = 1 + rng.below(3)
+  for _, edit tariff in world.shop.tariffs {
+    if rng.below(odds) == 0 { tariff.minimum = rng.below(2 * (dearest else 0) + 2) }
+    if rng.below(odds) == 0 { tariff.max_books = 1 + rng.below(3) }
+    if rng.below(odds) == 0 { tariff.percent_refused = rng.below(90) }
+  }
+
+  world
+}
+
 // Amounts are often tiny, so that ties and misses by one kuruş are common.
 fn world(seed: Int, shape: Shape) -> World {
   var rng = random.new(seed)
