@@ -341,9 +341,7 @@ fn find_plan(edit supplies: [Supply], edit listings: Set<Int>, edit asker: Asker
 fn first_plan(supplies: [Supply], edit quotes: Quotes) -> Plan {
   cheapest = supplies.map(supply => supply.copies[0])
   bill = Bill.below(Int.max_value(), cheapest, edit quotes)
-  if bill is none and quotes.known.all((_, quote) => quote != :refused) {
-    fail Problem.total_too_large
-  }
+  if bill is none and not quotes.has_refusal { fail Problem.total_too_large }
 
   var refusers = Set<Int>()
   for seller, parcel in cheapest.group_by(offer => offer.seller) {

@@ -11,6 +11,7 @@ pub type Quotes {
   max_count: Size,
   // An estimate of the memory that the known quotes take.
   pub readonly bytes: Size = 0,
+  pub readonly has_refusal: Bool = false,
 }
 
 const bytes_per_quote = 64
@@ -39,6 +40,7 @@ pub fn Quotes.ask(edit self, copies: [Offer]) -> Quote {
   if @known.size >= @max_count { fail LimitReached.quotes }
   quote = Storefront.quote(copies[0].seller, copies)
   @known[copies] = quote
+  if quote == :refused { @has_refusal = true }
   @bytes += bytes_per_quote + bytes_per_copy * copies.size
   quote
 }

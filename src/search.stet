@@ -110,6 +110,14 @@ fn Search.rule_out_below(edit self, ceiling: Kurus, market: Market) {
     cutoff = @cutoff(ceiling)
 
     prune(edit frontier, cutoff, stock)
+
+    // The last seller has the most parcels, and if it has a cap, no large one lowers the cutoff.
+    // Its small ones go first, so that as few of the large ones are quoted as can be.
+    if @quotes.has_refusal and number == market.seller_count - 1 {
+      @budget.spend(frontier.size * title_count)
+      frontier = fullest_first(frontier)
+    }
+
     proof pruning_is_safe(stock, number)
 
     additions = @take_turn(Turn { number, ceiling, stock, frontier })
@@ -135,6 +143,17 @@ fn prune(edit frontier: Frontier, cutoff: Kurus, stock: [Stock]) {
   frontier.retain(
     (bought, partial) => bound_below(cutoff, bought, partial.spent, stock) is not none
   )
+}
+
+// Returns the same partial baskets, starting with those that lack the fewest titles.
+fn fullest_first(frontier: Frontier) -> Frontier {
+  claim every bought: Bought { result.get(bought) == frontier.get(bought) }
+
+  var order = frontier.keys()
+  order.sort_by_int(bought => bought.count(is_bought => not is_bought))
+  var sorted: Frontier = Map()
+  for bought in order { sorted[bought] = frontier[bought] }
+  sorted
 }
 
 fn absorb(edit frontier: Frontier, additions: Frontier) {

@@ -49,7 +49,10 @@ func leastCost(t *testing.T, s *shop.Shop, wants []basket.Want) basket.Kurus {
 	for seller, own := range parcels {
 		earlier := slices.Clone(least)
 		for _, p := range own {
-			cost, _ := s.Quote(t.Context(), seller, p.copies)
+			cost, err := s.Quote(t.Context(), seller, p.copies)
+			if err != nil {
+				continue
+			}
 			for _, offer := range p.copies {
 				cost += offer.Price
 			}

@@ -5,7 +5,9 @@ import (
 	"errors"
 	"fmt"
 	"reflect"
+	"slices"
 	"testing"
+	"time"
 
 	"basket"
 	"basket/shop"
@@ -107,4 +109,77 @@ func TestUnshippableTitlesCrossOver(t *testing.T) {
 	if err != nil || !reflect.DeepEqual(got, want) {
 		t.Fatalf("got %+v, %v\nwant %+v", got, err, want)
 	}
+}
+
+// fussyMarketplace gives a third of the sellers a cap of three books, and a third a 150 TL minimum.
+// Seller 0 is the largest, and has the cap, the minimum or neither as `shift` is 0, 1 or 2.
+func fussyMarketplace(seed uint64, titles, offersEach, sellers int, shift int64) (*shop.Shop, []basket.Want) {
+	s, wants := marketplace(seed, titles, offersEach, sellers)
+	for seller, tariff := range s.Tariffs {
+		switch (seller + shift) % 3 {
+		case 0:
+			tariff.MaxBooks = 3
+		case 1:
+			tariff.Minimum = 150_00
+		}
+		s.Tariffs[seller] = tariff
+	}
+	return s, wants
+}
+
+// withRareTitle adds a title whose only copy is refused, by a seller who has nothing else.
+func withRareTitle(s *shop.Shop, wants []basket.Want, at int) []basket.Want {
+	s.Tariffs[-1] = shop.Tariff{Minimum: 150_00}
+	listAt(s, "rare", -1, 40_00)
+	return slices.Insert(slices.Clone(wants), at, basket.Want{Title: "rare"})
+}
+
+func TestADozenBooksFromFussySellersCostWhatTheModelSays(t *testing.T) {
+	for seed := range uint64(9) {
+		s, wants := fussyMarketplace(seed, 12, 30, 200, int64(seed))
+		least := leastCost(t, s, wants)
+		if got := find(t.Context(), t, s, wants, basket.Limits{}); got.Outcome != basket.Cheapest || got.Total != least {
+			t.Errorf("seed %d: got %s at %v, and the least is %v", seed, got.Outcome, got.Total, least)
+		}
+	}
+}
+
+func TestADozenPopularBooksFromFussySellersAreSettledWithinTheDefaultLimits(t *testing.T) {
+	for seed, rareAt := range []int{0, 6, 12} {
+		s, wants := fussyMarketplace(uint64(seed), 12, 200, 800, int64(seed))
+		got := find(t.Context(), t, s, wants, basket.Limits{})
+		withRare := find(t.Context(), t, s, withRareTitle(s, wants, rareAt), basket.Limits{}, "rare")
+		if got.Outcome != basket.Cheapest || withRare.Outcome != basket.Cheapest || withRare.Total != got.Total {
+			t.Errorf("seed %d: got %s at %v, and then %s at %v", seed, got.Outcome, got.Total, withRare.Outcome, withRare.Total)
+		}
+	}
+}
+
+// This list takes over 100,000 quotes if the largest seller's large parcels are tried first.
+func TestALargeSellerWithACapDoesNotUseUpTheQuotes(t *testing.T) {
+	s, wants := fussyMarketplace(8, 12, 200, 800, 0)
+	if got := find(t.Context(), t, s, wants, basket.Limits{}); got.Outcome != basket.Cheapest {
+		t.Errorf("got %s", got.Outcome)
+	}
+}
+
+// Each answer brings the deadline forward by what it would take, so that the test needn't wait.
+func TestFussySellersAndASlowStorefrontGiveABasketInTwoSeconds(t *testing.T) {
+	for seed := range uint64(40) {
+		s, wants := fussyMarketplace(seed, 12, 200, 800, int64(seed))
+		ctx := &lateContext{t.Context(), time.Now().Add(2 * time.Second)}
+		taking := func(delay time.Duration) func() error {
+			return func() error { ctx.deadline = ctx.deadline.Add(-delay); return nil }
+		}
+
+		store := hooked{pageHooked{s, taking(20 * time.Millisecond)}, taking(2 * time.Millisecond)}
+		if got, err := basket.Find(ctx, store, wants, basket.Limits{}); err != nil || len(got.Purchases) != 12 {
+			t.Errorf("seed %d: got %+v, %v", seed, got, err)
+		}
+	}
+}
+
+func TestALongListFromFussySellersGetsABasket(t *testing.T) {
+	s, wants := fussyMarketplace(1, 1000, 30, 500, 0)
+	find(t.Context(), t, s, withRareTitle(s, wants, 500), basket.Limits{}, "rare")
 }

@@ -45,8 +45,8 @@ func marketplace(seed uint64, titles, offersEach, sellers int) (*shop.Shop, []ba
 	return s, wants
 }
 
-// find runs a search, and checks its basket against the shop.
-func find(ctx context.Context, t *testing.T, s *shop.Shop, wants []basket.Want, limits basket.Limits) basket.Basket {
+// find runs a search, and checks its basket against the shop and the titles that it should leave out.
+func find(ctx context.Context, t *testing.T, s *shop.Shop, wants []basket.Want, limits basket.Limits, unshippable ...string) basket.Basket {
 	t.Helper()
 	got, err := basket.Find(ctx, s, wants, limits)
 	if err != nil {
@@ -57,6 +57,8 @@ func find(ctx context.Context, t *testing.T, s *shop.Shop, wants []basket.Want, 
 	for _, want := range wants {
 		if copies := acceptable(s, want); len(copies) == 0 {
 			unavailable = append(unavailable, want.Title)
+		} else if slices.Contains(unshippable, want.Title) {
+			continue
 		} else if len(purchases) > 0 && purchases[0].Title == want.Title && slices.Contains(copies, purchases[0].Offer) {
 			purchases = purchases[1:]
 		} else {
@@ -66,6 +68,9 @@ func find(ctx context.Context, t *testing.T, s *shop.Shop, wants []basket.Want, 
 	if !slices.Equal(got.Unavailable, unavailable) {
 		t.Errorf("%q can't be had, but got %q", unavailable, got.Unavailable)
 	}
+	if !slices.Equal(got.Unshippable, unshippable) {
+		t.Errorf("%q can't be shipped, but got %q", unshippable, got.Unshippable)
+	}
 
 	var total basket.Kurus
 	parcels := map[int64][]basket.Offer{}
@@ -74,11 +79,14 @@ func find(ctx context.Context, t *testing.T, s *shop.Shop, wants []basket.Want, 
 		parcels[bought.Offer.Seller] = append(parcels[bought.Offer.Seller], bought.Offer)
 	}
 	for seller, copies := range parcels {
-		shipping, _ := s.Quote(ctx, seller, copies)
+		shipping, err := s.Quote(ctx, seller, copies)
+		if err != nil {
+			t.Errorf("%+v: %v", copies, err)
+		}
 		total += shipping
 	}
 
-	if len(got.Purchases)+len(got.Unavailable) != len(wants) || got.Total != total ||
+	if len(got.Purchases)+len(got.Unavailable)+len(unshippable) != len(wants) || got.Total != total ||
 		got.LowerBound > total || (got.Outcome == basket.Cheapest) != (got.LowerBound == total) {
 		t.Errorf("the books and parcels cost %v, but got %+v", total, got)
 	}
