@@ -25,11 +25,13 @@ data Task {
   base: [Offer?],
   required: [Bool],
   // The most books to try in a parcel.
-  max_books: Size?,
+  max_books: Size? = none,
+  // The most parcels to try.
+  max_tries: Size? = none,
 }
 
 // The parcels that have been chosen, of which the last may still be being packed.
-data Draft { picks: Plan, sellers: List<Int> = [] }
+data Draft { picks: Plan, sellers: List<Int> = [], tries: Int = 0 }
 
 // Looking up a parcel takes about as long as this many steps, whatever its size.
 const steps_per_parcel = 20
@@ -40,11 +42,25 @@ fn Asker.is_accepted(edit self, parcel: [Offer]) -> Bool {
   @quotes.ask(parcel) != :refused
 }
 
+// A title that's hard to place mustn't use up the limits, since the next page may have an easy
+// copy.
+const quick_tries = 100
+
 // Adds what titles it can to a plan that ships. It rules nothing out, so it's free to guess.
 pub fn try_copies(edit plan: Plan, copies: [List<Offer>], edit asker: Asker) {
   claim asker.quotes.adds_only_answers(old asker.quotes)
 
   asker.fill(edit plan, List.filled(plan.size, true), copies)
+  if not plan.has(none) { return }
+
+  asker.budget.spend(copies.sum(offers => offers.size))
+  stock = stock_of(copies)
+  for title in 0..plan.size {
+    if plan[title] is not none { continue }
+    required = List.filled_by(plan.size, at => at == title or plan[at] is not none)
+    task = Task { copies, stock, base: plan, required, max_tries: quick_tries }
+    plan = asker.solve(task) else continue
+  }
 }
 
 // Goes down the list, and gives the plan each title that can ship along with its earlier titles.
@@ -65,10 +81,7 @@ pub fn settle_titles(edit plan: Plan, copies: [List<Offer>], edit asker: Asker) 
   for title in 0..plan.size {
     if plan[title] is not none { continue }
     required = List.filled_by(plan.size, at => at == title or (at < title and plan[at] is not none))
-    task = Task { copies, stock, base: plan, required, max_books: none }
-
-    // One large seller can have too many parcels to try, so every seller's small ones come first.
-    plan = asker.solve(Task { ..task, max_books: 3 }) else asker.solve(task) else continue
+    plan = asker.solve(Task { copies, stock, base: plan, required }) else continue
   }
 }
 
@@ -83,10 +96,18 @@ fn stock_of(copies: [List<Offer>]) -> Map<Int, List<Held>> {
   stock
 }
 
+// One large seller can have too many parcels to try, so every seller's small ones come first.
+const parcel_sizes: List<Size?> = [2, 3, none]
+
 // Returns a plan that ships and has the required titles, or none if it finds none.
 fn Asker.solve(edit self, task: Task) -> Plan? {
   var draft = Draft { picks: List.filled(task.copies.size, none) }
-  @finish(task, edit draft)
+  for max_books in parcel_sizes {
+    draft.tries = 0
+    if @finish(Task { ..task, max_books }, edit draft) is some(plan) { return plan }
+  }
+
+  none
 }
 
 // Tries each way to add parcels from other sellers to the draft.
@@ -112,6 +133,8 @@ fn Asker.finish(edit self, task: Task, edit draft: Draft) -> Plan? {
 
 // Tries a seller's parcel as it is, and with each choice of its copies from `first` on.
 fn Asker.pack(edit self, task: Task, edit draft: Draft, seller: Int, first: Size) -> Plan? {
+  if draft.tries == task.max_tries { return none }
+  draft.tries += 1
   parcel = parcel_from(seller, draft.picks)
   if not @strands_a_title(task, draft) and @is_accepted(parcel) {
     if @finish(task, edit draft) is some(plan) { return plan }

@@ -195,3 +195,70 @@ test "a total that's too large fails the call, and doesn't make a title unshippa
   Storefront.shop.tariffs[2].fee = Int.max_value()
   expect find(any_copy_of(["A"])) fails Problem.total_too_large
 }
+
+fn numbered_titles(count: Size) -> List<Want> {
+  List.filled_by(count, number => Want { title: "title {number}" })
+}
+
+test "a parcel is brought up to its minimum before a further page is asked for" {
+  // Each seller has the cheapest copies of half the titles, and ships no fewer than eleven books.
+  wants = numbered_titles(12)
+  for at, want in wants {
+    Storefront.list(want.title, [(at % 2, 100_00), (1 - at % 2, 100_01), (0, 100_02), (1, 100_02)])
+  }
+
+  for seller in [0, 1] { Storefront.shop.tariffs[seller].minimum = 1100_00 }
+  Storefront.shop.page_size = 4
+  Storefront.max_pages = 12
+
+  basket = find(wants)
+  expect (basket.outcome, basket.total, basket.parcels.size) == (:out_of_time, 1250_06, 1)
+}
+
+test "a title is moved to make room for another before a further page is asked for" {
+  Storefront.list("A", [(1, 10_00), (2, 20_00)])
+  Storefront.list("B", [(1, 10_00)])
+  Storefront.shop.tariffs[1].max_books = 1
+  Storefront.max_pages = 2
+  expect sellers(find(any_copy_of(["A", "B"]))) == [2, 1]
+}
+
+// Seller 1 has the cheapest copy of A, and a million parcels that it's in.
+fn SlowShop.list_a_large_seller(edit self) -> List<Want> {
+  others = numbered_titles(10)
+  @list("A", [(1, 10_00)])
+  for want in others {
+    @list(want.title, [(2, 10_00), (1, 200_00), (1, 200_01), (1, 200_02)])
+  }
+
+  @shop.page_size = 4
+  any_copy_of(["A"]) + others
+}
+
+test "a large seller who refuses everything doesn't use up the quotes before the next page" {
+  wants = Storefront.list_a_large_seller()
+  Storefront.shop.tariffs[1].max_books = 0
+  Storefront.list("A", [(1, 11_00), (1, 12_00), (1, 13_00), (2, 20_00)])
+
+  basket = find(wants, Limits { max_quotes: 400 })
+  expect (basket.outcome, basket.total) == (:cheapest, 170_00)
+}
+
+test "the one small parcel that a large seller accepts is found" {
+  wants = Storefront.list_a_large_seller()
+  for title in ["title 8", "title 9"] { Storefront.list(title, [(1, 300_00)]) }
+  Storefront.shop.tariffs[1] = Tariff { minimum: 610_00, max_books: 3 }
+
+  basket = find(wants, Limits { max_quotes: 2000 })
+  expect basket.unshippable.is_empty() and basket.total == 740_00
+}
+
+test "no parcel is quoted that would leave an earlier title with no seller" {
+  wants = numbered_titles(16)
+  for want in wants { Storefront.list(want.title, [(1, 10_00)]) }
+  Storefront.shop.tariffs[1].max_books = 3
+
+  basket = find(wants)
+  expect basket.unshippable == wants[3..].map(want => want.title)
+  expect (basket.outcome, basket.total) == (:cheapest, 80_00)
+}
