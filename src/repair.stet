@@ -31,7 +31,23 @@ data Task {
 }
 
 // The parcels that have been chosen, of which the last may still be being packed.
-data Draft { picks: Plan, sellers: List<Int> = [], tries: Int = 0 }
+data Draft {
+  picks: Plan,
+  sellers: List<Int> = [],
+  tries: Int = 0,
+  // Where earlier drafts had got to, that couldn't be finished.
+  dead_ends: Set<Progress> = Set(),
+}
+
+// Whether a draft can be finished depends only on which titles and sellers it has used up.
+data Progress { bought: List<Bool>, sellers: List<Int> }
+
+fn Draft.progress(self) -> Progress {
+  Progress { bought: @picks.map(pick => pick is not none), sellers: @sellers.sorted() }
+}
+
+// At most a flag and a seller for each title, and an estimate for the lists and the Set.
+fn progress_bytes(title_count: Size) -> Int { 9 * title_count + 100 }
 
 // Looking up a parcel takes about as long as this many steps, whatever its size.
 const steps_per_parcel = 20
@@ -101,9 +117,8 @@ const parcel_sizes: List<Size?> = [2, 3, none]
 
 // Returns a plan that ships and has the required titles, or none if it finds none.
 fn Asker.solve(edit self, task: Task) -> Plan? {
-  var draft = Draft { picks: List.filled(task.copies.size, none) }
   for max_books in parcel_sizes {
-    draft.tries = 0
+    var draft = Draft { picks: List.filled(task.copies.size, none) }
     if @finish(Task { ..task, max_books }, edit draft) is some(plan) { return plan }
   }
 
@@ -113,6 +128,9 @@ fn Asker.solve(edit self, task: Task) -> Plan? {
 // Tries each way to add parcels from other sellers to the draft.
 // allow(may-not-terminate): Each level gives the draft a title that it lacked.
 fn Asker.finish(edit self, task: Task, edit draft: Draft) -> Plan? {
+  progress = draft.progress()
+  if draft.dead_ends.has(progress) { return none }
+
   title = match @guess(task, draft) {
     :found(plan) => return plan
     :missing(hardest) => hardest
@@ -128,6 +146,8 @@ fn Asker.finish(edit self, task: Task, edit draft: Draft) -> Plan? {
     _ = draft.sellers.pop()
   }
 
+  draft.dead_ends.add(progress)
+  @budget.check_memory(@quotes.bytes + draft.dead_ends.size * progress_bytes(draft.picks.size))
   none
 }
 

@@ -262,3 +262,28 @@ test "no parcel is quoted that would leave an earlier title with no seller" {
   expect basket.unshippable == wants[3..].map(want => want.title)
   expect (basket.outcome, basket.total) == (:cheapest, 80_00)
 }
+
+// Each seller has all twelve titles, and there's room for only ten books among them.
+fn SlowShop.list_with_too_little_room(edit self) -> List<Want> {
+  wants = numbered_titles(12)
+  for seller in 0..5 {
+    for want in wants { @list(want.title, [(seller, 10_00)]) }
+    @shop.tariffs[seller].max_books = 2
+  }
+
+  wants
+}
+
+test "the same titles aren't shared out among the same sellers in every order" {
+  basket = find(Storefront.list_with_too_little_room())
+  expect basket.unshippable == ["title 10", "title 11"]
+  expect (basket.outcome, basket.total) == (:cheapest, 350_00)
+}
+
+test "remembered dead ends count against the memory limit" {
+  wants = Storefront.list_with_too_little_room()
+  expect find(wants, Limits { max_bytes: 200_000 }) fails Stopped { reason: :memory_limit, .. }
+
+  // The quotes alone would have fitted.
+  expect Storefront.quote.calls.sum(call => 64 + 48 * call.args.copies.size) < 200_000
+}
