@@ -8,7 +8,7 @@ import ./src/budget { Budget, LimitReached, Limits }
 import ./src/catalog { Catalog }
 import ./src/market { Market }
 import ./src/merge { merge_parcels }
-import ./src/plan { Plan, ships }
+import ./src/plan { Plan, is_among, is_refused, is_settled, outranks_at, refusal_is_real, ships }
 import ./src/quotes { Quotes }
 import ./src/repair { Asker, settle_titles, try_copies }
 import ./src/rival { Rival }
@@ -183,8 +183,24 @@ export fn find(wants: [Want], limits: Limits = Limits {}) -> Basket
   var listings = Set<Int>()
   (found, unavailable) = find_supplies(wants, edit listings)
   var supplies = found
+  proof counted_once(wants_of(supplies))
+  spec before = supplies
   (plan, asker) = choose_titles(edit supplies, edit listings, limits)
+  spec settled = supplies
+  prove wants_of(settled) == wants_of(before)
   (chosen, unshippable) = keep_titles(edit supplies, plan)
+  prove every catalog: Catalog {
+    if catalog.gave_the_offers() { wants_of(settled) == obtainable(wants, catalog) }
+  }
+
+  prove every catalog: Catalog {
+    if catalog.gave_the_offers() and catalog.gave_the_quotes() {
+      are_unshippable(unshippable, obtainable(wants, catalog), catalog)
+    }
+  } by {
+    unshippable_unless_outranked(unshippable, plan, settled, catalog)
+  }
+
   var search = start_search(supplies, chosen, asker)
   stop = improve(edit search, edit supplies, edit listings)
 
@@ -286,6 +302,19 @@ fn choose_titles(
   edit listings: Set<Int>,
   limits: Limits,
 ) -> (Plan, Asker) {
+  claim have_same_wants(supplies, old supplies)
+  claim if succeeds { result.0.size == supplies.size }
+  claim every catalog: Catalog {
+    if succeeds and catalog.gave_the_quotes() { result.1.quotes.is_from(catalog) }
+  }
+
+  claim every catalog: Catalog {
+    if succeeds and catalog.gave_the_offers() and are_from(old supplies, catalog) {
+      are_from(supplies, catalog)
+        and (not catalog.gave_the_quotes() or is_never_outranked(result.0, supplies, catalog))
+    }
+  }
+
   quotes = Quotes.new(max(limits.max_quotes, supplies.size))
   var asker = Asker { quotes, budget: Budget.new(limits) }
   plan = find_plan(edit supplies, edit listings, edit asker) catch e {
@@ -315,20 +344,53 @@ fn find_plan(edit supplies: [Supply], edit listings: Set<Int>, edit asker: Asker
   // Time may run out at any further page, so the copies that have been read are tried first.
   claim before Storefront.offers(_, _) { try_copies returned _ }
 
+  claim have_same_wants(supplies, old supplies)
+  claim if succeeds { result.size == supplies.size }
+  claim asker.quotes.adds_only_answers(old asker.quotes)
+  claim every catalog: Catalog {
+    if succeeds and catalog.gave_the_offers() and are_from(old supplies, catalog) {
+      are_from(supplies, catalog)
+        and (not asker.quotes.is_from(catalog) or is_never_outranked(result, supplies, catalog))
+    }
+  }
+
   var plan = first_plan(supplies, edit asker.quotes)
   var pages = supplies.size
   var waiting = List.filled_by(supplies.size, title => title)
   while plan.has(none) {
+    invariant every at, supply in supplies { waiting.has(at) or supply.is_complete }
+    invariant every catalog: Catalog {
+      if catalog.gave_the_offers() and are_from(old supplies, catalog) {
+        are_from(supplies, catalog)
+      }
+    }
+
     try_copies(edit plan, copies_of(supplies), edit asker)
     if not plan.has(none) { break }
     if waiting.is_empty() {
       settle_titles(edit plan, copies_of(supplies), edit asker)
+      proof nothing_is_unread(plan, supplies, copies_of(supplies), asker.quotes)
       break
     }
 
     next_try = 2 * pages
     while pages < next_try and not waiting.is_empty() {
-      for title in waiting { supplies[title].read_page(edit listings) }
+      invariant every catalog: Catalog {
+        if catalog.gave_the_offers() and are_from(old supplies, catalog) {
+          are_from(supplies, catalog)
+        }
+      }
+
+      for title in waiting {
+        invariant every catalog: Catalog {
+          if catalog.gave_the_offers() and are_from(old supplies, catalog) {
+            are_from(supplies, catalog)
+          }
+        }
+
+        supplies[title].read_page(edit listings)
+      }
+
       pages += waiting.size
       waiting.retain(title => not supplies[title].is_complete)
     }
@@ -339,6 +401,9 @@ fn find_plan(edit supplies: [Supply], edit listings: Set<Int>, edit asker: Asker
 
 // Quotes each parcel of the basket that has the cheapest copies, and keeps those that are accepted.
 fn first_plan(supplies: [Supply], edit quotes: Quotes) -> Plan {
+  claim if succeeds { result.size == supplies.size }
+  claim quotes.adds_only_answers(old quotes)
+
   cheapest = supplies.map(supply => supply.copies[0])
   bill = Bill.below(Int.max_value(), cheapest, edit quotes)
   if bill is none and not quotes.has_refusal { fail Problem.total_too_large }
@@ -365,9 +430,26 @@ fn never_accepted(supplies: [Supply], quotes: Quotes) -> List<Text> {
 
 // Drops the supplies of the titles that the plan lacks. Returns its copies, and those titles.
 fn keep_titles(edit supplies: List<Supply>, plan: Plan) -> (List<Offer>, List<Text>) {
+  proved require plan.size == supplies.size and are_distinct(wants_of(supplies))
+  claim every supply in supplies { (old supplies).has(supply) }
+  claim result.0.size == supplies.size
+  claim are_split(wants_of(old supplies), wants_of(supplies), result.1)
+  claim every at, supply in old supplies { result.1.has(supply.want.title) == (plan[at] is none) }
+  claim every title: Text {
+    supplies.count(supply => supply.want.title == title) + result.1.count_of(title)
+      == (old supplies).count(supply => supply.want.title == title)
+  }
+
   var chosen = List<Offer>(), unshippable = List<Text>()
   all = replace(edit supplies, [])
+  spec wants = wants_of(all)
   for at, supply in take all {
+    invariant every other, want in wants {
+      unshippable.has(want.title) == (other < at and plan[other] is none)
+    }
+
+    invariant are_split(wants[..at], wants_of(supplies), unshippable)
+
     if plan[at] is some(offer) {
       chosen.push(offer)
       supplies.push(supply)
@@ -381,6 +463,7 @@ fn keep_titles(edit supplies: List<Supply>, plan: Plan) -> (List<Offer>, List<Te
 
 // Starts from a basket that ships. The prices of the cheapest copies are the first lower bound.
 fn start_search(supplies: [Supply], chosen: [Offer], take asker: Asker) -> Search {
+  proved require chosen.size == supplies.size
   claim if succeeds { is_unstarted(result, supplies) }
   claim if succeeds { result.quotes.adds_only_answers(old asker.quotes) }
 
@@ -388,6 +471,8 @@ fn start_search(supplies: [Supply], chosen: [Offer], take asker: Asker) -> Searc
   picks: List<Size> = List.filled_by(supplies.size, at => {
     supplies[at].copies.find(chosen[at]) else panic("a plan has only copies that were read")
   })
+
+  proof pays_lowest_prices(chosen, supplies, supplies.size)
 
   Search {
     quotes: asker.quotes,

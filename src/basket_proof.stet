@@ -116,3 +116,96 @@ proof fn pays_lowest_prices(chosen: [Offer], supplies: [Supply], end: Int) {
 
   if end > 0 { pays_lowest_prices(chosen, supplies, end - 1) }
 }
+
+// The rest is about which titles are kept.
+
+spec fn wants_of(supplies: [Supply]) -> [Want] { supplies.map(supply => supply.want) }
+
+spec fn have_same_wants(supplies: [Supply], earlier: [Supply]) -> Bool {
+  supplies.size == earlier.size and every at, supply in supplies { supply.want == earlier[at].want }
+}
+
+spec fn are_distinct(wants: [Want]) -> Bool {
+  every at, want in wants {
+    every earlier in 0..at { wants[earlier].title != want.title }
+  }
+}
+
+// Each title is either kept or unshippable, and both lists are in order.
+spec fn are_split(wants: [Want], kept: [Want], unshippable: [Text]) -> Bool {
+  kept == wants.filter(want => not unshippable.has(want.title))
+    and unshippable == wants.filter(want => unshippable.has(want.title)).map(want => want.title)
+}
+
+// No basket that ships has a title that the plan lacks, along with all of its earlier ones.
+spec fn is_never_outranked(plan: [Offer?], supplies: [Supply], catalog: Catalog) -> Bool {
+  every other: Plan {
+    every title in 0..plan.size {
+      not (catalog.suits_all(wants_of(supplies), other)
+        and ships(other, catalog)
+        and outranks_at(title, other, plan))
+    }
+  }
+}
+
+// Once every offer has been read, what's settled among the copies is settled for the catalog.
+proof fn nothing_is_unread(
+  plan: [Offer?],
+  supplies: [Supply],
+  copies: [List<Offer>],
+  quotes: Quotes,
+) {
+  require copies.size == supplies.size and is_settled(plan, plan.size, copies, quotes)
+  require every at, supply in supplies { supply.is_complete and copies[at] == supply.copies }
+  claim every catalog: Catalog {
+    if are_from(supplies, catalog) and quotes.is_from(catalog) {
+      is_never_outranked(plan, supplies, catalog)
+    }
+  } by {
+    prove every other: Plan {
+      if catalog.suits_all(wants_of(supplies), other) and ships(other, catalog) {
+        is_among(other, copies) and not is_refused(other, quotes)
+      }
+    } by {
+      refusal_is_real(other, quotes, catalog)
+    }
+  }
+}
+
+proof fn counted_once(wants: [Want]) {
+  require every title: Text { wants.count(want => want.title == title) <= 1 }
+  claim are_distinct(wants)
+
+  prove every at, want in wants {
+    every earlier in 0..at { wants[earlier].title != want.title }
+  } by {
+    prove wants[..at].count(each => each.title == want.title)
+        + wants[at..].count(each => each.title == want.title)
+      <= 1
+    prove wants[at..].count(each => each.title == want.title) >= 1
+  }
+}
+
+proof fn unshippable_unless_outranked(
+  titles: [Text],
+  plan: [Offer?],
+  supplies: [Supply],
+  catalog: Catalog,
+) {
+  require plan.size == supplies.size and is_never_outranked(plan, supplies, catalog)
+  require every at, supply in supplies { titles.has(supply.want.title) == (plan[at] is none) }
+  claim are_unshippable(titles, wants_of(supplies), catalog)
+
+  prove every other: Plan {
+    every at in 0..plan.size {
+      if catalog.suits_all(wants_of(supplies), other)
+          and ships(other, catalog)
+          and plan[at] is none
+          and other[at] is not none {
+        any earlier in 0..at { other[earlier] is none and plan[earlier] is not none }
+      }
+    }
+  } by {
+    prove not outranks_at(at, other, plan)
+  }
+}

@@ -22,6 +22,8 @@ pub fn parcel_from(seller: Int, plan: [Offer?]) -> List<Offer> {
 }
 
 pub spec fn parcel(seller: Int, plan: [Offer?]) -> [Offer] {
+  claim every offer in result { offer.seller == seller and plan.has(offer) }
+
   if plan.is_empty() { return [] }
   earlier = parcel(seller, plan[..plan.size - 1])
   if plan[plan.size - 1] is some(offer) and offer.seller == seller {
@@ -45,6 +47,17 @@ pub spec fn is_refused(plan: [Offer?], quotes: Quotes) -> Bool {
   any seller: Int { quotes.known.get(parcel(seller, plan)) is some(:refused) }
 }
 
+// More quotes never take a refusal back.
+proof fn refusal_lasts(plan: [Offer?], earlier: Quotes, later: Quotes) {
+  about is_refused(plan, earlier), later.keeps(earlier)
+  claim if later.keeps(earlier) and is_refused(plan, earlier) { is_refused(plan, later) }
+}
+
+pub proof fn refusal_is_real(plan: [Offer?], quotes: Quotes, catalog: Catalog) {
+  require quotes.is_from(catalog) and ships(plan, catalog)
+  claim not is_refused(plan, quotes)
+}
+
 pub spec fn is_among(plan: [Offer?], copies: [List<Offer>]) -> Bool {
   plan.size == copies.size and every title, pick in plan {
     if pick is some(offer) { copies[title].has(offer) }
@@ -58,4 +71,13 @@ pub spec fn outranks_at(title: Int, rival: [Offer?], plan: [Offer?]) -> Bool {
     and rival[title] is not none
     and plan[title] is none
     and every earlier in 0..title { plan[earlier] is none or rival[earlier] is not none }
+}
+
+// Any rival that outranks the plan at a title before `end` is known to be refused.
+pub spec fn is_settled(plan: [Offer?], end: Int, copies: [List<Offer>], quotes: Quotes) -> Bool {
+  every rival: Plan {
+    every title in 0..end {
+      if is_among(rival, copies) and outranks_at(title, rival, plan) { is_refused(rival, quotes) }
+    }
+  }
 }

@@ -49,6 +49,11 @@ pub spec fn Quotes.keeps(self, earlier: Quotes) -> Bool {
   every copies, quote in earlier.known { @known.get(copies) == quote }
 }
 
+// It has all the earlier quotes, and any others are the storefront's.
+pub spec fn Quotes.grows_from(self, earlier: Quotes) -> Bool {
+  @keeps(earlier) and @adds_only_answers(earlier)
+}
+
 pub spec fn Quotes.is_from(self, catalog: Catalog) -> Bool {
   every copies, quote in @known {
     copies.size > 0 and quote == catalog.quote(copies[0].seller, copies)

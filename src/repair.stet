@@ -5,9 +5,11 @@
 // same for the titles that they had. A guess usually places those at once, but only the parcels
 // that are tried one by one rule anything out.
 
+part repair_proof
+
 import ./books { Offer }
 import ./budget { Budget }
-import ./plan { Plan, is_among, is_refused, outranks_at, parcel_from }
+import ./plan { Plan, is_among, is_refused, is_settled, parcel, parcel_from }
 import ./quotes { Quotes }
 
 // Asks sellers about parcels, within the limits that the rest of the search has to keep to as well.
@@ -52,10 +54,13 @@ fn progress_bytes(title_count: Size) -> Int { 9 * title_count + 100 }
 // Looking up a parcel takes about as long as this many steps, whatever its size.
 const steps_per_parcel = 20
 
-fn Asker.is_accepted(edit self, parcel: [Offer]) -> Bool {
-  @budget.spend(steps_per_parcel + parcel.size)
+fn Asker.is_accepted(edit self, copies: [Offer]) -> Bool {
+  claim @quotes.grows_from(old @quotes)
+  claim if succeeds and not result { @quotes.known.get(copies) is some(:refused) }
+
+  @budget.spend(steps_per_parcel + copies.size)
   @budget.check_memory(@quotes.bytes)
-  @quotes.ask(parcel) != :refused
+  @quotes.ask(copies) != :refused
 }
 
 // A title that's hard to place mustn't use up the limits, since the next page may have an easy
@@ -65,6 +70,7 @@ const quick_tries = 100
 // Adds what titles it can to a plan that ships. It rules nothing out, so it's free to guess.
 pub fn try_copies(edit plan: Plan, copies: [List<Offer>], edit asker: Asker) {
   claim asker.quotes.adds_only_answers(old asker.quotes)
+  claim plan.size == old plan.size
 
   asker.fill(edit plan, List.filled(plan.size, true), copies)
   if not plan.has(none) { return }
@@ -83,18 +89,13 @@ pub fn try_copies(edit plan: Plan, copies: [List<Offer>], edit asker: Asker) {
 // `copies` has to have every acceptable copy, since any might get a parcel accepted.
 pub fn settle_titles(edit plan: Plan, copies: [List<Offer>], edit asker: Asker) {
   claim asker.quotes.adds_only_answers(old asker.quotes)
-  claim if succeeds {
-    every rival: Plan {
-      every title in 0..plan.size {
-        if is_among(rival, copies) and outranks_at(title, rival, plan) {
-          is_refused(rival, asker.quotes)
-        }
-      }
-    }
-  }
+  claim plan.size == old plan.size
+  claim if succeeds { is_settled(plan, plan.size, copies, asker.quotes) }
 
   stock = stock_of(copies)
   for title in 0..plan.size {
+    invariant plan.size == old plan.size and is_settled(plan, title, copies, asker.quotes)
+
     if plan[title] is not none { continue }
     required = List.filled_by(plan.size, at => at == title or (at < title and plan[at] is not none))
     plan = asker.solve(Task { copies, stock, base: plan, required }) else continue
@@ -102,9 +103,18 @@ pub fn settle_titles(edit plan: Plan, copies: [List<Offer>], edit asker: Asker) 
 }
 
 fn stock_of(copies: [List<Offer>]) -> Map<Int, List<Held>> {
+  claim is_stock_of(result, copies)
+
   var stock = Map<Int, List<Held>>()
   for title, offers in copies {
-    for offer in offers {
+    invariant is_stock_of(stock, copies[..title])
+
+    for at, offer in offers {
+      invariant is_stock_of(stock, copies[..title])
+      invariant every done in offers[..at] {
+        stock.get(done.seller) is some(own) and is_listed(title, done, own, 0)
+      }
+
       stock.get_or_insert(offer.seller, []).push(Held { title, offer })
     }
   }
@@ -117,8 +127,21 @@ const parcel_sizes: List<Size?> = [2, 3, none]
 
 // Returns a plan that ships and has the required titles, or none if it finds none.
 fn Asker.solve(edit self, task: Task) -> Plan? {
-  for max_books in parcel_sizes {
-    var draft = Draft { picks: List.filled(task.copies.size, none) }
+  proved require is_stock_of(task.stock, task.copies)
+  claim @quotes.grows_from(old @quotes)
+  claim if succeeds and result is some(plan) { has_titles(plan, task.required) }
+  claim if succeeds and result is none {
+    every rival: Plan {
+      if task.covers(rival) { is_refused(rival, @quotes) }
+    }
+  }
+
+  for at, max_books in parcel_sizes {
+    invariant every rival: Plan {
+      if task.covers(rival) and at == parcel_sizes.size { is_refused(rival, @quotes) }
+    }
+
+    var draft = Draft { picks: List.filled(task.required.size, none) }
     if @finish(Task { ..task, max_books }, edit draft) is some(plan) { return plan }
   }
 
@@ -128,6 +151,20 @@ fn Asker.solve(edit self, task: Task) -> Plan? {
 // Tries each way to add parcels from other sellers to the draft.
 // allow(may-not-terminate): Each level gives the draft a title that it lacked.
 fn Asker.finish(edit self, task: Task, edit draft: Draft) -> Plan? {
+  proved require draft.is_sound(task, @quotes)
+  claim @quotes.grows_from(old @quotes)
+  claim if succeeds and result is some(plan) { has_titles(plan, task.required) }
+  claim if succeeds and result is none {
+    draft.picks == old draft.picks
+      and draft.sellers == old draft.sellers
+      and are_dead(draft.dead_ends, task, @quotes)
+      and every rival: Plan {
+        if task.covers(rival) and has_reached(rival, draft.progress()) {
+          is_refused(rival, @quotes)
+        }
+      }
+  }
+
   progress = draft.progress()
   if draft.dead_ends.has(progress) { return none }
 
@@ -136,7 +173,18 @@ fn Asker.finish(edit self, task: Task, edit draft: Draft) -> Plan? {
     :missing(hardest) => hardest
   }
 
-  for offer in task.copies[title] {
+  for at, offer in task.copies[title] {
+    invariant @quotes.grows_from(old @quotes) and are_dead(draft.dead_ends, task, @quotes)
+    invariant draft.picks == old draft.picks and draft.sellers == old draft.sellers
+    invariant every rival: Plan {
+      if task.covers(rival)
+          and has_reached(rival, progress)
+          and rival[title] is some(theirs)
+          and task.copies[title][..at].has(theirs) {
+        is_refused(rival, @quotes)
+      }
+    }
+
     @budget.spend(draft.sellers.size + 1)
     if draft.sellers.has(offer.seller) { continue }
     draft.sellers.push(offer.seller)
@@ -153,17 +201,53 @@ fn Asker.finish(edit self, task: Task, edit draft: Draft) -> Plan? {
 
 // Tries a seller's parcel as it is, and with each choice of its copies from `first` on.
 fn Asker.pack(edit self, task: Task, edit draft: Draft, seller: Int, first: Size) -> Plan? {
+  proved require draft.is_sound(task, @quotes) and draft.sellers.has(seller)
+  claim @quotes.grows_from(old @quotes)
+  claim if succeeds and result is some(plan) { has_titles(plan, task.required) }
+  claim if succeeds and result is none {
+    draft.picks == old draft.picks
+      and draft.sellers == old draft.sellers
+      and are_dead(draft.dead_ends, task, @quotes)
+      and every rival: Plan {
+        if task.covers(rival)
+            and is_packing(rival, task, draft.picks, draft.sellers, seller, first) {
+          is_refused(rival, @quotes)
+        }
+      }
+  }
+
   if draft.tries == task.max_tries { return none }
   draft.tries += 1
-  parcel = parcel_from(seller, draft.picks)
-  if not @strands_a_title(task, draft) and @is_accepted(parcel) {
+  packed = parcel_from(seller, draft.picks)
+  if not @strands_a_title(task, draft) and @is_accepted(packed) {
     if @finish(task, edit draft) is some(plan) { return plan }
   }
 
-  if parcel.size == task.max_books { return none }
+  prove every rival: Plan {
+    if task.covers(rival)
+        and is_packing(rival, task, draft.picks, draft.sellers, seller, first)
+        and is_packed(rival, draft.picks, seller) {
+      is_refused(rival, @quotes)
+    }
+  } by {
+    same_parcel(rival, draft.picks, seller)
+    prove has_reached(rival, draft.progress())
+  }
+
+  if packed.size == task.max_books { return none }
   own = task.stock[seller]
   @budget.spend(own.size - first)
   for at in first..own.size {
+    invariant @quotes.grows_from(old @quotes) and are_dead(draft.dead_ends, task, @quotes)
+    invariant draft.picks == old draft.picks and draft.sellers == old draft.sellers
+    invariant every rival: Plan {
+      if task.covers(rival) and is_packing(rival, task, draft.picks, draft.sellers, seller, first) {
+        is_refused(rival, @quotes)
+          or (is_packing(rival, task, draft.picks, draft.sellers, seller, at)
+            and not is_packed(rival, draft.picks, seller))
+      }
+    }
+
     held = own[at]
     if draft.picks[held.title] is not none { continue }
     draft.picks[held.title] = held.offer
@@ -176,6 +260,17 @@ fn Asker.pack(edit self, task: Task, edit draft: Draft, seller: Int, first: Size
 
 // Says whether the draft lacks a required title that only its own sellers have.
 fn Asker.strands_a_title(edit self, task: Task, draft: Draft) -> Bool {
+  proved require draft.picks.size == task.required.size
+  claim identical(@quotes, old @quotes)
+  claim if succeeds and result {
+    any title, is_required in task.required {
+      is_required
+        and draft.picks[title] is none
+        and task.copies.get(title) is some(offers)
+        and every offer in offers { draft.sellers.has(offer.seller) }
+    }
+  }
+
   @budget.spend(steps_per_parcel + task.required.size)
   for title, is_required in task.required {
     if not is_required or draft.picks[title] is not none { continue }
@@ -193,6 +288,16 @@ type Guess = found(Plan) | missing(Size)
 // Adds to the draft the base's parcels that it leaves whole, and fills in the rest. If required
 // titles are still missing, it names the one with the fewest copies.
 fn Asker.guess(edit self, task: Task, draft: Draft) -> Guess {
+  proved require draft.picks.size == task.required.size
+  claim @quotes.grows_from(old @quotes)
+  claim if succeeds {
+    match result {
+      :found(plan) => has_titles(plan, task.required)
+      :missing(title) =>
+        title < task.required.size and task.required[title] and draft.picks[title] is none
+    }
+  }
+
   var broken = Set.of(draft.sellers)
   for title, pick in task.base {
     if pick is some(offer) and draft.picks[title] is not none { broken.add(offer.seller) }
@@ -203,9 +308,14 @@ fn Asker.guess(edit self, task: Task, draft: Draft) -> Guess {
     if pick is some(offer) and not broken.has(offer.seller) { plan[title] = offer }
   }
 
+  prove every title, pick in draft.picks { pick is none or plan[title] is not none }
   @fill(edit plan, task.required, task.copies)
   var hardest: Size? = none
   for title, is_required in task.required {
+    invariant if hardest is some(other) {
+      other < title and task.required[other] and plan[other] is none
+    }
+
     if not is_required or plan[title] is not none { continue }
     if hardest is some(other) and task.copies[other].size <= task.copies[title].size { continue }
     hardest = title
@@ -217,6 +327,10 @@ fn Asker.guess(edit self, task: Task, draft: Draft) -> Guess {
 // Gives each required title that's missing the cheapest copy that its seller will ship, along with
 // what it already has in the plan.
 fn Asker.fill(edit self, edit plan: Plan, required: [Bool], copies: [List<Offer>]) {
+  claim @quotes.grows_from(old @quotes)
+  claim plan.size == old plan.size
+  claim every title, pick in old plan { pick is none or plan[title] is not none }
+
   @budget.spend(steps_per_parcel * plan.size)
   var parcels = Map<Int, List<Held>>()
   for title, pick in plan {
@@ -228,15 +342,15 @@ fn Asker.fill(edit self, edit plan: Plan, required: [Bool], copies: [List<Offer>
   for title, is_required in required {
     if not is_required or plan[title] is not none { continue }
     for offer in copies[title] {
-      edit parcel = parcels.get_or_insert(offer.seller, [])
-      at = parcel.partition_point(held => held.title < title)
-      parcel.insert(at, Held { title, offer })
-      if @is_accepted(parcel.map(held => held.offer)) {
+      edit packed = parcels.get_or_insert(offer.seller, [])
+      at = packed.partition_point(held => held.title < title)
+      packed.insert(at, Held { title, offer })
+      if @is_accepted(packed.map(held => held.offer)) {
         plan[title] = offer
         break
       }
 
-      _ = parcel.remove(at)
+      _ = packed.remove(at)
     }
   }
 }
