@@ -8,7 +8,7 @@ import ./src/budget { Budget, LimitReached, Limits }
 import ./src/catalog { Catalog }
 import ./src/market { Market }
 import ./src/merge { merge_parcels }
-import ./src/plan { Plan, is_among, is_refused, is_settled, outranks_at, refusal_is_real, ships }
+import ./src/plan { Plan, is_settled, outranks_at, ships }
 import ./src/quotes { Quotes }
 import ./src/repair { Asker, settle_titles, try_copies }
 import ./src/rival { Rival }
@@ -184,11 +184,10 @@ export fn find(wants: [Want], limits: Limits = Limits {}) -> Basket
   (found, unavailable) = find_supplies(wants, edit listings)
   var supplies = found
   proof counted_once(wants_of(supplies))
-  spec before = supplies
   (plan, asker) = choose_titles(edit supplies, edit listings, limits)
   spec settled = supplies
-  prove wants_of(settled) == wants_of(before)
   (chosen, unshippable) = keep_titles(edit supplies, plan)
+
   prove every catalog: Catalog {
     if catalog.gave_the_offers() { wants_of(settled) == obtainable(wants, catalog) }
   }

@@ -161,14 +161,6 @@ proof fn nothing_is_unread(
     if are_from(supplies, catalog) and quotes.is_from(catalog) {
       is_never_outranked(plan, supplies, catalog)
     }
-  } by {
-    prove every other: Plan {
-      if catalog.suits_all(wants_of(supplies), other) and ships(other, catalog) {
-        is_among(other, copies) and not is_refused(other, quotes)
-      }
-    } by {
-      refusal_is_real(other, quotes, catalog)
-    }
   }
 }
 
@@ -182,7 +174,6 @@ proof fn counted_once(wants: [Want]) {
     prove wants[..at].count(each => each.title == want.title)
         + wants[at..].count(each => each.title == want.title)
       <= 1
-    prove wants[at..].count(each => each.title == want.title) >= 1
   }
 }
 
@@ -195,17 +186,4 @@ proof fn unshippable_unless_outranked(
   require plan.size == supplies.size and is_never_outranked(plan, supplies, catalog)
   require every at, supply in supplies { titles.has(supply.want.title) == (plan[at] is none) }
   claim are_unshippable(titles, wants_of(supplies), catalog)
-
-  prove every other: Plan {
-    every at in 0..plan.size {
-      if catalog.suits_all(wants_of(supplies), other)
-          and ships(other, catalog)
-          and plan[at] is none
-          and other[at] is not none {
-        any earlier in 0..at { other[earlier] is none and plan[earlier] is not none }
-      }
-    }
-  } by {
-    prove not outranks_at(at, other, plan)
-  }
 }

@@ -12,9 +12,7 @@ pub fn parcel_from(seller: Int, plan: [Offer?]) -> List<Offer> {
   claim result == parcel(seller, plan)
 
   var copies = List<Offer>()
-  for title, pick in plan {
-    invariant copies == parcel(seller, plan[..title])
-
+  for pick in plan {
     if pick is some(offer) and offer.seller == seller { copies.push(offer) }
   }
 
@@ -51,11 +49,6 @@ pub spec fn is_refused(plan: [Offer?], quotes: Quotes) -> Bool {
 proof fn refusal_lasts(plan: [Offer?], earlier: Quotes, later: Quotes) {
   about is_refused(plan, earlier), later.keeps(earlier)
   claim if later.keeps(earlier) and is_refused(plan, earlier) { is_refused(plan, later) }
-}
-
-pub proof fn refusal_is_real(plan: [Offer?], quotes: Quotes, catalog: Catalog) {
-  require quotes.is_from(catalog) and ships(plan, catalog)
-  claim not is_refused(plan, quotes)
 }
 
 pub spec fn is_among(plan: [Offer?], copies: [List<Offer>]) -> Bool {

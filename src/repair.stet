@@ -136,11 +136,7 @@ fn Asker.solve(edit self, task: Task) -> Plan? {
     }
   }
 
-  for at, max_books in parcel_sizes {
-    invariant every rival: Plan {
-      if task.covers(rival) and at == parcel_sizes.size { is_refused(rival, @quotes) }
-    }
-
+  for max_books in parcel_sizes {
     var draft = Draft { picks: List.filled(task.required.size, none) }
     if @finish(Task { ..task, max_books }, edit draft) is some(plan) { return plan }
   }

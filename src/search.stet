@@ -125,6 +125,8 @@ fn Search.rule_out_below(edit self, ceiling: Kurus, market: Market) {
   }
 
   @lower_bound = @cutoff(ceiling)
+
+  // By now a rival has every title, and no partial basket does.
   prove every rival: Rival {
     if rival.is_from(market) { not leads_to(frontier, rival, market.seller_count) }
   }
