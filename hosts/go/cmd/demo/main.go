@@ -27,14 +27,15 @@ var readingList = []basket.Want{
 	{Title: "Huzur"},
 	{Title: "Çalıkuşu"},
 	{Title: "Aylak Adam", NewestEdition: 1},
+	{Title: "Yaban"},
 }
 
 func marketplace() *shop.Shop {
 	s := shop.New()
 	s.Tariffs[kadikoy] = shop.Tariff{Fee: 64_90, FreeFrom: 500_00}
-	s.Tariffs[beyazit] = shop.Tariff{Fee: 44_90, PerBook: 5_00}
+	s.Tariffs[beyazit] = shop.Tariff{Fee: 44_90, PerBook: 5_00, MaxBooks: 3}
 	s.Tariffs[kizilay] = shop.Tariff{Fee: 59_99}
-	s.Tariffs[alsancak] = shop.Tariff{Fee: 54_50, FreeFrom: 750_00}
+	s.Tariffs[alsancak] = shop.Tariff{Fee: 54_50, FreeFrom: 750_00, Minimum: 150_00}
 
 	list := func(title string, seller int64, price basket.Kurus, condition basket.Condition, edition int) {
 		s.List(title, basket.Offer{Seller: seller, Price: price, Condition: condition, Edition: edition})
@@ -51,6 +52,7 @@ func marketplace() *shop.Shop {
 	list("Huzur", kizilay, 74_75, basket.VeryGood, 15)
 	list("Çalıkuşu", beyazit, 35_25, basket.Good, 0)
 	list("Aylak Adam", alsancak, 48_00, basket.Good, 7)
+	list("Yaban", alsancak, 30_00, basket.Good, 0)
 	return s
 }
 
@@ -75,6 +77,9 @@ func main() {
 
 	for _, title := range found.Unavailable {
 		fmt.Println("Unavailable:", title)
+	}
+	for _, title := range found.Unshippable {
+		fmt.Println("Unshippable:", title)
 	}
 	if found.Outcome == basket.Cheapest {
 		fmt.Printf("Total: %v, and no basket is cheaper\n", found.Total)

@@ -13,5 +13,6 @@ func Example() {
 	//   Çalıkuşu           35,25 TL
 	//   shipping           54,90 TL
 	// Unavailable: Aylak Adam
+	// Unshippable: Yaban
 	// Total: 662,15 TL, and no basket is cheaper
 }
