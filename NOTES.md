@@ -1,7 +1,8 @@
 # Notes
 
 ## Open questions about the spec
-None.
+- Is it all right that some lists of a dozen titles with 200 offers each aren't settled within the default limits? The ticket says that they are. But a refusal says nothing about a larger parcel, so each parcel that could make a cheaper basket has to be quoted, and one large seller with a cap can have hundreds of thousands. Rule 5 wins: such a search returns its basket with "quote limit". A way to refuse "any parcel of this many books or more" would mend that.
+- If the context ends during the first pages, should the error give the titles that haven't been read yet? It doesn't, since they aren't known to have an acceptable copy. It gives all those that are, as none has been quoted.
 
 ## Rules that must always hold
 1. Each title is bought, unavailable or unshippable, exactly once. It's unavailable only if it has no acceptable copy. It's unshippable only if no basket that ships, from offers read or unread, has it along with the earlier titles that I got.
@@ -13,6 +14,7 @@ None.
 
 ## Other rules
 - Each seller sends one parcel, and may refuse it. A refusal says nothing about any other parcel, larger or smaller. It counts as a quote, and isn't asked for again. A basket ships if none of its parcels is refused.
+- In Go, a refusal is `ErrRefused`, or an error that wraps it, from `Quote`. It's an answer even if the context has ended. From `Offers` it's an error like any other.
 - Going down the list, a title is kept if some basket that ships has it along with every title kept before it. That basket may have later titles too. So earlier titles win, whatever they cost.
 - Just the kept titles are bought. The others that have an acceptable copy are unshippable, in list order. If none is kept, the empty basket is the cheapest.
 - If a limit or the context stops a search before it knows the kept titles and has a basket of them that ships, the call fails. The error says what stopped it, and gives in list order the titles with an acceptable copy that were in no accepted parcel.
@@ -21,17 +23,18 @@ None.
 - A copy whose edition isn't given only suits a buyer who has no edition limit.
 - A list is refused if it names a title twice, or if a title's oldest edition is after its newest.
 - A search fails if the offers that it reads are out of price order, or have a listing twice. That includes a listing under two wanted titles, as an omnibus would be. Offers that are too dear to matter may never be read, and so aren't checked.
-- A negative price, quote, edition or limit, an unknown condition, or a title that isn't UTF-8 ends the call with `ErrAborted`. So does running out of stack, which takes tens of thousands of titles from one seller.
+- A negative price, quote, edition or limit, an unknown condition, or a title that isn't UTF-8 ends the call with `ErrAborted`. So does running out of stack, which takes tens of thousands of titles from one seller, or thousands that have to be moved to make room for one.
 - A parcel's copies are quoted and returned in the order of the buyer's list.
 - The first basket has the cheapest acceptable copy of each title. All its parcels are quoted, whatever the limits.
-- If the first basket doesn't ship, other copies that have been read are tried before a further page is asked for. That try needn't cover every basket, and counts against the limits.
+- If the first basket doesn't ship, other copies that have been read are tried before a further page is asked for. That try needn't cover every basket, and counts against the limits. It's made again after each turn of pages that has doubled their number, and when reading ends.
+- Any offer might get a parcel accepted, so every offer of every title is read before a title is called unshippable.
 - A total of 2^63 - 1 kuruş or more may fail the call, if it's the first basket's or that of the first found that ships, even if another basket is fine. It never makes a title unshippable.
 - The first pages are those that the first basket needed, and any other is a further page. Further pages are read in turns, one for each title that still needs one, in the order of the list. A title needs none once its offers end. Nor does it once there's a basket that ships, and its offers are so dear that, with the cheapest copies of the other titles, they'd cost as much as the first such basket.
 - In a merge, one seller takes over each parcel whose titles it has, at its cheapest copies, if their extra price is less than that parcel's shipping. Two parcels are enough, and one may be its own. The merge that saves the most is made, until none saves anything. One whose parcel is refused isn't made.
 - Parcels are merged among the copies that have been read: before the next page once a basket ships, again at the latest when the number of pages read has doubled, and when reading ends. Each time starts from the best basket so far.
 - Merging counts against the limits, and stops when the context ends. Reading offers doesn't count, but a search that reaches a limit asks for no more pages.
 - A dozen titles with hundreds of offers each should be settled within the default limits. So should a dozen with 200 offers each where a third of the sellers have a 150 TL minimum and a third ship three books at most, even if one title's only copy is refused by a seller with no other wanted title. Without that title they get a basket within 2 s, with pages of 20 that take 20 ms and quotes that take 2 ms. A larger shop, or a seller with many similar copies, may reach a limit and say so.
-- A stopped search returns the cheapest basket that it has priced as a whole. Parcels that it quoted for different baskets might make a cheaper one.
+- A search that's stopped after it has a basket returns the cheapest that it has priced as a whole. Parcels that it quoted for different baskets might make a cheaper one.
 - A storefront's error fails the call even if there's a basket already, unless the context has ended too. A context has ended once its deadline has passed, even if its `Err` is still nil.
 - A storefront's panic passes up through `Find`.
 - Among baskets that cost the same, the first that's found is kept. A better condition doesn't break a tie.

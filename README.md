@@ -2,7 +2,7 @@
 
 Finds the cheapest basket of used books, shipping included, for a storefront written in Go.
 
-You give it a buyer's titles, each with limits on condition and edition. It reads your offers in price order, and asks you to quote whole parcels, so free-shipping deals and any other tariff work. It returns the best basket that it found, a lower bound on the cost, and the titles that can't be had. Money is in whole kuruş.
+You give it a buyer's titles, each with limits on condition and edition. It reads your offers in price order, and asks you to quote whole parcels, so free-shipping deals and any other tariff work. It returns the best basket that it found, a lower bound on the cost, and the titles that can't be had or can't be shipped. Money is in whole kuruş.
 
 ## Build it and run the demo
 You need Go 1.24 or later, and a C compiler for cgo.
@@ -11,7 +11,7 @@ You need Go 1.24 or later, and a C compiler for cgo.
     cd hosts/go
     go run ./cmd/demo
 
-The demo buys a reading list from four sellers. It takes a dearer İnce Memed, which just earns free shipping:
+The demo buys a reading list from four sellers. It takes a dearer İnce Memed, which just earns free shipping. The only Yaban is at a seller with a 150 TL minimum, who refuses it even with the other book that it could add:
 
     Kadıköy Sahaf
       Calculus          310,00 TL
@@ -23,6 +23,7 @@ The demo buys a reading list from four sellers. It takes a dearer İnce Memed, w
       Çalıkuşu           35,25 TL
       shipping           54,90 TL
     Unavailable: Aylak Adam
+    Unshippable: Yaban
     Total: 662,15 TL, and no basket is cheaper
 
 ## Call it from Go
@@ -32,7 +33,7 @@ The Go module in hosts/go is named `basket`. Point a `replace` line in your go.m
 type Storefront interface {
 	// The next page of a title's offers, cheapest first. An empty page ends them.
 	Offers(ctx context.Context, title string, skip int) ([]basket.Offer, error)
-	// What a seller charges to ship exactly these copies together.
+	// What a seller charges to ship exactly these copies together, or basket.ErrRefused.
 	Quote(ctx context.Context, seller int64, copies []basket.Offer) (basket.Kurus, error)
 }
 ```
@@ -50,7 +51,7 @@ fmt.Println(found.Total, found.LowerBound, found.Outcome == basket.Cheapest)
 
 Your answers have to agree with each other until `Find` returns, so read from one snapshot. Your methods run on the goroutine that called `Find`, as plain Go calls, and each costs about 20 µs on top of its own work. No parcel is quoted twice in a call, and any number of goroutines may call at once.
 
-A search that reaches a limit, or whose context ends, still returns its best basket. `Outcome` then says what stopped it, and `Total - LowerBound` is the most that the buyer could be overpaying. The default limits are 50,000 quotes, a billion steps and about 64 MiB, apart from the offers themselves. Those steps take a few seconds, or most of a minute for a list of 50,000 titles.
+A search that reaches a limit, or whose context ends, still returns its best basket if it has one. `Outcome` then says what stopped it, and `Total - LowerBound` is the most that the buyer could be overpaying. The default limits are 50,000 quotes, a billion steps and about 64 MiB, apart from the offers themselves. Those steps take a few seconds, or most of a minute for a list of 50,000 titles.
 
 Your pages may be slow. Once it has a first basket, the search merges parcels among the copies that it has read, before it asks for another page. It then reads a page of each title in turn, and merges again by the time that the number of pages has doubled. With 12 titles of 200 offers, pages of 20 that take 20 ms and a 2 s deadline, eight made-up lists ended with two to four parcels, 1 to 7% above the cheapest basket.
 
@@ -66,19 +67,48 @@ These are from made-up marketplaces, with the default limits and a storefront in
 | 16 | 30 | 200 | 400 | 3 s | cheapest |
 | 20 | 30 | 200 | 400 | 5 s | memory limit, 5% above the bound |
 
+## When a seller refuses a parcel
+Return `basket.ErrRefused` from `Quote`, wrapped if you like. The sample shop does that for a minimum order and a cap on books:
+
+```go
+if worth < tariff.Minimum || (tariff.MaxBooks > 0 && len(copies) > tariff.MaxBooks) {
+	return 0, basket.ErrRefused
+}
+```
+
+A refusal is about exactly those copies, and counts as a quote. The search goes on among the baskets that ship, which are those with no refused parcel. If none has every title, earlier titles in the list win, whatever they cost, and the others are in `found.Unshippable`. Every offer of every title is read before a title is left out, so allow time for all the pages.
+
+If a limit or the context stops the search before it knows which titles to keep and has a basket of them, the call fails:
+
+```go
+var stopped *basket.StoppedError
+if errors.As(err, &stopped) {
+	// Why it stopped, and the titles that no seller had accepted. Offer to search without them.
+	fmt.Println(stopped.Reason, stopped.Titles)
+}
+```
+
+These figures are for 12 titles of 200 offers from 800 sellers, of whom a third have a 150 TL minimum and a third ship three books at most:
+- About 96 lists in 100 are settled within the default limits, where 99 are if nobody refuses. Adding a title whose only copy is refused changed the outcome of none of 60 lists.
+- The rest return a basket with "quote limit". Nothing says that a seller who refuses four books will refuse five, so a large seller with a cap has to be asked about each parcel that could be cheaper. Where the largest seller had the cap, 5 lists of 60 needed 49,000 to 800,000 quotes from it alone.
+- With pages of 20 that take 20 ms, quotes that take 2 ms and a 2 s deadline, eight lists ended with two to five parcels, 1 to 8% above the cheapest basket.
+
+Showing that a title can't be shipped takes a quote for each parcel that could hold it. So the call may fail at a limit if a large seller refuses the only copy, or if thousands of titles are refused.
+
 ## What's proved
 These are claims on `find` in basket.stet, about the basket that it returns, however early the search stopped.
-- Each title is either bought or called unavailable, exactly once, and nothing else is bought. It's called unavailable exactly when the storefront has no acceptable copy of it.
+- Each title is bought, unavailable or unshippable, exactly once, and nothing else is bought. It's called unavailable exactly when the storefront has no acceptable copy of it.
+- A title is unshippable only if no basket that ships has it along with the earlier titles that were bought. That covers the offers that were never read, and baskets of any cost.
 - Each copy that's bought is one of the storefront's offers for that title, and meets the buyer's limits on condition and edition.
-- Each seller's copies are in one parcel, whose shipping is the storefront's quote for just those copies. The total is exactly the prices plus that shipping.
-- No basket that meets the buyer's limits costs less than the lower bound. That covers the offers that were never read, and whatever the parcels that were never quoted would cost.
-- A basket is called cheapest exactly when its total equals the lower bound, and then no basket is cheaper.
+- Each seller's copies are in one parcel, which the storefront accepts, and whose shipping is its quote for just those copies. The total is exactly the prices plus that shipping.
+- No basket of the same titles that meets the buyer's limits and ships costs less than the lower bound. That covers the offers that were never read, and whatever the parcels that were never quoted would cost.
+- A basket is called cheapest exactly when its total equals the lower bound, and then no such basket is cheaper.
 - A list that names a title twice, or whose oldest edition is after its newest, gets no basket.
 
-One more is a claim on `improve`, which does all the work after the first basket: it asks for no page until the merging has run once without being stopped. What the merging achieves is only tested.
+Two more are about when pages are asked for. `find_plan`, which looks for a basket that ships, asks for no further page until other copies have been tried once. `improve`, which does all the work after that, asks for none until the merging has run once without being stopped. What the trying and the merging achieve is only tested.
 
 ### Where the proofs stop
-- **They take the storefront at its word,** as src/catalog.stet spells out. Its pages have to come from one list for each title, in price order, with an empty page only at the end. Each parcel has to have one fee, which isn't negative. If a cheap offer hides behind dear ones that aren't read, nothing notices.
+- **They take the storefront at its word,** as src/catalog.stet spells out. Its pages have to come from one list for each title, in price order, with an empty page only at the end. Each parcel has to have one answer, which is a refusal or a fee that isn't negative. If a cheap offer hides behind dear ones that aren't read, nothing notices.
 - **A basket has one parcel from each seller,** with its copies in the order of the buyer's list. Other ways to pack it aren't compared.
 - **They're about calls that return a basket.** They don't say that a call will, or how near the bound and the total will be.
 - **They end at the Stet function.** The Go and C code is only tested.
@@ -89,13 +119,14 @@ One more is a claim on `improve`, which does all the work after the first basket
 - A search that isn't stopped ends with a basket whose total equals the bound. If it didn't, the call would panic, which Go reports as `ErrAborted`.
 
 ## What's only tested
-- That a fair request gets a basket, and that a dozen titles are settled within the default limits, in a few made-up marketplaces with up to 500 offers of each.
+- That a fair request gets a basket, and that a dozen titles are settled within the default limits, in a few made-up marketplaces with up to 500 offers of each, or 200 where sellers refuse parcels.
+- That a search that's stopped without a basket gives the right reason and titles, and has quoted all of the first basket unless time ran out.
 - That merging goes on until no merge saves anything, that it's done again as pages are read, and that titles take turns and are read no further than they could matter.
 - That a stopped search returns the best basket that it found, with the right reason, and keeps to its limits. One part of this is proved: when a new quote finishes a basket in the branch and bound, the best total is then no higher than that basket's.
-- That a storefront's error fails the call, that no parcel is quoted twice, and how ties fall.
+- That a storefront's error fails the call, that no parcel is quoted twice even if it's refused, and how ties fall.
 - All the Go and C code, including searches at the same time.
 
-The tests compare the library with two models that rule nothing out, under tariffs in which a larger parcel may cost less. One bills every basket of thousands of small shops. The other bills every parcel, in shops with a dozen titles or with hundreds of offers for each. Searches are also cut short by each limit, and by a storefront that runs out of time or breaks at each question in turn. Two more models say which pages are read, and whether a merge would still save anything when time runs out at each of them. The Go tests have a model of their own, a title with 100,000 offers, and a list of 60,000 titles that has to stop promptly.
+The tests compare the library with two models that rule nothing out, under tariffs in which a larger parcel may cost less. One bills every basket of thousands of small shops. The other bills every parcel, in shops with a dozen titles or with hundreds of offers for each. Both go down the list to find the titles to keep, in shops that refuse parcels for a minimum, for a cap or at random. Searches are also cut short by each limit, and by a storefront that runs out of time or breaks at each question in turn. Two more models say which pages are read, and whether a merge would still save anything when time runs out at each of them. The Go tests have a model of their own, a title with 100,000 offers, and a list of 60,000 titles that has to stop promptly.
 
 ## Where things are
 | File | What it has |
@@ -104,9 +135,11 @@ The tests compare the library with two models that rule nothing out, under tarif
 | src/books.stet, src/storefront.stet | The data, and what's asked of the storefront |
 | src/supply.stet, src/quotes.stet, src/bill.stet | Reading offers, remembering quotes, and adding up a basket |
 | src/market.stet, src/merge.stet, src/search.stet | The order of sellers, merging parcels, and the branch and bound |
+| src/plan.stet, src/repair.stet | Finding a basket that ships, and which titles to keep |
 | src/budget.stet | The limits |
 | src/catalog.stet | What the proofs assume of the storefront |
 | src/rival.stet, src/search_proof.stet | The proof that the search misses nothing |
+| src/repair_proof.stet | The proof that no title is left out that could be shipped |
 | src/rival_proof.stet, src/basket_proof.stet | The proof that its bound holds for all that's on sale |
-| tests/ | Made-up shops, the models, and the tests of the limits and of slow pages |
+| tests/ | Made-up shops, the models, and the tests of the limits, slow pages and refusals |
 | hosts/go/ | The Go package, its tests, a sample storefront and the demo |
