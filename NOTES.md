@@ -1,8 +1,7 @@
 # Notes
 
 ## Open questions about the spec
-- Is it all right that some lists of a dozen titles with 200 offers each aren't settled within the default limits? The ticket says that they are. But a refusal says nothing about a larger parcel, so each parcel that could make a cheaper basket has to be quoted, and one large seller with a cap can have hundreds of thousands. Rule 5 wins: such a search returns its basket with "quote limit". A way to refuse "any parcel of this many books or more" would mend that.
-- If the context ends during the first pages, should the error give the titles that haven't been read yet? It doesn't, since they aren't known to have an acceptable copy. It gives all those that are, as none has been quoted.
+- Is it all right that the page limit can fail a call? The ticket says that the search goes on and returns a basket. But if a title's pages run out before an acceptable copy, or if no basket of the copies read ships with every title, an unread offer might mend that. Rule 1 wins: the title can't be called unavailable or unshippable, so the call fails with "page limit". A fourth list in the basket, of titles that weren't settled, would let the buyer have the others.
 
 ## Rules that must always hold
 1. Each title is bought, unavailable or unshippable, exactly once. It's unavailable only if it has no acceptable copy. It's unshippable only if no basket that ships, from offers read or unread, has it along with the earlier titles that I got.
@@ -11,13 +10,15 @@
 4. No basket of my titles that meets my limits and ships costs less than the lower bound. This and rules 1 and 3 hold however early a search stops.
 5. I'm told that my basket is the cheapest only when no offer, read or unread, makes a cheaper one of the same titles that ships.
 6. If time runs out while I wait for a further page, and I get a basket, its parcels have already been merged among the offers on the first pages.
+7. The storefront is never asked for more pages of a title than the page limit allows.
+8. With no page limit, or one that holds back no page, the questions and the result are those of a search that has no such limit.
 
 ## Other rules
 - Each seller sends one parcel, and may refuse it. A refusal says nothing about any other parcel, larger or smaller. It counts as a quote, and isn't asked for again. A basket ships if none of its parcels is refused.
 - In Go, a refusal is `ErrRefused`, or an error that wraps it, from `Quote`. It's an answer even if the context has ended. From `Offers` it's an error like any other.
 - Going down the list, a title is kept if some basket that ships has it along with every title kept before it. That basket may have later titles too. So earlier titles win, whatever they cost.
 - Just the kept titles are bought. The others that have an acceptable copy are unshippable, in list order. If none is kept, the empty basket is the cheapest.
-- If a limit or the context stops a search before it knows the kept titles and has a basket of them that ships, the call fails. The error says what stopped it, and gives in list order the titles with an acceptable copy that were in no accepted parcel.
+- If a limit or the context stops a search before it knows the kept titles and has a basket of them that ships, the call fails. The error says what stopped it, and gives in list order the titles with an acceptable copy that were in no accepted parcel. It leaves out a title whose acceptable copies haven't been read.
 - A negative quote is refused, so a coupon can't be one. Book prices could otherwise rule nothing out.
 - Editions are numbered from 1. An edition limit is an oldest, a newest or both.
 - A copy whose edition isn't given only suits a buyer who has no edition limit.
@@ -30,10 +31,14 @@
 - Any offer might get a parcel accepted, so every offer of every title is read before a title is called unshippable.
 - A total of 2^63 - 1 kuruş or more may fail the call, if it's the first basket's or that of the first found that ships, even if another basket is fine. It never makes a title unshippable.
 - The first pages are those that the first basket needed, and any other is a further page. Further pages are read in turns, one for each title that still needs one, in the order of the list. A title needs none once its offers end. Nor does it once there's a basket that ships, and its offers are so dear that, with the cheapest copies of the other titles, they'd cost as much as the first such basket.
+- The page limit is for each title, and zero means none. Every page that's asked for counts, including a first page and an empty one. A title that has had its pages gets no more, and the others go on in turn for as long as they need pages.
+- The page limit doesn't stop a search, which finds the cheapest basket of the copies that it has read. An unread copy may cost as little as its title's last offer that was read, and ship free, so the lower bound allows for that. If the bound is then below the total, the outcome is "page limit", unless another limit or the context stopped the search.
+- If a title has had its pages with no acceptable copy and no empty page, the call fails at once with "page limit". A short page doesn't show that the offers have ended.
+- If the page limit holds back a page, and no basket of the copies that were read ships with every title that has an acceptable copy, the call fails with "page limit".
 - In a merge, one seller takes over each parcel whose titles it has, at its cheapest copies, if their extra price is less than that parcel's shipping. Two parcels are enough, and one may be its own. The merge that saves the most is made, until none saves anything. One whose parcel is refused isn't made.
 - Parcels are merged among the copies that have been read: before the next page once a basket ships, again at the latest when the number of pages read has doubled, and when reading ends. Each time starts from the best basket so far.
-- Merging counts against the limits, and stops when the context ends. Reading offers doesn't count, but a search that reaches a limit asks for no more pages.
-- A dozen titles with hundreds of offers each should be settled within the default limits. So should a dozen with 200 offers each where a third of the sellers have a 150 TL minimum and a third ship three books at most, even if one title's only copy is refused by a seller with no other wanted title. Without that title they get a basket within 2 s, with pages of 20 that take 20 ms and quotes that take 2 ms. A larger shop, or a seller with many similar copies, may reach a limit and say so.
+- Merging counts against the limits, and stops when the context ends. Reading offers doesn't count, but a search that reaches its limit on quotes, steps or memory asks for no more pages.
+- A dozen titles with hundreds of offers each should be settled within the default limits. So should a dozen with 200 offers each where a third of the sellers have a 150 TL minimum and a third ship three books at most, even if one title's only copy is refused by a seller with no other wanted title. Without that title they get a basket within 2 s, with pages of 20 that take 20 ms and quotes that take 2 ms. A few such lists may reach the quote limit, since a large seller with a cap has to be asked about each parcel that could be cheaper. A larger shop, or a seller with many similar copies, may reach a limit too. The outcome says so.
 - A search that's stopped after it has a basket returns the cheapest that it has priced as a whole. Parcels that it quoted for different baskets might make a cheaper one.
 - A storefront's error fails the call even if there's a basket already, unless the context has ended too. A context has ended once its deadline has passed, even if its `Err` is still nil.
 - A storefront's panic passes up through `Find`.
