@@ -24,7 +24,7 @@ claim never uses Storefront.offers except [find_supplies, find_plan, improve]
 pub data Purchase { title: Text, offer: Offer }
 
 // Either the basket is the cheapest, or this is what stopped the search before it could tell.
-pub type Outcome = cheapest | quote_limit | step_limit | memory_limit | out_of_time
+pub type Outcome = cheapest | quote_limit | step_limit | memory_limit | page_limit | out_of_time
 
 pub data Basket {
   // These three lists are in the order that the titles were asked for.
@@ -181,7 +181,7 @@ export fn find(wants: [Want], limits: Limits = Limits {}) -> Basket
 
   check_wants(wants)
   var listings = Set<Int>()
-  (found, unavailable) = find_supplies(wants, edit listings)
+  (found, unavailable) = find_supplies(wants, edit listings, limits.max_pages)
   var supplies = found
   proof counted_once(wants_of(supplies))
   (plan, asker) = choose_titles(edit supplies, edit listings, limits)
@@ -249,7 +249,11 @@ fn check_wants(wants: [Want]) {
 }
 
 // Returns the supplies of the titles that can be had, and the other titles.
-fn find_supplies(wants: [Want], edit listings: Set<Int>) -> (List<Supply>, List<Text>) {
+fn find_supplies(
+  wants: [Want],
+  edit listings: Set<Int>,
+  max_pages: Size,
+) -> (List<Supply>, List<Text>) {
   claim if succeeds {
     every supply in result.0 { wants.has(supply.want) }
   }
@@ -271,7 +275,7 @@ fn find_supplies(wants: [Want], edit listings: Set<Int>) -> (List<Supply>, List<
       if catalog.gave_the_offers() { are_sorted_out(wants[..at], supplies, unavailable, catalog) }
     }
 
-    found = Supply.find(want, edit listings) catch Trouble(:out_of_time) {
+    found = Supply.find(want, edit listings, max_pages) catch Trouble(:out_of_time) {
       fail Stopped { reason: :out_of_time, titles: supplies.map(supply => supply.want.title) }
     }
 
@@ -526,23 +530,35 @@ fn improve(edit search: Search, edit supplies: [Supply], edit listings: Set<Int>
     }
   }
 
+  floor = search.lower_bound
+  var stop: Outcome? = none
   {
     read_and_merge(edit search, edit supplies, edit listings)
     search_among(supplies, edit search)
   } catch e {
-    match e {
-      LimitReached(limit) => return outcome_at(limit)
-      Trouble(:out_of_time) => return :out_of_time
+    stop = match e {
+      LimitReached(limit) => outcome_at(limit)
+      Trouble(:out_of_time) => Outcome.out_of_time
       Trouble(:broken) => fail Trouble.broken
       Problem(problem) => fail problem
     }
   }
 
-  none
+  // The search only rules out baskets of the copies that were read. A copy that the page limit held
+  // back may cost no more than the last offer before it, and its basket may ship free.
+  for supply in supplies {
+    if supply.needs_page(search.lower_bound - floor) {
+      search.lower_bound = floor + (supply.last_price - supply.copies[0].price)
+      if stop is none { stop = :page_limit }
+    }
+  }
+
+  stop
 }
 
-// Reads every offer that could matter, a page of each title in turn. Pages may be slow, so it
-// merges parcels before the first of them, and again whenever their number has doubled.
+// Reads every offer that could matter and that the page limit allows, a page of each title in turn.
+// Pages may be slow, so it merges parcels before the first of them, and again whenever their number
+// has doubled.
 fn read_and_merge(edit search: Search, edit supplies: [Supply], edit listings: Set<Int>) {
   claim supplies.size == old supplies.size
   claim lowest_prices(supplies) == lowest_prices(old supplies)
@@ -572,7 +588,7 @@ fn read_and_merge(edit search: Search, edit supplies: [Supply], edit listings: S
   while waiting.pop_front() is some(title) {
     invariant every at, supply in supplies { waiting.has(at) or supply.is_read_to(gap) }
 
-    if not supplies[title].needs_page(gap) { continue }
+    if not supplies[title].needs_page(gap) or supplies[title].has_had_its_pages() { continue }
     if pages >= next_merge {
       merge_parcels(edit search, market_of(supplies))
       next_merge = 2 * pages

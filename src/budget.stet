@@ -13,6 +13,8 @@ pub data Limits {
   max_steps: Size = default_max_steps,
   // Roughly how much memory the partial baskets and remembered quotes may take.
   max_bytes: Size = default_max_bytes,
+  // The most pages to ask for of any one title. Zero means no limit.
+  max_pages: Size = 0,
 }
 
 pub type LimitReached = quotes | steps | memory

@@ -12,6 +12,9 @@ pub type Supply {
   offers_read: Size = 0,
   pub readonly last_price: Kurus = 0,
   pub readonly is_complete: Bool = false,
+  pub readonly pages_asked: Size = 0,
+  // Zero means no limit.
+  pub readonly max_pages: Size,
 }
   claim every offer in @copies { offer.is_within_limits(@want) }
   claim every offer in @copies { @copies[0].price <= offer.price <= @last_price }
@@ -37,7 +40,7 @@ pub spec fn Supply.is_from(self, catalog: Catalog) -> Bool {
 
 // Reads until it has the cheapest acceptable copy, and returns none if there isn't one.
 // `listings` has the id of every offer that has been read, for any title.
-pub fn Supply.find(want: Want, edit listings: Set<Int>) -> Supply? {
+pub fn Supply.find(want: Want, edit listings: Set<Int>, max_pages: Size = 0) -> Supply? {
   claim if succeeds and result is some(supply) { supply.want == want and supply.copies.size > 0 }
   claim every catalog: Catalog {
     if succeeds and catalog.gave_the_offers() {
@@ -48,7 +51,7 @@ pub fn Supply.find(want: Want, edit listings: Set<Int>) -> Supply? {
     }
   }
 
-  var supply = Supply { want }
+  var supply = Supply { want, max_pages }
   while supply.copies.is_empty() {
     invariant every catalog: Catalog {
       if catalog.gave_the_offers() { supply.is_from(catalog) }
@@ -68,6 +71,8 @@ pub fn Supply.needs_page(self, extra: Int) -> Bool {
   not @is_complete and @last_price - @copies[0].price < extra
 }
 
+pub fn Supply.has_had_its_pages(self) -> Bool { 0 < @max_pages <= @pages_asked }
+
 // It only adds copies at the end, so a basket's picks still mean the same afterward.
 pub fn Supply.read_page(edit self, edit listings: Set<Int>) {
   claim @want == old @want and (old @copies).is_prefix_of(@copies)
@@ -77,6 +82,7 @@ pub fn Supply.read_page(edit self, edit listings: Set<Int>) {
     }
   }
 
+  @pages_asked += 1
   page = Storefront.offers(@want.title, @offers_read)
   @is_complete = page.is_empty()
   for offer in page {

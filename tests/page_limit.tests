@@ -1,0 +1,110 @@
+// What a search asks for and returns when each title may have only so many pages.
+
+import /basket { Basket, find }
+import /src/books { Kurus, Want }
+import /src/budget { Limits }
+import /src/shop { Shop, SlowShop, Tariff }
+import /src/storefront { Storefront }
+
+with Storefront = SlowShop { shop: Shop { page_size: 3 }, max_pages: 1000 }
+
+// Puts copies on sale, from sellers who charge 50 lira for any parcel that they accept.
+fn SlowShop.list(edit self, title: Str, offers: [(Int, Kurus)]) {
+  for (seller, price) in offers {
+    @shop.list(title, seller, price)
+    _ = @shop.tariffs.get_or_insert(seller, Tariff { fee: 50_00 })
+  }
+}
+
+// Seller 3 has both titles on their first pages, and the second pages are dear.
+fn SlowShop.list_two_titles(edit self) {
+  @list("A", [(1, 10_00), (3, 12_00), (4, 70_00), (5, 80_00)])
+  @list("B", [(2, 10_00), (3, 12_00), (6, 70_00), (7, 80_00)])
+}
+
+// These come before the title's other offers, and fill a page for every three.
+fn SlowShop.list_poor_copies(edit self, title: Str, count: Size) {
+  for n in 0..count { @shop.list(title, 8, 5_00 + 1_00 * (n % 3), :poor) }
+  @shop.tariffs[8] = Tariff { fee: 50_00 }
+}
+
+// The title of each page that was asked for.
+fn SlowShop.titles_asked(self) -> Text { @pages.map(page => page.0).join("") }
+
+fn any_copy_of(titles: [Str]) -> List<Want> { titles.map(title => Want { title }) }
+
+fn good_copies_of(titles: [Str]) -> List<Want> {
+  titles.map(title => Want { title, worst_condition: :good })
+}
+
+fn sellers(basket: Basket) -> List<Int> { basket.purchases.map(bought => bought.offer.seller) }
+
+fn expect_both_from_seller_3(basket: Basket) {
+  expect sellers(basket) == [3, 3]
+  expect (basket.outcome, basket.total, basket.lower_bound) == (:cheapest, 74_00, 74_00)
+}
+
+test "each title gets as many pages as the limit allows, and zero is no limit" {
+  Storefront.list_two_titles()
+  (max_pages, asked) = each((1, "AB"), (2, "ABAB"), (3, "ABABAB"), (4, "ABABAB"), (0, "ABABAB"))
+
+  expect_both_from_seller_3(find(any_copy_of(["A", "B"]), Limits { max_pages }))
+  expect Storefront.titles_asked() == asked
+}
+
+test "a page with no acceptable copy counts, and the other titles go on" {
+  Storefront.list_two_titles()
+  Storefront.list_poor_copies("A", 3)
+
+  wants = good_copies_of(["A"]) + any_copy_of(["B"])
+  expect_both_from_seller_3(find(wants, Limits { max_pages: 2 }))
+  expect Storefront.titles_asked() == "AABB"
+}
+
+test "one page is enough to show that nobody has a title" {
+  Storefront.list_two_titles()
+
+  basket = find(any_copy_of(["A", "B", "C"]), Limits { max_pages: 1 })
+  expect_both_from_seller_3(basket)
+  expect basket.unavailable == ["C"] and Storefront.titles_asked() == "ABC"
+}
+
+test "the search goes on among the copies that it has read" {
+  Storefront.list("A", [(1, 10_00), (2, 20_00), (3, 30_00), (4, 40_00)])
+  Storefront.shop.tariffs[2].fee = 0
+
+  basket = find(any_copy_of(["A"]), Limits { max_pages: 1 })
+  expect sellers(basket) == [2] and Storefront.titles_asked() == "A"
+  expect (basket.outcome, basket.total) == (:cheapest, 20_00)
+}
+
+test "a basket isn't called cheapest while an unread copy could save one kuruş" {
+  Storefront.list("A", [(1, 10_00), (2, 20_00), (3, 30_00), (4, 30_00)])
+  Storefront.shop.tariffs[4].fee = 0
+
+  Storefront.shop.tariffs[2].fee = 10_01
+  dearer = find(any_copy_of(["A"]), Limits { max_pages: 1 })
+  expect (dearer.outcome, dearer.total, dearer.lower_bound) == (:page_limit, 30_01, 30_00)
+
+  Storefront.shop.tariffs[2].fee = 10_00
+  tied = find(any_copy_of(["A"]), Limits { max_pages: 1 })
+  expect (tied.outcome, tied.total, tied.lower_bound) == (:cheapest, 30_00, 30_00)
+}
+
+test "a search that another limit stops says so, and its bound still allows for unread copies" {
+  Storefront.list("A", [(1, 10_00), (2, 11_00), (3, 30_00), (4, 30_00)])
+  Storefront.list("B", [(5, 10_00), (6, 11_00), (7, 12_00), (8, 12_00)])
+  Storefront.shop.tariffs[2].fee = 40_00
+
+  // Five quotes rule out every basket of the copies that were read, up to 40 lira.
+  basket = find(any_copy_of(["A", "B"]), Limits { max_pages: 1, max_quotes: 5 })
+  expect (basket.outcome, basket.lower_bound) == (:quote_limit, 22_00)
+}
+
+test "an offer near the largest Int may be the last that's read" {
+  Storefront.list("A", [(1, 10_00), (2, 20_00), (3, Int.max_value())])
+  Storefront.list("B", [(1, 10_00), (2, 20_00), (3, Int.max_value())])
+
+  basket = find(any_copy_of(["A", "B"]), Limits { max_pages: 1 })
+  expect (basket.outcome, basket.total) == (:cheapest, 70_00)
+}
