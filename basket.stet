@@ -275,8 +275,15 @@ fn find_supplies(
       if catalog.gave_the_offers() { are_sorted_out(wants[..at], supplies, unavailable, catalog) }
     }
 
-    found = Supply.find(want, edit listings, max_pages) catch Trouble(:out_of_time) {
-      fail Stopped { reason: :out_of_time, titles: supplies.map(supply => supply.want.title) }
+    found = Supply.find(want, edit listings, max_pages) catch e {
+      reason = match e {
+        LimitReached(limit) => outcome_at(limit)
+        Trouble(:out_of_time) => Outcome.out_of_time
+        Trouble(:broken) => fail Trouble.broken
+        Problem(problem) => fail problem
+      }
+
+      fail Stopped { reason, titles: supplies.map(supply => supply.want.title) }
     }
 
     match found {
@@ -338,6 +345,7 @@ table outcome_at(limit: LimitReached) -> Outcome {
   :quotes => :quote_limit
   :steps  => :step_limit
   :memory => :memory_limit
+  :pages  => :page_limit
 }
 
 // Until a basket of all the titles ships, any offer could matter, so this reads a page of each

@@ -1,6 +1,7 @@
 // Reads a title's offers from the storefront, no further than they're needed.
 
 import ./books { Kurus, Offer, Want }
+import ./budget { LimitReached }
 import ./catalog { Catalog }
 import ./storefront { Problem, Storefront }
 
@@ -58,6 +59,9 @@ pub fn Supply.find(want: Want, edit listings: Set<Int>, max_pages: Size = 0) -> 
     }
 
     if supply.is_complete { return none }
+
+    // The next page may have an acceptable copy, so the title can't be called unavailable.
+    if supply.has_had_its_pages() { fail LimitReached.pages }
     supply.read_page(edit listings)
   }
 

@@ -1,6 +1,6 @@
 // What a search asks for and returns when each title may have only so many pages.
 
-import /basket { Basket, find }
+import /basket { Basket, Stopped, find }
 import /src/books { Kurus, Want }
 import /src/budget { Limits }
 import /src/shop { Shop, SlowShop, Tariff }
@@ -107,4 +107,25 @@ test "an offer near the largest Int may be the last that's read" {
 
   basket = find(any_copy_of(["A", "B"]), Limits { max_pages: 1 })
   expect (basket.outcome, basket.total) == (:cheapest, 70_00)
+}
+
+test "a title isn't called unavailable because its pages ran out" {
+  Storefront.list_two_titles()
+  Storefront.list("C", [(3, 12_00)])
+  Storefront.list_poor_copies("B", 6)
+
+  expect find(good_copies_of(["A", "B", "C"]), Limits { max_pages: 2 }) fails Stopped {
+    reason: :page_limit,
+    titles: ["A"],
+  }
+
+  expect Storefront.titles_asked() == "ABB" and Storefront.quote never called
+}
+
+test "it takes an empty page to show that a title has no acceptable copy" {
+  Storefront.list_poor_copies("A", 1)
+
+  wants = good_copies_of(["A"])
+  expect find(wants, Limits { max_pages: 1 }) fails Stopped { reason: :page_limit, titles: [] }
+  expect find(wants, Limits { max_pages: 2 }).unavailable == ["A"]
 }
