@@ -10,7 +10,7 @@ import ./src/market { Market }
 import ./src/merge { merge_parcels }
 import ./src/plan { Plan, is_settled, outranks_at, ships }
 import ./src/quotes { Quotes }
-import ./src/repair { Asker, settle_titles, try_copies }
+import ./src/repair { Asker, complete_plan, settle_titles, try_copies }
 import ./src/rival { Rival }
 import ./src/rival_proof { has_a_rival }
 import ./src/search { Best, Search }
@@ -384,8 +384,13 @@ fn find_plan(edit supplies: [Supply], edit listings: Set<Int>, edit asker: Asker
       break
     }
 
+    // An unread offer might get any parcel accepted, so only a basket of all the titles will do.
+    if waiting.all(title => supplies[title].has_had_its_pages()) {
+      return complete_plan(plan, copies_of(supplies), edit asker) else fail LimitReached.pages
+    }
+
     next_try = 2 * pages
-    while pages < next_try and not waiting.is_empty() {
+    while pages < next_try and not waiting.all(title => supplies[title].has_had_its_pages()) {
       invariant every catalog: Catalog {
         if catalog.gave_the_offers() and are_from(old supplies, catalog) {
           are_from(supplies, catalog)
@@ -399,9 +404,10 @@ fn find_plan(edit supplies: [Supply], edit listings: Set<Int>, edit asker: Asker
           }
         }
 
-        supplies[title].read_page(edit listings)
+        if not supplies[title].has_had_its_pages() { supplies[title].read_page(edit listings) }
       }
 
+      // A page that's held back counts, or the other titles would get extra turns before the try.
       pages += waiting.size
       waiting.retain(title => not supplies[title].is_complete)
     }

@@ -102,6 +102,22 @@ pub fn settle_titles(edit plan: Plan, copies: [List<Offer>], edit asker: Asker) 
   }
 }
 
+// Returns a plan that ships and has every title, or none if these copies don't make one.
+pub fn complete_plan(plan: Plan, copies: [List<Offer>], edit asker: Asker) -> Plan? {
+  claim asker.quotes.adds_only_answers(old asker.quotes)
+  claim if succeeds and result is some(whole) { whole.size == plan.size and not whole.has(none) }
+  claim if succeeds and result is none {
+    every rival: Plan {
+      if rival.size == plan.size and is_among(rival, copies) and not rival.has(none) {
+        is_refused(rival, asker.quotes)
+      }
+    }
+  }
+
+  stock = stock_of(copies)
+  asker.solve(Task { copies, stock, base: plan, required: List.filled(plan.size, true) })
+}
+
 fn stock_of(copies: [List<Offer>]) -> Map<Int, List<Held>> {
   claim is_stock_of(result, copies)
 

@@ -129,3 +129,88 @@ test "it takes an empty page to show that a title has no acceptable copy" {
   expect find(wants, Limits { max_pages: 1 }) fails Stopped { reason: :page_limit, titles: [] }
   expect find(wants, Limits { max_pages: 2 }).unavailable == ["A"]
 }
+
+test "another copy on the first pages is bought when the cheapest is refused" {
+  Storefront.list_two_titles()
+  Storefront.shop.tariffs[1].minimum = 100_00
+
+  expect_both_from_seller_3(find(any_copy_of(["A", "B"]), Limits { max_pages: 1 }))
+  expect Storefront.titles_asked() == "AB"
+}
+
+test "a title is unshippable only if the limit lets every title's offers end" {
+  Storefront.list("A", [(1, 40_00)])
+  Storefront.list("B", [(2, 10_00)])
+  Storefront.shop.tariffs[1].minimum = 100_00
+
+  basket = find(any_copy_of(["A", "B"]), Limits { max_pages: 2 })
+  expect sellers(basket) == [2] and basket.unshippable == ["A"]
+  expect (basket.outcome, basket.total) == (:cheapest, 60_00)
+  expect Storefront.titles_asked() == "ABAB"
+
+  expect find(any_copy_of(["A", "B"]), Limits { max_pages: 1 }) fails Stopped {
+    reason: :page_limit,
+    titles: ["A"],
+  }
+}
+
+test "a title isn't left out while another's unread copy could get it accepted" {
+  Storefront.list("A", [(1, 40_00)])
+  for n in 0..6 { Storefront.list("B", [(2, 10_00 + n)]) }
+  Storefront.list("B", [(1, 300_00)])
+  Storefront.shop.tariffs[1].minimum = 100_00
+
+  expect find(any_copy_of(["A", "B"]), Limits { max_pages: 2 }) fails Stopped {
+    reason: :page_limit,
+    titles: ["A"],
+  }
+
+  expect sellers(find(any_copy_of(["A", "B"]), Limits { max_pages: 3 })) == [1, 1]
+}
+
+// Seller 1 has the only copy of A, and three copies of each of six other titles. It ships only the
+// dearest of those 4,096 parcels, which a quick try doesn't get to.
+fn SlowShop.list_a_hard_parcel(edit self) -> List<Want> {
+  others: List<Text> = ["B", "C", "D", "E", "F", "G"]
+  @list("A", [(1, 10_00)])
+  for title in others {
+    @list(title, [(2, 10_00), (1, 20_00), (1, 21_00), (1, 22_00)])
+  }
+
+  @shop.tariffs[1].minimum = 142_00
+  @shop.page_size = 4
+  any_copy_of(["A"]) + any_copy_of(others)
+}
+
+test "every basket of the copies that were read is tried, unless another limit stops that" {
+  wants = Storefront.list_a_hard_parcel()
+  expect find(wants, Limits { max_pages: 1 }).total == 192_00
+  expect find(wants, Limits { max_pages: 1, max_quotes: 1000 }) fails Stopped {
+    reason: :quote_limit,
+    titles: ["A"],
+  }
+}
+
+test "once one title can't be placed, the quotes aren't used up on the others" {
+  wants = any_copy_of(["H"]) + Storefront.list_a_hard_parcel()
+  Storefront.list("H", [(3, 10_00)])
+  Storefront.shop.tariffs[3].minimum = 100_00
+
+  expect find(wants, Limits { max_pages: 1, max_quotes: 1000 }) fails Stopped {
+    reason: :page_limit,
+    titles: ["H", "A"],
+  }
+}
+
+test "until a basket ships, the other titles go on, and don't take the turns that are held back" {
+  Storefront.list_poor_copies("A", 6)
+  Storefront.list("A", [(2, 10_00), (3, 11_00), (4, 500_00), (5, 500_00)])
+  Storefront.list("B", [(1, 10_00), (1, 11_00), (1, 12_00), (6, 13_00)])
+  for seller in 10..20 { Storefront.list("B", [(seller, 500_00)]) }
+  Storefront.shop.tariffs[1].minimum = 100_00
+  (max_pages, asked) = each((0, "AAABAB"), (3, "AAABB"))
+
+  basket = find(good_copies_of(["A", "B"]), Limits { max_pages })
+  expect sellers(basket) == [2, 6] and basket.outcome == :cheapest
+  expect Storefront.titles_asked() == asked
+}
