@@ -2,6 +2,8 @@
 
 ## Open questions about the spec
 - Is it all right that the page limit can fail a call? The ticket says that the search goes on and returns a basket. But if a title's pages run out before an acceptable copy, or if no basket of the copies read ships with every title, an unread offer might mend that. Rule 1 wins: the title can't be called unavailable or unshippable, so the call fails with "page limit". A fourth list in the basket, of titles that weren't settled, would let the buyer have the others.
+- Should that error name a title whose pages ran out before an acceptable copy? It doesn't, since the error only gives titles that are known to have one. So a search without the titles that it gives gets no further, and the remedy is a higher limit.
+- While no basket ships, should the other titles go on once one has had its pages? The ticket says that they do, and that none gets a page that it wouldn't get without the limit. Both can't always hold, since the page that's held back might have made a basket and ended the reading sooner. They go on, within the limit, because stopping could cost the buyer the basket. This takes a refused parcel, and a title whose first page has no acceptable copy.
 
 ## Rules that must always hold
 1. Each title is bought, unavailable or unshippable, exactly once. It's unavailable only if it has no acceptable copy. It's unshippable only if no basket that ships, from offers read or unread, has it along with the earlier titles that I got.

@@ -532,3 +532,170 @@ test "where parcels are refused, a basket is merged by the time that any later p
     if not shop.has_failed { return }
   }
 }
+
+// The rest is about the page limit.
+
+fn paged_or_small_world(seed: Int, has_refusals: Bool) -> World {
+  world = if seed % 10 == 0 { paged_world(seed) } else { small_world(seed) }
+  if has_refusals { with_refusals(world, seed) } else { world }
+}
+
+type Question = page(Page) | quote(List<Offer>) | time
+
+// Keeps all that it's asked, in order.
+data Witness { shop: Shop, questions: List<Question> = [] }
+
+Witness is Storefront {
+  fn offers(edit self, title: Str, skip: Size) -> List<Offer> {
+    @questions.push(:page((title, skip)))
+    with Storefront = @shop { Storefront.offers(title, skip) }
+  }
+
+  fn quote(edit self, seller: Int, copies: [Offer]) -> Quote {
+    @questions.push(:quote(copies))
+    @shop.shipping(seller, copies)
+  }
+
+  fn is_out_of_time(edit self) -> Bool {
+    @questions.push(:time)
+    false
+  }
+}
+
+// It has no basket if the page limit failed the call.
+data Run { questions: List<Question>, basket: Basket? }
+
+fn run_with(max_pages: Size, world: World) -> Run {
+  var witness = Witness { shop: world.shop }
+  basket = with Storefront = edit witness {
+    find(world.wants, Limits { max_pages })
+  } catch Stopped { reason: :page_limit, .. } {
+    return Run { questions: witness.questions, basket: none }
+  }
+
+  Run { questions: witness.questions, basket }
+}
+
+fn Run.pages(self) -> List<Page> {
+  @questions.filter_map(question => if question is :page(page) { some(page) } else { none })
+}
+
+// Drops each title's pages after its first `max_pages`.
+fn allowed_pages(pages: [Page], max_pages: Size) -> List<Page> {
+  var allowed = List<Page>()
+  for page in pages {
+    if allowed.count(earlier => earlier.0 == page.0) < max_pages { allowed.push(page) }
+  }
+
+  allowed
+}
+
+test "a page limit is never passed, and changes nothing unless it holds back a page" {
+  world = paged_or_small_world(each(0..600), each(false, true))
+  free = run_with(0, world)
+  for max_pages in [1, 2, 3, 4, 7, 25] {
+    limited = run_with(max_pages, world)
+    expect allowed_pages(limited.pages(), max_pages) == limited.pages()
+    if allowed_pages(free.pages(), max_pages) == free.pages() { expect limited == free }
+  }
+}
+
+fn has_a_basket_after(page_count: Size, world: World) -> Bool {
+  var shop = SlowShop { shop: world.shop, max_pages: page_count }
+  _ = with Storefront = edit shop { find(world.wants) } catch Stopped(_) { return false }
+  true
+}
+
+test "under a page limit, the pages are those of a search without it, less those held back" {
+  world = paged_or_small_world(each(0..600), each(false, true))
+  free = run_with(0, world).pages()
+  for max_pages in 1..=5 {
+    limited = run_with(max_pages, world).pages()
+    allowed = allowed_pages(free, max_pages)
+    first_held = free.find_where(page => not allowed.has(page)) else free.size
+    expect limited[..first_held] == free[..first_held]
+
+    // Until a basket ships, what the other titles need depends on the page that's held back.
+    if has_a_basket_after(first_held, world) { expect limited == allowed }
+  }
+}
+
+// The world as it would be if each title had only so many pages of offers.
+fn cut_to(max_pages: Size, take world: World) -> World {
+  size = max_pages * world.shop.page_size
+  for _, edit shelf in world.shop.shelves { shelf.truncate(size) }
+  world
+}
+
+// The titles whose empty page isn't among their first `max_pages`.
+fn unfinished(max_pages: Size, world: World) -> List<Want> {
+  world.wants.filter(want => {
+    (world.shop.shelves.get(want.title)?.size else 0) > (max_pages - 1) * world.shop.page_size
+  })
+}
+
+fn expect_best_of_allowed_pages(max_pages: Size, world: World, answer: Answer) {
+  seen = cut_to(max_pages, world)
+  best = answer_for(seen)
+  open = unfinished(max_pages, world)
+  would_guess = open.any(want => acceptable_copies(seen.shop, want).is_empty())
+    or (open.size > 0 and best.unshippable.size > 0)
+
+  found = run_with(max_pages, world).basket
+  expect (found is none) == would_guess
+  basket = found else return
+  expect_honest(world, answer, basket, :page_limit)
+  expect basket.total == best.least
+
+  // An unread copy could cost what the last offer did, and its whole basket could ship free.
+  lowest = first_basket(world).sum(offer => offer.price)
+  unread_totals = open.map(want => {
+    last = seen.shop.shelves[want.title].last() else panic("it has a copy")
+    lowest + last.price - acceptable_copies(seen.shop, want)[0].price
+  })
+
+  expect basket.lower_bound == (unread_totals + [best.least]).min()
+}
+
+test "a page limit gives the best basket of the pages allowed, and fails only to avoid a guess" {
+  world = paged_or_small_world(each(0..1000), each(false, true))
+  answer = answer_for(world)
+  for max_pages in 1..=5 { expect_best_of_allowed_pages(max_pages, world, answer) }
+}
+
+test "the same goes for a dozen titles under a page limit" {
+  seed = each(0..20)
+  world = if each(false, true) { with_refusals(dozen_world(seed), seed) } else { dozen_world(seed) }
+  answer = answer_for(world)
+  for max_pages in 1..=3 { expect_best_of_allowed_pages(max_pages, world, answer) }
+}
+
+test "a search under a page limit claims no more than is true, whatever else stops it" {
+  seed = each(0..400)
+  world = paged_or_small_world(seed, each(false, true))
+  answer = answer_for(world)
+  max_pages = 1 + seed % 3
+  for n in 0..12 {
+    for (max_quotes, limits, stop) in [
+      (world.wants.size + n, Limits { max_pages }, Outcome.out_of_time),
+      (1_000_000, Limits { max_pages, max_quotes: n * n / 4 }, Outcome.quote_limit),
+      (1_000_000, Limits { max_pages, max_steps: 3 * n * n * n }, Outcome.step_limit),
+      (1_000_000, Limits { max_pages, max_bytes: 50 * n * n }, Outcome.memory_limit),
+    ] {
+      var recorder = Recorder { shop: world.shop, max_quotes }
+      basket = with Storefront = edit recorder {
+        find(world.wants, limits)
+      } catch Stopped(stopped) {
+        expect stopped.reason == stop
+          or (stopped.reason == :page_limit and run_with(max_pages, world).basket is none)
+        continue
+      }
+
+      if basket.outcome == :page_limit {
+        expect basket == run_with(max_pages, world).basket
+      } else {
+        expect_honest(world, answer, basket, stop)
+      }
+    }
+  }
+}

@@ -214,3 +214,23 @@ test "until a basket ships, the other titles go on, and don't take the turns tha
   expect sellers(basket) == [2, 6] and basket.outcome == :cheapest
   expect Storefront.titles_asked() == asked
 }
+
+test "until a basket ships, a title goes on even if a page that's held back would have spared it" {
+  Storefront.list_poor_copies("A", 8)
+  Storefront.list("A", [(1, 10_00)])
+  Storefront.list("B", [(2, 10_00)])
+  for seller in [3, 4, 5, 6, 7, 1] { Storefront.list("B", [(seller, 300_00)]) }
+  Storefront.shop.tariffs[1].minimum = 100_00
+
+  // Within three pages the two shops look the same, and one needs B's third page for any basket.
+  (has_a_fourth_page, max_pages, asked, total) = each(
+    (false, 0, "AAABABBB", 360_00),
+    (false, 3, "AAABBB", 360_00),
+    (true, 3, "AAABBB", 360_00),
+    (true, 0, "AAABABA", 70_01),
+  )
+
+  if has_a_fourth_page { Storefront.list("A", [(2, 10_01)]) }
+  expect find(good_copies_of(["A", "B"]), Limits { max_pages }).total == total
+  expect Storefront.titles_asked() == asked
+}
