@@ -65,6 +65,7 @@ type Limits struct {
 	MaxQuotes int64 // Default 50,000. It's raised to the number of titles that can be had, if it's lower.
 	MaxSteps  int64 // Default 1,000,000,000. A step takes a few nanoseconds.
 	MaxBytes  int64 // Default 64 MiB. Roughly the memory for partial baskets and quotes.
+	MaxPages  int64 // Default no limit. The most pages to ask for of any one title, counting an empty one.
 }
 
 // Outcome says that a basket is the cheapest, or what stopped the search before it could tell.
@@ -75,6 +76,7 @@ const (
 	QuoteLimit  Outcome = "quote limit"
 	StepLimit   Outcome = "step limit"
 	MemoryLimit Outcome = "memory limit"
+	PageLimit   Outcome = "page limit"
 	OutOfTime   Outcome = "out of time"
 )
 
@@ -108,7 +110,8 @@ type StoppedError struct {
 	Err    error   // The context's error if the reason is OutOfTime, and otherwise nil.
 
 	// The titles that were seen to have an acceptable copy, but were in no parcel that a seller
-	// accepted, in the order that they were asked for. A search without them may get further.
+	// accepted, in the order that they were asked for. A search without them may get further,
+	// unless the page limit ran out on another title before it had an acceptable copy.
 	Titles []string
 }
 

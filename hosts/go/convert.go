@@ -50,6 +50,7 @@ func limitsToC(limits Limits) C.basket_Limits {
 		max_quotes: size(limits.MaxQuotes, C.basket_default_max_quotes),
 		max_steps:  size(limits.MaxSteps, C.basket_default_max_steps),
 		max_bytes:  size(limits.MaxBytes, C.basket_default_max_bytes),
+		max_pages:  size(limits.MaxPages, 0),
 	}
 }
 
@@ -106,6 +107,7 @@ var outcomes = map[C.basket_Outcome]Outcome{
 	C.basket_Outcome_quote_limit:  QuoteLimit,
 	C.basket_Outcome_step_limit:   StepLimit,
 	C.basket_Outcome_memory_limit: MemoryLimit,
+	C.basket_Outcome_page_limit:   PageLimit,
 	C.basket_Outcome_out_of_time:  OutOfTime,
 }
 

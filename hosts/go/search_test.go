@@ -159,10 +159,11 @@ func TestEachLimitStopsTheSearch(t *testing.T) {
 	s, wants := marketplace(1, 12, 30, 200)
 	least := find(t.Context(), t, s, wants, basket.Limits{}).Total
 	for outcome, limits := range map[basket.Outcome]basket.Limits{
-		basket.Cheapest:    {MaxQuotes: math.MaxInt64, MaxSteps: math.MaxInt64, MaxBytes: math.MaxInt64},
+		basket.Cheapest:    {MaxQuotes: math.MaxInt64, MaxSteps: math.MaxInt64, MaxBytes: math.MaxInt64, MaxPages: math.MaxInt64},
 		basket.QuoteLimit:  {MaxQuotes: 50},
 		basket.StepLimit:   {MaxSteps: 100_000},
 		basket.MemoryLimit: {MaxBytes: 10_000},
+		basket.PageLimit:   {MaxPages: 1},
 	} {
 		got := find(t.Context(), t, s, wants, limits)
 		if got.Outcome != outcome || got.LowerBound > least || got.Total < least {
