@@ -560,7 +560,11 @@ fn improve(edit search: Search, edit supplies: [Supply], edit listings: Set<Int>
 
   // The search only rules out baskets of the copies that were read. A copy that the page limit held
   // back may cost no more than the last offer before it, and its basket may ship free.
-  for supply in supplies {
+  spec ruled_out = search.lower_bound
+  for at, supply in supplies {
+    invariant search.lower_bound <= ruled_out
+    invariant every done in supplies[..at] { done.is_read_to(search.lower_bound - floor) }
+
     if supply.needs_page(search.lower_bound - floor) {
       search.lower_bound = floor + (supply.last_price - supply.copies[0].price)
       if stop is none { stop = :page_limit }
@@ -578,7 +582,7 @@ fn read_and_merge(edit search: Search, edit supplies: [Supply], edit listings: S
   claim lowest_prices(supplies) == lowest_prices(old supplies)
   claim if succeeds {
     every supply in supplies {
-      supply.is_read_to(old search.best.total - search.lower_bound)
+      supply.is_read_to(old search.best.total - search.lower_bound) or supply.has_had_its_pages()
     }
   }
 
@@ -600,7 +604,9 @@ fn read_and_merge(edit search: Search, edit supplies: [Supply], edit listings: S
   var pages = supplies.size, next_merge = supplies.size
   var waiting = Deque.of(List.filled_by(supplies.size, title => title))
   while waiting.pop_front() is some(title) {
-    invariant every at, supply in supplies { waiting.has(at) or supply.is_read_to(gap) }
+    invariant every at, supply in supplies {
+      waiting.has(at) or supply.is_read_to(gap) or supply.has_had_its_pages()
+    }
 
     if not supplies[title].needs_page(gap) or supplies[title].has_had_its_pages() { continue }
     if pages >= next_merge {
