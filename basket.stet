@@ -15,7 +15,7 @@ import ./src/rival { Rival }
 import ./src/rival_proof { has_a_rival }
 import ./src/search { Best, Search }
 import ./src/storefront { Problem, Storefront, Trouble }
-import ./src/supply { Supply }
+import ./src/supply { OutOfPages, Supply, pages_of }
 
 // So every page is either one that the first basket needs, or comes under the claims of `find_plan`
 // or `improve`.
@@ -179,7 +179,15 @@ export fn find(wants: [Want], limits: Limits = Limits {}) -> Basket
 
   claim if succeeds { can_be_meant(wants) }
 
+  // No title costs the storefront more pages than it allows, whether or not the call fails.
+  claim every title: Text { limits.max_pages == 0 or pages_of(title) <= limits.max_pages }
+
+  // The page limit is only blamed if there is one.
+  claim if succeeds and result.outcome == :page_limit { limits.max_pages > 0 }
+  claim if fails Stopped { reason: :page_limit, .. } { limits.max_pages > 0 }
+
   check_wants(wants)
+  proof counted_once(wants)
   var listings = Set<Int>()
   (found, unavailable) = find_supplies(wants, edit listings, limits.max_pages)
   var supplies = found
@@ -254,6 +262,15 @@ fn find_supplies(
   edit listings: Set<Int>,
   max_pages: Size,
 ) -> (List<Supply>, List<Text>) {
+  proved require are_distinct(wants)
+  claim every title: Text { max_pages == 0 or pages_of(title) <= max_pages }
+  claim if fails Stopped { reason: :page_limit, .. } { max_pages > 0 }
+  claim if succeeds {
+    every supply in result.0 {
+      supply.max_pages == max_pages and supply.pages_asked == pages_of(supply.want.title)
+    }
+  }
+
   claim if succeeds {
     every supply in result.0 { wants.has(supply.want) }
   }
@@ -271,13 +288,21 @@ fn find_supplies(
 
   var supplies = List<Supply>(), unavailable = List<Text>()
   for at, want in wants {
+    invariant every title: Text { max_pages == 0 or pages_of(title) <= max_pages }
+    invariant every later in at..wants.size { pages_of(wants[later].title) == 0 }
+    invariant every supply in supplies {
+      wants[..at].has(supply.want)
+        and supply.max_pages == max_pages
+        and supply.pages_asked == pages_of(supply.want.title)
+    }
+
     invariant every catalog: Catalog {
       if catalog.gave_the_offers() { are_sorted_out(wants[..at], supplies, unavailable, catalog) }
     }
 
     found = Supply.find(want, edit listings, max_pages) catch e {
       reason = match e {
-        LimitReached(limit) => outcome_at(limit)
+        OutOfPages(_) => Outcome.page_limit
         Trouble(:out_of_time) => Outcome.out_of_time
         Trouble(:broken) => fail Trouble.broken
         Problem(problem) => fail problem
@@ -312,6 +337,12 @@ fn choose_titles(
   edit listings: Set<Int>,
   limits: Limits,
 ) -> (Plan, Asker) {
+  proved require are_distinct(wants_of(supplies))
+  claim if fails Stopped { reason: :page_limit, .. } {
+    supplies.any(supply => supply.has_had_its_pages())
+  }
+
+  claim count_their_pages(supplies, old supplies)
   claim have_same_wants(supplies, old supplies)
   claim if succeeds { result.0.size == supplies.size }
   claim every catalog: Catalog {
@@ -330,6 +361,7 @@ fn choose_titles(
   plan = find_plan(edit supplies, edit listings, edit asker) catch e {
     reason = match e {
       LimitReached(limit) => outcome_at(limit)
+      OutOfPages(_) => Outcome.page_limit
       Trouble(:out_of_time) => Outcome.out_of_time
       Trouble(:broken) => fail Trouble.broken
       Problem(problem) => fail problem
@@ -345,13 +377,16 @@ table outcome_at(limit: LimitReached) -> Outcome {
   :quotes => :quote_limit
   :steps  => :step_limit
   :memory => :memory_limit
-  :pages  => :page_limit
 }
 
 // Until a basket of all the titles ships, any offer could matter, so this reads a page of each
 // title in turn. It tries the copies that it has whenever the number of pages has doubled. A title
 // is only left out once there's nothing more to read.
 fn find_plan(edit supplies: [Supply], edit listings: Set<Int>, edit asker: Asker) -> Plan {
+  proved require are_distinct(wants_of(supplies))
+  claim if fails OutOfPages(_) { supplies.any(supply => supply.has_had_its_pages()) }
+  claim count_their_pages(supplies, old supplies)
+
   // Time may run out at any further page, so the copies that have been read are tried first.
   claim before Storefront.offers(_, _) { try_copies returned _ }
 
@@ -369,6 +404,7 @@ fn find_plan(edit supplies: [Supply], edit listings: Set<Int>, edit asker: Asker
   var pages = supplies.size
   var waiting = List.filled_by(supplies.size, title => title)
   while plan.has(none) {
+    invariant count_their_pages(supplies, old supplies)
     invariant every at, supply in supplies { waiting.has(at) or supply.is_complete }
     invariant every catalog: Catalog {
       if catalog.gave_the_offers() and are_from(old supplies, catalog) {
@@ -386,11 +422,12 @@ fn find_plan(edit supplies: [Supply], edit listings: Set<Int>, edit asker: Asker
 
     // An unread offer might get any parcel accepted, so only a basket of all the titles will do.
     if waiting.all(title => supplies[title].has_had_its_pages()) {
-      return complete_plan(plan, copies_of(supplies), edit asker) else fail LimitReached.pages
+      return complete_plan(plan, copies_of(supplies), edit asker) else fail OutOfPages {}
     }
 
     next_try = 2 * pages
     while pages < next_try and not waiting.all(title => supplies[title].has_had_its_pages()) {
+      invariant count_their_pages(supplies, old supplies)
       invariant every catalog: Catalog {
         if catalog.gave_the_offers() and are_from(old supplies, catalog) {
           are_from(supplies, catalog)
@@ -398,6 +435,7 @@ fn find_plan(edit supplies: [Supply], edit listings: Set<Int>, edit asker: Asker
       }
 
       for title in waiting {
+        invariant count_their_pages(supplies, old supplies)
         invariant every catalog: Catalog {
           if catalog.gave_the_offers() and are_from(old supplies, catalog) {
             are_from(supplies, catalog)
@@ -449,7 +487,7 @@ fn never_accepted(supplies: [Supply], quotes: Quotes) -> List<Text> {
 fn keep_titles(edit supplies: List<Supply>, plan: Plan) -> (List<Offer>, List<Text>) {
   proved require plan.size == supplies.size and are_distinct(wants_of(supplies))
   claim every supply in supplies { (old supplies).has(supply) }
-  claim result.0.size == supplies.size
+  claim result.0.size == supplies.size and are_distinct(wants_of(supplies))
   claim are_split(wants_of(old supplies), wants_of(supplies), result.1)
   claim every at, supply in old supplies { result.1.has(supply.want.title) == (plan[at] is none) }
   claim every title: Text {
@@ -516,6 +554,10 @@ fn bill_of(chosen: [Offer], edit quotes: Quotes) -> Bill {
 
 // Looks for cheaper baskets, and returns what cut that short, if anything did.
 fn improve(edit search: Search, edit supplies: [Supply], edit listings: Set<Int>) -> Outcome? {
+  proved require are_distinct(wants_of(supplies))
+  claim before Storefront.offers(title, _) { has_a_page_left(title, old supplies) }
+  claim if succeeds and result == :page_limit { supplies.any(supply => supply.has_had_its_pages()) }
+  claim count_their_pages(supplies, old supplies)
   proved require is_unstarted(search, supplies)
 
   // Time may run out at any further page, so none is asked for until a merge has run to its end.
@@ -563,6 +605,8 @@ fn improve(edit search: Search, edit supplies: [Supply], edit listings: Set<Int>
   spec ruled_out = search.lower_bound
   for at, supply in supplies {
     invariant search.lower_bound <= ruled_out
+    invariant stop != :page_limit or supplies.any(held => held.has_had_its_pages())
+    invariant stop is not none or search.lower_bound == ruled_out
     invariant every done in supplies[..at] { done.is_read_to(search.lower_bound - floor) }
 
     if supply.needs_page(search.lower_bound - floor) {
@@ -578,6 +622,8 @@ fn improve(edit search: Search, edit supplies: [Supply], edit listings: Set<Int>
 // Pages may be slow, so it merges parcels before the first of them, and again whenever their number
 // has doubled.
 fn read_and_merge(edit search: Search, edit supplies: [Supply], edit listings: Set<Int>) {
+  proved require are_distinct(wants_of(supplies))
+  claim count_their_pages(supplies, old supplies)
   claim supplies.size == old supplies.size
   claim lowest_prices(supplies) == lowest_prices(old supplies)
   claim if succeeds {
@@ -604,6 +650,7 @@ fn read_and_merge(edit search: Search, edit supplies: [Supply], edit listings: S
   var pages = supplies.size, next_merge = supplies.size
   var waiting = Deque.of(List.filled_by(supplies.size, title => title))
   while waiting.pop_front() is some(title) {
+    invariant count_their_pages(supplies, old supplies)
     invariant every at, supply in supplies {
       waiting.has(at) or supply.is_read_to(gap) or supply.has_had_its_pages()
     }

@@ -187,3 +187,25 @@ proof fn unshippable_unless_outranked(
   require every at, supply in supplies { titles.has(supply.want.title) == (plan[at] is none) }
   claim are_unshippable(titles, wants_of(supplies), catalog)
 }
+
+// The rest is about the page limit.
+
+// Each page that's been asked for is of one of these titles, and its supply has counted it.
+spec fn count_their_pages(supplies: [Supply], earlier: [Supply]) -> Bool {
+  have_same_wants(supplies, earlier)
+    and (every at, supply in supplies {
+      supply.max_pages == earlier[at].max_pages
+        and supply.pages_asked == earlier[at].pages_asked + pages_of(supply.want.title)
+    })
+    and every title: Text {
+      pages_of(title) == 0 or earlier.any(supply => supply.want.title == title)
+    }
+}
+
+// The title has a supply that's allowed one more page, on top of those asked for since `earlier`.
+spec fn has_a_page_left(title: Text, earlier: [Supply]) -> Bool {
+  any supply in earlier {
+    supply.want.title == title
+      and (supply.max_pages == 0 or supply.pages_asked + pages_of(title) < supply.max_pages)
+  }
+}

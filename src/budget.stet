@@ -17,7 +17,7 @@ pub data Limits {
   max_pages: Size = 0,
 }
 
-pub type LimitReached = quotes | steps | memory | pages
+pub type LimitReached = quotes | steps | memory
 
 // This is about a millisecond of work.
 const steps_between_time_checks = 200_000

@@ -1,9 +1,11 @@
 // Reads a title's offers from the storefront, no further than they're needed.
 
 import ./books { Kurus, Offer, Want }
-import ./budget { LimitReached }
 import ./catalog { Catalog }
 import ./storefront { Problem, Storefront }
+
+// The page limit holds back a page, without which a title could only be left out on a guess.
+pub data OutOfPages {}
 
 // The acceptable copies of one title that have been read so far, cheapest first.
 pub type Supply {
@@ -17,8 +19,12 @@ pub type Supply {
   // Zero means no limit.
   pub readonly max_pages: Size,
 }
+  claim @max_pages == 0 or @pages_asked <= @max_pages
   claim every offer in @copies { offer.is_within_limits(@want) }
   claim every offer in @copies { @copies[0].price <= offer.price <= @last_price }
+
+// How many pages of a title the storefront has been asked for so far, whether or not it answered.
+pub spec fn pages_of(title: Text) -> Int { Storefront.offers(title).calls.size }
 
 pub spec fn Supply.lowest_price(self) -> Int { @copies.first()?.price else 0 }
 
@@ -43,6 +49,13 @@ pub spec fn Supply.is_from(self, catalog: Catalog) -> Bool {
 // `listings` has the id of every offer that has been read, for any title.
 pub fn Supply.find(want: Want, edit listings: Set<Int>, max_pages: Size = 0) -> Supply? {
   claim if succeeds and result is some(supply) { supply.want == want and supply.copies.size > 0 }
+  claim if succeeds and result is some(supply) {
+    supply.max_pages == max_pages and supply.pages_asked == pages_of(want.title)
+  }
+
+  claim every title: Text { title == want.title or pages_of(title) == 0 }
+  claim max_pages == 0 or pages_of(want.title) <= max_pages
+  claim if fails OutOfPages(_) { max_pages > 0 }
   claim every catalog: Catalog {
     if succeeds and catalog.gave_the_offers() {
       match result {
@@ -54,6 +67,7 @@ pub fn Supply.find(want: Want, edit listings: Set<Int>, max_pages: Size = 0) -> 
 
   var supply = Supply { want, max_pages }
   while supply.copies.is_empty() {
+    invariant supply.max_pages == max_pages and supply.pages_asked == pages_of(want.title)
     invariant every catalog: Catalog {
       if catalog.gave_the_offers() { supply.is_from(catalog) }
     }
@@ -61,7 +75,7 @@ pub fn Supply.find(want: Want, edit listings: Set<Int>, max_pages: Size = 0) -> 
     if supply.is_complete { return none }
 
     // The next page may have an acceptable copy, so the title can't be called unavailable.
-    if supply.has_had_its_pages() { fail LimitReached.pages }
+    if supply.has_had_its_pages() { fail OutOfPages {} }
     supply.read_page(edit listings)
   }
 
@@ -79,6 +93,9 @@ pub fn Supply.has_had_its_pages(self) -> Bool { 0 < @max_pages <= @pages_asked }
 
 // It only adds copies at the end, so a basket's picks still mean the same afterward.
 pub fn Supply.read_page(edit self, edit listings: Set<Int>) {
+  proved require not @has_had_its_pages()
+  claim @max_pages == old @max_pages and @pages_asked == old @pages_asked + 1
+  claim every title: Text { pages_of(title) == Int(title == old @want.title) }
   claim @want == old @want and (old @copies).is_prefix_of(@copies)
   claim every catalog: Catalog {
     if catalog.gave_the_offers() and (old self).is_from(catalog) {
