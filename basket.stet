@@ -211,6 +211,18 @@ export fn find(wants: [Want], limits: Limits = Limits {}) -> Basket
   var search = start_search(supplies, chosen, asker)
   stop = improve(edit search, edit supplies, edit listings)
 
+  prove every catalog: Catalog {
+    if catalog.gave_the_answers() {
+      nothing_beats(search.lower_bound, wants_of(supplies), catalog)
+    }
+  }
+
+  prove every catalog: Catalog {
+    if catalog.gave_the_offers() {
+      are_split(obtainable(wants, catalog), wants_of(supplies), unshippable)
+    }
+  }
+
   purchases = purchases_of(supplies, search.best.picks)
   bill = bill_of(purchases.map(bought => bought.offer), edit search.quotes)
   lower_bound = search.lower_bound
