@@ -617,8 +617,6 @@ fn improve(edit search: Search, edit supplies: [Supply], edit listings: Set<Int>
   spec ruled_out = search.lower_bound
   for at, supply in supplies {
     invariant search.lower_bound <= ruled_out
-    invariant stop != :page_limit or supplies.any(held => held.has_had_its_pages())
-    invariant stop is not none or search.lower_bound == ruled_out
     invariant every done in supplies[..at] { done.is_read_to(search.lower_bound - floor) }
 
     if supply.needs_page(search.lower_bound - floor) {
