@@ -29,7 +29,7 @@
 - A negative price, quote, edition or limit, an unknown condition, or a title that isn't UTF-8 ends the call with `ErrAborted`. So does running out of stack, which takes tens of thousands of titles from one seller, or thousands that have to be moved to make room for one.
 - A parcel's copies are quoted and returned in the order of the buyer's list.
 - The first basket has the cheapest acceptable copy of each title. All its parcels are quoted, whatever the limits.
-- If the first basket doesn't ship, other copies that have been read are tried before a further page is asked for. That try needn't cover every basket, and counts against the limits. It's made again after each turn of pages that has doubled their number, and when reading ends.
+- If the first basket doesn't ship, other copies that have been read are tried before a further page is asked for. That try needn't cover every basket, and counts against the limits. It's made again after each turn of pages that has doubled their number, counting those that the page limit held back, and when reading ends.
 - Any offer might get a parcel accepted, so every offer of every title is read before a title is called unshippable.
 - A total of 2^63 - 1 kuruş or more may fail the call, if it's the first basket's or that of the first found that ships, even if another basket is fine. It never makes a title unshippable.
 - The first pages are those that the first basket needed, and any other is a further page. Further pages are read in turns, one for each title that still needs one, in the order of the list. A title needs none once its offers end. Nor does it once there's a basket that ships, and its offers are so dear that, with the cheapest copies of the other titles, they'd cost as much as the first such basket.

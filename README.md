@@ -51,7 +51,7 @@ fmt.Println(found.Total, found.LowerBound, found.Outcome == basket.Cheapest)
 
 Your answers have to agree with each other until `Find` returns, so read from one snapshot. Your methods run on the goroutine that called `Find`, as plain Go calls, and each costs about 20 µs on top of its own work. No parcel is quoted twice in a call, and any number of goroutines may call at once.
 
-A search that reaches a limit, or whose context ends, still returns its best basket if it has one. `Outcome` then says what stopped it, and `Total - LowerBound` is the most that the buyer could be overpaying. The default limits are 50,000 quotes, a billion steps and about 64 MiB, apart from the offers themselves. Those steps take a few seconds, or most of a minute for a list of 50,000 titles.
+A search that reaches a limit, or whose context ends, still returns its best basket if it has one. `Outcome` then says what stopped it, and `Total - LowerBound` is the most that the buyer could be overpaying. The default limits are 50,000 quotes, a billion steps and about 64 MiB, apart from the offers themselves, with no limit on pages. Those steps take a few seconds, or most of a minute for a list of 50,000 titles.
 
 Your pages may be slow. Once it has a first basket, the search merges parcels among the copies that it has read, before it asks for another page. It then reads a page of each title in turn, and merges again by the time that the number of pages has doubled. With 12 titles of 200 offers, pages of 20 that take 20 ms and a 2 s deadline, eight made-up lists ended with two to four parcels, 1 to 7% above the cheapest basket.
 
@@ -95,6 +95,26 @@ These figures are for 12 titles of 200 offers from 800 sellers, of whom a third 
 
 Showing that a title can't be shipped takes a quote for each parcel that could hold it. So the call may fail at a limit if a large seller refuses the only copy, or if thousands of titles are refused.
 
+## Limiting the pages
+To spare your database, set the most pages to ask for of any one title. Every page counts, including the first and an empty one. Zero means no limit, and a negative number gives `ErrAborted`.
+
+```go
+found, err := basket.Find(ctx, store, wants, basket.Limits{MaxPages: 2})
+```
+
+The search goes on among the copies that it has read, and returns the best basket of those, unless another limit or the context stops it. The lower bound still covers the offers that weren't read. So `Outcome` is `basket.Cheapest` if they're too dear to matter, and otherwise `basket.PageLimit`. These are the averages of 40 made-up lists of 12 titles, with 200 offers each from 800 sellers, in pages of 20:
+
+| `MaxPages` | Pages | Above the cheapest basket | Above the bound | Outcome |
+|-:|-:|-:|-:|-|
+| 0 | 132 | 0% | 0% | cheapest |
+| 1 | 12 | 4.9% | 25% | page limit |
+| 2 | 24 | 1.2% | 20% | page limit |
+| 3 | 36 | 0.1% | 17% | page limit |
+
+**A page limit can fail the call,** since a title is never left out on a guess. The error is a `*StoppedError` whose `Reason` is `basket.PageLimit`, and a higher limit gets further. That happens in two ways:
+- A title's pages run out before an acceptable copy or an empty page. With a limit of one, that's any title whose first page has only copies that the buyer ruled out. The error's `Titles` are then the earlier ones that have a copy, and not that title.
+- No basket of the copies that were read ships with every title, and some title's pages ran out before its empty one. So a title can't be called unshippable unless the limit lets every title be read to its end.
+
 ## What's proved
 These are claims on `find` in basket.stet, about the basket that it returns, however early the search stopped.
 - Each title is bought, unavailable or unshippable, exactly once, and nothing else is bought. It's called unavailable exactly when the storefront has no acceptable copy of it.
@@ -105,28 +125,33 @@ These are claims on `find` in basket.stet, about the basket that it returns, how
 - A basket is called cheapest exactly when its total equals the lower bound, and then no such basket is cheaper.
 - A list that names a title twice, or whose oldest edition is after its newest, gets no basket.
 
+Two claims on `find` are about the page limit, and hold of calls that fail too.
+- The storefront is never asked for more pages of a title than the limit.
+- With no page limit, neither a basket nor an error gives "page limit" as its reason.
+
 Two more are about when pages are asked for. `find_plan`, which looks for a basket that ships, asks for no further page until other copies have been tried once. `improve`, which does all the work after that, asks for none until the merging has run once without being stopped. What the trying and the merging achieve is only tested.
 
 ### Where the proofs stop
 - **They take the storefront at its word,** as src/catalog.stet spells out. Its pages have to come from one list for each title, in price order, with an empty page only at the end. Each parcel has to have one answer, which is a refusal or a fee that isn't negative. If a cheap offer hides behind dear ones that aren't read, nothing notices.
 - **A basket has one parcel from each seller,** with its copies in the order of the buyer's list. Other ways to pack it aren't compared.
-- **They're about calls that return a basket.** They don't say that a call will, or how near the bound and the total will be.
+- **Those on the basket are about calls that return one.** They don't say that a call will, or how near the bound and the total will be.
 - **They end at the Stet function.** The Go and C code is only tested.
 
 ## What's checked on every call
 - The offers that are read are in price order and repeat no listing, so one copy can't be bought for two titles.
 - Each number from the caller is in its range, and the total fits in 64 bits.
-- A search that isn't stopped ends with a basket whose total equals the bound. If it didn't, the call would panic, which Go reports as `ErrAborted`.
+- A search that isn't stopped, and that lacks no page that could matter, ends with a basket whose total equals the bound. If it didn't, the call would panic, which Go reports as `ErrAborted`.
 
 ## What's only tested
 - That a fair request gets a basket, and that a dozen titles are settled within the default limits, in a few made-up marketplaces with up to 500 offers of each, or 200 where sellers refuse parcels.
 - That a search that's stopped without a basket gives the right reason and titles, and has quoted all of the first basket unless time ran out.
 - That merging goes on until no merge saves anything, that it's done again as pages are read, and that titles take turns and are read no further than they could matter.
 - That a stopped search returns the best basket that it found, with the right reason, and keeps to its limits. One part of this is proved: when a new quote finishes a basket in the branch and bound, the best total is then no higher than that basket's.
+- That a page limit changes no question and no result unless it holds back a page, that the other titles go on, that the basket is the best of the copies that were read, and that the limit fails a call only in the two ways above.
 - That a storefront's error fails the call, that no parcel is quoted twice even if it's refused, and how ties fall.
 - All the Go and C code, including searches at the same time.
 
-The tests compare the library with two models that rule nothing out, under tariffs in which a larger parcel may cost less. One bills every basket of thousands of small shops. The other bills every parcel, in shops with a dozen titles or with hundreds of offers for each. Both go down the list to find the titles to keep, in shops that refuse parcels for a minimum, for a cap or at random. Searches are also cut short by each limit, and by a storefront that runs out of time or breaks at each question in turn. Two more models say which pages are read, and whether a merge would still save anything when time runs out at each of them. The Go tests have a model of their own, a title with 100,000 offers, and a list of 60,000 titles that has to stop promptly.
+The tests compare the library with two models that rule nothing out, under tariffs in which a larger parcel may cost less. One bills every basket of thousands of small shops. The other bills every parcel, in shops with a dozen titles or with hundreds of offers for each. Both go down the list to find the titles to keep, in shops that refuse parcels for a minimum, for a cap or at random. Searches are also cut short by each limit, and by a storefront that runs out of time or breaks at each question in turn. Two more models say which pages are read, and whether a merge would still save anything when time runs out at each of them. Under a page limit, the answer is compared with the model's for a shop that has only the pages allowed. The Go tests have a model of their own, a title with 100,000 offers, and a list of 60,000 titles that has to stop promptly.
 
 ## Where things are
 | File | What it has |
@@ -141,5 +166,5 @@ The tests compare the library with two models that rule nothing out, under tarif
 | src/rival.stet, src/search_proof.stet | The proof that the search misses nothing |
 | src/repair_proof.stet | The proof that no title is left out that could be shipped |
 | src/rival_proof.stet, src/basket_proof.stet | The proof that its bound holds for all that's on sale |
-| tests/ | Made-up shops, the models, and the tests of the limits, slow pages and refusals |
+| tests/ | Made-up shops, the models, and the tests of the limits, the page limit, slow pages and refusals |
 | hosts/go/ | The Go package, its tests, a sample storefront and the demo |
