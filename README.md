@@ -116,7 +116,7 @@ The search goes on among the copies that it has read, and returns the best baske
 - No basket of the copies that were read ships with every title, and some title's pages ran out before its empty one. So a title can't be called unshippable unless the limit lets every title be read to its end.
 
 ## What's proved
-These are claims on `find` in basket.stet, about the basket that it returns, however early the search stopped.
+These hold of any basket that's returned, however early the search stopped. They're claims on `find` in basket.stet.
 - Each title is bought, unavailable or unshippable, exactly once, and nothing else is bought. It's called unavailable exactly when the storefront has no acceptable copy of it.
 - A title is unshippable only if no basket that ships has it along with the earlier titles that were bought. That covers the offers that were never read, and baskets of any cost.
 - Each copy that's bought is one of the storefront's offers for that title, and meets the buyer's limits on condition and edition.
@@ -125,16 +125,15 @@ These are claims on `find` in basket.stet, about the basket that it returns, how
 - A basket is called cheapest exactly when its total equals the lower bound, and then no such basket is cheaper.
 - A list that names a title twice, or whose oldest edition is after its newest, gets no basket.
 
-Two claims on `find` are about the page limit, and hold of calls that fail too.
+These are about pages, and hold of calls that fail too.
 - The storefront is never asked for more pages of a title than the limit.
 - With no page limit, neither a basket nor an error gives "page limit" as its reason.
-
-Two more are about when pages are asked for. `find_plan`, which looks for a basket that ships, asks for no further page until other copies have been tried once. `improve`, which does all the work after that, asks for none until the merging has run once without being stopped. What the trying and the merging achieve is only tested.
+- If a parcel of the cheapest copies is refused, the search tries other copies that it has read before it asks for another page. Once it has a basket that ships, it runs its step of merging parcels before it asks for another. Only that order is proved, by claims on `find_plan` and `improve`. What the trying and the merging achieve is only tested.
 
 ### Where the proofs stop
 - **They take the storefront at its word,** as src/catalog.stet spells out. Its pages have to come from one list for each title, in price order, with an empty page only at the end. Each parcel has to have one answer, which is a refusal or a fee that isn't negative. If a cheap offer hides behind dear ones that aren't read, nothing notices.
 - **A basket has one parcel from each seller,** with its copies in the order of the buyer's list. Other ways to pack it aren't compared.
-- **Those on the basket are about calls that return one.** They don't say that a call will, or how near the bound and the total will be.
+- **They don't promise a basket, or a cheap one.** A call may fail at a limit even though every title could be shipped. And unless a basket is called cheapest, nothing is proved about how far above the lower bound it is.
 - **They end at the Stet function.** The Go and C code is only tested.
 
 ## What's checked on every call
@@ -146,7 +145,7 @@ Two more are about when pages are asked for. `find_plan`, which looks for a bask
 - That a fair request gets a basket, and that a dozen titles are settled within the default limits, in a few made-up marketplaces with up to 500 offers of each, or 200 where sellers refuse parcels.
 - That a search that's stopped without a basket gives the right reason and titles, and has quoted all of the first basket unless time ran out.
 - That merging goes on until no merge saves anything, that it's done again as pages are read, and that titles take turns and are read no further than they could matter.
-- That a stopped search returns the best basket that it found, with the right reason, and keeps to its limits. One part of this is proved: when a new quote finishes a basket in the branch and bound, the best total is then no higher than that basket's.
+- That a stopped search returns the best basket that it found, with the right reason, and keeps to its limits. Just one step inside the branch and bound is proved: when a new quote finishes a basket, the best total on record is then no higher than that basket's.
 - That a page limit changes no question and no result unless it holds back a page, that the other titles go on, that the basket is the best of the copies that were read, and that the limit fails a call only in the two ways above.
 - That a storefront's error fails the call, that no parcel is quoted twice even if it's refused, and how ties fall.
 - All the Go and C code, including searches at the same time.
