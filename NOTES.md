@@ -1,9 +1,7 @@
 # Notes
 
 ## Open questions about the spec
-- Is it all right that the page limit can fail a call? The ticket says that the search goes on and returns a basket. But if a title's pages run out before an acceptable copy, or if no basket of the copies read ships with every title, an unread offer might mend that. Rule 1 wins: the title can't be called unavailable or unshippable, so the call fails with "page limit". A fourth list in the basket, of titles that weren't settled, would let the buyer have the others.
-- Should that error name a title whose pages ran out before an acceptable copy? It doesn't, since the error only gives titles that are known to have one. So a search without the titles that it gives gets no further, and the remedy is a higher limit.
-- While no basket ships, should the other titles go on once one has had its pages? The ticket says that they do, and that none gets a page that it wouldn't get without the limit. Both can't always hold, since the page that's held back might have made a basket and ended the reading sooner. They go on, within the limit, because stopping could cost the buyer the basket. This takes a refused parcel, and a title whose first page has no acceptable copy.
+None.
 
 ## Rules that must always hold
 1. Each title is bought, unavailable or unshippable, exactly once. It's unavailable only if it has no acceptable copy. It's unshippable only if no basket that ships, from offers read or unread, has it along with the earlier titles that I got.
@@ -34,10 +32,12 @@
 - A total of 2^63 - 1 kuruş or more may fail the call, if it's the first basket's or that of the first found that ships, even if another basket is fine. It never makes a title unshippable.
 - The first pages are those that the first basket needed, and any other is a further page. Further pages are read in turns, one for each title that still needs one, in the order of the list. A title needs none once its offers end. Nor does it once there's a basket that ships, and its offers are so dear that, with the cheapest copies of the other titles, they'd cost as much as the first such basket.
 - The page limit is for each title, and zero means none. Every page that's asked for counts, including a first page and an empty one. A title that has had its pages gets no more, and the others go on in turn for as long as they need pages.
+- The others go on even while no basket ships. That can give a title a page that it wouldn't get without the page limit, and so can another limit's stopping the search. Both are fine within the page limit.
+- The page limit may fail a call, since a title is never called unavailable or unshippable on a guess.
 - The page limit doesn't stop a search, which finds the cheapest basket of the copies that it has read. An unread copy may cost as little as its title's last offer that was read, and ship free, so the lower bound allows for that. If the bound is then below the total, the outcome is "page limit", unless another limit or the context stopped the search.
 - If a title has had its pages with no acceptable copy and no empty page, the call fails at once with "page limit". A short page doesn't show that the offers have ended.
 - If the page limit holds back a page, and no basket of the copies that were read ships with every title that has an acceptable copy, the call fails with "page limit".
-- In a merge, one seller takes over each parcel whose titles it has, at its cheapest copies, if their extra price is less than that parcel's shipping. Two parcels are enough, and one may be its own. The merge that saves the most is made, until none saves anything. One whose parcel is refused isn't made.
+- In a merge, one seller takes over each parcel whose titles it has, at its cheapest copies, if their extra price is less than that parcel's shipping. A cheaper copy counts as no extra price, so it doesn't offset a dearer one. Two parcels are enough, and one may be its own. The merge that saves the most is made, until none saves anything. One whose parcel is refused isn't made.
 - Parcels are merged among the copies that have been read: before the next page once a basket ships, again at the latest when the number of pages read has doubled, and when reading ends. Each time starts from the best basket so far.
 - Merging counts against the limits, and stops when the context ends. Reading offers doesn't count, but a search that reaches its limit on quotes, steps or memory asks for no more pages.
 - A dozen titles with hundreds of offers each should be settled within the default limits. So should a dozen with 200 offers each where a third of the sellers have a 150 TL minimum and a third ship three books at most, even if one title's only copy is refused by a seller with no other wanted title. Without that title they get a basket within 2 s, with pages of 20 that take 20 ms and quotes that take 2 ms. A few such lists may reach the quote limit, since a large seller with a cap has to be asked about each parcel that could be cheaper. A larger shop, or a seller with many similar copies, may reach a limit too. The outcome says so.
