@@ -122,6 +122,44 @@ test "a title isn't called unavailable because its pages ran out" {
   expect Storefront.titles_asked() == "ABB" and Storefront.quote never called
 }
 
+// Only A has a good copy on its first page.
+fn SlowShop.list_two_buried_copies(edit self) -> List<Want> {
+  @list("A", [(1, 10_00)])
+  for title in ["B", "C"] {
+    @list_poor_copies(title, 3)
+    @list(title, [(2, 10_00)])
+  }
+
+  good_copies_of(["A", "B", "C"])
+}
+
+test "the error names each title whose pages ran out, and a search without them gets a basket" {
+  wants = Storefront.list_two_buried_copies()
+
+  expect find(wants, Limits { max_pages: 1 }) fails Stopped {
+    reason: :page_limit,
+    titles: ["B", "C"],
+  }
+
+  expect Storefront.titles_asked() == "ABC" and Storefront.quote never called
+  expect find(wants[..1], Limits { max_pages: 1 }).total == 60_00
+  expect find(wants, Limits { max_pages: 2 }).total == 130_00
+}
+
+test "time that runs out at a first page names only the titles whose pages had run out" {
+  wants = Storefront.list_two_buried_copies()
+
+  Storefront.max_pages = 1
+  expect find(wants) fails Stopped { reason: :out_of_time, titles: [] }
+
+  Storefront.pages.clear()
+  Storefront.max_pages = 2
+  expect find(wants, Limits { max_pages: 1 }) fails Stopped {
+    reason: :out_of_time,
+    titles: ["B"],
+  }
+}
+
 test "it takes an empty page to show that a title has no acceptable copy" {
   Storefront.list_poor_copies("A", 1)
 
