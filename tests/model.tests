@@ -542,22 +542,27 @@ fn paged_or_small_world(seed: Int, has_refusals: Bool) -> World {
 
 type Question = page(Page) | quote(List<Offer>) | time
 
-// Keeps all that it's asked, in order.
-data Witness { shop: Shop, questions: List<Question> = [] }
+// Keeps all the questions that it answers, in order, and runs out of time after `max_questions`.
+data Witness { shop: Shop, max_questions: Size? = none, questions: List<Question> = [] }
+
+fn Witness.answer(edit self, take question: Question) {
+  if @questions.size == @max_questions { fail Trouble.out_of_time }
+  @questions.push(question)
+}
 
 Witness is Storefront {
   fn offers(edit self, title: Str, skip: Size) -> List<Offer> {
-    @questions.push(:page((title, skip)))
+    @answer(:page((title, skip)))
     with Storefront = @shop { Storefront.offers(title, skip) }
   }
 
   fn quote(edit self, seller: Int, copies: [Offer]) -> Quote {
-    @questions.push(:quote(copies))
+    @answer(:quote(copies))
     @shop.shipping(seller, copies)
   }
 
   fn is_out_of_time(edit self) -> Bool {
-    @questions.push(:time)
+    @answer(:time) catch _ { return true }
     false
   }
 }
@@ -576,9 +581,11 @@ fn run_with(max_pages: Size, world: World) -> Run {
   Run { questions: witness.questions, basket }
 }
 
-fn Run.pages(self) -> List<Page> {
-  @questions.filter_map(question => if question is :page(page) { some(page) } else { none })
+fn pages_in(questions: [Question]) -> List<Page> {
+  questions.filter_map(question => if question is :page(page) { some(page) } else { none })
 }
+
+fn Run.pages(self) -> List<Page> { pages_in(@questions) }
 
 // Drops each title's pages after its first `max_pages`.
 fn allowed_pages(pages: [Page], max_pages: Size) -> List<Page> {
@@ -695,6 +702,66 @@ test "a search under a page limit claims no more than is true, whatever else sto
         expect basket == run_with(max_pages, world).basket
       } else {
         expect_honest(world, answer, basket, stop)
+      }
+    }
+  }
+}
+
+// The rest is about the titles that an error names.
+
+// The titles that had all their pages, with no acceptable copy and no empty page among them.
+fn titles_out_of_pages(world: World, max_pages: Size, pages: [Page]) -> List<Text> {
+  if max_pages == 0 { return [] }
+  seen = cut_to(max_pages, world)
+  unfinished(max_pages, world)
+    .filter(want => acceptable_copies(seen.shop, want).is_empty())
+    .map(want => want.title)
+    .filter(title => pages.count(page => page.0 == title) == max_pages)
+}
+
+// The titles that were in a refused parcel, and in no accepted one.
+fn refused_titles(world: World, parcels: [List<Offer>]) -> List<Text> {
+  world.wants.map(want => want.title).filter(title => {
+    shelf = world.shop.shelves.get(title) else []
+    its_parcels = parcels.filter(copies => copies.any(offer => shelf.has(offer)))
+    its_parcels.size > 0 and its_parcels.all(copies => cost(world.shop, copies) is none)
+  })
+}
+
+fn expect_titles_in_the_way(world: World, limits: Limits, max_questions: Size?) {
+  var witness = Witness { shop: world.shop, max_questions }
+  _ = with Storefront = edit witness { find(world.wants, limits) } catch Stopped(stopped) {
+    pages = pages_in(witness.questions)
+    parcels = witness.questions.filter_map(question => if question is :quote(copies) {
+      some(copies)
+    } else {
+      none
+    })
+
+    out_of_pages = titles_out_of_pages(world, limits.max_pages, pages)
+    expect stopped.titles == out_of_pages + refused_titles(world, parcels)
+    if out_of_pages.is_empty() { return }
+
+    // One error names them all, unless time runs out first.
+    expect parcels.is_empty()
+    is_all_read = pages == allowed_pages(first_pages(world), limits.max_pages)
+    expect stopped.reason == if is_all_read { :page_limit } else { :out_of_time }
+    expect is_all_read or witness.questions.size == max_questions
+  }
+}
+
+test "whatever stops a search, the error names just the titles that are in the way" {
+  world = paged_or_small_world(each(0..300), each(false, true))
+  for max_pages in 0..=3 {
+    expect_titles_in_the_way(world, Limits { max_pages }, none)
+    for n in 0..30 { expect_titles_in_the_way(world, Limits { max_pages }, n) }
+    for n in 0..8 {
+      for limits in [
+        Limits { max_pages, max_quotes: n * n / 2 },
+        Limits { max_pages, max_steps: 10 * n * n * n },
+        Limits { max_pages, max_bytes: 100 * n * n },
+      ] {
+        expect_titles_in_the_way(world, limits, none)
       }
     }
   }
