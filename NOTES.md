@@ -12,13 +12,15 @@ None.
 6. If time runs out while I wait for a further page, and I get a basket, its parcels have already been merged among the offers on the first pages.
 7. The storefront is never asked for more pages of a title than the page limit allows.
 8. With no page limit, or one that holds back no page, the questions and the result are those of a search that has no such limit.
+9. An error never names a title that nobody refused and whose pages didn't run out.
 
 ## Other rules
 - Each seller sends one parcel, and may refuse it. A refusal says nothing about any other parcel, larger or smaller. It counts as a quote, and isn't asked for again. A basket ships if none of its parcels is refused.
 - In Go, a refusal is `ErrRefused`, or an error that wraps it, from `Quote`. It's an answer even if the context has ended. From `Offers` it's an error like any other.
 - Going down the list, a title is kept if some basket that ships has it along with every title kept before it. That basket may have later titles too. So earlier titles win, whatever they cost.
 - Just the kept titles are bought. The others that have an acceptable copy are unshippable, in list order. If none is kept, the empty basket is the cheapest.
-- If a limit or the context stops a search before it knows the kept titles and has a basket of them that ships, the call fails. The error says what stopped it, and gives in list order the titles with an acceptable copy that were in no accepted parcel. It leaves out a title whose acceptable copies haven't been read.
+- If a limit or the context stops a search before it knows the kept titles and has a basket of them that ships, the call fails. The error says what stopped it.
+- Whatever stopped the search, the error names just the titles that are in the way, in list order, and says which of two kinds they are. Either their pages ran out before an acceptable copy or an empty page, or they were in a refused parcel and in no accepted one. There may be none.
 - A negative quote is refused, so a coupon can't be one. Book prices could otherwise rule nothing out.
 - Editions are numbered from 1. An edition limit is an oldest, a newest or both.
 - A copy whose edition isn't given only suits a buyer who has no edition limit.
@@ -35,7 +37,7 @@ None.
 - The others go on even while no basket ships. That can give a title a page that it wouldn't get without the page limit, and so can another limit's stopping the search. Both are fine within the page limit.
 - The page limit may fail a call, since a title is never called unavailable or unshippable on a guess.
 - The page limit doesn't stop a search, which finds the cheapest basket of the copies that it has read. An unread copy may cost as little as its title's last offer that was read, and ship free, so the lower bound allows for that. If the bound is then below the total, the outcome is "page limit", unless another limit or the context stopped the search.
-- If a title has had its pages with no acceptable copy and no empty page, the call fails at once with "page limit". A short page doesn't show that the offers have ended.
+- If a title has had its pages with no acceptable copy and no empty page, the later titles' first pages are still read, within the limit. The call then fails with "page limit", and asks for no quote. If time runs out first, it fails as out of time, and names the titles whose pages had run out by then. A short page doesn't show that the offers have ended.
 - If the page limit holds back a page, and no basket of the copies that were read ships with every title that has an acceptable copy, the call fails with "page limit".
 - In a merge, one seller takes over each parcel whose titles it has, at its cheapest copies, if their extra price is less than that parcel's shipping. A cheaper copy counts as no extra price, so it doesn't offset a dearer one. Two parcels are enough, and one may be its own. The merge that saves the most is made, until none saves anything. One whose parcel is refused isn't made.
 - Parcels are merged among the copies that have been read: before the next page once a basket ships, again at the latest when the number of pages read has doubled, and when reading ends. Each time starts from the best basket so far.

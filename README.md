@@ -83,10 +83,12 @@ If a limit or the context stops the search before it knows which titles to keep 
 ```go
 var stopped *basket.StoppedError
 if errors.As(err, &stopped) {
-	// Why it stopped, and the titles that no seller had accepted. Offer to search without them.
+	// Why it stopped, and the titles that are in the way, if any. Offer to search without them.
 	fmt.Println(stopped.Reason, stopped.Titles)
 }
 ```
+
+Each of those titles was in a refused parcel and in no accepted one, unless `stopped.OutOfPages` says that their pages ran out under the page limit.
 
 These figures are for 12 titles of 200 offers from 800 sellers, of whom a third have a 150 TL minimum and a third ship three books at most:
 - About 96 lists in 100 are settled within the default limits, where 99 are if nobody refuses. Adding a title whose only copy is refused changed the outcome of none of 60 lists.
@@ -112,7 +114,7 @@ The search goes on among the copies that it has read, and returns the best baske
 | 3 | 36 | 0.1% | 17% | page limit |
 
 **A page limit can fail the call,** since a title is never left out on a guess. The error is a `*StoppedError` whose `Reason` is `basket.PageLimit`, and a higher limit gets further. That happens in two ways:
-- A title's pages run out before an acceptable copy or an empty page. With a limit of one, that's any title whose first page has only copies that the buyer ruled out. The error's `Titles` are then the earlier ones that have a copy, and not that title.
+- A title's pages run out before an acceptable copy or an empty page. With a limit of one, that's any title whose first page has only copies that the buyer ruled out. The later titles' first pages are still read, so the error's `Titles` are all such titles, and `OutOfPages` is true. No quote is asked for.
 - No basket of the copies that were read ships with every title, and some title's pages ran out before its empty one. So a title can't be called unshippable unless the limit lets every title be read to its end.
 
 ## What's proved

@@ -44,9 +44,12 @@ pub data Basket {
 // A limit or the time ran out before there was a basket to return.
 pub data Stopped {
   reason: Outcome,
-  // The titles that were seen to have an acceptable copy, but were in no parcel that a seller
-  // accepted. They're in the order that they were asked for.
+  // The titles that are in the way, in the order that they were asked for.
   titles: List<Text>,
+  // If this is true, their pages ran out before an acceptable copy or an empty page. Otherwise each
+  // was in a refused parcel, and in no accepted one. No parcel is quoted once pages run out like
+  // that, so there are never both kinds.
+  are_out_of_pages: Bool = false,
 }
 
 // The titles that have a suitable copy in the catalog.
@@ -268,7 +271,8 @@ fn check_wants(wants: [Want]) {
   }
 }
 
-// Returns the supplies of the titles that can be had, and the other titles.
+// Returns the supplies of the titles that can be had, and the other titles. If a title's pages run
+// out first, it goes on to the later ones before it fails, so that one error names them all.
 fn find_supplies(
   wants: [Want],
   edit listings: Set<Int>,
@@ -298,7 +302,7 @@ fn find_supplies(
     if succeeds and catalog.gave_the_offers() { are_sorted_out(wants, result.0, result.1, catalog) }
   }
 
-  var supplies = List<Supply>(), unavailable = List<Text>()
+  var supplies = List<Supply>(), unavailable = List<Text>(), out_of_pages = List<Text>()
   for at, want in wants {
     invariant every title: Text { max_pages == 0 or pages_of(title) <= max_pages }
     invariant every later in at..wants.size { pages_of(wants[later].title) == 0 }
@@ -309,18 +313,20 @@ fn find_supplies(
     }
 
     invariant every catalog: Catalog {
-      if catalog.gave_the_offers() { are_sorted_out(wants[..at], supplies, unavailable, catalog) }
+      if catalog.gave_the_offers() and out_of_pages.is_empty() {
+        are_sorted_out(wants[..at], supplies, unavailable, catalog)
+      }
     }
 
     found = Supply.find(want, edit listings, max_pages) catch e {
-      reason = match e {
-        OutOfPages(_) => Outcome.page_limit
-        Trouble(:out_of_time) => Outcome.out_of_time
+      match e {
+        OutOfPages(_) => out_of_pages.push(want.title)
+        Trouble(:out_of_time) => fail stopped_at_first_pages(:out_of_time, out_of_pages)
         Trouble(:broken) => fail Trouble.broken
         Problem(problem) => fail problem
       }
 
-      fail Stopped { reason, titles: supplies.map(supply => supply.want.title) }
+      continue
     }
 
     match found {
@@ -329,7 +335,12 @@ fn find_supplies(
     }
   }
 
+  if not out_of_pages.is_empty() { fail stopped_at_first_pages(:page_limit, out_of_pages) }
   (supplies, unavailable)
+}
+
+fn stopped_at_first_pages(reason: Outcome, out_of_pages: [Text]) -> Stopped {
+  Stopped { reason, titles: out_of_pages, are_out_of_pages: not out_of_pages.is_empty() }
 }
 
 fn purchases_of(supplies: [Supply], picks: [Size]) -> List<Purchase> {
@@ -379,7 +390,7 @@ fn choose_titles(
       Problem(problem) => fail problem
     }
 
-    fail Stopped { reason, titles: never_accepted(supplies, asker.quotes) }
+    fail Stopped { reason, titles: only_refused(supplies, asker.quotes) }
   }
 
   (plan, asker)
@@ -483,14 +494,15 @@ fn first_plan(supplies: [Supply], edit quotes: Quotes) -> Plan {
   cheapest.map(offer => if refusers.has(offer.seller) { none } else { some(offer) })
 }
 
-// Returns the titles that were in no parcel that a seller accepted.
-fn never_accepted(supplies: [Supply], quotes: Quotes) -> List<Text> {
-  var accepted = Set<Offer>()
+// Returns the titles that were in a refused parcel, and in no accepted one.
+fn only_refused(supplies: [Supply], quotes: Quotes) -> List<Text> {
+  var refused = Set<Offer>(), accepted = Set<Offer>()
   for copies, quote in quotes.known {
-    if quote != :refused { accepted.extend(copies) }
+    if quote == :refused { refused.extend(copies) } else { accepted.extend(copies) }
   }
 
   supplies
+    .filter(supply => supply.copies.any(offer => refused.has(offer)))
     .filter(supply => not supply.copies.any(offer => accepted.has(offer)))
     .map(supply => supply.want.title)
 }

@@ -50,8 +50,7 @@ test "the lower bound rises as a search is allowed more steps" {
 test "running out of time before the first basket is a failure" {
   seller = each(0..4)
   Storefront.troubles[seller] = :out_of_time
-  unquoted = copy titles[seller..]
-  expect find(wants()) fails Stopped { reason: :out_of_time, titles: unquoted }
+  expect find(wants()) fails Stopped { reason: :out_of_time, titles: [], are_out_of_pages: false }
 }
 
 test "running out of time afterward gives the best basket so far" {

@@ -472,12 +472,13 @@ test "the same goes for a dozen titles, for hundreds of offers and for many page
   }
 }
 
-// The titles with an acceptable copy that are in none of these parcels that's accepted.
-fn unplaced_titles(world: World, parcels: [List<Offer>]) -> List<Text> {
-  placed = parcels.filter(copies => cost(world.shop, copies) is not none).flat_map(copies => copies)
-  obtainable(world)
-    .filter(want => not acceptable_copies(world.shop, want).any(offer => placed.has(offer)))
-    .map(want => want.title)
+// The titles that were in a refused parcel, and in no accepted one.
+fn refused_titles(world: World, parcels: [List<Offer>]) -> List<Text> {
+  world.wants.map(want => want.title).filter(title => {
+    shelf = world.shop.shelves.get(title) else []
+    its_parcels = parcels.filter(copies => copies.any(offer => shelf.has(offer)))
+    its_parcels.size > 0 and its_parcels.all(copies => cost(world.shop, copies) is none)
+  })
 }
 
 test "where parcels are refused, a stopped search has the right titles, or fails and says why" {
@@ -497,7 +498,7 @@ test "where parcels are refused, a stopped search has the right titles, or fails
         find(world.wants, limits)
       } catch Stopped(stopped) {
         expect cost(world.shop, first) is none
-        expect stopped == Stopped { reason: stop, titles: unplaced_titles(world, recorder.parcels) }
+        expect stopped == Stopped { reason: stop, titles: refused_titles(world, recorder.parcels) }
         expect first
           .group_by(offer => offer.seller)
           .all((_, copies) => recorder.parcels.has(copies))
@@ -719,15 +720,6 @@ fn titles_out_of_pages(world: World, max_pages: Size, pages: [Page]) -> List<Tex
     .filter(title => pages.count(page => page.0 == title) == max_pages)
 }
 
-// The titles that were in a refused parcel, and in no accepted one.
-fn refused_titles(world: World, parcels: [List<Offer>]) -> List<Text> {
-  world.wants.map(want => want.title).filter(title => {
-    shelf = world.shop.shelves.get(title) else []
-    its_parcels = parcels.filter(copies => copies.any(offer => shelf.has(offer)))
-    its_parcels.size > 0 and its_parcels.all(copies => cost(world.shop, copies) is none)
-  })
-}
-
 fn expect_titles_in_the_way(world: World, limits: Limits, max_questions: Size?) {
   var witness = Witness { shop: world.shop, max_questions }
   _ = with Storefront = edit witness { find(world.wants, limits) } catch Stopped(stopped) {
@@ -740,6 +732,7 @@ fn expect_titles_in_the_way(world: World, limits: Limits, max_questions: Size?) 
 
     out_of_pages = titles_out_of_pages(world, limits.max_pages, pages)
     expect stopped.titles == out_of_pages + refused_titles(world, parcels)
+    expect stopped.are_out_of_pages == (out_of_pages.size > 0)
     if out_of_pages.is_empty() { return }
 
     // One error names them all, unless time runs out first.

@@ -116,10 +116,11 @@ test "a title isn't called unavailable because its pages ran out" {
 
   expect find(good_copies_of(["A", "B", "C"]), Limits { max_pages: 2 }) fails Stopped {
     reason: :page_limit,
-    titles: ["A"],
+    titles: ["B"],
+    are_out_of_pages: true,
   }
 
-  expect Storefront.titles_asked() == "ABB" and Storefront.quote never called
+  expect Storefront.titles_asked() == "ABBC" and Storefront.quote never called
 }
 
 // Only A has a good copy on its first page.
@@ -139,6 +140,7 @@ test "the error names each title whose pages ran out, and a search without them 
   expect find(wants, Limits { max_pages: 1 }) fails Stopped {
     reason: :page_limit,
     titles: ["B", "C"],
+    are_out_of_pages: true,
   }
 
   expect Storefront.titles_asked() == "ABC" and Storefront.quote never called
@@ -150,13 +152,14 @@ test "time that runs out at a first page names only the titles whose pages had r
   wants = Storefront.list_two_buried_copies()
 
   Storefront.max_pages = 1
-  expect find(wants) fails Stopped { reason: :out_of_time, titles: [] }
+  expect find(wants) fails Stopped { reason: :out_of_time, titles: [], are_out_of_pages: false }
 
   Storefront.pages.clear()
   Storefront.max_pages = 2
   expect find(wants, Limits { max_pages: 1 }) fails Stopped {
     reason: :out_of_time,
     titles: ["B"],
+    are_out_of_pages: true,
   }
 }
 
@@ -164,7 +167,12 @@ test "it takes an empty page to show that a title has no acceptable copy" {
   Storefront.list_poor_copies("A", 1)
 
   wants = good_copies_of(["A"])
-  expect find(wants, Limits { max_pages: 1 }) fails Stopped { reason: :page_limit, titles: [] }
+  expect find(wants, Limits { max_pages: 1 }) fails Stopped {
+    reason: :page_limit,
+    titles: ["A"],
+    are_out_of_pages: true,
+  }
+
   expect find(wants, Limits { max_pages: 2 }).unavailable == ["A"]
 }
 
@@ -189,6 +197,7 @@ test "a title is unshippable only if the limit lets every title's offers end" {
   expect find(any_copy_of(["A", "B"]), Limits { max_pages: 1 }) fails Stopped {
     reason: :page_limit,
     titles: ["A"],
+    are_out_of_pages: false,
   }
 }
 
@@ -201,6 +210,7 @@ test "a title isn't left out while another's unread copy could get it accepted" 
   expect find(any_copy_of(["A", "B"]), Limits { max_pages: 2 }) fails Stopped {
     reason: :page_limit,
     titles: ["A"],
+    are_out_of_pages: false,
   }
 
   expect sellers(find(any_copy_of(["A", "B"]), Limits { max_pages: 3 })) == [1, 1]
@@ -226,6 +236,7 @@ test "every basket of the copies that were read is tried, unless another limit s
   expect find(wants, Limits { max_pages: 1, max_quotes: 1000 }) fails Stopped {
     reason: :quote_limit,
     titles: ["A"],
+    are_out_of_pages: false,
   }
 }
 
@@ -237,6 +248,7 @@ test "once one title can't be placed, the quotes aren't used up on the others" {
   expect find(wants, Limits { max_pages: 1, max_quotes: 1000 }) fails Stopped {
     reason: :page_limit,
     titles: ["H", "A"],
+    are_out_of_pages: false,
   }
 }
 

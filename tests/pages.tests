@@ -42,10 +42,14 @@ test "reading goes on after a merge, and finds a seller who ships free" {
   expect (basket.outcome, basket.total) == (:cheapest, 40_00)
 }
 
-test "time that runs out at a first page gives the titles that were seen to have a copy" {
+test "time that runs out at a first page blames no title" {
   Storefront.list_two_titles()
   Storefront.max_pages = 2
-  expect find(any_copy_of(["C", "A", "B"])) fails Stopped { reason: :out_of_time, titles: ["A"] }
+  expect find(any_copy_of(["C", "A", "B"])) fails Stopped {
+    reason: :out_of_time,
+    titles: [],
+    are_out_of_pages: false,
+  }
 }
 
 test "a further page that breaks fails the call" {

@@ -87,7 +87,12 @@ test "the first basket is quoted whatever the limits, and trying other copies co
 
   if stop == :out_of_time { Storefront.is_out_of_time.answer_next(true) }
 
-  expect find(any_copy_of(["A", "B"]), limits) fails Stopped { reason: stop, titles: ["A"] }
+  expect find(any_copy_of(["A", "B"]), limits) fails Stopped {
+    reason: stop,
+    titles: ["A"],
+    are_out_of_pages: false,
+  }
+
   expect Storefront.quote.calls.size == 2 and Storefront.pages.size == 2
 }
 
@@ -109,7 +114,11 @@ test "a dear copy is read and bought if it brings a parcel up to its minimum" {
 test "no title is left out on a guess, when time runs out at a page" {
   Storefront.list_a_dear_companion()
   Storefront.max_pages = 3
-  expect find(any_copy_of(["A", "B"])) fails Stopped { reason: :out_of_time, titles: ["A"] }
+  expect find(any_copy_of(["A", "B"])) fails Stopped {
+    reason: :out_of_time,
+    titles: ["A"],
+    are_out_of_pages: false,
+  }
 }
 
 test "a seller with a cap ships the books that save the most" {

@@ -109,10 +109,13 @@ type StoppedError struct {
 	Reason Outcome // Which limit it was, or OutOfTime.
 	Err    error   // The context's error if the reason is OutOfTime, and otherwise nil.
 
-	// The titles that were seen to have an acceptable copy, but were in no parcel that a seller
-	// accepted, in the order that they were asked for. A search without them may get further,
-	// unless the page limit ran out on another title before it had an acceptable copy.
+	// The titles that are in the way, if any, in the order that they were asked for. A search
+	// without them may get further.
 	Titles []string
+
+	// If this is true, those titles' pages ran out before an acceptable copy or an empty page.
+	// Otherwise each was in a refused parcel, and in no accepted one. There are never both kinds.
+	OutOfPages bool
 }
 
 func (e *StoppedError) Error() string {
@@ -120,7 +123,9 @@ func (e *StoppedError) Error() string {
 	if e.Err != nil {
 		text = "basket: " + e.Err.Error()
 	}
-	if len(e.Titles) > 0 {
+	if e.OutOfPages {
+		text += fmt.Sprintf(", and the pages ran out for %q", e.Titles)
+	} else if len(e.Titles) > 0 {
 		text += fmt.Sprintf(", with no parcel accepted for %q", e.Titles)
 	}
 	return text

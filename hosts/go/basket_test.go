@@ -198,14 +198,14 @@ func TestAContextThatHasEndedGivesNoBasket(t *testing.T) {
 	}
 }
 
-func TestAContextThatEndsBeforeAQuoteGivesTheTitles(t *testing.T) {
+func TestAContextThatEndsBeforeAQuoteBlamesNoTitle(t *testing.T) {
 	ctx, cancel := context.WithCancel(t.Context())
 	defer cancel()
 	store := hooked{smallShop(), func() error { cancel(); return errors.New("connection closed") }}
 	_, err := basket.Find(ctx, store, twoTitles, basket.Limits{})
 
-	want := &basket.StoppedError{Reason: basket.OutOfTime, Err: context.Canceled, Titles: []string{"İnce Memed", "Huzur"}}
-	if !reflect.DeepEqual(err, want) || err.Error() != `basket: context canceled, with no parcel accepted for ["İnce Memed" "Huzur"]` {
+	want := &basket.StoppedError{Reason: basket.OutOfTime, Err: context.Canceled, Titles: []string{}}
+	if !reflect.DeepEqual(err, want) || err.Error() != "basket: context canceled" {
 		t.Fatalf("got %v", err)
 	}
 }

@@ -129,9 +129,10 @@ func basketFromC(from C.basket_Basket) Basket {
 // contextErr is why the context ended, if it did.
 func stoppedFromC(from C.basket_Stopped, contextErr error) error {
 	return &StoppedError{
-		Reason: outcomes[from.reason],
-		Titles: listFromC(from.titles.data, from.titles.size, textFromC),
-		Err:    contextErr,
+		Reason:     outcomes[from.reason],
+		Titles:     listFromC(from.titles.data, from.titles.size, textFromC),
+		OutOfPages: bool(from.are_out_of_pages),
+		Err:        contextErr,
 	}
 }
 

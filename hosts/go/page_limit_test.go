@@ -57,6 +57,21 @@ func TestThePageLimitFailsTheCallRatherThanLeaveOutATitle(t *testing.T) {
 	find(t.Context(), t, s, anyCopyOf("A", "B"), basket.Limits{MaxPages: 2}, "A")
 }
 
+func TestTheErrorSaysWhichTitlesRanOutOfPages(t *testing.T) {
+	s, wants := shop.New(), anyCopyOf("A", "B", "C")
+	listAt(s, "A", 1, 10_00)
+	for i := 1; i < len(wants); i++ {
+		listAt(s, wants[i].Title, 8, 5_00)
+		wants[i].WorstCondition = basket.Good
+	}
+
+	_, err := basket.Find(t.Context(), s, wants, basket.Limits{MaxPages: 1})
+	if !reflect.DeepEqual(err, &basket.StoppedError{Reason: basket.PageLimit, Titles: []string{"B", "C"}, OutOfPages: true}) ||
+		err.Error() != `basket: page limit, and the pages ran out for ["B" "C"]` {
+		t.Errorf("got %v", err)
+	}
+}
+
 func TestANegativePageLimitIsRefusedBeforeAnyQuestion(t *testing.T) {
 	store := beforeEach(smallShop(), func() error { t.Error("the storefront was asked"); return nil })
 	_, forQuotes := basket.Find(t.Context(), store, twoTitles, basket.Limits{MaxQuotes: -1})
