@@ -127,9 +127,10 @@ These hold of any basket that's returned, however early the search stopped. They
 - A basket is called cheapest exactly when its total equals the lower bound, and then no such basket is cheaper.
 - A list that names a title twice, or whose oldest edition is after its newest, gets no basket.
 
-These are about pages, and hold of calls that fail too.
+These are about pages and errors, and hold of calls that fail too.
 - The storefront is never asked for more pages of a title than the limit.
 - With no page limit, neither a basket nor an error gives "page limit" as its reason.
+- An error names a title only if the storefront refused a parcel with a copy of it, or was asked for as many of its pages as the limit allows. It says which. That it names just the right ones among those is only tested.
 - If a parcel of the cheapest copies is refused, the search tries other copies that it has read before it asks for another page. Once it has a basket that ships, it runs its step of merging parcels before it asks for another. Only that order is proved, by claims on `find_plan` and `improve`. What the trying and the merging achieve is only tested.
 
 ### Where the proofs stop

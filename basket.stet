@@ -120,6 +120,13 @@ spec fn can_be_meant(wants: [Want]) -> Bool {
   }
 }
 
+// The storefront has been asked about a parcel with a copy of this title, and has refused it.
+spec fn was_refused(title: Text, catalog: Catalog) -> Bool {
+  any Storefront.quote(_, copies) returned quote {
+    quote == :refused and any offer in copies { catalog.shelf(title).has(offer) }
+  }
+}
+
 // Chooses one copy of each title that can be had and shipped. Being stopped is a failure only if
 // there's no basket yet.
 export fn find(wants: [Want], limits: Limits = Limits {}) -> Basket
@@ -188,6 +195,17 @@ export fn find(wants: [Want], limits: Limits = Limits {}) -> Basket
   // The page limit is only blamed if there is one.
   claim if succeeds and result.outcome == :page_limit { limits.max_pages > 0 }
   claim if fails Stopped { reason: :page_limit, .. } { limits.max_pages > 0 }
+
+  // An error blames no title that nobody refused, unless it has had all its pages.
+  claim if fails Stopped(stopped) and stopped.are_out_of_pages {
+    every title in stopped.titles { limits.max_pages > 0 and pages_of(title) == limits.max_pages }
+  }
+
+  claim every catalog: Catalog {
+    if fails Stopped(stopped) and not stopped.are_out_of_pages and catalog.gave_the_offers() {
+      every title in stopped.titles { was_refused(title, catalog) }
+    }
+  }
 
   check_wants(wants)
   proof counted_once(wants)
@@ -281,6 +299,12 @@ fn find_supplies(
   proved require are_distinct(wants)
   claim every title: Text { max_pages == 0 or pages_of(title) <= max_pages }
   claim if fails Stopped { reason: :page_limit, .. } { max_pages > 0 }
+  claim if fails Stopped(stopped) {
+    every title in stopped.titles {
+      stopped.are_out_of_pages and max_pages > 0 and pages_of(title) == max_pages
+    }
+  }
+
   claim if succeeds {
     every supply in result.0 {
       supply.max_pages == max_pages and supply.pages_asked == pages_of(supply.want.title)
@@ -306,6 +330,7 @@ fn find_supplies(
   for at, want in wants {
     invariant every title: Text { max_pages == 0 or pages_of(title) <= max_pages }
     invariant every later in at..wants.size { pages_of(wants[later].title) == 0 }
+    invariant every title in out_of_pages { max_pages > 0 and pages_of(title) == max_pages }
     invariant every supply in supplies {
       wants[..at].has(supply.want)
         and supply.max_pages == max_pages
@@ -365,6 +390,13 @@ fn choose_titles(
     supplies.any(supply => supply.has_had_its_pages())
   }
 
+  claim if fails Stopped(stopped) { not stopped.are_out_of_pages }
+  claim every catalog: Catalog {
+    if fails Stopped(stopped) and catalog.gave_the_offers() and are_from(old supplies, catalog) {
+      every title in stopped.titles { was_refused(title, catalog) }
+    }
+  }
+
   claim count_their_pages(supplies, old supplies)
   claim have_same_wants(supplies, old supplies)
   claim if succeeds { result.0.size == supplies.size }
@@ -417,9 +449,14 @@ fn find_plan(edit supplies: [Supply], edit listings: Set<Int>, edit asker: Asker
   claim if succeeds { result.size == supplies.size }
   claim asker.quotes.adds_only_answers(old asker.quotes)
   claim every catalog: Catalog {
+    if catalog.gave_the_offers() and are_from(old supplies, catalog) {
+      fails Problem or are_from(supplies, catalog)
+    }
+  }
+
+  claim every catalog: Catalog {
     if succeeds and catalog.gave_the_offers() and are_from(old supplies, catalog) {
-      are_from(supplies, catalog)
-        and (not asker.quotes.is_from(catalog) or is_never_outranked(result, supplies, catalog))
+      not asker.quotes.is_from(catalog) or is_never_outranked(result, supplies, catalog)
     }
   }
 
@@ -496,8 +533,16 @@ fn first_plan(supplies: [Supply], edit quotes: Quotes) -> Plan {
 
 // Returns the titles that were in a refused parcel, and in no accepted one.
 fn only_refused(supplies: [Supply], quotes: Quotes) -> List<Text> {
+  claim every title in result {
+    any supply in supplies {
+      supply.want.title == title and any offer in supply.copies { is_in_a_refusal(offer, quotes) }
+    }
+  }
+
   var refused = Set<Offer>(), accepted = Set<Offer>()
   for copies, quote in quotes.known {
+    invariant every offer in refused { is_in_a_refusal(offer, quotes) }
+
     if quote == :refused { refused.extend(copies) } else { accepted.extend(copies) }
   }
 

@@ -209,3 +209,9 @@ spec fn has_a_page_left(title: Text, earlier: [Supply]) -> Bool {
       and (supply.max_pages == 0 or supply.pages_asked + pages_of(title) < supply.max_pages)
   }
 }
+
+// The rest is about the titles that an error names.
+
+spec fn is_in_a_refusal(offer: Offer, quotes: Quotes) -> Bool {
+  any copies, quote in quotes.known { quote == :refused and copies.has(offer) }
+}

@@ -62,7 +62,14 @@ pub spec fn Quotes.is_from(self, catalog: Catalog) -> Bool {
 
 // Nothing has been remembered since `earlier` but what the storefront said.
 pub spec fn Quotes.adds_only_answers(self, earlier: Quotes) -> Bool {
-  every catalog: Catalog {
+  (every catalog: Catalog {
     if catalog.gave_the_quotes() and earlier.is_from(catalog) { @is_from(catalog) }
-  }
+  })
+    and every copies, quote in @known {
+      earlier.known.get(copies) == quote or was_answered(copies, quote)
+    }
+}
+
+spec fn was_answered(copies: [Offer], quote: Quote) -> Bool {
+  any Storefront.quote(_, asked) returned answer { asked == copies and answer == quote }
 }

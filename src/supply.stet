@@ -55,7 +55,7 @@ pub fn Supply.find(want: Want, edit listings: Set<Int>, max_pages: Size = 0) -> 
 
   claim every title: Text { title == want.title or pages_of(title) == 0 }
   claim max_pages == 0 or pages_of(want.title) <= max_pages
-  claim if fails OutOfPages(_) { max_pages > 0 }
+  claim if fails OutOfPages(_) { max_pages > 0 and pages_of(want.title) == max_pages }
   claim every catalog: Catalog {
     if succeeds and catalog.gave_the_offers() {
       match result {
