@@ -1,0 +1,18 @@
+#!/bin/sh
+# Checks that a caller gets the same answers however it's built. It runs in the package's folder.
+set -e
+
+# It works on a copy, since hosts.sh builds into hosts/go at the same time.
+work=$(mktemp -d)
+trap 'rm -rf "$work"' EXIT
+tar -c --exclude hosts/go/lib hosts/go test/caller | tar -x -C "$work"
+stet build --lib c basket.stet -o "$work/hosts/go/lib"
+
+expect_answers() {
+  go run "$@" . > got.txt
+  diff answers.txt got.txt
+}
+
+cd "$work/test/caller"
+expect_answers
+expect_answers -race
