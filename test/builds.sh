@@ -16,3 +16,8 @@ expect_answers() {
 cd "$work/test/caller"
 expect_answers
 expect_answers -race
+
+# The race detector also checks each pointer that Go converts. The tests of large shops would take
+# a minute under it, and pass no other kind of value.
+cd "$work/hosts/go"
+go test -race -count=1 -skip 'Dozen|Long|Thousand|Stack|Shape' ./...
