@@ -60,8 +60,12 @@ func editionToC(edition int) C.basket_IntOrNone {
 
 // Values come out as copies, since the library's memory is freed when Find returns.
 
-// payload returns what a variant's case holds, which cgo only shows as bytes.
-func payload[T any](union []byte) T { return *(*T)(unsafe.Pointer(&union[0])) }
+// payload returns what a variant's case holds. cgo only shows that as bytes, which Go may put at any
+// address, so they're copied to where a T is aligned.
+func payload[T any](union []byte) (held T) {
+	copy(unsafe.Slice((*byte)(unsafe.Pointer(&held)), unsafe.Sizeof(held)), union)
+	return held
+}
 
 func listFromC[From, To any](data *From, size C.size_t, convert func(From) To) []To {
 	list := make([]To, size)

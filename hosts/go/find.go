@@ -75,8 +75,11 @@ func (c *call) search(wants []Want, limits Limits) (Basket, error) {
 	defer C.free(unsafe.Pointer(heap))
 	defer C.basket_free_heap(heap)
 
-	var result C.basket_BasketOrProblemOrStoppedOrTrouble
-	status := C.find_with(C.uintptr_t(handle), heap, wantsToC(wants, &c.pinner), limitsToC(limits), &result)
+	// Go takes this for mere bytes, and needn't align it as C expects.
+	result := (*C.basket_BasketOrProblemOrStoppedOrTrouble)(C.calloc(1, C.sizeof_basket_BasketOrProblemOrStoppedOrTrouble))
+	defer C.free(unsafe.Pointer(result))
+
+	status := C.find_with(C.uintptr_t(handle), heap, wantsToC(wants, &c.pinner), limitsToC(limits), result)
 	if status != C.basket_RETURNED {
 		return Basket{}, fmt.Errorf("%w: %s", ErrAborted, C.GoString(C.basket_stopped()))
 	}
