@@ -17,6 +17,13 @@ cd "$work/test/caller"
 expect_answers
 expect_answers -race
 
+# A vendored build has to do without the original.
+go mod vendor
+mv "$work/hosts" "$work/away"
+expect_answers
+expect_answers -race
+mv "$work/away" "$work/hosts"
+
 # The race detector also checks each pointer that Go converts. The tests of large shops would take
 # a minute under it, and pass no other kind of value.
 cd "$work/hosts/go"
