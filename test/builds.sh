@@ -17,8 +17,9 @@ cd "$work/test/caller"
 expect_answers
 expect_answers -race
 
-# A vendored build has to do without the original.
+# A vendored build has all that stet wrote, and does without the original.
 go mod vendor
+diff -r "$work/hosts/go/lib" vendor/basket/lib
 mv "$work/hosts" "$work/away"
 expect_answers
 expect_answers -race
