@@ -27,7 +27,7 @@ The demo buys a reading list from four sellers. It takes a dearer İnce Memed, w
     Total: 662,15 TL, and no basket is cheaper
 
 ## Call it from Go
-The Go module in hosts/go is named `basket`. Point a `replace` line in your go.mod at that folder, and implement two methods, as hosts/go/shop does:
+The Go module in hosts/go is named `basket`. Point a `replace` line in your go.mod at that folder, and implement two methods, as hosts/go/shop does. If you vendor your dependencies, build the library first, and run `go mod vendor` again after each new build of it.
 
 ```go
 type Storefront interface {

@@ -6,7 +6,7 @@ import "C"
 
 import (
 	"context"
-	_ "embed"
+	"embed"
 	"errors"
 	"fmt"
 	"runtime"
@@ -15,10 +15,11 @@ import (
 	"unsafe"
 )
 
-// Go's build cache ignores the archive in LDFLAGS. Embedding it makes a new build count as a change.
+// Go overlooks the files in lib/ unless they're embedded: vendoring would leave them out, and the
+// build cache would miss a new build of them. The linker drops this unused copy.
 //
-//go:embed lib/libbasket.a
-var _ string
+//go:embed lib
+var _ embed.FS
 
 // Find chooses one copy of each title that can be had. If sellers won't ship them all, earlier
 // titles win. Any number of goroutines may call it at once.
