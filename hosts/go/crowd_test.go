@@ -1,0 +1,86 @@
+package basket_test
+
+import (
+	"context"
+	"reflect"
+	"sync"
+	"sync/atomic"
+	"testing"
+	"time"
+
+	"basket"
+	"basket/shop"
+)
+
+// oneCopyShop runs a hook before each page.
+func oneCopyShop(hook func() error) basket.Storefront {
+	s := shop.New()
+	listAt(s, "A", 1, 10_00)
+	return pageHooked{s, hook}
+}
+
+// buyTheCopy runs a hook at the first page, and checks the basket.
+func buyTheCopy(t *testing.T, hook func()) {
+	once := sync.OnceValue(func() error { hook(); return nil })
+	got, err := basket.Find(t.Context(), oneCopyShop(once), anyCopyOf("A"), basket.Limits{})
+	if err != nil || got.Total != 60_00 || got.Outcome != basket.Cheapest {
+		t.Errorf("got %+v, %v", got, err)
+	}
+}
+
+// crowd runs a function on many goroutines at once, and returns one that waits for them all.
+func crowd(size int, run func()) (wait func()) {
+	var group sync.WaitGroup
+	group.Add(size)
+	for range size {
+		go func() {
+			defer group.Done()
+			run()
+		}()
+	}
+	return group.Wait
+}
+
+// heldCrowd starts many calls, and returns once at least 5,000 are held at their first pages, and
+// no more are arriving.
+func heldCrowd(t *testing.T, size int, afterward func()) (release func()) {
+	var held atomic.Int64
+	isFull, goOn := make(chan struct{}), make(chan struct{})
+	wait := crowd(size, func() {
+		buyTheCopy(t, func() {
+			if held.Add(1) == 5000 {
+				close(isFull)
+			}
+			<-goOn
+			afterward()
+		})
+	})
+
+	select {
+	case <-isFull:
+	case <-time.After(time.Minute):
+		t.Errorf("only %d calls reached the storefront", held.Load())
+	}
+	for earlier := int64(-1); held.Load() > earlier; time.Sleep(300 * time.Millisecond) {
+		earlier = held.Load()
+	}
+	return func() { close(goOn); wait() }
+}
+
+func TestACrowdGetsItsBasketsFromASlowStorefront(t *testing.T) {
+	crowd(12_000, func() { buyTheCopy(t, func() { time.Sleep(2 * time.Second) }) })()
+}
+
+func TestACallBehindACrowdFailsWhenItsContextEnds(t *testing.T) {
+	defer heldCrowd(t, 12_000, func() {})()
+
+	ctx, cancel := context.WithTimeout(t.Context(), 100*time.Millisecond)
+	defer cancel()
+	start := time.Now()
+	_, err := basket.Find(ctx, oneCopyShop(func() error { <-ctx.Done(); return ctx.Err() }), anyCopyOf("A"), basket.Limits{})
+
+	want := &basket.StoppedError{Reason: basket.OutOfTime, Err: context.DeadlineExceeded, Titles: []string{}}
+	if took := time.Since(start); !reflect.DeepEqual(err, want) || took > longestStop {
+		t.Errorf("got %v after %v", err, took)
+	}
+}
