@@ -3,6 +3,7 @@ package basket_test
 import (
 	"context"
 	"reflect"
+	"runtime"
 	"sync"
 	"sync/atomic"
 	"testing"
@@ -74,13 +75,62 @@ func TestACrowdGetsItsBasketsFromASlowStorefront(t *testing.T) {
 func TestACallBehindACrowdFailsWhenItsContextEnds(t *testing.T) {
 	defer heldCrowd(t, 12_000, func() {})()
 
-	ctx, cancel := context.WithTimeout(t.Context(), 100*time.Millisecond)
-	defer cancel()
-	start := time.Now()
-	_, err := basket.Find(ctx, oneCopyShop(func() error { <-ctx.Done(); return ctx.Err() }), anyCopyOf("A"), basket.Limits{})
+	const patience = 100 * time.Millisecond
+	expectOutOfTime := func(ctx context.Context, why error) {
+		start := time.Now()
+		slow := oneCopyShop(func() error { time.Sleep(2 * patience); return why })
+		_, err := basket.Find(ctx, slow, anyCopyOf("A"), basket.Limits{})
 
-	want := &basket.StoppedError{Reason: basket.OutOfTime, Err: context.DeadlineExceeded, Titles: []string{}}
-	if took := time.Since(start); !reflect.DeepEqual(err, want) || took > longestStop {
-		t.Errorf("got %v after %v", err, took)
+		want := &basket.StoppedError{Reason: basket.OutOfTime, Err: why, Titles: []string{}}
+		if took := time.Since(start); !reflect.DeepEqual(err, want) || took > longestStop {
+			t.Errorf("got %v after %v", err, took)
+		}
 	}
+
+	timed, cancel := context.WithTimeout(t.Context(), patience)
+	defer cancel()
+	expectOutOfTime(timed, context.DeadlineExceeded)
+	expectOutOfTime(&lateContext{t.Context(), time.Now().Add(patience)}, context.DeadlineExceeded)
+
+	canceled, cancel := context.WithCancel(t.Context())
+	time.AfterFunc(patience, cancel)
+	expectOutOfTime(canceled, context.Canceled)
+	expectOutOfTime(canceled, context.Canceled)
+}
+
+func TestACrowdGetsItsBasketsWhateverItsStorefrontWaitsFor(t *testing.T) {
+	var searchWithin func(depth int)
+	searchWithin = func(depth int) {
+		if depth > 0 {
+			buyTheCopy(t, func() { time.Sleep(10 * time.Millisecond); searchWithin(depth - 1) })
+		}
+	}
+
+	for name, wait := range map[string]func(){
+		"a system call or a driver in C, which holds a thread": func() {
+			runtime.LockOSThread()
+			defer runtime.UnlockOSThread()
+			time.Sleep(time.Second)
+		},
+		"a search of its own, and searches within that": func() { searchWithin(3) },
+	} {
+		t.Run(name, func(t *testing.T) { heldCrowd(t, 12_000, wait)() })
+	}
+}
+
+func TestACrowdDoesNotWaitForCallsThatHaveEnded(t *testing.T) {
+	canceled, cancel := context.WithCancel(t.Context())
+	cancel()
+	crowd(1000, func() {
+		fine := oneCopyShop(func() error { return nil })
+		basket.Find(canceled, fine, anyCopyOf("A"), basket.Limits{})
+		basket.Find(t.Context(), fine, anyCopyOf("A", "A"), basket.Limits{})
+		basket.Find(t.Context(), fine, anyCopyOf("A"), basket.Limits{MaxPages: -1})
+		basket.Find(t.Context(), oneCopyShop(func() error { return basket.ErrRefused }), anyCopyOf("A"), basket.Limits{})
+
+		defer func() { recover() }()
+		basket.Find(t.Context(), oneCopyShop(func() error { panic("no shelf") }), anyCopyOf("A"), basket.Limits{})
+	})()
+
+	heldCrowd(t, 5000, func() {})()
 }
