@@ -13,6 +13,7 @@ None.
 7. The storefront is never asked for more pages of a title than the page limit allows.
 8. With no page limit, or one that holds back no page, the questions and the result are those of a search that has no such limit.
 9. An error never names a title that nobody refused and whose pages didn't run out.
+10. No number of calls at once brings my storefront down.
 
 ## Other rules
 - Each seller sends one parcel, and may refuse it. A refusal says nothing about any other parcel, larger or smaller. It counts as a quote, and isn't asked for again. A basket ships if none of its parcels is refused.
@@ -45,5 +46,6 @@ None.
 - A dozen titles with hundreds of offers each should be settled within the default limits. So should a dozen with 200 offers each where a third of the sellers have a 150 TL minimum and a third ship three books at most, even if one title's only copy is refused by a seller with no other wanted title. Without that title they get a basket within 2 s, with pages of 20 that take 20 ms and quotes that take 2 ms. A few such lists may reach the quote limit, since a large seller with a cap has to be asked about each parcel that could be cheaper. A larger shop, or a seller with many similar copies, may reach a limit too. The outcome says so.
 - A search that's stopped after it has a basket returns the cheapest that it has priced as a whole. Parcels that it quoted for different baskets might make a cheaper one.
 - A storefront's error fails the call even if there's a basket already, unless the context has ended too. A context has ended once its deadline has passed, even if its `Err` is still nil.
+- While no more than 5,000 calls are under way, none waits for another. Beyond that a call may wait its turn. If its context ends first, it fails promptly as out of time, with no titles.
 - A storefront's panic passes up through `Find`.
 - Among baskets that cost the same, the first that's found is kept. A better condition doesn't break a tie.

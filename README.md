@@ -49,7 +49,11 @@ if err != nil {
 fmt.Println(found.Total, found.LowerBound, found.Outcome == basket.Cheapest)
 ```
 
-Your answers have to agree with each other until `Find` returns, so read from one snapshot. Your methods run on the goroutine that called `Find`, as plain Go calls, and each costs about 20 µs on top of its own work. No parcel is quoted twice in a call, and any number of goroutines may call at once.
+Your answers have to agree with each other until `Find` returns, so read from one snapshot. Your methods run on the goroutine that called `Find`, as plain Go calls, and each costs about 20 µs on top of its own work. No parcel is quoted twice in a call.
+
+Any number of goroutines may call at once. While no more than 5,000 calls are under way, none waits for another. Beyond that a call may wait its turn, and if its context ends first, it fails as out of time, with no titles.
+- Each search that's running holds a thread, so the system has to allow 5,000 more of those. The package raises Go's own limit by 10,000 as it loads, which leaves your code all the threads that it had. The limit on memory is for each search.
+- Your methods may call `Find` themselves, and such calls have turns of their own, on up to about 1,700 more threads. That takes the same goroutine. If a method waits for a `Find` on another one, give that a deadline, since it may be in line behind the call that's waiting for it.
 
 A search that reaches a limit, or whose context ends, still returns its best basket if it has one. `Outcome` then says what stopped it, and `Total - LowerBound` is the most that the buyer could be overpaying. The default limits are 50,000 quotes, a billion steps and about 64 MiB, apart from the offers themselves, with no limit on pages. Those steps take a few seconds, or most of a minute for a list of 50,000 titles.
 

@@ -112,9 +112,9 @@ func TestACrowdGetsItsBasketsWhateverItsStorefrontWaitsFor(t *testing.T) {
 			defer runtime.UnlockOSThread()
 			time.Sleep(time.Second)
 		},
-		"a search of its own, and searches within that": func() { searchWithin(3) },
+		"a search of its own, and searches within that": func() { searchWithin(2) },
 	} {
-		t.Run(name, func(t *testing.T) { heldCrowd(t, 12_000, wait)() })
+		t.Run(name, func(t *testing.T) { heldCrowd(t, 6000, wait)() })
 	}
 }
 

@@ -22,17 +22,22 @@ import (
 var _ embed.FS
 
 // Find chooses one copy of each title that can be had. If sellers won't ship them all, earlier
-// titles win. Any number of goroutines may call it at once.
+// titles win. Any number of goroutines may call it at once, though beyond 5,000 a call may wait its turn.
 //
 // If it reaches a limit or ctx ends, it returns the best basket so far, whose Outcome says why it
 // stopped. If there's no basket yet, the error is a *StoppedError.
 func Find(ctx context.Context, store Storefront, wants []Want, limits Limits) (Basket, error) {
+	pool, err := takePlace(ctx)
+	if err != nil {
+		return Basket{}, &StoppedError{Reason: OutOfTime, Err: err, Titles: []string{}}
+	}
+	defer func() { <-pool }()
+
 	c := &call{ctx: ctx, store: store, questions: make(chan func() C.Reply), replies: make(chan C.Reply)}
 
 	// The library gets a goroutine of its own, so that the caller's code isn't called from C. There
 	// it would be locked to a thread, where using an iterator from iter.Pull can end the process.
 	var found Basket
-	var err error
 	go func() {
 		defer close(c.questions)
 		found, err = c.search(wants, limits)
