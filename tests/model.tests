@@ -3,10 +3,12 @@
 import /basket { Basket, Outcome, Stopped, find }
 import /src/bill { Parcel }
 import /src/books { Condition, Offer, Want }
-import /src/budget { Limits }
+import /src/budget { Limits, default_max_quotes }
 import /src/shop { FailingShop, Shop, SlowShop }
 import /src/storefront { Quote, Storefront, Trouble }
-import ./worlds { World, deep_world, dozen_world, paged_world, small_world, with_refusals }
+import ./worlds {
+  World, dealer_world, deep_world, dozen_world, paged_world, small_world, with_refusals,
+}
 
 fn acceptable_copies(shop: Shop, want: Want) -> List<Offer> {
   shelf = shop.shelves.get(want.title) else return []
@@ -758,4 +760,41 @@ test "whatever stops a search, the error names just the titles that are in the w
       }
     }
   }
+}
+
+// The rest is about spare copies.
+
+// The world as it would be with only each seller's cheapest acceptable copy of each title.
+fn smaller_world(world: World) -> World {
+  var smaller = copy world
+  for want in world.wants {
+    copies = acceptable_copies(world.shop, want)
+    smaller.shop.shelves[want.title] =
+      copies.filter(offer => copies.first_where(other => other.seller == offer.seller) == offer)
+  }
+
+  smaller
+}
+
+test "at the quote limit, a basket costs no more than it would without any spare copies" {
+  set_time_limit(120s)
+  var compared = 0
+  for seed in 0..60 {
+    world = if seed % 2 == 0 { dealer_world(seed) } else { with_refusals(dealer_world(seed), seed) }
+    basket = with Storefront = world.shop { find(world.wants) } catch Stopped(_) { continue }
+    kept = world.wants.filter(want => not basket.unshippable.has(want.title))
+    best = with Storefront = smaller_world(world).shop {
+      find(kept, Limits { max_quotes: default_max_quotes / 2 })
+    }
+
+    expect basket.total == cost(world.shop, basket.purchases.map(bought => bought.offer))
+    if basket.outcome == :quote_limit
+        and best.outcome == :cheapest
+        and best.unshippable.is_empty() {
+      expect basket.total <= best.total and basket.lower_bound <= best.total
+      compared += 1
+    }
+  }
+
+  expect compared >= 30
 }

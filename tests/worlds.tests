@@ -44,6 +44,37 @@ pub fn paged_world(seed: Int) -> World {
   world(seed, Shape { titles: (4, 8), sellers: (15, 40), offers_each: (2, 24), page_size: (1, 3) })
 }
 
+// Has a dealer or two with several cheap copies of every title, and small sellers who ship for less.
+pub fn dealer_world(seed: Int) -> World {
+  var rng = random.new(seed)
+  dealers = 1 + rng.below(2)
+  seller_count = dealers + some_count(edit rng, (3, 8))
+
+  var shop = Shop { page_size: some_count(edit rng, (1, 20)) }
+  for seller in 0..seller_count {
+    shop.tariffs[seller] = Tariff {
+      fee: if seller < dealers { 60_00 + rng.below(40_00) } else { rng.below(10_00) },
+      free_from: if rng.below(2) == 0 { rng.below(300_00) } else { none },
+      whim: rng.below(2) * 5_00,
+    }
+  }
+
+  var wants = List<Want>()
+  for number in 0..some_count(edit rng, (10, 13)) {
+    title = "title {number}"
+    for seller in 0..seller_count {
+      (count, lowest) = if seller < dealers { (2 + rng.below(3), 8_00) } else { (rng.below(2), 11_00) }
+      for _ in 0..count {
+        shop.list(title, seller, lowest + 50 * rng.below(8), Condition.all[rng.below(5)])
+      }
+    }
+
+    wants.push(Want { title, worst_condition: Condition.all[rng.below(2)] })
+  }
+
+  World { shop, wants }
+}
+
 // Has most of a world's sellers refuse some parcels: for a minimum, for a cap, or on a whim.
 pub fn with_refusals(take world: World, seed: Int) -> World {
   var rng = random.new(seed)
