@@ -59,7 +59,7 @@ A search that reaches a limit, or whose context ends, still returns its best bas
 
 Your pages may be slow. Once it has a first basket, the search merges parcels among the copies that it has read, before it asks for another page. It then reads a page of each title in turn, and merges again by the time that the number of pages has doubled. With 12 titles of 200 offers, pages of 20 that take 20 ms and a 2 s deadline, eight made-up lists ended with two to four parcels, 1 to 7% above the cheapest basket.
 
-These are from made-up marketplaces, with the default limits and a storefront in memory. Each has a few large sellers, with up to ten or so copies of each title at 500 offers:
+The figures on this page are from made-up marketplaces in which **a title's lowest price is 40 to 160 TL, and a parcel costs 40 to 80 TL,** plus up to 5 TL a book. Cheaper books are harder, as the next section shows. These have the default limits and a storefront in memory. Each has a few large sellers, with up to ten or so copies of each title at 500 offers:
 
 | Titles | Offers of each | Sellers | Quotes | Time | Outcome |
 |-:|-:|-:|-:|-:|-|
@@ -70,6 +70,19 @@ These are from made-up marketplaces, with the default limits and a storefront in
 | 12 | 5,000 | 20,000 | 30 | 0.3 s | step limit, about 10% above the bound |
 | 16 | 30 | 200 | 400 | 3 s | cheapest |
 | 20 | 30 | 200 | 400 | 5 s | memory limit, 5% above the bound |
+
+## Cheap books, and spare copies
+The search rules baskets out by their books' prices, so it rules out little when books cost less than their delivery. A dealer's spare copies make that worse, since any mix of them might ship free, and has to be quoted. So after 20,000 quotes, the search turns to a smaller shop, which has only each seller's cheapest acceptable copy of each title. It then goes back to the spares.
+
+**A basket returned at the default quote limit costs no more than that smaller shop's cheapest basket of the same titles,** provided that 25,000 quotes would settle that shop. Under a page limit, that's among the copies that were read. The rule can fail if over half the quotes go on showing that a title can't be shipped.
+
+These are for 12 titles of 200 offers from 800 sellers, with shipping as above. Every smaller shop here was settled in under 20,000 quotes, and every list took under 5 s:
+
+| A title's lowest price | Cheapest, if nobody refuses | Cheapest, with minimums and caps | The rest stop at the quote limit |
+|-|-:|-:|-|
+| 40 to 160 TL | 99 of 100 | 97 of 100 | up to 6% above the bound |
+| 20 to 80 TL | 12 of 20 | 9 of 20 | up to 15% above the bound |
+| 10 to 40 TL | 2 of 20 | 2 of 20 | about 25% above the bound, and up to 44% |
 
 ## When a seller refuses a parcel
 Return `basket.ErrRefused` from `Quote`, wrapped if you like. The sample shop does that for a minimum order and a cap on books:
@@ -95,7 +108,7 @@ if errors.As(err, &stopped) {
 Each of those titles was in a refused parcel and in no accepted one, unless `stopped.OutOfPages` says that their pages ran out under the page limit.
 
 These figures are for 12 titles of 200 offers from 800 sellers, of whom a third have a 150 TL minimum and a third ship three books at most:
-- About 96 lists in 100 are settled within the default limits, where 99 are if nobody refuses. Adding a title whose only copy is refused changed the outcome of none of 60 lists.
+- About 97 lists in 100 are settled within the default limits, where 99 are if nobody refuses. Adding a title whose only copy is refused changed the outcome of none of 60 lists.
 - The rest return a basket with "quote limit". Nothing says that a seller who refuses four books will refuse five, so a large seller with a cap has to be asked about each parcel that could be cheaper. Where the largest seller had the cap, 5 lists of 60 needed 49,000 to 800,000 quotes from it alone.
 - With pages of 20 that take 20 ms, quotes that take 2 ms and a 2 s deadline, eight lists ended with two to five parcels, 1 to 8% above the cheapest basket.
 
@@ -150,12 +163,13 @@ These are about pages and errors, and hold of calls that fail too.
 
 ## What's only tested
 - That a fair request gets a basket, and that a dozen titles are settled within the default limits, in a few made-up marketplaces with up to 500 offers of each, or 200 where sellers refuse parcels.
+- That a basket at the quote limit costs no more than it would without spare copies.
 - That a search that's stopped without a basket gives the right reason and titles, and has quoted all of the first basket unless time ran out.
 - That merging goes on until no merge saves anything, that it's done again as pages are read, and that titles take turns and are read no further than they could matter.
 - That a stopped search returns the best basket that it found, with the right reason, and keeps to its limits. Just one step inside the branch and bound is proved: when a new quote finishes a basket, the best total on record is then no higher than that basket's.
 - That a page limit changes no question and no result unless it holds back a page, that the other titles go on, that the basket is the best of the copies that were read, and that the limit fails a call only in the two ways above.
 - That a storefront's error fails the call, that no parcel is quoted twice even if it's refused, and how ties fall.
-- All the Go and C code, including searches at the same time.
+- All the Go and C code, including 12,000 calls at once, and callers that are built with the race detector or from vendored dependencies.
 
 The tests compare the library with two models that rule nothing out, under tariffs in which a larger parcel may cost less. One bills every basket of thousands of small shops. The other bills every parcel, in shops with a dozen titles or with hundreds of offers for each. Both go down the list to find the titles to keep, in shops that refuse parcels for a minimum, for a cap or at random. Searches are also cut short by each limit, and by a storefront that runs out of time or breaks at each question in turn. Two more models say which pages are read, and whether a merge would still save anything when time runs out at each of them. Under a page limit, the answer is compared with the model's for a shop that has only the pages allowed. The Go tests have a model of their own, a title with 100,000 offers, and a list of 60,000 titles that has to stop promptly.
 
@@ -167,10 +181,12 @@ The tests compare the library with two models that rule nothing out, under tarif
 | src/supply.stet, src/quotes.stet, src/bill.stet | Reading offers, remembering quotes, and adding up a basket |
 | src/market.stet, src/merge.stet, src/search.stet | The order of sellers, merging parcels, and the branch and bound |
 | src/plan.stet, src/repair.stet | Finding a basket that ships, and which titles to keep |
+| src/spares.stet | Keeping spare copies from using up the quotes |
 | src/budget.stet | The limits |
 | src/catalog.stet | What the proofs assume of the storefront |
 | src/rival.stet, src/search_proof.stet | The proof that the search misses nothing |
 | src/repair_proof.stet | The proof that no title is left out that could be shipped |
 | src/rival_proof.stet, src/basket_proof.stet | The proof that its bound holds for all that's on sale |
-| tests/ | Made-up shops, the models, and the tests of the limits, the page limit, slow pages and refusals |
+| tests/ | Made-up shops, the models, and the tests of the limits, the page limit, slow pages, refusals and spare copies |
+| test/, slow/ | Scripts that run the Go tests, and build a caller in each way. The gate doesn't run slow/ |
 | hosts/go/ | The Go package, its tests, a sample storefront and the demo |

@@ -10,10 +10,11 @@ import ./src/market { Market }
 import ./src/merge { merge_parcels }
 import ./src/plan { Plan, is_settled, outranks_at, ships }
 import ./src/quotes { Quotes }
-import ./src/repair { Asker, complete_plan, settle_titles, try_copies }
+import ./src/repair { Asker, Reading, try_copies }
 import ./src/rival { Rival }
 import ./src/rival_proof { has_a_rival }
 import ./src/search { Best, Search }
+import ./src/spares { place_despite_spares, search_despite_spares }
 import ./src/storefront { Problem, Storefront, Trouble }
 import ./src/supply { OutOfPages, Supply, pages_of }
 
@@ -472,18 +473,22 @@ fn find_plan(edit supplies: [Supply], edit listings: Set<Int>, edit asker: Asker
       }
     }
 
-    try_copies(edit plan, copies_of(supplies), edit asker)
+    reading = if waiting.is_empty() {
+      Reading.ended
+    } else if waiting.all(title => supplies[title].has_had_its_pages()) {
+      Reading.held_back
+    } else {
+      Reading.goes_on
+    }
+
+    place_despite_spares(edit plan, copies_of(supplies), reading, edit asker)
     if not plan.has(none) { break }
-    if waiting.is_empty() {
-      settle_titles(edit plan, copies_of(supplies), edit asker)
+    if reading == :ended {
       proof nothing_is_unread(plan, supplies, copies_of(supplies), asker.quotes)
       break
     }
 
-    // An unread offer might get any parcel accepted, so only a basket of all the titles will do.
-    if waiting.all(title => supplies[title].has_had_its_pages()) {
-      return complete_plan(plan, copies_of(supplies), edit asker) else fail OutOfPages {}
-    }
+    if reading == :held_back { fail OutOfPages {} }
 
     next_try = 2 * pages
     while pages < next_try and not waiting.all(title => supplies[title].has_had_its_pages()) {
@@ -752,7 +757,7 @@ fn search_among(supplies: [Supply], edit search: Search) {
   }
 
   merge_parcels(edit search, market)
-  search.run(market)
+  search_despite_spares(edit search, market, copies_of(supplies))
 }
 
 fn market_of(supplies: [Supply]) -> Market { Market.new(copies_of(supplies)) }

@@ -59,6 +59,12 @@ pub fn Market.offers(self, picks: [Size]) -> List<Offer> {
   List.filled_by(@titles.size, title => @titles[title][picks[title]].offer)
 }
 
+pub fn Market.picks(self, offers: [Offer]) -> Picks {
+  List.filled_by(@titles.size, title => {
+    @titles[title].find_where(each => each.offer == offers[title]) else panic("it's a candidate")
+  })
+}
+
 // One of a title's candidates, and its position among them.
 pub data Choice { position: Size, offer: Offer }
 

@@ -63,6 +63,25 @@ fn Asker.is_accepted(edit self, copies: [Offer]) -> Bool {
   @quotes.ask(copies) != :refused
 }
 
+// Whether there are more pages to come, and if not, whether the page limit holds any back.
+pub type Reading = goes_on | ended | held_back
+
+// Adds titles to a plan that ships. It only tries every way once there's nothing more to read.
+pub fn place_titles(edit plan: Plan, copies: [List<Offer>], reading: Reading, edit asker: Asker) {
+  claim asker.quotes.adds_only_answers(old asker.quotes)
+  claim plan.size == old plan.size
+  claim if succeeds and reading == :ended { is_settled(plan, plan.size, copies, asker.quotes) }
+
+  try_copies(edit plan, copies, edit asker)
+  if not plan.has(none) { return }
+  match reading {
+    :goes_on => {}
+    :ended => settle_titles(edit plan, copies, edit asker)
+    // An unread offer might get any parcel accepted, so only a basket of all the titles will do.
+    :held_back => plan = complete_plan(plan, copies, edit asker) else return
+  }
+}
+
 // A title that's hard to place mustn't use up the limits, since the next page may have an easy
 // copy.
 const quick_tries = 100
@@ -87,7 +106,7 @@ pub fn try_copies(edit plan: Plan, copies: [List<Offer>], edit asker: Asker) {
 
 // Goes down the list, and gives the plan each title that can ship along with its earlier titles.
 // `copies` has to have every acceptable copy, since any might get a parcel accepted.
-pub fn settle_titles(edit plan: Plan, copies: [List<Offer>], edit asker: Asker) {
+fn settle_titles(edit plan: Plan, copies: [List<Offer>], edit asker: Asker) {
   claim asker.quotes.adds_only_answers(old asker.quotes)
   claim plan.size == old plan.size
   claim if succeeds { is_settled(plan, plan.size, copies, asker.quotes) }
@@ -103,7 +122,7 @@ pub fn settle_titles(edit plan: Plan, copies: [List<Offer>], edit asker: Asker) 
 }
 
 // Returns a plan that ships and has every title, or none if these copies don't make one.
-pub fn complete_plan(plan: Plan, copies: [List<Offer>], edit asker: Asker) -> Plan? {
+fn complete_plan(plan: Plan, copies: [List<Offer>], edit asker: Asker) -> Plan? {
   claim asker.quotes.adds_only_answers(old asker.quotes)
   claim if succeeds and result is some(whole) { whole.size == plan.size and not whole.has(none) }
   claim if succeeds and result is none {

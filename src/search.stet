@@ -53,20 +53,22 @@ data Draft { bought: Bought, picks: Picks, parcel: List<Offer> }
 // bound to the best basket. The low ones prune so much that they cost little.
 const round_heights: List<Int> = [2, 4, 8, 16, 32, 48]
 
-// Raises the lower bound and improves the best basket, until the two meet.
-pub fn Search.run(edit self, market: Market) {
+// Raises the lower bound and improves the best basket, until the two meet or the bound reaches
+// `top`. `floor` is the first lower bound, so a search that's run again skips the rounds that it
+// has had.
+pub fn Search.run(edit self, market: Market, floor: Kurus, top: Kurus) {
   claim if (old self).has_true_bound(market) { @has_true_bound(market) }
-  claim if succeeds { @lower_bound >= @best.total }
+  claim if succeeds { @lower_bound >= min(top, @best.total) }
   claim @lower_bound <= max(old @lower_bound, old @best.total)
-  claim @quotes.adds_only_answers(old @quotes)
+  claim @best.total <= old @best.total
+  claim @quotes.grows_from(old @quotes)
 
-  floor = @lower_bound
   for height in round_heights {
-    ceiling = floor + (@best.total - floor) / 64 * height
+    ceiling = min(floor + (@best.total - floor) / 64 * height, top)
     if ceiling > @lower_bound { @rule_out_below(ceiling, market) }
   }
 
-  if @best.total > @lower_bound { @rule_out_below(@best.total, market) }
+  if @cutoff(top) > @lower_bound { @rule_out_below(@cutoff(top), market) }
 }
 
 // No basket costs less than the lower bound, whatever the parcels that haven't been quoted cost.
@@ -84,7 +86,7 @@ fn Search.rule_out_below(edit self, ceiling: Kurus, market: Market) {
 
   claim if fails { @follows(old self) }
   claim @best.total <= old @best.total
-  claim @quotes.adds_only_answers(old @quotes)
+  claim @quotes.grows_from(old @quotes)
 
   title_count = market.titles.size
   var frontier: Frontier = Map()

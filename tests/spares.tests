@@ -2,7 +2,8 @@
 
 import /basket { Basket, find }
 import /src/books { Want }
-import /src/shop { Shop, Tariff }
+import /src/budget { Limits }
+import /src/shop { FailingShop, Shop, Tariff }
 import /src/storefront { Storefront }
 
 fn numbered_titles(count: Size) -> List<Want> {
@@ -40,4 +41,47 @@ test "nor do spare copies that are refused, before there's a basket that ships" 
 
   basket = with Storefront = shop { find(numbered_titles(12) + [Want { title: "Huzur" }]) }
   expect basket.total == 154_00
+}
+
+test "nor does trying them in each parcel that could hold a title" {
+  // Seller 4 has the only Huzur, and ships it only with three of the last four titles.
+  var shop = shop_with_a_dealer(1)
+  shop.page_size = 100
+  shop.list("Huzur", 4, 20_00)
+  shop.tariffs[4] = Tariff { minimum: 620_00, max_books: 4 }
+  for at, want in numbered_titles(12) {
+    for n in 0..7 {
+      shop.list(want.title, 4, n + if at < 8 { 150_00 } else { 200_00 })
+    }
+  }
+
+  wants = numbered_titles(12) + [Want { title: "Huzur" }]
+  basket = with Storefront = shop { find(wants, Limits { max_pages: each(0, 1) }) }
+  expect basket.total == 620_00 + 9 * 12_00
+}
+
+test "a spare copy is still bought if it's the only way, or the cheapest" {
+  var shop = Shop { page_size: 1000 }
+  for n in 0..30_000 { shop.list("Huzur", 1, 10_00 + n) }
+  shop.tariffs[1] = each(Tariff { minimum: 309_99 }, Tariff { fee: 400_00, free_from: 309_99 })
+
+  basket = with Storefront = shop { find([Want { title: "Huzur" }]) }
+  expect (basket.outcome, basket.total) == (:cheapest, 309_99)
+}
+
+test "a limit or the time may stop the search of the smaller shop, which keeps what it has found" {
+  shop = shop_with_a_dealer(2)
+  var earlier = with Storefront = shop { find(numbered_titles(12), Limits { max_quotes: 19_999 }) }
+  for max_quotes in 20_000..25_000 by 500 {
+    var counted = FailingShop { shop, answers_left: max_quotes + 100, trouble: :out_of_time }
+    late = with Storefront = edit counted { find(numbered_titles(12)) }
+    expect late.outcome == :out_of_time and late.lower_bound <= 144_00
+
+    limited = with Storefront = shop { find(numbered_titles(12), Limits { max_quotes }) }
+    expect limited.outcome == :quote_limit and limited.total <= earlier.total
+    expect earlier.lower_bound <= limited.lower_bound <= 144_00
+    earlier = limited
+  }
+
+  expect earlier.total == 144_00
 }

@@ -44,7 +44,8 @@ pub fn paged_world(seed: Int) -> World {
   world(seed, Shape { titles: (4, 8), sellers: (15, 40), offers_each: (2, 24), page_size: (1, 3) })
 }
 
-// Has a dealer or two with several cheap copies of every title, and small sellers who ship for less.
+// Has a dealer or two with several cheap copies of every title, and small sellers who ship for
+// less.
 pub fn dealer_world(seed: Int) -> World {
   var rng = random.new(seed)
   dealers = 1 + rng.below(2)
@@ -63,7 +64,12 @@ pub fn dealer_world(seed: Int) -> World {
   for number in 0..some_count(edit rng, (10, 13)) {
     title = "title {number}"
     for seller in 0..seller_count {
-      (count, lowest) = if seller < dealers { (2 + rng.below(3), 8_00) } else { (rng.below(2), 11_00) }
+      (count, lowest) = if seller < dealers {
+        (2 + rng.below(3), 8_00)
+      } else {
+        (rng.below(2), 11_00)
+      }
+
       for _ in 0..count {
         shop.list(title, seller, lowest + 50 * rng.below(8), Condition.all[rng.below(5)])
       }

@@ -1,0 +1,108 @@
+// Keeps spare copies from using up the quotes.
+//
+// A seller's copies of a title are spares, but for the cheapest. One may earn free shipping or get
+// a parcel accepted, so they can't be ignored. But they multiply the parcels: a dozen titles make
+// 4,095 without them, and half a million with one each. So while there are spares, the quotes are
+// rationed. Work that reaches the ration breaks off, is done in the smaller shop that has no
+// spares, and then goes on with what quotes are left. No parcel is quoted twice, so starting again
+// only costs steps.
+
+import ./books { Kurus, Offer }
+import ./budget { LimitReached }
+import ./market { Market }
+import ./plan { Plan, is_settled }
+import ./repair { Asker, Reading, place_titles }
+import ./search { Best, Search }
+
+// Takes each title's copies, cheapest first.
+fn without_spares(copies: [List<Offer>]) -> List<List<Offer>> {
+  copies.map(offers => {
+    var sellers = Set<Int>(), cheapest = List<Offer>()
+    for offer in offers {
+      if not sellers.has(offer.seller) { cheapest.push(offer) }
+      sellers.add(offer.seller)
+    }
+
+    cheapest
+  })
+}
+
+// Does what `place_titles` does.
+pub fn place_despite_spares(
+  edit plan: Plan,
+  copies: [List<Offer>],
+  reading: Reading,
+  edit asker: Asker,
+) {
+  claim asker.quotes.adds_only_answers(old asker.quotes)
+  claim plan.size == old plan.size
+  claim if succeeds and reading == :ended { is_settled(plan, plan.size, copies, asker.quotes) }
+
+  smaller = without_spares(copies)
+  asker.quotes.is_rationed = smaller != copies
+  place_titles(edit plan, copies, reading, edit asker) catch LimitReached(:quotes) {
+    asker.quotes.go_past_ration()
+    place_titles(edit plan, smaller, reading, edit asker)
+
+    // While there are pages to come, those are tried before any more spares are.
+    if reading != :goes_on { place_titles(edit plan, copies, reading, edit asker) }
+  }
+
+  asker.quotes.is_rationed = false
+}
+
+// Raises the lower bound and improves the best basket, until the two meet. The market is of
+// `copies`.
+pub fn search_despite_spares(edit search: Search, market: Market, copies: [List<Offer>]) {
+  claim if (old search).has_true_bound(market) { search.has_true_bound(market) }
+  claim if succeeds { search.lower_bound >= search.best.total }
+  claim search.lower_bound <= max(old search.lower_bound, old search.best.total)
+  claim search.quotes.adds_only_answers(old search.quotes)
+
+  floor = search.lower_bound
+  first_total = search.best.total
+  smaller = without_spares(copies)
+  search.quotes.is_rationed = smaller != copies
+  search.run(market, floor, search.best.total) catch LimitReached(:quotes) {
+    search.quotes.go_past_ration()
+    search_smaller_shop(edit search, market, Market.new(smaller), floor, first_total)
+    search.run(market, floor, search.best.total)
+  }
+
+  search.quotes.is_rationed = false
+}
+
+// Keeps the smaller market's cheapest basket if it's better than the best. That rules out nothing
+// in the whole market.
+fn search_smaller_shop(
+  edit search: Search,
+  market: Market,
+  smaller: Market,
+  floor: Kurus,
+  first_total: Kurus,
+) {
+  claim search.lower_bound == old search.lower_bound and search.best.total <= old search.best.total
+  claim search.quotes.grows_from(old search.quotes)
+
+  // It starts where the whole search did, so that its rounds are those that the smaller shop would
+  // have had by itself, and take as few quotes.
+  best = replace(edit search.best, Best { picks: [], total: first_total })
+  lower_bound = replace(edit search.lower_bound, floor)
+  search.run(smaller, floor, best.total) catch e {
+    go_back(edit search, market, smaller, best, lower_bound)
+    fail e
+  }
+
+  go_back(edit search, market, smaller, best, lower_bound)
+}
+
+// Turns a search of the smaller market back into that of the whole one, which had this best basket
+// and this bound.
+fn go_back(edit search: Search, market: Market, smaller: Market, best: Best, lower_bound: Kurus) {
+  search.lower_bound = lower_bound
+  if search.best.total < best.total {
+    search.best.picks = market.picks(smaller.offers(search.best.picks))
+  } else {
+    search.best = best
+  }
+}
