@@ -5,4 +5,8 @@ set -e
 stet build --lib c basket.stet -o hosts/go/lib
 cd hosts/go
 go vet ./...
-GOEXPERIMENT=cgocheck2 go test -count=1 ./...
+export GOEXPERIMENT=cgocheck2
+go test -count=1 -skip Crowd ./...
+
+# Go keeps a crowd's threads, and so many would slow the other tests down.
+go test -count=1 -run Crowd .

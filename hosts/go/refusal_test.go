@@ -135,6 +135,7 @@ func withRareTitle(s *shop.Shop, wants []basket.Want, at int) []basket.Want {
 }
 
 func TestADozenBooksFromFussySellersCostWhatTheModelSays(t *testing.T) {
+	t.Parallel()
 	for seed := range uint64(9) {
 		s, wants := fussyMarketplace(seed, 12, 30, 200, int64(seed))
 		least := leastCost(t, s, wants)
@@ -145,6 +146,7 @@ func TestADozenBooksFromFussySellersCostWhatTheModelSays(t *testing.T) {
 }
 
 func TestADozenPopularBooksFromFussySellersAreSettledWithinTheDefaultLimits(t *testing.T) {
+	t.Parallel()
 	for seed, rareAt := range []int{0, 6, 12} {
 		s, wants := fussyMarketplace(uint64(seed), 12, 200, 800, int64(seed))
 		got := find(t.Context(), t, s, wants, basket.Limits{})

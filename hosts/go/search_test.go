@@ -105,6 +105,7 @@ func TestADozenPopularBooksAreSettledWithinTheDefaultLimits(t *testing.T) {
 }
 
 func TestLongListsEndWithMergedParcels(t *testing.T) {
+	t.Parallel()
 	for _, titles := range []int{50, 1000} {
 		s, wants := marketplace(1, titles, 30, 500)
 		first := find(t.Context(), t, s, wants, basket.Limits{MaxSteps: 1})
@@ -116,6 +117,7 @@ func TestLongListsEndWithMergedParcels(t *testing.T) {
 }
 
 func TestTheLastOfAHundredThousandOffersIsFound(t *testing.T) {
+	t.Parallel()
 	s := shop.New()
 	s.Tariffs[1] = shop.Tariff{Fee: 2000_00}
 	for n := range basket.Kurus(100_000) {
@@ -138,6 +140,7 @@ func TestTheLastOfAHundredThousandOffersIsFound(t *testing.T) {
 // The search goes a level deeper for each title that one seller has. How deep it can go depends on
 // the thread's stack, but running out mustn't end the process or spoil the next call.
 func TestRunningOutOfStackOnlyEndsTheCall(t *testing.T) {
+	t.Parallel()
 	s := shop.New()
 	s.Tariffs[1] = shop.Tariff{Fee: 45_00}
 	wants := make([]basket.Want, 200_000)
