@@ -1,8 +1,5 @@
 # Notes
 
-## Open questions about the spec
-- What should happen if over half the quotes go on showing that a title can't be shipped? Rule 1 needs every parcel that could hold it to be refused, spare copies and all, and what's left may not settle the smaller shop. The call then returns its best basket with "quote limit", which may cost more than the rule on spare copies allows. The only way to keep both rules would be to fail the call, and the buyer would have no basket.
-
 ## Rules that must always hold
 1. Each title is bought, unavailable or unshippable, exactly once. It's unavailable only if it has no acceptable copy. It's unshippable only if no basket that ships, from offers read or unread, has it along with the earlier titles that I got.
 2. I never get a copy in a worse condition than I asked for, or in an edition that I ruled out.
@@ -43,7 +40,7 @@
 - In a merge, one seller takes over each parcel whose titles it has, at its cheapest copies, if their extra price is less than that parcel's shipping. A cheaper copy counts as no extra price, so it doesn't offset a dearer one. Two parcels are enough, and one may be its own. The merge that saves the most is made, until none saves anything. One whose parcel is refused isn't made.
 - Parcels are merged among the copies that have been read: before the next page once a basket ships, again at the latest when the number of pages read has doubled, and when reading ends. Each time starts from the best basket so far.
 - Merging counts against the limits, and stops when the context ends. Reading offers doesn't count, but a search that reaches its limit on quotes, steps or memory asks for no more pages.
-- A seller's acceptable copies of a title are spares, but for the cheapest, or the first listed of those that tie. The smaller shop is the one with no spares. A basket returned at the default quote limit costs no more than the smaller shop's cheapest of the same titles, provided that half the quotes would settle that shop. Under a page limit, that's among the copies that were read.
+- A seller's acceptable copies of a title are spares, but for the cheapest, or the first listed of those that tie. The smaller shop is the one with no spares. A basket returned at the default quote limit costs no more than the smaller shop's cheapest of the same titles, provided that half the quotes would settle that shop. Under a page limit, that's among the copies that were read. There's one exception. If over half the quotes go on showing that a title can't be shipped, the buyer still gets the best basket found, with "quote limit", though it may cost more.
 - Spares wait once 20,000 quotes have been asked for, whatever the limit. The search then does the smaller shop, and goes back to the spares with the quotes that are left. While no basket ships, it reads the remaining pages before it goes back to them.
 - The next rule's figures hold where a title's lowest price is 40 to 160 TL, and a parcel costs 40 to 80 TL. At half those prices about half the lists reach the quote limit, and at a quarter about nine in ten do. They still get a basket, under the rule on spares.
 - A dozen titles with hundreds of offers each should be settled within the default limits. So should a dozen with 200 offers each where a third of the sellers have a 150 TL minimum and a third ship three books at most, even if one title's only copy is refused by a seller with no other wanted title. Without that title they get a basket within 2 s, with pages of 20 that take 20 ms and quotes that take 2 ms. A few such lists may reach the quote limit, since a large seller with a cap has to be asked about each parcel that could be cheaper. A larger shop, or a seller with many similar copies, may reach a limit too. The outcome says so.
