@@ -12,43 +12,6 @@ import (
 	"basket/shop"
 )
 
-var twoTitles = []basket.Want{{Title: "İnce Memed"}, {Title: "Huzur"}}
-
-func smallShop() *shop.Shop {
-	s := shop.New()
-	s.List("İnce Memed", basket.Offer{Seller: 7, Price: 80_50, Condition: basket.Fair, Edition: 3})
-	s.List("İnce Memed", basket.Offer{Seller: 7, Price: 95_00, Condition: basket.LikeNew, Edition: 4})
-	s.List("Huzur", basket.Offer{Seller: 7, Price: 60_25, Condition: basket.VeryGood})
-	s.Tariffs[7] = shop.Tariff{Fee: 39_90, PerBook: 5_01}
-	return s
-}
-
-// hooked is a storefront that runs a hook before each quote, and fails if the hook does.
-type hooked struct {
-	basket.Storefront
-	hook func() error
-}
-
-func (h hooked) Quote(ctx context.Context, seller int64, copies []basket.Offer) (basket.Kurus, error) {
-	if err := h.hook(); err != nil {
-		return 0, err
-	}
-	return h.Storefront.Quote(ctx, seller, copies)
-}
-
-// pageHooked is a storefront that runs a hook before each page, and fails if the hook does.
-type pageHooked struct {
-	basket.Storefront
-	hook func() error
-}
-
-func (h pageHooked) Offers(ctx context.Context, title string, skip int) ([]basket.Offer, error) {
-	if err := h.hook(); err != nil {
-		return nil, err
-	}
-	return h.Storefront.Offers(ctx, title, skip)
-}
-
 func TestEveryFieldCrossesOver(t *testing.T) {
 	got, err := basket.Find(t.Context(), smallShop(), []basket.Want{
 		{Title: "İnce Memed", WorstCondition: basket.LikeNew, OldestEdition: 2, NewestEdition: 4},

@@ -42,17 +42,6 @@ func TestAStorefrontMayPageWithIteratorsAndStopThemAfterward(t *testing.T) {
 	}
 }
 
-// hookedContext runs a hook whenever it's asked if it has ended.
-type hookedContext struct {
-	context.Context
-	hook func()
-}
-
-func (c hookedContext) Err() error {
-	c.hook()
-	return c.Context.Err()
-}
-
 // findWithHook runs a hook in each call that Find makes to the caller's code.
 func findWithHook(t *testing.T, hook func()) {
 	store := beforeEach(smallShop(), func() error { hook(); return nil })

@@ -13,15 +13,6 @@ import (
 	"basket/shop"
 )
 
-// lateContext has a deadline, but never hears that it has passed. A real context is in that state
-// for a moment, until its timer has run.
-type lateContext struct {
-	context.Context
-	deadline time.Time
-}
-
-func (c *lateContext) Deadline() (time.Time, bool) { return c.deadline, true }
-
 func TestAConnectionThatTimesOutAtTheDeadlineGivesTheBestSoFar(t *testing.T) {
 	carrier, silent := net.Pipe()
 	defer carrier.Close()
@@ -45,7 +36,7 @@ func TestAConnectionThatTimesOutAtTheDeadlineGivesTheBestSoFar(t *testing.T) {
 // The first page of each title has an acceptable copy, so the thirteenth is the first further page.
 func TestADeadlineAtAFurtherPageLeavesMergedParcels(t *testing.T) {
 	s, wants := marketplace(1, 12, 200, 800)
-	earlier := find(t.Context(), t, s, wants, basket.Limits{MaxSteps: 1})
+	earlier := checkedFind(t.Context(), t, s, wants, basket.Limits{MaxSteps: 1})
 	for _, given := range []int{12, 100} {
 		ctx, pages := &lateContext{t.Context(), time.Now().Add(time.Hour)}, 0
 		got, err := basket.Find(ctx, pageHooked{s, func() error {
@@ -60,11 +51,6 @@ func TestADeadlineAtAFurtherPageLeavesMergedParcels(t *testing.T) {
 		}
 		earlier = got
 	}
-}
-
-// beforeEach returns a storefront that runs a hook before each page and each quote.
-func beforeEach(store basket.Storefront, hook func() error) basket.Storefront {
-	return hooked{pageHooked{store, hook}, hook}
 }
 
 // At each question in turn, time runs out by a cancel and by the deadline, and the storefront either
@@ -120,9 +106,6 @@ func spreadOut(copies, titles, sellers int) (*shop.Shop, []basket.Want) {
 	}
 	return s, wants
 }
-
-// Stopping takes a few hundredths of a second, so this leaves room for a slow machine.
-const longestStop = 3 * time.Second
 
 func TestAVeryLongListStopsSoonAfterItIsCanceled(t *testing.T) {
 	const size = 60_000

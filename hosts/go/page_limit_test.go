@@ -54,7 +54,7 @@ func TestThePageLimitFailsTheCallRatherThanLeaveOutATitle(t *testing.T) {
 		err.Error() != `basket: page limit, with no parcel accepted for ["A"]` {
 		t.Errorf("got %v", err)
 	}
-	find(t.Context(), t, s, anyCopyOf("A", "B"), basket.Limits{MaxPages: 2}, "A")
+	checkedFind(t.Context(), t, s, anyCopyOf("A", "B"), basket.Limits{MaxPages: 2}, "A")
 }
 
 func TestTheErrorSaysWhichTitlesRanOutOfPages(t *testing.T) {

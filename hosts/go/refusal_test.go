@@ -13,21 +13,6 @@ import (
 	"basket/shop"
 )
 
-// listAt puts a copy on sale, from a seller who charges 50 TL for any parcel that it accepts.
-func listAt(s *shop.Shop, title string, seller int64, price basket.Kurus) {
-	s.List(title, basket.Offer{Seller: seller, Price: price})
-	if _, ok := s.Tariffs[seller]; !ok {
-		s.Tariffs[seller] = shop.Tariff{Fee: 50_00}
-	}
-}
-
-func anyCopyOf(titles ...string) (wants []basket.Want) {
-	for _, title := range titles {
-		wants = append(wants, basket.Want{Title: title})
-	}
-	return wants
-}
-
 // explaining is a storefront that wraps each refusal, and returns a fee with it that means nothing.
 type explaining struct{ basket.Storefront }
 
@@ -111,22 +96,6 @@ func TestUnshippableTitlesCrossOver(t *testing.T) {
 	}
 }
 
-// fussyMarketplace gives a third of the sellers a cap of three books, and a third a 150 TL minimum.
-// Seller 0 is the largest, and has the cap, the minimum or neither as `shift` is 0, 1 or 2.
-func fussyMarketplace(seed uint64, titles, offersEach, sellers int, shift int64) (*shop.Shop, []basket.Want) {
-	s, wants := marketplace(seed, titles, offersEach, sellers)
-	for seller, tariff := range s.Tariffs {
-		switch (seller + shift) % 3 {
-		case 0:
-			tariff.MaxBooks = 3
-		case 1:
-			tariff.Minimum = 150_00
-		}
-		s.Tariffs[seller] = tariff
-	}
-	return s, wants
-}
-
 // withRareTitle adds a title whose only copy is refused, by a seller who has nothing else.
 func withRareTitle(s *shop.Shop, wants []basket.Want, at int) []basket.Want {
 	s.Tariffs[-1] = shop.Tariff{Minimum: 150_00}
@@ -139,7 +108,7 @@ func TestADozenBooksFromFussySellersCostWhatTheModelSays(t *testing.T) {
 	for seed := range uint64(9) {
 		s, wants := fussyMarketplace(seed, 12, 30, 200, int64(seed))
 		least := leastCost(t, s, wants)
-		if got := find(t.Context(), t, s, wants, basket.Limits{}); got.Outcome != basket.Cheapest || got.Total != least {
+		if got := checkedFind(t.Context(), t, s, wants, basket.Limits{}); got.Outcome != basket.Cheapest || got.Total != least {
 			t.Errorf("seed %d: got %s at %v, and the least is %v", seed, got.Outcome, got.Total, least)
 		}
 	}
@@ -149,8 +118,8 @@ func TestADozenPopularBooksFromFussySellersAreSettledWithinTheDefaultLimits(t *t
 	t.Parallel()
 	for seed, rareAt := range []int{0, 6, 12} {
 		s, wants := fussyMarketplace(uint64(seed), 12, 200, 800, int64(seed))
-		got := find(t.Context(), t, s, wants, basket.Limits{})
-		withRare := find(t.Context(), t, s, withRareTitle(s, wants, rareAt), basket.Limits{}, "rare")
+		got := checkedFind(t.Context(), t, s, wants, basket.Limits{})
+		withRare := checkedFind(t.Context(), t, s, withRareTitle(s, wants, rareAt), basket.Limits{}, "rare")
 		if got.Outcome != basket.Cheapest || withRare.Outcome != basket.Cheapest || withRare.Total != got.Total {
 			t.Errorf("seed %d: got %s at %v, and then %s at %v", seed, got.Outcome, got.Total, withRare.Outcome, withRare.Total)
 		}
@@ -160,7 +129,7 @@ func TestADozenPopularBooksFromFussySellersAreSettledWithinTheDefaultLimits(t *t
 // This list takes over 100,000 quotes if the largest seller's large parcels are tried first.
 func TestALargeSellerWithACapDoesNotUseUpTheQuotes(t *testing.T) {
 	s, wants := fussyMarketplace(8, 12, 200, 800, 0)
-	if got := find(t.Context(), t, s, wants, basket.Limits{}); got.Outcome != basket.Cheapest {
+	if got := checkedFind(t.Context(), t, s, wants, basket.Limits{}); got.Outcome != basket.Cheapest {
 		t.Errorf("got %s", got.Outcome)
 	}
 }
@@ -183,5 +152,5 @@ func TestFussySellersAndASlowStorefrontGiveABasketInTwoSeconds(t *testing.T) {
 
 func TestALongListFromFussySellersGetsABasket(t *testing.T) {
 	s, wants := fussyMarketplace(1, 1000, 30, 500, 0)
-	find(t.Context(), t, s, withRareTitle(s, wants, 500), basket.Limits{}, "rare")
+	checkedFind(t.Context(), t, s, withRareTitle(s, wants, 500), basket.Limits{}, "rare")
 }

@@ -5,9 +5,7 @@ import (
 	"errors"
 	"fmt"
 	"math"
-	"math/rand/v2"
 	"reflect"
-	"slices"
 	"sync"
 	"testing"
 	"time"
@@ -16,88 +14,11 @@ import (
 	"basket/shop"
 )
 
-// marketplace makes up a shop like a real one: a few large sellers have most titles, many small
-// ones have one or two, and about half of them ship free above some amount.
-func marketplace(seed uint64, titles, offersEach, sellers int) (*shop.Shop, []basket.Want) {
-	rng := rand.New(rand.NewPCG(seed, 1))
-	s := shop.New()
-	for seller := range int64(sellers) {
-		tariff := shop.Tariff{Fee: basket.Kurus(40_00 + rng.IntN(40_00)), PerBook: basket.Kurus(rng.IntN(5_00))}
-		if rng.IntN(2) == 0 {
-			tariff.FreeFrom = basket.Kurus(300_00 + 50_00*rng.IntN(10))
-		}
-		s.Tariffs[seller] = tariff
-	}
-
-	wants := make([]basket.Want, titles)
-	for i := range wants {
-		wants[i] = basket.Want{Title: fmt.Sprint("title ", i), WorstCondition: basket.Fair}
-		lowest := 40_00 + rng.IntN(120_00)
-		for range offersEach {
-			skew := rng.Float64()
-			s.List(wants[i].Title, basket.Offer{
-				Seller:    int64(skew * skew * float64(sellers)),
-				Price:     basket.Kurus(lowest + rng.IntN(2*lowest)),
-				Condition: basket.Condition(rng.IntN(5)),
-			})
-		}
-	}
-	return s, wants
-}
-
-// find runs a search, and checks its basket against the shop and the titles that it should leave out.
-func find(ctx context.Context, t *testing.T, s *shop.Shop, wants []basket.Want, limits basket.Limits, unshippable ...string) basket.Basket {
-	t.Helper()
-	got, err := basket.Find(ctx, s, wants, limits)
-	if err != nil {
-		t.Error(err)
-	}
-
-	purchases, unavailable := got.Purchases, []string{}
-	for _, want := range wants {
-		if copies := acceptable(s, want); len(copies) == 0 {
-			unavailable = append(unavailable, want.Title)
-		} else if slices.Contains(unshippable, want.Title) {
-			continue
-		} else if len(purchases) > 0 && purchases[0].Title == want.Title && slices.Contains(copies, purchases[0].Offer) {
-			purchases = purchases[1:]
-		} else {
-			t.Errorf("no acceptable copy was bought for %+v", want)
-		}
-	}
-	if !slices.Equal(got.Unavailable, unavailable) {
-		t.Errorf("%q can't be had, but got %q", unavailable, got.Unavailable)
-	}
-	if !slices.Equal(got.Unshippable, unshippable) {
-		t.Errorf("%q can't be shipped, but got %q", unshippable, got.Unshippable)
-	}
-
-	var total basket.Kurus
-	parcels := map[int64][]basket.Offer{}
-	for _, bought := range got.Purchases {
-		total += bought.Offer.Price
-		parcels[bought.Offer.Seller] = append(parcels[bought.Offer.Seller], bought.Offer)
-	}
-	for seller, copies := range parcels {
-		shipping, err := s.Quote(ctx, seller, copies)
-		if err != nil {
-			t.Errorf("%+v: %v", copies, err)
-		}
-		total += shipping
-	}
-
-	if len(got.Purchases)+len(got.Unavailable)+len(unshippable) != len(wants) || got.Total != total ||
-		got.LowerBound > total || (got.Outcome == basket.Cheapest) != (got.LowerBound == total) {
-		t.Errorf("the books and parcels cost %v, but got %+v", total, got)
-	}
-	return got
-}
-
 func TestADozenPopularBooksAreSettledWithinTheDefaultLimits(t *testing.T) {
 	for _, size := range []struct{ offersEach, sellers int }{{30, 200}, {50, 50}, {500, 2000}} {
 		for seed := range uint64(3) {
 			s, wants := marketplace(seed, 12, size.offersEach, size.sellers)
-			if got := find(t.Context(), t, s, wants, basket.Limits{}); got.Outcome != basket.Cheapest {
+			if got := checkedFind(t.Context(), t, s, wants, basket.Limits{}); got.Outcome != basket.Cheapest {
 				t.Errorf("%+v, seed %d: got %s", size, seed, got.Outcome)
 			}
 		}
@@ -108,8 +29,8 @@ func TestLongListsEndWithMergedParcels(t *testing.T) {
 	t.Parallel()
 	for _, titles := range []int{50, 1000} {
 		s, wants := marketplace(1, titles, 30, 500)
-		first := find(t.Context(), t, s, wants, basket.Limits{MaxSteps: 1})
-		got := find(t.Context(), t, s, wants, basket.Limits{})
+		first := checkedFind(t.Context(), t, s, wants, basket.Limits{MaxSteps: 1})
+		got := checkedFind(t.Context(), t, s, wants, basket.Limits{})
 		if got.Total >= first.Total || len(got.Parcels) >= len(first.Parcels) {
 			t.Errorf("%d titles: got %v, and the cheapest copies come to %v", titles, got.Total, first.Total)
 		}
@@ -130,7 +51,7 @@ func TestTheLastOfAHundredThousandOffersIsFound(t *testing.T) {
 
 	// It's the only acceptable copy, and then it's the cheapest of them all by one kuruş.
 	for _, worst := range []basket.Condition{basket.Good, basket.Poor} {
-		got := find(t.Context(), t, s, []basket.Want{{Title: "Huzur", WorstCondition: worst}}, limits)
+		got := checkedFind(t.Context(), t, s, []basket.Want{{Title: "Huzur", WorstCondition: worst}}, limits)
 		if got.Outcome != basket.Cheapest || got.Total != 1999_99 {
 			t.Errorf("from condition %d: got %+v", worst, got)
 		}
@@ -153,14 +74,14 @@ func TestRunningOutOfStackOnlyEndsTheCall(t *testing.T) {
 	if !errors.Is(err, basket.ErrAborted) && got.Total != 200_000*50_00+45_00 {
 		t.Errorf("got %v, %v", got.Total, err)
 	}
-	if got := find(t.Context(), t, s, wants[:1000], basket.Limits{}); got.Outcome != basket.Cheapest {
+	if got := checkedFind(t.Context(), t, s, wants[:1000], basket.Limits{}); got.Outcome != basket.Cheapest {
 		t.Errorf("the next call got %s", got.Outcome)
 	}
 }
 
 func TestEachLimitStopsTheSearch(t *testing.T) {
 	s, wants := marketplace(1, 12, 30, 200)
-	least := find(t.Context(), t, s, wants, basket.Limits{}).Total
+	least := checkedFind(t.Context(), t, s, wants, basket.Limits{}).Total
 	for outcome, limits := range map[basket.Outcome]basket.Limits{
 		basket.Cheapest:    {MaxQuotes: math.MaxInt64, MaxSteps: math.MaxInt64, MaxBytes: math.MaxInt64, MaxPages: math.MaxInt64},
 		basket.QuoteLimit:  {MaxQuotes: 50},
@@ -168,7 +89,7 @@ func TestEachLimitStopsTheSearch(t *testing.T) {
 		basket.MemoryLimit: {MaxBytes: 10_000},
 		basket.PageLimit:   {MaxPages: 1},
 	} {
-		got := find(t.Context(), t, s, wants, limits)
+		got := checkedFind(t.Context(), t, s, wants, limits)
 		if got.Outcome != outcome || got.LowerBound > least || got.Total < least {
 			t.Errorf("%+v: got %s, from %v to %v, and the least is %v", limits, got.Outcome, got.LowerBound, got.Total, least)
 		}
@@ -184,7 +105,7 @@ func TestADeadlineGivesTheBestSoFar(t *testing.T) {
 	ctx, cancel := context.WithTimeout(t.Context(), time.Second)
 	defer cancel()
 	endless := basket.Limits{MaxQuotes: math.MaxInt64, MaxSteps: math.MaxInt64, MaxBytes: math.MaxInt64}
-	if got := find(ctx, t, s, wants, endless); got.Outcome != basket.OutOfTime {
+	if got := checkedFind(ctx, t, s, wants, endless); got.Outcome != basket.OutOfTime {
 		t.Errorf("got %s", got.Outcome)
 	}
 }
@@ -224,12 +145,12 @@ func TestSearchesAtTheSameTimeKeepToTheirOwnShops(t *testing.T) {
 	var group sync.WaitGroup
 	for seed := range uint64(16) {
 		s, wants := marketplace(seed, 7, 20, 30)
-		alone := find(t.Context(), t, s, wants, basket.Limits{})
+		alone := checkedFind(t.Context(), t, s, wants, basket.Limits{})
 		group.Add(1)
 		go func() {
 			defer group.Done()
 			for range 20 {
-				if got := find(t.Context(), t, s, wants, basket.Limits{}); !reflect.DeepEqual(got, alone) {
+				if got := checkedFind(t.Context(), t, s, wants, basket.Limits{}); !reflect.DeepEqual(got, alone) {
 					t.Errorf("got %+v, and alone it was %+v", got, alone)
 				}
 			}

@@ -31,7 +31,7 @@ func TestADozenCheapBooksCostNoMoreForTheSpareCopies(t *testing.T) {
 		t.Run(fmt.Sprint(c.seed), func(t *testing.T) {
 			t.Parallel()
 			s, wants := popularBooks(c.seed, c.isFussy, 4)
-			if got := find(t.Context(), t, s, wants, basket.Limits{}); got.Total > c.most {
+			if got := checkedFind(t.Context(), t, s, wants, basket.Limits{}); got.Total > c.most {
 				t.Errorf("got %v, and without the spare copies it's %v", got.Total, c.most)
 			}
 		})
@@ -44,7 +44,7 @@ func TestADozenBooksAtTheUsualPricesAreSettledDespiteTheSpareCopies(t *testing.T
 			t.Parallel()
 			for _, isFussy := range []bool{false, true} {
 				s, wants := popularBooks(seed, isFussy, 1)
-				if got := find(t.Context(), t, s, wants, basket.Limits{}); got.Outcome != basket.Cheapest {
+				if got := checkedFind(t.Context(), t, s, wants, basket.Limits{}); got.Outcome != basket.Cheapest {
 					t.Errorf("with refusals %v: got %s", isFussy, got.Outcome)
 				}
 			}
