@@ -4,5 +4,5 @@ set -e
 
 stet build --lib c basket.stet -o hosts/go/lib
 cd hosts/go
-go test -race -count=1 -skip Crowd ./...
-go test -race -count=1 -run Crowd .
+go test -race -count=1 -skip '^TestCrowd' ./...
+go test -race -count=1 -run '^TestCrowd' .

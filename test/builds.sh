@@ -25,7 +25,7 @@ expect_answers
 expect_answers -race
 mv "$work/away" "$work/hosts"
 
-# The race detector also checks each pointer that Go converts. The tests of large shops and crowds
+# The race detector also checks each pointer that Go converts. The tests that call skipIfShort
 # pass no other kind of value, and take minutes under it, so slow/race.sh has those.
 cd "$work/hosts/go"
-go test -race -count=1 -skip 'Dozen|Long|Thousand|Stack|Shape|Crowd' ./...
+go test -race -count=1 -short ./...

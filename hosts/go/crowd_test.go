@@ -1,3 +1,7 @@
+// Thousands of calls at once. Go keeps a crowd's threads, which would slow the other tests down. So
+// each test's name here has to begin with TestCrowd, by which test/hosts.sh and slow/race.sh run them
+// in a process of their own.
+
 package basket_test
 
 import (
@@ -68,11 +72,13 @@ func heldCrowd(t *testing.T, size int, afterward func()) (release func()) {
 	return func() { close(goOn); wait() }
 }
 
-func TestACrowdGetsItsBasketsFromASlowStorefront(t *testing.T) {
+func TestCrowdGetsItsBasketsFromASlowStorefront(t *testing.T) {
+	skipIfShort(t)
 	crowd(12_000, func() { buyTheCopy(t, func() { time.Sleep(2 * time.Second) }) })()
 }
 
-func TestACallBehindACrowdFailsWhenItsContextEnds(t *testing.T) {
+func TestCrowdHoldsUpNoCallOnceItsContextEnds(t *testing.T) {
+	skipIfShort(t)
 	defer heldCrowd(t, 12_000, func() {})()
 
 	const patience = 100 * time.Millisecond
@@ -98,7 +104,8 @@ func TestACallBehindACrowdFailsWhenItsContextEnds(t *testing.T) {
 	expectOutOfTime(canceled, context.Canceled)
 }
 
-func TestACrowdGetsItsBasketsWhateverItsStorefrontWaitsFor(t *testing.T) {
+func TestCrowdGetsItsBasketsWhateverItsStorefrontWaitsFor(t *testing.T) {
+	skipIfShort(t)
 	var searchWithin func(depth int)
 	searchWithin = func(depth int) {
 		if depth > 0 {
@@ -118,7 +125,8 @@ func TestACrowdGetsItsBasketsWhateverItsStorefrontWaitsFor(t *testing.T) {
 	}
 }
 
-func TestACrowdDoesNotWaitForCallsThatHaveEnded(t *testing.T) {
+func TestCrowdDoesNotWaitForCallsThatHaveEnded(t *testing.T) {
+	skipIfShort(t)
 	canceled, cancel := context.WithCancel(t.Context())
 	cancel()
 	crowd(1000, func() {

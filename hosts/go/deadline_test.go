@@ -108,6 +108,7 @@ func spreadOut(copies, titles, sellers int) (*shop.Shop, []basket.Want) {
 }
 
 func TestAVeryLongListStopsSoonAfterItIsCanceled(t *testing.T) {
+	skipIfShort(t)
 	const size = 60_000
 	s, wants := spreadOut(size, size, size)
 	ctx, cancel := context.WithCancel(t.Context())
@@ -129,6 +130,7 @@ func TestAVeryLongListStopsSoonAfterItIsCanceled(t *testing.T) {
 
 // A search can't be stopped while it isn't looking at its context, so that mustn't last long.
 func TestASearchCanAlwaysBeStoppedSoonWhateverTheShapeOfTheShop(t *testing.T) {
+	skipIfShort(t)
 	const size = 60_000
 	for _, titles := range []int{1, 12, 250, size} {
 		for _, sellers := range []int{7, 251, size} {

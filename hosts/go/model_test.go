@@ -8,6 +8,7 @@ import (
 )
 
 func TestADozenBooksCostWhatTheModelSays(t *testing.T) {
+	skipIfShort(t)
 	for seed := range uint64(20) {
 		s, wants := marketplace(seed, 12, 30, 200)
 		rng := rand.New(rand.NewPCG(seed, 2))

@@ -22,6 +22,7 @@ func (c pageCounter) Offers(ctx context.Context, title string, skip int) ([]bask
 }
 
 func TestADozenPopularBooksKeepToThePageLimit(t *testing.T) {
+	skipIfShort(t)
 	s, wants := fussyMarketplace(1, 12, 200, 800, 1)
 	free := pageCounter{s, map[string]int64{}}
 	cheapest, err := basket.Find(t.Context(), free, wants, basket.Limits{})

@@ -104,6 +104,7 @@ func withRareTitle(s *shop.Shop, wants []basket.Want, at int) []basket.Want {
 }
 
 func TestADozenBooksFromFussySellersCostWhatTheModelSays(t *testing.T) {
+	skipIfShort(t)
 	t.Parallel()
 	for seed := range uint64(9) {
 		s, wants := fussyMarketplace(seed, 12, 30, 200, int64(seed))
@@ -115,6 +116,7 @@ func TestADozenBooksFromFussySellersCostWhatTheModelSays(t *testing.T) {
 }
 
 func TestADozenPopularBooksFromFussySellersAreSettledWithinTheDefaultLimits(t *testing.T) {
+	skipIfShort(t)
 	t.Parallel()
 	for seed, rareAt := range []int{0, 6, 12} {
 		s, wants := fussyMarketplace(uint64(seed), 12, 200, 800, int64(seed))
@@ -151,6 +153,7 @@ func TestFussySellersAndASlowStorefrontGiveABasketInTwoSeconds(t *testing.T) {
 }
 
 func TestALongListFromFussySellersGetsABasket(t *testing.T) {
+	skipIfShort(t)
 	s, wants := fussyMarketplace(1, 1000, 30, 500, 0)
 	checkedFind(t.Context(), t, s, withRareTitle(s, wants, 500), basket.Limits{}, "rare")
 }

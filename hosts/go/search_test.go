@@ -15,6 +15,7 @@ import (
 )
 
 func TestADozenPopularBooksAreSettledWithinTheDefaultLimits(t *testing.T) {
+	skipIfShort(t)
 	for _, size := range []struct{ offersEach, sellers int }{{30, 200}, {50, 50}, {500, 2000}} {
 		for seed := range uint64(3) {
 			s, wants := marketplace(seed, 12, size.offersEach, size.sellers)
@@ -26,6 +27,7 @@ func TestADozenPopularBooksAreSettledWithinTheDefaultLimits(t *testing.T) {
 }
 
 func TestLongListsEndWithMergedParcels(t *testing.T) {
+	skipIfShort(t)
 	t.Parallel()
 	for _, titles := range []int{50, 1000} {
 		s, wants := marketplace(1, titles, 30, 500)
@@ -38,6 +40,7 @@ func TestLongListsEndWithMergedParcels(t *testing.T) {
 }
 
 func TestTheLastOfAHundredThousandOffersIsFound(t *testing.T) {
+	skipIfShort(t)
 	t.Parallel()
 	s := shop.New()
 	s.Tariffs[1] = shop.Tariff{Fee: 2000_00}
@@ -61,6 +64,7 @@ func TestTheLastOfAHundredThousandOffersIsFound(t *testing.T) {
 // The search goes a level deeper for each title that one seller has. How deep it can go depends on
 // the thread's stack, but running out mustn't end the process or spoil the next call.
 func TestRunningOutOfStackOnlyEndsTheCall(t *testing.T) {
+	skipIfShort(t)
 	t.Parallel()
 	s := shop.New()
 	s.Tariffs[1] = shop.Tariff{Fee: 45_00}

@@ -23,6 +23,7 @@ func popularBooks(seed uint64, isFussy bool, divisor basket.Kurus) (*shop.Shop, 
 }
 
 func TestADozenCheapBooksCostNoMoreForTheSpareCopies(t *testing.T) {
+	skipIfShort(t)
 	for _, c := range []struct {
 		seed    uint64
 		isFussy bool
@@ -39,6 +40,7 @@ func TestADozenCheapBooksCostNoMoreForTheSpareCopies(t *testing.T) {
 }
 
 func TestADozenBooksAtTheUsualPricesAreSettledDespiteTheSpareCopies(t *testing.T) {
+	skipIfShort(t)
 	for seed := range uint64(20) {
 		t.Run(fmt.Sprint(seed), func(t *testing.T) {
 			t.Parallel()
