@@ -17,9 +17,17 @@ func anyCopyOf(titles ...string) (wants []basket.Want) {
 	return wants
 }
 
-// listAt puts a copy on sale, from a seller who charges 50 TL for any parcel that it accepts.
+func goodCopiesOf(titles ...string) []basket.Want {
+	wants := anyCopyOf(titles...)
+	for i := range wants {
+		wants[i].WorstCondition = basket.Good
+	}
+	return wants
+}
+
+// listAt puts a good copy on sale, from a seller who charges 50 TL for any parcel that it accepts.
 func listAt(s *shop.Shop, title string, seller int64, price basket.Kurus) {
-	s.List(title, basket.Offer{Seller: seller, Price: price})
+	s.List(title, basket.Offer{Seller: seller, Price: price, Condition: basket.Good})
 	if _, ok := s.Tariffs[seller]; !ok {
 		s.Tariffs[seller] = shop.Tariff{Fee: 50_00}
 	}

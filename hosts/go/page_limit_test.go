@@ -62,7 +62,7 @@ func TestTheErrorSaysWhichTitlesRanOutOfPages(t *testing.T) {
 	s, wants := shop.New(), anyCopyOf("A", "B", "C")
 	listAt(s, "A", 1, 10_00)
 	for i := 1; i < len(wants); i++ {
-		listAt(s, wants[i].Title, 8, 5_00)
+		s.List(wants[i].Title, basket.Offer{Seller: 8, Price: 5_00, Condition: basket.Poor})
 		wants[i].WorstCondition = basket.Good
 	}
 

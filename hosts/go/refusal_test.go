@@ -81,7 +81,7 @@ func TestUnshippableTitlesCrossOver(t *testing.T) {
 	listAt(s, "Aylak Adam", 1, 40_00)
 
 	got, err := basket.Find(t.Context(), s, anyCopyOf("Çalıkuşu", "Huzur", "Kar", "Aylak Adam"), basket.Limits{})
-	huzur := basket.Offer{Listing: 2, Seller: 2, Price: 10_00}
+	huzur := basket.Offer{Listing: 2, Seller: 2, Price: 10_00, Condition: basket.Good}
 	want := basket.Basket{
 		Purchases:   []basket.Purchase{{Title: "Huzur", Offer: huzur}},
 		Unavailable: []string{"Kar"},

@@ -2,6 +2,8 @@ package basket_test
 
 import (
 	"fmt"
+	"math"
+	"reflect"
 	"testing"
 
 	"basket"
@@ -51,5 +53,43 @@ func TestADozenBooksAtTheUsualPricesAreSettledDespiteTheSpareCopies(t *testing.T
 				}
 			}
 		})
+	}
+}
+
+// refusingDealerShop has X and twelve other titles. Seller 4 has the only X, and refuses every
+// parcel. It has the twelve too, and each of its spare copies adds to the parcels that could hold X.
+func refusingDealerShop(spares int) (*shop.Shop, []basket.Want) {
+	s, titles := shop.New(), []string{"X"}
+	s.Tariffs = map[int64]shop.Tariff{1: {Fee: 80_00}, 2: {}, 3: {}, 4: {Minimum: math.MaxInt64}}
+	listAt(s, "X", 4, 10_00)
+	for at := range 12 {
+		title := fmt.Sprint("title ", at)
+		titles = append(titles, title)
+		listAt(s, title, 1, 10_00)
+		listAt(s, title, 1, 11_00)
+		listAt(s, title, int64(2+at/6), 12_00)
+		listAt(s, title, 4, 500_00)
+		if at < spares {
+			listAt(s, title, 4, 500_00)
+		}
+	}
+	return s, goodCopiesOf(titles...)
+}
+
+// This is the exception to the rule on spare copies.
+func TestAnUnshippableTitleMayLeaveTooFewQuotesForTheSmallerShop(t *testing.T) {
+	skipIfShort(t)
+	t.Parallel()
+	for spares, total := range map[int]basket.Kurus{5: 144_00, 6: 200_00} {
+		s, wants := refusingDealerShop(spares)
+		if got := checkedFind(t.Context(), t, s, wants, basket.Limits{}, "X"); got.Outcome != basket.QuoteLimit || got.Total != total {
+			t.Errorf("%d spares: got %s at %v", spares, got.Outcome, got.Total)
+		}
+	}
+
+	s, wants := refusingDealerShop(7)
+	_, err := basket.Find(t.Context(), s, wants, basket.Limits{})
+	if !reflect.DeepEqual(err, &basket.StoppedError{Reason: basket.QuoteLimit, Titles: []string{"X"}}) {
+		t.Errorf("7 spares: got %v", err)
 	}
 }
