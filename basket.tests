@@ -1,5 +1,4 @@
-import ./src/shop { Shop, Tariff }
-import ./src/storefront { Storefront }
+import ./tests/helpers/shop { Shop, Tariff }
 
 with Storefront = Shop {}
 

@@ -1,4 +1,4 @@
-import ./shop { Shop }
+import /tests/helpers/shop { Shop }
 
 // Has ten copies of Huzur, at 10 to 100 kuruş. The three cheapest are poor.
 fn shop() -> Shop {

@@ -3,8 +3,8 @@
 import /basket { Stopped, find }
 import /src/books { Want }
 import /src/budget { Limits }
-import /src/shop { Shop, Tariff }
 import /src/storefront { Storefront, Trouble }
+import ./helpers/shop { Shop, Tariff }
 
 const titles: List<Text> = ["Huzur", "Yaban", "Kar", "Aylak Adam"]
 

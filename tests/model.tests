@@ -4,9 +4,10 @@ import /basket { Basket, Outcome, Stopped, find }
 import /src/bill { Parcel }
 import /src/books { Condition, Offer, Want }
 import /src/budget { Limits, default_max_quotes }
-import /src/shop { FailingShop, Shop, SlowShop }
-import /src/storefront { Quote, Storefront, Trouble }
-import ./worlds {
+import /src/storefront { Storefront, Trouble }
+import ./helpers/recorder { Page, Patience, Question, Recorder }
+import ./helpers/shop { Shop }
+import ./helpers/worlds {
   World, dealer_world, deep_world, dozen_world, paged_world, small_world, with_refusals,
 }
 
@@ -199,9 +200,6 @@ test "a search for a dozen titles that's cut short claims no more than is true" 
   }
 }
 
-// A page's title, and how many offers come before it.
-type Page = (Text, Size)
-
 // Each title's pages, as far as an acceptable copy or an empty page.
 fn first_pages(world: World) -> List<Page> {
   var pages = List<Page>()
@@ -241,23 +239,23 @@ fn expect_honest_in_trouble(world: World, trouble: Trouble) {
   needed = first_questions(world)
   var answers = 0
   loop {
-    var shop = FailingShop { shop: world.shop, answers_left: answers, trouble }
+    var recorder = Recorder { shop: world.shop, patience: :questions(answers), trouble }
     answers += 1
-    basket = with Storefront = edit shop { find(world.wants) } catch e {
+    basket = with Storefront = edit recorder { find(world.wants) } catch e {
       reported = match e {
         Stopped { reason: :out_of_time, .. } => Trouble.out_of_time
         Trouble(:broken) => Trouble.broken
         else => panic("it failed for another reason")
       }
 
-      expect reported == trouble and shop.has_failed
+      expect reported == trouble and recorder.has_failed
       expect trouble == :broken or answers <= needed
       continue
     }
 
     expect answers > needed
     expect_honest(world, answer, basket, :out_of_time)
-    if not shop.has_failed {
+    if not recorder.has_failed {
       expect basket.outcome == :cheapest
       return
     }
@@ -274,32 +272,15 @@ test "a search for a dozen titles claims no more than is true, whenever trouble 
   expect_honest_in_trouble(dozen_world(each(0..8)), each(Trouble.all))
 }
 
-// Keeps the parcels that it has quoted, and runs out of time after `max_quotes` of them.
-data Recorder { shop: Shop, max_quotes: Size, parcels: List<List<Offer>> = [] }
-
-Recorder is Storefront {
-  fn offers(self, title: Str, skip: Size) -> List<Offer> {
-    with Storefront = @shop { Storefront.offers(title, skip) }
-  }
-
-  fn quote(edit self, seller: Int, copies: [Offer]) -> Quote {
-    if @parcels.size == @max_quotes { fail Trouble.out_of_time }
-    @parcels.push(copies)
-    @shop.shipping(seller, copies)
-  }
-
-  fn is_out_of_time(self) -> Bool { false }
-}
-
 test "each quote is for a new parcel, of one seller's copies in the order of the list" {
   seed = each(0..40)
   world = if each(false, true) { with_refusals(dozen_world(seed), seed) } else { dozen_world(seed) }
-  var recorder = Recorder { shop: world.shop, max_quotes: 1_000_000 }
+  var recorder = Recorder { shop: world.shop }
   _ = with Storefront = edit recorder { find(world.wants) }
 
-  expect Set.of(recorder.parcels).size == recorder.parcels.size
+  expect Set.of(recorder.parcels()).size == recorder.parcels().size
   shelves = world.wants.map(want => acceptable_copies(world.shop, want))
-  for copies in recorder.parcels {
+  for copies in recorder.parcels() {
     expect Set.of(copies.map(offer => offer.seller)).size == 1
     expect copies == shelves.filter_map(shelf => shelf.first_where(offer => copies.has(offer)))
   }
@@ -309,7 +290,7 @@ test "a search that's stopped keeps what it has found, whether by time or by a l
   world = dozen_world(each(0..20))
   var earlier = with Storefront = world.shop { find(world.wants, Limits { max_steps: 0 }) }
   for max_quotes in 13..100 by 5 {
-    var recorder = Recorder { shop: world.shop, max_quotes }
+    var recorder = Recorder { shop: world.shop, patience: :quotes(max_quotes) }
     late = with Storefront = edit recorder { find(world.wants) }
     limited = with Storefront = world.shop { find(world.wants, Limits { max_quotes }) }
 
@@ -321,7 +302,7 @@ test "a search that's stopped keeps what it has found, whether by time or by a l
 
 // A quote for a parcel of just the titles that are bought is the price of a whole basket.
 fn expect_no_better_quote(basket: Basket, recorder: Recorder) {
-  for copies in recorder.parcels {
+  for copies in recorder.parcels() {
     is_whole = copies.size == basket.purchases.size
       and basket.purchases.all(
         bought => recorder.shop.shelves[bought.title].any(offer => copies.has(offer))
@@ -334,13 +315,13 @@ test "no whole basket that was quoted is cheaper than the one returned, wherever
   seed = each(0..400)
   world = if seed % 20 == 0 { deep_world(seed) } else { small_world(seed) }
   for n in 0..20 {
-    for (max_quotes, limits) in [
-      (world.wants.size + n, Limits {}),
-      (1_000_000, Limits { max_quotes: n }),
-      (1_000_000, Limits { max_steps: 20 * n * n }),
-      (1_000_000, Limits { max_bytes: 200 * n }),
+    for (patience, limits) in [
+      (Patience.quotes(world.wants.size + n), Limits {}),
+      (Patience.endless, Limits { max_quotes: n }),
+      (Patience.endless, Limits { max_steps: 20 * n * n }),
+      (Patience.endless, Limits { max_bytes: 200 * n }),
     ] {
-      var recorder = Recorder { shop: world.shop, max_quotes }
+      var recorder = Recorder { shop: world.shop, patience }
       basket = with Storefront = edit recorder { find(world.wants, limits) }
       expect_no_better_quote(basket, recorder)
     }
@@ -369,9 +350,9 @@ fn pages_in_turns(world: World) -> List<Page> {
 }
 
 fn expect_pages_in_turns(world: World) {
-  var shop = SlowShop { shop: world.shop, max_pages: 1_000_000 }
-  _ = with Storefront = edit shop { find(world.wants) }
-  expect shop.pages == pages_in_turns(world)
+  var recorder = Recorder { shop: world.shop }
+  _ = with Storefront = edit recorder { find(world.wants) }
+  expect recorder.pages() == pages_in_turns(world)
 }
 
 test "further pages are read in turns, and no further than they could matter" {
@@ -442,8 +423,8 @@ fn expect_merged_at_each_page(world: World) {
   first = first_pages(world).size
   var earlier_total = first_total(world)
   for max_pages in first..pages_in_turns(world).size {
-    var shop = SlowShop { shop: world.shop, max_pages }
-    basket = with Storefront = edit shop { find(world.wants) }
+    var recorder = Recorder { shop: world.shop, patience: :pages(max_pages) }
+    basket = with Storefront = edit recorder { find(world.wants) }
     expect_honest(world, answer, basket, :out_of_time)
     expect basket.total <= earlier_total
     earlier_total = basket.total
@@ -451,7 +432,7 @@ fn expect_merged_at_each_page(world: World) {
     // The last merge had all the first pages, and more than half of those that have been read.
     fewest = max(first, max_pages / 2 + 1)
     counts = List.filled_by(max_pages + 1 - fewest, more => fewest + more)
-    expect counts.any(count => is_merged_among(shop.pages[..count], world, basket))
+    expect counts.any(count => is_merged_among(recorder.pages()[..count], world, basket))
   }
 }
 
@@ -489,21 +470,22 @@ test "where parcels are refused, a stopped search has the right titles, or fails
   answer = answer_for(world)
   first = first_basket(world)
   for n in 0..20 {
-    for (max_quotes, limits, stop) in [
-      (first.size + n, Limits {}, Outcome.out_of_time),
-      (1_000_000, Limits { max_quotes: n * n / 4 }, Outcome.quote_limit),
-      (1_000_000, Limits { max_steps: 3 * n * n * n }, Outcome.step_limit),
-      (1_000_000, Limits { max_bytes: 20 * n * n }, Outcome.memory_limit),
+    for (patience, limits, stop) in [
+      (Patience.quotes(first.size + n), Limits {}, Outcome.out_of_time),
+      (Patience.endless, Limits { max_quotes: n * n / 4 }, Outcome.quote_limit),
+      (Patience.endless, Limits { max_steps: 3 * n * n * n }, Outcome.step_limit),
+      (Patience.endless, Limits { max_bytes: 20 * n * n }, Outcome.memory_limit),
     ] {
-      var recorder = Recorder { shop: world.shop, max_quotes }
+      var recorder = Recorder { shop: world.shop, patience }
       basket = with Storefront = edit recorder {
         find(world.wants, limits)
       } catch Stopped(stopped) {
         expect cost(world.shop, first) is none
-        expect stopped == Stopped { reason: stop, titles: refused_titles(world, recorder.parcels) }
+        expect stopped
+          == Stopped { reason: stop, titles: refused_titles(world, recorder.parcels()) }
         expect first
           .group_by(offer => offer.seller)
-          .all((_, copies) => recorder.parcels.has(copies))
+          .all((_, copies) => recorder.parcels().has(copies))
         continue
       }
 
@@ -519,20 +501,20 @@ test "where parcels are refused, a basket is merged by the time that any later p
   answer = answer_for(world)
   var max_pages = first_pages(world).size, had_basket = false
   loop {
-    var shop = SlowShop { shop: world.shop, max_pages }
+    var recorder = Recorder { shop: world.shop, patience: :pages(max_pages) }
     max_pages += 1
-    basket = with Storefront = edit shop { find(world.wants) } catch Stopped(stopped) {
-      expect stopped.reason == :out_of_time and shop.has_failed and not had_basket
+    basket = with Storefront = edit recorder { find(world.wants) } catch Stopped(stopped) {
+      expect stopped.reason == :out_of_time and recorder.has_failed and not had_basket
       continue
     }
 
     expect_honest(world, answer, basket, :out_of_time)
     if not had_basket {
-      expect is_merged_among(shop.pages, world, basket) or not shop.has_failed
+      expect is_merged_among(recorder.pages(), world, basket) or not recorder.has_failed
     }
 
     had_basket = true
-    if not shop.has_failed { return }
+    if not recorder.has_failed { return }
   }
 }
 
@@ -543,52 +525,19 @@ fn paged_or_small_world(seed: Int, has_refusals: Bool) -> World {
   if has_refusals { with_refusals(world, seed) } else { world }
 }
 
-type Question = page(Page) | quote(List<Offer>) | time
-
-// Keeps all the questions that it answers, in order, and runs out of time after `max_questions`.
-data Witness { shop: Shop, max_questions: Size? = none, questions: List<Question> = [] }
-
-fn Witness.answer(edit self, take question: Question) {
-  if @questions.size == @max_questions { fail Trouble.out_of_time }
-  @questions.push(question)
-}
-
-Witness is Storefront {
-  fn offers(edit self, title: Str, skip: Size) -> List<Offer> {
-    @answer(:page((title, skip)))
-    with Storefront = @shop { Storefront.offers(title, skip) }
-  }
-
-  fn quote(edit self, seller: Int, copies: [Offer]) -> Quote {
-    @answer(:quote(copies))
-    @shop.shipping(seller, copies)
-  }
-
-  fn is_out_of_time(edit self) -> Bool {
-    @answer(:time) catch _ { return true }
-    false
-  }
-}
-
 // It has no basket if the page limit failed the call.
-data Run { questions: List<Question>, basket: Basket? }
+data Run { questions: List<Question>, pages: List<Page>, basket: Basket? }
 
 fn run_with(max_pages: Size, world: World) -> Run {
-  var witness = Witness { shop: world.shop }
-  basket = with Storefront = edit witness {
+  var recorder = Recorder { shop: world.shop }
+  basket = with Storefront = edit recorder {
     find(world.wants, Limits { max_pages })
   } catch Stopped { reason: :page_limit, .. } {
-    return Run { questions: witness.questions, basket: none }
+    return Run { questions: recorder.questions, pages: recorder.pages(), basket: none }
   }
 
-  Run { questions: witness.questions, basket }
+  Run { questions: recorder.questions, pages: recorder.pages(), basket }
 }
-
-fn pages_in(questions: [Question]) -> List<Page> {
-  questions.filter_map(question => if question is :page(page) { some(page) } else { none })
-}
-
-fn Run.pages(self) -> List<Page> { pages_in(@questions) }
 
 // Drops each title's pages after its first `max_pages`.
 fn allowed_pages(pages: [Page], max_pages: Size) -> List<Page> {
@@ -605,22 +554,22 @@ test "a page limit is never passed, and changes nothing unless it holds back a p
   free = run_with(0, world)
   for max_pages in [1, 2, 3, 4, 7, 25] {
     limited = run_with(max_pages, world)
-    expect allowed_pages(limited.pages(), max_pages) == limited.pages()
-    if allowed_pages(free.pages(), max_pages) == free.pages() { expect limited == free }
+    expect allowed_pages(limited.pages, max_pages) == limited.pages
+    if allowed_pages(free.pages, max_pages) == free.pages { expect limited == free }
   }
 }
 
 fn has_a_basket_after(page_count: Size, world: World) -> Bool {
-  var shop = SlowShop { shop: world.shop, max_pages: page_count }
-  _ = with Storefront = edit shop { find(world.wants) } catch Stopped(_) { return false }
+  var recorder = Recorder { shop: world.shop, patience: :pages(page_count) }
+  _ = with Storefront = edit recorder { find(world.wants) } catch Stopped(_) { return false }
   true
 }
 
 test "under a page limit, the pages are those of a search without it, less those held back" {
   world = paged_or_small_world(each(0..600), each(false, true))
-  free = run_with(0, world).pages()
+  free = run_with(0, world).pages
   for max_pages in 1..=5 {
-    limited = run_with(max_pages, world).pages()
+    limited = run_with(max_pages, world).pages
     allowed = allowed_pages(free, max_pages)
     first_held = free.find_where(page => not allowed.has(page)) else free.size
     expect limited[..first_held] == free[..first_held]
@@ -686,13 +635,13 @@ test "a search under a page limit claims no more than is true, whatever else sto
   answer = answer_for(world)
   max_pages = 1 + seed % 3
   for n in 0..12 {
-    for (max_quotes, limits, stop) in [
-      (world.wants.size + n, Limits { max_pages }, Outcome.out_of_time),
-      (1_000_000, Limits { max_pages, max_quotes: n * n / 4 }, Outcome.quote_limit),
-      (1_000_000, Limits { max_pages, max_steps: 3 * n * n * n }, Outcome.step_limit),
-      (1_000_000, Limits { max_pages, max_bytes: 50 * n * n }, Outcome.memory_limit),
+    for (patience, limits, stop) in [
+      (Patience.quotes(world.wants.size + n), Limits { max_pages }, Outcome.out_of_time),
+      (Patience.endless, Limits { max_pages, max_quotes: n * n / 4 }, Outcome.quote_limit),
+      (Patience.endless, Limits { max_pages, max_steps: 3 * n * n * n }, Outcome.step_limit),
+      (Patience.endless, Limits { max_pages, max_bytes: 50 * n * n }, Outcome.memory_limit),
     ] {
-      var recorder = Recorder { shop: world.shop, max_quotes }
+      var recorder = Recorder { shop: world.shop, patience }
       basket = with Storefront = edit recorder {
         find(world.wants, limits)
       } catch Stopped(stopped) {
@@ -722,16 +671,11 @@ fn titles_out_of_pages(world: World, max_pages: Size, pages: [Page]) -> List<Tex
     .filter(title => pages.count(page => page.0 == title) == max_pages)
 }
 
-fn expect_titles_in_the_way(world: World, limits: Limits, max_questions: Size?) {
-  var witness = Witness { shop: world.shop, max_questions }
-  _ = with Storefront = edit witness { find(world.wants, limits) } catch Stopped(stopped) {
-    pages = pages_in(witness.questions)
-    parcels = witness.questions.filter_map(question => if question is :quote(copies) {
-      some(copies)
-    } else {
-      none
-    })
-
+fn expect_titles_in_the_way(world: World, limits: Limits, patience: Patience) {
+  var recorder = Recorder { shop: world.shop, patience }
+  _ = with Storefront = edit recorder { find(world.wants, limits) } catch Stopped(stopped) {
+    pages = recorder.pages()
+    parcels = recorder.parcels()
     out_of_pages = titles_out_of_pages(world, limits.max_pages, pages)
     expect stopped.titles == out_of_pages + refused_titles(world, parcels)
     expect stopped.are_out_of_pages == (out_of_pages.size > 0)
@@ -741,22 +685,25 @@ fn expect_titles_in_the_way(world: World, limits: Limits, max_questions: Size?) 
     expect parcels.is_empty()
     is_all_read = pages == allowed_pages(first_pages(world), limits.max_pages)
     expect stopped.reason == if is_all_read { :page_limit } else { :out_of_time }
-    expect is_all_read or witness.questions.size == max_questions
+    expect is_all_read or recorder.has_failed
   }
 }
 
 test "whatever stops a search, the error names just the titles that are in the way" {
   world = paged_or_small_world(each(0..300), each(false, true))
   for max_pages in 0..=3 {
-    expect_titles_in_the_way(world, Limits { max_pages }, none)
-    for n in 0..30 { expect_titles_in_the_way(world, Limits { max_pages }, n) }
+    expect_titles_in_the_way(world, Limits { max_pages }, :endless)
+    for n in 0..30 {
+      expect_titles_in_the_way(world, Limits { max_pages }, :questions(n))
+    }
+
     for n in 0..8 {
       for limits in [
         Limits { max_pages, max_quotes: n * n / 2 },
         Limits { max_pages, max_steps: 10 * n * n * n },
         Limits { max_pages, max_bytes: 100 * n * n },
       ] {
-        expect_titles_in_the_way(world, limits, none)
+        expect_titles_in_the_way(world, limits, :endless)
       }
     }
   }

@@ -3,13 +3,14 @@
 import /basket { Basket, Stopped, find }
 import /src/books { Kurus, Want }
 import /src/budget { Limits }
-import /src/shop { Shop, SlowShop, Tariff }
 import /src/storefront { Storefront }
+import ./helpers/recorder { Recorder }
+import ./helpers/shop { Shop, Tariff }
 
-with Storefront = SlowShop { shop: Shop { page_size: 3 }, max_pages: 1000 }
+with Storefront = Recorder { shop: Shop { page_size: 3 } }
 
 // Puts copies on sale, from sellers who charge 50 lira for any parcel that they accept.
-fn SlowShop.list(edit self, title: Str, offers: [(Int, Kurus)]) {
+fn Recorder.list(edit self, title: Str, offers: [(Int, Kurus)]) {
   for (seller, price) in offers {
     @shop.list(title, seller, price)
     _ = @shop.tariffs.get_or_insert(seller, Tariff { fee: 50_00 })
@@ -17,19 +18,16 @@ fn SlowShop.list(edit self, title: Str, offers: [(Int, Kurus)]) {
 }
 
 // Seller 3 has both titles on their first pages, and the second pages are dear.
-fn SlowShop.list_two_titles(edit self) {
+fn Recorder.list_two_titles(edit self) {
   @list("A", [(1, 10_00), (3, 12_00), (4, 70_00), (5, 80_00)])
   @list("B", [(2, 10_00), (3, 12_00), (6, 70_00), (7, 80_00)])
 }
 
 // These come before the title's other offers, and fill a page for every three.
-fn SlowShop.list_poor_copies(edit self, title: Str, count: Size) {
+fn Recorder.list_poor_copies(edit self, title: Str, count: Size) {
   for n in 0..count { @shop.list(title, 8, 5_00 + 1_00 * (n % 3), :poor) }
   @shop.tariffs[8] = Tariff { fee: 50_00 }
 }
-
-// The title of each page that was asked for.
-fn SlowShop.titles_asked(self) -> Text { @pages.map(page => page.0).join("") }
 
 fn any_copy_of(titles: [Str]) -> List<Want> { titles.map(title => Want { title }) }
 
@@ -124,7 +122,7 @@ test "a title isn't called unavailable because its pages ran out" {
 }
 
 // Only A has a good copy on its first page.
-fn SlowShop.list_two_buried_copies(edit self) -> List<Want> {
+fn Recorder.list_two_buried_copies(edit self) -> List<Want> {
   @list("A", [(1, 10_00)])
   for title in ["B", "C"] {
     @list_poor_copies(title, 3)
@@ -151,11 +149,11 @@ test "the error names each title whose pages ran out, and a search without them 
 test "time that runs out at a first page names only the titles whose pages had run out" {
   wants = Storefront.list_two_buried_copies()
 
-  Storefront.max_pages = 1
+  Storefront.patience = :pages(1)
   expect find(wants) fails Stopped { reason: :out_of_time, titles: [], are_out_of_pages: false }
 
-  Storefront.pages.clear()
-  Storefront.max_pages = 2
+  Storefront.has_failed = false
+  Storefront.patience = :pages(2)
   expect find(wants, Limits { max_pages: 1 }) fails Stopped {
     reason: :out_of_time,
     titles: ["B"],
@@ -218,7 +216,7 @@ test "a title isn't left out while another's unread copy could get it accepted" 
 
 // Seller 1 has the only copy of A, and three copies of each of six other titles. It ships only the
 // dearest of those 4,096 parcels, which a quick try doesn't get to.
-fn SlowShop.list_a_hard_parcel(edit self) -> List<Want> {
+fn Recorder.list_a_hard_parcel(edit self) -> List<Want> {
   others: List<Text> = ["B", "C", "D", "E", "F", "G"]
   @list("A", [(1, 10_00)])
   for title in others {

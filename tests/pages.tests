@@ -3,19 +3,20 @@
 import /basket { Basket, Outcome, Stopped, find }
 import /src/books { Kurus, Want }
 import /src/budget { Limits }
-import /src/shop { Shop, SlowShop, Tariff }
 import /src/storefront { Storefront, Trouble }
+import ./helpers/recorder { Recorder }
+import ./helpers/shop { Shop, Tariff }
 
-with Storefront = SlowShop { shop: Shop {}, max_pages: 1000 }
+with Storefront = Recorder { shop: Shop {} }
 
 // Puts a copy on sale, from a seller who charges 50 lira for any parcel.
-fn SlowShop.list(edit self, title: Str, seller: Int, price: Kurus) {
+fn Recorder.list(edit self, title: Str, seller: Int, price: Kurus) {
   @shop.list(title, seller, price)
   @shop.tariffs[seller] = Tariff { fee: 50_00 }
 }
 
 // Seller 3 has both titles on their first pages.
-fn SlowShop.list_two_titles(edit self) {
+fn Recorder.list_two_titles(edit self) {
   for (seller, price) in [(1, 10_00), (3, 12_00), (4, 14_00)] { @list("A", seller, price) }
   for (seller, price) in [(2, 10_00), (3, 12_00), (5, 14_00)] { @list("B", seller, price) }
 }
@@ -26,7 +27,7 @@ fn sellers(basket: Basket) -> List<Int> { basket.purchases.map(bought => bought.
 
 test "parcels are merged before a further page is asked for" {
   Storefront.list_two_titles()
-  Storefront.max_pages = 2
+  Storefront.patience = :pages(2)
 
   basket = find(any_copy_of(["A", "B"]))
   expect sellers(basket) == [3, 3]
@@ -44,7 +45,7 @@ test "reading goes on after a merge, and finds a seller who ships free" {
 
 test "time that runs out at a first page blames no title" {
   Storefront.list_two_titles()
-  Storefront.max_pages = 2
+  Storefront.patience = :pages(2)
   expect find(any_copy_of(["C", "A", "B"])) fails Stopped {
     reason: :out_of_time,
     titles: [],
@@ -54,7 +55,7 @@ test "time that runs out at a first page blames no title" {
 
 test "a further page that breaks fails the call" {
   Storefront.list_two_titles()
-  Storefront.max_pages = 2
+  Storefront.patience = :pages(2)
   Storefront.trouble = :broken
   expect find(any_copy_of(["A", "B"])) fails Trouble.broken
 }
@@ -74,10 +75,10 @@ test "further pages are read in turns, and parcels are merged again on the way" 
     Storefront.list("B", if n == 2 { 3 } else { 200 + n }, 10_00 + n)
   }
 
-  Storefront.max_pages = 10
+  Storefront.patience = :pages(10)
 
   basket = find(any_copy_of(["A", "B"]))
-  expect Storefront.pages.map(page => page.0).join("") == "ABABABABAB"
+  expect Storefront.titles_asked() == "ABABABABAB"
   expect sellers(basket) == [3, 3]
   expect (basket.outcome, basket.total) == (:out_of_time, 70_04)
 }
@@ -88,7 +89,7 @@ test "two parcels are enough for a merge, and merging goes on until none saves a
     Storefront.list(title, 5 + at / 2, 12_00)
   }
 
-  Storefront.max_pages = 4
+  Storefront.patience = :pages(4)
 
   basket = find(any_copy_of(["A", "B", "C", "D"]))
   expect sellers(basket) == [5, 5, 6, 6] and basket.parcels.size == 2
@@ -106,7 +107,7 @@ test "parcels are merged once more when reading ends" {
 
   // The branch and bound would spend the third quote on a small seller.
   basket = find(any_copy_of(["A", "B"]), Limits { max_quotes: 3 })
-  expect Storefront.pages.size == 4
+  expect Storefront.pages().size == 4
   expect (basket.outcome, basket.total) == (:quote_limit, 74_00)
 }
 
@@ -123,5 +124,5 @@ test "a search that's stopped while it merges asks for no further page" {
 
   basket = find(any_copy_of(["A", "B"]), limits)
   expect (basket.outcome, basket.total, basket.lower_bound) == (stop, 120_00, 20_00)
-  expect Storefront.pages.size == 2 and Storefront.quote.calls.size == 2
+  expect Storefront.pages().size == 2 and Storefront.quote.calls.size == 2
 }

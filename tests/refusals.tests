@@ -3,13 +3,14 @@
 import /basket { Basket, Outcome, Stopped, find }
 import /src/books { Kurus, Want }
 import /src/budget { Limits }
-import /src/shop { Shop, SlowShop, Tariff }
 import /src/storefront { Problem, Storefront }
+import ./helpers/recorder { Recorder }
+import ./helpers/shop { Shop, Tariff }
 
-with Storefront = SlowShop { shop: Shop {}, max_pages: 1000 }
+with Storefront = Recorder { shop: Shop {} }
 
 // Puts copies on sale, from sellers who charge 50 lira for any parcel that they accept.
-fn SlowShop.list(edit self, title: Str, offers: [(Int, Kurus)]) {
+fn Recorder.list(edit self, title: Str, offers: [(Int, Kurus)]) {
   for (seller, price) in offers {
     @shop.list(title, seller, price)
     _ = @shop.tariffs.get_or_insert(seller, Tariff { fee: 50_00 })
@@ -34,7 +35,7 @@ test "a merge whose parcel is refused isn't made" {
   Storefront.list("B", [(2, 10_00), (3, 11_00), (4, 12_00)])
   Storefront.shop.tariffs[3].max_books = 1
   Storefront.shop.page_size = 3
-  Storefront.max_pages = 2
+  Storefront.patience = :pages(2)
 
   basket = find(any_copy_of(["A", "B"]))
   expect sellers(basket) == [4, 4]
@@ -52,7 +53,7 @@ test "a refusal counts as a quote, and isn't asked for again" {
 }
 
 // The cheapest copy of A is refused, and seller 2 has both titles on their first pages.
-fn SlowShop.list_a_refused_copy(edit self) {
+fn Recorder.list_a_refused_copy(edit self) {
   @list("A", [(1, 10_00), (2, 30_00), (3, 31_00)])
   @list("B", [(4, 10_00), (2, 30_00), (5, 31_00)])
   @shop.tariffs[1].minimum = 100_00
@@ -68,7 +69,7 @@ test "another copy is bought when the first basket doesn't ship" {
 
 test "other copies are tried, and the basket is merged, before a further page is asked for" {
   Storefront.list_a_refused_copy()
-  Storefront.max_pages = 2
+  Storefront.patience = :pages(2)
 
   basket = find(any_copy_of(["A", "B"]))
   expect sellers(basket) == [2, 2]
@@ -93,11 +94,11 @@ test "the first basket is quoted whatever the limits, and trying other copies co
     are_out_of_pages: false,
   }
 
-  expect Storefront.quote.calls.size == 2 and Storefront.pages.size == 2
+  expect Storefront.quote.calls.size == 2 and Storefront.pages().size == 2
 }
 
 // Seller 1 has the only copy of A, and only the dearest copy of B brings that up to its minimum.
-fn SlowShop.list_a_dear_companion(edit self) {
+fn Recorder.list_a_dear_companion(edit self) {
   @list("A", [(1, 40_00)])
   @list("B", [(2, 10_00), (3, 11_00), (4, 12_00), (5, 13_00), (1, 300_00)])
   @shop.tariffs[1].minimum = 100_00
@@ -113,7 +114,7 @@ test "a dear copy is read and bought if it brings a parcel up to its minimum" {
 
 test "no title is left out on a guess, when time runs out at a page" {
   Storefront.list_a_dear_companion()
-  Storefront.max_pages = 3
+  Storefront.patience = :pages(3)
   expect find(any_copy_of(["A", "B"])) fails Stopped {
     reason: :out_of_time,
     titles: ["A"],
@@ -139,17 +140,16 @@ test "until a basket ships, pages are read in turns and their copies are tried o
   }
 
   Storefront.shop.tariffs[1].minimum = 100_00
-  Storefront.max_pages = 8
+  Storefront.patience = :pages(8)
 
   basket = find(any_copy_of(["A", "B"]))
-  expect Storefront.pages.map(page => page.0).join("") == "ABABABAB"
+  expect Storefront.titles_asked() == "ABABABAB"
   expect (basket.outcome, basket.total) == (:out_of_time, 120_06)
 }
 
 test "a copy that ships is found, however many refused copies come first" {
   depth = each(1, 50, 1200, 12_000)
   Storefront.shop.page_size = each(1, 20, 20_000)
-  Storefront.max_pages = 20_000
   for n in 0..depth { Storefront.list("A", [(1, 10_00 + n)]) }
   Storefront.list("A", [(2, 900_00)])
   Storefront.shop.tariffs[1].minimum = 500_00
@@ -218,7 +218,7 @@ test "a parcel is brought up to its minimum before a further page is asked for" 
 
   for seller in [0, 1] { Storefront.shop.tariffs[seller].minimum = 1100_00 }
   Storefront.shop.page_size = 4
-  Storefront.max_pages = 12
+  Storefront.patience = :pages(12)
 
   basket = find(wants)
   expect (basket.outcome, basket.total, basket.parcels.size) == (:out_of_time, 1250_06, 1)
@@ -228,12 +228,12 @@ test "a title is moved to make room for another before a further page is asked f
   Storefront.list("A", [(1, 10_00), (2, 20_00)])
   Storefront.list("B", [(1, 10_00)])
   Storefront.shop.tariffs[1].max_books = 1
-  Storefront.max_pages = 2
+  Storefront.patience = :pages(2)
   expect sellers(find(any_copy_of(["A", "B"]))) == [2, 1]
 }
 
 // Seller 1 has the cheapest copy of A, and a million parcels that it's in.
-fn SlowShop.list_a_large_seller(edit self) -> List<Want> {
+fn Recorder.list_a_large_seller(edit self) -> List<Want> {
   others = numbered_titles(10)
   @list("A", [(1, 10_00)])
   for want in others {
@@ -273,7 +273,7 @@ test "no parcel is quoted that would leave an earlier title with no seller" {
 }
 
 // Each seller has all twelve titles, and there's room for only ten books among them.
-fn SlowShop.list_with_too_little_room(edit self) -> List<Want> {
+fn Recorder.list_with_too_little_room(edit self) -> List<Want> {
   wants = numbered_titles(12)
   for seller in 0..5 {
     for want in wants { @list(want.title, [(seller, 10_00)]) }

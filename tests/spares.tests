@@ -3,8 +3,9 @@
 import /basket { Basket, find }
 import /src/books { Want }
 import /src/budget { Limits }
-import /src/shop { FailingShop, Shop, Tariff }
 import /src/storefront { Storefront }
+import ./helpers/recorder { Recorder }
+import ./helpers/shop { Shop, Tariff }
 
 fn numbered_titles(count: Size) -> List<Want> {
   List.filled_by(count, number => Want { title: "title {number}" })
@@ -73,8 +74,8 @@ test "a limit or the time may stop the search of the smaller shop, which keeps w
   shop = shop_with_a_dealer(2)
   var earlier = with Storefront = shop { find(numbered_titles(12), Limits { max_quotes: 19_999 }) }
   for max_quotes in 20_000..25_000 by 500 {
-    var counted = FailingShop { shop, answers_left: max_quotes + 100, trouble: :out_of_time }
-    late = with Storefront = edit counted { find(numbered_titles(12)) }
+    var recorder = Recorder { shop, patience: :questions(max_quotes + 100) }
+    late = with Storefront = edit recorder { find(numbered_titles(12)) }
     expect late.outcome == :out_of_time and late.lower_bound <= 144_00
 
     limited = with Storefront = shop { find(numbered_titles(12), Limits { max_quotes }) }

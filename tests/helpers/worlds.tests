@@ -2,7 +2,7 @@
 
 import random
 import /src/books { Condition, Edition, Want }
-import /src/shop { Shop, Tariff }
+import ./shop { Shop, Tariff }
 
 pub data World { shop: Shop, wants: List<Want> }
 

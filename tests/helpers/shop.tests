@@ -1,7 +1,7 @@
 // A storefront for tests.
 
-import ./books { Condition, Edition, Kurus, Offer }
-import ./storefront { Quote, Storefront, Trouble }
+import /src/books { Condition, Edition, Kurus, Offer }
+import /src/storefront { Quote, Storefront, Trouble }
 
 // How a seller charges for a parcel, and which it refuses.
 pub data Tariff {
@@ -65,63 +65,4 @@ pub Shop is Storefront {
   }
 
   fn is_out_of_time(self) -> Bool { false }
-}
-
-// A shop that answers only so many questions, of any kind, and then is in trouble for good.
-pub data FailingShop { shop: Shop, answers_left: Size, trouble: Trouble, has_failed: Bool = false }
-
-fn FailingShop.answer(edit self) {
-  if @answers_left == 0 {
-    @has_failed = true
-    fail @trouble
-  }
-
-  @answers_left -= 1
-}
-
-pub FailingShop is Storefront {
-  fn offers(edit self, title: Str, skip: Size) -> List<Offer> {
-    @answer()
-    with Storefront = @shop { Storefront.offers(title, skip) }
-  }
-
-  fn quote(edit self, seller: Int, copies: [Offer]) -> Quote {
-    @answer()
-    @shop.shipping(seller, copies)
-  }
-
-  fn is_out_of_time(edit self) -> Bool {
-    if @trouble != :out_of_time { return false }
-    @answer() catch _ { return true }
-    false
-  }
-}
-
-// A shop that gives only so many pages, and is in trouble when it's asked for one more.
-pub data SlowShop {
-  shop: Shop,
-  max_pages: Size,
-  trouble: Trouble = :out_of_time,
-  // The title and the `skip` of each page that it gave.
-  pages: List<(Text, Size)> = [],
-  has_failed: Bool = false,
-}
-
-pub SlowShop is Storefront {
-  fn offers(edit self, title: Str, skip: Size) -> List<Offer> {
-    if @pages.size == @max_pages {
-      @has_failed = true
-      fail @trouble
-    }
-
-    @pages.push((title, skip))
-    with Storefront = @shop { Storefront.offers(title, skip) }
-  }
-
-  fn quote(self, seller: Int, copies: [Offer]) -> Quote {
-    if @has_failed { fail @trouble }
-    @shop.shipping(seller, copies)
-  }
-
-  fn is_out_of_time(self) -> Bool { @has_failed and @trouble == :out_of_time }
 }
