@@ -1,10 +1,7 @@
+import ./tests/helpers/lists { any_copy_of, listings }
 import ./tests/helpers/shop { Shop, Tariff }
 
 with Storefront = Shop {}
-
-fn any_copy_of(titles: [Str]) -> List<Want> { titles.map(title => Want { title }) }
-
-fn listings(basket: Basket) -> List<Int> { basket.purchases.map(bought => bought.offer.listing) }
 
 test "an empty list costs nothing, and asks for nothing" {
   basket = find([])

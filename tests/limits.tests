@@ -4,6 +4,7 @@ import /basket { Stopped, find }
 import /src/books { Want }
 import /src/budget { Limits }
 import /src/storefront { Storefront, Trouble }
+import ./helpers/lists { numbered_titles }
 import ./helpers/shop { Shop, Tariff }
 
 const titles: List<Text> = ["Huzur", "Yaban", "Kar", "Aylak Adam"]
@@ -98,10 +99,6 @@ test "a stopped search returns a cheaper basket that it has had quoted" {
 test "merging asks for no quote once the memory is used up" {
   expect find(wants(), Limits { max_bytes: 0 }).outcome == :memory_limit
   expect Storefront.quote.calls.size == titles.size
-}
-
-fn numbered_titles(count: Size) -> List<Want> {
-  List.filled_by(count, number => Want { title: "title {number}" })
 }
 
 // Each title gets a seller with one copy and a seller with two, whose turn comes after all the

@@ -1,21 +1,14 @@
 // What a search asks for and returns when each title may have only so many pages.
 
 import /basket { Basket, Stopped, find }
-import /src/books { Kurus, Want }
+import /src/books { Want }
 import /src/budget { Limits }
 import /src/storefront { Storefront }
+import ./helpers/lists { any_copy_of, good_copies_of, sellers }
 import ./helpers/recorder { Recorder }
 import ./helpers/shop { Shop, Tariff }
 
 with Storefront = Recorder { shop: Shop { page_size: 3 } }
-
-// Puts copies on sale, from sellers who charge 50 lira for any parcel that they accept.
-fn Recorder.list(edit self, title: Str, offers: [(Int, Kurus)]) {
-  for (seller, price) in offers {
-    @shop.list(title, seller, price)
-    _ = @shop.tariffs.get_or_insert(seller, Tariff { fee: 50_00 })
-  }
-}
 
 // Seller 3 has both titles on their first pages, and the second pages are dear.
 fn Recorder.list_two_titles(edit self) {
@@ -28,14 +21,6 @@ fn Recorder.list_poor_copies(edit self, title: Str, count: Size) {
   for n in 0..count { @shop.list(title, 8, 5_00 + 1_00 * (n % 3), :poor) }
   @shop.tariffs[8] = Tariff { fee: 50_00 }
 }
-
-fn any_copy_of(titles: [Str]) -> List<Want> { titles.map(title => Want { title }) }
-
-fn good_copies_of(titles: [Str]) -> List<Want> {
-  titles.map(title => Want { title, worst_condition: :good })
-}
-
-fn sellers(basket: Basket) -> List<Int> { basket.purchases.map(bought => bought.offer.seller) }
 
 fn expect_both_from_seller_3(basket: Basket) {
   expect sellers(basket) == [3, 3]

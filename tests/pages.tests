@@ -1,29 +1,19 @@
 // What a search returns when its pages of offers are slow.
 
-import /basket { Basket, Outcome, Stopped, find }
-import /src/books { Kurus, Want }
+import /basket { Outcome, Stopped, find }
 import /src/budget { Limits }
 import /src/storefront { Storefront, Trouble }
+import ./helpers/lists { any_copy_of, sellers }
 import ./helpers/recorder { Recorder }
-import ./helpers/shop { Shop, Tariff }
+import ./helpers/shop { Shop }
 
 with Storefront = Recorder { shop: Shop {} }
 
-// Puts a copy on sale, from a seller who charges 50 lira for any parcel.
-fn Recorder.list(edit self, title: Str, seller: Int, price: Kurus) {
-  @shop.list(title, seller, price)
-  @shop.tariffs[seller] = Tariff { fee: 50_00 }
-}
-
 // Seller 3 has both titles on their first pages.
 fn Recorder.list_two_titles(edit self) {
-  for (seller, price) in [(1, 10_00), (3, 12_00), (4, 14_00)] { @list("A", seller, price) }
-  for (seller, price) in [(2, 10_00), (3, 12_00), (5, 14_00)] { @list("B", seller, price) }
+  @list("A", [(1, 10_00), (3, 12_00), (4, 14_00)])
+  @list("B", [(2, 10_00), (3, 12_00), (5, 14_00)])
 }
-
-fn any_copy_of(titles: [Str]) -> List<Want> { titles.map(title => Want { title }) }
-
-fn sellers(basket: Basket) -> List<Int> { basket.purchases.map(bought => bought.offer.seller) }
 
 test "parcels are merged before a further page is asked for" {
   Storefront.list_two_titles()
@@ -71,8 +61,8 @@ test "merging counts against the limit on quotes" {
 
 test "further pages are read in turns, and parcels are merged again on the way" {
   for n in 0..100 {
-    Storefront.list("A", if n == 2 { 3 } else { 100 + n }, 10_00 + n)
-    Storefront.list("B", if n == 2 { 3 } else { 200 + n }, 10_00 + n)
+    Storefront.list("A", [(if n == 2 { 3 } else { 100 + n }, 10_00 + n)])
+    Storefront.list("B", [(if n == 2 { 3 } else { 200 + n }, 10_00 + n)])
   }
 
   Storefront.patience = :pages(10)
@@ -85,8 +75,8 @@ test "further pages are read in turns, and parcels are merged again on the way" 
 
 test "two parcels are enough for a merge, and merging goes on until none saves anything" {
   for at, title in ["A", "B", "C", "D"] {
-    Storefront.list(title, 1 + at, 10_00)
-    Storefront.list(title, 5 + at / 2, 12_00)
+    Storefront.list(title, [(1 + at, 10_00)])
+    Storefront.list(title, [(5 + at / 2, 12_00)])
   }
 
   Storefront.patience = :pages(4)
@@ -97,13 +87,8 @@ test "two parcels are enough for a merge, and merging goes on until none saves a
 }
 
 test "parcels are merged once more when reading ends" {
-  for (seller, price) in [(1, 10_00), (4, 11_00), (3, 12_00), (6, 500_00)] {
-    Storefront.list("A", seller, price)
-  }
-
-  for (seller, price) in [(2, 10_00), (5, 11_00), (3, 12_00), (7, 500_00)] {
-    Storefront.list("B", seller, price)
-  }
+  Storefront.list("A", [(1, 10_00), (4, 11_00), (3, 12_00), (6, 500_00)])
+  Storefront.list("B", [(2, 10_00), (5, 11_00), (3, 12_00), (7, 500_00)])
 
   // The branch and bound would spend the third quote on a small seller.
   basket = find(any_copy_of(["A", "B"]), Limits { max_quotes: 3 })

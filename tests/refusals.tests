@@ -1,25 +1,14 @@
 // What a search returns when sellers refuse parcels.
 
-import /basket { Basket, Outcome, Stopped, find }
-import /src/books { Kurus, Want }
+import /basket { Outcome, Stopped, find }
+import /src/books { Want }
 import /src/budget { Limits }
 import /src/storefront { Problem, Storefront }
+import ./helpers/lists { any_copy_of, numbered_titles, sellers, titles }
 import ./helpers/recorder { Recorder }
 import ./helpers/shop { Shop, Tariff }
 
 with Storefront = Recorder { shop: Shop {} }
-
-// Puts copies on sale, from sellers who charge 50 lira for any parcel that they accept.
-fn Recorder.list(edit self, title: Str, offers: [(Int, Kurus)]) {
-  for (seller, price) in offers {
-    @shop.list(title, seller, price)
-    _ = @shop.tariffs.get_or_insert(seller, Tariff { fee: 50_00 })
-  }
-}
-
-fn any_copy_of(titles: [Str]) -> List<Want> { titles.map(title => Want { title }) }
-
-fn sellers(basket: Basket) -> List<Int> { basket.purchases.map(bought => bought.offer.seller) }
 
 test "a cheaper basket isn't chosen if its parcel is refused" {
   Storefront.list("A", [(1, 10_00), (2, 11_00), (3, 12_00)])
@@ -158,8 +147,6 @@ test "a copy that ships is found, however many refused copies come first" {
   expect (basket.outcome, basket.total) == (:cheapest, 950_00)
 }
 
-fn titles(basket: Basket) -> List<Text> { basket.purchases.map(bought => bought.title) }
-
 test "a title that can't be shipped doesn't cost the buyer the others" {
   Storefront.list("A", [(1, 40_00)])
   Storefront.list("B", [(2, 10_00)])
@@ -203,10 +190,6 @@ test "a total that's too large fails the call, and doesn't make a title unshippa
   Storefront.shop.tariffs[1].minimum = 100_00
   Storefront.shop.tariffs[2].fee = Int.max_value()
   expect find(any_copy_of(["A"])) fails Problem.total_too_large
-}
-
-fn numbered_titles(count: Size) -> List<Want> {
-  List.filled_by(count, number => Want { title: "title {number}" })
 }
 
 test "a parcel is brought up to its minimum before a further page is asked for" {

@@ -1,17 +1,12 @@
 // What a search returns when a seller has several copies of a title.
 
-import /basket { Basket, find }
+import /basket { find }
 import /src/books { Want }
 import /src/budget { Limits }
 import /src/storefront { Storefront }
+import ./helpers/lists { numbered_titles, sellers }
 import ./helpers/recorder { Recorder }
 import ./helpers/shop { Shop, Tariff }
-
-fn numbered_titles(count: Size) -> List<Want> {
-  List.filled_by(count, number => Want { title: "title {number}" })
-}
-
-fn sellers(basket: Basket) -> List<Int> { basket.purchases.map(bought => bought.offer.seller) }
 
 // Seller 1 has the cheapest copies of twelve titles, and sellers 2 and 3 each ship half of them
 // free.

@@ -1,8 +1,8 @@
 // A storefront that keeps the questions that it answers, and that can stop answering.
 
-import /src/books { Offer }
+import /src/books { Kurus, Offer }
 import /src/storefront { Quote, Storefront, Trouble }
-import ./shop { Shop }
+import ./shop { Shop, Tariff }
 
 // A page's title, and how many offers come before it.
 pub type Page = (Text, Size)
@@ -19,6 +19,14 @@ pub data Recorder {
   trouble: Trouble = :out_of_time,
   questions: List<Question> = [],
   has_failed: Bool = false,
+}
+
+// Puts copies on sale, from sellers who charge 50 lira for any parcel that they accept.
+pub fn Recorder.list(edit self, title: Str, offers: [(Int, Kurus)]) {
+  for (seller, price) in offers {
+    @shop.list(title, seller, price)
+    _ = @shop.tariffs.get_or_insert(seller, Tariff { fee: 50_00 })
+  }
 }
 
 pub fn Recorder.pages(self) -> List<Page> {
