@@ -7,6 +7,7 @@ import /src/budget { Limits, default_max_quotes }
 import /src/storefront { Storefront, Trouble }
 import ./helpers/recorder { Page, Patience, Question, Recorder }
 import ./helpers/shop { Shop }
+import ./helpers/stops { stops_at, stops_by_time_or_at }
 import ./helpers/worlds {
   World, dealer_world, deep_world, dozen_world, paged_world, small_world, with_refusals,
 }
@@ -175,27 +176,24 @@ test "the basket is the cheapest among hundreds of offers" {
 test "a search that's cut short claims no more than is true" {
   seed = each(0..3000)
   world = small_world(seed)
-  (limits, stop) = match seed % 3 {
-    0 => (Limits { max_quotes: seed % 20 }, Outcome.quote_limit)
-    1 => (Limits { max_steps: seed }, Outcome.step_limit)
-    else => (Limits { max_bytes: seed }, Outcome.memory_limit)
-  }
-
-  basket = with Storefront = world.shop { find(world.wants, limits) }
-  expect_honest(world, answer_from(costs_by_baskets(world), world), basket, stop)
+  stop = stops_at(Limits { max_quotes: seed % 20, max_steps: seed, max_bytes: seed })[seed % 3]
+  basket = with Storefront = world.shop { find(world.wants, stop.limits) }
+  expect_honest(world, answer_from(costs_by_baskets(world), world), basket, stop.reason)
 }
 
 test "a search for a dozen titles that's cut short claims no more than is true" {
   world = dozen_world(each(0..20))
   answer = answer_for(world)
   for doublings in 0..10 {
-    for (limits, stop) in [
-      (Limits { max_quotes: 12 << doublings }, Outcome.quote_limit),
-      (Limits { max_steps: 1000 << doublings }, Outcome.step_limit),
-      (Limits { max_bytes: 1000 << doublings }, Outcome.memory_limit),
-    ] {
-      basket = with Storefront = world.shop { find(world.wants, limits) }
-      expect_honest(world, answer, basket, stop)
+    limits = Limits {
+      max_quotes: 12 << doublings,
+      max_steps: 1000 << doublings,
+      max_bytes: 1000 << doublings,
+    }
+
+    for stop in stops_at(limits) {
+      basket = with Storefront = world.shop { find(world.wants, stop.limits) }
+      expect_honest(world, answer, basket, stop.reason)
     }
   }
 }
@@ -315,14 +313,10 @@ test "no whole basket that was quoted is cheaper than the one returned, wherever
   seed = each(0..400)
   world = if seed % 20 == 0 { deep_world(seed) } else { small_world(seed) }
   for n in 0..20 {
-    for (patience, limits) in [
-      (Patience.quotes(world.wants.size + n), Limits {}),
-      (Patience.endless, Limits { max_quotes: n }),
-      (Patience.endless, Limits { max_steps: 20 * n * n }),
-      (Patience.endless, Limits { max_bytes: 200 * n }),
-    ] {
-      var recorder = Recorder { shop: world.shop, patience }
-      basket = with Storefront = edit recorder { find(world.wants, limits) }
+    limits = Limits { max_quotes: n, max_steps: 20 * n * n, max_bytes: 200 * n }
+    for stop in stops_by_time_or_at(:quotes(world.wants.size + n), limits) {
+      var recorder = Recorder { shop: world.shop, patience: stop.patience }
+      basket = with Storefront = edit recorder { find(world.wants, stop.limits) }
       expect_no_better_quote(basket, recorder)
     }
   }
@@ -470,26 +464,22 @@ test "where parcels are refused, a stopped search has the right titles, or fails
   answer = answer_for(world)
   first = first_basket(world)
   for n in 0..20 {
-    for (patience, limits, stop) in [
-      (Patience.quotes(first.size + n), Limits {}, Outcome.out_of_time),
-      (Patience.endless, Limits { max_quotes: n * n / 4 }, Outcome.quote_limit),
-      (Patience.endless, Limits { max_steps: 3 * n * n * n }, Outcome.step_limit),
-      (Patience.endless, Limits { max_bytes: 20 * n * n }, Outcome.memory_limit),
-    ] {
-      var recorder = Recorder { shop: world.shop, patience }
+    limits = Limits { max_quotes: n * n / 4, max_steps: 3 * n * n * n, max_bytes: 20 * n * n }
+    for stop in stops_by_time_or_at(:quotes(first.size + n), limits) {
+      var recorder = Recorder { shop: world.shop, patience: stop.patience }
       basket = with Storefront = edit recorder {
-        find(world.wants, limits)
+        find(world.wants, stop.limits)
       } catch Stopped(stopped) {
         expect cost(world.shop, first) is none
         expect stopped
-          == Stopped { reason: stop, titles: refused_titles(world, recorder.parcels()) }
+          == Stopped { reason: stop.reason, titles: refused_titles(world, recorder.parcels()) }
         expect first
           .group_by(offer => offer.seller)
           .all((_, copies) => recorder.parcels().has(copies))
         continue
       }
 
-      expect_honest(world, answer, basket, stop)
+      expect_honest(world, answer, basket, stop.reason)
       expect_no_better_quote(basket, recorder)
     }
   }
@@ -635,17 +625,19 @@ test "a search under a page limit claims no more than is true, whatever else sto
   answer = answer_for(world)
   max_pages = 1 + seed % 3
   for n in 0..12 {
-    for (patience, limits, stop) in [
-      (Patience.quotes(world.wants.size + n), Limits { max_pages }, Outcome.out_of_time),
-      (Patience.endless, Limits { max_pages, max_quotes: n * n / 4 }, Outcome.quote_limit),
-      (Patience.endless, Limits { max_pages, max_steps: 3 * n * n * n }, Outcome.step_limit),
-      (Patience.endless, Limits { max_pages, max_bytes: 50 * n * n }, Outcome.memory_limit),
-    ] {
-      var recorder = Recorder { shop: world.shop, patience }
+    limits = Limits {
+      max_quotes: n * n / 4,
+      max_steps: 3 * n * n * n,
+      max_bytes: 50 * n * n,
+      max_pages,
+    }
+
+    for stop in stops_by_time_or_at(:quotes(world.wants.size + n), limits) {
+      var recorder = Recorder { shop: world.shop, patience: stop.patience }
       basket = with Storefront = edit recorder {
-        find(world.wants, limits)
+        find(world.wants, stop.limits)
       } catch Stopped(stopped) {
-        expect stopped.reason == stop
+        expect stopped.reason == stop.reason
           or (stopped.reason == :page_limit and run_with(max_pages, world).basket is none)
         continue
       }
@@ -653,7 +645,7 @@ test "a search under a page limit claims no more than is true, whatever else sto
       if basket.outcome == :page_limit {
         expect basket == run_with(max_pages, world).basket
       } else {
-        expect_honest(world, answer, basket, stop)
+        expect_honest(world, answer, basket, stop.reason)
       }
     }
   }
@@ -698,13 +690,14 @@ test "whatever stops a search, the error names just the titles that are in the w
     }
 
     for n in 0..8 {
-      for limits in [
-        Limits { max_pages, max_quotes: n * n / 2 },
-        Limits { max_pages, max_steps: 10 * n * n * n },
-        Limits { max_pages, max_bytes: 100 * n * n },
-      ] {
-        expect_titles_in_the_way(world, limits, :endless)
+      limits = Limits {
+        max_quotes: n * n / 2,
+        max_steps: 10 * n * n * n,
+        max_bytes: 100 * n * n,
+        max_pages,
       }
+
+      for stop in stops_at(limits) { expect_titles_in_the_way(world, stop.limits, stop.patience) }
     }
   }
 }

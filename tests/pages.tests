@@ -1,11 +1,12 @@
 // What a search returns when its pages of offers are slow.
 
-import /basket { Outcome, Stopped, find }
+import /basket { Stopped, find }
 import /src/budget { Limits }
 import /src/storefront { Storefront, Trouble }
 import ./helpers/lists { any_copy_of, sellers }
 import ./helpers/recorder { Recorder }
 import ./helpers/shop { Shop }
+import ./helpers/stops { stops_by_time_or_at }
 
 with Storefront = Recorder { shop: Shop {} }
 
@@ -98,16 +99,13 @@ test "parcels are merged once more when reading ends" {
 
 test "a search that's stopped while it merges asks for no further page" {
   Storefront.list_two_titles()
-  (limits, stop) = each(
-    (Limits { max_quotes: 2 }, Outcome.quote_limit),
-    (Limits { max_steps: 1 }, Outcome.step_limit),
-    (Limits { max_bytes: 1 }, Outcome.memory_limit),
-    (Limits {}, Outcome.out_of_time),
-  )
 
-  if stop == :out_of_time { Storefront.is_out_of_time.answer_next(true) }
+  // The first basket takes two pages and two quotes.
+  limits = Limits { max_quotes: 2, max_steps: 1, max_bytes: 1 }
+  stop = each(stops_by_time_or_at(:questions(4), limits))
+  Storefront.patience = stop.patience
 
-  basket = find(any_copy_of(["A", "B"]), limits)
-  expect (basket.outcome, basket.total, basket.lower_bound) == (stop, 120_00, 20_00)
-  expect Storefront.pages().size == 2 and Storefront.quote.calls.size == 2
+  basket = find(any_copy_of(["A", "B"]), stop.limits)
+  expect (basket.outcome, basket.total, basket.lower_bound) == (stop.reason, 120_00, 20_00)
+  expect Storefront.offers.calls.size == 2 and Storefront.quote.calls.size == 2
 }

@@ -1,12 +1,13 @@
 // What a search returns when sellers refuse parcels.
 
-import /basket { Outcome, Stopped, find }
+import /basket { Stopped, find }
 import /src/books { Want }
 import /src/budget { Limits }
 import /src/storefront { Problem, Storefront }
 import ./helpers/lists { any_copy_of, numbered_titles, sellers, titles }
 import ./helpers/recorder { Recorder }
 import ./helpers/shop { Shop, Tariff }
+import ./helpers/stops { stops_by_time_or_at }
 
 with Storefront = Recorder { shop: Shop {} }
 
@@ -67,23 +68,19 @@ test "other copies are tried, and the basket is merged, before a further page is
 
 test "the first basket is quoted whatever the limits, and trying other copies counts against them" {
   Storefront.list_a_refused_copy()
-  (limits, stop) = each(
-    (Limits { max_quotes: 2 }, Outcome.quote_limit),
-    (Limits { max_quotes: 0 }, Outcome.quote_limit),
-    (Limits { max_steps: 0 }, Outcome.step_limit),
-    (Limits { max_bytes: 0 }, Outcome.memory_limit),
-    (Limits {}, Outcome.out_of_time),
-  )
 
-  if stop == :out_of_time { Storefront.is_out_of_time.answer_next(true) }
+  // The first basket takes two pages and two quotes.
+  limits = Limits { max_quotes: each(0, 2), max_steps: 0, max_bytes: 0 }
+  stop = each(stops_by_time_or_at(:questions(4), limits))
+  Storefront.patience = stop.patience
 
-  expect find(any_copy_of(["A", "B"]), limits) fails Stopped {
-    reason: stop,
+  expect find(any_copy_of(["A", "B"]), stop.limits) fails Stopped {
+    reason: stop.reason,
     titles: ["A"],
     are_out_of_pages: false,
   }
 
-  expect Storefront.quote.calls.size == 2 and Storefront.pages().size == 2
+  expect Storefront.quote.calls.size == 2 and Storefront.offers.calls.size == 2
 }
 
 // Seller 1 has the only copy of A, and only the dearest copy of B brings that up to its minimum.

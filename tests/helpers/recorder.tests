@@ -56,7 +56,7 @@ fn Recorder.answer(edit self, take question: Question) {
 pub Recorder is Storefront {
   fn offers(edit self, title: Str, skip: Size) -> List<Offer> {
     @answer(:page((title, skip)))
-    with Storefront = @shop { Storefront.offers(title, skip) }
+    @shop.page(title, skip)
   }
 
   fn quote(edit self, seller: Int, copies: [Offer]) -> Quote {

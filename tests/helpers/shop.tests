@@ -41,6 +41,11 @@ pub fn Shop.list(
   shelf.insert(at, Offer { listing: @listing_count, seller, price, condition, edition })
 }
 
+pub fn Shop.page(self, title: Str, skip: Size) -> List<Offer> {
+  shelf = @shelves.get(title) else return []
+  copy shelf[skip..].first_items(@page_size)
+}
+
 pub fn Shop.shipping(self, seller: Int, copies: [Offer]) -> Quote {
   tariff = @tariffs.get(seller) else return :fee(0)
   hash = copies.sum(offer => (offer.listing * 7919).pow(2) % 10_007)
@@ -54,10 +59,7 @@ pub fn Shop.shipping(self, seller: Int, copies: [Offer]) -> Quote {
 }
 
 pub Shop is Storefront {
-  fn offers(self, title: Str, skip: Size) -> List<Offer> {
-    shelf = @shelves.get(title) else return []
-    copy shelf[skip..].first_items(@page_size)
-  }
+  fn offers(self, title: Str, skip: Size) -> List<Offer> { @page(title, skip) }
 
   fn quote(self, seller: Int, copies: [Offer]) -> Quote {
     if @troubles.get(seller) is some(trouble) { fail trouble }
