@@ -1,140 +1,21 @@
 // Compares the library with models that rule nothing out, in made-up shops.
 
-import /basket { Basket, Outcome, Stopped, find }
-import /src/bill { Parcel }
-import /src/books { Condition, Offer, Want }
+import /basket { Basket, Stopped, find }
 import /src/budget { Limits, default_max_quotes }
 import /src/storefront { Storefront, Trouble }
+import ./helpers/checks { expect_honest, expect_sound }
 import ./helpers/recorder { Page, Patience, Question, Recorder }
-import ./helpers/shop { Shop }
 import ./helpers/stops { stops_at, stops_by_time_or_at }
 import ./helpers/worlds {
   World, dealer_world, deep_world, dozen_world, paged_world, small_world, with_refusals,
 }
-
-fn acceptable_copies(shop: Shop, want: Want) -> List<Offer> {
-  shelf = shop.shelves.get(want.title) else return []
-  shelf.filter(offer => {
-    Condition.all[Int(want.worst_condition)..].has(offer.condition)
-      and (offer.edition else 0) >= (want.oldest_edition else 0)
-      and (offer.edition else 99) <= (want.newest_edition else 99)
-  })
+import ./models/answer {
+  Answer, acceptable_copies, answer_for, answer_from, cost, costs_by_baskets, costs_by_parcels,
 }
-
-// Returns none if the basket doesn't ship.
-fn cost(shop: Shop, chosen: [Offer]) -> Int? {
-  var total = chosen.sum(offer => offer.price)
-  for seller, copies in chosen.group_by(offer => offer.seller) {
-    :fee(fee) = shop.shipping(seller, copies) else return none
-    total += fee
-  }
-
-  total
-}
-
-fn obtainable(world: World) -> List<Want> {
-  world.wants.filter(want => not acceptable_copies(world.shop, want).is_empty())
-}
-
-// For each set of the obtainable titles, one bit to a title, the least that a basket of just those
-// costs. It's none if no such basket ships.
-type Costs = List<Int?>
-
-fn costs_by_baskets(world: World) -> Costs {
-  wants = obtainable(world)
-  var baskets: List<(Int, List<Offer>)> = [(0, [])]
-  for title, want in wants {
-    copies = acceptable_copies(world.shop, want)
-    baskets += baskets.flat_map(
-      ((titles, chosen)) => copies.map(offer => (titles | (1 << title), chosen + [offer]))
-    )
-  }
-
-  var least: Costs = List.filled(1 << wants.size, none)
-  for (titles, chosen) in baskets {
-    if cost(world.shop, chosen) is some(total) {
-      least[titles] = min(total, least[titles] else total)
-    }
-  }
-
-  least
-}
-
-// Returns the same as `costs_by_baskets`, where there are too many baskets to list. It bills every
-// parcel that each seller could send.
-fn costs_by_parcels(world: World) -> Costs {
-  shelves = obtainable(world).map(want => acceptable_copies(world.shop, want))
-  var least: Costs = List.filled(1 << shelves.size, none)
-  least[0] = 0
-  for seller, _ in world.shop.tariffs {
-    earlier = copy least
-    for (titles, copies) in parcels_from(seller, shelves) {
-      price = cost(world.shop, copies) else continue
-      for others, spent in earlier {
-        if spent is some(amount) and (others & titles) == 0 {
-          least[others | titles] = min(amount + price, least[others | titles] else amount + price)
-        }
-      }
-    }
-  }
-
-  least
-}
-
-// What a search should come to.
-data Answer { kept: List<Want>, unshippable: List<Text>, least: Int }
-
-// A title is kept if some basket that ships has it, along with every title kept before it.
-fn answer_from(costs: Costs, world: World) -> Answer {
-  shipped = List.filled_by(costs.size, titles => titles).filter(titles => costs[titles] is not none)
-  var kept = List<Want>(), unshippable = List<Text>(), kept_titles = 0
-  for title, want in obtainable(world) {
-    needed = kept_titles | (1 << title)
-    if shipped.any(titles => (titles & needed) == needed) {
-      kept.push(want)
-      kept_titles = needed
-    } else {
-      unshippable.push(want.title)
-    }
-  }
-
-  Answer { kept, unshippable, least: costs[kept_titles] else panic("the kept titles ship") }
-}
-
-fn answer_for(world: World) -> Answer { answer_from(costs_by_parcels(world), world) }
-
-fn parcels_from(seller: Int, shelves: [List<Offer>]) -> List<(Int, List<Offer>)> {
-  var parcels: List<(Int, List<Offer>)> = [(0, [])]
-  for title, shelf in shelves {
-    own = shelf.filter(offer => offer.seller == seller)
-    parcels += parcels.flat_map(
-      ((titles, copies)) => own.map(offer => (titles | (1 << title), copies + [offer]))
-    )
-  }
-
-  parcels
-}
-
-// Checks the rules that hold of any basket, whether or not it's the cheapest.
-fn expect_sound(world: World, answer: Answer, basket: Basket) {
-  expect basket.purchases.map(bought => bought.title) == answer.kept.map(want => want.title)
-  expect basket.unshippable == answer.unshippable
-  expect basket.unavailable
-    == world.wants
-      .filter(want => acceptable_copies(world.shop, want).is_empty())
-      .map(want => want.title)
-  for at, bought in basket.purchases {
-    expect acceptable_copies(world.shop, answer.kept[at]).has(bought.offer)
-  }
-
-  chosen = basket.purchases.map(bought => bought.offer)
-  expect basket.total == cost(world.shop, chosen)
-  expect basket.parcels.size == Set.of(chosen.map(offer => offer.seller)).size
-  expect Map.of(basket.parcels, parcel => (parcel.seller, parcel.copies))
-    == chosen.group_by(offer => offer.seller)
-  for parcel in basket.parcels {
-    expect world.shop.shipping(parcel.seller, parcel.copies) == :fee(parcel.shipping)
-  }
+import ./models/blame { refused_titles, titles_out_of_pages }
+import ./models/merging { is_merged_among }
+import ./models/reading {
+  allowed_pages, cut_to, first_basket, first_pages, first_total, pages_in_turns, unfinished,
 }
 
 fn expect_cheapest(world: World, answer: Answer) {
@@ -142,13 +23,6 @@ fn expect_cheapest(world: World, answer: Answer) {
   expect_sound(world, answer, basket)
   expect (basket.outcome, basket.total, basket.lower_bound)
     == (:cheapest, answer.least, answer.least)
-}
-
-// `stop` is the one thing that may have cut the search short.
-fn expect_honest(world: World, answer: Answer, basket: Basket, stop: Outcome) {
-  expect_sound(world, answer, basket)
-  expect basket.lower_bound <= answer.least
-  expect basket.outcome == if basket.lower_bound == basket.total { :cheapest } else { stop }
 }
 
 test "the two models agree" {
@@ -196,33 +70,6 @@ test "a search for a dozen titles that's cut short claims no more than is true" 
       expect_honest(world, answer, basket, stop.reason)
     }
   }
-}
-
-// Each title's pages, as far as an acceptable copy or an empty page.
-fn first_pages(world: World) -> List<Page> {
-  var pages = List<Page>()
-  for want in world.wants {
-    shelf = world.shop.shelves.get(want.title) else []
-    count = if acceptable_copies(world.shop, want).first() is some(first) {
-      (shelf.find(first) else panic("it's from this shelf")) / world.shop.page_size + 1
-    } else {
-      shelf.size.ceil_div(world.shop.page_size) + 1
-    }
-
-    for number in 0..count {
-      pages.push((want.title, min(number * world.shop.page_size, shelf.size)))
-    }
-  }
-
-  pages
-}
-
-fn first_basket(world: World) -> List<Offer> {
-  world.wants.filter_map(want => acceptable_copies(world.shop, want).first())
-}
-
-fn first_total(world: World) -> Int {
-  cost(world.shop, first_basket(world)) else panic("nobody refuses a parcel in this world")
 }
 
 // Counts the questions that there's no basket without: the first pages, and a quote from each
@@ -322,27 +169,6 @@ test "no whole basket that was quoted is cheaper than the one returned, wherever
   }
 }
 
-// All the pages that a search needs, in order. After the first pages, the titles take turns. Each
-// drops out at an empty page, or at an offer whose extra price is all the first basket's shipping.
-fn pages_in_turns(world: World) -> List<Page> {
-  shipping = first_total(world) - first_basket(world).sum(offer => offer.price)
-  var pages = first_pages(world)
-  loop {
-    count = pages.size
-    for want in world.wants {
-      cheapest = acceptable_copies(world.shop, want).first() else continue
-      shelf = world.shop.shelves[want.title]
-      (_, skip) = pages.last_where(page => page.0 == want.title) else panic("it has a first page")
-      end = min(skip + world.shop.page_size, shelf.size)
-      if end > skip and shelf[end - 1].price - cheapest.price < shipping {
-        pages.push((want.title, end))
-      }
-    }
-
-    if pages.size == count { return pages }
-  }
-}
-
 fn expect_pages_in_turns(world: World) {
   var recorder = Recorder { shop: world.shop }
   _ = with Storefront = edit recorder { find(world.wants) }
@@ -352,63 +178,6 @@ fn expect_pages_in_turns(world: World) {
 test "further pages are read in turns, and no further than they could matter" {
   seed = each(0..600)
   expect_pages_in_turns(if seed % 10 == 0 { paged_world(seed) } else { small_world(seed) })
-}
-
-// Returns the acceptable copies on these pages, for each title that can be had.
-fn copies_on(pages: [Page], world: World) -> List<List<Offer>> {
-  var seen = Shop {}
-  for (title, skip) in pages {
-    shelf = world.shop.shelves.get(title) else continue
-    seen.shelves.get_or_insert(title, []).extend(shelf[skip..].first_items(world.shop.page_size))
-  }
-
-  world.wants.map(want => acceptable_copies(seen, want)).filter(copies => not copies.is_empty())
-}
-
-// A seller takes over each parcel whose titles it has, at its cheapest copies, if their extra price
-// is less than that parcel's shipping. It's a merge if two parcels or more become one.
-fn merged_by(seller: Int, basket: Basket, shelves: [List<Offer>]) -> List<Offer>? {
-  var chosen = basket.purchases.map(bought => bought.offer), merged = 0
-  for parcel in basket.parcels {
-    if parcel.seller != seller {
-      chosen = taken_over(parcel, seller, chosen, shelves) else continue
-    }
-
-    merged += 1
-  }
-
-  if merged >= 2 { chosen } else { none }
-}
-
-fn taken_over(
-  parcel: Parcel,
-  seller: Int,
-  chosen: [Offer],
-  shelves: [List<Offer>],
-) -> List<Offer>? {
-  var moved = copy chosen, extra = 0
-  for title, offer in chosen {
-    if offer.seller != parcel.seller { continue }
-    moved[title] = try shelves[title].first_where(other => other.seller == seller)
-    extra += max(moved[title].price - offer.price, 0)
-  }
-
-  if extra < parcel.shipping { moved } else { none }
-}
-
-// The basket's copies are on these pages, and no merge among those pages' copies saves anything.
-fn is_merged_among(pages: [Page], world: World, basket: Basket) -> Bool {
-  shelves = copies_on(pages, world)
-  for title, bought in basket.purchases {
-    if not shelves[title].has(bought.offer) { return false }
-  }
-
-  for seller, _ in world.shop.tariffs {
-    merged = merged_by(seller, basket, shelves) else continue
-    if cost(world.shop, merged) is some(total) and total < basket.total { return false }
-  }
-
-  true
 }
 
 // Lets time run out at each further page in turn.
@@ -447,15 +216,6 @@ test "the same goes for a dozen titles, for hundreds of offers and for many page
     world = with_refusals(plain, seed)
     expect_cheapest(world, answer_for(world))
   }
-}
-
-// The titles that were in a refused parcel, and in no accepted one.
-fn refused_titles(world: World, parcels: [List<Offer>]) -> List<Text> {
-  world.wants.map(want => want.title).filter(title => {
-    shelf = world.shop.shelves.get(title) else []
-    its_parcels = parcels.filter(copies => copies.any(offer => shelf.has(offer)))
-    its_parcels.size > 0 and its_parcels.all(copies => cost(world.shop, copies) is none)
-  })
 }
 
 test "where parcels are refused, a stopped search has the right titles, or fails and says why" {
@@ -529,16 +289,6 @@ fn run_with(max_pages: Size, world: World) -> Run {
   Run { questions: recorder.questions, pages: recorder.pages(), basket }
 }
 
-// Drops each title's pages after its first `max_pages`.
-fn allowed_pages(pages: [Page], max_pages: Size) -> List<Page> {
-  var allowed = List<Page>()
-  for page in pages {
-    if allowed.count(earlier => earlier.0 == page.0) < max_pages { allowed.push(page) }
-  }
-
-  allowed
-}
-
 test "a page limit is never passed, and changes nothing unless it holds back a page" {
   world = paged_or_small_world(each(0..600), each(false, true))
   free = run_with(0, world)
@@ -567,20 +317,6 @@ test "under a page limit, the pages are those of a search without it, less those
     // Until a basket ships, what the other titles need depends on the page that's held back.
     if has_a_basket_after(first_held, world) { expect limited == allowed }
   }
-}
-
-// The world as it would be if each title had only so many pages of offers.
-fn cut_to(max_pages: Size, take world: World) -> World {
-  size = max_pages * world.shop.page_size
-  for _, edit shelf in world.shop.shelves { shelf.truncate(size) }
-  world
-}
-
-// The titles whose empty page isn't among their first `max_pages`.
-fn unfinished(max_pages: Size, world: World) -> List<Want> {
-  world.wants.filter(want => {
-    (world.shop.shelves.get(want.title)?.size else 0) > (max_pages - 1) * world.shop.page_size
-  })
 }
 
 fn expect_best_of_allowed_pages(max_pages: Size, world: World, answer: Answer) {
@@ -652,16 +388,6 @@ test "a search under a page limit claims no more than is true, whatever else sto
 }
 
 // The rest is about the titles that an error names.
-
-// The titles that had all their pages, with no acceptable copy and no empty page among them.
-fn titles_out_of_pages(world: World, max_pages: Size, pages: [Page]) -> List<Text> {
-  if max_pages == 0 { return [] }
-  seen = cut_to(max_pages, world)
-  unfinished(max_pages, world)
-    .filter(want => acceptable_copies(seen.shop, want).is_empty())
-    .map(want => want.title)
-    .filter(title => pages.count(page => page.0 == title) == max_pages)
-}
 
 fn expect_titles_in_the_way(world: World, limits: Limits, patience: Patience) {
   var recorder = Recorder { shop: world.shop, patience }
