@@ -95,6 +95,12 @@ pub fn with_refusals(take world: World, seed: Int) -> World {
   world
 }
 
+// One in ten has many pages, and the rest are small.
+pub fn paged_or_small_world(seed: Int, has_refusals: Bool = false) -> World {
+  world = if seed % 10 == 0 { paged_world(seed) } else { small_world(seed) }
+  if has_refusals { with_refusals(world, seed) } else { world }
+}
+
 // Amounts are often tiny, so that ties and misses by one kuruş are common.
 fn world(seed: Int, shape: Shape) -> World {
   var rng = random.new(seed)
