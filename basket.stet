@@ -8,7 +8,7 @@ import ./src/budget { Budget, LimitReached, Limits }
 import ./src/catalog { Catalog }
 import ./src/market { Market }
 import ./src/merge { merge_parcels }
-import ./src/plan { Plan, is_settled, outranks_at, ships }
+import ./src/plan { Plan, is_decided, outranks_at, ships }
 import ./src/quotes { Quotes }
 import ./src/repair { Asker, Reading, try_copies }
 import ./src/rival { Rival }
@@ -215,11 +215,11 @@ export fn find(wants: [Want], limits: Limits = Limits {}) -> Basket
   var supplies = found
   proof counted_once(wants_of(supplies))
   (plan, asker) = choose_titles(edit supplies, edit listings, limits)
-  spec settled = supplies
+  spec decided = supplies
   (chosen, unshippable) = keep_titles(edit supplies, plan)
 
   prove every catalog: Catalog {
-    if catalog.gave_the_offers() { wants_of(settled) == obtainable(wants, catalog) }
+    if catalog.gave_the_offers() { wants_of(decided) == obtainable(wants, catalog) }
   }
 
   prove every catalog: Catalog {
@@ -227,7 +227,7 @@ export fn find(wants: [Want], limits: Limits = Limits {}) -> Basket
       are_unshippable(unshippable, obtainable(wants, catalog), catalog)
     }
   } by {
-    unshippable_unless_outranked(unshippable, plan, settled, catalog)
+    unshippable_unless_outranked(unshippable, plan, decided, catalog)
   }
 
   var search = start_search(supplies, chosen, asker)

@@ -148,14 +148,14 @@ spec fn is_never_outranked(plan: [Offer?], supplies: [Supply], catalog: Catalog)
   }
 }
 
-// Once every offer has been read, what's settled among the copies is settled for the catalog.
+// Once every offer has been read, what's decided among the copies is decided for the catalog.
 proof fn nothing_is_unread(
   plan: [Offer?],
   supplies: [Supply],
   copies: [List<Offer>],
   quotes: Quotes,
 ) {
-  require copies.size == supplies.size and is_settled(plan, plan.size, copies, quotes)
+  require copies.size == supplies.size and is_decided(plan, plan.size, copies, quotes)
   require every at, supply in supplies { supply.is_complete and copies[at] == supply.copies }
   claim every catalog: Catalog {
     if are_from(supplies, catalog) and quotes.is_from(catalog) {

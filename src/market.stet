@@ -34,14 +34,14 @@ pub fn Market.new(copies: [List<Offer>]) -> Market {
   claim result.titles.size == copies.size
   claim every title, offers in copies { result.titles[title].map(each => each.offer) == offers }
 
-  var stock = Map<Int, Int>()
+  var counts = Map<Int, Int>()
   for offers in copies {
-    for offer in offers { stock.increment(offer.seller) }
+    for offer in offers { counts.increment(offer.seller) }
   }
 
   // The large sellers have by far the most parcels. By leaving them until last, when there's little
   // doubt about the rest of the basket, the search rules out most of those without a quote.
-  sellers = stock.keys().sorted_by(seller => stock[seller])
+  sellers = counts.keys().sorted_by(seller => counts[seller])
   var turns = Map<Int, Size>()
   for turn, seller in sellers {
     invariant every known, its_turn in turns {

@@ -57,20 +57,20 @@ pub spec fn is_among(plan: [Offer?], copies: [List<Offer>]) -> Bool {
   }
 }
 
-// The rival has a title that the plan lacks, along with all of the plan's earlier titles.
-pub spec fn outranks_at(title: Int, rival: [Offer?], plan: [Offer?]) -> Bool {
+// The other plan has a title that this one lacks, along with all of this one's earlier titles.
+pub spec fn outranks_at(title: Int, other: [Offer?], plan: [Offer?]) -> Bool {
   0 <= title < plan.size
-    and rival.size == plan.size
-    and rival[title] is not none
+    and other.size == plan.size
+    and other[title] is not none
     and plan[title] is none
-    and every earlier in 0..title { plan[earlier] is none or rival[earlier] is not none }
+    and every earlier in 0..title { plan[earlier] is none or other[earlier] is not none }
 }
 
-// Any rival that outranks the plan at a title before `end` is known to be refused.
-pub spec fn is_settled(plan: [Offer?], end: Int, copies: [List<Offer>], quotes: Quotes) -> Bool {
-  every rival: Plan {
+// Any other plan that outranks this one at a title before `end` is known to be refused.
+pub spec fn is_decided(plan: [Offer?], end: Int, copies: [List<Offer>], quotes: Quotes) -> Bool {
+  every other: Plan {
     every title in 0..end {
-      if is_among(rival, copies) and outranks_at(title, rival, plan) { is_refused(rival, quotes) }
+      if is_among(other, copies) and outranks_at(title, other, plan) { is_refused(other, quotes) }
     }
   }
 }

@@ -9,7 +9,7 @@ part repair_proof
 
 import ./books { Offer }
 import ./budget { Budget }
-import ./plan { Plan, is_among, is_refused, is_settled, parcel, parcel_from }
+import ./plan { Plan, is_among, is_decided, is_refused, parcel, parcel_from }
 import ./quotes { Quotes }
 
 // Asks sellers about parcels, within the limits that the rest of the search has to keep to as well.
@@ -22,7 +22,7 @@ data Held { title: Size, offer: Offer }
 data Task {
   copies: [List<Offer>],
   // The same copies, by seller.
-  stock: read Map<Int, List<Held>>,
+  holdings: read Map<Int, List<Held>>,
   // The plan so far, whose parcels are kept where they can be.
   base: [Offer?],
   required: [Bool],
@@ -33,19 +33,19 @@ data Task {
 }
 
 // The parcels that have been chosen, of which the last may still be being packed.
-data Draft {
-  picks: Plan,
+data Attempt {
+  chosen: Plan,
   sellers: List<Int> = [],
   tries: Int = 0,
-  // Where earlier drafts had got to, that couldn't be finished.
+  // Where earlier attempts had got to, that couldn't be finished.
   dead_ends: Set<Progress> = Set(),
 }
 
-// Whether a draft can be finished depends only on which titles and sellers it has used up.
+// Whether an attempt can be finished depends only on which titles and sellers it has used up.
 data Progress { bought: List<Bool>, sellers: List<Int> }
 
-fn Draft.progress(self) -> Progress {
-  Progress { bought: @picks.map(pick => pick is not none), sellers: @sellers.sorted() }
+fn Attempt.progress(self) -> Progress {
+  Progress { bought: @chosen.map(pick => pick is not none), sellers: @sellers.sorted() }
 }
 
 // At most a flag and a seller for each title, and an estimate for the lists and the Set.
@@ -70,13 +70,13 @@ pub type Reading = goes_on | ended | held_back
 pub fn place_titles(edit plan: Plan, copies: [List<Offer>], reading: Reading, edit asker: Asker) {
   claim asker.quotes.adds_only_answers(old asker.quotes)
   claim plan.size == old plan.size
-  claim if succeeds and reading == :ended { is_settled(plan, plan.size, copies, asker.quotes) }
+  claim if succeeds and reading == :ended { is_decided(plan, plan.size, copies, asker.quotes) }
 
   try_copies(edit plan, copies, edit asker)
   if not plan.has(none) { return }
   match reading {
     :goes_on => {}
-    :ended => settle_titles(edit plan, copies, edit asker)
+    :ended => decide_titles(edit plan, copies, edit asker)
     // An unread offer might get any parcel accepted, so only a basket of all the titles will do.
     :held_back => plan = complete_plan(plan, copies, edit asker) else return
   }
@@ -95,29 +95,29 @@ pub fn try_copies(edit plan: Plan, copies: [List<Offer>], edit asker: Asker) {
   if not plan.has(none) { return }
 
   asker.budget.spend(copies.sum(offers => offers.size))
-  stock = stock_of(copies)
+  holdings = holdings_of(copies)
   for title in 0..plan.size {
     if plan[title] is not none { continue }
     required = List.filled_by(plan.size, at => at == title or plan[at] is not none)
-    task = Task { copies, stock, base: plan, required, max_tries: quick_tries }
+    task = Task { copies, holdings, base: plan, required, max_tries: quick_tries }
     plan = asker.solve(task) else continue
   }
 }
 
 // Goes down the list, and gives the plan each title that can ship along with its earlier titles.
 // `copies` has to have every acceptable copy, since any might get a parcel accepted.
-fn settle_titles(edit plan: Plan, copies: [List<Offer>], edit asker: Asker) {
+fn decide_titles(edit plan: Plan, copies: [List<Offer>], edit asker: Asker) {
   claim asker.quotes.adds_only_answers(old asker.quotes)
   claim plan.size == old plan.size
-  claim if succeeds { is_settled(plan, plan.size, copies, asker.quotes) }
+  claim if succeeds { is_decided(plan, plan.size, copies, asker.quotes) }
 
-  stock = stock_of(copies)
+  holdings = holdings_of(copies)
   for title in 0..plan.size {
-    invariant plan.size == old plan.size and is_settled(plan, title, copies, asker.quotes)
+    invariant plan.size == old plan.size and is_decided(plan, title, copies, asker.quotes)
 
     if plan[title] is not none { continue }
     required = List.filled_by(plan.size, at => at == title or (at < title and plan[at] is not none))
-    plan = asker.solve(Task { copies, stock, base: plan, required }) else continue
+    plan = asker.solve(Task { copies, holdings, base: plan, required }) else continue
   }
 }
 
@@ -126,35 +126,35 @@ fn complete_plan(plan: Plan, copies: [List<Offer>], edit asker: Asker) -> Plan? 
   claim asker.quotes.adds_only_answers(old asker.quotes)
   claim if succeeds and result is some(whole) { whole.size == plan.size and not whole.has(none) }
   claim if succeeds and result is none {
-    every rival: Plan {
-      if rival.size == plan.size and is_among(rival, copies) and not rival.has(none) {
-        is_refused(rival, asker.quotes)
+    every other: Plan {
+      if other.size == plan.size and is_among(other, copies) and not other.has(none) {
+        is_refused(other, asker.quotes)
       }
     }
   }
 
-  stock = stock_of(copies)
-  asker.solve(Task { copies, stock, base: plan, required: List.filled(plan.size, true) })
+  holdings = holdings_of(copies)
+  asker.solve(Task { copies, holdings, base: plan, required: List.filled(plan.size, true) })
 }
 
-fn stock_of(copies: [List<Offer>]) -> Map<Int, List<Held>> {
-  claim is_stock_of(result, copies)
+fn holdings_of(copies: [List<Offer>]) -> Map<Int, List<Held>> {
+  claim are_holdings_of(result, copies)
 
-  var stock = Map<Int, List<Held>>()
+  var holdings = Map<Int, List<Held>>()
   for title, offers in copies {
-    invariant is_stock_of(stock, copies[..title])
+    invariant are_holdings_of(holdings, copies[..title])
 
     for at, offer in offers {
-      invariant is_stock_of(stock, copies[..title])
+      invariant are_holdings_of(holdings, copies[..title])
       invariant every done in offers[..at] {
-        stock.get(done.seller) is some(own) and is_listed(title, done, own, 0)
+        holdings.get(done.seller) is some(own) and is_listed(title, done, own, 0)
       }
 
-      stock.get_or_insert(offer.seller, []).push(Held { title, offer })
+      holdings.get_or_insert(offer.seller, []).push(Held { title, offer })
     }
   }
 
-  stock
+  holdings
 }
 
 // One large seller can have too many parcels to try, so every seller's small ones come first.
@@ -162,152 +162,159 @@ const parcel_sizes: List<Size?> = [2, 3, none]
 
 // Returns a plan that ships and has the required titles, or none if it finds none.
 fn Asker.solve(edit self, task: Task) -> Plan? {
-  proved require is_stock_of(task.stock, task.copies)
+  proved require are_holdings_of(task.holdings, task.copies)
   claim @quotes.grows_from(old @quotes)
   claim if succeeds and result is some(plan) { has_titles(plan, task.required) }
   claim if succeeds and result is none {
-    every rival: Plan {
-      if task.covers(rival) { is_refused(rival, @quotes) }
+    every other: Plan {
+      if task.covers(other) { is_refused(other, @quotes) }
     }
   }
 
   for max_books in parcel_sizes {
-    var draft = Draft { picks: List.filled(task.required.size, none) }
-    if @finish(Task { ..task, max_books }, edit draft) is some(plan) { return plan }
+    var attempt = Attempt { chosen: List.filled(task.required.size, none) }
+    if @finish(Task { ..task, max_books }, edit attempt) is some(plan) { return plan }
   }
 
   none
 }
 
-// Tries each way to add parcels from other sellers to the draft.
-// allow(may-not-terminate): Each level gives the draft a title that it lacked.
-fn Asker.finish(edit self, task: Task, edit draft: Draft) -> Plan? {
-  proved require draft.is_sound(task, @quotes)
+// Tries each way to add parcels from other sellers to the attempt.
+// allow(may-not-terminate): Each level gives the attempt a title that it lacked.
+fn Asker.finish(edit self, task: Task, edit attempt: Attempt) -> Plan? {
+  proved require attempt.is_sound(task, @quotes)
   claim @quotes.grows_from(old @quotes)
   claim if succeeds and result is some(plan) { has_titles(plan, task.required) }
   claim if succeeds and result is none {
-    draft.picks == old draft.picks
-      and draft.sellers == old draft.sellers
-      and are_dead(draft.dead_ends, task, @quotes)
-      and every rival: Plan {
-        if task.covers(rival) and has_reached(rival, draft.progress()) {
-          is_refused(rival, @quotes)
+    attempt.chosen == old attempt.chosen
+      and attempt.sellers == old attempt.sellers
+      and are_dead(attempt.dead_ends, task, @quotes)
+      and every other: Plan {
+        if task.covers(other) and has_reached(other, attempt.progress()) {
+          is_refused(other, @quotes)
         }
       }
   }
 
-  progress = draft.progress()
-  if draft.dead_ends.has(progress) { return none }
+  progress = attempt.progress()
+  if attempt.dead_ends.has(progress) { return none }
 
-  title = match @guess(task, draft) {
+  title = match @guess(task, attempt) {
     :found(plan) => return plan
     :missing(hardest) => hardest
   }
 
   for at, offer in task.copies[title] {
-    invariant @quotes.grows_from(old @quotes) and are_dead(draft.dead_ends, task, @quotes)
-    invariant draft.picks == old draft.picks and draft.sellers == old draft.sellers
-    invariant every rival: Plan {
-      if task.covers(rival)
-          and has_reached(rival, progress)
-          and rival[title] is some(theirs)
+    invariant @quotes.grows_from(old @quotes) and are_dead(attempt.dead_ends, task, @quotes)
+    invariant attempt.chosen == old attempt.chosen and attempt.sellers == old attempt.sellers
+    invariant every other: Plan {
+      if task.covers(other)
+          and has_reached(other, progress)
+          and other[title] is some(theirs)
           and task.copies[title][..at].has(theirs) {
-        is_refused(rival, @quotes)
+        is_refused(other, @quotes)
       }
     }
 
-    @budget.spend(draft.sellers.size + 1)
-    if draft.sellers.has(offer.seller) { continue }
-    draft.sellers.push(offer.seller)
-    draft.picks[title] = offer
-    if @pack(task, edit draft, offer.seller, 0) is some(plan) { return plan }
-    draft.picks[title] = none
-    _ = draft.sellers.pop()
+    @budget.spend(attempt.sellers.size + 1)
+    if attempt.sellers.has(offer.seller) { continue }
+    attempt.sellers.push(offer.seller)
+    attempt.chosen[title] = offer
+    if @try_parcels(task, edit attempt, offer.seller, 0) is some(plan) { return plan }
+    attempt.chosen[title] = none
+    _ = attempt.sellers.pop()
   }
 
-  draft.dead_ends.add(progress)
-  @budget.check_memory(@quotes.bytes + draft.dead_ends.size * progress_bytes(draft.picks.size))
+  attempt.dead_ends.add(progress)
+  @budget.check_memory(@quotes.bytes + attempt.dead_ends.size * progress_bytes(attempt.chosen.size))
   none
 }
 
 // Tries a seller's parcel as it is, and with each choice of its copies from `first` on.
-fn Asker.pack(edit self, task: Task, edit draft: Draft, seller: Int, first: Size) -> Plan? {
-  proved require draft.is_sound(task, @quotes) and draft.sellers.has(seller)
+fn Asker.try_parcels(
+  edit self,
+  task: Task,
+  edit attempt: Attempt,
+  seller: Int,
+  first: Size,
+) -> Plan? {
+  proved require attempt.is_sound(task, @quotes) and attempt.sellers.has(seller)
   claim @quotes.grows_from(old @quotes)
   claim if succeeds and result is some(plan) { has_titles(plan, task.required) }
   claim if succeeds and result is none {
-    draft.picks == old draft.picks
-      and draft.sellers == old draft.sellers
-      and are_dead(draft.dead_ends, task, @quotes)
-      and every rival: Plan {
-        if task.covers(rival)
-            and is_packing(rival, task, draft.picks, draft.sellers, seller, first) {
-          is_refused(rival, @quotes)
+    attempt.chosen == old attempt.chosen
+      and attempt.sellers == old attempt.sellers
+      and are_dead(attempt.dead_ends, task, @quotes)
+      and every other: Plan {
+        if task.covers(other)
+            and extends_parcel(other, task, attempt.chosen, attempt.sellers, seller, first) {
+          is_refused(other, @quotes)
         }
       }
   }
 
-  if draft.tries == task.max_tries { return none }
-  draft.tries += 1
-  packed = parcel_from(seller, draft.picks)
-  if not @strands_a_title(task, draft) and @is_accepted(packed) {
-    if @finish(task, edit draft) is some(plan) { return plan }
+  if attempt.tries == task.max_tries { return none }
+  attempt.tries += 1
+  packed = parcel_from(seller, attempt.chosen)
+  if not @strands_a_title(task, attempt) and @is_accepted(packed) {
+    if @finish(task, edit attempt) is some(plan) { return plan }
   }
 
-  prove every rival: Plan {
-    if task.covers(rival)
-        and is_packing(rival, task, draft.picks, draft.sellers, seller, first)
-        and is_packed(rival, draft.picks, seller) {
-      is_refused(rival, @quotes)
+  prove every other: Plan {
+    if task.covers(other)
+        and extends_parcel(other, task, attempt.chosen, attempt.sellers, seller, first)
+        and has_same_parcel(other, attempt.chosen, seller) {
+      is_refused(other, @quotes)
     }
   } by {
-    same_parcel(rival, draft.picks, seller)
-    prove has_reached(rival, draft.progress())
+    same_parcel(other, attempt.chosen, seller)
+    prove has_reached(other, attempt.progress())
   }
 
   if packed.size == task.max_books { return none }
-  own = task.stock[seller]
+  own = task.holdings[seller]
   @budget.spend(own.size - first)
   for at in first..own.size {
-    invariant @quotes.grows_from(old @quotes) and are_dead(draft.dead_ends, task, @quotes)
-    invariant draft.picks == old draft.picks and draft.sellers == old draft.sellers
-    invariant every rival: Plan {
-      if task.covers(rival) and is_packing(rival, task, draft.picks, draft.sellers, seller, first) {
-        is_refused(rival, @quotes)
-          or (is_packing(rival, task, draft.picks, draft.sellers, seller, at)
-            and not is_packed(rival, draft.picks, seller))
+    invariant @quotes.grows_from(old @quotes) and are_dead(attempt.dead_ends, task, @quotes)
+    invariant attempt.chosen == old attempt.chosen and attempt.sellers == old attempt.sellers
+    invariant every other: Plan {
+      if task.covers(other)
+          and extends_parcel(other, task, attempt.chosen, attempt.sellers, seller, first) {
+        is_refused(other, @quotes)
+          or (extends_parcel(other, task, attempt.chosen, attempt.sellers, seller, at)
+            and not has_same_parcel(other, attempt.chosen, seller))
       }
     }
 
     held = own[at]
-    if draft.picks[held.title] is not none { continue }
-    draft.picks[held.title] = held.offer
-    if @pack(task, edit draft, seller, at + 1) is some(plan) { return plan }
-    draft.picks[held.title] = none
+    if attempt.chosen[held.title] is not none { continue }
+    attempt.chosen[held.title] = held.offer
+    if @try_parcels(task, edit attempt, seller, at + 1) is some(plan) { return plan }
+    attempt.chosen[held.title] = none
   }
 
   none
 }
 
-// Says whether the draft lacks a required title that only its own sellers have.
-fn Asker.strands_a_title(edit self, task: Task, draft: Draft) -> Bool {
-  proved require draft.picks.size == task.required.size
+// Says whether the attempt lacks a required title that only its own sellers have.
+fn Asker.strands_a_title(edit self, task: Task, attempt: Attempt) -> Bool {
+  proved require attempt.chosen.size == task.required.size
   claim identical(@quotes, old @quotes)
   claim if succeeds and result {
     any title, is_required in task.required {
       is_required
-        and draft.picks[title] is none
+        and attempt.chosen[title] is none
         and task.copies.get(title) is some(offers)
-        and every offer in offers { draft.sellers.has(offer.seller) }
+        and every offer in offers { attempt.sellers.has(offer.seller) }
     }
   }
 
   @budget.spend(steps_per_parcel + task.required.size)
   for title, is_required in task.required {
-    if not is_required or draft.picks[title] is not none { continue }
+    if not is_required or attempt.chosen[title] is not none { continue }
     offers = task.copies[title]
-    other = offers.find_where(offer => not draft.sellers.has(offer.seller))
-    @budget.spend(((other else offers.size) + 1) * draft.sellers.size)
+    other = offers.find_where(offer => not attempt.sellers.has(offer.seller))
+    @budget.spend(((other else offers.size) + 1) * attempt.sellers.size)
     if other is none { return true }
   }
 
@@ -316,30 +323,30 @@ fn Asker.strands_a_title(edit self, task: Task, draft: Draft) -> Bool {
 
 type Guess = found(Plan) | missing(Size)
 
-// Adds to the draft the base's parcels that it leaves whole, and fills in the rest. If required
+// Adds to the attempt the base's parcels that it leaves whole, and fills in the rest. If required
 // titles are still missing, it names the one with the fewest copies.
-fn Asker.guess(edit self, task: Task, draft: Draft) -> Guess {
-  proved require draft.picks.size == task.required.size
+fn Asker.guess(edit self, task: Task, attempt: Attempt) -> Guess {
+  proved require attempt.chosen.size == task.required.size
   claim @quotes.grows_from(old @quotes)
   claim if succeeds {
     match result {
       :found(plan) => has_titles(plan, task.required)
       :missing(title) =>
-        title < task.required.size and task.required[title] and draft.picks[title] is none
+        title < task.required.size and task.required[title] and attempt.chosen[title] is none
     }
   }
 
-  var broken = Set.of(draft.sellers)
+  var broken = Set.of(attempt.sellers)
   for title, pick in task.base {
-    if pick is some(offer) and draft.picks[title] is not none { broken.add(offer.seller) }
+    if pick is some(offer) and attempt.chosen[title] is not none { broken.add(offer.seller) }
   }
 
-  var plan = copy draft.picks
+  var plan = copy attempt.chosen
   for title, pick in task.base {
     if pick is some(offer) and not broken.has(offer.seller) { plan[title] = offer }
   }
 
-  prove every title, pick in draft.picks { pick is none or plan[title] is not none }
+  prove every title, pick in attempt.chosen { pick is none or plan[title] is not none }
   @fill(edit plan, task.required, task.copies)
   var hardest: Size? = none
   for title, is_required in task.required {

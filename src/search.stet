@@ -193,7 +193,7 @@ fn Search.take_turn(edit self, turn: Turn) -> Frontier {
   claim if succeeds { are_unfinished(result) }
   claim if succeeds {
     every rival: Rival {
-      if turn.is_open_to(rival) { is_settled(rival, turn, result, @quotes, @best.total) }
+      if turn.is_open_to(rival) { is_accounted_for(rival, turn, result, @quotes, @best.total) }
     }
   }
 
@@ -204,7 +204,7 @@ fn Search.take_turn(edit self, turn: Turn) -> Frontier {
     invariant every rival: Rival {
       if turn.is_open_to(rival)
           and not (rival.buys_in(turn.number) and _rest.has(rival.bought(turn.number))) {
-        is_settled(rival, turn, additions, @quotes, @best.total)
+        is_accounted_for(rival, turn, additions, @quotes, @best.total)
       }
     }
 
@@ -246,9 +246,9 @@ fn Search.pack(
   claim if are_unfinished(old additions) { are_unfinished(additions) }
   claim if succeeds {
     every rival: Rival {
-      if is_settled(rival, turn, old additions, old @quotes, old @best.total)
+      if is_accounted_for(rival, turn, old additions, old @quotes, old @best.total)
           or is_packing(rival, turn, old draft.bought, old draft.parcel, first, spent, bound) {
-        is_settled(rival, turn, additions, @quotes, @best.total)
+        is_accounted_for(rival, turn, additions, @quotes, @best.total)
       }
     }
   }
@@ -281,11 +281,11 @@ fn Search.pack(
       and draft.bought == old draft.bought
       and draft.parcel == old draft.parcel
     invariant every rival: Rival {
-      if is_settled(rival, turn, old additions, old @quotes, old @best.total)
+      if is_accounted_for(rival, turn, old additions, old @quotes, old @best.total)
           or (is_packing(rival, turn, old draft.bought, old draft.parcel, title, spent, bound)
             and (rival.copies[title].turn != turn.number
               or stock.own[..at].any(tried => tried.offer == rival.copies[title].offer))) {
-        is_settled(rival, turn, additions, @quotes, @best.total)
+        is_accounted_for(rival, turn, additions, @quotes, @best.total)
       }
     }
 
@@ -316,9 +316,9 @@ fn Search.ship(
   claim if are_unfinished(old additions) { are_unfinished(additions) }
   claim if succeeds {
     every rival: Rival {
-      if is_settled(rival, turn, old additions, old @quotes, old @best.total)
+      if is_accounted_for(rival, turn, old additions, old @quotes, old @best.total)
           or is_packing(rival, turn, draft.bought, draft.parcel, turn.stock.size, spent, bound) {
-        is_settled(rival, turn, additions, @quotes, @best.total)
+        is_accounted_for(rival, turn, additions, @quotes, @best.total)
       }
     }
   }

@@ -33,7 +33,7 @@ spec fn Turn.is_open_to(self, rival: Rival) -> Bool {
 }
 
 // The rival needs no more attention in this turn: it's out, or the next frontier will lead to it.
-spec fn is_settled(
+spec fn is_accounted_for(
   rival: Rival,
   turn: Turn,
   additions: Frontier,

@@ -10,7 +10,7 @@
 import ./books { Kurus, Offer }
 import ./budget { LimitReached }
 import ./market { Market }
-import ./plan { Plan, is_settled }
+import ./plan { Plan, is_decided }
 import ./repair { Asker, Reading, place_titles }
 import ./search { Best, Search }
 
@@ -36,7 +36,7 @@ pub fn place_despite_spares(
 ) {
   claim asker.quotes.adds_only_answers(old asker.quotes)
   claim plan.size == old plan.size
-  claim if succeeds and reading == :ended { is_settled(plan, plan.size, copies, asker.quotes) }
+  claim if succeeds and reading == :ended { is_decided(plan, plan.size, copies, asker.quotes) }
 
   smaller = without_spares(copies)
   asker.quotes.is_rationed = smaller != copies
