@@ -435,9 +435,9 @@ table outcome_at(limit: LimitReached) -> Outcome {
   :memory => :memory_limit
 }
 
-// Until a basket of all the titles ships, any offer could matter, so this reads a page of each
-// title in turn. It tries the copies that it has whenever the number of pages has doubled. A title
-// is only left out once there's nothing more to read.
+// Until a basket of all the titles ships, any offer could matter, so this sweeps down the list,
+// reading a page of each title. It tries the copies that it has whenever the number of pages has
+// doubled. A title is only left out once there's nothing more to read.
 fn find_plan(edit supplies: [Supply], edit listings: Set<Int>, edit asker: Asker) -> Plan {
   proved require are_distinct(wants_of(supplies))
   claim if fails OutOfPages(_) { supplies.any(supply => supply.has_had_its_pages()) }
@@ -510,7 +510,7 @@ fn find_plan(edit supplies: [Supply], edit listings: Set<Int>, edit asker: Asker
         if not supplies[title].has_had_its_pages() { supplies[title].read_page(edit listings) }
       }
 
-      // A page that's held back counts, or the other titles would get extra turns before the try.
+      // A page that's held back counts, or the other titles would get extra sweeps before the try.
       pages += waiting.size
       waiting.retain(title => not supplies[title].is_complete)
     }
@@ -690,7 +690,7 @@ fn improve(edit search: Search, edit supplies: [Supply], edit listings: Set<Int>
   stop
 }
 
-// Reads every offer that could matter and that the page limit allows, a page of each title in turn.
+// Reads every offer that could matter and that the page limit allows, in sweeps down the list.
 // Pages may be slow, so it merges parcels before the first of them, and again whenever their number
 // has doubled.
 fn read_and_merge(edit search: Search, edit supplies: [Supply], edit listings: Set<Int>) {

@@ -235,7 +235,7 @@ test "once one title can't be placed, the quotes aren't used up on the others" {
   }
 }
 
-test "until a basket ships, the other titles go on, and don't take the turns that are held back" {
+test "until a basket ships, the other titles go on, and get no extra sweep for a page held back" {
   Storefront.list_poor_copies("A", 6)
   Storefront.list("A", [(2, 10_00), (3, 11_00), (4, 500_00), (5, 500_00)])
   Storefront.list("B", [(1, 10_00), (1, 11_00), (1, 12_00), (6, 13_00)])

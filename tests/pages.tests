@@ -60,7 +60,7 @@ test "merging counts against the limit on quotes" {
   expect (basket.outcome, basket.total) == (:quote_limit, 120_00)
 }
 
-test "further pages are read in turns, and parcels are merged again on the way" {
+test "further pages are read in sweeps, and parcels are merged again on the way" {
   for n in 0..100 {
     Storefront.list("A", [(if n == 2 { 3 } else { 100 + n }, 10_00 + n)])
     Storefront.list("B", [(if n == 2 { 3 } else { 200 + n }, 10_00 + n)])

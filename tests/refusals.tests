@@ -119,7 +119,7 @@ test "a seller with a cap ships the books that save the most" {
   expect (basket.outcome, basket.total) == (:cheapest, 135_00)
 }
 
-test "until a basket ships, pages are read in turns and their copies are tried on the way" {
+test "until a basket ships, pages are read in sweeps and their copies are tried on the way" {
   for n in 0..100 {
     Storefront.list("A", [(if n == 6 { 2 } else { 1 }, 10_00 + n)])
     Storefront.list("B", [(3, 10_00 + n)])

@@ -53,7 +53,7 @@ func TestADeadlineAtAFurtherPageLeavesMergedParcels(t *testing.T) {
 	}
 }
 
-// At each question in turn, time runs out by a cancel and by the deadline, and the storefront either
+// At one question after another, time runs out by a cancel and by the deadline, and the storefront either
 // still answers or fails. Before the deadline, the same failure is the storefront's own.
 func TestADeadlineStopsASearchJustAsACancelDoes(t *testing.T) {
 	s, wants := marketplace(1, 5, 30, 20)
@@ -95,7 +95,7 @@ func TestADeadlineStopsASearchJustAsACancelDoes(t *testing.T) {
 	}
 }
 
-// spreadOut makes a shop whose sellers take turns to list one copy of each title in turn.
+// spreadOut makes a shop whose copies are dealt out evenly, among both the titles and the sellers.
 func spreadOut(copies, titles, sellers int) (*shop.Shop, []basket.Want) {
 	s, wants := shop.New(), make([]basket.Want, titles)
 	for n := range copies {

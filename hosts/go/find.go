@@ -22,12 +22,12 @@ import (
 var _ embed.FS
 
 // Find chooses one copy of each title that can be had. If sellers won't ship them all, earlier
-// titles win. Any number of goroutines may call it at once, though beyond 5,000 a call may wait its turn.
+// titles win. Any number of goroutines may call it at once, though beyond 5,000 a call may have to wait.
 //
 // If it reaches a limit or ctx ends, it returns the best basket so far, whose Outcome says why it
 // stopped. If there's no basket yet, the error is a *StoppedError.
 func Find(ctx context.Context, store Storefront, wants []Want, limits Limits) (Basket, error) {
-	pool, err := takePlace(ctx)
+	pool, err := takeSlot(ctx)
 	if err != nil {
 		return Basket{}, &StoppedError{Reason: OutOfTime, Err: err, Titles: []string{}}
 	}
@@ -56,7 +56,7 @@ func Find(ctx context.Context, store Storefront, wants []Want, limits Limits) (B
 	return found, err
 }
 
-// A call is the state of one Find. Its two goroutines take turns, so it needs no lock.
+// A call is the state of one Find. Only one of its two goroutines runs at a time, so it needs no lock.
 type call struct {
 	ctx       context.Context
 	store     Storefront

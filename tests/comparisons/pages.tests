@@ -7,24 +7,24 @@ import /tests/helpers/recorder { Recorder }
 import /tests/helpers/worlds { World, paged_or_small_world }
 import /tests/models/answer { answer_for }
 import /tests/models/merging { is_merged_among }
-import /tests/models/reading { first_pages, first_total, pages_in_turns }
+import /tests/models/reading { first_pages, first_total, pages_in_sweeps }
 
-fn expect_pages_in_turns(world: World) {
+fn expect_pages_in_sweeps(world: World) {
   var recorder = Recorder { shop: world.shop }
   _ = with Storefront = edit recorder { find(world.wants) }
-  expect recorder.pages() == pages_in_turns(world)
+  expect recorder.pages() == pages_in_sweeps(world)
 }
 
-test "further pages are read in turns, and no further than they could matter" {
-  expect_pages_in_turns(paged_or_small_world(each(0..600)))
+test "further pages are read in sweeps, and no further than they could matter" {
+  expect_pages_in_sweeps(paged_or_small_world(each(0..600)))
 }
 
-// Lets time run out at each further page in turn.
+// Lets time run out at one further page after another.
 fn expect_merged_at_each_page(world: World) {
   answer = answer_for(world)
   first = first_pages(world).size
   var earlier_total = first_total(world)
-  for max_pages in first..pages_in_turns(world).size {
+  for max_pages in first..pages_in_sweeps(world).size {
     var recorder = Recorder { shop: world.shop, patience: :pages(max_pages) }
     basket = with Storefront = edit recorder { find(world.wants) }
     expect_honest(world, answer, basket, :out_of_time)

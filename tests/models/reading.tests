@@ -32,9 +32,10 @@ pub fn first_total(world: World) -> Int {
   cost(world.shop, first_basket(world)) else panic("nobody refuses a parcel in this world")
 }
 
-// All the pages that a search needs, in order. After the first pages, the titles take turns. Each
-// drops out at an empty page, or at an offer whose extra price is all the first basket's shipping.
-pub fn pages_in_turns(world: World) -> List<Page> {
+// All the pages that a search needs, in order. After the first pages, each sweep down the list
+// reads a page of each title. A title drops out at an empty page, or at an offer whose extra price
+// is all the first basket's shipping.
+pub fn pages_in_sweeps(world: World) -> List<Page> {
   shipping = first_total(world) - first_basket(world).sum(offer => offer.price)
   var pages = first_pages(world)
   loop {

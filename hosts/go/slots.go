@@ -11,7 +11,7 @@ import (
 )
 
 // A search holds a thread even while it waits for the storefront, and Go ends a process that has too
-// many. So each search needs a place, and waits its turn if there's none.
+// many. So each search needs a slot, and waits if none is free.
 const maxSearches = 5000
 
 // The pool at depth 0 is for any call. But its searches may all be waiting for calls that their
@@ -38,8 +38,8 @@ func init() {
 	debug.SetMaxThreads(debug.SetMaxThreads(math.MaxInt32) + 2*maxSearches)
 }
 
-// takePlace waits for a place, unless the context ends first. Receive from its pool to give it back.
-func takePlace(ctx context.Context) (pool <-chan struct{}, err error) {
+// takeSlot waits for a slot, unless the context ends first. Receive from its pool to give it back.
+func takeSlot(ctx context.Context) (pool <-chan struct{}, err error) {
 	shared := poolAt(0)
 	select {
 	case shared <- struct{}{}:
