@@ -399,7 +399,6 @@ fn choose_titles(
   }
 
   claim count_their_pages(supplies, old supplies)
-  claim have_same_wants(supplies, old supplies)
   claim if succeeds { result.0.size == supplies.size }
   claim every catalog: Catalog {
     if succeeds and catalog.gave_the_quotes() { result.1.quotes.is_from(catalog) }
@@ -446,7 +445,6 @@ fn find_plan(edit supplies: [Supply], edit listings: Set<Int>, edit asker: Asker
   // Time may run out at any further page, so the copies that have been read are tried first.
   claim before Storefront.offers(_, _) { try_copies returned _ }
 
-  claim have_same_wants(supplies, old supplies)
   claim if succeeds { result.size == supplies.size }
   claim asker.quotes.adds_only_answers(old asker.quotes)
   claim every catalog: Catalog {
@@ -652,8 +650,6 @@ fn improve(edit search: Search, edit supplies: [Supply], edit listings: Set<Int>
     prices_bound_baskets(supplies)
   }
 
-  claim supplies.size == old supplies.size
-  claim every at, supply in supplies { supply.want == (old supplies)[at].want }
   claim every catalog: Catalog {
     if succeeds and catalog.gave_the_offers() and are_from(old supplies, catalog) {
       are_from(supplies, catalog)
@@ -696,7 +692,6 @@ fn improve(edit search: Search, edit supplies: [Supply], edit listings: Set<Int>
 fn read_and_merge(edit search: Search, edit supplies: [Supply], edit listings: Set<Int>) {
   proved require are_distinct(wants_of(supplies))
   claim count_their_pages(supplies, old supplies)
-  claim supplies.size == old supplies.size
   claim lowest_prices(supplies) == lowest_prices(old supplies)
   claim if succeeds {
     every supply in supplies {
@@ -704,7 +699,6 @@ fn read_and_merge(edit search: Search, edit supplies: [Supply], edit listings: S
     }
   }
 
-  claim every at, supply in supplies { supply.want == (old supplies)[at].want }
   claim every catalog: Catalog {
     if catalog.gave_the_offers() and are_from(old supplies, catalog) {
       fails Problem or are_from(supplies, catalog)

@@ -12,7 +12,7 @@ spec fn are_sorted_out(
   unavailable: [Text],
   catalog: Catalog,
 ) -> Bool {
-  supplies.map(supply => supply.want) == wants.filter(want => catalog.can_supply(want))
+  wants_of(supplies) == wants.filter(want => catalog.can_supply(want))
     and unavailable == wants.filter(want => not catalog.can_supply(want)).map(want => want.title)
     and are_from(supplies, catalog)
 }
@@ -190,7 +190,8 @@ proof fn unshippable_unless_outranked(
 
 // The rest is about the page limit.
 
-// Each page that's been asked for is of one of these titles, and its supply has counted it.
+// They're for the same wants as earlier. Each page that's been asked for since is of one of their
+// titles, and its supply has counted it.
 spec fn count_their_pages(supplies: [Supply], earlier: [Supply]) -> Bool {
   have_same_wants(supplies, earlier)
     and (every at, supply in supplies {

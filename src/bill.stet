@@ -41,8 +41,7 @@ pub spec fn are_charged_by(parcels: [Parcel], catalog: Catalog) -> Bool {
 // Returns none, and asks for no more quotes, as soon as a parcel is refused or the total reaches
 // `ceiling`.
 pub fn Bill.below(ceiling: Kurus, chosen: [Offer], edit quotes: Quotes) -> Bill? {
-  claim quotes.keeps(old quotes)
-  claim quotes.adds_only_answers(old quotes)
+  claim quotes.grows_from(old quotes)
   claim if succeeds and result is some(bill) {
     adds_up(chosen, bill.parcels, bill.total) and are_quoted(bill.parcels, quotes)
   }

@@ -7,7 +7,8 @@ export const default_max_steps = 1_000_000_000
 export const default_max_bytes = 64 * 1024 * 1024
 
 pub data Limits {
-  // It's raised to the number of titles that can be had, so there's always one basket.
+  // It's raised to the number of titles that can be had, so that each parcel of the first basket
+  // can be quoted. If one is refused, the limit may still be reached with no basket.
   max_quotes: Size = default_max_quotes,
   // A step is one look at a title or a copy, and takes a few nanoseconds.
   max_steps: Size = default_max_steps,

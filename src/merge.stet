@@ -9,9 +9,8 @@ import ./search { Best, Search }
 
 // Makes the merge that saves the most, until none that ships saves anything.
 pub fn merge_parcels(edit search: Search, market: Market) {
-  claim search.quotes.keeps(old search.quotes) and search.lower_bound == old search.lower_bound
-  claim search.best.total <= old search.best.total
-  claim search.quotes.adds_only_answers(old search.quotes)
+  claim search.lower_bound == old search.lower_bound and search.best.total <= old search.best.total
+  claim search.quotes.grows_from(old search.quotes)
 
   loop {
     start = copy search.best

@@ -30,8 +30,7 @@ pub fn Quotes.ask(edit self, copies: [Offer]) -> Quote {
   require not copies.is_empty()
 
   claim if succeeds { @known.get(copies) == result }
-  claim @keeps(old self)
-  claim @adds_only_answers(old self)
+  claim @grows_from(old self)
 
   // A quote is either remembered, or is the storefront's answer for just these copies.
   claim if succeeds and not (old @known).has(copies) {

@@ -45,8 +45,9 @@ pub spec fn Supply.is_from(self, catalog: Catalog) -> Bool {
     }
 }
 
-// Reads until it has the cheapest acceptable copy, and returns none if there isn't one.
-// `listings` has the id of every offer that has been read, for any title.
+// Reads until it has the cheapest acceptable copy, and returns none if there isn't one. It fails
+// with OutOfPages if the page limit stops it before it can tell. `listings` has the id of every
+// offer that has been read, for any title.
 pub fn Supply.find(want: Want, edit listings: Set<Int>, max_pages: Size = 0) -> Supply? {
   claim if succeeds and result is some(supply) { supply.want == want and supply.copies.size > 0 }
   claim if succeeds and result is some(supply) {

@@ -28,7 +28,7 @@ test "a dealer's spare copies don't make the buyer pay more" {
   expect sellers(basket) == List.filled(6, 2) + List.filled(6, 3)
 }
 
-test "nor do spare copies that are refused, before there's a basket that ships" {
+test "spare copies that are refused don't use up the quotes before there's a basket that ships" {
   var shop = shop_with_a_dealer(1)
   shop.page_size = each(1000, 100_000)
   for n in 0..49_990 { shop.list("Huzur", 4, n / 100) }
@@ -39,7 +39,7 @@ test "nor do spare copies that are refused, before there's a basket that ships" 
   expect basket.total == 154_00
 }
 
-test "nor does trying them in each parcel that could hold a title" {
+test "spare copies don't use up the quotes on the parcels that could hold a title" {
   // Seller 4 has the only Huzur, and ships it only with three of the last four titles.
   var shop = shop_with_a_dealer(1)
   shop.page_size = 100
