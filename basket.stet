@@ -4,10 +4,11 @@ part src/basket_proof
 
 import ./src/bill { Bill, Parcel, adds_up, are_charged_by, are_quoted }
 import ./src/books { Kurus, Offer, Want }
-import ./src/budget { Budget, LimitReached, Limits }
+import ./src/budget { Budget, Limits }
 import ./src/catalog { Catalog }
 import ./src/market { Market }
 import ./src/merge { merge_parcels }
+import ./src/outcome { Outcome, Stopped, outcome_of }
 import ./src/plan { Plan, is_decided, outranks_at, ships }
 import ./src/quotes { Quotes }
 import ./src/repair { Asker, Reading, try_copies }
@@ -24,9 +25,6 @@ claim never uses Storefront.offers except [find_supplies, find_plan, improve]
 
 pub data Purchase { title: Text, offer: Offer }
 
-// Either the basket is the cheapest, or this is what stopped the search before it could tell.
-pub type Outcome = cheapest | quote_limit | step_limit | memory_limit | page_limit | out_of_time
-
 pub data Basket {
   // These three lists are in the order that the titles were asked for.
   purchases: List<Purchase>,
@@ -40,17 +38,6 @@ pub data Basket {
   // No basket of the same titles that ships, within the buyer's limits, costs less than this.
   lower_bound: Kurus,
   outcome: Outcome,
-}
-
-// A limit or the time ran out before there was a basket to return.
-pub data Stopped {
-  reason: Outcome,
-  // The titles that are in the way, in the order that they were asked for.
-  titles: List<Text>,
-  // If this is true, their pages ran out before an acceptable copy or an empty page. Otherwise each
-  // was in a refused parcel, and in no accepted one. No parcel is quoted once pages run out like
-  // that, so there are never both kinds.
-  are_out_of_pages: Bool = false,
 }
 
 // The titles that have a suitable copy in the catalog.
@@ -217,6 +204,7 @@ export fn find(wants: [Want], limits: Limits = Limits {}) -> Basket
   (plan, asker) = choose_titles(edit supplies, edit listings, limits)
   spec decided = supplies
   (chosen, unshippable) = keep_titles(edit supplies, plan)
+  spec kept = supplies
 
   prove every catalog: Catalog {
     if catalog.gave_the_offers() { wants_of(decided) == obtainable(wants, catalog) }
@@ -246,6 +234,11 @@ export fn find(wants: [Want], limits: Limits = Limits {}) -> Basket
   }
 
   purchases = purchases_of(supplies, search.best.picks)
+  prove every title: Text {
+    purchases.count(bought => bought.title == title)
+      == kept.count(supply => supply.want.title == title)
+  }
+
   bill = bill_of(purchases.map(bought => bought.offer), edit search.quotes)
   lower_bound = search.lower_bound
   outcome = if lower_bound == bill.total {
@@ -347,9 +340,7 @@ fn find_supplies(
     found = Supply.find(want, edit listings, max_pages) catch e {
       match e {
         OutOfPages(_) => out_of_pages.push(want.title)
-        Trouble(:out_of_time) => fail stopped_at_first_pages(:out_of_time, out_of_pages)
-        Trouble(:broken) => fail Trouble.broken
-        Problem(problem) => fail problem
+        else => fail stopped_at_first_pages(outcome_of(() => fail e), out_of_pages)
       }
 
       continue
@@ -413,39 +404,28 @@ fn choose_titles(
 
   quotes = Quotes.new(max(limits.max_quotes, supplies.size))
   var asker = Asker { quotes, budget: Budget.new(limits) }
-  plan = find_plan(edit supplies, edit listings, edit asker) catch e {
-    reason = match e {
-      LimitReached(limit) => outcome_at(limit)
-      OutOfPages(_) => Outcome.page_limit
-      Trouble(:out_of_time) => Outcome.out_of_time
-      Trouble(:broken) => fail Trouble.broken
-      Problem(problem) => fail problem
-    }
-
-    fail Stopped { reason, titles: only_refused(supplies, asker.quotes) }
+  found = find_plan(edit supplies, edit listings, edit asker) catch e {
+    fail Stopped { reason: outcome_of(() => fail e), titles: only_refused(supplies, asker.quotes) }
   }
 
+  plan = found
+    else fail Stopped { reason: :page_limit, titles: only_refused(supplies, asker.quotes) }
   (plan, asker)
-}
-
-table outcome_at(limit: LimitReached) -> Outcome {
-  :quotes => :quote_limit
-  :steps  => :step_limit
-  :memory => :memory_limit
 }
 
 // Until a basket of all the titles ships, any offer could matter, so this sweeps down the list,
 // reading a page of each title. It tries the copies that it has whenever the number of pages has
-// doubled. A title is only left out once there's nothing more to read.
-fn find_plan(edit supplies: [Supply], edit listings: Set<Int>, edit asker: Asker) -> Plan {
+// doubled. A title is only left out once there's nothing more to read, so it returns none if the
+// page limit holds back a page, and no basket of the copies that were read ships with every title.
+fn find_plan(edit supplies: [Supply], edit listings: Set<Int>, edit asker: Asker) -> Plan? {
   proved require are_distinct(wants_of(supplies))
-  claim if fails OutOfPages(_) { supplies.any(supply => supply.has_had_its_pages()) }
+  claim if succeeds and result is none { supplies.any(supply => supply.has_had_its_pages()) }
   claim count_their_pages(supplies, old supplies)
 
   // Time may run out at any further page, so the copies that have been read are tried first.
   claim before Storefront.offers(_, _) { try_copies returned _ }
 
-  claim if succeeds { result.size == supplies.size }
+  claim if succeeds and result is some(found) { found.size == supplies.size }
   claim asker.quotes.adds_only_answers(old asker.quotes)
   claim every catalog: Catalog {
     if catalog.gave_the_offers() and are_from(old supplies, catalog) {
@@ -454,8 +434,11 @@ fn find_plan(edit supplies: [Supply], edit listings: Set<Int>, edit asker: Asker
   }
 
   claim every catalog: Catalog {
-    if succeeds and catalog.gave_the_offers() and are_from(old supplies, catalog) {
-      not asker.quotes.is_from(catalog) or is_never_outranked(result, supplies, catalog)
+    if succeeds
+        and result is some(found)
+        and catalog.gave_the_offers()
+        and are_from(old supplies, catalog) {
+      not asker.quotes.is_from(catalog) or is_never_outranked(found, supplies, catalog)
     }
   }
 
@@ -486,7 +469,7 @@ fn find_plan(edit supplies: [Supply], edit listings: Set<Int>, edit asker: Asker
       break
     }
 
-    if reading == :held_back { fail OutOfPages {} }
+    if reading == :held_back { return none }
 
     next_try = 2 * pages
     while pages < next_try and not waiting.all(title => supplies[title].has_had_its_pages()) {
@@ -662,12 +645,7 @@ fn improve(edit search: Search, edit supplies: [Supply], edit listings: Set<Int>
     read_and_merge(edit search, edit supplies, edit listings)
     search_among(supplies, edit search)
   } catch e {
-    stop = match e {
-      LimitReached(limit) => outcome_at(limit)
-      Trouble(:out_of_time) => Outcome.out_of_time
-      Trouble(:broken) => fail Trouble.broken
-      Problem(problem) => fail problem
-    }
+    stop = outcome_of(() => fail e)
   }
 
   // The search only rules out baskets of the copies that were read. A copy that the page limit held

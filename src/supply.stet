@@ -4,7 +4,7 @@ import ./books { Kurus, Offer, Want }
 import ./catalog { Catalog }
 import ./storefront { Problem, Storefront }
 
-// The page limit holds back a page, without which a title could only be left out on a guess.
+// A title has had all its pages, with no acceptable copy and no empty page among them.
 pub data OutOfPages {}
 
 // The acceptable copies of one title that have been read so far, cheapest first.

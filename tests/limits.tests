@@ -1,8 +1,9 @@
 // What a search returns when it's stopped.
 
-import /basket { Stopped, find }
+import /basket { find }
 import /src/books { Want }
 import /src/budget { Limits }
+import /src/outcome { Stopped }
 import /src/storefront { Storefront, Trouble }
 import ./helpers/lists { numbered_titles }
 import ./helpers/shop { Shop, Tariff }

@@ -1,8 +1,9 @@
 // What a search asks for and returns when each title may have only so many pages.
 
-import /basket { Basket, Stopped, find }
+import /basket { Basket, find }
 import /src/books { Want }
 import /src/budget { Limits }
+import /src/outcome { Stopped }
 import /src/storefront { Storefront }
 import ./helpers/lists { any_copy_of, good_copies_of, sellers }
 import ./helpers/recorder { Recorder }

@@ -1,7 +1,8 @@
 // What a search returns when its pages of offers are slow.
 
-import /basket { Stopped, find }
+import /basket { find }
 import /src/budget { Limits }
+import /src/outcome { Stopped }
 import /src/storefront { Storefront, Trouble }
 import ./helpers/lists { any_copy_of, sellers }
 import ./helpers/recorder { Recorder }

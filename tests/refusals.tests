@@ -1,8 +1,9 @@
 // What a search returns when sellers refuse parcels.
 
-import /basket { Stopped, find }
+import /basket { find }
 import /src/books { Want }
 import /src/budget { Limits }
+import /src/outcome { Stopped }
 import /src/storefront { Problem, Storefront }
 import ./helpers/lists { any_copy_of, numbered_titles, sellers, titles }
 import ./helpers/recorder { Recorder }

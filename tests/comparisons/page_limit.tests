@@ -1,8 +1,9 @@
 // Compares searches under a page limit with those without one, and with the models, in made-up
 // shops.
 
-import /basket { Basket, Stopped, find }
+import /basket { Basket, find }
 import /src/budget { Limits }
+import /src/outcome { Stopped }
 import /src/storefront { Storefront }
 import /tests/helpers/checks { expect_honest }
 import /tests/helpers/recorder { Page, Question, Recorder }

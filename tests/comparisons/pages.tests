@@ -1,6 +1,7 @@
 // Compares the pages that are read, and the merges between them, with the models, in made-up shops.
 
-import /basket { Stopped, find }
+import /basket { find }
+import /src/outcome { Stopped }
 import /src/storefront { Storefront }
 import /tests/helpers/checks { expect_honest }
 import /tests/helpers/recorder { Recorder }

@@ -1,7 +1,8 @@
 // Compares made-up shops that have spare copies with the same shops without them.
 
-import /basket { Stopped, find }
+import /basket { find }
 import /src/budget { Limits, default_max_quotes }
+import /src/outcome { Stopped }
 import /src/storefront { Storefront }
 import /tests/helpers/worlds { World, dealer_world, with_refusals }
 import /tests/models/answer { acceptable_copies, cost }

@@ -1,7 +1,8 @@
 // Compares searches that a limit or the storefront stops with the models, in made-up shops.
 
-import /basket { Basket, Stopped, find }
+import /basket { Basket, find }
 import /src/budget { Limits }
+import /src/outcome { Stopped }
 import /src/storefront { Storefront, Trouble }
 import /tests/helpers/checks { expect_honest }
 import /tests/helpers/recorder { Patience, Recorder }

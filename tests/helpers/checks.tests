@@ -1,6 +1,7 @@
 // Checks a basket against its shop, and against a model's answer.
 
-import /basket { Basket, Outcome }
+import /basket { Basket }
+import /src/outcome { Outcome }
 import /tests/models/answer { Answer, acceptable_copies, cost }
 import ./worlds { World }
 

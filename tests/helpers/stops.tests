@@ -1,7 +1,7 @@
 // The ways to stop a search.
 
-import /basket { Outcome }
 import /src/budget { Limits }
+import /src/outcome { Outcome }
 import ./recorder { Patience }
 
 // Give the search these limits, and its storefront this patience. If that stops it, this is the
