@@ -501,20 +501,28 @@ fn find_plan(edit supplies: [Supply], edit listings: Set<Int>, edit asker: Asker
 }
 
 // Quotes each parcel of the basket that has the cheapest copies, and keeps those that are accepted.
+// It asks for no more once that basket's total is too large.
 fn first_plan(supplies: [Supply], edit quotes: Quotes) -> Plan {
   claim if succeeds { result.size == supplies.size }
   claim quotes.adds_only_answers(old quotes)
 
   cheapest = supplies.map(supply => supply.copies[0])
-  bill = Bill.below(Int.max_value(), cheapest, edit quotes)
-  if bill is none and not quotes.has_refusal { fail Problem.total_too_large }
-
-  var refusers = Set<Int>()
+  var total: Kurus = 0, refusers = Set<Int>()
+  for offer in cheapest { total = add_to_total(total, offer.price) }
   for seller, parcel in cheapest.group_by(offer => offer.seller) {
-    if quotes.ask(parcel) == :refused { refusers.add(seller) }
+    match quotes.ask(parcel) {
+      :refused => refusers.add(seller)
+      // Once a parcel is refused, this basket won't be bought, so its total needn't fit.
+      :fee(shipping) => if refusers.is_empty() { total = add_to_total(total, shipping) }
+    }
   }
 
   cheapest.map(offer => if refusers.has(offer.seller) { none } else { some(offer) })
+}
+
+fn add_to_total(total: Kurus, amount: Kurus) -> Kurus {
+  if amount >= Int.max_value() - total { fail Problem.total_too_large }
+  total + amount
 }
 
 // Returns the titles that were in a refused parcel, and in no accepted one.

@@ -190,6 +190,17 @@ test "a total that's too large fails the call, and doesn't make a title unshippa
   expect find(any_copy_of(["A"])) fails Problem.total_too_large
 }
 
+test "the first basket's total fails the call only if it's too large before a parcel is refused" {
+  Storefront.list("A", [(1, 10_00)])
+  Storefront.list("B", [(2, 10_00), (1, 90_00)])
+  Storefront.shop.tariffs[1].minimum = 100_00
+  Storefront.shop.tariffs[2].fee = Int.max_value()
+
+  expect find(any_copy_of(["B", "A"])) fails Problem.total_too_large
+  expect Storefront.quote.calls.size == 1
+  expect find(any_copy_of(["A", "B"])).total == 150_00
+}
+
 test "a parcel is brought up to its minimum before a further page is asked for" {
   // Each seller has the cheapest copies of half the titles, and ships no fewer than eleven books.
   wants = numbered_titles(12)
