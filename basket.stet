@@ -11,13 +11,14 @@ import ./src/merge { merge_parcels }
 import ./src/outcome { Outcome, Stopped, outcome_of }
 import ./src/plan { Plan, is_decided, outranks_at, ships }
 import ./src/quotes { Quotes }
+import ./src/reader { are_distinct, count_their_pages, find_supplies, has_a_page_left }
 import ./src/repair { Asker, Reading, try_copies }
 import ./src/rival { Rival }
 import ./src/rival_proof { has_a_rival }
 import ./src/search { Best, Search }
 import ./src/spares { place_despite_spares, search_despite_spares }
 import ./src/storefront { Problem, Storefront, Trouble }
-import ./src/supply { OutOfPages, Supply, pages_of }
+import ./src/supply { Supply, are_from, copies_of, lowest_prices, pages_of, wants_of }
 
 // So every page is either one that the first basket needs, or comes under the claims of `find_plan`
 // or `improve`.
@@ -281,83 +282,6 @@ fn check_wants(wants: [Want]) {
       fail Problem.backward_editions(want.title)
     }
   }
-}
-
-// Returns the supplies of the titles that can be had, and the other titles. If a title's pages run
-// out first, it goes on to the later ones before it fails, so that one error names them all.
-fn find_supplies(
-  wants: [Want],
-  edit listings: Set<Int>,
-  max_pages: Size,
-) -> (List<Supply>, List<Text>) {
-  proved require are_distinct(wants)
-  claim every title: Text { max_pages == 0 or pages_of(title) <= max_pages }
-  claim if fails Stopped { reason: :page_limit, .. } { max_pages > 0 }
-  claim if fails Stopped(stopped) {
-    every title in stopped.titles {
-      stopped.are_out_of_pages and max_pages > 0 and pages_of(title) == max_pages
-    }
-  }
-
-  claim if succeeds {
-    every supply in result.0 {
-      supply.max_pages == max_pages and supply.pages_asked == pages_of(supply.want.title)
-    }
-  }
-
-  claim if succeeds {
-    every supply in result.0 { wants.has(supply.want) }
-  }
-
-  claim if succeeds {
-    every title: Text {
-      result.0.count(supply => supply.want.title == title) + result.1.count_of(title)
-        == wants.count(want => want.title == title)
-    }
-  }
-
-  claim every catalog: Catalog {
-    if succeeds and catalog.gave_the_offers() { are_sorted_out(wants, result.0, result.1, catalog) }
-  }
-
-  var supplies = List<Supply>(), unavailable = List<Text>(), out_of_pages = List<Text>()
-  for at, want in wants {
-    invariant every title: Text { max_pages == 0 or pages_of(title) <= max_pages }
-    invariant every later in at..wants.size { pages_of(wants[later].title) == 0 }
-    invariant every title in out_of_pages { max_pages > 0 and pages_of(title) == max_pages }
-    invariant every supply in supplies {
-      wants[..at].has(supply.want)
-        and supply.max_pages == max_pages
-        and supply.pages_asked == pages_of(supply.want.title)
-    }
-
-    invariant every catalog: Catalog {
-      if catalog.gave_the_offers() and out_of_pages.is_empty() {
-        are_sorted_out(wants[..at], supplies, unavailable, catalog)
-      }
-    }
-
-    found = Supply.find(want, edit listings, max_pages) catch e {
-      match e {
-        OutOfPages(_) => out_of_pages.push(want.title)
-        else => fail stopped_at_first_pages(outcome_of(() => fail e), out_of_pages)
-      }
-
-      continue
-    }
-
-    match found {
-      some(supply) => supplies.push(supply)
-      none => unavailable.push(want.title)
-    }
-  }
-
-  if not out_of_pages.is_empty() { fail stopped_at_first_pages(:page_limit, out_of_pages) }
-  (supplies, unavailable)
-}
-
-fn stopped_at_first_pages(reason: Outcome, out_of_pages: [Text]) -> Stopped {
-  Stopped { reason, titles: out_of_pages, are_out_of_pages: not out_of_pages.is_empty() }
 }
 
 fn purchases_of(supplies: [Supply], picks: [Size]) -> List<Purchase> {
@@ -741,5 +665,3 @@ fn search_among(supplies: [Supply], edit search: Search) {
 }
 
 fn market_of(supplies: [Supply]) -> Market { Market.new(copies_of(supplies)) }
-
-fn copies_of(supplies: [Supply]) -> List<List<Offer>> { supplies.map(supply => supply.copies) }

@@ -5,22 +5,6 @@
 
 part of basket
 
-// The titles that can be had each have a supply, in order, and the rest are unavailable.
-spec fn are_sorted_out(
-  wants: [Want],
-  supplies: [Supply],
-  unavailable: [Text],
-  catalog: Catalog,
-) -> Bool {
-  wants_of(supplies) == wants.filter(want => catalog.can_supply(want))
-    and unavailable == wants.filter(want => not catalog.can_supply(want)).map(want => want.title)
-    and are_from(supplies, catalog)
-}
-
-spec fn are_from(supplies: [Supply], catalog: Catalog) -> Bool {
-  every supply in supplies { supply.is_from(catalog) }
-}
-
 // Only prices have ruled anything out, and an empty list costs nothing.
 spec fn is_unstarted(search: Search, supplies: [Supply]) -> Bool {
   search.lower_bound == lowest_prices(supplies)
@@ -104,8 +88,6 @@ proof fn prices_bound_baskets(supplies: [Supply]) {
   }
 }
 
-spec fn lowest_prices(supplies: [Supply]) -> Int { supplies.sum(supply => supply.lowest_price()) }
-
 proof fn pays_lowest_prices(chosen: [Offer], supplies: [Supply], end: Int) {
   require 0 <= end <= supplies.size and chosen.size == supplies.size
   require every at, offer in chosen { offer.price >= supplies[at].lowest_price() }
@@ -118,18 +100,6 @@ proof fn pays_lowest_prices(chosen: [Offer], supplies: [Supply], end: Int) {
 }
 
 // The rest is about which titles are kept.
-
-spec fn wants_of(supplies: [Supply]) -> [Want] { supplies.map(supply => supply.want) }
-
-spec fn have_same_wants(supplies: [Supply], earlier: [Supply]) -> Bool {
-  supplies.size == earlier.size and every at, supply in supplies { supply.want == earlier[at].want }
-}
-
-spec fn are_distinct(wants: [Want]) -> Bool {
-  every at, want in wants {
-    every earlier in 0..at { wants[earlier].title != want.title }
-  }
-}
 
 // Each title is either kept or unshippable, and both lists are in order.
 spec fn are_split(wants: [Want], kept: [Want], unshippable: [Text]) -> Bool {
@@ -186,29 +156,6 @@ proof fn unshippable_unless_outranked(
   require plan.size == supplies.size and is_never_outranked(plan, supplies, catalog)
   require every at, supply in supplies { titles.has(supply.want.title) == (plan[at] is none) }
   claim are_unshippable(titles, wants_of(supplies), catalog)
-}
-
-// The rest is about the page limit.
-
-// They're for the same wants as earlier. Each page that's been asked for since is of one of their
-// titles, and its supply has counted it.
-spec fn count_their_pages(supplies: [Supply], earlier: [Supply]) -> Bool {
-  have_same_wants(supplies, earlier)
-    and (every at, supply in supplies {
-      supply.max_pages == earlier[at].max_pages
-        and supply.pages_asked == earlier[at].pages_asked + pages_of(supply.want.title)
-    })
-    and every title: Text {
-      pages_of(title) == 0 or earlier.any(supply => supply.want.title == title)
-    }
-}
-
-// The title has a supply that's allowed one more page, on top of those asked for since `earlier`.
-spec fn has_a_page_left(title: Text, earlier: [Supply]) -> Bool {
-  any supply in earlier {
-    supply.want.title == title
-      and (supply.max_pages == 0 or supply.pages_asked + pages_of(title) < supply.max_pages)
-  }
 }
 
 // The rest is about the titles that an error names.

@@ -120,3 +120,15 @@ pub fn Supply.read_page(edit self, edit listings: Set<Int>) {
     if @want.accepts(offer) { @copies.push(offer) }
   }
 }
+
+pub fn copies_of(supplies: [Supply]) -> List<List<Offer>> { supplies.map(supply => supply.copies) }
+
+pub spec fn wants_of(supplies: [Supply]) -> [Want] { supplies.map(supply => supply.want) }
+
+pub spec fn lowest_prices(supplies: [Supply]) -> Int {
+  supplies.sum(supply => supply.lowest_price())
+}
+
+pub spec fn are_from(supplies: [Supply], catalog: Catalog) -> Bool {
+  every supply in supplies { supply.is_from(catalog) }
+}
