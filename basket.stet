@@ -11,14 +11,16 @@ import ./src/merge { merge_parcels }
 import ./src/outcome { Outcome, Stopped, outcome_of }
 import ./src/plan { Plan, is_decided, outranks_at, ships }
 import ./src/quotes { Quotes }
-import ./src/reader { are_distinct, count_their_pages, find_supplies, has_a_page_left }
-import ./src/repair { Asker, Reading, try_copies }
+import ./src/reader {
+  Reader, add_only_offers, are_distinct, count_their_pages, find_supplies, has_a_page_left,
+}
+import ./src/repair { Asker, try_copies }
 import ./src/rival { Rival }
 import ./src/rival_proof { has_a_rival }
 import ./src/search { Best, Search }
 import ./src/spares { place_despite_spares, search_despite_spares }
 import ./src/storefront { Problem, Storefront, Trouble }
-import ./src/supply { Supply, are_from, copies_of, lowest_prices, pages_of, wants_of }
+import ./src/supply { Supply, are_from, copies_of, have_copies, lowest_prices, pages_of, wants_of }
 
 // So every page is either one that the first basket needs, or comes under the claims of `find_plan`
 // or `improve`.
@@ -337,10 +339,9 @@ fn choose_titles(
   (plan, asker)
 }
 
-// Until a basket of all the titles ships, any offer could matter, so this sweeps down the list,
-// reading a page of each title. It tries the copies that it has whenever the number of pages has
-// doubled. A title is only left out once there's nothing more to read, so it returns none if the
-// page limit holds back a page, and no basket of the copies that were read ships with every title.
+// Reads on until a basket of all the titles ships, and tries the copies that it has at each pause.
+// A title is only left out once there's nothing more to read. So it returns none if the page limit
+// holds back a page, and no basket of the copies that were read ships with every title.
 fn find_plan(edit supplies: [Supply], edit listings: Set<Int>, edit asker: Asker) -> Plan? {
   proved require are_distinct(wants_of(supplies))
   claim if succeeds and result is none { supplies.any(supply => supply.has_had_its_pages()) }
@@ -351,12 +352,7 @@ fn find_plan(edit supplies: [Supply], edit listings: Set<Int>, edit asker: Asker
 
   claim if succeeds and result is some(found) { found.size == supplies.size }
   claim asker.quotes.adds_only_answers(old asker.quotes)
-  claim every catalog: Catalog {
-    if catalog.gave_the_offers() and are_from(old supplies, catalog) {
-      fails Problem or are_from(supplies, catalog)
-    }
-  }
-
+  claim fails Problem or add_only_offers(supplies, old supplies)
   claim every catalog: Catalog {
     if succeeds
         and result is some(found)
@@ -367,25 +363,13 @@ fn find_plan(edit supplies: [Supply], edit listings: Set<Int>, edit asker: Asker
   }
 
   var plan = first_plan(supplies, edit asker.quotes)
-  var pages = supplies.size
-  var waiting = List.filled_by(supplies.size, title => title)
+  var reader = Reader.new(:basket_that_ships, supplies)
   while plan.has(none) {
     invariant count_their_pages(supplies, old supplies)
-    invariant every at, supply in supplies { waiting.has(at) or supply.is_complete }
-    invariant every catalog: Catalog {
-      if catalog.gave_the_offers() and are_from(old supplies, catalog) {
-        are_from(supplies, catalog)
-      }
-    }
+    invariant add_only_offers(supplies, old supplies)
+    invariant reader.overlooks_none_of(supplies)
 
-    reading = if waiting.is_empty() {
-      Reading.ended
-    } else if waiting.all(title => supplies[title].has_had_its_pages()) {
-      Reading.held_back
-    } else {
-      Reading.goes_on
-    }
-
+    reading = reader.reading(supplies)
     place_despite_spares(edit plan, copies_of(supplies), reading, edit asker)
     if not plan.has(none) { break }
     if reading == :ended {
@@ -394,31 +378,7 @@ fn find_plan(edit supplies: [Supply], edit listings: Set<Int>, edit asker: Asker
     }
 
     if reading == :held_back { return none }
-
-    next_try = 2 * pages
-    while pages < next_try and not waiting.all(title => supplies[title].has_had_its_pages()) {
-      invariant count_their_pages(supplies, old supplies)
-      invariant every catalog: Catalog {
-        if catalog.gave_the_offers() and are_from(old supplies, catalog) {
-          are_from(supplies, catalog)
-        }
-      }
-
-      for title in waiting {
-        invariant count_their_pages(supplies, old supplies)
-        invariant every catalog: Catalog {
-          if catalog.gave_the_offers() and are_from(old supplies, catalog) {
-            are_from(supplies, catalog)
-          }
-        }
-
-        if not supplies[title].has_had_its_pages() { supplies[title].read_page(edit listings) }
-      }
-
-      // A page that's held back counts, or the other titles would get extra sweeps before the try.
-      pages += waiting.size
-      waiting.retain(title => not supplies[title].is_complete)
-    }
+    reader.read_until_pause(edit supplies, edit listings)
   }
 
   plan
@@ -596,11 +556,10 @@ fn improve(edit search: Search, edit supplies: [Supply], edit listings: Set<Int>
   stop
 }
 
-// Reads every offer that could matter and that the page limit allows, in sweeps down the list.
-// Pages may be slow, so it merges parcels before the first of them, and again whenever their number
-// has doubled.
+// Reads every offer that could matter and that the page limit allows. It merges parcels before the
+// first page, and again at each pause.
 fn read_and_merge(edit search: Search, edit supplies: [Supply], edit listings: Set<Int>) {
-  proved require are_distinct(wants_of(supplies))
+  proved require are_distinct(wants_of(supplies)) and have_copies(supplies)
   claim count_their_pages(supplies, old supplies)
   claim lowest_prices(supplies) == lowest_prices(old supplies)
   claim if succeeds {
@@ -609,37 +568,21 @@ fn read_and_merge(edit search: Search, edit supplies: [Supply], edit listings: S
     }
   }
 
-  claim every catalog: Catalog {
-    if catalog.gave_the_offers() and are_from(old supplies, catalog) {
-      fails Problem or are_from(supplies, catalog)
-    }
-  }
-
+  claim fails Problem or add_only_offers(supplies, old supplies)
   claim search.lower_bound == old search.lower_bound and search.best.total <= old search.best.total
   claim search.quotes.adds_only_answers(old search.quotes)
 
   // A copy is no use if its extra price is all that the first basket that ships has above the
   // lowest prices.
   gap = search.best.total - search.lower_bound
-
-  // Each title has had at least one page. Counting just one can only bring a merge forward.
-  var pages = supplies.size, next_merge = supplies.size
-  var waiting = Deque.of(List.filled_by(supplies.size, title => title))
-  while waiting.pop_front() is some(title) {
+  var reader = Reader.new(:cheaper_basket(gap), supplies)
+  while reader.reading(supplies) == :goes_on {
     invariant count_their_pages(supplies, old supplies)
-    invariant every at, supply in supplies {
-      waiting.has(at) or supply.is_read_to(gap) or supply.has_had_its_pages()
-    }
+    invariant add_only_offers(supplies, old supplies)
+    invariant reader.overlooks_none_of(supplies)
 
-    if not supplies[title].needs_page(gap) or supplies[title].has_had_its_pages() { continue }
-    if pages >= next_merge {
-      merge_parcels(edit search, market_of(supplies))
-      next_merge = 2 * pages
-    }
-
-    supplies[title].read_page(edit listings)
-    pages += 1
-    waiting.push_back(title)
+    merge_parcels(edit search, market_of(supplies))
+    reader.read_until_pause(edit supplies, edit listings)
   }
 }
 

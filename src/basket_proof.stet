@@ -7,7 +7,8 @@ part of basket
 
 // Only prices have ruled anything out, and an empty list costs nothing.
 spec fn is_unstarted(search: Search, supplies: [Supply]) -> Bool {
-  search.lower_bound == lowest_prices(supplies)
+  have_copies(supplies)
+    and search.lower_bound == lowest_prices(supplies)
     and search.lower_bound <= search.best.total
     and (supplies.size > 0 or search.best.total == 0)
 }

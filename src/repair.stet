@@ -11,6 +11,7 @@ import ./books { Offer }
 import ./budget { Budget }
 import ./plan { Plan, is_among, is_decided, is_refused, parcel, parcel_from }
 import ./quotes { Quotes }
+import ./reader { Reading }
 
 // Asks sellers about parcels, within the limits that the rest of the search has to keep to as well.
 pub data Asker { quotes: Quotes, budget: Budget }
@@ -62,9 +63,6 @@ fn Asker.is_accepted(edit self, copies: [Offer]) -> Bool {
   @budget.check_memory(@quotes.bytes)
   @quotes.ask(copies) != :refused
 }
-
-// Whether there are more pages to come, and if not, whether the page limit holds any back.
-pub type Reading = goes_on | ended | held_back
 
 // Adds titles to a plan that ships. It only tries every way once there's nothing more to read.
 pub fn place_titles(edit plan: Plan, copies: [List<Offer>], reading: Reading, edit asker: Asker) {

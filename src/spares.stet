@@ -11,7 +11,8 @@ import ./books { Kurus, Offer }
 import ./budget { LimitReached }
 import ./market { Market }
 import ./plan { Plan, is_decided }
-import ./repair { Asker, Reading, place_titles }
+import ./reader { Reading }
+import ./repair { Asker, place_titles }
 import ./search { Best, Search }
 
 // Takes each title's copies, cheapest first.

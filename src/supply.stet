@@ -125,6 +125,10 @@ pub fn copies_of(supplies: [Supply]) -> List<List<Offer>> { supplies.map(supply 
 
 pub spec fn wants_of(supplies: [Supply]) -> [Want] { supplies.map(supply => supply.want) }
 
+pub spec fn have_copies(supplies: [Supply]) -> Bool {
+  every supply in supplies { supply.copies.size > 0 }
+}
+
 pub spec fn lowest_prices(supplies: [Supply]) -> Int {
   supplies.sum(supply => supply.lowest_price())
 }
