@@ -2,29 +2,29 @@
 
 part src/basket_proof
 
-import ./src/bill { Bill, Parcel, adds_up, are_charged_by, are_quoted }
+import ./src/bill { Parcel, adds_up, are_charged_by, bill_of }
 import ./src/books { Kurus, Offer, Want }
-import ./src/budget { Budget, Limits }
+import ./src/budget { Limits }
 import ./src/catalog { Catalog }
 import ./src/market { Market }
 import ./src/merge { merge_parcels }
 import ./src/outcome { Outcome, Stopped, outcome_of }
-import ./src/plan { Plan, is_decided, outranks_at, ships }
-import ./src/quotes { Quotes }
+import ./src/plan { Plan, ships }
 import ./src/reader {
   Reader, add_only_offers, are_distinct, count_their_pages, find_supplies, has_a_page_left,
 }
-import ./src/repair { Asker, try_copies }
+import ./src/repair { Asker }
 import ./src/rival { Rival }
 import ./src/rival_proof { has_a_rival }
 import ./src/search { Best, Search }
-import ./src/spares { place_despite_spares, search_despite_spares }
+import ./src/spares { search_despite_spares }
 import ./src/storefront { Problem, Storefront, Trouble }
 import ./src/supply { Supply, are_from, copies_of, have_copies, lowest_prices, pages_of, wants_of }
+import ./src/titles { are_split, choose_titles, is_never_outranked, keep_titles }
 
 // So every page is either one that the first basket needs, or comes under the claims of `find_plan`
 // or `improve`.
-claim never uses Storefront.offers except [find_supplies, find_plan, improve]
+claim never uses Storefront.offers except [find_supplies, titles.find_plan, improve]
 
 pub data Purchase { title: Text, offer: Offer }
 
@@ -112,7 +112,7 @@ spec fn can_be_meant(wants: [Want]) -> Bool {
 }
 
 // The storefront has been asked about a parcel with a copy of this title, and has refused it.
-spec fn was_refused(title: Text, catalog: Catalog) -> Bool {
+pub spec fn was_refused(title: Text, catalog: Catalog) -> Bool {
   any Storefront.quote(_, copies) returned quote {
     quote == :refused and any offer in copies { catalog.shelf(title).has(offer) }
   }
@@ -297,172 +297,6 @@ fn purchases_of(supplies: [Supply], picks: [Size]) -> List<Purchase> {
   })
 }
 
-// Returns a basket that ships, with just the titles that are kept.
-fn choose_titles(
-  edit supplies: [Supply],
-  edit listings: Set<Int>,
-  limits: Limits,
-) -> (Plan, Asker) {
-  proved require are_distinct(wants_of(supplies))
-  claim if fails Stopped { reason: :page_limit, .. } {
-    supplies.any(supply => supply.has_had_its_pages())
-  }
-
-  claim if fails Stopped(stopped) { not stopped.are_out_of_pages }
-  claim every catalog: Catalog {
-    if fails Stopped(stopped) and catalog.gave_the_offers() and are_from(old supplies, catalog) {
-      every title in stopped.titles { was_refused(title, catalog) }
-    }
-  }
-
-  claim count_their_pages(supplies, old supplies)
-  claim if succeeds { result.0.size == supplies.size }
-  claim every catalog: Catalog {
-    if succeeds and catalog.gave_the_quotes() { result.1.quotes.is_from(catalog) }
-  }
-
-  claim every catalog: Catalog {
-    if succeeds and catalog.gave_the_offers() and are_from(old supplies, catalog) {
-      are_from(supplies, catalog)
-        and (not catalog.gave_the_quotes() or is_never_outranked(result.0, supplies, catalog))
-    }
-  }
-
-  quotes = Quotes.new(max(limits.max_quotes, supplies.size))
-  var asker = Asker { quotes, budget: Budget.new(limits) }
-  found = find_plan(edit supplies, edit listings, edit asker) catch e {
-    fail Stopped { reason: outcome_of(() => fail e), titles: only_refused(supplies, asker.quotes) }
-  }
-
-  plan = found
-    else fail Stopped { reason: :page_limit, titles: only_refused(supplies, asker.quotes) }
-  (plan, asker)
-}
-
-// Reads on until a basket of all the titles ships, and tries the copies that it has at each pause.
-// A title is only left out once there's nothing more to read. So it returns none if the page limit
-// holds back a page, and no basket of the copies that were read ships with every title.
-fn find_plan(edit supplies: [Supply], edit listings: Set<Int>, edit asker: Asker) -> Plan? {
-  proved require are_distinct(wants_of(supplies))
-  claim if succeeds and result is none { supplies.any(supply => supply.has_had_its_pages()) }
-  claim count_their_pages(supplies, old supplies)
-
-  // Time may run out at any further page, so the copies that have been read are tried first.
-  claim before Storefront.offers(_, _) { try_copies returned _ }
-
-  claim if succeeds and result is some(found) { found.size == supplies.size }
-  claim asker.quotes.adds_only_answers(old asker.quotes)
-  claim fails Problem or add_only_offers(supplies, old supplies)
-  claim every catalog: Catalog {
-    if succeeds
-        and result is some(found)
-        and catalog.gave_the_offers()
-        and are_from(old supplies, catalog) {
-      not asker.quotes.is_from(catalog) or is_never_outranked(found, supplies, catalog)
-    }
-  }
-
-  var plan = first_plan(supplies, edit asker.quotes)
-  var reader = Reader.new(:basket_that_ships, supplies)
-  while plan.has(none) {
-    invariant count_their_pages(supplies, old supplies)
-    invariant add_only_offers(supplies, old supplies)
-    invariant reader.overlooks_none_of(supplies)
-
-    reading = reader.reading(supplies)
-    place_despite_spares(edit plan, copies_of(supplies), reading, edit asker)
-    if not plan.has(none) { break }
-    if reading == :ended {
-      proof nothing_is_unread(plan, supplies, copies_of(supplies), asker.quotes)
-      break
-    }
-
-    if reading == :held_back { return none }
-    reader.read_until_pause(edit supplies, edit listings)
-  }
-
-  plan
-}
-
-// Quotes each parcel of the basket that has the cheapest copies, and keeps those that are accepted.
-// It asks for no more once that basket's total is too large.
-fn first_plan(supplies: [Supply], edit quotes: Quotes) -> Plan {
-  claim if succeeds { result.size == supplies.size }
-  claim quotes.adds_only_answers(old quotes)
-
-  cheapest = supplies.map(supply => supply.copies[0])
-  var total: Kurus = 0, refusers = Set<Int>()
-  for offer in cheapest { total = add_to_total(total, offer.price) }
-  for seller, parcel in cheapest.group_by(offer => offer.seller) {
-    match quotes.ask(parcel) {
-      :refused => refusers.add(seller)
-      // Once a parcel is refused, this basket won't be bought, so its total needn't fit.
-      :fee(shipping) => if refusers.is_empty() { total = add_to_total(total, shipping) }
-    }
-  }
-
-  cheapest.map(offer => if refusers.has(offer.seller) { none } else { some(offer) })
-}
-
-fn add_to_total(total: Kurus, amount: Kurus) -> Kurus {
-  if amount >= Int.max_value() - total { fail Problem.total_too_large }
-  total + amount
-}
-
-// Returns the titles that were in a refused parcel, and in no accepted one.
-fn only_refused(supplies: [Supply], quotes: Quotes) -> List<Text> {
-  claim every title in result {
-    any supply in supplies {
-      supply.want.title == title and any offer in supply.copies { is_in_a_refusal(offer, quotes) }
-    }
-  }
-
-  var refused = Set<Offer>(), accepted = Set<Offer>()
-  for copies, quote in quotes.known {
-    invariant every offer in refused { is_in_a_refusal(offer, quotes) }
-
-    if quote == :refused { refused.extend(copies) } else { accepted.extend(copies) }
-  }
-
-  supplies
-    .filter(supply => supply.copies.any(offer => refused.has(offer)))
-    .filter(supply => not supply.copies.any(offer => accepted.has(offer)))
-    .map(supply => supply.want.title)
-}
-
-// Drops the supplies of the titles that the plan lacks. Returns its copies, and those titles.
-fn keep_titles(edit supplies: List<Supply>, plan: Plan) -> (List<Offer>, List<Text>) {
-  proved require plan.size == supplies.size and are_distinct(wants_of(supplies))
-  claim every supply in supplies { (old supplies).has(supply) }
-  claim result.0.size == supplies.size and are_distinct(wants_of(supplies))
-  claim are_split(wants_of(old supplies), wants_of(supplies), result.1)
-  claim every at, supply in old supplies { result.1.has(supply.want.title) == (plan[at] is none) }
-  claim every title: Text {
-    supplies.count(supply => supply.want.title == title) + result.1.count_of(title)
-      == (old supplies).count(supply => supply.want.title == title)
-  }
-
-  var chosen = List<Offer>(), unshippable = List<Text>()
-  all = replace(edit supplies, [])
-  spec wants = wants_of(all)
-  for at, supply in take all {
-    invariant every other, want in wants {
-      unshippable.has(want.title) == (other < at and plan[other] is none)
-    }
-
-    invariant are_split(wants[..at], wants_of(supplies), unshippable)
-
-    if plan[at] is some(offer) {
-      chosen.push(offer)
-      supplies.push(supply)
-    } else {
-      unshippable.push(supply.want.title)
-    }
-  }
-
-  (chosen, unshippable)
-}
-
 // Starts from a basket that ships. The prices of the cheapest copies are the first lower bound.
 fn start_search(supplies: [Supply], chosen: [Offer], take asker: Asker) -> Search {
   proved require chosen.size == supplies.size
@@ -482,21 +316,6 @@ fn start_search(supplies: [Supply], chosen: [Offer], take asker: Asker) -> Searc
     best: Best { picks, total },
     lower_bound: supplies.sum(supply => supply.copies[0].price),
   }
-}
-
-// This is for a basket whose parcels have all been accepted.
-fn bill_of(chosen: [Offer], edit quotes: Quotes) -> Bill {
-  claim if succeeds {
-    adds_up(chosen, result.parcels, result.total) and are_quoted(result.parcels, quotes)
-  }
-
-  claim quotes.adds_only_answers(old quotes)
-
-  bill = Bill.below(Int.max_value(), chosen, edit quotes) catch _ {
-    panic("its quotes are all known")
-  }
-
-  bill else fail Problem.total_too_large
 }
 
 // Looks for cheaper baskets, and returns what cut that short, if anything did.

@@ -100,41 +100,6 @@ proof fn pays_lowest_prices(chosen: [Offer], supplies: [Supply], end: Int) {
   if end > 0 { pays_lowest_prices(chosen, supplies, end - 1) }
 }
 
-// The rest is about which titles are kept.
-
-// Each title is either kept or unshippable, and both lists are in order.
-spec fn are_split(wants: [Want], kept: [Want], unshippable: [Text]) -> Bool {
-  kept == wants.filter(want => not unshippable.has(want.title))
-    and unshippable == wants.filter(want => unshippable.has(want.title)).map(want => want.title)
-}
-
-// No basket that ships has a title that the plan lacks, along with all of its earlier ones.
-spec fn is_never_outranked(plan: [Offer?], supplies: [Supply], catalog: Catalog) -> Bool {
-  every other: Plan {
-    every title in 0..plan.size {
-      not (catalog.suits_all(wants_of(supplies), other)
-        and ships(other, catalog)
-        and outranks_at(title, other, plan))
-    }
-  }
-}
-
-// Once every offer has been read, what's decided among the copies is decided for the catalog.
-proof fn nothing_is_unread(
-  plan: [Offer?],
-  supplies: [Supply],
-  copies: [List<Offer>],
-  quotes: Quotes,
-) {
-  require copies.size == supplies.size and is_decided(plan, plan.size, copies, quotes)
-  require every at, supply in supplies { supply.is_complete and copies[at] == supply.copies }
-  claim every catalog: Catalog {
-    if are_from(supplies, catalog) and quotes.is_from(catalog) {
-      is_never_outranked(plan, supplies, catalog)
-    }
-  }
-}
-
 proof fn counted_once(wants: [Want]) {
   require every title: Text { wants.count(want => want.title == title) <= 1 }
   claim are_distinct(wants)
@@ -157,10 +122,4 @@ proof fn unshippable_unless_outranked(
   require plan.size == supplies.size and is_never_outranked(plan, supplies, catalog)
   require every at, supply in supplies { titles.has(supply.want.title) == (plan[at] is none) }
   claim are_unshippable(titles, wants_of(supplies), catalog)
-}
-
-// The rest is about the titles that an error names.
-
-spec fn is_in_a_refusal(offer: Offer, quotes: Quotes) -> Bool {
-  any copies, quote in quotes.known { quote == :refused and copies.has(offer) }
 }

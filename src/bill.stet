@@ -3,7 +3,7 @@
 import ./books { Kurus, Offer }
 import ./catalog { Catalog }
 import ./quotes { Quotes }
-import ./storefront { Quote }
+import ./storefront { Problem, Quote }
 
 // All that's bought from one seller, and the storefront's quote for shipping it.
 pub data Parcel { seller: Int, copies: List<Offer>, shipping: Kurus }
@@ -72,4 +72,19 @@ pub fn Bill.below(ceiling: Kurus, chosen: [Offer], edit quotes: Quotes) -> Bill?
   }
 
   if total < ceiling { Bill { parcels, total } } else { none }
+}
+
+// This is for a basket whose parcels have all been accepted.
+pub fn bill_of(chosen: [Offer], edit quotes: Quotes) -> Bill {
+  claim if succeeds {
+    adds_up(chosen, result.parcels, result.total) and are_quoted(result.parcels, quotes)
+  }
+
+  claim quotes.adds_only_answers(old quotes)
+
+  bill = Bill.below(Int.max_value(), chosen, edit quotes) catch _ {
+    panic("its quotes are all known")
+  }
+
+  bill else fail Problem.total_too_large
 }
