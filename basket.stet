@@ -6,20 +6,12 @@ import ./src/bill { Parcel, adds_up, are_charged_by, bill_of }
 import ./src/books { Kurus, Offer, Want }
 import ./src/budget { Limits }
 import ./src/catalog { Catalog }
-import ./src/market { Market }
-import ./src/merge { merge_parcels }
-import ./src/outcome { Outcome, Stopped, outcome_of }
+import ./src/improvement { improve, start_search }
+import ./src/outcome { Outcome, Stopped }
 import ./src/plan { Plan, ships }
-import ./src/reader {
-  Reader, add_only_offers, are_distinct, count_their_pages, find_supplies, has_a_page_left,
-}
-import ./src/repair { Asker }
-import ./src/rival { Rival }
-import ./src/rival_proof { has_a_rival }
-import ./src/search { Best, Search }
-import ./src/spares { search_despite_spares }
+import ./src/reader { are_distinct, find_supplies }
 import ./src/storefront { Problem, Storefront, Trouble }
-import ./src/supply { Supply, are_from, copies_of, have_copies, lowest_prices, pages_of, wants_of }
+import ./src/supply { Supply, pages_of, wants_of }
 import ./src/titles { are_split, choose_titles, is_never_outranked, keep_titles }
 
 // So every page is either one that the first basket needs, or comes under the claims of `find_plan`
@@ -86,7 +78,7 @@ spec fn are_unshippable(titles: [Text], wants: [Want], catalog: Catalog) -> Bool
 }
 
 // The catalog accepts each parcel, at that shipping for just those copies, and the total adds up.
-spec fn Basket.is_priced_by(self, catalog: Catalog) -> Bool {
+pub spec fn Basket.is_priced_by(self, catalog: Catalog) -> Bool {
   adds_up(@purchases.map(bought => bought.offer), @parcels, @total)
     and are_charged_by(@parcels, catalog)
 }
@@ -296,134 +288,3 @@ fn purchases_of(supplies: [Supply], picks: [Size]) -> List<Purchase> {
     Purchase { title: supplies[at].want.title, offer: supplies[at].copies[picks[at]] }
   })
 }
-
-// Starts from a basket that ships. The prices of the cheapest copies are the first lower bound.
-fn start_search(supplies: [Supply], chosen: [Offer], take asker: Asker) -> Search {
-  proved require chosen.size == supplies.size
-  claim if succeeds { is_unstarted(result, supplies) }
-  claim if succeeds { result.quotes.adds_only_answers(old asker.quotes) }
-
-  total = bill_of(chosen, edit asker.quotes).total
-  picks: List<Size> = List.filled_by(supplies.size, at => {
-    supplies[at].copies.find(chosen[at]) else panic("a plan has only copies that were read")
-  })
-
-  proof pays_lowest_prices(chosen, supplies, supplies.size)
-
-  Search {
-    quotes: asker.quotes,
-    budget: asker.budget,
-    best: Best { picks, total },
-    lower_bound: supplies.sum(supply => supply.copies[0].price),
-  }
-}
-
-// Looks for cheaper baskets, and returns what cut that short, if anything did.
-fn improve(edit search: Search, edit supplies: [Supply], edit listings: Set<Int>) -> Outcome? {
-  proved require are_distinct(wants_of(supplies))
-  claim before Storefront.offers(title, _) { has_a_page_left(title, old supplies) }
-  claim if succeeds and result == :page_limit { supplies.any(supply => supply.has_had_its_pages()) }
-  claim count_their_pages(supplies, old supplies)
-  proved require is_unstarted(search, supplies)
-
-  // Time may run out at any further page, so none is asked for until a merge has run to its end.
-  claim before Storefront.offers(_, _) { merge_parcels returned _ }
-
-  claim if succeeds { result != :cheapest }
-  claim search.quotes.adds_only_answers(old search.quotes)
-  claim every catalog: Catalog {
-    if succeeds
-        and catalog.gave_the_answers()
-        and are_from(old supplies, catalog)
-        and (old search.quotes).is_from(catalog) {
-      every other: Basket {
-        if other.competes(supplies, catalog) { other.total >= search.lower_bound }
-      }
-    }
-  } by {
-    prices_bound_baskets(supplies)
-  }
-
-  claim every catalog: Catalog {
-    if succeeds and catalog.gave_the_offers() and are_from(old supplies, catalog) {
-      are_from(supplies, catalog)
-    }
-  }
-
-  floor = search.lower_bound
-  var stop: Outcome? = none
-  {
-    read_and_merge(edit search, edit supplies, edit listings)
-    search_among(supplies, edit search)
-  } catch e {
-    stop = outcome_of(() => fail e)
-  }
-
-  // The search only rules out baskets of the copies that were read. A copy that the page limit held
-  // back may cost no more than the last offer before it, and its basket may ship free.
-  spec ruled_out = search.lower_bound
-  for at, supply in supplies {
-    invariant search.lower_bound <= ruled_out
-    invariant every done in supplies[..at] { done.is_read_to(search.lower_bound - floor) }
-
-    if supply.needs_page(search.lower_bound - floor) {
-      search.lower_bound = floor + (supply.last_price - supply.copies[0].price)
-      if stop is none { stop = :page_limit }
-    }
-  }
-
-  stop
-}
-
-// Reads every offer that could matter and that the page limit allows. It merges parcels before the
-// first page, and again at each pause.
-fn read_and_merge(edit search: Search, edit supplies: [Supply], edit listings: Set<Int>) {
-  proved require are_distinct(wants_of(supplies)) and have_copies(supplies)
-  claim count_their_pages(supplies, old supplies)
-  claim lowest_prices(supplies) == lowest_prices(old supplies)
-  claim if succeeds {
-    every supply in supplies {
-      supply.is_read_to(old search.best.total - search.lower_bound) or supply.has_had_its_pages()
-    }
-  }
-
-  claim fails Problem or add_only_offers(supplies, old supplies)
-  claim search.lower_bound == old search.lower_bound and search.best.total <= old search.best.total
-  claim search.quotes.adds_only_answers(old search.quotes)
-
-  // A copy is no use if its extra price is all that the first basket that ships has above the
-  // lowest prices.
-  gap = search.best.total - search.lower_bound
-  var reader = Reader.new(:cheaper_basket(gap), supplies)
-  while reader.reading(supplies) == :goes_on {
-    invariant count_their_pages(supplies, old supplies)
-    invariant add_only_offers(supplies, old supplies)
-    invariant reader.overlooks_none_of(supplies)
-
-    merge_parcels(edit search, market_of(supplies))
-    reader.read_until_pause(edit supplies, edit listings)
-  }
-}
-
-fn search_among(supplies: [Supply], edit search: Search) {
-  proved require search.lower_bound == lowest_prices(supplies)
-  claim if market_of(supplies) returns market { search.has_true_bound(market) }
-  claim supplies.is_empty() or is_bound_among(supplies, search) by {
-    rivals_cover_baskets(supplies, market_of(supplies), search)
-  }
-
-  claim search.lower_bound <= max(old search.lower_bound, old search.best.total)
-  claim search.quotes.adds_only_answers(old search.quotes)
-
-  market = market_of(supplies)
-  prove every rival: Rival {
-    if rival.is_from(market) { rival.cost() >= search.lower_bound }
-  } by {
-    pays_lowest_prices(rival.copies.map(each => each.offer), supplies, supplies.size)
-  }
-
-  merge_parcels(edit search, market)
-  search_despite_spares(edit search, market, copies_of(supplies))
-}
-
-fn market_of(supplies: [Supply]) -> Market { Market.new(copies_of(supplies)) }
