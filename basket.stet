@@ -2,6 +2,7 @@
 
 part src/basket_proof
 
+import ./src/asker { Asker }
 import ./src/bill { Parcel, adds_up, are_charged_by, bill_of }
 import ./src/books { Kurus, Offer, Want }
 import ./src/budget { Limits }
@@ -196,7 +197,8 @@ export fn find(wants: [Want], limits: Limits = Limits {}) -> Basket
   (found, unavailable) = find_supplies(wants, edit listings, limits.max_pages)
   var supplies = found
   proof counted_once(wants_of(supplies))
-  (plan, asker) = choose_titles(edit supplies, edit listings, limits)
+  var asker = Asker.new(limits, supplies.size)
+  plan = choose_titles(edit supplies, edit listings, edit asker)
   spec decided = supplies
   (chosen, unshippable) = keep_titles(edit supplies, plan)
   spec kept = supplies
@@ -213,8 +215,8 @@ export fn find(wants: [Want], limits: Limits = Limits {}) -> Basket
     unshippable_unless_outranked(unshippable, plan, decided, catalog)
   }
 
-  var search = start_search(supplies, chosen, asker)
-  stop = improve(edit search, edit supplies, edit listings)
+  var search = start_search(supplies, chosen, edit asker)
+  stop = improve(edit search, edit supplies, edit listings, edit asker)
 
   prove every catalog: Catalog {
     if catalog.gave_the_answers() {
@@ -234,7 +236,7 @@ export fn find(wants: [Want], limits: Limits = Limits {}) -> Basket
       == kept.count(supply => supply.want.title == title)
   }
 
-  bill = bill_of(purchases.map(bought => bought.offer), edit search.quotes)
+  bill = bill_of(purchases.map(bought => bought.offer), edit asker.quotes)
   lower_bound = search.lower_bound
   outcome = if lower_bound == bill.total {
     Outcome.cheapest

@@ -3,14 +3,15 @@
 part improvement_proof
 
 import /basket { Basket }
+import ./asker { Asker }
 import ./bill { bill_of }
 import ./books { Kurus, Offer }
 import ./catalog { Catalog }
 import ./market { Market }
 import ./merge { merge_parcels }
 import ./outcome { Outcome, outcome_of }
+import ./quotes { Quotes }
 import ./reader { Reader, add_only_offers, are_distinct, count_their_pages, has_a_page_left }
-import ./repair { Asker }
 import ./rival { Rival }
 import ./rival_proof { has_a_rival }
 import ./search { Best, Search }
@@ -19,10 +20,10 @@ import ./storefront { Problem, Storefront }
 import ./supply { Supply, are_from, copies_of, have_copies, lowest_prices, wants_of }
 
 // Starts from a basket that ships. The prices of the cheapest copies are the first lower bound.
-pub fn start_search(supplies: [Supply], chosen: [Offer], take asker: Asker) -> Search {
+pub fn start_search(supplies: [Supply], chosen: [Offer], edit asker: Asker) -> Search {
   proved require chosen.size == supplies.size
   claim if succeeds { is_unstarted(result, supplies) }
-  claim if succeeds { result.quotes.adds_only_answers(old asker.quotes) }
+  claim asker.quotes.adds_only_answers(old asker.quotes)
 
   total = bill_of(chosen, edit asker.quotes).total
   picks: List<Size> = List.filled_by(supplies.size, at => {
@@ -32,31 +33,33 @@ pub fn start_search(supplies: [Supply], chosen: [Offer], take asker: Asker) -> S
   proof pays_lowest_prices(chosen, supplies, supplies.size)
 
   Search {
-    quotes: asker.quotes,
-    budget: asker.budget,
     best: Best { picks, total },
     lower_bound: supplies.sum(supply => supply.copies[0].price),
   }
 }
 
 // Looks for cheaper baskets, and returns what cut that short, if anything did.
-pub fn improve(edit search: Search, edit supplies: [Supply], edit listings: Set<Int>) -> Outcome? {
-  proved require are_distinct(wants_of(supplies))
+pub fn improve(
+  edit search: Search,
+  edit supplies: [Supply],
+  edit listings: Set<Int>,
+  edit asker: Asker,
+) -> Outcome? {
+  proved require are_distinct(wants_of(supplies)) and is_unstarted(search, supplies)
   claim before Storefront.offers(title, _) { has_a_page_left(title, old supplies) }
   claim if succeeds and result == :page_limit { supplies.any(supply => supply.has_had_its_pages()) }
   claim count_their_pages(supplies, old supplies)
-  proved require is_unstarted(search, supplies)
 
   // Time may run out at any further page, so none is asked for until a merge has run to its end.
   claim before Storefront.offers(_, _) { merge_parcels returned _ }
 
   claim if succeeds { result != :cheapest }
-  claim search.quotes.adds_only_answers(old search.quotes)
+  claim asker.quotes.adds_only_answers(old asker.quotes)
   claim every catalog: Catalog {
     if succeeds
         and catalog.gave_the_answers()
         and are_from(old supplies, catalog)
-        and (old search.quotes).is_from(catalog) {
+        and (old asker.quotes).is_from(catalog) {
       every other: Basket {
         if competes(other, supplies, catalog) { other.total >= search.lower_bound }
       }
@@ -74,8 +77,8 @@ pub fn improve(edit search: Search, edit supplies: [Supply], edit listings: Set<
   floor = search.lower_bound
   var stop: Outcome? = none
   {
-    read_and_merge(edit search, edit supplies, edit listings)
-    search_among(supplies, edit search)
+    read_and_merge(edit search, edit supplies, edit listings, edit asker)
+    search_among(supplies, edit search, edit asker)
   } catch e {
     stop = outcome_of(() => fail e)
   }
@@ -86,7 +89,12 @@ pub fn improve(edit search: Search, edit supplies: [Supply], edit listings: Set<
 
 // Reads every offer that could matter and that the page limit allows. It merges parcels before the
 // first page, and again at each pause.
-fn read_and_merge(edit search: Search, edit supplies: [Supply], edit listings: Set<Int>) {
+fn read_and_merge(
+  edit search: Search,
+  edit supplies: [Supply],
+  edit listings: Set<Int>,
+  edit asker: Asker,
+) {
   proved require are_distinct(wants_of(supplies)) and have_copies(supplies)
   claim count_their_pages(supplies, old supplies)
   claim lowest_prices(supplies) == lowest_prices(old supplies)
@@ -98,7 +106,7 @@ fn read_and_merge(edit search: Search, edit supplies: [Supply], edit listings: S
 
   claim fails Problem or add_only_offers(supplies, old supplies)
   claim search.lower_bound == old search.lower_bound and search.best.total <= old search.best.total
-  claim search.quotes.adds_only_answers(old search.quotes)
+  claim asker.quotes.adds_only_answers(old asker.quotes)
 
   // A copy is no use if its extra price is all that the first basket that ships has above the
   // lowest prices.
@@ -109,20 +117,20 @@ fn read_and_merge(edit search: Search, edit supplies: [Supply], edit listings: S
     invariant add_only_offers(supplies, old supplies)
     invariant reader.overlooks_none_of(supplies)
 
-    merge_parcels(edit search, market_of(supplies))
+    merge_parcels(edit search, market_of(supplies), edit asker)
     reader.read_until_pause(edit supplies, edit listings)
   }
 }
 
-fn search_among(supplies: [Supply], edit search: Search) {
+fn search_among(supplies: [Supply], edit search: Search, edit asker: Asker) {
   proved require search.lower_bound == lowest_prices(supplies)
-  claim if market_of(supplies) returns market { search.has_true_bound(market) }
-  claim supplies.is_empty() or is_bound_among(supplies, search) by {
-    rivals_cover_baskets(supplies, market_of(supplies), search)
+  claim if market_of(supplies) returns market { search.has_true_bound(market, asker.quotes) }
+  claim supplies.is_empty() or is_bound_among(supplies, search, asker.quotes) by {
+    rivals_cover_baskets(supplies, market_of(supplies), search, asker.quotes)
   }
 
   claim search.lower_bound <= max(old search.lower_bound, old search.best.total)
-  claim search.quotes.adds_only_answers(old search.quotes)
+  claim asker.quotes.adds_only_answers(old asker.quotes)
 
   market = market_of(supplies)
   prove every rival: Rival {
@@ -131,8 +139,8 @@ fn search_among(supplies: [Supply], edit search: Search) {
     pays_lowest_prices(rival.copies.map(each => each.offer), supplies, supplies.size)
   }
 
-  merge_parcels(edit search, market)
-  search_despite_spares(edit search, market, copies_of(supplies))
+  merge_parcels(edit search, market, edit asker)
+  search_despite_spares(edit search, market, copies_of(supplies), edit asker)
 }
 
 // The search only rules out baskets of the copies that were read. A copy that the page limit held

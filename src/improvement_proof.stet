@@ -27,30 +27,30 @@ spec fn was_all_read(other: Basket, supplies: [Supply]) -> Bool {
 }
 
 // The search's lower bound is true of the baskets whose copies have all been read.
-spec fn is_bound_among(supplies: [Supply], search: Search) -> Bool {
+spec fn is_bound_among(supplies: [Supply], search: Search, quotes: Quotes) -> Bool {
   every catalog: Catalog {
     every other: Basket {
-      if search.quotes.is_from(catalog)
-          and other.is_priced_by(catalog)
-          and was_all_read(other, supplies) {
+      if quotes.is_from(catalog) and other.is_priced_by(catalog) and was_all_read(other, supplies) {
         other.total >= search.lower_bound
       }
     }
   }
 }
 
-proof fn rivals_cover_baskets(supplies: [Supply], market: Market, search: Search) {
+proof fn rivals_cover_baskets(supplies: [Supply], market: Market, search: Search, quotes: Quotes) {
   require market.titles.size == supplies.size
   require every title, supply in supplies {
     market.titles[title].map(each => each.offer) == supply.copies
   }
 
-  claim if supplies.size > 0 and search.has_true_bound(market) { is_bound_among(supplies, search) }
+  claim if supplies.size > 0 and search.has_true_bound(market, quotes) {
+    is_bound_among(supplies, search, quotes)
+  }
 
-  if supplies.size > 0 and search.has_true_bound(market) {
+  if supplies.size > 0 and search.has_true_bound(market, quotes) {
     prove every catalog: Catalog {
       every other: Basket {
-        if search.quotes.is_from(catalog)
+        if quotes.is_from(catalog)
             and other.is_priced_by(catalog)
             and was_all_read(other, supplies) {
           other.total >= search.lower_bound
@@ -58,7 +58,7 @@ proof fn rivals_cover_baskets(supplies: [Supply], market: Market, search: Search
       }
     } by {
       chosen = other.purchases.map(bought => bought.offer)
-      has_a_rival(chosen, other.parcels, other.total, market, search.quotes, catalog)
+      has_a_rival(chosen, other.parcels, other.total, market, quotes, catalog)
     }
   }
 }

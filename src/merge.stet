@@ -3,26 +3,27 @@
 // This gives the branch and bound a lower cutoff, and gives a list that's too long for it a good
 // basket all the same. It rules nothing out, so it's free to guess.
 
+import ./asker { Asker }
 import ./bill { Bill }
 import ./market { Market, Picks }
 import ./search { Best, Search }
 
 // Makes the merge that saves the most, until none that ships saves anything.
-pub fn merge_parcels(edit search: Search, market: Market) {
+pub fn merge_parcels(edit search: Search, market: Market, edit asker: Asker) {
   claim search.lower_bound == old search.lower_bound and search.best.total <= old search.best.total
-  claim search.quotes.grows_from(old search.quotes)
+  claim asker.quotes.grows_from(old asker.quotes)
 
   loop {
     start = copy search.best
-    bill = Bill.below(Int.max_value(), market.offers(start.picks), edit search.quotes)
+    bill = Bill.below(Int.max_value(), market.offers(start.picks), edit asker.quotes)
       else panic("the best basket's total fits")
 
     for turn in reverse 0..market.seller_count {
-      search.budget.spend(market.copy_count)
+      asker.budget.spend(market.copy_count)
       picks = merged_at(turn, start.picks, bill, market) else continue
-      search.budget.spend(picks.size)
-      search.budget.check_memory(search.quotes.bytes)
-      if Bill.below(search.best.total, market.offers(picks), edit search.quotes) is some(cheaper) {
+      asker.budget.spend(picks.size)
+      asker.budget.check_memory(asker.quotes.bytes)
+      if Bill.below(search.best.total, market.offers(picks), edit asker.quotes) is some(cheaper) {
         search.best = Best { picks, total: cheaper.total }
       }
     }

@@ -7,14 +7,11 @@
 
 part repair_proof
 
+import ./asker { Asker }
 import ./books { Offer }
-import ./budget { Budget }
 import ./plan { Plan, is_among, is_decided, is_refused, parcel, parcel_from }
 import ./quotes { Quotes }
 import ./reader { Reading }
-
-// Asks sellers about parcels, within the limits that the rest of the search has to keep to as well.
-pub data Asker { quotes: Quotes, budget: Budget }
 
 // A copy, and its title's position in the list.
 data Held { title: Size, offer: Offer }
@@ -55,13 +52,13 @@ fn progress_bytes(title_count: Size) -> Int { 9 * title_count + 100 }
 // Looking up a parcel takes about as long as this many steps, whatever its size.
 const steps_per_parcel = 20
 
-fn Asker.is_accepted(edit self, copies: [Offer]) -> Bool {
-  claim @quotes.grows_from(old @quotes)
-  claim if succeeds and not result { @quotes.known.get(copies) is some(:refused) }
+fn is_accepted(copies: [Offer], edit asker: Asker) -> Bool {
+  claim asker.quotes.grows_from(old asker.quotes)
+  claim if succeeds and not result { asker.quotes.known.get(copies) is some(:refused) }
 
-  @budget.spend(steps_per_parcel + copies.size)
-  @budget.check_memory(@quotes.bytes)
-  @quotes.ask(copies) != :refused
+  asker.budget.spend(steps_per_parcel + copies.size)
+  asker.budget.check_memory(asker.quotes.bytes)
+  asker.quotes.ask(copies) != :refused
 }
 
 // Adds titles to a plan that ships. It only tries every way once there's nothing more to read.
@@ -89,7 +86,7 @@ pub fn try_copies(edit plan: Plan, copies: [List<Offer>], edit asker: Asker) {
   claim asker.quotes.adds_only_answers(old asker.quotes)
   claim plan.size == old plan.size
 
-  asker.fill(edit plan, List.filled(plan.size, true), copies)
+  fill(edit plan, List.filled(plan.size, true), copies, edit asker)
   if not plan.has(none) { return }
 
   asker.budget.spend(copies.sum(offers => offers.size))
@@ -98,7 +95,7 @@ pub fn try_copies(edit plan: Plan, copies: [List<Offer>], edit asker: Asker) {
     if plan[title] is not none { continue }
     required = List.filled_by(plan.size, at => at == title or plan[at] is not none)
     task = Task { copies, holdings, base: plan, required, max_tries: quick_tries }
-    plan = asker.solve(task) else continue
+    plan = solve(task, edit asker) else continue
   }
 }
 
@@ -115,7 +112,7 @@ fn decide_titles(edit plan: Plan, copies: [List<Offer>], edit asker: Asker) {
 
     if plan[title] is not none { continue }
     required = List.filled_by(plan.size, at => at == title or (at < title and plan[at] is not none))
-    plan = asker.solve(Task { copies, holdings, base: plan, required }) else continue
+    plan = solve(Task { copies, holdings, base: plan, required }, edit asker) else continue
   }
 }
 
@@ -132,7 +129,7 @@ fn complete_plan(plan: Plan, copies: [List<Offer>], edit asker: Asker) -> Plan? 
   }
 
   holdings = holdings_of(copies)
-  asker.solve(Task { copies, holdings, base: plan, required: List.filled(plan.size, true) })
+  solve(Task { copies, holdings, base: plan, required: List.filled(plan.size, true) }, edit asker)
 }
 
 fn holdings_of(copies: [List<Offer>]) -> Map<Int, List<Held>> {
@@ -159,19 +156,19 @@ fn holdings_of(copies: [List<Offer>]) -> Map<Int, List<Held>> {
 const parcel_sizes: List<Size?> = [2, 3, none]
 
 // Returns a plan that ships and has the required titles, or none if it finds none.
-fn Asker.solve(edit self, task: Task) -> Plan? {
+fn solve(task: Task, edit asker: Asker) -> Plan? {
   proved require are_holdings_of(task.holdings, task.copies)
-  claim @quotes.grows_from(old @quotes)
+  claim asker.quotes.grows_from(old asker.quotes)
   claim if succeeds and result is some(plan) { has_titles(plan, task.required) }
   claim if succeeds and result is none {
     every other: Plan {
-      if task.covers(other) { is_refused(other, @quotes) }
+      if task.covers(other) { is_refused(other, asker.quotes) }
     }
   }
 
   for max_books in parcel_sizes {
     var attempt = Attempt { chosen: List.filled(task.required.size, none) }
-    if @finish(Task { ..task, max_books }, edit attempt) is some(plan) { return plan }
+    if finish(Task { ..task, max_books }, edit attempt, edit asker) is some(plan) { return plan }
   }
 
   none
@@ -179,17 +176,17 @@ fn Asker.solve(edit self, task: Task) -> Plan? {
 
 // Tries each way to add parcels from other sellers to the attempt.
 // allow(may-not-terminate): Each level gives the attempt a title that it lacked.
-fn Asker.finish(edit self, task: Task, edit attempt: Attempt) -> Plan? {
-  proved require attempt.is_sound(task, @quotes)
-  claim @quotes.grows_from(old @quotes)
+fn finish(task: Task, edit attempt: Attempt, edit asker: Asker) -> Plan? {
+  proved require attempt.is_sound(task, asker.quotes)
+  claim asker.quotes.grows_from(old asker.quotes)
   claim if succeeds and result is some(plan) { has_titles(plan, task.required) }
   claim if succeeds and result is none {
     attempt.chosen == old attempt.chosen
       and attempt.sellers == old attempt.sellers
-      and are_dead(attempt.dead_ends, task, @quotes)
+      and are_dead(attempt.dead_ends, task, asker.quotes)
       and every other: Plan {
         if task.covers(other) and has_reached(other, attempt.progress()) {
-          is_refused(other, @quotes)
+          is_refused(other, asker.quotes)
         }
       }
   }
@@ -197,56 +194,59 @@ fn Asker.finish(edit self, task: Task, edit attempt: Attempt) -> Plan? {
   progress = attempt.progress()
   if attempt.dead_ends.has(progress) { return none }
 
-  title = match @guess(task, attempt) {
+  title = match guess(task, attempt, edit asker) {
     :found(plan) => return plan
     :missing(hardest) => hardest
   }
 
   for at, offer in task.copies[title] {
-    invariant @quotes.grows_from(old @quotes) and are_dead(attempt.dead_ends, task, @quotes)
+    invariant asker.quotes.grows_from(old asker.quotes)
+      and are_dead(attempt.dead_ends, task, asker.quotes)
     invariant attempt.chosen == old attempt.chosen and attempt.sellers == old attempt.sellers
     invariant every other: Plan {
       if task.covers(other)
           and has_reached(other, progress)
           and other[title] is some(theirs)
           and task.copies[title][..at].has(theirs) {
-        is_refused(other, @quotes)
+        is_refused(other, asker.quotes)
       }
     }
 
-    @budget.spend(attempt.sellers.size + 1)
+    asker.budget.spend(attempt.sellers.size + 1)
     if attempt.sellers.has(offer.seller) { continue }
     attempt.sellers.push(offer.seller)
     attempt.chosen[title] = offer
-    if @try_parcels(task, edit attempt, offer.seller, 0) is some(plan) { return plan }
+    if try_parcels(task, edit attempt, offer.seller, 0, edit asker) is some(plan) { return plan }
     attempt.chosen[title] = none
     _ = attempt.sellers.pop()
   }
 
   attempt.dead_ends.add(progress)
-  @budget.check_memory(@quotes.bytes + attempt.dead_ends.size * progress_bytes(attempt.chosen.size))
+  asker.budget.check_memory(
+    asker.quotes.bytes + attempt.dead_ends.size * progress_bytes(attempt.chosen.size)
+  )
   none
 }
 
 // Tries a seller's parcel as it is, and with each choice of its copies from `first` on.
-fn Asker.try_parcels(
-  edit self,
+fn try_parcels(
   task: Task,
   edit attempt: Attempt,
   seller: Int,
   first: Size,
+  edit asker: Asker,
 ) -> Plan? {
-  proved require attempt.is_sound(task, @quotes) and attempt.sellers.has(seller)
-  claim @quotes.grows_from(old @quotes)
+  proved require attempt.is_sound(task, asker.quotes) and attempt.sellers.has(seller)
+  claim asker.quotes.grows_from(old asker.quotes)
   claim if succeeds and result is some(plan) { has_titles(plan, task.required) }
   claim if succeeds and result is none {
     attempt.chosen == old attempt.chosen
       and attempt.sellers == old attempt.sellers
-      and are_dead(attempt.dead_ends, task, @quotes)
+      and are_dead(attempt.dead_ends, task, asker.quotes)
       and every other: Plan {
         if task.covers(other)
             and extends_parcel(other, task, attempt.chosen, attempt.sellers, seller, first) {
-          is_refused(other, @quotes)
+          is_refused(other, asker.quotes)
         }
       }
   }
@@ -254,15 +254,15 @@ fn Asker.try_parcels(
   if attempt.tries == task.max_tries { return none }
   attempt.tries += 1
   packed = parcel_from(seller, attempt.chosen)
-  if not @strands_a_title(task, attempt) and @is_accepted(packed) {
-    if @finish(task, edit attempt) is some(plan) { return plan }
+  if not strands_a_title(task, attempt, edit asker) and is_accepted(packed, edit asker) {
+    if finish(task, edit attempt, edit asker) is some(plan) { return plan }
   }
 
   prove every other: Plan {
     if task.covers(other)
         and extends_parcel(other, task, attempt.chosen, attempt.sellers, seller, first)
         and has_same_parcel(other, attempt.chosen, seller) {
-      is_refused(other, @quotes)
+      is_refused(other, asker.quotes)
     }
   } by {
     same_parcel(other, attempt.chosen, seller)
@@ -271,14 +271,15 @@ fn Asker.try_parcels(
 
   if packed.size == task.max_books { return none }
   own = task.holdings[seller]
-  @budget.spend(own.size - first)
+  asker.budget.spend(own.size - first)
   for at in first..own.size {
-    invariant @quotes.grows_from(old @quotes) and are_dead(attempt.dead_ends, task, @quotes)
+    invariant asker.quotes.grows_from(old asker.quotes)
+      and are_dead(attempt.dead_ends, task, asker.quotes)
     invariant attempt.chosen == old attempt.chosen and attempt.sellers == old attempt.sellers
     invariant every other: Plan {
       if task.covers(other)
           and extends_parcel(other, task, attempt.chosen, attempt.sellers, seller, first) {
-        is_refused(other, @quotes)
+        is_refused(other, asker.quotes)
           or (extends_parcel(other, task, attempt.chosen, attempt.sellers, seller, at)
             and not has_same_parcel(other, attempt.chosen, seller))
       }
@@ -287,7 +288,7 @@ fn Asker.try_parcels(
     held = own[at]
     if attempt.chosen[held.title] is not none { continue }
     attempt.chosen[held.title] = held.offer
-    if @try_parcels(task, edit attempt, seller, at + 1) is some(plan) { return plan }
+    if try_parcels(task, edit attempt, seller, at + 1, edit asker) is some(plan) { return plan }
     attempt.chosen[held.title] = none
   }
 
@@ -295,9 +296,9 @@ fn Asker.try_parcels(
 }
 
 // Says whether the attempt lacks a required title that only its own sellers have.
-fn Asker.strands_a_title(edit self, task: Task, attempt: Attempt) -> Bool {
+fn strands_a_title(task: Task, attempt: Attempt, edit asker: Asker) -> Bool {
   proved require attempt.chosen.size == task.required.size
-  claim identical(@quotes, old @quotes)
+  claim identical(asker.quotes, old asker.quotes)
   claim if succeeds and result {
     any title, is_required in task.required {
       is_required
@@ -307,12 +308,12 @@ fn Asker.strands_a_title(edit self, task: Task, attempt: Attempt) -> Bool {
     }
   }
 
-  @budget.spend(steps_per_parcel + task.required.size)
+  asker.budget.spend(steps_per_parcel + task.required.size)
   for title, is_required in task.required {
     if not is_required or attempt.chosen[title] is not none { continue }
     offers = task.copies[title]
     other = offers.find_where(offer => not attempt.sellers.has(offer.seller))
-    @budget.spend(((other else offers.size) + 1) * attempt.sellers.size)
+    asker.budget.spend(((other else offers.size) + 1) * attempt.sellers.size)
     if other is none { return true }
   }
 
@@ -323,9 +324,9 @@ type Guess = found(Plan) | missing(Size)
 
 // Adds to the attempt the base's parcels that it leaves whole, and fills in the rest. If required
 // titles are still missing, it names the one with the fewest copies.
-fn Asker.guess(edit self, task: Task, attempt: Attempt) -> Guess {
+fn guess(task: Task, attempt: Attempt, edit asker: Asker) -> Guess {
   proved require attempt.chosen.size == task.required.size
-  claim @quotes.grows_from(old @quotes)
+  claim asker.quotes.grows_from(old asker.quotes)
   claim if succeeds {
     match result {
       :found(plan) => has_titles(plan, task.required)
@@ -345,7 +346,7 @@ fn Asker.guess(edit self, task: Task, attempt: Attempt) -> Guess {
   }
 
   prove every title, pick in attempt.chosen { pick is none or plan[title] is not none }
-  @fill(edit plan, task.required, task.copies)
+  fill(edit plan, task.required, task.copies, edit asker)
   var hardest: Size? = none
   for title, is_required in task.required {
     invariant if hardest is some(other) {
@@ -362,12 +363,12 @@ fn Asker.guess(edit self, task: Task, attempt: Attempt) -> Guess {
 
 // Gives each required title that's missing the cheapest copy that its seller will ship, along with
 // what it already has in the plan.
-fn Asker.fill(edit self, edit plan: Plan, required: [Bool], copies: [List<Offer>]) {
-  claim @quotes.grows_from(old @quotes)
+fn fill(edit plan: Plan, required: [Bool], copies: [List<Offer>], edit asker: Asker) {
+  claim asker.quotes.grows_from(old asker.quotes)
   claim plan.size == old plan.size
   claim every title, pick in old plan { pick is none or plan[title] is not none }
 
-  @budget.spend(steps_per_parcel * plan.size)
+  asker.budget.spend(steps_per_parcel * plan.size)
   var parcels = Map<Int, List<Held>>()
   for title, pick in plan {
     if pick is some(offer) {
@@ -381,7 +382,7 @@ fn Asker.fill(edit self, edit plan: Plan, required: [Bool], copies: [List<Offer>
       edit packed = parcels.get_or_insert(offer.seller, [])
       at = packed.partition_point(held => held.title < title)
       packed.insert(at, Held { title, offer })
-      if @is_accepted(packed.map(held => held.offer)) {
+      if is_accepted(packed.map(held => held.offer), edit asker) {
         plan[title] = offer
         break
       }

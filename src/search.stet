@@ -9,8 +9,8 @@
 
 part search_proof
 
+import ./asker { Asker }
 import ./books { Kurus, Offer }
-import ./budget { Budget }
 import ./market { Market, Picks, Stock }
 import ./quotes { Quotes }
 import ./rival { Rival, bound_is_low, floors_missing, is_stocked, passing_by, starts_empty }
@@ -20,8 +20,6 @@ pub data Best { picks: Picks, total: Kurus }
 
 // A search edits this as it goes, so it's up to date whenever a limit cuts the search short.
 pub data Search {
-  quotes: Quotes,
-  budget: Budget,
   best: Best,
   // Every basket that costs less than this has been ruled out.
   lower_bound: Kurus,
@@ -56,37 +54,40 @@ const round_heights: List<Int> = [2, 4, 8, 16, 32, 48]
 // Raises the lower bound and improves the best basket, until the two meet or the bound reaches
 // `top`. `floor` is the first lower bound, so a search that's run again skips the rounds that it
 // has had.
-pub fn Search.run(edit self, market: Market, floor: Kurus, top: Kurus) {
-  claim if (old self).has_true_bound(market) { @has_true_bound(market) }
+pub fn Search.run(edit self, market: Market, floor: Kurus, top: Kurus, edit asker: Asker) {
+  claim if (old self).has_true_bound(market, old asker.quotes) {
+    @has_true_bound(market, asker.quotes)
+  }
+
   claim if succeeds { @lower_bound >= min(top, @best.total) }
   claim @lower_bound <= max(old @lower_bound, old @best.total)
   claim @best.total <= old @best.total
-  claim @quotes.grows_from(old @quotes)
+  claim asker.quotes.grows_from(old asker.quotes)
 
   for height in round_heights {
     ceiling = min(floor + (@best.total - floor) / 64 * height, top)
-    if ceiling > @lower_bound { @rule_out_below(ceiling, market) }
+    if ceiling > @lower_bound { @rule_out_below(ceiling, market, edit asker) }
   }
 
-  if @cutoff(top) > @lower_bound { @rule_out_below(@cutoff(top), market) }
+  if @cutoff(top) > @lower_bound { @rule_out_below(@cutoff(top), market, edit asker) }
 }
 
 // No basket costs less than the lower bound, whatever the parcels that haven't been quoted cost.
-pub spec fn Search.has_true_bound(self, market: Market) -> Bool {
+pub spec fn Search.has_true_bound(self, market: Market, quotes: Quotes) -> Bool {
   every rival: Rival {
-    if rival.is_from(market) { rival.is_out(@quotes, @lower_bound) }
+    if rival.is_from(market) { rival.is_out(quotes, @lower_bound) }
   }
 }
 
 // Finds the cheapest basket if it costs less than `ceiling`.
-fn Search.rule_out_below(edit self, ceiling: Kurus, market: Market) {
+fn Search.rule_out_below(edit self, ceiling: Kurus, market: Market, edit asker: Asker) {
   claim if succeeds {
-    @has_true_bound(market) and @lower_bound == min(ceiling, @best.total)
+    @has_true_bound(market, asker.quotes) and @lower_bound == min(ceiling, @best.total)
   }
 
   claim if fails { @follows(old self) }
   claim @best.total <= old @best.total
-  claim @quotes.grows_from(old @quotes)
+  claim asker.quotes.grows_from(old asker.quotes)
 
   title_count = market.titles.size
   var frontier: Frontier = Map()
@@ -102,12 +103,12 @@ fn Search.rule_out_below(edit self, ceiling: Kurus, market: Market) {
     invariant title_count == 0 or are_unfinished(frontier)
     invariant every rival: Rival {
       if rival.is_from(market) {
-        rival.is_out(@quotes, @cutoff(ceiling)) or leads_to(frontier, rival, number)
+        rival.is_out(asker.quotes, @cutoff(ceiling)) or leads_to(frontier, rival, number)
       }
     }
 
     if frontier.is_empty() { break }
-    @budget.spend(market.copy_count)
+    asker.budget.spend(market.copy_count)
     stock = market.all_stock(number)
     cutoff = @cutoff(ceiling)
 
@@ -115,14 +116,14 @@ fn Search.rule_out_below(edit self, ceiling: Kurus, market: Market) {
 
     // The last seller has the most parcels, and if it has a cap, no large one lowers the cutoff.
     // Its small ones go first, so that as few of the large ones are quoted as can be.
-    if @quotes.has_refusal and number == market.seller_count - 1 {
-      @budget.spend(frontier.size * title_count)
+    if asker.quotes.has_refusal and number == market.seller_count - 1 {
+      asker.budget.spend(frontier.size * title_count)
       frontier = fullest_first(frontier)
     }
 
     proof pruning_is_safe(stock, number)
 
-    additions = @take_turn(Turn { number, ceiling, stock, frontier })
+    additions = @take_turn(Turn { number, ceiling, stock, frontier }, edit asker)
     absorb(edit frontier, additions)
   }
 
@@ -187,13 +188,15 @@ fn bound_below(cutoff: Kurus, bought: [Bool], spent: Kurus, stock: [Stock]) -> K
 }
 
 // Returns the partial baskets that have a parcel from this seller, and that beat the frontier's.
-fn Search.take_turn(edit self, turn: Turn) -> Frontier {
+fn Search.take_turn(edit self, turn: Turn, edit asker: Asker) -> Frontier {
   claim @follows(old self)
-  claim @quotes.adds_only_answers(old @quotes)
+  claim asker.quotes.grows_from(old asker.quotes)
   claim if succeeds { are_unfinished(result) }
   claim if succeeds {
     every rival: Rival {
-      if turn.is_open_to(rival) { is_accounted_for(rival, turn, result, @quotes, @best.total) }
+      if turn.is_open_to(rival) {
+        is_accounted_for(rival, turn, result, asker.quotes, @best.total)
+      }
     }
   }
 
@@ -204,11 +207,11 @@ fn Search.take_turn(edit self, turn: Turn) -> Frontier {
     invariant every rival: Rival {
       if turn.is_open_to(rival)
           and not (rival.buys_in(turn.number) and _rest.has(rival.bought(turn.number))) {
-        is_accounted_for(rival, turn, additions, @quotes, @best.total)
+        is_accounted_for(rival, turn, additions, asker.quotes, @best.total)
       }
     }
 
-    @budget.spend(bought.size)
+    asker.budget.spend(bought.size)
 
     bound = bound_below(@cutoff(turn.ceiling), bought, partial.spent, turn.stock) else continue
     draft.bought.clear()
@@ -217,7 +220,7 @@ fn Search.take_turn(edit self, turn: Turn) -> Frontier {
     draft.picks.extend(partial.picks)
     proof opening_a_parcel(turn, draft, partial.spent, bound)
 
-    @pack(turn, edit draft, 0, partial.spent, bound, edit additions)
+    @pack(turn, edit draft, 0, partial.spent, bound, edit additions, edit asker)
   }
 
   additions
@@ -234,10 +237,11 @@ fn Search.pack(
   spent: Kurus,
   bound: Kurus,
   edit additions: Frontier,
+  edit asker: Asker,
 ) {
   require spent <= bound
   claim @follows(old self)
-  claim @quotes.adds_only_answers(old @quotes)
+  claim asker.quotes.grows_from(old asker.quotes)
   claim terminates
   claim if succeeds {
     draft.bought == old draft.bought and draft.parcel == old draft.parcel
@@ -246,9 +250,9 @@ fn Search.pack(
   claim if are_unfinished(old additions) { are_unfinished(additions) }
   claim if succeeds {
     every rival: Rival {
-      if is_accounted_for(rival, turn, old additions, old @quotes, old @best.total)
+      if is_accounted_for(rival, turn, old additions, old asker.quotes, old @best.total)
           or is_packing(rival, turn, old draft.bought, old draft.parcel, first, spent, bound) {
-        is_accounted_for(rival, turn, additions, @quotes, @best.total)
+        is_accounted_for(rival, turn, additions, asker.quotes, @best.total)
       }
     }
   }
@@ -264,28 +268,31 @@ fn Search.pack(
     title += 1
   }
 
-  @budget.spend(title - first + 1)
-  if title == turn.stock.size { return @ship(turn, draft, spent, bound, edit additions) }
+  asker.budget.spend(title - first + 1)
+  if title == turn.stock.size {
+    return @ship(turn, draft, spent, bound, edit additions, edit asker)
+  }
 
   stock = turn.stock[title]
   floor = stock.floor else panic("a title that's in stock has a price")
-  @budget.spend(stock.own.size)
+  asker.budget.spend(stock.own.size)
 
   if stock.later_floor is some(price) and price - floor < @cutoff(turn.ceiling) - bound {
-    @pack(turn, edit draft, title + 1, spent, bound + (price - floor), edit additions)
+    @pack(turn, edit draft, title + 1, spent, bound + (price - floor), edit additions, edit asker)
   }
 
   // A dearer copy is worth a try too, since it may earn free shipping or weigh less.
   for at, choice in stock.own {
     invariant @follows(old self)
+      and asker.quotes.keeps(old asker.quotes)
       and draft.bought == old draft.bought
       and draft.parcel == old draft.parcel
     invariant every rival: Rival {
-      if is_accounted_for(rival, turn, old additions, old @quotes, old @best.total)
+      if is_accounted_for(rival, turn, old additions, old asker.quotes, old @best.total)
           or (is_packing(rival, turn, old draft.bought, old draft.parcel, title, spent, bound)
             and (rival.copies[title].turn != turn.number
               or stock.own[..at].any(tried => tried.offer == rival.copies[title].offer))) {
-        is_accounted_for(rival, turn, additions, @quotes, @best.total)
+        is_accounted_for(rival, turn, additions, asker.quotes, @best.total)
       }
     }
 
@@ -295,7 +302,15 @@ fn Search.pack(
     draft.bought[title] = true
     draft.picks[title] = choice.position
     draft.parcel.push(choice.offer)
-    @pack(turn, edit draft, title + 1, spent + choice.offer.price, bound + extra, edit additions)
+    @pack(
+      turn,
+      edit draft,
+      title + 1,
+      spent + choice.offer.price,
+      bound + extra,
+      edit additions,
+      edit asker,
+    )
     _ = draft.parcel.pop()
     draft.bought[title] = false
   }
@@ -309,24 +324,25 @@ fn Search.ship(
   spent: Kurus,
   bound: Kurus,
   edit additions: Frontier,
+  edit asker: Asker,
 ) {
   require spent <= bound
   claim @follows(old self)
-  claim @quotes.adds_only_answers(old @quotes)
+  claim asker.quotes.grows_from(old asker.quotes)
   claim if are_unfinished(old additions) { are_unfinished(additions) }
   claim if succeeds {
     every rival: Rival {
-      if is_accounted_for(rival, turn, old additions, old @quotes, old @best.total)
+      if is_accounted_for(rival, turn, old additions, old asker.quotes, old @best.total)
           or is_packing(rival, turn, draft.bought, draft.parcel, turn.stock.size, spent, bound) {
-        is_accounted_for(rival, turn, additions, @quotes, @best.total)
+        is_accounted_for(rival, turn, additions, asker.quotes, @best.total)
       }
     }
   }
 
   // A quote that finishes a basket is never wasted: the best is then at least as cheap.
   claim if not draft.bought.has(false)
-      and not (old @quotes).known.has(draft.parcel)
-      and @quotes.known.get(draft.parcel) is some(:fee(fee)) {
+      and not (old asker.quotes).known.has(draft.parcel)
+      and asker.quotes.known.get(draft.parcel) is some(:fee(fee)) {
     @best.total <= spent + fee
   }
 
@@ -338,7 +354,7 @@ fn Search.ship(
 
   // With no parcel, the draft is already in the frontier.
   if draft.parcel.is_empty() { return }
-  @budget.spend(draft.bought.size)
+  asker.budget.spend(draft.bought.size)
 
   // This round needs the draft only if its shipping is less than this.
   var allowance = @cutoff(turn.ceiling) - bound
@@ -348,8 +364,8 @@ fn Search.ship(
 
   if allowance <= 0 { return }
   partial_count = turn.frontier.size + additions.size
-  @budget.check_memory(@quotes.bytes + partial_count * partial_bytes(draft.bought.size))
-  :fee(shipping) = @quotes.ask(draft.parcel) else return
+  asker.budget.check_memory(asker.quotes.bytes + partial_count * partial_bytes(draft.bought.size))
+  :fee(shipping) = asker.quotes.ask(draft.parcel) else return
 
   if draft.bought.has(false) {
     if shipping >= allowance { return }

@@ -12,11 +12,9 @@ spec fn can_finish_below(cutoff: Int, bought: [Bool], spent: Int, stock: [Stock]
     and every title, is_bought in bought { is_bought or stock[title].floor is not none }
 }
 
-// A search only adds quotes and finds cheaper baskets, until a round ends.
+// A search only finds cheaper baskets, until a round ends.
 spec fn Search.follows(self, earlier: Search) -> Bool {
-  @quotes.keeps(earlier.quotes)
-    and @best.total <= earlier.best.total
-    and @lower_bound == earlier.lower_bound
+  @best.total <= earlier.best.total and @lower_bound == earlier.lower_bound
 }
 
 spec fn are_unfinished(frontier: Frontier) -> Bool {

@@ -7,12 +7,13 @@
 // spares, and then goes on with what quotes are left. No parcel is quoted twice, so starting again
 // only costs steps.
 
+import ./asker { Asker }
 import ./books { Kurus, Offer }
 import ./budget { LimitReached }
 import ./market { Market }
 import ./plan { Plan, is_decided }
 import ./reader { Reading }
-import ./repair { Asker, place_titles }
+import ./repair { place_titles }
 import ./search { Best, Search }
 
 // Takes each title's copies, cheapest first.
@@ -54,23 +55,31 @@ pub fn place_despite_spares(
 
 // Raises the lower bound and improves the best basket, until the two meet. The market is of
 // `copies`.
-pub fn search_despite_spares(edit search: Search, market: Market, copies: [List<Offer>]) {
-  claim if (old search).has_true_bound(market) { search.has_true_bound(market) }
+pub fn search_despite_spares(
+  edit search: Search,
+  market: Market,
+  copies: [List<Offer>],
+  edit asker: Asker,
+) {
+  claim if (old search).has_true_bound(market, old asker.quotes) {
+    search.has_true_bound(market, asker.quotes)
+  }
+
   claim if succeeds { search.lower_bound >= search.best.total }
   claim search.lower_bound <= max(old search.lower_bound, old search.best.total)
-  claim search.quotes.adds_only_answers(old search.quotes)
+  claim asker.quotes.adds_only_answers(old asker.quotes)
 
   floor = search.lower_bound
   first_total = search.best.total
   smaller = without_spares(copies)
-  search.quotes.is_rationed = smaller != copies
-  search.run(market, floor, search.best.total) catch LimitReached(:quotes) {
-    search.quotes.go_past_ration()
-    search_smaller_shop(edit search, market, Market.new(smaller), floor, first_total)
-    search.run(market, floor, search.best.total)
+  asker.quotes.is_rationed = smaller != copies
+  search.run(market, floor, search.best.total, edit asker) catch LimitReached(:quotes) {
+    asker.quotes.go_past_ration()
+    search_smaller_shop(edit search, market, Market.new(smaller), floor, first_total, edit asker)
+    search.run(market, floor, search.best.total, edit asker)
   }
 
-  search.quotes.is_rationed = false
+  asker.quotes.is_rationed = false
 }
 
 // Keeps the smaller market's cheapest basket if it's better than the best. That rules out nothing
@@ -81,15 +90,16 @@ fn search_smaller_shop(
   smaller: Market,
   floor: Kurus,
   first_total: Kurus,
+  edit asker: Asker,
 ) {
   claim search.lower_bound == old search.lower_bound and search.best.total <= old search.best.total
-  claim search.quotes.grows_from(old search.quotes)
+  claim asker.quotes.grows_from(old asker.quotes)
 
   // It starts where the whole search did, so that its rounds are those that the smaller shop would
   // have had by itself, and take as few quotes.
   best = replace(edit search.best, Best { picks: [], total: first_total })
   lower_bound = replace(edit search.lower_bound, floor)
-  search.run(smaller, floor, best.total) catch e {
+  search.run(smaller, floor, best.total, edit asker) catch e {
     go_back(edit search, market, smaller, best, lower_bound)
     fail e
   }

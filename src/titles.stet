@@ -3,25 +3,21 @@
 part titles_proof
 
 import /basket { was_refused }
+import ./asker { Asker }
 import ./books { Kurus, Offer, Want }
-import ./budget { Budget, Limits }
 import ./catalog { Catalog }
 import ./outcome { Stopped, outcome_of }
 import ./plan { Plan, is_decided, outranks_at, ships }
 import ./quotes { Quotes }
 import ./reader { Reader, add_only_offers, are_distinct, count_their_pages }
-import ./repair { Asker, try_copies }
+import ./repair { try_copies }
 import ./spares { place_despite_spares }
 import ./storefront { Problem, Storefront }
 import ./supply { Supply, are_from, copies_of, wants_of }
 
 // Returns a basket that ships, with just the titles that are kept.
-pub fn choose_titles(
-  edit supplies: [Supply],
-  edit listings: Set<Int>,
-  limits: Limits,
-) -> (Plan, Asker) {
-  proved require are_distinct(wants_of(supplies))
+pub fn choose_titles(edit supplies: [Supply], edit listings: Set<Int>, edit asker: Asker) -> Plan {
+  proved require are_distinct(wants_of(supplies)) and asker.quotes.known.is_empty()
   claim if fails Stopped { reason: :page_limit, .. } {
     supplies.any(supply => supply.has_had_its_pages())
   }
@@ -34,27 +30,23 @@ pub fn choose_titles(
   }
 
   claim count_their_pages(supplies, old supplies)
-  claim if succeeds { result.0.size == supplies.size }
+  claim if succeeds { result.size == supplies.size }
   claim every catalog: Catalog {
-    if succeeds and catalog.gave_the_quotes() { result.1.quotes.is_from(catalog) }
+    if succeeds and catalog.gave_the_quotes() { asker.quotes.is_from(catalog) }
   }
 
   claim every catalog: Catalog {
     if succeeds and catalog.gave_the_offers() and are_from(old supplies, catalog) {
       are_from(supplies, catalog)
-        and (not catalog.gave_the_quotes() or is_never_outranked(result.0, supplies, catalog))
+        and (not catalog.gave_the_quotes() or is_never_outranked(result, supplies, catalog))
     }
   }
 
-  quotes = Quotes.new(max(limits.max_quotes, supplies.size))
-  var asker = Asker { quotes, budget: Budget.new(limits) }
   found = find_plan(edit supplies, edit listings, edit asker) catch e {
     fail Stopped { reason: outcome_of(() => fail e), titles: only_refused(supplies, asker.quotes) }
   }
 
-  plan = found
-    else fail Stopped { reason: :page_limit, titles: only_refused(supplies, asker.quotes) }
-  (plan, asker)
+  found else fail Stopped { reason: :page_limit, titles: only_refused(supplies, asker.quotes) }
 }
 
 // Reads on until a basket of all the titles ships, and tries the copies that it has at each pause.
