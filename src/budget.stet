@@ -18,7 +18,8 @@ pub data Limits {
   max_pages: Size = 0,
 }
 
-pub type LimitReached = quotes | steps | memory
+// The first three are the caller's limits. A ration only breaks off one piece of work.
+pub type LimitReached = quotes | steps | memory | ration
 
 // This is about a millisecond of work.
 const steps_between_time_checks = 200_000

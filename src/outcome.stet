@@ -27,6 +27,7 @@ pub fn outcome_of(failure: fn() -> never fails LimitReached | Trouble | Problem)
       LimitReached(:quotes) => :quote_limit
       LimitReached(:steps) => :step_limit
       LimitReached(:memory) => :memory_limit
+      LimitReached(:ration) => panic("Asker.within_ration catches this")
       Trouble(:out_of_time) => :out_of_time
       Trouble(:broken) => fail Trouble.broken
       Problem(problem) => fail problem

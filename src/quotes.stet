@@ -1,7 +1,7 @@
 // Remembers shipping quotes, so that the storefront is asked about each parcel only once.
 
 import ./books { Offer }
-import ./budget { LimitReached, default_max_quotes }
+import ./budget { LimitReached }
 import ./catalog { Catalog }
 import ./storefront { Quote, Storefront }
 
@@ -12,18 +12,14 @@ pub type Quotes {
   // An estimate of the memory that the known quotes take.
   pub readonly bytes: Size = 0,
   pub readonly has_refusal: Bool = false,
-  // While this is set, the limit is no more than `ration`.
-  pub is_rationed: Bool = false,
 }
-
-// This leaves the smaller shop of spares.stet half the default quotes, and some to spare. It's the
-// same under any limit, so a higher limit only adds questions, and never gives a dearer basket.
-const ration = default_max_quotes * 2 / 5
 
 const bytes_per_quote = 64
 const bytes_per_copy = 48
 
 pub fn Quotes.new(max_count: Size) -> Quotes { Quotes { known: Map(), max_count } }
+
+pub fn Quotes.are_used_up(self) -> Bool { @known.size >= @max_count }
 
 // Returns the quote for one seller's parcel. List its copies in the order of the buyer's titles.
 pub fn Quotes.ask(edit self, copies: [Offer]) -> Quote {
@@ -42,21 +38,13 @@ pub fn Quotes.ask(edit self, copies: [Offer]) -> Quote {
   claim every other, _ in @known { other == copies or (old @known).has(other) }
 
   if @known.get(copies) is some(quote) { return quote }
-  if @known.size >= @max_count or (@is_rationed and @known.size >= ration) {
-    fail LimitReached.quotes
-  }
+  if @are_used_up() { fail LimitReached.quotes }
 
   quote = Storefront.quote(copies[0].seller, copies)
   @known[copies] = quote
   if quote == :refused { @has_refusal = true }
   @bytes += bytes_per_quote + bytes_per_copy * copies.size
   quote
-}
-
-// Call this when `ask` has reached its limit. It fails again unless that was only the ration.
-pub fn Quotes.go_past_ration(edit self) fails LimitReached {
-  @is_rationed = false
-  if @known.size >= @max_count { fail :quotes }
 }
 
 pub spec fn Quotes.keeps(self, earlier: Quotes) -> Bool {

@@ -58,7 +58,7 @@ fn is_accepted(copies: [Offer], edit asker: Asker) -> Bool {
 
   asker.budget.spend(steps_per_parcel + copies.size)
   asker.budget.check_memory(asker.quotes.bytes)
-  asker.quotes.ask(copies) != :refused
+  asker.ask(copies) != :refused
 }
 
 // Adds titles to a plan that ships. It only tries every way once there's nothing more to read.

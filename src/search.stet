@@ -365,7 +365,7 @@ fn Search.ship(
   if allowance <= 0 { return }
   partial_count = turn.frontier.size + additions.size
   asker.budget.check_memory(asker.quotes.bytes + partial_count * partial_bytes(draft.bought.size))
-  :fee(shipping) = asker.quotes.ask(draft.parcel) else return
+  :fee(shipping) = asker.ask(draft.parcel) else return
 
   if draft.bought.has(false) {
     if shipping >= allowance { return }

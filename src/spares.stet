@@ -9,12 +9,21 @@
 
 import ./asker { Asker }
 import ./books { Kurus, Offer }
-import ./budget { LimitReached }
+import ./budget { default_max_quotes }
 import ./market { Market }
 import ./plan { Plan, is_decided }
 import ./reader { Reading }
 import ./repair { place_titles }
 import ./search { Best, Search }
+
+// This leaves the smaller shop half the default quotes, and some more. It's the same under any
+// limit, so a higher limit only adds questions, and never gives a dearer basket.
+const ration = default_max_quotes * 2 / 5
+
+// With no spares, there's no smaller shop to save quotes for.
+fn ration_for(copies: [List<Offer>], smaller: [List<Offer>]) -> Size? {
+  if smaller == copies { none } else { ration }
+}
 
 // Takes each title's copies, cheapest first.
 fn without_spares(copies: [List<Offer>]) -> List<List<Offer>> {
@@ -29,7 +38,9 @@ fn without_spares(copies: [List<Offer>]) -> List<List<Offer>> {
   })
 }
 
-// Does what `place_titles` does.
+// Adds titles to a plan that ships. A seller may refuse every mix of its spares, so at the ration
+// this looks for room in the smaller shop. That rules nothing out, and no title is given up until
+// the spares have been tried too.
 pub fn place_despite_spares(
   edit plan: Plan,
   copies: [List<Offer>],
@@ -41,16 +52,15 @@ pub fn place_despite_spares(
   claim if succeeds and reading == :ended { is_decided(plan, plan.size, copies, asker.quotes) }
 
   smaller = without_spares(copies)
-  asker.quotes.is_rationed = smaller != copies
-  place_titles(edit plan, copies, reading, edit asker) catch LimitReached(:quotes) {
-    asker.quotes.go_past_ration()
-    place_titles(edit plan, smaller, reading, edit asker)
+  is_done = asker.within_ration(ration_for(copies, smaller), (edit rationed) => {
+    place_titles(edit plan, copies, reading, edit rationed)
+  })
 
-    // While there are pages to come, those are tried before any more spares are.
-    if reading != :goes_on { place_titles(edit plan, copies, reading, edit asker) }
-  }
+  if is_done { return }
+  place_titles(edit plan, smaller, reading, edit asker)
 
-  asker.quotes.is_rationed = false
+  // While there are pages to come, those are tried before any more spares are.
+  if reading != :goes_on { place_titles(edit plan, copies, reading, edit asker) }
 }
 
 // Raises the lower bound and improves the best basket, until the two meet. The market is of
@@ -72,14 +82,13 @@ pub fn search_despite_spares(
   floor = search.lower_bound
   first_total = search.best.total
   smaller = without_spares(copies)
-  asker.quotes.is_rationed = smaller != copies
-  search.run(market, floor, search.best.total, edit asker) catch LimitReached(:quotes) {
-    asker.quotes.go_past_ration()
-    search_smaller_shop(edit search, market, Market.new(smaller), floor, first_total, edit asker)
-    search.run(market, floor, search.best.total, edit asker)
-  }
+  is_done = asker.within_ration(ration_for(copies, smaller), (edit rationed) => {
+    search.run(market, floor, search.best.total, edit rationed)
+  })
 
-  asker.quotes.is_rationed = false
+  if is_done { return }
+  search_smaller_shop(edit search, market, Market.new(smaller), floor, first_total, edit asker)
+  search.run(market, floor, search.best.total, edit asker)
 }
 
 // Keeps the smaller market's cheapest basket if it's better than the best. That rules out nothing
