@@ -12,7 +12,7 @@ import ./src/outcome { Outcome, Stopped }
 import ./src/plan { Plan, ships }
 import ./src/reader { are_distinct, find_supplies }
 import ./src/storefront { Problem, Storefront, Trouble }
-import ./src/supply { Supply, pages_of, wants_of }
+import ./src/supply { Supply, pages_of, wants_of, were_read }
 import ./src/titles { are_split, choose_titles, is_never_outranked, keep_titles }
 
 // So every page is either one that the first basket needs, or comes under the claims of `find_plan`
@@ -230,7 +230,7 @@ export fn find(wants: [Want], limits: Limits = Limits {}) -> Basket
     }
   }
 
-  purchases = purchases_of(supplies, search.best.picks)
+  purchases = purchases_of(supplies, search.best.copies)
   prove every title: Text {
     purchases.count(bought => bought.title == title)
       == kept.count(supply => supply.want.title == title)
@@ -280,13 +280,14 @@ fn check_wants(wants: [Want]) {
   }
 }
 
-fn purchases_of(supplies: [Supply], picks: [Size]) -> List<Purchase> {
+fn purchases_of(supplies: [Supply], chosen: [Offer]) -> List<Purchase> {
+  proved require were_read(chosen, supplies)
   claim result.size == supplies.size
   claim every at, bought in result {
     bought.title == supplies[at].want.title and supplies[at].copies.has(bought.offer)
   }
 
   List.filled_by(supplies.size, at => {
-    Purchase { title: supplies[at].want.title, offer: supplies[at].copies[picks[at]] }
+    Purchase { title: supplies[at].want.title, offer: chosen[at] }
   })
 }

@@ -17,7 +17,7 @@ import ./rival_proof { has_a_rival }
 import ./search { Best, Search }
 import ./spares { search_despite_spares }
 import ./storefront { Problem, Storefront }
-import ./supply { Supply, are_from, copies_of, have_copies, lowest_prices, wants_of }
+import ./supply { Supply, are_from, copies_of, lowest_prices, wants_of, were_read }
 
 // Starts from a basket that ships. The prices of the cheapest copies are the first lower bound.
 pub fn start_search(supplies: [Supply], chosen: [Offer], edit asker: Asker) -> Search {
@@ -26,14 +26,16 @@ pub fn start_search(supplies: [Supply], chosen: [Offer], edit asker: Asker) -> S
   claim asker.quotes.adds_only_answers(old asker.quotes)
 
   total = bill_of(chosen, edit asker.quotes).total
-  picks: List<Size> = List.filled_by(supplies.size, at => {
-    supplies[at].copies.find(chosen[at]) else panic("a plan has only copies that were read")
-  })
+  for at, offer in chosen {
+    invariant every done in 0..at { supplies[done].copies.has(chosen[done]) }
+
+    if not supplies[at].copies.has(offer) { panic("a plan has only copies that were read") }
+  }
 
   proof pays_lowest_prices(chosen, supplies, supplies.size)
 
   Search {
-    best: Best { picks, total },
+    best: Best { copies: chosen, total },
     lower_bound: supplies.sum(supply => supply.copies[0].price),
   }
 }
@@ -53,7 +55,10 @@ pub fn improve(
   // Time may run out at any further page, so none is asked for until a merge has run to its end.
   claim before Storefront.offers(_, _) { merge_parcels returned _ }
 
-  claim if succeeds { result != :cheapest }
+  claim if succeeds {
+    result != :cheapest and were_read(search.best.copies, supplies)
+  }
+
   claim asker.quotes.adds_only_answers(old asker.quotes)
   claim every catalog: Catalog {
     if succeeds
@@ -95,7 +100,8 @@ fn read_and_merge(
   edit listings: Set<Int>,
   edit asker: Asker,
 ) {
-  proved require are_distinct(wants_of(supplies)) and have_copies(supplies)
+  proved require are_distinct(wants_of(supplies)) and were_read(search.best.copies, supplies)
+  claim were_read(search.best.copies, supplies)
   claim count_their_pages(supplies, old supplies)
   claim lowest_prices(supplies) == lowest_prices(old supplies)
   claim if succeeds {
@@ -115,7 +121,7 @@ fn read_and_merge(
   while reader.reading(supplies) == :goes_on {
     invariant count_their_pages(supplies, old supplies)
     invariant add_only_offers(supplies, old supplies)
-    invariant reader.overlooks_none_of(supplies)
+    invariant reader.overlooks_none_of(supplies) and were_read(search.best.copies, supplies)
 
     merge_parcels(edit search, market_of(supplies), edit asker)
     reader.read_until_pause(edit supplies, edit listings)
@@ -124,6 +130,7 @@ fn read_and_merge(
 
 fn search_among(supplies: [Supply], edit search: Search, edit asker: Asker) {
   proved require search.lower_bound == lowest_prices(supplies)
+  claim if were_read(old search.best.copies, supplies) { were_read(search.best.copies, supplies) }
   claim if market_of(supplies) returns market { search.has_true_bound(market, asker.quotes) }
   claim supplies.is_empty() or is_bound_among(supplies, search, asker.quotes) by {
     rivals_cover_baskets(supplies, market_of(supplies), search, asker.quotes)

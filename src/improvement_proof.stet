@@ -8,7 +8,7 @@ part of improvement
 
 // Only prices have ruled anything out, and an empty list costs nothing.
 spec fn is_unstarted(search: Search, supplies: [Supply]) -> Bool {
-  have_copies(supplies)
+  were_read(search.best.copies, supplies)
     and search.lower_bound == lowest_prices(supplies)
     and search.lower_bound <= search.best.total
     and (supplies.size > 0 or search.best.total == 0)

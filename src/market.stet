@@ -31,8 +31,7 @@ pub type Market {
 
 // Takes each title's copies, cheapest first.
 pub fn Market.new(copies: [List<Offer>]) -> Market {
-  claim result.titles.size == copies.size
-  claim every title, offers in copies { result.titles[title].map(each => each.offer) == offers }
+  claim result.is_of(copies)
 
   var counts = Map<Int, Int>()
   for offers in copies {
@@ -55,7 +54,20 @@ pub fn Market.new(copies: [List<Offer>]) -> Market {
   Market { titles, seller_count: sellers.size, copy_count: copies.sum(offers => offers.size) }
 }
 
+pub spec fn Market.is_of(self, copies: [List<Offer>]) -> Bool {
+  @titles.size == copies.size
+    and every title, offers in copies { @titles[title].map(each => each.offer) == offers }
+}
+
+// There's one of these for each title, and it's among that title's candidates.
+pub spec fn Market.sells(self, offers: [Offer]) -> Bool {
+  offers.size == @titles.size
+    and every title, offer in offers { @titles[title].any(each => each.offer == offer) }
+}
+
 pub fn Market.offers(self, picks: [Size]) -> List<Offer> {
+  claim @sells(result)
+
   List.filled_by(@titles.size, title => @titles[title][picks[title]].offer)
 }
 

@@ -10,21 +10,24 @@ import ./search { Best, Search }
 
 // Makes the merge that saves the most, until none that ships saves anything.
 pub fn merge_parcels(edit search: Search, market: Market, edit asker: Asker) {
-  claim search.lower_bound == old search.lower_bound and search.best.total <= old search.best.total
+  claim search.lower_bound == old search.lower_bound
+    and search.best.follows(old search.best, market)
   claim asker.quotes.grows_from(old asker.quotes)
 
   loop {
     start = copy search.best
-    bill = Bill.below(Int.max_value(), market.offers(start.picks), edit asker.quotes)
+    start_picks = market.picks(start.copies)
+    bill = Bill.below(Int.max_value(), start.copies, edit asker.quotes)
       else panic("the best basket's total fits")
 
     for turn in reverse 0..market.seller_count {
       asker.budget.spend(market.copy_count)
-      picks = merged_at(turn, start.picks, bill, market) else continue
+      picks = merged_at(turn, start_picks, bill, market) else continue
       asker.budget.spend(picks.size)
       asker.budget.check_memory(asker.quotes.bytes)
-      if Bill.below(search.best.total, market.offers(picks), edit asker.quotes) is some(cheaper) {
-        search.best = Best { picks, total: cheaper.total }
+      copies = market.offers(picks)
+      if Bill.below(search.best.total, copies, edit asker.quotes) is some(cheaper) {
+        search.best = Best { copies, total: cheaper.total }
       }
     }
 

@@ -148,6 +148,7 @@ pub fn Reader.read_until_pause(edit self, edit supplies: [Supply], edit listings
   claim @goal == old @goal
   claim if succeeds { @overlooks_none_of(supplies) }
   claim count_their_pages(supplies, old supplies)
+  claim every at, supply in supplies { (old supplies)[at].copies.is_prefix_of(supply.copies) }
   claim if have_copies(old supplies) {
     have_copies(supplies) and lowest_prices(supplies) == lowest_prices(old supplies)
   }

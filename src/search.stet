@@ -15,8 +15,18 @@ import ./market { Market, Picks, Stock }
 import ./quotes { Quotes }
 import ./rival { Rival, bound_is_low, floors_missing, is_stocked, passing_by, starts_empty }
 
-// The cheapest whole basket so far.
-pub data Best { picks: Picks, total: Kurus }
+// The cheapest whole basket so far. It holds the copies themselves, so it means the same in any
+// market.
+pub data Best { copies: List<Offer>, total: Kurus }
+
+pub fn Best.keep_cheaper(edit self, other: Best) {
+  if other.total < @total { self = other }
+}
+
+// It's still the earlier basket, or it's a cheaper one from this market.
+pub spec fn Best.follows(self, earlier: Best, market: Market) -> Bool {
+  self == earlier or (@total < earlier.total and market.sells(@copies))
+}
 
 // A search edits this as it goes, so it's up to date whenever a limit cuts the search short.
 pub data Search {
@@ -36,6 +46,7 @@ type Frontier = Map<Bought, Partial>
 
 // What stays fixed during one seller's turn.
 data Turn {
+  market: read Market,
   number: Size,
   ceiling: Kurus,
   stock: List<Stock>,
@@ -61,7 +72,7 @@ pub fn Search.run(edit self, market: Market, floor: Kurus, top: Kurus, edit aske
 
   claim if succeeds { @lower_bound >= min(top, @best.total) }
   claim @lower_bound <= max(old @lower_bound, old @best.total)
-  claim @best.total <= old @best.total
+  claim @best.follows(old @best, market)
   claim asker.quotes.grows_from(old asker.quotes)
 
   for height in round_heights {
@@ -85,8 +96,8 @@ fn Search.rule_out_below(edit self, ceiling: Kurus, market: Market, edit asker: 
     @has_true_bound(market, asker.quotes) and @lower_bound == min(ceiling, @best.total)
   }
 
-  claim if fails { @follows(old self) }
-  claim @best.total <= old @best.total
+  claim if fails { @follows(old self, market) }
+  claim @best.follows(old @best, market)
   claim asker.quotes.grows_from(old asker.quotes)
 
   title_count = market.titles.size
@@ -123,7 +134,7 @@ fn Search.rule_out_below(edit self, ceiling: Kurus, market: Market, edit asker: 
 
     proof pruning_is_safe(stock, number)
 
-    additions = @take_turn(Turn { number, ceiling, stock, frontier }, edit asker)
+    additions = @take_turn(Turn { market, number, ceiling, stock, frontier }, edit asker)
     absorb(edit frontier, additions)
   }
 
@@ -189,7 +200,7 @@ fn bound_below(cutoff: Kurus, bought: [Bool], spent: Kurus, stock: [Stock]) -> K
 
 // Returns the partial baskets that have a parcel from this seller, and that beat the frontier's.
 fn Search.take_turn(edit self, turn: Turn, edit asker: Asker) -> Frontier {
-  claim @follows(old self)
+  claim @follows(old self, turn.market)
   claim asker.quotes.grows_from(old asker.quotes)
   claim if succeeds { are_unfinished(result) }
   claim if succeeds {
@@ -240,7 +251,7 @@ fn Search.pack(
   edit asker: Asker,
 ) {
   require spent <= bound
-  claim @follows(old self)
+  claim @follows(old self, turn.market)
   claim asker.quotes.grows_from(old asker.quotes)
   claim terminates
   claim if succeeds {
@@ -283,7 +294,7 @@ fn Search.pack(
 
   // A dearer copy is worth a try too, since it may earn free shipping or weigh less.
   for at, choice in stock.own {
-    invariant @follows(old self)
+    invariant @follows(old self, turn.market)
       and asker.quotes.keeps(old asker.quotes)
       and draft.bought == old draft.bought
       and draft.parcel == old draft.parcel
@@ -327,7 +338,7 @@ fn Search.ship(
   edit asker: Asker,
 ) {
   require spent <= bound
-  claim @follows(old self)
+  claim @follows(old self, turn.market)
   claim asker.quotes.grows_from(old asker.quotes)
   claim if are_unfinished(old additions) { are_unfinished(additions) }
   claim if succeeds {
@@ -372,7 +383,7 @@ fn Search.ship(
     additions[draft.bought] = Partial { picks: draft.picks, spent: spent + shipping }
   } else if shipping < @best.total - spent {
     // It's kept even above the ceiling, since the search may be stopped before a later round.
-    @best = Best { picks: draft.picks, total: spent + shipping }
+    @best = Best { copies: turn.market.offers(draft.picks), total: spent + shipping }
   }
 }
 

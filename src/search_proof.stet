@@ -13,8 +13,8 @@ spec fn can_finish_below(cutoff: Int, bought: [Bool], spent: Int, stock: [Stock]
 }
 
 // A search only finds cheaper baskets, until a round ends.
-spec fn Search.follows(self, earlier: Search) -> Bool {
-  @best.total <= earlier.best.total and @lower_bound == earlier.lower_bound
+spec fn Search.follows(self, earlier: Search, market: Market) -> Bool {
+  @best.follows(earlier.best, market) and @lower_bound == earlier.lower_bound
 }
 
 spec fn are_unfinished(frontier: Frontier) -> Bool {

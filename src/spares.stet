@@ -8,7 +8,7 @@
 // only costs steps.
 
 import ./asker { Asker }
-import ./books { Kurus, Offer }
+import ./books { Offer }
 import ./budget { default_max_quotes }
 import ./market { Market }
 import ./plan { Plan, is_decided }
@@ -27,6 +27,11 @@ fn ration_for(copies: [List<Offer>], smaller: [List<Offer>]) -> Size? {
 
 // Takes each title's copies, cheapest first.
 fn without_spares(copies: [List<Offer>]) -> List<List<Offer>> {
+  claim result.size == copies.size
+  claim every title, kept in result {
+    every offer in kept { copies[title].has(offer) }
+  }
+
   copies.map(offers => {
     var sellers = Set<Int>(), cheapest = List<Offer>()
     for offer in offers {
@@ -63,66 +68,47 @@ pub fn place_despite_spares(
   if reading != :goes_on { place_titles(edit plan, copies, reading, edit asker) }
 }
 
-// Raises the lower bound and improves the best basket, until the two meet. The market is of
-// `copies`.
+// Raises the lower bound and improves the best basket, until the two meet. At the ration, this
+// looks for a cheaper basket in the smaller shop before it goes on.
 pub fn search_despite_spares(
   edit search: Search,
   market: Market,
   copies: [List<Offer>],
   edit asker: Asker,
 ) {
+  proved require market.is_of(copies)
   claim if (old search).has_true_bound(market, old asker.quotes) {
     search.has_true_bound(market, asker.quotes)
   }
 
+  claim search.best.follows(old search.best, market)
   claim if succeeds { search.lower_bound >= search.best.total }
   claim search.lower_bound <= max(old search.lower_bound, old search.best.total)
   claim asker.quotes.adds_only_answers(old asker.quotes)
 
-  floor = search.lower_bound
-  first_total = search.best.total
+  start = copy search
   smaller = without_spares(copies)
   is_done = asker.within_ration(ration_for(copies, smaller), (edit rationed) => {
-    search.run(market, floor, search.best.total, edit rationed)
+    search.run(market, start.lower_bound, search.best.total, edit rationed)
   })
 
   if is_done { return }
-  search_smaller_shop(edit search, market, Market.new(smaller), floor, first_total, edit asker)
-  search.run(market, floor, search.best.total, edit asker)
+  search_smaller_shop(edit search.best, start, Market.new(smaller), edit asker)
+  search.run(market, start.lower_bound, search.best.total, edit asker)
 }
 
-// Keeps the smaller market's cheapest basket if it's better than the best. That rules out nothing
-// in the whole market.
-fn search_smaller_shop(
-  edit search: Search,
-  market: Market,
-  smaller: Market,
-  floor: Kurus,
-  first_total: Kurus,
-  edit asker: Asker,
-) {
-  claim search.lower_bound == old search.lower_bound and search.best.total <= old search.best.total
+// The smaller shop gets a search of its own, since its bound says nothing about the whole shop.
+// That begins where the whole search did, so that its rounds are those that the smaller shop would
+// have had by itself, and take as few quotes.
+fn search_smaller_shop(edit best: Best, take search: Search, market: Market, edit asker: Asker) {
+  proved require best.total <= search.best.total
+  claim best.follows(old best, market)
   claim asker.quotes.grows_from(old asker.quotes)
 
-  // It starts where the whole search did, so that its rounds are those that the smaller shop would
-  // have had by itself, and take as few quotes.
-  best = replace(edit search.best, Best { picks: [], total: first_total })
-  lower_bound = replace(edit search.lower_bound, floor)
-  search.run(smaller, floor, best.total, edit asker) catch e {
-    go_back(edit search, market, smaller, best, lower_bound)
+  search.run(market, search.lower_bound, best.total, edit asker) catch e {
+    best.keep_cheaper(search.best)
     fail e
   }
 
-  go_back(edit search, market, smaller, best, lower_bound)
-}
-
-// Turns a search of the smaller market back into that of the whole one, which had this best basket
-// and this bound.
-fn go_back(edit search: Search, market: Market, smaller: Market, best: Best, lower_bound: Kurus) {
-  search.lower_bound = lower_bound
-  if search.best.total < best.total {
-    search.best.picks = market.picks(smaller.offers(search.best.picks))
-  } else {
-    search.best = best
-  }
+  best.keep_cheaper(search.best)
 }

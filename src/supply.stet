@@ -92,7 +92,6 @@ pub fn Supply.needs_page(self, extra: Int) -> Bool {
 
 pub fn Supply.has_had_its_pages(self) -> Bool { 0 < @max_pages <= @pages_asked }
 
-// It only adds copies at the end, so a basket's picks still mean the same afterward.
 pub fn Supply.read_page(edit self, edit listings: Set<Int>) {
   proved require not @has_had_its_pages()
   claim @max_pages == old @max_pages and @pages_asked == old @pages_asked + 1
@@ -127,6 +126,11 @@ pub spec fn wants_of(supplies: [Supply]) -> [Want] { supplies.map(supply => supp
 
 pub spec fn have_copies(supplies: [Supply]) -> Bool {
   every supply in supplies { supply.copies.size > 0 }
+}
+
+// There's one of these for each supply, and it's among that supply's copies.
+pub spec fn were_read(chosen: [Offer], supplies: [Supply]) -> Bool {
+  chosen.size == supplies.size and every at, supply in supplies { supply.copies.has(chosen[at]) }
 }
 
 pub spec fn lowest_prices(supplies: [Supply]) -> Int {
