@@ -30,12 +30,4 @@ pub fn Asker.within_ration(
   true
 }
 
-// Returns a parcel's quote, as `Quotes.ask` does, but keeps to any ration.
-pub fn Asker.ask(edit self, copies: [Offer]) -> Quote {
-  is_ration_spent = @ration is some(most) and @quotes.known.size >= most
-  if is_ration_spent and not @quotes.are_used_up() and not @quotes.known.has(copies) {
-    fail LimitReached.ration
-  }
-
-  @quotes.ask(copies)
-}
+pub fn Asker.ask(edit self, copies: [Offer]) -> Quote { @quotes.ask(copies, @ration) }

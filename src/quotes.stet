@@ -19,10 +19,8 @@ const bytes_per_copy = 48
 
 pub fn Quotes.new(max_count: Size) -> Quotes { Quotes { known: Map(), max_count } }
 
-pub fn Quotes.are_used_up(self) -> Bool { @known.size >= @max_count }
-
 // Returns the quote for one seller's parcel. List its copies in the order of the buyer's titles.
-pub fn Quotes.ask(edit self, copies: [Offer]) -> Quote {
+pub fn Quotes.ask(edit self, copies: [Offer], ration: Size? = none) -> Quote {
   require not copies.is_empty()
 
   claim if succeeds { @known.get(copies) == result }
@@ -38,7 +36,8 @@ pub fn Quotes.ask(edit self, copies: [Offer]) -> Quote {
   claim every other, _ in @known { other == copies or (old @known).has(other) }
 
   if @known.get(copies) is some(quote) { return quote }
-  if @are_used_up() { fail LimitReached.quotes }
+  if @known.size >= @max_count { fail LimitReached.quotes }
+  if ration is some(most) and @known.size >= most { fail LimitReached.ration }
 
   quote = Storefront.quote(copies[0].seller, copies)
   @known[copies] = quote
