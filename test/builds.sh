@@ -1,17 +1,31 @@
 #!/bin/sh
-# Checks that a caller gets the same answers however it's built. It runs in the package's folder.
+# Checks that a caller gets the same answers however it's built, and that README.md's example runs as
+# shown. It runs in the package's folder.
 set -e
 
 # It works on a copy, since hosts.sh builds into hosts/go at the same time.
-work=$(mktemp -d)
-trap 'rm -rf "$work"' EXIT
-tar -c --exclude hosts/go/lib hosts/go test/caller | tar -x -C "$work"
+top=$(mktemp -d)
+trap 'rm -rf "$top"' EXIT
+work=$top/basket
+mkdir "$work"
+tar -c --exclude hosts/go/lib README.md hosts/go test/caller | tar -x -C "$work"
 stet build --lib c basket.stet -o "$work/hosts/go/lib"
 
 expect_answers() {
   go run "$@" . > got.txt
   diff answers.txt got.txt
 }
+
+# Prints README.md's one fenced block in this language.
+readme_block() {
+  sed -n '/^```'"$1"'$/,/^```$/p' "$work/README.md" | sed '1d;$d'
+}
+
+cd "$work"
+eval "$(readme_block sh)"
+readme_block go > main.go
+readme_block text > answers.txt
+expect_answers
 
 cd "$work/test/caller"
 expect_answers
