@@ -13,39 +13,28 @@
 10. No number of calls at once brings my storefront down.
 
 ## Other rules
-- Each seller sends one parcel, and may refuse it. A refusal says nothing about any other parcel, larger or smaller. It counts as a quote, and isn't asked for again. A basket ships if none of its parcels is refused.
-- In Go, a refusal is `ErrRefused`, or an error that wraps it, from `Quote`. It's an answer even if the context has ended. From `Offers` it's an error like any other.
-- Going down the list, a title is kept if some basket that ships has it along with every title kept before it. That basket may have later titles too. So earlier titles win, whatever they cost.
-- Just the kept titles are bought. The others that have an acceptable copy are unshippable, in list order. If none is kept, the empty basket is the cheapest.
-- If a limit or the context stops a search before it knows the kept titles and has a basket of them that ships, the call fails. The error says what stopped it.
-- Whatever stopped the search, the error names just the titles that are in the way, in list order, and says which of two kinds they are. Either their pages ran out before an acceptable copy or an empty page, or they were in a refused parcel and in no accepted one. There may be none.
-- A negative quote is refused, so a coupon can't be one. Book prices could otherwise rule nothing out.
-- Editions are numbered from 1. An edition limit is an oldest, a newest or both.
-- A copy whose edition isn't given only suits a buyer who has no edition limit.
-- A list is refused if it names a title twice, or if a title's oldest edition is after its newest.
-- A search fails if the offers that it reads are out of price order, or have a listing twice. That includes a listing under two wanted titles, as an omnibus would be. Offers that are too dear to matter may never be read, and so aren't checked.
+These add to what SPEC.md and README.md say.
+
+### Requests and errors
+- Editions are numbered from 1, and an edition limit is an oldest, a newest or both. A copy whose edition isn't given only suits a buyer who has no edition limit.
+- Titles are compared exactly, so "Kar" and "kar" are two.
 - A negative price, quote, edition or limit, an unknown condition, or a title that isn't UTF-8 ends the call with `ErrAborted`. So does running out of stack, which takes tens of thousands of titles from one seller, or thousands that have to be moved to make room for one.
-- A parcel's copies are quoted and returned in the order of the buyer's list.
-- The first basket has the cheapest acceptable copy of each title. All its parcels are quoted, whatever the limits.
-- If the first basket doesn't ship, other copies that have been read are tried before a further page is asked for. That try needn't cover every basket, and counts against the limits. It's made again after each turn of pages that has doubled their number, counting those that the page limit held back, and when reading ends.
-- Any offer might get a parcel accepted, so every offer of every title is read before a title is called unshippable.
+- Each offer that's read is checked, even if the buyer ruled it out. Those that are too dear to matter may never be read.
 - A total of 2^63 - 1 kuruş or more may fail the call, if it's the first basket's or that of the first found that ships, even if another basket is fine. It never makes a title unshippable.
-- The first pages are those that the first basket needed, and any other is a further page. Further pages are read in turns, one for each title that still needs one, in the order of the list. A title needs none once its offers end. Nor does it once there's a basket that ships, and its offers are so dear that, with the cheapest copies of the other titles, they'd cost as much as the first such basket.
-- The page limit is for each title, and zero means none. Every page that's asked for counts, including a first page and an empty one. A title that has had its pages gets no more, and the others go on in turn for as long as they need pages.
-- The others go on even while no basket ships. That can give a title a page that it wouldn't get without the page limit, and so can another limit's stopping the search. Both are fine within the page limit.
-- The page limit may fail a call, since a title is never called unavailable or unshippable on a guess.
-- The page limit doesn't stop a search, which finds the cheapest basket of the copies that it has read. An unread copy may cost as little as its title's last offer that was read, and ship free, so the lower bound allows for that. If the bound is then below the total, the outcome is "page limit", unless another limit or the context stopped the search.
-- If a title has had its pages with no acceptable copy and no empty page, the later titles' first pages are still read, within the limit. The call then fails with "page limit", and asks for no quote. If time runs out first, it fails as out of time, and names the titles whose pages had run out by then. A short page doesn't show that the offers have ended.
-- If the page limit holds back a page, and no basket of the copies that were read ships with every title that has an acceptable copy, the call fails with "page limit".
-- In a merge, one seller takes over each parcel whose titles it has, at its cheapest copies, if their extra price is less than that parcel's shipping. A cheaper copy counts as no extra price, so it doesn't offset a dearer one. Two parcels are enough, and one may be its own. The merge that saves the most is made, until none saves anything. One whose parcel is refused isn't made.
-- Parcels are merged among the copies that have been read: before the next page once a basket ships, again at the latest when the number of pages read has doubled, and when reading ends. Each time starts from the best basket so far.
-- Merging counts against the limits, and stops when the context ends. Reading offers doesn't count, but a search that reaches its limit on quotes, steps or memory asks for no more pages.
-- A seller's acceptable copies of a title are spares, but for the cheapest, or the first listed of those that tie. The smaller shop is the one with no spares. A basket returned at the default quote limit costs no more than the smaller shop's cheapest of the same titles, provided that half the quotes would settle that shop. Under a page limit, that's among the copies that were read. There's one exception. If over half the quotes go on showing that a title can't be shipped, the buyer still gets the best basket found, with "quote limit", though it may cost more.
-- Spares wait once 20,000 quotes have been asked for, whatever the limit. The search then does the smaller shop, and goes back to the spares with the quotes that are left. While no basket ships, it reads the remaining pages before it goes back to them.
-- The next rule's figures hold where a title's lowest price is 40 to 160 TL, and a parcel costs 40 to 80 TL. At half those prices about half the lists reach the quote limit, and at a quarter about nine in ten do. They still get a basket, under the rule on spares.
-- A dozen titles with hundreds of offers each should be settled within the default limits. So should a dozen with 200 offers each where a third of the sellers have a 150 TL minimum and a third ship three books at most, even if one title's only copy is refused by a seller with no other wanted title. Without that title they get a basket within 2 s, with pages of 20 that take 20 ms and quotes that take 2 ms. A few such lists may reach the quote limit, since a large seller with a cap has to be asked about each parcel that could be cheaper. A larger shop, or a seller with many similar copies, may reach a limit too. The outcome says so.
-- A search that's stopped after it has a basket returns the cheapest that it has priced as a whole. Parcels that it quoted for different baskets might make a cheaper one.
-- A storefront's error fails the call even if there's a basket already, unless the context has ended too. A context has ended once its deadline has passed, even if its `Err` is still nil.
-- While no more than 5,000 calls are under way, none waits for another. Beyond that a call may wait its turn. If its context ends first, it fails promptly as out of time, with no titles.
-- A storefront's panic passes up through `Find`.
-- Among baskets that cost the same, the first that's found is kept. A better condition doesn't break a tie.
+- A refusal is an answer even if the context has ended. From `Offers`, `ErrRefused` is an error like any other. A storefront's panic passes up through `Find`.
+- A context has ended once its deadline has passed, even if its `Err` is still nil.
+
+### Choosing a basket
+- The first basket has the cheapest acceptable copy of each title. All its parcels are quoted, whatever the limits.
+- If it doesn't ship, other copies that have been read are tried before a further page is asked for. That try needn't cover every basket, and counts against the limits. It's made again after each sweep that has doubled the number of pages, counting those that the page limit held back, and when reading ends.
+- Going down the list, a title is kept if some basket that ships has it along with every title kept before it. That basket may have later titles too. Just the kept titles are bought, and if there are none, the empty basket is the cheapest.
+- In a merge, one seller takes over each parcel whose titles it has, at its cheapest copies, if their extra price is less than that parcel's shipping. A cheaper copy counts as no extra price, so it doesn't offset a dearer one. Two parcels are enough, and one may be its own. Starting from the best basket so far, the merge that ships and saves the most is made, until none saves anything. That's done among the copies that have been read: before the next page once a basket ships, again at the latest when the number of pages has doubled, and when reading ends.
+- Among baskets that cost the same, the first that's found is kept, whatever its condition. Among a seller's copies that cost the same, the smaller shop has the first listed.
+- Spare copies wait at 20,000 quotes, whatever the limit. While no basket ships, the remaining pages are read before the search goes back to them.
+- Titles, and a parcel's copies, are always in the order of the buyer's list, whether in a quote, a basket or an error.
+
+### Pages and limits
+- The first pages are those that the first basket needed. Further pages are read in sweeps down the list, with one for each title that still needs one. A title needs none after an empty page, though a short page isn't enough. Nor does it once there's a basket that ships, and its offers are so dear that, with the cheapest copies of the other titles, they'd cost as much as the first such basket.
+- When a title reaches the page limit, the others go on for as long as they need pages, from their first pages onward, and even while no basket ships. So a title may get a page that it wouldn't without the page limit, as it also may if another limit stops the search. The lower bound allows for an unread copy that costs as little as its title's last offer that was read, and ships free. If another limit or the context stops the search too, that's the reason given, and an error names the titles whose pages had run out by then.
+- Merging counts against the limits, and stops when the context ends. Reading doesn't count, but a search that's stopped asks for no more pages. It returns the cheapest basket that it has priced as a whole, though parcels that it quoted for different baskets might make a cheaper one.
+- Where a title's lowest price is 40 to 160 TL and a parcel costs 40 to 80 TL, a dozen titles with hundreds of offers each should get the cheapest basket within the default limits. So should all but a few lists with 200 offers each under README.md's minimums and caps, even if one title's only copy is refused by a seller with no other wanted title. Without that title, those get a basket within 2 s from README.md's slow storefront. A larger shop, or a seller with many similar copies, may reach a limit.
