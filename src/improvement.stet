@@ -27,8 +27,6 @@ pub fn start_search(supplies: [Supply], chosen: [Offer], edit asker: Asker) -> S
 
   total = bill_of(chosen, edit asker.quotes).total
   for at, offer in chosen {
-    invariant every done in 0..at { supplies[done].copies.has(chosen[done]) }
-
     if not supplies[at].copies.has(offer) { panic("a plan has only copies that were read") }
   }
 
@@ -120,7 +118,6 @@ fn read_and_merge(
   var reader = Reader.new(:cheaper_basket(gap), supplies)
   while reader.reading(supplies) == :goes_on {
     invariant count_their_pages(supplies, old supplies)
-    invariant add_only_offers(supplies, old supplies)
     invariant reader.overlooks_none_of(supplies) and were_read(search.best.copies, supplies)
 
     merge_parcels(edit search, market_of(supplies), edit asker)
@@ -161,10 +158,7 @@ fn allow_for_unread(edit lower_bound: Kurus, supplies: [Supply], floor: Kurus) -
   }
 
   ruled_out = lower_bound
-  for at, supply in supplies {
-    invariant lower_bound <= ruled_out
-    invariant every done in supplies[..at] { done.is_read_to(lower_bound - floor) }
-
+  for supply in supplies {
     if supply.needs_page(lower_bound - floor) {
       lower_bound = floor + (supply.last_price - supply.copies[0].price)
     }

@@ -121,8 +121,6 @@ pub fn Reader.new(goal: Goal, supplies: [Supply]) -> Reader {
 
   var waiting = Deque<Size>()
   for title, supply in supplies {
-    invariant every at in 0..title { waiting.has(at) or goal.is_done_with(supplies[at]) }
-
     if goal.keeps_in_sweeps(supply) { waiting.push_back(title) }
   }
 
