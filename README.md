@@ -180,7 +180,7 @@ The proofs have four limits.
 - The first basket that ships has only copies that were read. A search that isn't stopped, and that lacks no page that could matter, ends with a total that equals the bound. If either were false, the call would end with `ErrAborted`.
 
 ## What's only tested
-- A fair request gets a basket, and a dozen titles at the prices below nearly always get the cheapest within the default limits.
+- A fair request gets a basket. Where titles start at 40 to 160 TL, a dozen nearly always get the cheapest within the default limits, with up to 500 offers of each, or 200 where sellers refuse parcels.
 - The rule on spare copies holds.
 - A stopped search keeps to its limits on quotes, steps and memory. It returns the best basket that it found, or fails with just the right titles, and gives the right reason.
 - Merging goes on until no merge saves anything, and is done again as pages are read. Further pages are spread evenly over the titles, and go no further than they could matter.
