@@ -55,7 +55,14 @@ data Turn {
 }
 
 // A partial basket whose last parcel is being packed.
-data Draft { bought: Bought, picks: Picks, parcel: List<Offer> }
+data Draft {
+  bought: Bought,
+  picks: Picks,
+  parcel: List<Offer>,
+  // What this turn's earlier parcels will add to the frontier. As a parameter of `pack`, it would
+  // take more stack at each level.
+  additions: Frontier = Map(),
+}
 
 // A search that's cut short has ruled out nothing. So it's run in rounds, which each rule out the
 // baskets below a higher ceiling. These are the ceilings, in 64ths of the way from the first lower
@@ -211,14 +218,14 @@ fn Search.take_turn(edit self, turn: Turn, edit asker: Asker) -> Frontier {
     }
   }
 
-  var additions: Frontier = Map(), draft = Draft { bought: [], picks: [], parcel: [] }
+  var draft = Draft { bought: [], picks: [], parcel: [] }
   proof passing_a_seller(turn)
 
   for bought, partial in turn.frontier {
     invariant every rival: Rival {
       if turn.is_open_to(rival)
           and not (rival.buys_in(turn.number) and _rest.has(rival.bought(turn.number))) {
-        is_accounted_for(rival, turn, additions, asker.quotes, @best.total)
+        is_accounted_for(rival, turn, draft.additions, asker.quotes, @best.total)
       }
     }
 
@@ -231,10 +238,10 @@ fn Search.take_turn(edit self, turn: Turn, edit asker: Asker) -> Frontier {
     draft.picks.extend(partial.picks)
     proof opening_a_parcel(turn, draft, partial.spent, bound)
 
-    @pack(turn, edit draft, 0, partial.spent, bound, edit additions, edit asker)
+    @pack(turn, edit draft, 0, partial.spent, bound, edit asker)
   }
 
-  additions
+  draft.additions
 }
 
 // Tries each way to add the titles from `first` on to the draft's parcel. `spent` and `bound`
@@ -247,7 +254,6 @@ fn Search.pack(
   first: Size,
   spent: Kurus,
   bound: Kurus,
-  edit additions: Frontier,
   edit asker: Asker,
 ) {
   require spent <= bound
@@ -258,12 +264,12 @@ fn Search.pack(
     draft.bought == old draft.bought and draft.parcel == old draft.parcel
   }
 
-  claim if are_unfinished(old additions) { are_unfinished(additions) }
+  claim if are_unfinished(old draft.additions) { are_unfinished(draft.additions) }
   claim if succeeds {
     every rival: Rival {
-      if is_accounted_for(rival, turn, old additions, old asker.quotes, old @best.total)
+      if is_accounted_for(rival, turn, old draft.additions, old asker.quotes, old @best.total)
           or is_packing(rival, turn, old draft.bought, old draft.parcel, first, spent, bound) {
-        is_accounted_for(rival, turn, additions, asker.quotes, @best.total)
+        is_accounted_for(rival, turn, draft.additions, asker.quotes, @best.total)
       }
     }
   }
@@ -280,16 +286,14 @@ fn Search.pack(
   }
 
   asker.budget.spend(title - first + 1)
-  if title == turn.stock.size {
-    return @ship(turn, draft, spent, bound, edit additions, edit asker)
-  }
+  if title == turn.stock.size { return @ship(turn, edit draft, spent, bound, edit asker) }
 
   stock = turn.stock[title]
   floor = stock.floor else panic("a title that's in stock has a price")
   asker.budget.spend(stock.own.size)
 
   if stock.later_floor is some(price) and price - floor < @cutoff(turn.ceiling) - bound {
-    @pack(turn, edit draft, title + 1, spent, bound + (price - floor), edit additions, edit asker)
+    @pack(turn, edit draft, title + 1, spent, bound + (price - floor), edit asker)
   }
 
   // A dearer copy is worth a try too, since it may earn free shipping or weigh less.
@@ -299,11 +303,11 @@ fn Search.pack(
       and draft.bought == old draft.bought
       and draft.parcel == old draft.parcel
     invariant every rival: Rival {
-      if is_accounted_for(rival, turn, old additions, old asker.quotes, old @best.total)
+      if is_accounted_for(rival, turn, old draft.additions, old asker.quotes, old @best.total)
           or (is_packing(rival, turn, old draft.bought, old draft.parcel, title, spent, bound)
             and (rival.copies[title].turn != turn.number
               or stock.own[..at].any(tried => tried.offer == rival.copies[title].offer))) {
-        is_accounted_for(rival, turn, additions, asker.quotes, @best.total)
+        is_accounted_for(rival, turn, draft.additions, asker.quotes, @best.total)
       }
     }
 
@@ -313,15 +317,7 @@ fn Search.pack(
     draft.bought[title] = true
     draft.picks[title] = choice.position
     draft.parcel.push(choice.offer)
-    @pack(
-      turn,
-      edit draft,
-      title + 1,
-      spent + choice.offer.price,
-      bound + extra,
-      edit additions,
-      edit asker,
-    )
+    @pack(turn, edit draft, title + 1, spent + choice.offer.price, bound + extra, edit asker)
     _ = draft.parcel.pop()
     draft.bought[title] = false
   }
@@ -331,21 +327,20 @@ fn Search.pack(
 fn Search.ship(
   edit self,
   turn: Turn,
-  draft: Draft,
+  edit draft: Draft,
   spent: Kurus,
   bound: Kurus,
-  edit additions: Frontier,
   edit asker: Asker,
 ) {
   require spent <= bound
   claim @follows(old self, turn.market)
   claim asker.quotes.grows_from(old asker.quotes)
-  claim if are_unfinished(old additions) { are_unfinished(additions) }
+  claim if are_unfinished(old draft.additions) { are_unfinished(draft.additions) }
   claim if succeeds {
     every rival: Rival {
-      if is_accounted_for(rival, turn, old additions, old asker.quotes, old @best.total)
+      if is_accounted_for(rival, turn, old draft.additions, old asker.quotes, old @best.total)
           or is_packing(rival, turn, draft.bought, draft.parcel, turn.stock.size, spent, bound) {
-        is_accounted_for(rival, turn, additions, asker.quotes, @best.total)
+        is_accounted_for(rival, turn, draft.additions, asker.quotes, @best.total)
       }
     }
   }
@@ -369,18 +364,18 @@ fn Search.ship(
 
   // This round needs the draft only if its shipping is less than this.
   var allowance = @cutoff(turn.ceiling) - bound
-  if (additions.get(draft.bought) else turn.frontier.get(draft.bought)) is some(other) {
+  if (draft.additions.get(draft.bought) else turn.frontier.get(draft.bought)) is some(other) {
     allowance = min(allowance, other.spent - spent)
   }
 
   if allowance <= 0 { return }
-  partial_count = turn.frontier.size + additions.size
+  partial_count = turn.frontier.size + draft.additions.size
   asker.budget.check_memory(asker.quotes.bytes + partial_count * partial_bytes(draft.bought.size))
   :fee(shipping) = asker.ask(draft.parcel) else return
 
   if draft.bought.has(false) {
     if shipping >= allowance { return }
-    additions[draft.bought] = Partial { picks: draft.picks, spent: spent + shipping }
+    draft.additions[draft.bought] = Partial { picks: draft.picks, spent: spent + shipping }
   } else if shipping < @best.total - spent {
     // It's kept even above the ceiling, since the search may be stopped before a later round.
     @best = Best { copies: turn.market.offers(draft.picks), total: spent + shipping }
